@@ -1,0 +1,34 @@
+// The people and businesses of Cinder Street. The cast never changes, since nobody in a soap opera
+// stays gone for good.
+
+pub table Sex | he: Str | him: Str | his: Str {
+  female      | "she"   | "her"    | "her"
+  male        | "he"    | "him"    | "his"
+}
+
+// `known_as` is how Gran tells them apart. It's nothing that the plot can change or give away.
+pub table Person | called: Str | sex: Sex | known_as: Str {
+  audrey         | "Audrey"    | :female  | "her with the beehive"
+  bev            | "Bev"       | :female  | "all leopard print"
+  clive          | "Clive"     | :male    | "him with the pigeons"
+  derek          | "Derek"     | :male    | "him with the wig"
+  elsie          | "Elsie"     | :female  | "the chapel organist"
+  frank          | "Frank"     | :male    | "used to be a wrestler"
+  gloria         | "Gloria"    | :female  | "did a season on the cruise ships"
+  hassan         | "Hassan"    | :male    | "lovely forearms"
+  joyce          | "Joyce"     | :female  | "reads tea leaves"
+  ken            | "Ken"       | :male    | "the cardigan"
+  meena          | "Meena"     | :female  | "her on the motorbike"
+  norris         | "Norris"    | :male    | "sucks mints"
+}
+
+pub table Place | called: Str {
+  pub_house     | "the pub"
+  garage        | "the garage"
+  launderette   | "the launderette"
+  chippy        | "the chippy"
+  salon         | "the salon"
+  factory       | "the knicker factory"
+  bookies       | "the bookie's"
+  cafe          | "the cafe"
+}

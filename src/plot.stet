@@ -1,0 +1,40 @@
+// The kinds of thing that can happen in the serial.
+import ./cast { Person, Place }
+
+// Only an opener may happen without a cause.
+pub type Kind = opener | development | betrayal
+
+pub table Beat   | kind: Kind {
+  romance        | :opener
+  rescue         | :opener
+  partnership    | :opener
+  loan           | :opener
+  snub           | :opener
+  wedding        | :development
+  parting        | :development
+  devotion       | :development
+  confidence     | :development
+  row            | :development
+  reconciliation | :development
+  jilting        | :betrayal
+  gossip         | :betrayal
+  swindle        | :betrayal
+  denial         | :betrayal
+}
+
+// What happens in one scene. It holds only the people and the place that the scene shows.
+pub data Plot {
+  beat: Beat,
+  who: Person,
+  whom: Person? = none,
+  other: Person? = none,
+  place: Place? = none,
+  variation: Size = 0,  // Picks among the beat's wordings.
+}
+
+pub fn Plot.people(self) -> List<Person> {
+  var people: List<Person> = [@who]
+  if @whom is some(person) { people.push(person) }
+  if @other is some(person) { people.push(person) }
+  people
+}

@@ -1,0 +1,207 @@
+// The words for each beat. [A], [B] and [C] stand for a plot's who, whom and other, and [A:he],
+// [A:him] and [A:his] for pronouns. [place] is its business, and [detail] is one of `details`.
+//
+// Gran's lines may only allude to a beat's own causes, since those are all that a recap has made
+// sure that you know.
+import ./plot { Beat }
+
+pub data Script {
+  scenes: List<Text>,  // What's on the screen.
+  telling: Text,       // How Gran tells it in full.
+  gist: Text,          // A clause that's enough for a reminder.
+  opinion: Text,
+  details: List<Text>,
+}
+
+pub fn script(beat: Beat) -> Script {
+  match beat {
+    :romance => Script {
+      scenes: [
+        `[A] kisses [B] [detail]. "We shouldn't," says [B], and does it again.`,
+        `[A] and [B] reach for the same dropped glove [detail]. Neither lets go.`,
+      ],
+      telling: "[A] and [B] fell for each other [detail], in front of everybody.",
+      gist: "[A] and [B] fell in love [detail]",
+      opinion: "I gave it a month.",
+      details: [
+        "at the bus stop",
+        "in a stuck lift",
+        "at the bingo",
+        "behind the allotments",
+        "at a funeral",
+      ],
+    }
+    :rescue => Script {
+      scenes: [
+        `[A] drags [B] out of [detail]. "I owe you my life," coughs [B].`,
+        `A cry for help from [detail]. It's [B]! [A] is already taking [A:his] coat off.`,
+      ],
+      telling: "[A] pulled [B] out of [detail], and ruined a good coat doing it.",
+      gist: "[A] pulled [B] out of [detail]",
+      opinion: "The council should put a sign up.",
+      details: [
+        "the canal",
+        "a sinking pedalo",
+        "a collapsed marquee",
+        "a runaway milk float",
+        "the old mine shaft",
+      ],
+    }
+    :partnership => Script {
+      scenes: [
+        `[A] hands [B] a key to [place]. "Partners," [A:he] says. They sign [detail].`,
+        `"Half of [place], [B], and no lawyers." [A] writes it all down on [detail].`,
+      ],
+      telling: "[A] took [B] on as a partner at [place], with the contract on [detail].",
+      gist: "[A] made [B] a partner at [place]",
+      opinion: "Always get a solicitor.",
+      details: ["a beer mat", "a bus ticket", "the back of a hymn sheet"],
+    }
+    :loan => Script {
+      scenes: [
+        `[A] slides [A:his] life savings across the table. "It's only for [detail]," says [B].`,
+        `[B] needs money for [detail]. [A] sighs, and unstitches the mattress.`,
+      ],
+      telling: "[A] lent [B] every penny [A:he] had, for [detail].",
+      gist: "[A] lent [B] the money for [detail]",
+      opinion: "Neither a borrower nor a lender be.",
+      details: [
+        "a greyhound", "an ostrich farm", "a new set of teeth", "a burger van", "a timeshare",
+      ],
+    }
+    :snub => Script {
+      scenes: [
+        `[A] calls [B] "common" [detail]. The microphone is still on.`,
+        `[A] does [A:his] impression of [B] [detail]. [B] is standing right behind [A:him].`,
+      ],
+      telling: "[A] showed [B] up [detail], with the whole street listening.",
+      gist: "[A] showed [B] up [detail]",
+      opinion: "Mind you, [A:he] had a point.",
+      details: [
+        "at the flower show",
+        "at the darts final",
+        "at the christening",
+        "at the beetle drive",
+        "at the carol service",
+      ],
+    }
+    :wedding => Script {
+      scenes: [
+        `[A] marries [B] [detail]. The vicar waits a long time for objections.`,
+        `"I do," says [A], [detail]. "Go on, then," says [B].`,
+      ],
+      telling: "[A] married [B] [detail], and for once nobody burst in.",
+      gist: "[A] married [B] [detail]",
+      opinion: "I wore a hat for it.",
+      details: ["in a thunderstorm", "during a power cut", "on Christmas Day"],
+    }
+    :parting => Script {
+      scenes: [
+        `[A] and [B] agree that it's over. They divide up [detail].`,
+        `"We've nothing left to say, [B]." [A] goes, and takes half of [detail].`,
+      ],
+      telling: "[A] and [B] called it a day, and split [detail] between them.",
+      gist: "[A] and [B] split up",
+      opinion: "No staying power, that generation.",
+      details: ["the teaspoons", "the encyclopedias", "the garden gnomes"],
+    }
+    :devotion => Script {
+      scenes: [
+        `"I've thought of nothing else since you saved me." [A] hands [B] [detail]. They kiss.`,
+        `[A] is on [B]'s step at midnight with [detail]. "My hero." The door closes behind them.`,
+      ],
+      telling: "[A] went round to thank [B] with [detail], and they've been courting since.",
+      gist: "[A] won [B]'s heart with [detail]",
+      opinion: "A card would have done.",
+      details: ["a hotpot", "a dozen carnations", "a poem"],
+    }
+    :confidence => Script {
+      scenes: [
+        `"You're the only one I trust, [B]." [A] admits that [A:he] [detail].`,
+        `[A] draws the curtains, swears [B] to silence, and whispers that [A:he] [detail].`,
+      ],
+      telling: "[A] trusted [B] after that, and let on that [A:he] [detail].",
+      gist: "[A] told [B] that [A:he] [detail]",
+      opinion: "Some things you take to the grave.",
+      details: [
+        "buys [A:his] prize marrows",
+        "does a nightclub act in Rhyl",
+        "ran over the vicar's tortoise",
+        "never passed [A:his] driving test",
+        "has been dipping into the roof fund",
+      ],
+    }
+    :row => Script {
+      scenes: [
+        `"You know what you did, [B]!" [A] lets fly with [detail].`,
+        `[A] walks up to [B] with [detail]. "This street's not big enough." [B] ducks too late.`,
+      ],
+      telling: "[A] had it out with [B] in the street, and threw [detail] at [B:him].",
+      gist: "[A] threw [detail] at [B]",
+      opinion: "Lovely aim.",
+      details: [
+        "a trifle",
+        "a pint of mild",
+        "a wet haddock",
+        "a tray of barm cakes",
+        "a funeral wreath",
+      ],
+    }
+    :reconciliation => Script {
+      scenes: [
+        `[A] and [B] are stuck [detail] all night. "Life's too short," says [A]. They hug.`,
+        `[A] finds [B] crying [detail], and after a long look, holds out a hanky. All is forgiven.`,
+      ],
+      telling: "[A] forgave [B], after a long heart-to-heart [detail].",
+      gist: "[A] forgave [B] [detail]",
+      opinion: "I wouldn't have.",
+      details: [
+        "in the cellar",
+        "on the big wheel",
+        "in Casualty",
+        "in a snowed-in minibus",
+        "in the cold store",
+      ],
+    }
+    :jilting => Script {
+      scenes: [
+        `[B] waits at the altar. [A] is climbing out of the vestry window, into [detail].`,
+        `"I can't, [B]." [A] drops the ring in the font, and gets away in [detail].`,
+      ],
+      telling: "[A] left [B] standing at the altar, and made off in [detail].",
+      gist: "[A] jilted [B]",
+      opinion: "And all that ham went to waste.",
+      details: ["a taxi", "an ice cream van", "a hearse"],
+    }
+    :gossip => Script {
+      scenes: [
+        `[A] taps a glass [detail]. "You'll never guess what [B] told me." [B] goes white.`,
+        `"I shouldn't repeat this," says [A] [detail], and repeats every word that [B] confided.`,
+      ],
+      telling: "[A] went and repeated what [B] had confided, out loud, [detail].",
+      gist: "[A] blabbed about [B] [detail]",
+      opinion: "Mouth like the Mersey Tunnel.",
+      details: ["at the quiz night", "at the harvest supper", "at the karaoke"],
+    }
+    :swindle => Script {
+      scenes: [
+        `[B]'s key won't turn at [place]. "That wasn't [detail] you signed," calls [A].`,
+        `[A] has [A:his] feet on the desk at [place]. "Mine now, [B]. You thought it was [detail]."`,
+      ],
+      telling: "[A] got [B] to sign [place] away, by passing the deeds off as [detail].",
+      gist: "[A] swindled [B] out of [place]",
+      opinion: "It's the eyes. Too close together.",
+      details: ["a birthday card", "a sponsor form", "a petition"],
+    }
+    :denial => Script {
+      scenes: [
+        `[B] asks for [B:his] savings back. "What savings?" says [A], from behind [detail].`,
+        `"I took it as a gift, [B]." [A] goes back to admiring [detail].`,
+      ],
+      telling: "[A] swore blind there'd never been a loan, and let [B] see [A:him] buy [detail].",
+      gist: "[A] wouldn't pay [B] back",
+      opinion: "Brass neck.",
+      details: ["a new fur coat", "a speedboat", "a cocktail cabinet"],
+    }
+  }
+}
