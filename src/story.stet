@@ -68,6 +68,12 @@ pub spec fn Story.is_cause(self, cause: Int, effect: Int) -> Bool {
     and any listed in event.causes { listed == cause }
 }
 
+pub spec fn is_rising(ids: [EventId]) -> Bool {
+  every i in 0..ids.size {
+    every j in i + 1..ids.size { ids[i] < ids[j] }
+  }
+}
+
 // Returns the events that lead to the target, in story order, ending with the target itself. The
 // search stops at a secret, since a secret's causes would point to whoever is keeping it.
 pub fn Story.trace_causes(self, target: EventId) -> List<EventId> {
@@ -78,14 +84,14 @@ pub fn Story.trace_causes(self, target: EventId) -> List<EventId> {
     if @leads_to(id, target) { result.has(id) }
   }
 
-  claim every i in 1..result.size { result[i - 1] < result[i] }
+  claim is_rising(result)
 
   var found = List<EventId>(), wanted = Set<EventId>.of([target])
   var at: Int = target, earliest: Int = target
   while at >= earliest {
     invariant at <= target and earliest >= 0 and wanted.has(target)
     invariant every id in found { id > at and @leads_to(id, target) }
-    invariant every i in 1..found.size { found[i - 1] < found[i] }
+    invariant is_rising(found)
     invariant every id in wanted {
       id >= earliest and (not @has_aired(id) or @leads_to(id, target))
     }
