@@ -1,0 +1,64 @@
+// How things stand in Cinder Street, as the writers see it: who owns what, and what's unresolved.
+import ./cast { Person, Place }
+import ./plot { Plot }
+import ./story { EventId }
+
+// What stands between two people, and how soon the writers like to come back to it.
+pub table Tie | is_couple: Bool | urgency: F64 {
+  courting    | true            | 1.0
+  married     | true            | 0.3
+  gratitude   | false           | 1.0  // `who` was saved by `whom`.
+  confided    | false           | 1.0  // `who` told `whom` something shameful.
+  partners    | false           | 0.7  // `who` owns the place.
+  debt        | false           | 0.7  // `who` owes the money.
+  grudge      | false           | 1.0  // `who` was wronged by `whom`.
+  feud        | false           | 1.0  // The grudge is out in the open.
+}
+
+pub data Thread { tie: Tie, who: Person, whom: Person, place: Place? = none }
+
+pub data LooseEnd {
+  thread: Thread,
+  causes: List<EventId>,  // These become causes of the event that follows it up.
+  opened: Size,           // How many scenes had aired by then.
+  past: Size,             // How many events lead to it.
+}
+
+// An idea for the next scene.
+pub data Pitch {
+  plot: Plot,
+  closes: List<LooseEnd> = [],
+  opens: List<Thread> = [],
+  weight: F64 = 1.0,
+  is_twist: Bool = false,       // It makes new trouble, where the storyline could have wound down.
+  changes_hands: Bool = false,  // The plot's `who` gets its place.
+}
+
+pub data Street { owners: Map<Place, Person>, loose_ends: List<LooseEnd> = [] }
+
+// A storyline with this many events behind it gets no more twists, which keeps recaps short.
+const longest_past_for_twist = 9
+
+fn Thread.involves(self, person: Person) -> Bool { @who == person or @whom == person }
+
+pub fn Street.are_unconnected(self, a: Person, b: Person) -> Bool {
+  a != b and not @loose_ends.any(end => end.thread.involves(a) and end.thread.involves(b))
+}
+
+pub fn Street.places_of(self, person: Person) -> List<Place> {
+  Place.all.filter(place => @owners.get(place) == person)
+}
+
+// Whether the pitch fits with all the loose ends that it leaves open.
+pub fn Street.allows(self, pitch: Pitch) -> Bool {
+  if pitch.is_twist and pitch.closes.sum(end => end.past) > longest_past_for_twist { return false }
+  @loose_ends.all(
+    end => pitch.closes.has(end) or not pitch.opens.any(new => clash(new, end.thread))
+  )
+}
+
+// Nobody is in two couples, and no business is in two storylines.
+fn clash(a: Thread, b: Thread) -> Bool {
+  (a.tie.is_couple and b.tie.is_couple and (b.involves(a.who) or b.involves(a.whom)))
+    or (a.place is not none and a.place == b.place)
+}
