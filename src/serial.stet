@@ -55,6 +55,8 @@ fn Serial.choose(edit self, ideas: [Pitch]) -> Pitch {
 fn Serial.stage(edit self, pitch: Pitch) -> EventId {
   causes = pitch.closes.flat_map(end => end.causes)
   id = @story.reserve()
+
+  // allow(slow-guard): few causes
   @story.air(id, Event { plot: @freshly_worded(pitch.plot), causes })
 
   @street.loose_ends.retain(end => not pitch.closes.has(end))

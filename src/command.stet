@@ -1,0 +1,26 @@
+// Reads a line that the player typed.
+import unicode
+import ./aerial { Way }
+
+pub type Command = turn(Way) | wait | help | quit | unclear
+
+pub fn parse(line: Str) -> Command {
+  match words_of(line).join(" ").trim_prefix("turn ") {
+    "left" | "l" => :turn(:left)
+    "right" | "r" => :turn(:right)
+    "" | "wait" | "w" | "watch" | "hold" => :wait
+    "help" | "h" => :help
+    "quit" | "q" | "exit" | "bye" | "down" | "climb down" => :quit
+    else => :unclear
+  }
+}
+
+// Case and punctuation are dropped, so "Who's Bev?" is who, s and bev.
+fn words_of(line: Str) -> List<Text> {
+  lower = unicode.lower(line)
+  pieces = unicode.split_where(lower, c => not unicode.is_letter(c) and not c.is_digit())
+  pieces.filter(piece => not piece.is_empty()).map(piece => Text(piece))
+}
+
+expect parse("  Turn LEFT! ") == :turn(:left) and parse("r") == :turn(:right)
+expect parse("") == :wait and parse("climb down") == :quit

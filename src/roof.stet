@@ -1,0 +1,107 @@
+// An evening on the roof. It takes a line at a time, and answers with paragraphs.
+import random
+import ./aerial { Aerial, Way }
+import ./command
+import ./recap { Memory }
+import ./serial { Serial }
+import ./wording
+
+pub type Roof {
+  serial: Serial,
+  aerial: Aerial,
+  memory: Memory,
+  rng: random.Rng,
+  pub readonly has_climbed_down: Bool = false,
+}
+
+const scenes_before_you_arrive = 40
+
+const instructions: List<Text> = [
+  "left, right: turn the aerial. The better the picture, the less you miss.",
+  "wait, or an empty line: hold it still and watch.",
+  "help, quit: see this again, or climb down.",
+]
+
+const distractions: List<Text> = [
+  "wrestling with a wing nut",
+  "with a spanner in your teeth",
+  "staring down a seagull",
+  "hanging on to the chimney",
+  "wiping the skylight with your sleeve",
+  "chasing a washer along the gutter",
+  "waving back at next door",
+]
+
+const mishaps: List<Text> = [
+  "A gust swings the aerial round.",
+  "A fat pigeon lands on one end of the aerial.",
+  "You sneeze, and the aerial slips.",
+]
+
+// The serial has a generator to itself, so a seed tells the same story whatever you do.
+pub fn Roof.new(seed: Int) -> Roof {
+  var serial = Serial.new(random.stream(seed, 0)), rng = random.stream(seed, 1)
+  for _ in 0..scenes_before_you_arrive { _ = serial.advance() }
+  Roof { serial, aerial: Aerial.new(edit rng), memory: Memory.new(), rng }
+}
+
+pub fn Roof.climb_up(edit self) -> List<Text> {
+  welcome: List<Text> = [
+    "WHAT DID I MISS",
+    "You're on Gran's roof, seeing to the aerial. Through the skylight you can",
+    "make out a corner of her television, where Cinder Street has already begun.",
+    "",
+  ]
+
+  welcome + instructions + ["", "Gran: {@aerial.picture().looks}", @catch_scene()]
+}
+
+pub fn Roof.respond(edit self, line: Str) -> List<Text> {
+  match command.parse(line) {
+    :turn(way) => [@turn(way)] + @watch()
+    :wait => @watch() + @weather()
+    :help => instructions
+    :quit => {
+      @has_climbed_down = true
+      ["Gran: Mind the gutter. Same time tomorrow?"]
+    }
+    :unclear => ["Gran: You what?"]
+  }
+}
+
+fn Roof.turn(edit self, way: Way) -> Text {
+  before = @aerial.notches_off()
+  @aerial.turn(way)
+  verdict = if @aerial.notches_off() < before { "Better!" } else { "Worse! Other way!" }
+  "Gran: {verdict} {@aerial.picture().looks}"
+}
+
+// The serial runs on until you next catch a scene.
+fn Roof.watch(edit self) -> List<Text> {
+  var lines = List<Text>()
+  picture = @aerial.picture()
+  missed = @rng.between(picture.fewest_missed, picture.most_missed)
+  for _ in 0..missed { _ = @serial.advance() }
+  if missed > 0 {
+    lines.push("(You miss {missed.with_noun("scene", "scenes")}, {@any_of(distractions)}.)")
+  }
+
+  lines.push(@catch_scene())
+  lines
+}
+
+// This only follows a wait, so that a clear picture isn't lost in the turn that finds it.
+fn Roof.weather(edit self) -> List<Text> {
+  if not @aerial.suffer_weather(edit @rng) { return [] }
+  ["({@any_of(mishaps)})", "Gran: Oi! {@aerial.picture().looks}"]
+}
+
+fn Roof.catch_scene(edit self) -> Text {
+  id = @serial.advance()
+  @memory.see(id)
+  "Scene {@serial.story.broadcast.size}: {wording.scene(@serial.story.event(id).plot)}"
+}
+
+fn Roof.any_of(edit self, choices: [Text]) -> Text {
+  @rng.choice(choices) else panic("there are choices")
+}
