@@ -2,13 +2,15 @@
 import unicode
 import ./aerial { Way }
 
-pub type Command = turn(Way) | wait | help | quit | unclear
+pub type Command = turn(Way) | wait | why | what_else | help | quit | unclear
 
 pub fn parse(line: Str) -> Command {
   match words_of(line).join(" ").trim_prefix("turn ") {
     "left" | "l" => :turn(:left)
     "right" | "r" => :turn(:right)
     "" | "wait" | "w" | "watch" | "hold" => :wait
+    "why" | "what did i miss" => :why
+    "what else" => :what_else
     "help" | "h" => :help
     "quit" | "q" | "exit" | "bye" | "down" | "climb down" => :quit
     else => :unclear
@@ -24,3 +26,4 @@ fn words_of(line: Str) -> List<Text> {
 
 expect parse("  Turn LEFT! ") == :turn(:left) and parse("r") == :turn(:right)
 expect parse("") == :wait and parse("climb down") == :quit
+expect parse("What did I miss?") == :why

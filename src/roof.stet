@@ -2,8 +2,10 @@
 import random
 import ./aerial { Aerial, Way }
 import ./command
+import ./gran
 import ./recap { Memory }
 import ./serial { Serial }
+import ./story { EventId }
 import ./wording
 
 pub type Roof {
@@ -19,6 +21,8 @@ const scenes_before_you_arrive = 40
 const instructions: List<Text> = [
   "left, right: turn the aerial. The better the picture, the less you miss.",
   "wait, or an empty line: hold it still and watch.",
+  "why? or what did I miss?: have Gran explain the latest scene.",
+  "what else?: hear about the last scene that you missed.",
   "help, quit: see this again, or climb down.",
 ]
 
@@ -60,6 +64,11 @@ pub fn Roof.respond(edit self, line: Str) -> List<Text> {
   match command.parse(line) {
     :turn(way) => [@turn(way)] + @watch()
     :wait => @watch() + @weather()
+    :why => @ask_about(@serial.story.broadcast.last() else panic("the serial has begun"))
+    :what_else => match @serial.story.broadcast.last_where(id => not @memory.known.has(id)) {
+      some(id) => @ask_about(id)
+      none => ["Gran: That's the lot. You know as much as I do."]
+    }
     :help => instructions
     :quit => {
       @has_climbed_down = true
@@ -67,6 +76,10 @@ pub fn Roof.respond(edit self, line: Str) -> List<Text> {
     }
     :unclear => ["Gran: You what?"]
   }
+}
+
+fn Roof.ask_about(edit self, id: EventId) -> List<Text> {
+  gran.explain(@serial.story, edit @memory, id)
 }
 
 fn Roof.turn(edit self, way: Way) -> Text {

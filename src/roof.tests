@@ -1,4 +1,5 @@
 import ./aerial { Picture }
+import ./story { Story }
 
 // Does as Gran says, and returns the way to turn next.
 fn Roof.obey(edit self, way: Str) -> Text {
@@ -48,5 +49,54 @@ test "a seed tells the same story, whatever you do" {
   for at in 0..100 {
     (a, b) = (still.serial.story, busy.serial.story)
     expect a.event(a.broadcast[at]) == b.event(b.broadcast[at])
+  }
+}
+
+test "asking what else, for long enough, tells you everything once" {
+  var roof = Roof.new(each(0..5)), news = 0
+  _ = roof.climb_up()
+  for _ in 0..40 {
+    news += roof.respond("what else?").count(line => is_news(line))
+  }
+
+  expect news == 40
+  expect roof.respond("what else?") == ["Gran: That's the lot. You know as much as I do."]
+}
+
+fn says_you_saw(line: Str) -> Bool { line.lower_ascii().contains("you saw") }
+fn says_i_told(line: Str) -> Bool { line.contains("I told you") }
+
+fn is_news(line: Str) -> Bool {
+  line.starts_with("- ") and not says_you_saw(line) and not says_i_told(line)
+}
+
+// What a player could know from the printed lines alone, kept without the program's Memory.
+type Ledger { seen: List<Text> = [], told: List<Text> = [] }
+
+fn Ledger.check(edit self, story: Story, line: Str) {
+  plots = story.broadcast.map(id => story.event(id).plot)
+  if line.starts_with("Scene ") {
+    plot = plots.last_where(plot => line.ends_with(wording.scene(plot))) else panic("it aired")
+    @seen.push(wording.gist(plot))
+  } else if says_you_saw(line) {
+    expect @seen.any(gist => line.ends_with("{gist}."))
+  } else if says_i_told(line) {
+    expect @told.any(gist => line.ends_with("{gist}."))
+  } else if is_news(line) {
+    matching = plots.filter(plot => line.ends_with(wording.telling(plot)))
+    expect not matching.is_empty()
+    @told.append(matching.map(plot => wording.gist(plot)))
+  }
+}
+
+const things_to_shout: List<Text> = ["left", "right", "wait", "why?", "why?", "what else?"]
+
+test "she only tells what has aired, and only reminds you of what was printed" {
+  seed = each(0..10)
+  var roof = Roof.new(seed), rng = random.new(seed), ledger = Ledger {}
+  for line in roof.climb_up() { ledger.check(roof.serial.story, line) }
+  for _ in 0..80 {
+    shout = rng.choice(things_to_shout) else panic("there are choices")
+    for line in roof.respond(shout) { ledger.check(roof.serial.story, line) }
   }
 }

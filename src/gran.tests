@@ -1,0 +1,33 @@
+import ./plot { Plot }
+import ./story { Event }
+
+fn add(edit story: Story, plot: Plot, causes: [EventId]) {
+  story.air(story.reserve(), Event { plot, causes: copy causes })
+}
+
+fn bad_debt() -> Story {
+  var story = Story.new()
+  add(edit story, Plot { beat: :loan, who: :bev, whom: :ken }, [])
+  add(edit story, Plot { beat: :romance, who: :joyce, whom: :clive }, [])
+  add(edit story, Plot { beat: :denial, who: :ken, whom: :bev }, [0])
+  add(edit story, Plot { beat: :row, who: :bev, whom: :ken }, [2])
+  story
+}
+
+test "she tells what you missed, and the second time she only reminds you" {
+  var memory = Memory.new()
+  memory.see(3)
+  expect explain(bad_debt(), edit memory, 3) == [
+    "Gran: Right, listen.",
+    "- To begin with, Bev lent Ken every penny she had, for a greyhound.",
+    "- Then Ken swore blind there'd never been a loan, and let Bev see him buy a new fur coat.",
+    "- And you saw the upshot: Bev threw a trifle at Ken.",
+    "Gran: Lovely aim.",
+  ]
+
+  expect explain(bad_debt(), edit memory, 3) == [
+    "Gran: You know all this.",
+    "- I told you how Ken wouldn't pay Bev back.",
+    "- And you saw the upshot: Bev threw a trifle at Ken.",
+  ]
+}
