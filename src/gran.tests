@@ -31,3 +31,23 @@ test "she tells what you missed, and the second time she only reminds you" {
     "- And you saw the upshot: Bev threw a trifle at Ken.",
   ]
 }
+
+test "she keeps a culprit and the motive to herself, until the flashback" {
+  var story = bad_debt(), memory = Memory.new()
+  secret = story.reserve()
+  add(edit story, Plot { beat: :fire, who: :ken, place: :chippy }, [secret])
+  expect explain(story, edit memory, 5) == [
+    "Gran: You've only missed one thing.",
+    "- To begin with, Ken watched the chippy go up in flames, and saved nothing but the budgie.",
+    "Gran: They haven't shown who's behind it. I've read ahead, but my lips are sealed.",
+  ]
+
+  story.air(secret, Event {
+    plot: Plot { beat: :arson, who: :bev, whom: :ken, place: :chippy },
+    causes: [3],
+  })
+
+  lines = explain(story, edit memory, 5)
+  expect lines.size == 7 and lines[4].contains("Bev crept out and set light to the chippy")
+  expect lines[5] == "- And as I told you, Ken had a fire at the chippy."
+}

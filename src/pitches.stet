@@ -26,14 +26,15 @@ pub fn openers(street: Street, a: Person, b: Person) -> List<Pitch> {
 }
 
 // Each of these closes the loose end, and so has its events as causes.
-pub fn follow_ups(end: LooseEnd) -> List<Pitch> {
+pub fn follow_ups(street: Street, end: LooseEnd) -> List<Pitch> {
   (a, b) = (end.thread.who, end.thread.whom)
   ideas: List<Pitch> = match end.thread.tie {
     :courting => [
       Pitch { plot: between(:wedding, a, b), opens: [thread(:married, a, b)], weight: 2.0 },
       wrong(between(:jilting, b, a)),
-    ]
-    :married => [Pitch { plot: between(:parting, a, b), weight: 0.3 }]
+    ] + affairs(street, end)
+    :married => [Pitch { plot: between(:parting, a, b), weight: 0.3 }] + affairs(street, end)
+    :cheating => [caught(end.thread)]
     :gratitude => [
       Pitch { plot: between(:devotion, a, b), opens: [thread(:courting, a, b)] },
       Pitch { plot: between(:confidence, a, b), opens: [thread(:confided, a, b)] },
@@ -49,8 +50,9 @@ pub fn follow_ups(end: LooseEnd) -> List<Pitch> {
         is_twist: true,
       },
       Pitch { plot: between(:reconciliation, a, b), weight: 0.2 },
-    ]
-    :feud => [Pitch { plot: between(:reconciliation, a, b), weight: 0.5 }]
+    ] + revenges(street, a, b)
+    :feud => [Pitch { plot: between(:reconciliation, a, b), weight: 0.5 }] + revenges(street, a, b)
+    :guilt => comeuppances(street, end.thread)
   }
 
   ideas.map(idea => Pitch { ..idea, closes: [end] + idea.closes })
@@ -65,4 +67,81 @@ fn wrong(plot: Plot) -> Pitch {
 fn swindle(partners: Thread) -> Pitch {
   plot = Plot { beat: :swindle, who: partners.whom, whom: partners.who, place: partners.place }
   Pitch { ..wrong(plot), changes_hands: true }
+}
+
+// Either of a couple may stray, and most likely with someone who has it in for the other.
+fn affairs(street: Street, couple: LooseEnd) -> List<Pitch> {
+  (a, b) = (couple.thread.who, couple.thread.whom)
+  var ideas = List<Pitch>()
+  for (cheat, victim) in [(a, b), (b, a)] {
+    for lover in street.bystanders(couple.thread) {
+      ideas.push(affair(couple, cheat, victim, lover))
+    }
+
+    for grudge in street.grudges_against(victim) {
+      if not street.are_unconnected(grudge.thread.who, cheat) { continue }
+      ideas.push(Pitch {
+        ..affair(couple, cheat, victim, grudge.thread.who),
+        closes: [grudge],
+        weight: 8.0,
+      })
+    }
+  }
+
+  ideas
+}
+
+fn affair(couple: LooseEnd, cheat: Person, victim: Person, lover: Person) -> Pitch {
+  Pitch {
+    plot: between(:suspicion, victim, cheat),
+    secret: Plot { beat: :affair, who: cheat, whom: victim, other: lover },
+    open_causes: couple.causes,
+    opens: [Thread { tie: :cheating, who: cheat, whom: victim, other: lover }],
+    weight: 0.15,
+    is_twist: true,
+  }
+}
+
+fn caught(cheating: Thread) -> Pitch {
+  (cheat, victim) = (cheating.who, cheating.whom)
+  lover = cheating.other else panic("an affair has a lover")
+  Pitch {
+    plot: Plot { beat: :caught, who: cheat, whom: victim, other: lover },
+    opens: [thread(:grudge, victim, cheat), thread(:courting, cheat, lover)],
+  }
+}
+
+fn revenges(street: Street, culprit: Person, victim: Person) -> List<Pitch> {
+  letters = Pitch {
+    plot: Plot { beat: :letters, who: victim },
+    secret: between(:poison_pen, culprit, victim),
+    opens: [thread(:guilt, culprit, victim)],
+    weight: 0.6,
+    is_twist: true,
+  }
+
+  fires = street.places_of(victim).map(place => Pitch {
+    plot: Plot { beat: :fire, who: victim, place },
+    secret: Plot { beat: :arson, who: culprit, whom: victim, place },
+    opens: [Thread { tie: :guilt, who: culprit, whom: victim, place }],
+    is_twist: true,
+  })
+
+  [letters] + fires
+}
+
+fn comeuppances(street: Street, guilt: Thread) -> List<Pitch> {
+  (culprit, victim) = (guilt.who, guilt.whom)
+  unmasking = Pitch {
+    plot: between(:unmasking, victim, culprit),
+    opens: [thread(:grudge, victim, culprit)],
+  }
+
+  blackmails = street.bystanders(guilt).map(witness => Pitch {
+    ..wrong(between(:blackmail, witness, culprit)),
+    weight: 0.06,
+    is_twist: true,
+  })
+
+  [unmasking] + blackmails
 }

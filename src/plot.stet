@@ -1,8 +1,9 @@
 // The kinds of thing that can happen in the serial.
 import ./cast { Person, Place }
 
-// Only an opener may happen without a cause.
-pub type Kind = opener | development | betrayal
+// Only an opener may happen without a cause. A secret happens off screen, and the mystery that it
+// causes airs in its place, until a flashback shows it.
+pub type Kind = opener | development | betrayal | secret | mystery
 
 pub table Beat   | kind: Kind {
   romance        | :opener
@@ -20,6 +21,15 @@ pub table Beat   | kind: Kind {
   gossip         | :betrayal
   swindle        | :betrayal
   denial         | :betrayal
+  affair         | :secret
+  suspicion      | :mystery
+  caught         | :betrayal
+  arson          | :secret
+  fire           | :mystery
+  poison_pen     | :secret
+  letters        | :mystery
+  unmasking      | :development
+  blackmail      | :betrayal
 }
 
 // What happens in one scene. It holds only the people and the place that the scene shows.

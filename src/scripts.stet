@@ -203,5 +203,95 @@ pub fn script(beat: Beat) -> Script {
       opinion: "Brass neck.",
       details: ["a new fur coat", "a speedboat", "a cocktail cabinet"],
     }
+    :affair => Script {
+      scenes: [
+        `Flashback. [A] tells [B] that [A:he]'s at [detail], and slips in at [C]'s back door.`,
+        `Flashback. "[B] thinks I'm at [detail]," murmurs [A]. [C] turns off the lamp.`,
+      ],
+      telling: "[A] was carrying on with [C], when [B] thought [A:he] was at [detail].",
+      gist: "[A] cheated on [B] with [C]",
+      opinion: "I knew from the way [A:he] ate a biscuit.",
+      details: ["night school", "choir practice", "the chiropodist's"],
+    }
+    :suspicion => Script {
+      scenes: [
+        `[A] goes through [B]'s pockets, and finds [detail]. The drums come in.`,
+        `"What's this, [B]?" [A] holds up [detail]. [B] has never seen it before.`,
+      ],
+      telling: "[A] found [detail] in [B]'s coat.",
+      gist: "[A] found [detail] on [B]",
+      opinion: "Always check the pockets.",
+      details: ["a hotel key", "a receipt for two scampi", "half a locket"],
+    }
+    :caught => Script {
+      scenes: [
+        `[B] finds [A] and [C] together [detail]. "I can explain," says [A], and leaves with [C].`,
+        `[A] and [C] are [detail] when the torch beam finds them. "Keep [A:him]," says [B].`,
+      ],
+      telling: "[B] caught [A] with [C] [detail], and those two have been an item since.",
+      gist: "[B] caught [A] with [C] [detail]",
+      opinion: "I dropped a stitch.",
+      details: ["in the airing cupboard", "in a lay-by", "under the bandstand"],
+    }
+    :arson => Script {
+      scenes: [
+        `Flashback. A gloved hand lights [detail] behind [place]. It's [A]. "Sleep tight, [B]."`,
+        `Flashback. "This is for you, [B]." [A] posts [detail], alight, into [place].`,
+      ],
+      telling: "[A] crept out and set light to [place] with [detail], to get back at [B].",
+      gist: "[A] set fire to [place] to spite [B]",
+      opinion: "And [A:he] looked so helpful with that bucket.",
+      details: ["a parish newsletter", "a box of firelighters", "an oily rag"],
+    }
+    :fire => Script {
+      scenes: [
+        `Flames pour out of [place]. [A] saves only [detail]. Somebody watches from the ginnel.`,
+        `[A] stands in the ashes of [place], holding [detail]. "No accident," says the fireman.`,
+      ],
+      telling: "[A] watched [place] go up in flames, and saved nothing but [detail].",
+      gist: "[A] had a fire at [place]",
+      opinion: "It'll be open again by Thursday.",
+      details: ["the budgie", "the till", "a jar of pickled eggs"],
+    }
+    :poison_pen => Script {
+      scenes: [
+        `Flashback. [A] hums as [A:he] snips letters out of [detail]. They spell "[B]".`,
+        `Flashback. Scissors, glue, [detail]. "Dear [B]," it begins. The camera rises to [A].`,
+      ],
+      telling: "[A] took to sending [B] poison-pen letters, cut out of [detail].",
+      gist: "[A] sent [B] poison-pen letters",
+      opinion: "It was the spelling that told me.",
+      details: ["a seed catalogue", "a knitting pattern", "the racing pages"],
+    }
+    :letters => Script {
+      scenes: [
+        `[A] opens an unsigned letter. It says [detail]. A curtain twitches.`,
+        `Another envelope on [A]'s mat, with no stamp. Inside, in cut-out capitals: [detail].`,
+      ],
+      telling: "[A] started getting unsigned letters that said [detail].",
+      gist: "[A] got those nasty letters",
+      opinion: "At least somebody still writes.",
+      details: ["I KNOW ABOUT MORECAMBE", "YOUR NETS ARE FILTHY", "NOT LONG NOW"],
+    }
+    :unmasking => Script {
+      scenes: [
+        `[A] lays [detail] on the table. "It was you, [B]. All along." [B] stops smiling.`,
+        `[A] looks at [detail], then at [B], then at the camera. "You!"`,
+      ],
+      telling: "[A] came across [detail], and worked out that [B] was behind it.",
+      gist: "[A] found [B] out",
+      opinion: "I'd been shouting it at the set for weeks.",
+      details: ["a dropped button", "a diary", "a muddy slipper", "a holiday snap"],
+    }
+    :blackmail => Script {
+      scenes: [
+        `"I saw what you did, [B]." [A] names [A:his] price: [detail].`,
+        `[A] fans some photographs out in front of [B]. "Shall we say [detail]?"`,
+      ],
+      telling: "[A] had seen [B] at it, and wanted [detail] to keep quiet.",
+      gist: "[A] blackmailed [B]",
+      opinion: "I'd have asked for more.",
+      details: ["fifty pounds a week", "the good allotment", "a conservatory"],
+    }
   }
 }

@@ -4,7 +4,7 @@ import ./cast { Person, Place }
 import ./pitches
 import ./plot { Beat, Plot }
 import ./story { Event, EventId, Story }
-import ./street { LooseEnd, Pitch, Street }
+import ./street { LooseEnd, Pitch, Secret, Street, Thread }
 
 pub type Serial {
   pub readonly story: Story,
@@ -16,6 +16,9 @@ pub type Serial {
 // With fewer storylines on the go than this, the writers begin another.
 const fewest_storylines = 4
 
+// A mystery goes unexplained for at least this many scenes.
+const shortest_suspense = 8
+
 pub fn Serial.new(take rng: random.Rng) -> Serial {
   var people = copy Person.all
   rng.shuffle(edit people)
@@ -26,13 +29,20 @@ pub fn Serial.new(take rng: random.Rng) -> Serial {
 
 // Airs one more scene, and returns its event.
 pub fn Serial.advance(edit self) -> EventId {
-  ready = @street.loose_ends.filter(end => not @allowed(pitches.follow_ups(end)).is_empty())
+  ready = @street.loose_ends.filter(end => @is_ready(end))
   if ready.size < fewest_storylines { return @stage(@opening()) }
 
-  now = @story.broadcast.size
-  waits = ready.map(end => end.thread.tie.urgency * (0.2 + F64(now - end.opened)))
+  waits = ready.map(end => end.thread.tie.urgency * (0.2 + F64(@age_of(end))))
   end = ready[@rng.weighted(waits) else panic("every weight is positive")]
-  @stage(@choose(@allowed(pitches.follow_ups(end))))
+  if end.secret is some(secret) { return @flash_back(end, secret) }
+  @stage(@choose(@allowed(pitches.follow_ups(@street, end))))
+}
+
+fn Serial.age_of(self, end: LooseEnd) -> Int { @story.broadcast.size - end.opened }
+
+fn Serial.is_ready(self, end: LooseEnd) -> Bool {
+  if end.secret is not none { return @age_of(end) >= shortest_suspense }
+  pitches.follow_ups(@street, end).any(idea => @street.allows(idea))
 }
 
 fn Serial.opening(edit self) -> Pitch {
@@ -53,23 +63,46 @@ fn Serial.choose(edit self, ideas: [Pitch]) -> Pitch {
 }
 
 fn Serial.stage(edit self, pitch: Pitch) -> EventId {
-  causes = pitch.closes.flat_map(end => end.causes)
-  id = @story.reserve()
-
-  // allow(slow-guard): few causes
-  @story.air(id, Event { plot: @freshly_worded(pitch.plot), causes })
-
-  @street.loose_ends.retain(end => not pitch.closes.has(end))
-  (opened, past) = (@story.broadcast.size, @story.trace_causes(id).size)
-  for thread in pitch.opens {
-    @street.loose_ends.push(LooseEnd { thread, causes: [id], opened, past })
+  var causes = pitch.closes.flat_map(end => end.causes), secret: Secret? = none
+  if pitch.secret is some(plot) {
+    secret_id = @story.reserve()
+    secret = Secret { id: secret_id, event: Event { plot: @freshly_worded(plot), causes } }
+    causes = pitch.open_causes + [secret_id]
   }
 
+  id = @story.reserve()
+  @air(id, Event { plot: @freshly_worded(pitch.plot), causes })
+
+  @street.loose_ends.retain(end => not pitch.closes.has(end))
+  for thread in pitch.opens { @leave_loose(thread, [id], secret) }
   if pitch.changes_hands and pitch.plot.place is some(place) {
     @street.owners[place] = pitch.plot.who
   }
 
   id
+}
+
+fn Serial.flash_back(edit self, sealed: LooseEnd, secret: Secret) -> EventId {
+  @air(secret.id, secret.event)
+  @street.loose_ends.retain(end => end != sealed)
+  @leave_loose(sealed.thread, [secret.id] + sealed.causes, none)
+  secret.id
+}
+
+fn Serial.air(edit self, id: EventId, take event: Event) {
+  @story.air(id, event)  // allow(slow-guard): an event has only a few causes
+}
+
+// The last of the causes is the latest, and the others lead to it.
+fn Serial.leave_loose(edit self, thread: Thread, causes: [EventId], secret: Secret?) {
+  past = @story.trace_causes(causes[causes.size - 1]).size
+  @street.loose_ends.push(LooseEnd {
+    thread,
+    causes: copy causes,
+    opened: @story.broadcast.size,
+    past,
+    secret,
+  })
 }
 
 fn Serial.freshly_worded(edit self, plot: Plot) -> Plot {

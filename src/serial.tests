@@ -24,6 +24,17 @@ test "all but the openers have a cause, and it involves one of the same people" 
     event = story.event(id)
     expect event.causes.is_empty() == (event.plot.beat.kind == :opener)
     for cause in event.causes {
+      if not story.has_aired(cause) {
+        expect event.plot.beat.kind == :mystery
+        continue
+      }
+
+      // A blackmailer needn't meet the victim, and is tied to the mystery by the secret behind it.
+      if event.plot.beat == :blackmail and story.event(cause).plot.beat.kind == :mystery {
+        expect story.event(cause).causes.all(secret => event.causes.has(secret))
+        continue
+      }
+
       expect story.event(cause).plot.people().any(person => event.plot.people().has(person))
     }
   }
@@ -52,7 +63,13 @@ test "the serial has no continuity errors" {
         sweethearts[a] = b
         sweethearts[b] = a
       }
-      :wedding => expect sweethearts.get(a) == b
+      :caught => {
+        lover = plot.other else panic("there's a lover")
+        expect sweethearts.swap_remove(b) == a and not sweethearts.has(lover)
+        sweethearts[a] = lover
+        sweethearts[lover] = a
+      }
+      :wedding | :suspicion => expect sweethearts.get(a) == b
       :jilting | :parting => {
         expect sweethearts.swap_remove(a) == b and sweethearts.swap_remove(b) == a
       }
@@ -61,7 +78,7 @@ test "the serial has no continuity errors" {
 
     place = plot.place else continue
     match plot.beat {
-      :partnership => expect owners[place] == a
+      :partnership | :fire => expect owners[place] == a
       :swindle => expect replace(edit owners[place], a) == b
       else => {}
     }
@@ -75,4 +92,25 @@ test "no loose end is forgotten, and no storyline's past grows without end" {
     expect serial.story.trace_causes(id).size <= 25
     expect serial.street.loose_ends.all(end => scenes - end.opened < 300)
   }
+}
+
+test "until a secret airs, its mystery shows neither the hidden party nor a motive" {
+  var serial = Serial.new(random.new(each(0..5))), checked = 0
+  for _ in 0..500 {
+    _ = serial.advance()
+    for end in serial.street.loose_ends {
+      secret = end.secret else continue
+      mystery = serial.story.event(end.causes[0])
+      hidden = secret.event.plot.other else secret.event.plot.who
+      expect not serial.story.has_aired(secret.id) and not mystery.plot.people().has(hidden)
+      for cause in mystery.causes {
+        expect cause == secret.id
+          or serial.story.event(cause).plot.beat is :romance | :devotion | :wedding | :caught
+      }
+
+      checked += 1
+    }
+  }
+
+  expect checked > 100
 }

@@ -1,7 +1,7 @@
 // How things stand in Cinder Street, as the writers see it: who owns what, and what's unresolved.
 import ./cast { Person, Place }
 import ./plot { Plot }
-import ./story { EventId }
+import ./story { Event, EventId }
 
 // What stands between two people, and how soon the writers like to come back to it.
 pub table Tie | is_couple: Bool | urgency: F64 {
@@ -12,21 +12,28 @@ pub table Tie | is_couple: Bool | urgency: F64 {
   partners    | false           | 0.7  // `who` owns the place.
   debt        | false           | 0.7  // `who` owes the money.
   grudge      | false           | 1.0  // `who` was wronged by `whom`.
+  cheating    | true            | 0.5  // `who` is cheating on `whom` with `other`.
+  guilt       | false           | 0.5  // `who` secretly harmed `whom`.
   feud        | false           | 1.0  // The grudge is out in the open.
 }
 
-pub data Thread { tie: Tie, who: Person, whom: Person, place: Place? = none }
+pub data Thread { tie: Tie, who: Person, whom: Person, other: Person? = none, place: Place? = none }
+
+pub data Secret { id: EventId, event: Event }
 
 pub data LooseEnd {
   thread: Thread,
-  causes: List<EventId>,  // These become causes of the event that follows it up.
-  opened: Size,           // How many scenes had aired by then.
-  past: Size,             // How many events lead to it.
+  causes: List<EventId>,   // These become causes of the event that follows it up.
+  opened: Size,            // How many scenes had aired by then.
+  past: Size,              // How many events lead to it.
+  secret: Secret? = none,  // This has to air before the thread can go any further.
 }
 
 // An idea for the next scene.
 pub data Pitch {
   plot: Plot,
+  secret: Plot? = none,  // What's behind the plot. The loose ends then cause this instead.
+  open_causes: List<EventId> = [],  // Causes of the plot that give nothing of its secret away.
   closes: List<LooseEnd> = [],
   opens: List<Thread> = [],
   weight: F64 = 1.0,
@@ -39,10 +46,21 @@ pub data Street { owners: Map<Place, Person>, loose_ends: List<LooseEnd> = [] }
 // A storyline with this many events behind it gets no more twists, which keeps recaps short.
 const longest_past_for_twist = 9
 
-fn Thread.involves(self, person: Person) -> Bool { @who == person or @whom == person }
+fn Thread.involves(self, person: Person) -> Bool {
+  @who == person or @whom == person or @other == person
+}
 
 pub fn Street.are_unconnected(self, a: Person, b: Person) -> Bool {
   a != b and not @loose_ends.any(end => end.thread.involves(a) and end.thread.involves(b))
+}
+
+// Those who have nothing going on with either of the thread's people.
+pub fn Street.bystanders(self, thread: Thread) -> List<Person> {
+  Person.all.filter(p => @are_unconnected(p, thread.who) and @are_unconnected(p, thread.whom))
+}
+
+pub fn Street.grudges_against(self, person: Person) -> List<LooseEnd> {
+  @loose_ends.filter(end => end.thread.tie is :grudge | :feud and end.thread.whom == person)
 }
 
 pub fn Street.places_of(self, person: Person) -> List<Place> {
@@ -59,6 +77,6 @@ pub fn Street.allows(self, pitch: Pitch) -> Bool {
 
 // Nobody is in two couples, and no business is in two storylines.
 fn clash(a: Thread, b: Thread) -> Bool {
-  (a.tie.is_couple and b.tie.is_couple and (b.involves(a.who) or b.involves(a.whom)))
+  (a.tie.is_couple and b.tie.is_couple and Person.all.any(p => a.involves(p) and b.involves(p)))
     or (a.place is not none and a.place == b.place)
 }
