@@ -41,7 +41,10 @@ pub fn follow_ups(street: Street, end: LooseEnd) -> List<Pitch> {
     ]
     :confided => [wrong(between(:gossip, b, a))]
     :partners => [swindle(end.thread)]
-    :debt => [wrong(between(:denial, a, b))]
+    :debt => [
+      wrong(between(:denial, a, b)),
+      Pitch { plot: between(:absconding, a, b), opens: [thread(:away, a, b)] },
+    ]
     :grudge => [
       Pitch {
         plot: between(:row, a, b),
@@ -51,8 +54,17 @@ pub fn follow_ups(street: Street, end: LooseEnd) -> List<Pitch> {
       },
       Pitch { plot: between(:reconciliation, a, b), weight: 0.2 },
     ] + revenges(street, a, b)
-    :feud => [Pitch { plot: between(:reconciliation, a, b), weight: 0.5 }] + revenges(street, a, b)
+    :feud => [
+      Pitch { plot: between(:reconciliation, a, b), weight: 0.3 },
+      Pitch { plot: between(:exile, b, a), opens: [thread(:away, b, a)], is_twist: true },
+    ] + revenges(street, a, b)
     :guilt => comeuppances(street, end.thread)
+    :charges => [
+      Pitch { plot: between(:arrest, a, b), opens: [thread(:jailed, a, b)] },
+      Pitch { plot: between(:reconciliation, b, a), weight: 0.2 },
+    ]
+    :away => [wrong(between(:homecoming, a, b))]
+    :jailed => [Pitch { plot: between(:release, a, b), opens: [thread(:grudge, a, b)] }]
   }
 
   ideas.map(idea => Pitch { ..idea, closes: [end] + idea.closes })
@@ -132,9 +144,12 @@ fn revenges(street: Street, culprit: Person, victim: Person) -> List<Pitch> {
 
 fn comeuppances(street: Street, guilt: Thread) -> List<Pitch> {
   (culprit, victim) = (guilt.who, guilt.whom)
+  was_arson = guilt.place is not none
   unmasking = Pitch {
     plot: between(:unmasking, victim, culprit),
-    opens: [thread(:grudge, victim, culprit)],
+    opens: [
+      if was_arson { thread(:charges, culprit, victim) } else { thread(:grudge, victim, culprit) },
+    ],
   }
 
   blackmails = street.bystanders(guilt).map(witness => Pitch {

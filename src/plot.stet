@@ -3,7 +3,7 @@ import ./cast { Person, Place }
 
 // Only an opener may happen without a cause. A secret happens off screen, and the mystery that it
 // causes airs in its place, until a flashback shows it.
-pub type Kind = opener | development | betrayal | secret | mystery
+pub type Kind = opener | development | betrayal | departure | comeback | secret | mystery
 
 pub table Beat   | kind: Kind {
   romance        | :opener
@@ -30,6 +30,11 @@ pub table Beat   | kind: Kind {
   letters        | :mystery
   unmasking      | :development
   blackmail      | :betrayal
+  absconding     | :departure
+  exile          | :departure
+  arrest         | :departure
+  homecoming     | :comeback
+  release        | :comeback
 }
 
 // What happens in one scene. It holds only the people and the place that the scene shows.

@@ -293,5 +293,55 @@ pub fn script(beat: Beat) -> Script {
       opinion: "I'd have asked for more.",
       details: ["fifty pounds a week", "the good allotment", "a conservatory"],
     }
+    :absconding => Script {
+      scenes: [
+        `[A] boards the night coach to [detail], with [B]'s savings in a carrier bag.`,
+        `[B] hammers on [A]'s door. The house is bare, but for a brochure about [detail].`,
+      ],
+      telling: "[A] did a moonlight flit to [detail], and took [B]'s money with [A:him].",
+      gist: "[A] ran off to [detail] with [B]'s money",
+      opinion: "Took the light bulbs too.",
+      details: ["Benidorm", "Torquay", "the Isle of Man"],
+    }
+    :exile => Script {
+      scenes: [
+        `"You win, [B]." [A] takes a taxi to [detail], and gazes out of the back window.`,
+        `[A] leaves for [detail] with one suitcase. [B] watches from a doorway, eating an apple.`,
+      ],
+      telling: "[A] couldn't stand any more of [B], and left for [detail] for ever.",
+      gist: "[B] drove [A] away to [detail]",
+      opinion: "Doing panto, I heard.",
+      details: ["Canada", "an oil rig", "a cousin's in Leeds", "a religious retreat", "Portugal"],
+    }
+    :arrest => Script {
+      scenes: [
+        `[B] points across the courtroom. [A] gets [detail], and is taken down.`,
+        `The judge makes it [detail]. [A] mouths something at [B] from the dock.`,
+      ],
+      telling: "[B] went to the police, and [A] was sent down for [detail].",
+      gist: "[B] got [A] sent to prison",
+      opinion: "I bet [A:he] won't serve a fortnight.",
+      details: ["five years", "seven years", "twelve years"],
+    }
+    :homecoming => Script {
+      scenes: [
+        `A taxi draws up. Out steps [A], with [detail]. [B] drops a bottle of milk.`,
+        `"Hello, [B]. Miss me?" It's [A], in the doorway, with [detail].`,
+      ],
+      telling: "[A] came back, bold as brass, with [detail], and walked straight into [B].",
+      gist: "[A] came back and faced [B]",
+      opinion: "They always come back.",
+      details: ["a suntan", "a completely different face", "a small dog", "an accent", "a limp"],
+    }
+    :release => Script {
+      scenes: [
+        `The prison gate shuts behind [A], who's out [detail]. "Now then, [B]."`,
+        `[B] answers the door. It's [A], let out [detail], and not smiling.`,
+      ],
+      telling: "[A] was let out [detail], and had spent every day inside thinking about [B].",
+      gist: "[A] got out of prison and went looking for [B]",
+      opinion: "That went quick.",
+      details: ["on a technicality", "for good behaviour", "by a clerical error"],
+    }
   }
 }

@@ -114,3 +114,13 @@ test "until a secret airs, its mystery shows neither the hidden party nor a moti
 
   expect checked > 100
 }
+
+test "nobody appears while they're gone, or comes back without leaving" {
+  var gone = Set<Person>()
+  for plot in aired_plots(serial_after(each(0..10), 1000).story) {
+    if plot.beat.kind == :secret { continue }  // A flashback shows an earlier time.
+    if plot.beat.kind == :comeback { expect gone.swap_remove(plot.who) }
+    expect not gone.has_any(Set.of(plot.people()))
+    if plot.beat.kind == :departure { gone.add(plot.who) }
+  }
+}

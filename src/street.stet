@@ -4,17 +4,20 @@ import ./plot { Plot }
 import ./story { Event, EventId }
 
 // What stands between two people, and how soon the writers like to come back to it.
-pub table Tie | is_couple: Bool | urgency: F64 {
-  courting    | true            | 1.0
-  married     | true            | 0.3
-  gratitude   | false           | 1.0  // `who` was saved by `whom`.
-  confided    | false           | 1.0  // `who` told `whom` something shameful.
-  partners    | false           | 0.7  // `who` owns the place.
-  debt        | false           | 0.7  // `who` owes the money.
-  grudge      | false           | 1.0  // `who` was wronged by `whom`.
-  cheating    | true            | 0.5  // `who` is cheating on `whom` with `other`.
-  guilt       | false           | 0.5  // `who` secretly harmed `whom`.
-  feud        | false           | 1.0  // The grudge is out in the open.
+pub table Tie | is_couple: Bool | is_absence: Bool | urgency: F64 {
+  courting    | true            | false            | 1.0
+  married     | true            | false            | 0.3
+  cheating    | true            | false            | 0.5   // `who` cheats, with `other`.
+  gratitude   | false           | false            | 1.0   // `who` was saved.
+  confided    | false           | false            | 1.0   // `who` has owned up.
+  partners    | false           | false            | 0.7   // `who` owns the place.
+  debt        | false           | false            | 0.7   // `who` owes the money.
+  grudge      | false           | false            | 1.0   // `who` was wronged.
+  feud        | false           | false            | 1.0   // The grudge is in the open.
+  guilt       | false           | false            | 0.5   // `who` did harm in secret.
+  charges     | false           | false            | 2.0   // `who` faces trial.
+  away        | false           | true             | 0.15  // In an absence, `who` is gone.
+  jailed      | false           | true             | 0.15
 }
 
 pub data Thread { tie: Tie, who: Person, whom: Person, other: Person? = none, place: Place? = none }
@@ -46,6 +49,9 @@ pub data Street { owners: Map<Place, Person>, loose_ends: List<LooseEnd> = [] }
 // A storyline with this many events behind it gets no more twists, which keeps recaps short.
 const longest_past_for_twist = 9
 
+// This leaves enough people in the street to begin a storyline with.
+const most_absent = 3
+
 fn Thread.involves(self, person: Person) -> Bool {
   @who == person or @whom == person or @other == person
 }
@@ -70,9 +76,15 @@ pub fn Street.places_of(self, person: Person) -> List<Place> {
 // Whether the pitch fits with all the loose ends that it leaves open.
 pub fn Street.allows(self, pitch: Pitch) -> Bool {
   if pitch.is_twist and pitch.closes.sum(end => end.past) > longest_past_for_twist { return false }
-  @loose_ends.all(
-    end => pitch.closes.has(end) or not pitch.opens.any(new => clash(new, end.thread))
-  )
+  others = @loose_ends.filter(end => not pitch.closes.has(end)).map(end => end.thread)
+  absent = others.filter(thread => thread.tie.is_absence).map(thread => thread.who)
+  if absent.size + pitch.opens.count(thread => thread.tie.is_absence) > most_absent { return false }
+  if absent.any(person => pitch.needs(person)) { return false }
+  not pitch.opens.any(new => others.any(other => clash(new, other)))
+}
+
+fn Pitch.needs(self, person: Person) -> Bool {
+  @plot.people().has(person) or (@secret is some(secret) and secret.people().has(person))
 }
 
 // Nobody is in two couples, and no business is in two storylines.
