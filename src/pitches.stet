@@ -12,6 +12,7 @@ pub fn openers(street: Street, a: Person, b: Person) -> List<Pitch> {
     Pitch { plot: between(:romance, a, b), opens: [thread(:courting, a, b)], weight: 2.0 },
     Pitch { plot: between(:rescue, a, b), opens: [thread(:gratitude, b, a)] },
     Pitch { plot: between(:loan, a, b), opens: [thread(:debt, b, a)] },
+    Pitch { plot: between(:visiting, a, b), opens: [thread(:prospects, a, b)] },
     Pitch { plot: between(:snub, a, b), opens: [thread(:grudge, b, a)] },
   ]
 
@@ -27,7 +28,7 @@ pub fn openers(street: Street, a: Person, b: Person) -> List<Pitch> {
 
 // Each of these closes the loose end, and so has its events as causes.
 pub fn follow_ups(street: Street, end: LooseEnd) -> List<Pitch> {
-  (a, b) = (end.thread.who, end.thread.whom)
+  (a, b, place) = (end.thread.who, end.thread.whom, end.thread.place)
   ideas: List<Pitch> = match end.thread.tie {
     :courting => [
       Pitch { plot: between(:wedding, a, b), opens: [thread(:married, a, b)], weight: 2.0 },
@@ -40,7 +41,7 @@ pub fn follow_ups(street: Street, end: LooseEnd) -> List<Pitch> {
       Pitch { plot: between(:confidence, a, b), opens: [thread(:confided, a, b)] },
     ]
     :confided => [wrong(between(:gossip, b, a))]
-    :partners => [swindle(end.thread)]
+    :partners => [seizure(Plot { beat: :swindle, who: b, whom: a, place })]
     :debt => [
       wrong(between(:denial, a, b)),
       Pitch { plot: between(:absconding, a, b), opens: [thread(:away, a, b)] },
@@ -57,7 +58,9 @@ pub fn follow_ups(street: Street, end: LooseEnd) -> List<Pitch> {
     :feud => [
       Pitch { plot: between(:reconciliation, a, b), weight: 0.3 },
       Pitch { plot: between(:exile, b, a), opens: [thread(:away, b, a)], is_twist: true },
-    ] + revenges(street, a, b)
+    ]
+      + revenges(street, a, b)
+      + vanishings(street, b, a)
     :guilt => comeuppances(street, end.thread)
     :charges => [
       Pitch { plot: between(:arrest, a, b), opens: [thread(:jailed, a, b)] },
@@ -65,6 +68,10 @@ pub fn follow_ups(street: Street, end: LooseEnd) -> List<Pitch> {
     ]
     :away => [wrong(between(:homecoming, a, b))]
     :jailed => [Pitch { plot: between(:release, a, b), opens: [thread(:grudge, a, b)] }]
+    :prospects => [wrong(between(:legacy, a, b))]
+    :missing => wills(street, end.thread)
+    :mourned => [survival(end.thread)]
+    :in_hiding => [seizure(Plot { beat: :resurrection, who: a, whom: b, place })]
   }
 
   ideas.map(idea => Pitch { ..idea, closes: [end] + idea.closes })
@@ -76,10 +83,7 @@ fn wrong(plot: Plot) -> Pitch {
   Pitch { plot, opens: [thread(:grudge, victim, plot.who)] }
 }
 
-fn swindle(partners: Thread) -> Pitch {
-  plot = Plot { beat: :swindle, who: partners.whom, whom: partners.who, place: partners.place }
-  Pitch { ..wrong(plot), changes_hands: true }
-}
+fn seizure(plot: Plot) -> Pitch { Pitch { ..wrong(plot), changes_hands: true } }
 
 // Either of a couple may stray, and most likely with someone who has it in for the other.
 fn affairs(street: Street, couple: LooseEnd) -> List<Pitch> {
@@ -159,4 +163,45 @@ fn comeuppances(street: Street, guilt: Thread) -> List<Pitch> {
   })
 
   [unmasking] + blackmails
+}
+
+// Only those with something to leave are worth killing off, and best of all if they'll be missed.
+fn vanishings(street: Street, owner: Person, enemy: Person) -> List<Pitch> {
+  street.places_of(owner).map(place => Pitch {
+    plot: between(:vanishing, owner, enemy),
+    opens: [Thread { tie: :missing, who: owner, whom: enemy, place }],
+    weight: if street.affections_of(owner).is_empty() { 1.0 } else { 6.0 },
+    is_twist: true,
+  })
+}
+
+// The place goes to a loved one, unless their romance is a long story itself, or else to the enemy.
+fn wills(street: Street, missing: Thread) -> List<Pitch> {
+  bequests = street.affections_of(missing.who).filter(end => end.past <= 4).map(affection => {
+    heir = if affection.thread.who == missing.who {
+      affection.thread.whom
+    } else {
+      affection.thread.who
+    }
+
+    Pitch { ..will(:bequest, missing, heir), closes: [affection], weight: 20.0 }
+  })
+
+  bequests + [will(:spiteful_will, missing, missing.whom)]
+}
+
+fn will(beat: Beat, missing: Thread, heir: Person) -> Pitch {
+  Pitch {
+    plot: Plot { beat, who: heir, whom: missing.who, place: missing.place },
+    opens: [Thread { ..missing, tie: :mourned, whom: heir }],
+    changes_hands: true,
+  }
+}
+
+fn survival(mourned: Thread) -> Pitch {
+  Pitch {
+    plot: Plot { beat: :message, who: mourned.whom },
+    secret: between(:survival, mourned.who, mourned.whom),
+    opens: [Thread { ..mourned, tie: :in_hiding }],
+  }
 }

@@ -3,7 +3,15 @@ import ./cast { Person, Place }
 
 // Only an opener may happen without a cause. A secret happens off screen, and the mystery that it
 // causes airs in its place, until a flashback shows it.
-pub type Kind = opener | development | betrayal | departure | comeback | secret | mystery
+pub type Kind =
+  | opener
+  | development
+  | betrayal
+  | inheritance
+  | departure
+  | comeback
+  | secret
+  | mystery
 
 pub table Beat   | kind: Kind {
   romance        | :opener
@@ -11,6 +19,7 @@ pub table Beat   | kind: Kind {
   partnership    | :opener
   loan           | :opener
   snub           | :opener
+  visiting       | :opener
   wedding        | :development
   parting        | :development
   devotion       | :development
@@ -35,6 +44,13 @@ pub table Beat   | kind: Kind {
   arrest         | :departure
   homecoming     | :comeback
   release        | :comeback
+  legacy         | :inheritance
+  vanishing      | :departure
+  bequest        | :inheritance
+  spiteful_will  | :inheritance
+  survival       | :secret
+  message        | :mystery
+  resurrection   | :comeback
 }
 
 // What happens in one scene. It holds only the people and the place that the scene shows.

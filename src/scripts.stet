@@ -343,5 +343,85 @@ pub fn script(beat: Beat) -> Script {
       opinion: "That went quick.",
       details: ["on a technicality", "for good behaviour", "by a clerical error"],
     }
+    :visiting => Script {
+      scenes: [
+        `[A] plumps a pillow for [B]'s rich [detail]. "Family never visit, do they?"`,
+        `[A] calls on [B]'s rich [detail] with grapes, and has a good look at the silver.`,
+      ],
+      telling: "[A] started taking soup round to [B]'s rich [detail], who had a cough.",
+      gist: "[A] made a fuss of [B]'s rich [detail]",
+      opinion: "Nobody likes making soup that much.",
+      details: ["great-aunt", "uncle", "godmother", "second cousin", "old nanny"],
+    }
+    :legacy => Script {
+      scenes: [
+        `The solicitor reads on. "My fortune to [A], who visited. To [B], [detail]."`,
+        `"Everything? To [A]?" [B] leaves the reading of the will with [detail].`,
+      ],
+      telling: "the old dear died and left [A] the lot, and all [B] got was [detail].",
+      gist: "[A] inherited the fortune, and [B] got [detail]",
+      opinion: "Where there's a will, there's a relative.",
+      details: ["a stuffed owl", "a rude parrot", "the commode"],
+    }
+    :vanishing => Script {
+      scenes: [
+        `"You'll be sorry, [B]." [A] storms off. By dawn there's only [A:his] hat, [detail].`,
+        `A policeman shows [B] a shoe, found [detail]. It's [A]'s. "Had you quarrelled?"`,
+      ],
+      telling: "[A] stormed off from [B], vanished [detail], and was given up for dead.",
+      gist: "[A] was given up for dead, after falling out with [B]",
+      opinion: "They did a lovely buffet.",
+      details: ["at the end of the pier", "on the moors", "by the weir"],
+    }
+    :bequest => Script {
+      scenes: [
+        `[B]'s will turns up in [detail]. "I leave [place] to [A], who was good to me."`,
+        `[A], in black, finds [B]'s will in [detail]. It leaves [A:him] [place].`,
+      ],
+      telling: "[B]'s will turned up in [detail], and left [place] to [B:his] dear [A].",
+      gist: "[A] inherited [place] from [B]",
+      opinion: "Black suits [A:him].",
+      details: ["the bread bin", "a biscuit tin", "the piano stool"],
+    }
+    :spiteful_will => Script {
+      scenes: [
+        `[B]'s will is read. "To [A] I leave [place], and [detail]. I hope it chokes you."`,
+        `"Me? [B] hated me!" But [A] has been left [place], along with [detail].`,
+      ],
+      telling: "[B]'s will left [place] to [A], of all people, along with [detail].",
+      gist: "[A] inherited [place] from [B], out of spite",
+      opinion: "I'm doing the same with this roof.",
+      details: ["the dry rot", "nine years of tax", "the mice"],
+    }
+    :survival => Script {
+      scenes: [
+        `Flashback. In [detail], someone reads that [B] has inherited, and reaches for a pen. It's [A]!`,
+        `Flashback. [A] is alive, in [detail], and licking a stamp. "Enjoy it while you can, [B]."`,
+      ],
+      telling: "[A] was alive all along, in [detail], and sent [B] a little something.",
+      gist: "[A] was alive, and writing to [B]",
+      opinion: "And after I sent a wreath.",
+      details: ["a caravan at Filey", "a lighthouse", "a Belgian hospital"],
+    }
+    :message => Script {
+      scenes: [
+        `[A] turns over a postcard of [detail]. It says only KEEP IT WARM FOR ME.`,
+        `A postcard of [detail] falls from [A]'s hand. No name. Just SEE YOU SOON.`,
+      ],
+      telling: "[A] got an unsigned postcard of [detail], and had to sit down.",
+      gist: "[A] got that postcard of [detail]",
+      opinion: "Second-class stamp, too.",
+      details: ["a donkey", "a gasworks", "a floral clock"],
+    }
+    :resurrection => Script {
+      scenes: [
+        `The door of [place] opens. It's [A], alive, [detail]. "You're in my chair, [B]."`,
+        `[B] screams. [A] is back from the dead, [detail], and wants the keys to [place].`,
+      ],
+      telling: "[A] walked in from the dead, [detail], and took [place] back off [B].",
+      gist: "[A] came back from the dead and took [place] off [B]",
+      opinion: "Your grandad never made the effort.",
+      details: ["in an eyepatch", "soaking wet", "two stone lighter"],
+    }
   }
 }

@@ -16,7 +16,7 @@ pub type Serial {
 // With fewer storylines on the go than this, the writers begin another.
 const fewest_storylines = 4
 
-// A mystery or an absence lasts for at least this many scenes.
+// A mystery goes unexplained for at least this many scenes.
 const shortest_suspense = 8
 
 pub fn Serial.new(take rng: random.Rng) -> Serial {
@@ -41,9 +41,8 @@ pub fn Serial.advance(edit self) -> EventId {
 fn Serial.age_of(self, end: LooseEnd) -> Int { @story.broadcast.size - end.opened }
 
 fn Serial.is_ready(self, end: LooseEnd) -> Bool {
-  is_suspenseful = end.secret is not none or end.thread.tie.is_absence
-  if is_suspenseful and @age_of(end) < shortest_suspense { return false }
-  if end.secret is not none { return true }
+  if end.secret is not none { return @age_of(end) >= shortest_suspense }
+  if @age_of(end) < end.thread.tie.rest { return false }
   pitches.follow_ups(@street, end).any(idea => @street.allows(idea))
 }
 

@@ -69,6 +69,10 @@ test "the serial has no continuity errors" {
         sweethearts[a] = lover
         sweethearts[lover] = a
       }
+      :bequest if sweethearts.get(a) == b => {
+        _ = sweethearts.swap_remove(a)
+        _ = sweethearts.swap_remove(b)
+      }
       :wedding | :suspicion => expect sweethearts.get(a) == b
       :jilting | :parting => {
         expect sweethearts.swap_remove(a) == b and sweethearts.swap_remove(b) == a
@@ -79,7 +83,8 @@ test "the serial has no continuity errors" {
     place = plot.place else continue
     match plot.beat {
       :partnership | :fire => expect owners[place] == a
-      :swindle => expect replace(edit owners[place], a) == b
+      :swindle | :bequest | :spiteful_will | :resurrection =>
+        expect replace(edit owners[place], a) == b
       else => {}
     }
   }
@@ -119,6 +124,11 @@ test "nobody appears while they're gone, or comes back without leaving" {
   var gone = Set<Person>()
   for plot in aired_plots(serial_after(each(0..10), 1000).story) {
     if plot.beat.kind == :secret { continue }  // A flashback shows an earlier time.
+    if plot.beat is :bequest | :spiteful_will {
+      expect not gone.has(plot.who) and plot.whom is some(departed) and gone.has(departed)
+      continue
+    }
+
     if plot.beat.kind == :comeback { expect gone.swap_remove(plot.who) }
     expect not gone.has_any(Set.of(plot.people()))
     if plot.beat.kind == :departure { gone.add(plot.who) }

@@ -3,21 +3,26 @@ import ./cast { Person, Place }
 import ./plot { Plot }
 import ./story { Event, EventId }
 
-// What stands between two people, and how soon the writers like to come back to it.
-pub table Tie | is_couple: Bool | is_absence: Bool | urgency: F64 {
-  courting    | true            | false            | 1.0
-  married     | true            | false            | 0.3
-  cheating    | true            | false            | 0.5   // `who` cheats, with `other`.
-  gratitude   | false           | false            | 1.0   // `who` was saved.
-  confided    | false           | false            | 1.0   // `who` has owned up.
-  partners    | false           | false            | 0.7   // `who` owns the place.
-  debt        | false           | false            | 0.7   // `who` owes the money.
-  grudge      | false           | false            | 1.0   // `who` was wronged.
-  feud        | false           | false            | 1.0   // The grudge is in the open.
-  guilt       | false           | false            | 0.5   // `who` did harm in secret.
-  charges     | false           | false            | 2.0   // `who` faces trial.
-  away        | false           | true             | 0.15  // In an absence, `who` is gone.
-  jailed      | false           | true             | 0.15
+// What stands between two people. The writers leave it alone for `rest` scenes, and then come back
+// to it sooner if it has more `urgency`. In an absence, it's the thread's `who` that is gone.
+pub table Tie | is_couple: Bool | is_absence: Bool | rest: Size | urgency: F64 {
+  courting    | true            | false            | 4          | 1.0
+  married     | true            | false            | 25         | 0.3
+  cheating    | true            | false            | 0          | 0.5  // `who` cheats.
+  gratitude   | false           | false            | 0          | 1.0  // `who` was saved.
+  confided    | false           | false            | 0          | 1.0  // `who` confided.
+  partners    | false           | false            | 0          | 0.7  // `who` is the owner.
+  debt        | false           | false            | 0          | 0.7  // `who` owes.
+  prospects   | false           | false            | 0          | 0.7  // `who` may inherit.
+  grudge      | false           | false            | 0          | 1.0  // `who` was wronged.
+  feud        | false           | false            | 0          | 1.0  // `who` made a scene.
+  guilt       | false           | false            | 0          | 0.5  // `who` did it.
+  charges     | false           | false            | 0          | 2.0  // `who` faces trial.
+  away        | false           | true             | 10         | 0.2
+  jailed      | false           | true             | 10         | 0.2
+  missing     | false           | true             | 0          | 2.0
+  mourned     | false           | true             | 6          | 0.5  // `whom` is the heir.
+  in_hiding   | false           | true             | 0          | 1.0
 }
 
 pub data Thread { tie: Tie, who: Person, whom: Person, other: Person? = none, place: Place? = none }
@@ -67,6 +72,15 @@ pub fn Street.bystanders(self, thread: Thread) -> List<Person> {
 
 pub fn Street.grudges_against(self, person: Person) -> List<LooseEnd> {
   @loose_ends.filter(end => end.thread.tie is :grudge | :feud and end.thread.whom == person)
+}
+
+// The ties to anyone whom the person loves, or owes their life to.
+pub fn Street.affections_of(self, person: Person) -> List<LooseEnd> {
+  @loose_ends.filter(end => match end.thread.tie {
+    :courting | :married => end.thread.involves(person)
+    :gratitude => end.thread.who == person
+    else => false
+  })
 }
 
 pub fn Street.places_of(self, person: Person) -> List<Place> {
