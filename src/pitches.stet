@@ -53,7 +53,7 @@ pub fn follow_ups(street: Street, end: LooseEnd) -> List<Pitch> {
         weight: 2.0,
         is_twist: true,
       },
-      Pitch { plot: between(:reconciliation, a, b), weight: 0.2 },
+      Pitch { plot: between(:reconciliation, a, b), weight: 0.4 },
     ] + revenges(street, a, b)
     :feud => [
       Pitch { plot: between(:reconciliation, a, b), weight: 0.3 },
@@ -61,6 +61,7 @@ pub fn follow_ups(street: Street, end: LooseEnd) -> List<Pitch> {
     ]
       + revenges(street, a, b)
       + vanishings(street, b, a)
+    :plotting => [wrong(Plot { beat: :framing, who: a, whom: b, other: end.thread.other })]
     :guilt => comeuppances(street, end.thread)
     :charges => [
       Pitch { plot: between(:arrest, a, b), opens: [thread(:jailed, a, b)] },
@@ -128,22 +129,41 @@ fn caught(cheating: Thread) -> Pitch {
 }
 
 fn revenges(street: Street, culprit: Person, victim: Person) -> List<Pitch> {
-  letters = Pitch {
-    plot: Plot { beat: :letters, who: victim },
-    secret: between(:poison_pen, culprit, victim),
-    opens: [thread(:guilt, culprit, victim)],
-    weight: 0.6,
-    is_twist: true,
+  var ideas: List<Pitch> = [
+    Pitch { plot: between(:ruination, culprit, victim), weight: 0.15 },  // This is the last word.
+    crime(between(:poison_pen, culprit, victim), :letters),
+    crime(between(:kidnapping, culprit, victim), :ransom),
+  ]
+
+  for place in street.places_of(victim) {
+    ideas.push(crime(Plot { beat: :arson, who: culprit, whom: victim, place }, :fire))
   }
 
-  fires = street.places_of(victim).map(place => Pitch {
-    plot: Plot { beat: :fire, who: victim, place },
-    secret: Plot { beat: :arson, who: culprit, whom: victim, place },
-    opens: [Thread { tie: :guilt, who: culprit, whom: victim, place }],
-    is_twist: true,
-  })
+  for grudge in street.grudges_against(victim) {
+    ally = grudge.thread.who
+    if not street.are_unconnected(culprit, ally) { continue }
+    ideas.push(Pitch {
+      plot: Plot { beat: :conspiracy, who: culprit, whom: victim, other: ally },
+      closes: [grudge],
+      opens: [Thread { tie: :plotting, who: culprit, whom: victim, other: ally }],
+      weight: 8.0,
+      is_twist: true,
+    })
+  }
 
-  [letters] + fires
+  ideas
+}
+
+// The mystery that airs shows only the victim, and the place if there is one.
+fn crime(deed: Plot, mystery: Beat) -> Pitch {
+  victim = deed.whom else panic("a crime has a victim")
+  Pitch {
+    plot: Plot { beat: mystery, who: victim, place: deed.place },
+    secret: deed,
+    opens: [Thread { tie: :guilt, who: deed.who, whom: victim, place: deed.place }],
+    weight: 0.25,
+    is_twist: true,
+  }
 }
 
 fn comeuppances(street: Street, guilt: Thread) -> List<Pitch> {
@@ -170,14 +190,14 @@ fn vanishings(street: Street, owner: Person, enemy: Person) -> List<Pitch> {
   street.places_of(owner).map(place => Pitch {
     plot: between(:vanishing, owner, enemy),
     opens: [Thread { tie: :missing, who: owner, whom: enemy, place }],
-    weight: if street.affections_of(owner).is_empty() { 1.0 } else { 6.0 },
+    weight: if street.affections_of(owner).is_empty() { 1.5 } else { 20.0 },
     is_twist: true,
   })
 }
 
 // The place goes to a loved one, unless their romance is a long story itself, or else to the enemy.
 fn wills(street: Street, missing: Thread) -> List<Pitch> {
-  bequests = street.affections_of(missing.who).filter(end => end.past <= 4).map(affection => {
+  bequests = street.affections_of(missing.who).filter(end => end.past.size <= 6).map(affection => {
     heir = if affection.thread.who == missing.who {
       affection.thread.whom
     } else {

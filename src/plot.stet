@@ -37,7 +37,12 @@ pub table Beat   | kind: Kind {
   fire           | :mystery
   poison_pen     | :secret
   letters        | :mystery
+  kidnapping     | :secret
+  ransom         | :mystery
   unmasking      | :development
+  ruination      | :betrayal
+  conspiracy     | :development
+  framing        | :betrayal
   blackmail      | :betrayal
   absconding     | :departure
   exile          | :departure

@@ -120,7 +120,7 @@ pub fn script(beat: Beat) -> Script {
         `"You're the only one I trust, [B]." [A] admits that [A:he] [detail].`,
         `[A] draws the curtains, swears [B] to silence, and whispers that [A:he] [detail].`,
       ],
-      telling: "[A] trusted [B] after that, and let on that [A:he] [detail].",
+      telling: "[A] came to trust [B], and let on that [A:he] [detail].",
       gist: "[A] told [B] that [A:he] [detail]",
       opinion: "Some things you take to the grave.",
       details: [
@@ -422,6 +422,56 @@ pub fn script(beat: Beat) -> Script {
       gist: "[A] came back from the dead and took [place] off [B]",
       opinion: "Your grandad never made the effort.",
       details: ["in an eyepatch", "soaking wet", "two stone lighter"],
+    }
+    :kidnapping => Script {
+      scenes: [
+        `Flashback. [A] zips [B]'s pride and joy into [detail], and strolls off whistling.`,
+        `Flashback. Something scratches inside [detail]. "[B] will miss you," says [A].`,
+      ],
+      telling: "[A] smuggled [B]'s pet away in [detail].",
+      gist: "[A] kidnapped [B]'s pet",
+      opinion: "It had put weight on, if anything.",
+      details: ["a bowling bag", "a shopping trolley", "a tuba case"],
+    }
+    :ransom => Script {
+      scenes: [
+        `[A] calls and calls for [A:his] [detail]. On the step lies a ransom note.`,
+        `The phone rings. "We have your [detail]," says a muffled voice. [A] slides down the wall.`,
+      ],
+      telling: "[A]'s [detail] disappeared, and somebody wanted a ransom.",
+      gist: "[A]'s [detail] was held to ransom",
+      opinion: "Best actor in it, that animal.",
+      details: ["whippet", "ferret", "show rabbit", "tortoise", "Pekinese"],
+    }
+    :ruination => Script {
+      scenes: [
+        `[A] rings [detail] about [B], and gives [A:his] own name. "Spell it right."`,
+        `There are two men from [detail] on [B]'s step. Across the road, [A] raises a teacup.`,
+      ],
+      telling: "[A] reported [B] to [detail], and didn't care who knew.",
+      gist: "[A] shopped [B] to [detail]",
+      opinion: "Nobody likes a grass.",
+      details: ["the tax office", "the TV licence people", "the health inspector"],
+    }
+    :conspiracy => Script {
+      scenes: [
+        `[A] meets [C] [detail]. "You hate [B]. I hate [B]." They shake on it.`,
+        `Two heads bend close [detail]. "[B] has it coming," says [A]. [C] nods.`,
+      ],
+      telling: "[A] and [C] met [detail], and found that they'd both had enough of [B].",
+      gist: "[A] and [C] ganged up on [B]",
+      opinion: "You could see them from the street.",
+      details: ["in the snug", "on the multi-storey roof", "behind the bins"],
+    }
+    :framing => Script {
+      scenes: [
+        `Everyone stares as [detail] falls out of [B]'s bag. [A] winks at [C].`,
+        `[A] keeps watch while [C] plants [detail] on [B]. "Stop, thief!" they cry.`,
+      ],
+      telling: "[A] and [C] planted [detail] on [B], and cried thief.",
+      gist: "[A] and [C] framed [B]",
+      opinion: "As if [B] had the brains.",
+      details: ["the Christmas club money", "the mayor's chain", "the darts trophy"],
     }
   }
 }

@@ -59,8 +59,12 @@ fn Serial.allowed(self, ideas: [Pitch]) -> List<Pitch> {
   ideas.filter(idea => @street.allows(idea))
 }
 
+// A beat that has aired lately is less likely to be chosen again.
 fn Serial.choose(edit self, ideas: [Pitch]) -> Pitch {
-  ideas[@rng.weighted(ideas.map(idea => idea.weight)) else panic("there's an idea to choose")]
+  lately = @story.broadcast.last_items(30).map(id => @story.event(id).plot.beat)
+  weights =
+    ideas.map(idea => idea.weight * F64(0.4).powi(lately.count(beat => beat == idea.plot.beat)))
+  ideas[@rng.weighted(weights) else panic("there's an idea to choose")]
 }
 
 fn Serial.stage(edit self, pitch: Pitch) -> EventId {
@@ -96,7 +100,7 @@ fn Serial.air(edit self, id: EventId, take event: Event) {
 
 // The last of the causes is the latest, and the others lead to it.
 fn Serial.leave_loose(edit self, thread: Thread, causes: [EventId], secret: Secret?) {
-  past = @story.trace_causes(causes[causes.size - 1]).size
+  past = @story.trace_causes(causes[causes.size - 1]).map(id => @story.event(id).plot.beat)
   @street.loose_ends.push(LooseEnd {
     thread,
     causes: copy causes,

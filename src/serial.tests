@@ -134,3 +134,8 @@ test "nobody appears while they're gone, or comes back without leaving" {
     if plot.beat.kind == :departure { gone.add(plot.who) }
   }
 }
+
+test "no beat takes up more than a tenth of the serial" {
+  plots = aired_plots(serial_after(each(0..3), 2000).story)
+  expect Beat.all.filter(beat => plots.count(plot => plot.beat == beat) > 200) == []
+}

@@ -1,6 +1,6 @@
 // How things stand in Cinder Street, as the writers see it: who owns what, and what's unresolved.
 import ./cast { Person, Place }
-import ./plot { Plot }
+import ./plot { Beat, Plot }
 import ./story { Event, EventId }
 
 // What stands between two people. The writers leave it alone for `rest` scenes, and then come back
@@ -16,6 +16,7 @@ pub table Tie | is_couple: Bool | is_absence: Bool | rest: Size | urgency: F64 {
   prospects   | false           | false            | 0          | 0.7  // `who` may inherit.
   grudge      | false           | false            | 0          | 1.0  // `who` was wronged.
   feud        | false           | false            | 0          | 1.0  // `who` made a scene.
+  plotting    | false           | false            | 0          | 1.0  // With `other`.
   guilt       | false           | false            | 0          | 0.5  // `who` did it.
   charges     | false           | false            | 0          | 2.0  // `who` faces trial.
   away        | false           | true             | 10         | 0.2
@@ -33,7 +34,7 @@ pub data LooseEnd {
   thread: Thread,
   causes: List<EventId>,   // These become causes of the event that follows it up.
   opened: Size,            // How many scenes had aired by then.
-  past: Size,              // How many events lead to it.
+  past: List<Beat>,        // The events that lead to it.
   secret: Secret? = none,  // This has to air before the thread can go any further.
 }
 
@@ -89,12 +90,20 @@ pub fn Street.places_of(self, person: Person) -> List<Place> {
 
 // Whether the pitch fits with all the loose ends that it leaves open.
 pub fn Street.allows(self, pitch: Pitch) -> Bool {
-  if pitch.is_twist and pitch.closes.sum(end => end.past) > longest_past_for_twist { return false }
+  if pitch.is_twist and pitch.is_stale() { return false }
   others = @loose_ends.filter(end => not pitch.closes.has(end)).map(end => end.thread)
   absent = others.filter(thread => thread.tie.is_absence).map(thread => thread.who)
   if absent.size + pitch.opens.count(thread => thread.tie.is_absence) > most_absent { return false }
   if absent.any(person => pitch.needs(person)) { return false }
   not pitch.opens.any(new => others.any(other => clash(new, other)))
+}
+
+// A storyline has had enough twists once it's long, and never has the same one twice, or two
+// whodunits.
+fn Pitch.is_stale(self) -> Bool {
+  past = @closes.flat_map(end => end.past)
+  is_second_mystery = @secret is not none and past.any(beat => beat.kind == :mystery)
+  past.size > longest_past_for_twist or past.has(@plot.beat) or is_second_mystery
 }
 
 fn Pitch.needs(self, person: Person) -> Bool {
