@@ -22,13 +22,14 @@ pub table Person | called: Str | sex: Sex | known_as: Str {
   norris         | "Norris"    | :male    | "sucks mints"
 }
 
-pub table Place | called: Str {
-  pub_house     | "the pub"
-  garage        | "the garage"
-  launderette   | "the launderette"
-  chippy        | "the chippy"
-  salon         | "the salon"
-  factory       | "the knicker factory"
-  bookies       | "the bookie's"
-  cafe          | "the cafe"
+// `word` picks it out in a question.
+pub table Place | called: Str           | word: Str {
+  pub_house     | "the pub"             | "pub"
+  garage        | "the garage"          | "garage"
+  launderette   | "the launderette"     | "launderette"
+  chippy        | "the chippy"          | "chippy"
+  salon         | "the salon"           | "salon"
+  factory       | "the knicker factory" | "factory"
+  bookies       | "the bookie's"        | "bookie"
+  cafe          | "the cafe"            | "cafe"
 }

@@ -1,9 +1,12 @@
 // Gran's side of the conversation. She's only ever given the Story, which has no secrets in it.
+import ./cast { Person }
 import ./recap { Memory, Step, recap }
 import ./story { EventId, Story }
 import ./wording
 
 const follow_ons: List<Text> = ["Then", "So", "Next thing,", "After that,", "And then"]
+
+pub fn describe(person: Person) -> Text { "{person.called}: {person.known_as}." }
 
 // Shouts up the recap of an event, a line for each step, and you remember it.
 pub fn explain(story: Story, edit memory: Memory, target: EventId) -> List<Text> {

@@ -1,11 +1,14 @@
 // An evening on the roof. It takes a line at a time, and answers with paragraphs.
 import random
 import ./aerial { Aerial, Way }
+import ./cast { Person }
 import ./command
 import ./gran
+import ./question { Question }
 import ./recap { Memory }
 import ./serial { Serial }
 import ./story { EventId }
+import ./subject
 import ./wording
 
 pub type Roof {
@@ -23,7 +26,8 @@ const instructions: List<Text> = [
   "wait, or an empty line: hold it still and watch.",
   "why? or what did I miss?: have Gran explain the latest scene.",
   "what else?: hear about the last scene that you missed.",
-  "help, quit: see this again, or climb down.",
+  "Or shout your own: why did Ken leave? who did it? who is Bev? scene 12?",
+  "cast, help, quit: see who's who, see this again, or climb down.",
 ]
 
 const distractions: List<Text> = [
@@ -64,7 +68,14 @@ pub fn Roof.respond(edit self, line: Str) -> List<Text> {
   match command.parse(line) {
     :turn(way) => [@turn(way)] + @watch()
     :wait => @watch() + @weather()
-    :why => @ask_about(@serial.story.broadcast.last() else panic("the serial has begun"))
+    :ask(question) => @ask(question)
+    :ask_about_scene(number) => match @serial.story.broadcast.get(number - 1) {
+      some(id) => @ask_about(id)
+      none => ["Gran: They've not shown that one."]
+    }
+    :what_next => ["Gran: I've read ahead, and wild horses wouldn't drag it out of me."]
+    :who_is(person) => ["Gran: {gran.describe(person)}"]
+    :cast_list => Person.all.map(person => "- {gran.describe(person)}")
     :what_else => match @serial.story.broadcast.last_where(id => not @memory.known.has(id)) {
       some(id) => @ask_about(id)
       none => ["Gran: That's the lot. You know as much as I do."]
@@ -74,7 +85,15 @@ pub fn Roof.respond(edit self, line: Str) -> List<Text> {
       @has_climbed_down = true
       ["Gran: Mind the gutter. Same time tomorrow?"]
     }
-    :unclear => ["Gran: You what?"]
+    :unclear => ["Gran: You what? Ask me why, or shout for help."]
+  }
+}
+
+fn Roof.ask(edit self, question: Question) -> List<Text> {
+  match subject.find(@serial.story, @memory, question) {
+    :event(id) => @ask_about(id)
+    :nothing_shown => ["Gran: Not that they've shown."]
+    :unclear_pronoun => ["Gran: Who's that, the cat's mother? Give me a name."]
   }
 }
 

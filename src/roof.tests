@@ -89,7 +89,10 @@ fn Ledger.check(edit self, story: Story, line: Str) {
   }
 }
 
-const things_to_shout: List<Text> = ["left", "right", "wait", "why?", "why?", "what else?"]
+const things_to_shout: List<Text> = [
+  "left", "right", "wait", "why?", "what else?", "who did it?", "why did she leave?",
+  "what about Ken?", "is he dead?", "scene 45", "scene 150", "what happens next?",
+]
 
 test "she only tells what has aired, and only reminds you of what was printed" {
   seed = each(0..10)
@@ -99,4 +102,19 @@ test "she only tells what has aired, and only reminds you of what was printed" {
     shout = rng.choice(things_to_shout) else panic("there are choices")
     for line in roof.respond(shout) { ledger.check(roof.serial.story, line) }
   }
+}
+
+test "a scene can be asked about by its number, once it has aired" {
+  var roof = Roof.new(1)
+  _ = roof.climb_up()
+  first = wording.telling(roof.serial.story.event(0).plot)
+  expect roof.respond("scene 1")[1] == "- To begin with, {first}"
+  expect roof.respond("scene 41") != ["Gran: They've not shown that one."]
+  expect roof.respond(each("scene 0", "scene 42")) == ["Gran: They've not shown that one."]
+}
+
+test "any line gets an answer" (line: Text) {
+  var roof = Roof.new(1)
+  _ = roof.climb_up()
+  expect not roof.respond(line).is_empty()
 }
