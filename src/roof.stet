@@ -26,7 +26,8 @@ const instructions: List<Text> = [
   "wait, or an empty line: hold it still and watch.",
   "why? or what did I miss?: have Gran explain the latest scene.",
   "what else?: hear about the last scene that you missed.",
-  "Or shout your own: why did Ken leave? who did it? who is Bev? scene 12?",
+  "Or shout your own: why is she angry with him? why did Ken leave? who did it?",
+  "what about the pub? who is Bev? what happened in scene 12?",
   "cast, help, quit: see who's who, see this again, or climb down.",
 ]
 
@@ -92,6 +93,8 @@ pub fn Roof.respond(edit self, line: Str) -> List<Text> {
 fn Roof.ask(edit self, question: Question) -> List<Text> {
   match subject.find(@serial.story, @memory, question) {
     :event(id) => @ask_about(id)
+    :old_quarrel(id) => ["Gran: They've made it up since, mind."] + @ask_about(id)
+    :other_way_round(id) => ["Gran: It's the other way round."] + @ask_about(id)
     :nothing_shown => ["Gran: Not that they've shown."]
     :unclear_pronoun => ["Gran: Who's that, the cat's mother? Give me a name."]
   }

@@ -90,8 +90,19 @@ fn Ledger.check(edit self, story: Story, line: Str) {
 }
 
 const things_to_shout: List<Text> = [
-  "left", "right", "wait", "why?", "what else?", "who did it?", "why did she leave?",
-  "what about Ken?", "is he dead?", "scene 45", "scene 150", "what happens next?",
+  "left",
+  "right",
+  "wait",
+  "why?",
+  "what else?",
+  "who did it?",
+  "why did she leave?",
+  "what about Ken?",
+  "is he dead?",
+  "why is she angry with him?",
+  "scene 45",
+  "scene 150",
+  "what happens next?",
 ]
 
 test "she only tells what has aired, and only reminds you of what was printed" {

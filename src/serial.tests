@@ -1,3 +1,4 @@
+import ./anger
 import ./wording
 
 fn serial_after(seed: Int, scenes: Int) -> Serial {
@@ -138,4 +139,16 @@ test "nobody appears while they're gone, or comes back without leaving" {
 test "no beat takes up more than a tenth of the serial" {
   plots = aired_plots(serial_after(each(0..3), 2000).story)
   expect Beat.all.filter(beat => plots.count(plot => plot.beat == beat) > 200) == []
+}
+
+test "whoever holds a grudge has been shown to be angry" {
+  var serial = Serial.new(random.new(each(0..3)))
+  for _ in 0..1000 {
+    _ = serial.advance()
+    for end in serial.street.loose_ends.filter(end => end.thread.tie is :grudge | :feud) {
+      grudge = anger.Anger { from: end.thread.who, at: end.thread.whom }
+      expect anger.shown_in(serial.story.event(end.causes[0]).plot).has(grudge)
+      expect not anger.has_blown_over(serial.story, grudge, since: end.causes[0])
+    }
+  }
 }

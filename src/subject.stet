@@ -1,14 +1,30 @@
 // Finds the event that a question is about. It only looks at what has been broadcast, so a lucky
 // guess at a secret gets the same answer as a wrong one.
+import ./anger { Anger }
 import ./cast { Person }
 import ./plot { Plot }
 import ./question { Mention, Question }
 import ./recap { Memory }
 import ./story { EventId, Story }
 
-pub type Subject = event(EventId) | nothing_shown | unclear_pronoun
+pub type Subject =
+  | event(EventId)
+  | old_quarrel(EventId)      // They were angry then, but have made it up.
+  | other_way_round(EventId)  // It's the other one who is angry.
+  | nothing_shown
+  | unclear_pronoun
 
 pub fn find(story: Story, memory: Memory, question: Question) -> Subject {
+  subject = find_as_asked(story, memory, question)
+  if subject != :nothing_shown or question.topic != :anger or question.objects.is_empty() {
+    return subject
+  }
+
+  swapped = Question { ..question, subjects: question.objects, objects: question.subjects }
+  if find_as_asked(story, memory, swapped) is :event(id) { :other_way_round(id) } else { subject }
+}
+
+fn find_as_asked(story: Story, memory: Memory, question: Question) -> Subject {
   context = context_of(story, memory, question) else return :unclear_pronoun
   on_screen = story.event(context).plot.people()
 
@@ -17,7 +33,14 @@ pub fn find(story: Story, memory: Memory, question: Question) -> Subject {
   found = storyline.last_where(id => fits(question, story.event(id).plot, on_screen))
     else story.broadcast.last_where(id => fits(question, story.event(id).plot, on_screen))
 
-  if found is some(id) { :event(id) } else { :nothing_shown }
+  id = found else return :nothing_shown
+  if question.topic != :anger { return :event(id) }
+  angers = angers_meant(question, story.event(id).plot, on_screen)
+  if angers.all(each => anger.has_blown_over(story, each, since: id)) {
+    :old_quarrel(id)
+  } else {
+    :event(id)
+  }
 }
 
 // The last scene that you saw with somebody in it for each pronoun.
@@ -40,7 +63,8 @@ fn could_mean(mention: Mention, person: Person, on_screen: [Person]) -> Bool {
 fn fits(question: Question, plot: Plot, on_screen: [Person]) -> Bool {
   if question.place is not none and question.place != plot.place { return false }
   if question.topic is some(topic) {
-    if not topic.covers(plot.beat) { return false }
+    if not topic.covers(plot) { return false }
+    if topic == :anger and angers_meant(question, plot, on_screen).is_empty() { return false }
 
     // "Why did Ken leave?" isn't about someone that Ken drove away.
     is_move = topic is :death | :prison | :comeback | :departure
@@ -53,4 +77,17 @@ fn fits(question: Question, plot: Plot, on_screen: [Person]) -> Bool {
 
   question.mentions()
     .all(mention => plot.people().any(person => could_mean(mention, person, on_screen)))
+}
+
+// "Bev is angry with Ken" has a direction, and "Bev and Ken are fighting" can go either way.
+fn angers_meant(question: Question, plot: Plot, on_screen: [Person]) -> List<Anger> {
+  anger.shown_in(plot).filter(shown => {
+    is_among(question.subjects, shown.from, on_screen)
+      and is_among(question.objects, shown.at, on_screen)
+  })
+}
+
+// With no mentions, anybody will do.
+fn is_among(mentions: [Mention], person: Person, on_screen: [Person]) -> Bool {
+  mentions.is_empty() or mentions.any(mention => could_mean(mention, person, on_screen))
 }

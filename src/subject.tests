@@ -77,3 +77,20 @@ test "guessing the culprit gets you nowhere until the flashback" {
   expect subject_of("did Bev start the fire?", story) == :event(0)
   expect subject_of("did Joyce start the fire?", story) == :nothing_shown
 }
+
+test "why is she angry with him?" {
+  var story = two_storylines()
+  expect subject_of("why is she angry with him?", story) == :event(5)
+  expect subject_of("why is he angry with her?", story) == :other_way_round(5)
+  expect subject_of("why does Clive hate Derek?", story) == :event(4)
+  expect subject_of("who's cross with Derek?", story) == :event(4)
+  expect subject_of("why are Ken and Bev fighting?", story) == :event(5)
+  expect subject_of("why is Bev angry with Derek?", story) == :nothing_shown
+
+  story.air(story.reserve(), Event {
+    plot: Plot { beat: :reconciliation, who: :bev, whom: :ken },
+    causes: [5],
+  })
+
+  expect subject_of("why is she angry with him?", story) == :old_quarrel(5)
+}

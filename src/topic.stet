@@ -1,7 +1,9 @@
 // What a question can be about. If it has the words of several topics, the first here wins.
-import ./plot { Beat }
+import ./anger
+import ./plot { Plot }
 
 pub table Topic | words: Str {
+  anger         | "angry cross mad furious upset annoyed hate hates fight fighting arguing row feud"
   fire          | "fire arson burn burned burnt burning flames"
   letters       | "letter letters poison"
   pet           | "pet ransom kidnap kidnapped kidnapping whippet ferret rabbit pekinese"
@@ -27,8 +29,10 @@ pub fn Topic.of_word(word: Str) -> Topic? {
   Topic.all.first_where(topic => topic.words.words().has(word))
 }
 
-pub fn Topic.covers(self, beat: Beat) -> Bool {
+pub fn Topic.covers(self, plot: Plot) -> Bool {
+  beat = plot.beat
   match self {
+    :anger => not anger.shown_in(plot).is_empty()
     :fire => beat is :fire | :arson
     :letters => beat is :letters | :poison_pen
     :pet => beat is :ransom | :kidnapping
