@@ -1,4 +1,3 @@
-import ./plot { Plot }
 import ./story { Event }
 
 fn add(edit story: Story, plot: Plot, causes: [EventId]) {
@@ -38,7 +37,7 @@ test "she keeps a culprit and the motive to herself, until the flashback" {
   add(edit story, Plot { beat: :fire, who: :ken, place: :chippy }, [secret])
   expect explain(story, edit memory, 5) == [
     "Gran: You've only missed one thing.",
-    "- To begin with, Ken watched the chippy go up in flames, and saved nothing but the budgie.",
+    "- To begin with, Ken (the cardigan) watched the chippy go up in flames, and saved nothing but the budgie.",
     "Gran: They haven't shown who's behind it. I've read ahead, but my lips are sealed.",
   ]
 
@@ -50,4 +49,41 @@ test "she keeps a culprit and the motive to herself, until the flashback" {
   lines = explain(story, edit memory, 5)
   expect lines.size == 7 and lines[4].contains("Bev crept out and set light to the chippy")
   expect lines[5] == "- And as I told you, Ken had a fire at the chippy."
+}
+
+// The same recap, for someone who knows this many events from elsewhere.
+fn recap_for_one_who_knows(count: Int) -> List<Text> {
+  var story = bad_debt(), memory = Memory.new()
+  for _ in 0..count {
+    add(edit story, Plot { beat: :snub, who: :joyce, whom: :clive }, [])
+    memory.see(story.events.size - 1)
+  }
+
+  explain(story, edit memory, 3)
+}
+
+test "a newcomer is told who's who, and an addict gets the headlines" {
+  expect recap_for_one_who_knows(19)[1..3] == [
+    "- To begin with, Bev (all leopard print) lent Ken (the cardigan) every penny she had, for a greyhound.",
+    "- Then Ken swore blind there'd never been a loan, and let Bev see him buy a new fur coat.",
+  ]
+
+  expect recap_for_one_who_knows(each(20, 79))[1]
+    == "- To begin with, Bev lent Ken every penny she had, for a greyhound."
+  expect recap_for_one_who_knows(80)[1..3]
+    == ["- Bev lent Ken the money for a greyhound.", "- Ken wouldn't pay Bev back."]
+}
+
+test "an addict is reminded of an old scene, but not of the one on the screen" {
+  var story = bad_debt(), memory = Memory.new()
+  for _ in 0..80 {
+    add(edit story, Plot { beat: :snub, who: :joyce, whom: :clive }, [])
+  }
+
+  add(edit story, Plot { beat: :reconciliation, who: :bev, whom: :ken }, [3])
+  for id in story.broadcast { memory.see(id) }
+
+  row = "- You saw how Bev threw a trifle at Ken."
+  expect explain(story, edit memory, 3)[1..] == ["- You saw how Ken wouldn't pay Bev back.", row]
+  expect explain(story, edit memory, 84)[1..] == [row]
 }

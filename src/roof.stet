@@ -2,7 +2,7 @@
 import random
 import ./aerial { Aerial, Way }
 import ./cast { Person }
-import ./command
+import ./command { Command }
 import ./gran
 import ./question { Question }
 import ./recap { Memory }
@@ -66,7 +66,15 @@ pub fn Roof.climb_up(edit self) -> List<Text> {
 }
 
 pub fn Roof.respond(edit self, line: Str) -> List<Text> {
-  match command.parse(line) {
+  before = gran.listener_with(@memory)
+  var lines = @carry_out(command.parse(line))
+  after = gran.listener_with(@memory)
+  if after != before { lines.push("Gran: {after.welcome}") }
+  lines
+}
+
+fn Roof.carry_out(edit self, order: Command) -> List<Text> {
+  match order {
     :turn(way) => [@turn(way)] + @watch()
     :wait => @watch() + @weather()
     :ask(question) => @ask(question)
@@ -84,7 +92,7 @@ pub fn Roof.respond(edit self, line: Str) -> List<Text> {
     :help => instructions
     :quit => {
       @has_climbed_down = true
-      ["Gran: Mind the gutter. Same time tomorrow?"]
+      ["Gran: Mind the gutter. Same time tomorrow?", @tally()]
     }
     :unclear => ["Gran: You what? Ask me why, or shout for help."]
   }
@@ -135,6 +143,12 @@ fn Roof.catch_scene(edit self) -> Text {
   id = @serial.advance()
   @memory.see(id)
   "Scene {@serial.story.broadcast.size}: {wording.scene(@serial.story.event(id).plot)}"
+}
+
+fn Roof.tally(self) -> Text {
+  seen = @memory.known.values().count(source => source == :seen)
+  told = @memory.known.size - seen
+  "(Of {@serial.story.broadcast.size} scenes, you saw {seen} and were told {told}.)"
 }
 
 fn Roof.any_of(edit self, choices: [Text]) -> Text {

@@ -73,7 +73,13 @@ fn is_news(line: Str) -> Bool {
 // What a player could know from the printed lines alone, kept without the program's Memory.
 type Ledger { seen: List<Text> = [], told: List<Text> = [] }
 
-fn Ledger.check(edit self, story: Story, line: Str) {
+fn without_introductions(take line: Text) -> Text {
+  for person in Person.all { line = line.replace(" ({person.known_as})", "") }
+  line
+}
+
+fn Ledger.check(edit self, story: Story, printed: Str) {
+  line = without_introductions(printed)
   plots = story.broadcast.map(id => story.event(id).plot)
   if line.starts_with("Scene ") {
     plot = plots.last_where(plot => line.ends_with(wording.scene(plot))) else panic("it aired")
@@ -83,7 +89,9 @@ fn Ledger.check(edit self, story: Story, line: Str) {
   } else if says_i_told(line) {
     expect @told.any(gist => line.ends_with("{gist}."))
   } else if is_news(line) {
-    matching = plots.filter(plot => line.ends_with(wording.telling(plot)))
+    matching = plots.filter(
+      plot => line.ends_with(wording.telling(plot)) or line.ends_with("{wording.gist(plot)}.")
+    )
     expect not matching.is_empty()
     @told.append(matching.map(plot => wording.gist(plot)))
   }
@@ -109,17 +117,19 @@ test "she only tells what has aired, and only reminds you of what was printed" {
   seed = each(0..10)
   var roof = Roof.new(seed), rng = random.new(seed), ledger = Ledger {}
   for line in roof.climb_up() { ledger.check(roof.serial.story, line) }
-  for _ in 0..80 {
+  for _ in 0..200 {
     shout = rng.choice(things_to_shout) else panic("there are choices")
     for line in roof.respond(shout) { ledger.check(roof.serial.story, line) }
   }
+
+  expect gran.listener_with(roof.memory) == :addict
 }
 
 test "a scene can be asked about by its number, once it has aired" {
   var roof = Roof.new(1)
   _ = roof.climb_up()
   first = wording.telling(roof.serial.story.event(0).plot)
-  expect roof.respond("scene 1")[1] == "- To begin with, {first}"
+  expect without_introductions(roof.respond("scene 1")[1]) == "- To begin with, {first}"
   expect roof.respond("scene 41") != ["Gran: They've not shown that one."]
   expect roof.respond(each("scene 0", "scene 42")) == ["Gran: They've not shown that one."]
 }
@@ -128,4 +138,19 @@ test "any line gets an answer" (line: Text) {
   var roof = Roof.new(1)
   _ = roof.climb_up()
   expect not roof.respond(line).is_empty()
+}
+
+test "recaps grow shorter over an evening" {
+  var early = 0, late = 0
+  for seed in 0..20 {
+    var roof = Roof.new(seed), way = "left"
+    _ = roof.climb_up()
+    for turn in 0..60 {
+      size = roof.respond("why?").sum(line => line.size)
+      if turn < 10 { early += size } else if turn >= 50 { late += size }
+      way = roof.obey(way)
+    }
+  }
+
+  expect late * 2 < early
 }
