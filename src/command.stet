@@ -12,6 +12,8 @@ pub type Command =
   | what_else
   | what_next
   | who_is(Person)
+  | who_is_that
+  | unknown_name
   | cast_list
   | help
   | quit
@@ -23,25 +25,36 @@ const question_words: List<Text> = [
 
 const future_words: List<Text> = ["next", "spoiler", "spoilers", "spoil", "tomorrow"]
 
+const fillers: List<Text> = [
+  "turn", "it", "the", "aerial", "to", "a", "bit", "go", "please", "gran",
+]
+
+const before_names: List<Text> = ["is", "was", "did", "does", "with", "about"]
+
 pub fn parse(line: Str) -> Command {
-  words = words_of(line)
-  match words.join(" ").trim_prefix("turn ") {
+  written = words_of(line)
+  words = written.map(word => unicode.lower(word).replace("é", "e"))
+  match words.filter(word => not fillers.has(word)).join(" ") {
     "left" | "l" => :turn(:left)
     "right" | "r" => :turn(:right)
     "" if line.contains("?") => :ask(Question {})
-    "" | "wait" | "w" | "watch" | "hold" => :wait
+    "" => if words.is_empty() { :wait } else { :unclear }
+    "wait" | "w" | "watch" | "hold" => :wait
     "what else" | "what else did i miss" | "anything else" | "more" => :what_else
     "cast" | "who" | "who s who" | "who is who" => :cast_list
     "help" | "h" => :help
     "quit" | "q" | "exit" | "bye" | "down" | "climb down" => :quit
-    else => parse_question(words)
+    else => if names_a_stranger(written) { :unknown_name } else { parse_question(words) }
   }
 }
 
 fn parse_question(words: [Text]) -> Command {
   if words.first() == "will" or words.any(word => future_words.has(word)) { return :what_next }
-  if words is ["who", "is" | "s", name] and Person.from_name(name) is some(person) {
-    return :who_is(person)
+  if words is ["left" | "right", count] and count[0].is_digit() { return :unclear }
+  if words is ["who", "is" | "s", name] {
+    if Person.from_name(name) is some(person) { return :who_is(person) }
+    if name is "she" | "he" | "that" | "this" { return :who_is_that }
+    if Question.of(words) == Question {} { return :unknown_name }
   }
 
   if words.has("scene") and words.first_where(word => word[0].is_digit()) is some(digits) {
@@ -53,10 +66,24 @@ fn parse_question(words: [Text]) -> Command {
   if is_question { :ask(question) } else { :unclear }
 }
 
-// Case and punctuation are dropped, so "Who's Bev?" is who, s and bev.
+// Whether a word is written as a name, where a name would go, and means nothing to Gran.
+fn names_a_stranger(written: [Text]) -> Bool {
+  for at in 1..written.size {
+    word = written[at]
+    is_capitalized = word.size > 1 and word[0] is 'A'..='Z' and word[1] is 'a'..='z'
+    if is_capitalized
+        and before_names.has(written[at - 1])
+        and Question.of([word.lower_ascii()]) == Question {} {
+      return true
+    }
+  }
+
+  false
+}
+
+// Punctuation is dropped, so "Who's Bev?" is Who, s and Bev.
 fn words_of(line: Str) -> List<Text> {
-  plain = unicode.lower(line).replace("é", "e")
-  pieces = unicode.split_where(plain, c => not unicode.is_letter(c) and not c.is_digit())
+  pieces = unicode.split_where(line, c => not unicode.is_letter(c) and not c.is_digit())
   pieces.filter(piece => not piece.is_empty()).map(piece => Text(piece))
 }
 
@@ -67,3 +94,9 @@ expect parse("Who's Bev?") == :who_is(:bev)
 expect parse("what happened in scene 12?") == :ask_about_scene(12)
 expect parse("Will she marry him?") == :what_next and parse("what happens next") == :what_next
 expect parse("custard") == :unclear and parse("scene 99999999999999999999") == :unclear
+expect parse("turn the aerial a bit to the left") == :turn(:left) and parse("left 3") == :unclear
+expect parse("who is she?") == :who_is_that and parse("who is rita?") == :unknown_name
+expect parse("why is Rita angry with Ken?") == :unknown_name
+expect parse("WHY IS THAT?") == :ask(Question {}) and parse("Gran!") == :unclear
+expect parse("why did Ken go to Torquay?") == :ask(Question { subjects: [:name(:ken)] })
+expect parse("who is it?") == :ask(Question { topic: :whodunit })

@@ -84,6 +84,8 @@ fn Roof.carry_out(edit self, order: Command) -> List<Text> {
     }
     :what_next => ["Gran: I've read ahead, and wild horses wouldn't drag it out of me."]
     :who_is(person) => ["Gran: {gran.describe(person)}"]
+    :who_is_that => @on_screen().map(person => "Gran: {gran.describe(person)}")
+    :unknown_name => ["Gran: You're thinking of the other channel. Shout for the cast."]
     :cast_list => Person.all.map(person => "- {gran.describe(person)}")
     :what_else => match @serial.story.broadcast.last_where(id => not @memory.known.has(id)) {
       some(id) => @ask_about(id)
@@ -96,6 +98,11 @@ fn Roof.carry_out(edit self, order: Command) -> List<Text> {
     }
     :unclear => ["Gran: You what? Ask me why, or shout for help."]
   }
+}
+
+fn Roof.on_screen(self) -> List<Person> {
+  latest = @serial.story.broadcast.last() else panic("the serial has begun")
+  @serial.story.event(latest).plot.people()
 }
 
 fn Roof.ask(edit self, question: Question) -> List<Text> {

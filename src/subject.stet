@@ -28,9 +28,14 @@ fn find_as_asked(story: Story, memory: Memory, question: Question) -> Subject {
   context = context_of(story, memory, question) else return :unclear_pronoun
   on_screen = story.event(context).plot.people()
 
-  // A topic is most likely one from the storyline that you were watching.
+  // A topic is most likely one from the storyline that you were watching. Failing that, a question
+  // as vague as "who did it?" is about something that you know of.
   storyline: List<EventId> = if question.topic is none { [] } else { story.trace_causes(context) }
+  is_vague = question.mentions().is_empty() and question.place is none
   found = storyline.last_where(id => fits(question, story.event(id).plot, on_screen))
+    else story.broadcast.last_where(
+      id => is_vague and memory.known.has(id) and fits(question, story.event(id).plot, on_screen)
+    )
     else story.broadcast.last_where(id => fits(question, story.event(id).plot, on_screen))
 
   id = found else return :nothing_shown

@@ -94,3 +94,15 @@ test "why is she angry with him?" {
 
   expect subject_of("why is she angry with him?", story) == :old_quarrel(5)
 }
+
+test "a vague question is about what you saw, before what you missed" {
+  story = story_with([
+    Event { plot: Plot { beat: :letters, who: :bev }, causes: [] },
+    Event { plot: Plot { beat: :ransom, who: :ken }, causes: [] },
+    Event { plot: Plot { beat: :snub, who: :clive, whom: :ken }, causes: [] },
+  ])
+
+  var memory = Memory.new()
+  for id in [0, 2] { memory.see(id) }
+  expect find(story, memory, Question { topic: :whodunit }) == :event(0)
+}
