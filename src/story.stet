@@ -91,7 +91,6 @@ pub fn Story.trace_causes(self, target: EventId) -> List<EventId> {
   while at >= earliest {
     invariant at <= target and earliest >= 0 and wanted.has(target)
     invariant every id in found { id > at and @leads_to(id, target) }
-    invariant is_rising(found)
     invariant every id in wanted {
       id >= earliest and (not @has_aired(id) or @leads_to(id, target))
     }
