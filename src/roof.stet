@@ -4,6 +4,7 @@ import ./aerial { Aerial, Way }
 import ./cast { Person }
 import ./command { Command }
 import ./gran
+import ./plot { Plot }
 import ./question { Question }
 import ./recap { Memory }
 import ./serial { Serial }
@@ -19,7 +20,7 @@ pub type Roof {
   pub readonly has_climbed_down: Bool = false,
 }
 
-const scenes_before_you_arrive = 40
+const fewest_scenes_before_you_arrive = 30
 
 const instructions: List<Text> = [
   "left, right: turn the aerial. The better the picture, the less you miss.",
@@ -50,7 +51,7 @@ const mishaps: List<Text> = [
 // The serial has a generator to itself, so a seed tells the same story whatever you do.
 pub fn Roof.new(seed: Int) -> Roof {
   var serial = Serial.new(random.stream(seed, 0)), rng = random.stream(seed, 1)
-  for _ in 0..scenes_before_you_arrive { _ = serial.advance() }
+  for _ in 0..fewest_scenes_before_you_arrive { _ = serial.advance() }
   Roof { serial, aerial: Aerial.new(edit rng), memory: Memory.new(), rng }
 }
 
@@ -62,7 +63,14 @@ pub fn Roof.climb_up(edit self) -> List<Text> {
     "",
   ]
 
-  welcome + instructions + ["", "Gran: {@aerial.picture().looks}", @catch_scene()]
+  var first = @serial.advance()
+  while not is_hook(@serial.story.event(first).plot) { first = @serial.advance() }
+  welcome + instructions + ["", "Gran: {@aerial.picture().looks}", @catch_scene(first)]
+}
+
+// The first scene that you catch makes you wonder why she's angry with him.
+fn is_hook(plot: Plot) -> Bool {
+  plot.beat == :row and plot.who.sex == :female and plot.whom?.sex == :male
 }
 
 pub fn Roof.respond(edit self, line: Str) -> List<Text> {
@@ -136,7 +144,7 @@ fn Roof.watch(edit self) -> List<Text> {
     lines.push("(You miss {missed.with_noun("scene", "scenes")}, {@any_of(distractions)}.)")
   }
 
-  lines.push(@catch_scene())
+  lines.push(@catch_scene(@serial.advance()))
   lines
 }
 
@@ -146,8 +154,8 @@ fn Roof.weather(edit self) -> List<Text> {
   ["({@any_of(mishaps)})", "Gran: Oi! {@aerial.picture().looks}"]
 }
 
-fn Roof.catch_scene(edit self) -> Text {
-  id = @serial.advance()
+// The event is the one that has just aired.
+fn Roof.catch_scene(edit self, id: EventId) -> Text {
   @memory.see(id)
   "Scene {@serial.story.broadcast.size}: {wording.scene(@serial.story.event(id).plot)}"
 }

@@ -55,11 +55,12 @@ test "a seed tells the same story, whatever you do" {
 test "asking what else, for long enough, tells you everything once" {
   var roof = Roof.new(each(0..5)), news = 0
   _ = roof.climb_up()
-  for _ in 0..40 {
+  missed = roof.serial.story.broadcast.size - 1
+  for _ in 0..missed {
     news += roof.respond("what else?").count(line => is_news(line))
   }
 
-  expect news == 40
+  expect news == missed
   expect roof.respond("what else?") == ["Gran: That's the lot. You know as much as I do."]
 }
 
@@ -130,8 +131,10 @@ test "a scene can be asked about by its number, once it has aired" {
   _ = roof.climb_up()
   first = wording.telling(roof.serial.story.event(0).plot)
   expect without_introductions(roof.respond("scene 1")[1]) == "- To begin with, {first}"
-  expect roof.respond("scene 41") != ["Gran: They've not shown that one."]
-  expect roof.respond(each("scene 0", "scene 42")) == ["Gran: They've not shown that one."]
+  latest = roof.serial.story.broadcast.size
+  expect roof.respond("scene {latest}") != ["Gran: They've not shown that one."]
+  expect roof.respond(each("scene 0", "scene {latest + 1}"))
+    == ["Gran: They've not shown that one."]
 }
 
 test "any line gets an answer" (line: Text) {
@@ -153,4 +156,12 @@ test "recaps grow shorter over an evening" {
   }
 
   expect late * 2 < early
+}
+
+test "the spec's own question works on the first scene" {
+  var roof = Roof.new(each(0..30))
+  _ = roof.climb_up()
+  lines = roof.respond("why is she angry with him?")
+  expect lines.count(line => is_news(line)) >= 1
+  expect lines.any(line => line.starts_with("- And you saw the upshot:"))
 }
