@@ -240,7 +240,7 @@ pub fn script(beat: Beat) -> Script {
       ],
       telling: "[A] crept out and set light to [place] with [detail], to get back at [B].",
       gist: "[A] set fire to [place] to spite [B]",
-      opinion: "And [A:he] looked so helpful with that bucket.",
+      opinion: "It's always the quiet ones.",
       details: ["a parish newsletter", "a box of firelighters", "an oily rag"],
     }
     :fire => Script {
