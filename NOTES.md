@@ -17,3 +17,22 @@
 6. The serial never ends, and every betrayal, inheritance and return is caused by earlier events.
 7. The serial makes sense: nobody acts while they're gone, has two sweethearts in public, or loses a
    business that isn't theirs.
+
+## Other rules
+- Each turn or wait runs the serial on to the next scene that you catch. Questions take no time.
+- You arrive at least 30 scenes late, as a woman has a row with a man.
+- A seed tells the same serial whatever you do. Nothing is saved between evenings.
+- Weather only knocks the aerial after a wait with a clear picture.
+- A secret first shows as a mystery, and airs as a flashback at least 8 scenes later. From then on,
+  Gran tells it where it happened in the story, even if you missed the flashback.
+- Of an unsolved mystery, Gran says that the culprit hasn't been shown. A right guess gets the same
+  answer as a wrong one.
+- She reminds you of a known event only if it's the one you asked about, or a direct cause of that
+  or of something that she's telling you.
+- Until you know 20 events, she says who each new person is. From 80, you only get headlines.
+- "She", "him" and "they" mean people in the last scene you saw that has someone for each pronoun.
+- A question means the latest event that fits it, looking first in the storyline that you were
+  watching. One that she finds nothing in but a "why" or a "what" means the latest scene.
+- If you ask about anger that has blown over, or have it the wrong way round, she says so, and then
+  explains the quarrel.
+- The cast is always the same twelve. At most three are gone at once, and they all come back.
