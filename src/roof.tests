@@ -165,3 +165,81 @@ test "the spec's own question works on the first scene" {
   expect lines.count(line => is_news(line)) >= 1
   expect lines.any(line => line.starts_with("- And you saw the upshot:"))
 }
+
+// What Gran says to the last of the lines.
+fn answer_after(seed: Int, lines: [Text]) -> List<Text> {
+  var roof = Roof.new(seed)
+  var answer = roof.climb_up()
+  for line in lines { answer = roof.respond(line) }
+  answer
+}
+
+fn waits(count: Size) -> List<Text> { List.filled(count, Text("wait")) }
+
+test "a throwing isn't mistaken for a later scene with the same people" {
+  expect answer_after(2, ["wait", "why did Bev throw barm cakes at Ken?"]) == [
+    "Gran: Right, listen.",
+    "- To begin with, Ken pulled Bev out of the canal, and ruined a good coat doing it.",
+    "- Then Bev came to trust Ken, and let on that she has been dipping into the roof fund.",
+    "- So Ken went and repeated what Bev had confided, out loud, at the harvest supper.",
+    "- And you saw the upshot: Bev threw a tray of barm cakes at Ken.",
+    "Gran: Lovely aim.",
+  ]
+}
+
+test "leaving the cafe to someone is a will, and not a departure" {
+  expect answer_after(4, ["wait", "why did Bev leave the cafe to Meena?"]) == [
+    "Gran: Right, listen.",
+    "- To begin with, Bev showed Meena up at the darts final, with the whole street listening.",
+    "- Then Meena had it out with Bev in the street, and threw a pint of mild at her.",
+    "- So Bev stormed off from Meena, vanished on the moors, and was given up for dead.",
+    "- And you saw the upshot: Meena inherited the cafe from Bev, out of spite.",
+    "Gran: I'm doing the same with this roof.",
+  ]
+}
+
+test "paying back isn't coming back" {
+  expect answer_after(26, ["wait", "why won't Hassan pay Elsie back?"]) == [
+    "Gran: You've only missed one thing.",
+    "- To begin with, Elsie lent Hassan every penny she had, for a burger van.",
+    "- And you saw the upshot: Hassan wouldn't pay Elsie back.",
+    "Gran: Brass neck.",
+  ]
+}
+
+test "getting the commode isn't inheriting" {
+  expect answer_after(238, waits(4) + ["why did Ken inherit?"]) == [
+    "Gran: You've only missed one thing.",
+    "- To begin with, Ken started taking soup round to Clive's rich second cousin, who had a cough.",
+    "- And you saw the upshot: Ken inherited the fortune, and Clive got a rude parrot.",
+    "Gran: Where there's a will, there's a relative.",
+  ]
+}
+
+test "a jilting isn't mistaken for another kind of breakup" {
+  expect answer_after(223, waits(3) + ["why did Clive jilt Frank?"]) == [
+    "Gran: Ooh, you are behind.",
+    "- To begin with, Derek and Frank fell for each other at a funeral, in front of everybody.",
+    "- Then Derek married Frank in a thunderstorm, and for once nobody burst in.",
+    "- So Frank was carrying on with Clive, when Derek thought he was at the chiropodist's.",
+    "- Next thing, Derek found a hotel key in Frank's coat.",
+    "- After that, Derek caught Frank with Clive in the airing cupboard, and those two have been an item since.",
+    "- And you saw the upshot: Clive jilted Frank.",
+    "Gran: And all that ham went to waste.",
+  ]
+}
+
+test "the swindler isn't mistaken for the swindled" {
+  expect answer_after(291, waits(3) + ["why did Meena swindle Joyce?"])
+    == ["Gran: Not that they've shown."]
+  expect answer_after(291, waits(3) + ["why did Joyce swindle Meena?"]) == [
+    "Gran: You know all this.",
+    "- You saw how Meena made Joyce a partner at the pub.",
+    "- And you saw the upshot: Joyce swindled Meena out of the pub.",
+  ]
+}
+
+test "she won't say who set fire to the garage" {
+  guess = "why did {each("Norris", "Derek")} set fire to the garage?"
+  expect answer_after(2, ["wait", guess]) == ["Gran: Not that they've shown."]
+}
