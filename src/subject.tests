@@ -1,5 +1,10 @@
+import random
 import ./command
+import ./plot { Beat }
+import ./scripts
+import ./serial { Serial }
 import ./story { Event }
+import ./wording
 
 fn story_with(events: [Event]) -> Story {
   var story = Story.new()
@@ -105,4 +110,95 @@ test "a vague question is about what you saw, before what you missed" {
   var memory = Memory.new()
   for id in [0, 2] { memory.see(id) }
   expect find(story, memory, Question { topic: :whodunit }) == :event(0)
+}
+
+// The beat, played by as many of the three as its reminder names.
+fn plot_of(beat: Beat, cast: [Person], variation: Size) -> Plot {
+  gist = scripts.script(beat).gist
+  Plot {
+    beat,
+    who: cast[0],
+    whom: if gist.contains("[B]") { cast[1] } else { none },
+    other: if gist.contains("[C]") { cast[2] } else { none },
+    place: if gist.contains("[place]") { :cafe } else { none },
+    variation,
+  }
+}
+
+const castings: List<List<Person>> = [
+  [:bev, :ken, :joyce],
+  [:bev, :joyce, :ken],
+  [:ken, :bev, :joyce],
+  [:ken, :joyce, :bev],
+  [:joyce, :bev, :ken],
+  [:joyce, :ken, :bev],
+]
+
+// Whether Gran's reminder of `asked` is true of the plot too, apart from its detail.
+fn is_same_deed(asked: Plot, plot: Plot) -> Bool {
+  same_way = Plot { ..plot, variation: asked.variation }
+  mirrored = match (plot.beat, plot.whom, plot.other) {
+    (:romance | :wedding | :parting, some(whom), _) => Plot {
+      ..same_way,
+      who: whom,
+      whom: plot.who,
+    }
+    (:conspiracy | :framing | :caught, _, some(other)) => Plot {
+      ..same_way,
+      who: other,
+      other: plot.who,
+    }
+    else => same_way
+  }
+
+  [same_way, mirrored].any(each => wording.gist(each).starts_with(wording.gist(asked)))
+}
+
+const present_tenses: Str =
+  "fell:fall pulled:pull made:make lent:lend showed:show married:marry split:split won:win "
+    + "told:tell threw:throw forgave:forgive jilted:jilt blabbed:blab swindled:swindle "
+    + "cheated:cheat found:find caught:catch set:set had:have sent:send got:get ran:run "
+    + "blackmailed:blackmail drove:drive came:come inherited:inherit kidnapped:kidnap "
+    + "shopped:shop ganged:gang framed:frame"
+
+// Gran's reminder as it stands, and as a proper question: "why did Bev throw a trifle at Ken?"
+fn questions_about(plot: Plot) -> List<Text> {
+  gist = wording.gist(plot)
+  for word in gist.words() {
+    (before, after) = gist.cut_text(" {word} ")
+    rest = after else continue
+    if word is "was" | "wouldn't" { return ["why {gist}?", "why {word} {before} {rest}?"] }
+    tenses = present_tenses.words().first_where(pair => pair.starts_with("{word}:")) else continue
+    return ["why {gist}?", "why did {before} {tenses[word.size + 1..]} {rest}?"]
+  }
+
+  panic("a reminder's verb is missing from present_tenses")
+}
+
+test "a deed in Gran's own words finds that deed, and nothing else that anybody did" {
+  asked = plot_of(each(Beat.all), castings[0], each(0..5))
+  others = Beat.all
+    .flat_map(beat => castings.map(cast => plot_of(beat, cast, 0)))
+    .filter(plot => not is_same_deed(asked, plot))
+    .map(plot => Event { plot, causes: [] })
+
+  with_it = story_with([Event { plot: asked, causes: [] }] + others)
+  without_it = story_with(others)
+  expect questions_about(asked).filter(line => subject_of(line, with_it) != :event(0)) == []
+  expect questions_about(asked).filter(line => subject_of(line, without_it) != :nothing_shown) == []
+}
+
+test "in a real serial, a deed is still found 25 scenes later" {
+  var serial = Serial.new(random.new(each(0..3)))
+  for _ in 0..25 { _ = serial.advance() }
+  for at in 0..200 {
+    _ = serial.advance()
+    asked = serial.story.event(serial.story.broadcast[at]).plot
+    misheard = questions_about(asked).filter(line => {
+      :event(id) = subject_of(line, serial.story) else return true
+      not is_same_deed(asked, serial.story.event(id).plot)
+    })
+
+    expect misheard == []
+  }
 }
