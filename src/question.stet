@@ -1,9 +1,7 @@
 // Picks the names, pronouns and key words out of a question. Gran can't hear the rest from there.
-import ./cast { Person, Place, Sex }
+import ./cast { Place }
+import ./mention { Mention }
 import ./topic { Topic }
-
-// A pronoun with no sex is "they".
-pub type Mention = name(Person) | pronoun(Sex?)
 
 // In "why did she jilt Ken?", she is a subject and Ken is an object. With no topic, all are
 // subjects.
@@ -27,7 +25,7 @@ pub fn Question.of(words: [Text]) -> Question {
   for at, word in words {
     if question.topic is not none and Topic.of_word(word) == question.topic { is_past_topic = true }
     if Place.all.first_where(place => place.word == word) is some(place) { question.place = place }
-    mention = mention_of(word, is_last: at == words.size - 1) else continue
+    mention = Mention.of(word, stands_alone: at == words.size - 1) else continue
     if is_past_topic { question.objects.push(mention) } else { question.subjects.push(mention) }
   }
 
@@ -35,14 +33,3 @@ pub fn Question.of(words: [Text]) -> Question {
 }
 
 pub fn Question.mentions(self) -> List<Mention> { @subjects + @objects }
-
-// "Her" only counts at the end, since "her husband" is somebody else.
-fn mention_of(word: Str, is_last: Bool) -> Mention? {
-  match word {
-    "she" => :pronoun(:female)
-    "her" if is_last => :pronoun(:female)
-    "he" | "him" => :pronoun(:male)
-    "they" | "them" => :pronoun(none)
-    else => :name(try Person.from_name(word))
-  }
-}

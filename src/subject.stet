@@ -2,8 +2,9 @@
 // guess at a secret gets the same answer as a wrong one.
 import ./anger { Anger }
 import ./cast { Person }
+import ./mention { Mention }
 import ./plot { Plot }
-import ./question { Mention, Question }
+import ./question { Question }
 import ./recap { Memory }
 import ./story { EventId, Story }
 

@@ -1,0 +1,24 @@
+// The words by which a question refers to somebody.
+import ./cast { Person, Sex }
+
+// A pronoun with no sex is "they".
+pub type Mention = name(Person) | pronoun(Sex?)
+
+// "Her" only counts if it stands alone, since "her husband" is somebody else.
+pub fn Mention.of(word: Str, stands_alone: Bool) -> Mention? {
+  match word {
+    "she" => :pronoun(:female)
+    "her" if stands_alone => :pronoun(:female)
+    "he" | "him" => :pronoun(:male)
+    "they" | "them" => :pronoun(none)
+    else => :name(try Person.from_name(word))
+  }
+}
+
+// None of these can be a thing of hers, as in "pay her back".
+const after_her: Str =
+  "a about at away back for from in of off on out sent some that the to up with"
+
+pub fn Mention.at(words: [Text], at: Size) -> Mention? {
+  Mention.of(words[at], stands_alone: at == words.size - 1 or after_her.words().has(words[at + 1]))
+}
