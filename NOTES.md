@@ -7,11 +7,17 @@
 - **Does every event need a cause?** Something has to come first. A storyline may open out of the
   blue, with a kiss, a loan or an insult. Everything else has a cause, and that includes every
   betrayal, inheritance and return.
+- **Is a guess at a culprit a question about the mystery, or about the deed?** The deed, so until the
+  flashback every guess gets "Not that they've shown", even one that names the victim. While there's
+  only a suspicion, "is he cheating on her?" is about the suspicion, whichever of the couple you
+  accuse. But "why did he cheat on her?" is a guess, since the suspicion doesn't lead to the affair.
 
 ## Rules that must always hold
-1. Gran only tells me things that lead to what I asked about.
+1. Gran only tells me things that lead to what I asked about. If I ask why someone did a thing, in
+   the words that she uses for it, they all lead to that deed.
 2. Gran never talks as if I know an event, unless I saw it or she told me.
-3. Gran never gives away a secret that hasn't aired, not even by telling me its motive.
+3. Gran never gives away a secret that hasn't aired, not even by telling me its motive. However I
+   put it, a right guess at one gets the same answer as a wrong one.
 4. Gran tells me all the causes that I'm missing, each before its effects, and none of them twice.
 5. The more I know, the less she has to tell.
 6. The serial never ends, and every betrayal, inheritance and return is caused by earlier events.
@@ -25,14 +31,19 @@
 - Weather only knocks the aerial after a wait with a clear picture.
 - A secret first shows as a mystery, and airs as a flashback at least 8 scenes later. From then on,
   Gran tells it where it happened in the story, even if you missed the flashback.
-- Of an unsolved mystery, Gran says that the culprit hasn't been shown. A right guess gets the same
-  answer as a wrong one.
+- Of an unsolved mystery, Gran says that the culprit hasn't been shown. That's her answer to
+  "who set fire to the garage?" too.
 - She reminds you of a known event only if it's the one you asked about, or a direct cause of that
   or of something that she's telling you.
 - Until you know 20 events, she says who each new person is. From 80, you only get headlines.
 - "She", "him" and "they" mean people in the last scene you saw that has someone for each pronoun.
 - A question means the latest event that fits it, looking first in the storyline that you were
   watching. One that she finds nothing in but a "why" or a "what" means the latest scene.
+- In the passive, as in "why was Ken swindled?", it was done to whoever comes before the verb.
+- Either of a couple falls in love, marries or splits up, and either of two allies gangs up or frames.
+- "Come back" is any return, from prison and the dead too. "Why didn't Bev marry Ken?" is a jilting.
+- She doesn't tell two deeds apart by a detail, such as what was thrown.
+- A question with a word for anger in it is about the anger, whatever deed it names.
 - If you ask about anger that has blown over, or have it the wrong way round, she says so, and then
   explains the quarrel.
 - The cast is always the same twelve. At most three are gone at once, and they all come back.

@@ -32,18 +32,13 @@ pub fn explain(story: Story, edit memory: Memory, target: EventId) -> List<Text>
   said = if listener == :addict { headlines(story, steps, target) } else { in_full(story, steps) }
   var lines: List<Text> = ["Gran: {preamble(steps)}"]
   for line in said { lines.push("- {introduce(line, edit strangers)}") }
-  if is_unsolved(story, target) {
+  if story.is_unsolved(target) {
     lines.push("Gran: They haven't shown who's behind it. I've read ahead, but my lips are sealed.")
   } else if news_in(steps) > 0 {
     lines.push("Gran: {wording.opinion(story.event(target).plot)}")
   }
 
   lines
-}
-
-// Only a mystery has a cause that hasn't aired, and any viewer can see that it's a mystery.
-fn is_unsolved(story: Story, id: EventId) -> Bool {
-  story.event(id).causes.any(cause => not story.has_aired(cause))
 }
 
 fn news_in(steps: [Step]) -> Size { steps.count(step => step.known_from is none) }

@@ -2,7 +2,7 @@
 //
 // The word in capitals is the verb, which may be in any of its forms. @ is a person, # is a
 // business, a|b is either word, .. is any number of words, and $ is the end of the question.
-import ./cast { Place }
+import ./cast { Person, Place }
 import ./mention { Mention }
 
 // Each verb has three forms for the present, and then those for the past.
@@ -98,9 +98,13 @@ fn has_part_at(part: Str, words: [Text], at: Size) -> Bool {
 
 fn is_verb(part: Str) -> Bool { part[0] is 'A'..='Z' }
 
-// There's no deed in "the frame", "tell me" or "won't".
+// There's no deed in "the frame", "Ken's kidnapping", "tell me" or "won't".
 fn is_used_as_verb(words: [Text], at: Size) -> Bool {
-  words.get(at - 1) is not some("the" | "a") and words.get(at + 1) is not some("me" | "t")
+  is_owned =
+    at == words.size - 1 and words is [.., owner, "s", _] and Person.from_name(owner) is not none
+  not is_owned
+    and words.get(at - 1) is not some("the" | "a")
+    and words.get(at + 1) is not some("me" | "t")
 }
 
 fn found_in(phrase: Str, line: Str) -> Found? { find(phrase, line.words().map(word => Text(word))) }

@@ -1,15 +1,17 @@
 // Picks the names, pronouns and key words out of a question. Gran can't hear the rest from there.
 import ./cast { Place }
+import ./deed { Act }
 import ./mention { Mention }
 import ./topic { Topic }
 
 // In "why did she jilt Ken?", she is a subject and Ken is an object. With no topic, all are
-// subjects.
+// subjects. If it names a deed, `act` stands in for the topic, the subjects and the objects.
 pub data Question {
   topic: Topic? = none,
   subjects: List<Mention> = [],
   objects: List<Mention> = [],
   place: Place? = none,
+  act: Act? = none,
 }
 
 pub fn Question.of(words: [Text]) -> Question {
@@ -29,7 +31,8 @@ pub fn Question.of(words: [Text]) -> Question {
     if is_past_topic { question.objects.push(mention) } else { question.subjects.push(mention) }
   }
 
+  if question.topic != :anger { question.act = Act.of(words) }
   question
 }
 
-pub fn Question.mentions(self) -> List<Mention> { @subjects + @objects }
+pub fn Question.mentions(self) -> List<Mention> { @act?.mentions() else @subjects + @objects }

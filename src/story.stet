@@ -34,6 +34,11 @@ pub fn Story.event(self, id: EventId) -> read Event {
   @events[id] else panic("it has aired")
 }
 
+// Only a mystery has a cause that hasn't aired, and any viewer can see that it's a mystery.
+pub fn Story.is_unsolved(self, id: EventId) -> Bool {
+  @event(id).causes.any(cause => not @has_aired(cause))
+}
+
 // Makes room for an event that happens now, and will air later.
 pub fn Story.reserve(edit self) -> EventId {
   claim result == old @events.size and @events == old @events + [none]

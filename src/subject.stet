@@ -2,6 +2,7 @@
 // guess at a secret gets the same answer as a wrong one.
 import ./anger { Anger }
 import ./cast { Person }
+import ./deed { Act }
 import ./mention { Mention }
 import ./plot { Plot }
 import ./question { Question }
@@ -16,6 +17,7 @@ pub type Subject =
   | unclear_pronoun
 
 pub fn find(story: Story, memory: Memory, question: Question) -> Subject {
+  if mystery_meant(story, memory, question) is some(id) { return :event(id) }
   subject = find_as_asked(story, memory, question)
   if subject != :nothing_shown or question.topic != :anger or question.objects.is_empty() {
     return subject
@@ -25,13 +27,25 @@ pub fn find(story: Story, memory: Memory, question: Question) -> Subject {
   if find_as_asked(story, memory, swapped) is :event(id) { :other_way_round(id) } else { subject }
 }
 
+// "Who set fire to the garage?" names a deed, but it's about the fire for as long as that's
+// unsolved.
+fn mystery_meant(story: Story, memory: Memory, question: Question) -> EventId? {
+  act = try question.act
+  if act.names_a_culprit() { return none }
+  :event(id) = find_as_asked(story, memory, Question { ..question, act: none }) else return none
+  is_named = question.topic is not none | some(:whodunit)
+    or (act.deed, story.event(id).plot.beat) is (:arson, :fire) | (:survival, :message | :letters)
+  if is_named and story.is_unsolved(id) { id } else { none }
+}
+
 fn find_as_asked(story: Story, memory: Memory, question: Question) -> Subject {
   context = context_of(story, memory, question) else return :unclear_pronoun
   on_screen = story.event(context).plot.people()
 
-  // A topic is most likely one from the storyline that you were watching. Failing that, a question
-  // as vague as "who did it?" is about something that you know of.
-  storyline: List<EventId> = if question.topic is none { [] } else { story.trace_causes(context) }
+  // A topic or a deed is most likely one from the storyline that you were watching. Failing that, a
+  // question as vague as "who did it?" is about something that you know of.
+  has_theme = question.topic is not none or question.act is not none
+  storyline: List<EventId> = if has_theme { story.trace_causes(context) } else { [] }
   is_vague = question.mentions().is_empty() and question.place is none
   found = storyline.last_where(id => fits(question, story.event(id).plot, on_screen))
     else story.broadcast.last_where(
@@ -68,6 +82,7 @@ fn could_mean(mention: Mention, person: Person, on_screen: [Person]) -> Bool {
 
 fn fits(question: Question, plot: Plot, on_screen: [Person]) -> Bool {
   if question.place is not none and question.place != plot.place { return false }
+  if question.act is some(act) { return shows(plot, act, on_screen) }
   if question.topic is some(topic) {
     if not topic.covers(plot) { return false }
     if topic == :anger and angers_meant(question, plot, on_screen).is_empty() { return false }
@@ -81,8 +96,18 @@ fn fits(question: Question, plot: Plot, on_screen: [Person]) -> Bool {
     }
   }
 
-  question.mentions()
-    .all(mention => plot.people().any(person => could_mean(mention, person, on_screen)))
+  are_all_among(question.mentions(), plot.people(), on_screen)
+}
+
+fn shows(plot: Plot, act: Act, on_screen: [Person]) -> Bool {
+  act.deed.covers(plot.beat)
+    and are_all_among(act.doers, act.deed.by.in_plot(plot), on_screen)
+    and are_all_among(act.targets, act.deed.to.in_plot(plot), on_screen)
+    and are_all_among(act.others, plot.people(), on_screen)
+}
+
+fn are_all_among(mentions: [Mention], people: [Person], on_screen: [Person]) -> Bool {
+  mentions.all(mention => people.any(person => could_mean(mention, person, on_screen)))
 }
 
 // "Bev is angry with Ken" has a direction, and "Bev and Ken are fighting" can go either way.

@@ -202,3 +202,120 @@ test "in a real serial, a deed is still found 25 scenes later" {
     expect misheard == []
   }
 }
+
+fn story_of_plots(plots: [Plot]) -> Story {
+  story_with(plots.map(plot => Event { plot, causes: [] }))
+}
+
+// Bev does it to Ken, and then they swap parts.
+fn both_ways(beat: Beat) -> Story {
+  story_of_plots([plot_of(beat, castings[0], 0), plot_of(beat, castings[2], 0)])
+}
+
+test "who did it to whom is heard, however the question is put" {
+  (beat, line) = each(
+    (Beat.swindle, "who swindled Ken?"),
+    (:swindle, "who did Bev swindle?"),
+    (:swindle, "why was Ken swindled?"),
+    (:swindle, "how did Ken get swindled?"),
+    (:swindle, "who was swindled by Bev?"),
+    (:swindle, "why is it that Bev swindled somebody?"),
+    (:swindle, "tell me why she swindled him"),
+    (:swindle, "what made Bev swindle her partner?"),
+    (:row, "why is Bev throwing things?"),
+    (:denial, "why won't she pay him back?"),
+    (:denial, "why wasn't Ken paid back?"),
+    (:denial, "why hasn't Bev paid Ken back?"),
+    (:arrest, "who sent her to prison?"),
+    (:arrest, "why did Bev get sent to prison?"),
+    (:absconding, "who ran off with Ken's money?"),
+    (:kidnapping, "why was Ken's pet kidnapped?"),
+    (:poison_pen, "why did Ken get letters from Bev?"),
+    (:survival, "why did Ken get a postcard from Bev?"),
+    (:survival, "why was Bev alive?"),
+    (:legacy, "why did Ken get a rude parrot?"),
+    (:release, "why did Bev come back?"),
+    (:bequest, "why did Ken leave the cafe to Bev?"),
+    (:bequest, "why did Ken leave Bev the cafe?"),
+    (:bequest, "why was the cafe left to Bev?"),
+    (:spiteful_will, "why was Bev left the cafe?"),
+    (:affair, "who cheated on Ken?"),
+    (:affair, "why did Bev cheat with Joyce?"),
+    (:framing, "why did Joyce frame Ken with Bev?"),
+  )
+
+  expect (line, subject_of(line, both_ways(beat))) == (line, :event(0))
+}
+
+test "not marrying is a jilting" {
+  story = story_of_plots([plot_of(:jilting, castings[0], 0)])
+  expect subject_of("why didn't Bev marry Ken?", story) == :event(0)
+  expect subject_of("why did Bev marry Ken?", story) == :nothing_shown
+}
+
+test "a verb's other senses aren't deeds, and nor is anything in a question about anger" {
+  line = each(
+    "tell me about Ken",
+    "what about Ken's shop?",
+    "what about Ken's kidnapping?",
+    "catch me up on Ken",
+    "why did the pub catch fire?",
+    "why did Ken fall out with Bev?",
+    "did they find out who started the fire?",
+    "why did Ken leave the pub?",
+    "why is Bev angry that Ken swindled her?",
+    "who did it?",
+  )
+
+  expect command.parse(line) is :ask(Question { act: none, .. })
+}
+
+test "a deed is looked for in the storyline that you were watching, and then it's the latest" {
+  snub = Event { plot: Plot { beat: :snub, who: :bev, whom: :ken }, causes: [] }
+  row = Plot { beat: :row, who: :ken, whom: :bev }
+  line = "why did Bev show Ken up?"
+  expect subject_of(line, story_with([snub, snub, Event { plot: row, causes: [0] }])) == :event(0)
+  expect subject_of(line, story_with([snub, snub, Event { plot: row, causes: [] }])) == :event(1)
+}
+
+// The mystery is event 1, and the secret behind it hasn't aired.
+fn unsolved(mystery: Beat) -> Story {
+  var story = Story.new()
+  secret = story.reserve()
+  story.air(story.reserve(), Event { plot: plot_of(mystery, castings[0], 0), causes: [secret] })
+  story
+}
+
+test "asking who did a secret deed is asking about its mystery" {
+  (mystery, line) = each(
+    (Beat.fire, "who set fire to the cafe?"),
+    (:fire, "why did they set fire to the cafe?"),
+    (:fire, "who set light to the cafe?"),
+    (:letters, "who sent Bev poison-pen letters?"),
+    (:letters, "who's writing to Bev?"),
+    (:ransom, "why was Bev's pet kidnapped?"),
+    (:ransom, "who ran off with Bev's whippet?"),
+    (:message, "who wrote to Bev?"),
+    (:suspicion, "is he cheating on her?"),
+    (:suspicion, "is she cheating on him?"),
+  )
+
+  expect (line, subject_of(line, unsolved(mystery))) == (line, :event(1))
+  expect subject_of("who swindled Bev?", unsolved(mystery)) == :nothing_shown
+}
+
+test "every guess at a culprit gets the same answer" {
+  guess = each(Person.all).called
+  (mystery, line) = each(
+    (Beat.fire, "why did {guess} set fire to the cafe?"),
+    (:fire, "was the cafe set on fire by {guess}?"),
+    (:letters, "did {guess} send Bev poison-pen letters?"),
+    (:letters, "did Bev get letters from {guess}?"),
+    (:ransom, "has {guess} kidnapped Bev's pet?"),
+    (:message, "why did {guess} write to Bev?"),
+    (:suspicion, "why did {guess} cheat on Bev?"),
+    (:suspicion, "why did Ken cheat on Bev with {guess}?"),
+  )
+
+  expect (line, subject_of(line, unsolved(mystery))) == (line, :nothing_shown)
+}

@@ -1,0 +1,162 @@
+// The deeds that Gran knows, each by the verb of her own reminder of it, and who did what in them.
+import ./cast { Person }
+import ./mention { Mention }
+import ./phrase
+import ./plot { Beat, Plot }
+
+// Some of a plot's people. The `pair` are its `who` and its `other`.
+pub type Role = who | whom | pair | anybody
+
+// A deed is done `by` one role, and `to` another. Its phrases are written as phrase.stet says. If
+// several have the same verb, the first here that fits the question wins. A deed covers the beat of
+// the same name, unless `covers` says otherwise.
+pub table Deed   | by: Role | to: Role | phrases: Str {
+  romance        | :anybody | :anybody | "FALL .. love"
+  rescue         | :who     | :whom    | "PULL .. out"
+  partnership    | :who     | :whom    | "MAKE .. partner|partners"
+  loan           | :who     | :whom    | "LEND"
+  snub           | :who     | :whom    | "SHOW up, SHOW @ up"
+  visiting       | :who     | :whom    | "MAKE .. fuss"
+  not_marrying   | :anybody | :anybody | "why .. t @ MARRY"
+  wedding        | :anybody | :anybody | "MARRY"
+  parting        | :anybody | :anybody | "SPLIT up"
+  devotion       | :who     | :whom    | "WIN .. heart"
+  confidence     | :who     | :whom    | "TELL @, @ TELL"
+  row            | :who     | :whom    | "THROW"
+  reconciliation | :who     | :whom    | "FORGIVE"
+  jilting        | :who     | :whom    | "JILT"
+  gossip         | :who     | :whom    | "BLAB"
+  swindle        | :who     | :whom    | "SWINDLE"
+  denial         | :who     | :whom    | "PAY .. back"
+  affair         | :who     | :whom    | "CHEAT"
+  unmasking      | :who     | :whom    | "FIND @ out, FIND out @, FIND out $"
+  suspicion      | :who     | :whom    | "FIND .. key|receipt|locket, FIND .. on @"
+  caught         | :whom    | :pair    | "CATCH @, @ CATCH, get CATCH"
+  arson          | :who     | :whom    | "SET .. fire|light|alight"
+  fire           | :who     | :who     | "HAVE a fire"
+  arrest         | :whom    | :who     | "GET @ sent, SEND .. prison|jail"
+  release        | :who     | :whom    | "GET out .. prison|jail, GO looking, COME back .. prison|jail"
+  poison_pen     | :who     | :whom    | "SEND .. letter|letters, WRITE .. letter|letters"
+  letters_from   | :whom    | :who     | "GET .. letter|letters from @"
+  letters        | :who     | :who     | "GET .. letter|letters"
+  kidnapping     | :who     | :whom    | "KIDNAP"
+  ransom         | :who     | :who     | "HOLD to ransom"
+  ruination      | :who     | :whom    | "SHOP @, @ SHOP"
+  conspiracy     | :pair    | :whom    | "GANG up"
+  framing        | :pair    | :whom    | "FRAME"
+  blackmail      | :who     | :whom    | "BLACKMAIL"
+  absconding     | :who     | :whom    | "RUN off"
+  exile          | :whom    | :who     | "DRIVE .. away"
+  vanishing      | :anybody | :who     | "GIVE .. up .. dead"
+  survival       | :who     | :whom    | "WRITE .. to, why .. ALIVE"
+  postcard_from  | :whom    | :who     | "GET .. postcard .. from @"
+  message        | :who     | :who     | "GET .. postcard"
+  resurrection   | :who     | :whom    | "COME back .. dead, TAKE .. # .. off"
+  homecoming     | :who     | :whom    | "COME back .. face|faces|faced|facing, FACE @"
+  comeback       | :who     | :whom    | "COME back"
+  legacy         | :who     | :whom    | "INHERIT .. fortune"
+  keepsake       | :whom    | :who     | "GET .. owl|parrot|commode"
+  spiteful_will  | :who     | :whom    | "INHERIT .. spite"
+  inheritance    | :who     | :whom    | "INHERIT"
+  will           | :whom    | :who     | "LEAVE .. # .. to, # LEAVE to, LEAVE @ the .. #, was @ LEAVE the .. #"
+}
+
+pub fn Deed.covers(self, beat: Beat) -> Bool {
+  match self {
+    :not_marrying => beat == :jilting
+    :letters_from => beat == :poison_pen
+    :postcard_from => beat == :survival
+    :comeback => beat.kind == :comeback
+    :keepsake => beat == :legacy
+    :inheritance => beat.kind == :inheritance
+    :will => beat is :bequest | :spiteful_will
+    else => @name == beat.name
+  }
+}
+
+expect Deed.all.all(deed => Beat.all.any(beat => deed.covers(beat)))
+
+pub fn Role.in_plot(self, plot: Plot) -> List<Person> {
+  plot.people().filter(person => match self {
+    :who => person == plot.who
+    :whom => person == plot.whom
+    :pair => person != plot.whom
+    :anybody => true
+  })
+}
+
+// A deed as a question puts it. In "why did Ken cheat on Bev with Joyce?", Ken is a doer, Bev is a
+// target, and Joyce is one of the others, who only have to be in the scene.
+pub data Act {
+  deed: Deed,
+  asks_why: Bool,
+  doers: List<Mention> = [],
+  targets: List<Mention> = [],
+  others: List<Mention> = [],
+}
+
+pub fn Act.of(words: [Text]) -> Act? {
+  (deed, verb) = try deed_in(words)
+  var act = Act { deed, asks_why: words.has("why") }
+  passive = is_passive(words, verb)
+  for at in 0..words.size {
+    mention = Mention.at(words, at) else continue
+    if at < verb {
+      if passive {
+        act.targets.push(mention)
+      } else if mention == :pronoun(none) {
+        act.others.push(mention)  // "They" may be people unknown.
+      } else {
+        act.doers.push(mention)
+      }
+    } else if words[at - 1] == "by" {
+      act.doers.push(mention)
+    } else if words[at] is "he" | "she" | "they" {
+      continue  // In "tell Ken that she sings", this isn't anybody on the screen.
+    } else if act.targets.is_empty() and not is_companion(words, at) {
+      act.targets.push(mention)
+    } else {
+      act.others.push(mention)
+    }
+  }
+
+  act
+}
+
+pub fn Act.mentions(self) -> List<Mention> { @doers + @targets + @others }
+
+// Whether it says who is behind a mystery. A suspicion already shows who might be cheating, so to
+// ask if they are is no guess, though to ask why takes it as known.
+pub fn Act.names_a_culprit(self) -> Bool {
+  not @doers.is_empty() and (@deed != :affair or @asks_why)
+}
+
+// Returns the deed, and the position of its verb. That's the verb of the phrase that is complete
+// first, so "what made Ken swindle his partner?" is about a swindle.
+fn deed_in(words: [Text]) -> (Deed, Size)? {
+  named = Deed.all.flat_map(deed => {
+    deed.phrases.split_text(", ").filter_map(each => (deed, try phrase.find(each, words)))
+  })
+
+  (_, first) = try named.min_by(((_, found)) => (found.end, -found.verb))
+  (deed, _) = try named.first_where(((_, found)) => found.verb == first.verb)
+  (deed, first.verb)
+}
+
+const passive_helpers: Str =
+  "is isn are aren was wasn were weren be been being get gets got getting"
+
+// "Why was Ken jilted?" and "why was Ken's pet kidnapped?" are passive, and "why is it that Ken
+// jilted her?" isn't.
+fn is_passive(words: [Text], verb: Size) -> Bool {
+  helper =
+    words[..verb].find_last_where(word => passive_helpers.words().has(word)) else return false
+  between = words[helper + 1..verb].filter(word => word != "t")
+  first_person = between.find_where(word => Mention.of(word, stands_alone: false) is not none)
+  phrase.is_past(words[verb]) and first_person is none | some(0)
+}
+
+// It's "with Joyce", and not "with Joyce's money".
+fn is_companion(words: [Text], at: Size) -> Bool {
+  words.get(at - 1) == "with" and words.get(at + 1) != "s"
+}
