@@ -243,3 +243,12 @@ test "she won't say who set fire to the garage" {
   guess = "why did {each("Norris", "Derek")} set fire to the garage?"
   expect answer_after(2, ["wait", guess]) == ["Gran: Not that they've shown."]
 }
+
+test "a headline doesn't speak of letters as if you knew of them" {
+  lines = List.filled(16, Text("what else?")) + ["wait", "what else?"]
+  expect answer_after(184, lines) == [
+    "Gran: You've only missed one thing.",
+    "- Meena got some nasty letters.",
+    "Gran: They haven't shown who's behind it. I've read ahead, but my lips are sealed.",
+  ]
+}

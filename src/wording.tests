@@ -21,3 +21,8 @@ test "every script can be filled in" {
     expect not text.is_empty() and not text.contains("[") and not text.contains("]")
   }
 }
+
+test "a postcard is introduced as something new" {
+  expect gist(Plot { beat: :message, who: :audrey, variation: 1 })
+    == "Audrey got an unsigned postcard of a gasworks"
+}
