@@ -26,3 +26,33 @@ test "a postcard is introduced as something new" {
   expect gist(Plot { beat: :message, who: :audrey, variation: 1 })
     == "Audrey got an unsigned postcard of a gasworks"
 }
+
+// Words that point back to something, along with the word after, as in "that postcard".
+fn back_references(text: Str) -> List<Text> {
+  words = text.lower_ascii().split_in(punctuation).filter(word => not word.is_empty())
+  var found = List<Text>()
+  for at, word in words {
+    if word is not "that" | "those" | "this" | "these" | "again" | "another" | "same" { continue }
+    next = words.get(at + 1) else ""
+
+    // These begin a clause, or mean people who were named in the same sentence.
+    if next is not "he" | "she" | "they" | "ken" | "said" | "two" { found.push("{word} {next}") }
+  }
+
+  found
+}
+
+const punctuation = ascii_set(" ,.'")
+
+test "what may be told as news doesn't point back to anything" {
+  plot = Plot {
+    beat: each(Beat.all),
+    who: :bev,
+    whom: :ken,
+    other: :joyce,
+    place: :garage,
+    variation: each(0..5),
+  }
+
+  expect back_references(telling(plot)) + back_references(gist(plot)) == []
+}
