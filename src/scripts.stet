@@ -8,7 +8,7 @@ import ./plot { Beat }
 pub data Script {
   scenes: List<Text>,  // What's on the screen.
   telling: Text,       // How Gran tells it in full.
-  gist: Text,          // A clause that's enough for a reminder.
+  gist: Text,          // A clause for a reminder, or for a headline, where it's news.
   opinion: Text,
   details: List<Text>,
 }
@@ -269,7 +269,7 @@ pub fn script(beat: Beat) -> Script {
         `Another envelope on [A]'s mat, with no stamp. Inside, in cut-out capitals: [detail].`,
       ],
       telling: "[A] started getting unsigned letters that said [detail].",
-      gist: "[A] got those nasty letters",
+      gist: "[A] got some nasty letters",
       opinion: "At least somebody still writes.",
       details: ["I KNOW ABOUT MORECAMBE", "YOUR NETS ARE FILTHY", "NOT LONG NOW"],
     }
@@ -409,7 +409,7 @@ pub fn script(beat: Beat) -> Script {
         `A postcard of [detail] falls from [A]'s hand. No name. Just SEE YOU SOON.`,
       ],
       telling: "[A] got an unsigned postcard of [detail], and had to sit down.",
-      gist: "[A] got that postcard of [detail]",
+      gist: "[A] got an unsigned postcard of [detail]",
       opinion: "Second-class stamp, too.",
       details: ["a donkey", "a gasworks", "a floral clock"],
     }
