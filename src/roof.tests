@@ -252,3 +252,9 @@ test "a headline doesn't speak of letters as if you knew of them" {
     "Gran: They haven't shown who's behind it. I've read ahead, but my lips are sealed.",
   ]
 }
+
+test "who is he, when there's only a woman on the screen?" {
+  expect answer_after(2, ["who is she?"]) == ["Gran: Bev: all leopard print."]
+  expect answer_after(2, ["wait", "who is he?"]) == ["Gran: Ken: the cardigan."]
+  expect answer_after(2, ["wait", "who is she?"]) == ["Gran: Elsie: the chapel organist."]
+}
