@@ -1,4 +1,5 @@
 import ./aerial { Picture }
+import ./cast { Sex }
 import ./story { Story }
 
 // Does as Gran says, and returns the way to turn next.
@@ -257,4 +258,25 @@ test "who is he, when there's only a woman on the screen?" {
   expect answer_after(2, ["who is she?"]) == ["Gran: Bev: all leopard print."]
   expect answer_after(2, ["wait", "who is he?"]) == ["Gran: Ken: the cardigan."]
   expect answer_after(2, ["wait", "who is she?"]) == ["Gran: Elsie: the chapel organist."]
+}
+
+test "he and she are the men and the women of the last printed scene that had any" {
+  var roof = Roof.new(each(0..5)), men = List<Text>(), women = List<Text>()
+  var printed = roof.climb_up()
+  for _ in 0..60 {
+    scene = printed.first_where(line => line.starts_with("Scene ")) else panic("you caught one")
+    named = Person.all.filter(person => scene.contains(person.called))
+    if named.any(person => person.sex == :male) { men = described(named, but_not: :female) }
+    if named.any(person => person.sex == :female) { women = described(named, but_not: :male) }
+
+    _ = roof.respond("what else?")  // A scene that you were only told of doesn't count.
+    expect roof.respond("who is he?").sorted() == men
+    expect roof.respond("who's she?").sorted() == women
+    expect roof.respond("who is that?").sorted() == described(named, but_not: none)
+    printed = roof.respond("wait")
+  }
+}
+
+fn described(people: [Person], but_not: Sex?) -> List<Text> {
+  people.filter(person => person.sex != but_not).map(person => "Gran: {gran.describe(person)}")
 }
