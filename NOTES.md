@@ -37,6 +37,8 @@
   or of something that she's telling you.
 - Until you know 20 events, she says who each new person is. From 80, you only get headlines.
 - "She", "him" and "they" mean people in the last scene you saw that has someone for each pronoun.
+- "Who is he?" describes just the men of the last scene you saw with a man in it, and "who is she?"
+  likewise the women. "Who is that?" describes everybody in the latest scene.
 - A question means the latest event that fits it, looking first in the storyline that you were
   watching. One that she finds nothing in but a "why" or a "what" means the latest scene.
 - In the passive, as in "why was Ken swindled?", it was done to whoever comes before the verb.

@@ -32,7 +32,7 @@ Gran: Lovely aim.
 | `why is she angry with him?`, `why did Ken leave?`, `who did it?`, `what about the pub?` | ask about a person, a business or a kind of event |
 | `why did Bev throw barm cakes at Ken?`, `who swindled Meena?` | ask about a deed |
 | `scene 12` | ask about a scene by its number |
-| `who is Bev?`, `cast` | see who's who |
+| `who is Bev?`, `who is he?`, `who is that?`, `cast` | see who's who |
 | `help`, `quit` | see the commands, or climb down |
 
 Gran knows each deed by the verb of her own reminder of it, in its usual forms: throw, swindle, blab,

@@ -1,7 +1,7 @@
 // Reads a line that the player typed.
 import unicode
 import ./aerial { Way }
-import ./cast { Person }
+import ./cast { Person, Sex }
 import ./question { Question }
 
 pub type Command =
@@ -12,6 +12,7 @@ pub type Command =
   | what_else
   | what_next
   | who_is(Person)
+  | who_is_pronoun(Sex)
   | who_is_that
   | unknown_name
   | cast_list
@@ -53,7 +54,8 @@ fn parse_question(words: [Text]) -> Command {
   if words is ["left" | "right", count] and count[0].is_digit() { return :unclear }
   if words is ["who", "is" | "s", name] {
     if Person.from_name(name) is some(person) { return :who_is(person) }
-    if name is "she" | "he" | "that" | "this" { return :who_is_that }
+    if Sex.all.first_where(sex => sex.he == name) is some(sex) { return :who_is_pronoun(sex) }
+    if name is "that" | "this" { return :who_is_that }
     if Question.of(words) == Question {} { return :unknown_name }
   }
 
@@ -95,7 +97,8 @@ expect parse("what happened in scene 12?") == :ask_about_scene(12)
 expect parse("Will she marry him?") == :what_next and parse("what happens next") == :what_next
 expect parse("custard") == :unclear and parse("scene 99999999999999999999") == :unclear
 expect parse("turn the aerial a bit to the left") == :turn(:left) and parse("left 3") == :unclear
-expect parse("who is she?") == :who_is_that and parse("who is rita?") == :unknown_name
+expect parse("who is she?") == :who_is_pronoun(:female) and parse("who's that?") == :who_is_that
+expect parse("who is rita?") == :unknown_name
 expect parse("why is Rita angry with Ken?") == :unknown_name
 expect parse("WHY IS THAT?") == :ask(Question {}) and parse("Gran!") == :unclear
 expect parse("why did Ken go to Torquay?") == :ask(Question { subjects: [:name(:ken)] })

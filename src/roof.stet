@@ -22,6 +22,8 @@ pub type Roof {
 
 const fewest_scenes_before_you_arrive = 30
 
+const cats_mother: Text = "Gran: Who's that, the cat's mother? Give me a name."
+
 const instructions: List<Text> = [
   "left, right: turn the aerial. The better the picture, the less you miss.",
   "wait, or an empty line: hold it still and watch.",
@@ -92,6 +94,10 @@ fn Roof.carry_out(edit self, order: Command) -> List<Text> {
     }
     :what_next => ["Gran: I've read ahead, and wild horses wouldn't drag it out of me."]
     :who_is(person) => ["Gran: {gran.describe(person)}"]
+    :who_is_pronoun(sex) => match subject.people_meant(@serial.story, @memory, sex) {
+      some(people) => people.map(person => "Gran: {gran.describe(person)}")
+      none => [cats_mother]
+    }
     :who_is_that => @on_screen().map(person => "Gran: {gran.describe(person)}")
     :unknown_name => ["Gran: You're thinking of the other channel. Shout for the cast."]
     :cast_list => Person.all.map(person => "- {gran.describe(person)}")
@@ -119,7 +125,7 @@ fn Roof.ask(edit self, question: Question) -> List<Text> {
     :old_quarrel(id) => ["Gran: They've made it up since, mind."] + @ask_about(id)
     :other_way_round(id) => ["Gran: It's the other way round."] + @ask_about(id)
     :nothing_shown => ["Gran: Not that they've shown."]
-    :unclear_pronoun => ["Gran: Who's that, the cat's mother? Give me a name."]
+    :unclear_pronoun => [cats_mother]
   }
 }
 

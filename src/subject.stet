@@ -1,7 +1,7 @@
 // Finds the event that a question is about. It only looks at what has been broadcast, so a lucky
 // guess at a secret gets the same answer as a wrong one.
 import ./anger { Anger }
-import ./cast { Person }
+import ./cast { Person, Sex }
 import ./deed { Act }
 import ./mention { Mention }
 import ./plot { Plot }
@@ -61,6 +61,12 @@ fn find_as_asked(story: Story, memory: Memory, question: Question) -> Subject {
   } else {
     :event(id)
   }
+}
+
+// Everybody that "he" or "she" could mean.
+pub fn people_meant(story: Story, memory: Memory, sex: Sex) -> List<Person>? {
+  context = try context_of(story, memory, Question { subjects: [:pronoun(sex)] })
+  story.event(context).plot.people().filter(person => person.sex == sex)
 }
 
 // The last scene that you saw with somebody in it for each pronoun.
