@@ -14,3 +14,8 @@ test "$longest" -le 25
 awk 'BEGIN { for (i = 0; i < 50000; i++) printf "why is she angry with him "; print "" }' |
   "$PROGRAM" --seed 1 > out
 grep -q 'Same time tomorrow' out
+
+# So is one that keeps beginning a deed's phrase, and never finishes it.
+awk 'BEGIN { for (i = 0; i < 50000; i++) printf "why did Ken get her to make "; print "" }' |
+  "$PROGRAM" --seed 1 > out
+grep -q 'Same time tomorrow' out
