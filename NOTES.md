@@ -7,10 +7,14 @@
 - **Does every event need a cause?** Something has to come first. A storyline may open out of the
   blue, with a kiss, a loan or an insult. Everything else has a cause, and that includes every
   betrayal, inheritance and return.
-- **Is a guess at a culprit a question about the mystery, or about the deed?** The deed, so until the
-  flashback every guess gets "Not that they've shown", even one that names the victim. While there's
-  only a suspicion, "is he cheating on her?" is about the suspicion, whichever of the couple you
-  accuse. But "why did he cheat on her?" is a guess, since the suspicion doesn't lead to the affair.
+- **Is a guess at a culprit a question about the mystery, or about the deed?** The deed, so until
+  the flashback every guess gets "Not that they've shown", even one that names the victim. While
+  there's only a suspicion, "is he cheating on her?" is about the suspicion, whichever of the couple
+  you accuse. But "why did he cheat on her?" is a guess, since the suspicion doesn't lead to the
+  affair. Somebody who isn't in the mystery's scene always gets "Not that they've shown", guilty or
+  not.
+- **Does a detail pick out a deed?** No. If Bev has thrown things at Ken twice, Gran chooses between
+  the scenes in her usual way, whichever missile you name.
 
 ## Rules that must always hold
 1. Gran only tells me things that lead to what I asked about. If I ask why someone did a thing, in
@@ -42,9 +46,9 @@
 - A question means the latest event that fits it, looking first in the storyline that you were
   watching. One that she finds nothing in but a "why" or a "what" means the latest scene.
 - In the passive, as in "why was Ken swindled?", it was done to whoever comes before the verb.
-- Either of a couple falls in love, marries or splits up, and either of two allies gangs up or frames.
+- Either of a couple falls in love, marries or splits up, and either of two allies gangs up or
+  frames.
 - "Come back" is any return, from prison and the dead too. "Why didn't Bev marry Ken?" is a jilting.
-- She doesn't tell two deeds apart by a detail, such as what was thrown.
 - A question with a word for anger in it is about the anger, whatever deed it names.
 - If you ask about anger that has blown over, or have it the wrong way round, she says so, and then
   explains the quarrel.

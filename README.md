@@ -35,11 +35,11 @@ Gran: Lovely aim.
 | `who is Bev?`, `who is he?`, `who is that?`, `cast` | see who's who |
 | `help`, `quit` | see the commands, or climb down |
 
-Gran knows each deed by the verb of her own reminder of it, in its usual forms: throw, swindle, blab,
-show up, run off, pay back and so on. She also knows "leave the cafe to" as a will. Whoever comes
-before the verb did it, and if no such scene has aired, she says so. She doesn't know other words for
-the same thing. Where a question has no deed that she knows, as in "why did Frank rob Ken?", she
-guesses from the names and a few key words, and may explain another scene.
+Gran knows each deed by the verb of her own reminder of it, in its usual forms: throw, swindle,
+blab, show up, run off, pay back and so on. She also knows "leave the cafe to" as a will. Whoever
+comes before the verb did it, and if no such scene has aired, she says so. She doesn't know other
+words for the same thing. Where a question has no deed that she knows, as in "why did Frank rob
+Ken?", she guesses from the names and a few key words, and may explain another scene.
 
 ## What's proved
 A recap is first planned as a list of events, each marked as news or as a reminder. For every story,
@@ -66,7 +66,7 @@ That a cause is earlier than its effect is checked as each scene airs.
 
 ## The code
 In src/, `serial`, `pitches` and `street` are the writers, who keep the secrets. `story` is what has
-aired, and `recap` plans an answer from it. `command`, `question`, `deed` and `subject` work out what
-was asked, `gran` says it, and `roof` runs the evening. To add a kind of scene, give it a row in
-`plot`, words in `scripts`, a row in `deed` with its verb in `phrase`, a mood in `anger` and a pitch
-in `pitches`.
+aired, and `recap` plans an answer from it. `command`, `question`, `deed` and `subject` work out
+what was asked, `gran` says it, and `roof` runs the evening. To add a kind of scene, give it a row
+in `plot`, words in `scripts`, a row in `deed` with its verb in `phrase`, a mood in `anger` and a
+pitch in `pitches`.
