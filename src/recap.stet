@@ -36,6 +36,15 @@ pub fn Memory.hear(edit self, steps: [Step]) {
   }
 }
 
+// Whether the event is a direct cause of the target, or of something unknown that leads there.
+pub spec fn joins_on(story: Story, memory: Memory, id: EventId, target: EventId) -> Bool {
+  any effect: EventId {
+    story.is_cause(id, effect)
+      and story.leads_to(effect, target)
+      and (effect == target or not memory.known.has(effect))
+  }
+}
+
 // Gives all that leads to the target and that you don't know, in story order. What you do know is
 // skipped, apart from reminders of the target and of where the news joins on.
 pub fn recap(story: Story, memory: Memory, target: EventId) -> List<Step> {
@@ -60,6 +69,21 @@ pub fn recap(story: Story, memory: Memory, target: EventId) -> List<Step> {
       result[i].id < result[j].id and not story.is_cause(result[j].id, result[i].id)
     }
   }
+
+  // She skips what you know. You're reminded of just the target, and of the direct causes of what
+  // she's explaining.
+  claim every step in result {
+    step.known_from is none or step.id == target or joins_on(story, memory, step.id, target)
+  }
+
+  claim every id: EventId {
+    if story.has_aired(id) and joins_on(story, memory, id, target) {
+      result.any(step => step.id == id)
+    }
+  }
+
+  // She ends on what you asked about, whether or not you know it.
+  claim result.last() is some(step) and step.id == target
 
   history = story.trace_causes(target)
   explained = history.filter(id => id == target or not memory.known.has(id))
