@@ -76,7 +76,18 @@ pub fn Deed.covers(self, beat: Beat) -> Bool {
 
 expect Deed.all.all(deed => Beat.all.any(beat => deed.covers(beat)))
 
+pub spec fn Role.is_played_by(self, person: Person, plot: Plot) -> Bool {
+  match self {
+    :who => plot.who == person
+    :whom => plot.whom == person
+    :pair => (plot.who == person or plot.other == person) and plot.whom != person
+    :anybody => plot.who == person or plot.whom == person or plot.other == person
+  }
+}
+
 pub fn Role.in_plot(self, plot: Plot) -> List<Person> {
+  claim every person: Person { result.has(person) == @is_played_by(person, plot) }
+
   plot.people().filter(person => match self {
     :who => person == plot.who
     :whom => person == plot.whom

@@ -69,6 +69,10 @@ pub data Plot {
 }
 
 pub fn Plot.people(self) -> List<Person> {
+  claim every person: Person {
+    result.has(person) == (@who == person or @whom == person or @other == person)
+  }
+
   var people: List<Person> = [@who]
   if @whom is some(person) { people.push(person) }
   if @other is some(person) { people.push(person) }

@@ -12,7 +12,7 @@ pub data Question {
   objects: List<Mention> = [],
   place: Place? = none,
   act: Act? = none,
-}
+} where topic != :anger or act is none
 
 pub fn Question.of(words: [Text]) -> Question {
   var question = Question {

@@ -1,8 +1,8 @@
 // Finds the event that a question is about. It only looks at what has been broadcast, so a lucky
 // guess at a secret gets the same answer as a wrong one.
 import ./anger { Anger }
-import ./cast { Person, Sex }
-import ./deed { Act }
+import ./cast { Person, Place, Sex }
+import ./deed { Act, Role }
 import ./mention { Mention }
 import ./plot { Plot }
 import ./question { Question }
@@ -16,7 +16,64 @@ pub type Subject =
   | nothing_shown
   | unclear_pronoun
 
+pub spec fn Subject.id(self) -> EventId? {
+  match self {
+    :event(id) | :old_quarrel(id) | :other_way_round(id) => id
+    :nothing_shown | :unclear_pronoun => none
+  }
+}
+
+// These say what a question means, for the claims. They're kept apart from the search's own tests,
+// so that one slip can't change both.
+spec fn refers_to(mention: Mention, person: Person, on_screen: [Person]) -> Bool {
+  match mention {
+    :name(named) => person == named
+    :pronoun(none) => on_screen.has(person)
+    :pronoun(some(sex)) => on_screen.has(person) and person.sex == sex
+  }
+}
+
+spec fn all_play(mentions: [Mention], role: Role, plot: Plot, on_screen: [Person]) -> Bool {
+  every mention in mentions {
+    any person: Person {
+      role.is_played_by(person, plot) and refers_to(mention, person, on_screen)
+    }
+  }
+}
+
+spec fn is_scene_of(act: Act, plot: Plot, on_screen: [Person]) -> Bool {
+  act.deed.covers(plot.beat)
+    and all_play(act.doers, act.deed.by, plot, on_screen)
+    and all_play(act.targets, act.deed.to, plot, on_screen)
+    and all_play(act.others, :anybody, plot, on_screen)
+}
+
+spec fn is_at(place: Place?, plot: Plot) -> Bool { place is none or plot.place == place }
+
 pub fn find(story: Story, memory: Memory, question: Question) -> Subject {
+  // Rule 3: it has been broadcast.
+  claim if result.id() is some(id) { story.has_aired(id) and story.broadcast.has(id) }
+
+  // Rule 1: it's at the business that you named, and is the deed that you named, done by and to
+  // those that you named. You may get an unsolved mystery instead, but only if you name no doer, or
+  // just ask whether somebody is cheating.
+  claim if result.id() is some(id) { is_at(question.place, story.event(id).plot) }
+  claim if question.act is some(act) and result.id() is some(id) {
+    (story.is_unsolved(id) and (act.doers.is_empty() or (act.deed == :affair and not act.asks_why)))
+      or (context_of(story, memory, question) is some(context)
+        and is_scene_of(act, story.event(id).plot, story.event(context).plot.people()))
+  }
+
+  // She never denies a deed that has aired.
+  claim if question.act is some(act) and result.id() is none {
+    if context_of(story, memory, question) is some(context) {
+      every id in story.broadcast {
+        not (is_at(question.place, story.event(id).plot)
+          and is_scene_of(act, story.event(id).plot, story.event(context).plot.people()))
+      }
+    }
+  }
+
   if mystery_meant(story, memory, question) is some(id) { return :event(id) }
   subject = find_as_asked(story, memory, question)
   if subject != :nothing_shown or question.topic != :anger or question.objects.is_empty() {
@@ -39,6 +96,19 @@ fn mystery_meant(story: Story, memory: Memory, question: Question) -> EventId? {
 }
 
 fn find_as_asked(story: Story, memory: Memory, question: Question) -> Subject {
+  claim result is not :other_way_round(_)
+  claim (result == :unclear_pronoun) == (context_of(story, memory, question) is none)
+  claim if result.id() is some(id) { story.has_aired(id) }
+  claim if context_of(story, memory, question) is some(context) {
+    if result.id() is some(id) {
+      fits(question, story.event(id).plot, story.event(context).plot.people())
+    } else {
+      every id in story.broadcast {
+        not fits(question, story.event(id).plot, story.event(context).plot.people())
+      }
+    }
+  }
+
   context = context_of(story, memory, question) else return :unclear_pronoun
   on_screen = story.event(context).plot.people()
 
@@ -71,6 +141,8 @@ pub fn people_meant(story: Story, memory: Memory, sex: Sex) -> List<Person>? {
 
 // The last scene that you saw with somebody in it for each pronoun.
 fn context_of(story: Story, memory: Memory, question: Question) -> EventId? {
+  claim if result is some(id) { story.has_aired(id) and memory.known.get(id) == :seen }
+
   pronouns = question.mentions().filter(mention => mention is :pronoun(_))
   story.broadcast.last_where(id => {
     people = story.event(id).plot.people()
@@ -106,6 +178,8 @@ fn fits(question: Question, plot: Plot, on_screen: [Person]) -> Bool {
 }
 
 fn shows(plot: Plot, act: Act, on_screen: [Person]) -> Bool {
+  claim result == is_scene_of(act, plot, on_screen)
+
   act.deed.covers(plot.beat)
     and are_all_among(act.doers, act.deed.by.in_plot(plot), on_screen)
     and are_all_among(act.targets, act.deed.to.in_plot(plot), on_screen)
@@ -113,6 +187,10 @@ fn shows(plot: Plot, act: Act, on_screen: [Person]) -> Bool {
 }
 
 fn are_all_among(mentions: [Mention], people: [Person], on_screen: [Person]) -> Bool {
+  claim result == every mention in mentions {
+    any person in people { refers_to(mention, person, on_screen) }
+  }
+
   mentions.all(mention => people.any(person => could_mean(mention, person, on_screen)))
 }
 
