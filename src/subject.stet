@@ -50,7 +50,32 @@ spec fn is_scene_of(act: Act, plot: Plot, on_screen: [Person]) -> Bool {
 
 spec fn is_at(place: Place?, plot: Plot) -> Bool { place is none or plot.place == place }
 
+// With no mentions, it could be anybody.
+spec fn may_be(mentions: [Mention], person: Person, on_screen: [Person]) -> Bool {
+  mentions.is_empty() or any mention in mentions { refers_to(mention, person, on_screen) }
+}
+
+spec fn is_quarrel(from: [Mention], at: [Mention], plot: Plot, on_screen: [Person]) -> Bool {
+  any shown in anger.shown_in(plot) {
+    may_be(from, shown.from, on_screen) and may_be(at, shown.at, on_screen)
+  }
+}
+
+spec fn has_someone_for_each_pronoun(mentions: [Mention], plot: Plot) -> Bool {
+  every mention in mentions {
+    mention is :name(_) or any person in plot.people() { refers_to(mention, person, plot.people()) }
+  }
+}
+
+// Those that the question's pronouns can stand for.
+spec fn watched(story: Story, memory: Memory, question: Question) -> [Person] {
+  context = context_of(story, memory, question) else return []
+  story.event(context).plot.people()
+}
+
 pub fn find(story: Story, memory: Memory, question: Question) -> Subject {
+  spec on_screen = watched(story, memory, question)
+
   // Rule 3: it has been broadcast.
   claim if result.id() is some(id) { story.has_aired(id) and story.broadcast.has(id) }
 
@@ -59,18 +84,34 @@ pub fn find(story: Story, memory: Memory, question: Question) -> Subject {
   // just ask whether somebody is cheating.
   claim if result.id() is some(id) { is_at(question.place, story.event(id).plot) }
   claim if question.act is some(act) and result.id() is some(id) {
-    (story.is_unsolved(id) and (act.doers.is_empty() or (act.deed == :affair and not act.asks_why)))
-      or (context_of(story, memory, question) is some(context)
-        and is_scene_of(act, story.event(id).plot, story.event(context).plot.people()))
+    is_scene_of(act, story.event(id).plot, on_screen)
+      or (story.is_unsolved(id)
+        and (act.doers.is_empty() or (act.deed == :affair and not act.asks_why)))
   }
 
-  // She never denies a deed that has aired.
-  claim if question.act is some(act) and result.id() is none {
-    if context_of(story, memory, question) is some(context) {
-      every id in story.broadcast {
-        not (is_at(question.place, story.event(id).plot)
-          and is_scene_of(act, story.event(id).plot, story.event(context).plot.people()))
-      }
+  // She never denies a deed that has aired, and only asks for a name if a pronoun fits no scene.
+  claim if question.act is some(act) and result == :nothing_shown {
+    every id in story.broadcast {
+      not (is_at(question.place, story.event(id).plot)
+        and is_scene_of(act, story.event(id).plot, on_screen))
+    }
+  }
+
+  claim if result == :unclear_pronoun { context_of(story, memory, question) is none }
+
+  // With no deed, it's on the topic, and has everybody that you named.
+  claim if question.act is none and result.id() is some(id) {
+    (if question.topic is some(topic) { topic.covers(story.event(id).plot) })
+      and all_play(question.subjects, :anybody, story.event(id).plot, on_screen)
+      and all_play(question.objects, :anybody, story.event(id).plot, on_screen)
+  }
+
+  // Anger goes the way that you said, unless she tells you that it's the other way round.
+  claim if question.topic == :anger and result.id() is some(id) {
+    if result is :other_way_round(_) {
+      is_quarrel(question.objects, question.subjects, story.event(id).plot, on_screen)
+    } else {
+      is_quarrel(question.subjects, question.objects, story.event(id).plot, on_screen)
     }
   }
 
@@ -81,12 +122,21 @@ pub fn find(story: Story, memory: Memory, question: Question) -> Subject {
   }
 
   swapped = Question { ..question, subjects: question.objects, objects: question.subjects }
+  proof order_of_mentions_is_ignored(story, memory, question, swapped)
   if find_as_asked(story, memory, swapped) is :event(id) { :other_way_round(id) } else { subject }
 }
 
 // "Who set fire to the garage?" names a deed, but it's about the fire for as long as that's
 // unsolved.
 fn mystery_meant(story: Story, memory: Memory, question: Question) -> EventId? {
+  claim if result is some(id) {
+    story.has_aired(id)
+      and story.is_unsolved(id)
+      and is_at(question.place, story.event(id).plot)
+      and question.act is some(act)
+      and not act.names_a_culprit()
+  }
+
   act = try question.act
   if act.names_a_culprit() { return none }
   :event(id) = find_as_asked(story, memory, Question { ..question, act: none }) else return none
@@ -142,6 +192,10 @@ pub fn people_meant(story: Story, memory: Memory, sex: Sex) -> List<Person>? {
 // The last scene that you saw with somebody in it for each pronoun.
 fn context_of(story: Story, memory: Memory, question: Question) -> EventId? {
   claim if result is some(id) { story.has_aired(id) and memory.known.get(id) == :seen }
+  claim result == story.broadcast.last_where(id => {
+    memory.known.get(id) == :seen
+      and has_someone_for_each_pronoun(question.mentions(), story.event(id).plot)
+  })
 
   pronouns = question.mentions().filter(mention => mention is :pronoun(_))
   story.broadcast.last_where(id => {
@@ -149,6 +203,20 @@ fn context_of(story: Story, memory: Memory, question: Question) -> EventId? {
     memory.known.get(id) == :seen
       and pronouns.all(pronoun => people.any(person => could_mean(pronoun, person, people)))
   })
+}
+
+proof fn order_of_mentions_is_ignored(story: Story, memory: Memory, a: Question, b: Question) {
+  require a.act is none and b.act is none and a.subjects == b.objects and a.objects == b.subjects
+
+  claim if context_of(story, memory, a) returns first
+      and context_of(story, memory, b) returns second {
+    first == second
+  }
+
+  prove every id in story.broadcast {
+    has_someone_for_each_pronoun(a.mentions(), story.event(id).plot)
+      == has_someone_for_each_pronoun(b.mentions(), story.event(id).plot)
+  }
 }
 
 fn could_mean(mention: Mention, person: Person, on_screen: [Person]) -> Bool {
@@ -159,6 +227,15 @@ fn could_mean(mention: Mention, person: Person, on_screen: [Person]) -> Bool {
 }
 
 fn fits(question: Question, plot: Plot, on_screen: [Person]) -> Bool {
+  claim if result and question.topic == :anger {
+    is_quarrel(question.subjects, question.objects, plot, on_screen)
+  }
+
+  claim if result and question.act is none {
+    all_play(question.subjects, :anybody, plot, on_screen)
+      and all_play(question.objects, :anybody, plot, on_screen)
+  }
+
   if question.place is not none and question.place != plot.place { return false }
   if question.act is some(act) { return shows(plot, act, on_screen) }
   if question.topic is some(topic) {
