@@ -2,6 +2,7 @@
 import ./cast { Person }
 import ./plot { Plot }
 import ./recap { Memory, Source, Step, recap }
+import ./said { an_aside_changes_nothing, are_words_for, reads_as, says }
 import ./story { EventId, Story }
 import ./wording
 
@@ -24,14 +25,50 @@ pub fn describe(person: Person) -> Text { "{person.called}: {person.known_as}." 
 pub fn explain(story: Story, edit memory: Memory, target: EventId) -> List<Text> {
   require story.has_aired(target)
 
+  spec plan =
+    worth_saying(story, recap(story, old memory, target), target, listener_with(old memory))
+
+  // Rules 2 and 4: after her first line come the steps, one to a line and in story order. Each is
+  // worded as news or as a reminder according to what you knew. The other lines are just remarks.
+  claim result.size > plan.size and is_in_order(plan) and every at, step in plan {
+    story.leads_to(step.id, target)
+      and says(result[at + 1], story.event(step.id).plot, (old memory).known.get(step.id))
+  }
+
+  claim every at, line in result { 1 <= at <= plan.size or line.starts_with("Gran: ") }
+
+  // You learn just the causes that you were missing, and each has a line that tells it as news.
+  claim every id: EventId {
+    if story.leads_to(id, target) and not (old memory).known.has(id) {
+      memory.known.get(id) == :told
+        and any line in result { says(line, story.event(id).plot, none) }
+    } else {
+      memory.known.get(id) == (old memory).known.get(id)
+    }
+  }
+
   listener = listener_with(memory)
   var strangers = if listener == :newcomer { strangers_to(story, memory) } else { [] }
   steps = recap(story, memory, target)
-  memory.hear(steps)
+  spoken = worth_saying(story, steps, target, listener)
+  memory.hear(spoken)
 
-  said = if listener == :addict { headlines(story, steps, target) } else { in_full(story, steps) }
   var lines: List<Text> = ["Gran: {preamble(steps)}"]
-  for line in said { lines.push("- {introduce(line, edit strangers)}") }
+  for at in 0..spoken.size {
+    invariant lines.size == at + 1 and lines[0].starts_with("Gran: ")
+    invariant every done in 0..at {
+      says(lines[done + 1], story.event(spoken[done].id).plot, spoken[done].known_from)
+    }
+
+    plain = if listener == :addict {
+      headline(story, spoken[at])
+    } else {
+      in_full(story, spoken, at)
+    }
+
+    lines.push(introduce(plain, edit strangers))
+  }
+
   if story.is_unsolved(target) {
     lines.push("Gran: They haven't shown who's behind it. I've read ahead, but my lips are sealed.")
   } else if news_in(steps) > 0 {
@@ -39,6 +76,32 @@ pub fn explain(story: Story, edit memory: Memory, target: EventId) -> List<Text>
   }
 
   lines
+}
+
+// A fellow addict gets all the news, but the only reminders are of the target's own causes, and of
+// the target, unless that's still on the screen.
+fn worth_saying(story: Story, steps: [Step], target: EventId, listener: Listener) -> List<Step> {
+  claim every step in result { steps.has(step) }
+  claim every step in steps {
+    result.has(step)
+      or (listener == :addict
+        and step.known_from is not none
+        and (step.id != target or story.broadcast.last() == target))
+  }
+
+  claim if is_in_order(steps) { is_in_order(result) }
+
+  needs_naming = steps.size == 1 or story.broadcast.last() != target
+  steps.filter(step => {
+    if listener != :addict or step.known_from is none { return true }
+    if step.id == target { needs_naming } else { story.event(target).causes.has(step.id) }
+  })
+}
+
+spec fn is_in_order(steps: [Step]) -> Bool {
+  every i in 0..steps.size {
+    every j in i + 1..steps.size { steps[i].id < steps[j].id }
+  }
 }
 
 fn news_in(steps: [Step]) -> Size { steps.count(step => step.known_from is none) }
@@ -53,45 +116,36 @@ fn preamble(steps: [Step]) -> Str {
   }
 }
 
-fn in_full(story: Story, steps: [Step]) -> List<Text> {
-  List.filled_by(steps.size, at => {
-    plot = story.event(steps[at].id).plot
-    match steps[at].known_from {
-      none => "{link(story, steps, at)} {wording.telling(plot)}"
-      some(source) if at > 0 and at == steps.size - 1 => upshot(plot, source)
-      some(source) => reminder(plot, source)
-    }
-  })
+fn in_full(story: Story, steps: [Step], at: Size) -> Text {
+  require at < steps.size
+  claim are_words_for(result, story.event(steps[at].id).plot, steps[at].known_from)
+
+  plot = story.event(steps[at].id).plot
+  match steps[at].known_from {
+    none => "- {link(story, steps, at)} {wording.telling(plot)}"
+    some(source) if at > 0 and at == steps.size - 1 => upshot(plot, source)
+    some(source) => reminder(plot, source)
+  }
 }
 
-// A fellow addict gets all the news in brief. The only reminders are of the target's own causes,
-// and of the target, unless that's still on the screen.
-fn headlines(story: Story, steps: [Step], target: EventId) -> List<Text> {
-  needs_naming = steps.size == 1 or story.broadcast.last() != target
-  steps.filter_map(step => {
-    plot = story.event(step.id).plot
-    source = step.known_from else return "{wording.gist(plot)}."
-    is_wanted = if step.id == target {
-      needs_naming
-    } else {
-      story.event(target).causes.has(step.id)
-    }
+fn headline(story: Story, step: Step) -> Text {
+  claim are_words_for(result, story.event(step.id).plot, step.known_from)
 
-    if is_wanted { reminder(plot, source) } else { none }
-  })
+  plot = story.event(step.id).plot
+  if step.known_from is some(source) { reminder(plot, source) } else { "- {wording.gist(plot)}." }
 }
 
 fn reminder(plot: Plot, source: Source) -> Text {
   match source {
-    :seen => "You saw how {wording.gist(plot)}."
-    :told => "I told you how {wording.gist(plot)}."
+    :seen => "- You saw how {wording.gist(plot)}."
+    :told => "- I told you how {wording.gist(plot)}."
   }
 }
 
 fn upshot(plot: Plot, source: Source) -> Text {
   match source {
-    :seen => "And you saw the upshot: {wording.gist(plot)}."
-    :told => "And as I told you, {wording.gist(plot)}."
+    :seen => "- And you saw the upshot: {wording.gist(plot)}."
+    :told => "- And as I told you, {wording.gist(plot)}."
   }
 }
 
@@ -109,9 +163,15 @@ fn strangers_to(story: Story, memory: Memory) -> List<Person> {
 
 // Says who each stranger is, the first time that there's room to after their name.
 fn introduce(take line: Text, edit strangers: List<Person>) -> Text {
+  claim reads_as(result, old line)
+
   for person in copy strangers {
+    invariant reads_as(line, old line)
+
     at = line.find_bytes("{person.called} ") else line.find_bytes("{person.called}.") else continue
+    spec before = line
     line.insert(at + person.called.size, " ({person.known_as})")
+    proof an_aside_changes_nothing(before, old line, line, person, at + person.called.size)
     strangers.retain(stranger => stranger != person)
   }
 
