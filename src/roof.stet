@@ -7,8 +7,9 @@ import ./gran
 import ./plot { Plot }
 import ./question { Question }
 import ./recap { Memory }
+import ./said { says }
 import ./serial { Serial }
-import ./story { EventId }
+import ./story { EventId, Story }
 import ./subject
 import ./wording
 
@@ -19,6 +20,8 @@ pub type Roof {
   rng: random.Rng,
   pub readonly has_climbed_down: Bool = false,
 }
+  // Rule 3: you only know what has aired.
+  claim every id, _ in @memory.known { @serial.story.has_aired(id) }
 
 const fewest_scenes_before_you_arrive = 30
 
@@ -50,14 +53,40 @@ const mishaps: List<Text> = [
   "You sneeze, and the aerial slips.",
 ]
 
+// Rule 2: your memory changes only by what these lines show you or tell you.
+spec fn account_for(lines: [Text], story: Story, before: Memory, after: Memory) -> Bool {
+  every id: EventId {
+    after.known.get(id) == before.known.get(id)
+      or (story.has_aired(id) and not before.known.has(id) and match after.known.get(id) {
+        some(:seen) => story.broadcast.last() == id
+          and any line in lines { shows(line, story.broadcast.size, story.event(id).plot) }
+        some(:told) => any line in lines { says(line, story.event(id).plot, none) }
+        none => false
+      })
+  }
+}
+
+spec fn shows(line: [u8], number: Size, plot: Plot) -> Bool {
+  line == "Scene {number}: {wording.scene(plot)}"
+}
+
+spec fn Roof.has_seen_the_latest(self) -> Bool {
+  @serial.story.broadcast.last() is some(id) and @memory.known.get(id) == :seen
+}
+
 // The serial has a generator to itself, so a seed tells the same story whatever you do.
 pub fn Roof.new(seed: Int) -> Roof {
+  claim result.memory.known.is_empty()
+
   var serial = Serial.new(random.stream(seed, 0)), rng = random.stream(seed, 1)
   for _ in 0..fewest_scenes_before_you_arrive { _ = serial.advance() }
   Roof { serial, aerial: Aerial.new(edit rng), memory: Memory.new(), rng }
 }
 
 pub fn Roof.climb_up(edit self) -> List<Text> {
+  claim account_for(result, @serial.story, old @memory, @memory)
+  claim @has_seen_the_latest()
+
   welcome: List<Text> = [
     "WHAT DID I MISS",
     "You're on Gran's roof, seeing to the aerial. Through the skylight you can",
@@ -66,7 +95,13 @@ pub fn Roof.climb_up(edit self) -> List<Text> {
   ]
 
   var first = @serial.advance()
-  while not is_hook(@serial.story.event(first).plot) { first = @serial.advance() }
+  while not is_hook(@serial.story.event(first).plot) {
+    invariant @serial.story.broadcast.last() == first and not @memory.known.has(first)
+    invariant every id, _ in @memory.known { @serial.story.has_aired(id) }
+
+    first = @serial.advance()
+  }
+
   welcome + instructions + ["", "Gran: {@aerial.picture().looks}", @catch_scene(first)]
 }
 
@@ -76,6 +111,9 @@ fn is_hook(plot: Plot) -> Bool {
 }
 
 pub fn Roof.respond(edit self, line: Str) -> List<Text> {
+  claim account_for(result, @serial.story, old @memory, @memory)
+  claim @serial.story.broadcast == old @serial.story.broadcast or @has_seen_the_latest()
+
   before = gran.listener_with(@memory)
   var lines = @carry_out(command.parse(line))
   after = gran.listener_with(@memory)
@@ -84,6 +122,9 @@ pub fn Roof.respond(edit self, line: Str) -> List<Text> {
 }
 
 fn Roof.carry_out(edit self, order: Command) -> List<Text> {
+  claim account_for(result, @serial.story, old @memory, @memory)
+  claim @serial.story.broadcast == old @serial.story.broadcast or @has_seen_the_latest()
+
   match order {
     :turn(way) => [@turn(way)] + @watch()
     :wait => @watch() + @weather()
@@ -120,6 +161,8 @@ fn Roof.on_screen(self) -> List<Person> {
 }
 
 fn Roof.ask(edit self, question: Question) -> List<Text> {
+  claim account_for(result, @serial.story, old @memory, @memory)
+
   match subject.find(@serial.story, @memory, question) {
     :event(id) => @ask_about(id)
     :old_quarrel(id) => ["Gran: They've made it up since, mind."] + @ask_about(id)
@@ -130,6 +173,10 @@ fn Roof.ask(edit self, question: Question) -> List<Text> {
 }
 
 fn Roof.ask_about(edit self, id: EventId) -> List<Text> {
+  proved require @serial.story.has_aired(id)
+
+  claim account_for(result, @serial.story, old @memory, @memory)
+
   gran.explain(@serial.story, edit @memory, id)
 }
 
@@ -142,6 +189,9 @@ fn Roof.turn(edit self, way: Way) -> Text {
 
 // The serial runs on until you next catch a scene.
 fn Roof.watch(edit self) -> List<Text> {
+  claim account_for(result, @serial.story, old @memory, @memory)
+  claim @has_seen_the_latest()
+
   var lines = List<Text>()
   picture = @aerial.picture()
   missed = @rng.between(picture.fewest_missed, picture.most_missed)
@@ -160,8 +210,12 @@ fn Roof.weather(edit self) -> List<Text> {
   ["({@any_of(mishaps)})", "Gran: Oi! {@aerial.picture().looks}"]
 }
 
-// The event is the one that has just aired.
 fn Roof.catch_scene(edit self, id: EventId) -> Text {
+  proved require @serial.story.broadcast.last() == id and not @memory.known.has(id)
+
+  claim account_for([result], @serial.story, old @memory, @memory)
+  claim @memory.known.get(id) == :seen
+
   @memory.see(id)
   "Scene {@serial.story.broadcast.size}: {wording.scene(@serial.story.event(id).plot)}"
 }

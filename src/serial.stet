@@ -29,6 +29,8 @@ pub fn Serial.new(take rng: random.Rng) -> Serial {
 
 // Airs one more scene, and returns its event.
 pub fn Serial.advance(edit self) -> EventId {
+  claim @story.continues(old @story, result)
+
   ready = @street.loose_ends.filter(end => @is_ready(end))
   if ready.size < fewest_storylines { return @stage(@opening()) }
 
@@ -68,6 +70,8 @@ fn Serial.choose(edit self, ideas: [Pitch]) -> Pitch {
 }
 
 fn Serial.stage(edit self, pitch: Pitch) -> EventId {
+  claim @story.continues(old @story, result)
+
   var causes = pitch.closes.flat_map(end => end.causes), secret: Secret? = none
   if pitch.secret is some(plot) {
     secret_id = @story.reserve()
@@ -88,6 +92,8 @@ fn Serial.stage(edit self, pitch: Pitch) -> EventId {
 }
 
 fn Serial.flash_back(edit self, sealed: LooseEnd, secret: Secret) -> EventId {
+  claim @story.continues(old @story, result)
+
   @air(secret.id, secret.event)
   @street.loose_ends.retain(end => end != sealed)
   @leave_loose(sealed.thread, [secret.id] + sealed.causes, none)

@@ -53,9 +53,18 @@ pub fn Story.air(edit self, id: EventId, take event: Event) {
   require event.causes.all(cause => cause < id)
 
   claim @broadcast == old @broadcast + [id]
+  claim @events == (old @events).with_item_at(id, event)
 
   @events[id] = event
   @broadcast.push(id)
+}
+
+// Whether this is the earlier story with one more scene, and nothing that had aired is rewritten.
+pub spec fn Story.continues(self, earlier: Story, next: EventId) -> Bool {
+  @broadcast == earlier.broadcast + [next]
+    and not earlier.has_aired(next)
+    and @events.size >= earlier.events.size
+    and every id, slot in earlier.events { id == next or @events[id] == slot }
 }
 
 // Whether a chain of aired events runs from one to the other, each a cause of the next. An aired
