@@ -13,15 +13,29 @@ data Options {
 
 Options is cli.Cli { seed as "--seed N" }
 
+fn wrapped(paragraph: Str) -> Text {
+  wrapping.at_spaces(paragraph, columns, word => F64(word.size)).join("\n  ")
+}
+
 fn show(paragraphs: [Text]) {
-  for paragraph in paragraphs {
-    Console.print(wrapping.at_spaces(paragraph, columns, word => F64(word.size)).join("\n  "))
+  claim Console.print.calls.size == paragraphs.size + 1
+  claim before Console.print(text) {
+    if paragraphs.get(Console.print.calls.size) is some(next) {
+      text == wrapped(next)
+    } else {
+      text == ""
+    }
   }
 
+  for paragraph in paragraphs { Console.print(wrapped(paragraph)) }
   Console.print("")
 }
 
 fn play(seed: Int) {
+  // Rule 2: the roof takes it that you've read its answers, so none may go unprinted.
+  claim after Roof.climb_up returned lines { show(lines) called }
+  claim after Roof.respond returned lines { show(lines) called }
+
   var roof = Roof.new(seed), input = io.stdin()
   show(roof.climb_up())
   while not roof.has_climbed_down {

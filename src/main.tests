@@ -20,6 +20,20 @@ test "the seed that's printed replays the evening" with scenarios {
   })
 }
 
+test "each paragraph is printed whole and in order, however it's wrapped" with scenarios {
+  seed = each(1, 2)
+  shouts = ["why?", "left", "wait", "who did it?", "what else?", "cast", "scene 30", "help", "quit"]
+  var roof = Roof.new(seed)
+  var expected = roof.climb_up().join("\n") + "\n\n"
+  for shout in shouts { expected.add(roof.respond(shout).join("\n") + "\n\n") }
+  expected.add("(To see this serial again, use --seed {seed}.)\n")
+
+  with_tool(() => {
+    printed = run_command("--seed {seed}", input: shouts.join("\n")).stdout
+    expect printed.contains("\n  ") and printed.replace("\n  ", " ") == expected
+  })
+}
+
 test "a seed has to be a number" with scenarios {
   with_tool(() => { expect run_command("--seed soap").exit_code == 2 })
 }
