@@ -51,6 +51,20 @@ test "she keeps a culprit and the motive to herself, until the flashback" {
   expect lines[5] == "- And as I told you, Ken had a fire at the chippy."
 }
 
+test "a scene isn't familiar just because you saw one with the same words" {
+  var story = bad_debt(), memory = Memory.new()
+  add(edit story, story.event(0).plot, [])
+  add(edit story, story.event(2).plot, [4])
+  for id in [0, 2] { memory.see(id) }
+  expect explain(story, edit memory, 5)[1..3] == [
+    "- To begin with, Bev lent Ken every penny she had, for a greyhound.",
+    "- Then Ken swore blind there'd never been a loan, and let Bev see him buy a new fur coat.",
+  ]
+
+  expect explain(story, edit memory, 2)[2] == "- And you saw the upshot: Ken wouldn't pay Bev back."
+  expect explain(story, edit memory, 5)[2] == "- And as I told you, Ken wouldn't pay Bev back."
+}
+
 // The same recap, for someone who knows this many events from elsewhere.
 fn recap_for_one_who_knows(count: Int) -> List<Text> {
   var story = bad_debt(), memory = Memory.new()

@@ -1,6 +1,6 @@
 import ./aerial { Picture }
 import ./cast { Sex }
-import ./story { Story }
+import ./ledger { Ledger, without_introductions }
 
 // Does as Gran says, and returns the way to turn next.
 fn Roof.obey(edit self, way: Str) -> Text {
@@ -72,31 +72,28 @@ fn is_news(line: Str) -> Bool {
   line.starts_with("- ") and not says_you_saw(line) and not says_i_told(line)
 }
 
-// What a player could know from the printed lines alone, kept without the program's Memory.
-type Ledger { seen: List<Text> = [], told: List<Text> = [] }
-
-fn without_introductions(take line: Text) -> Text {
-  for person in Person.all { line = line.replace(" ({person.known_as})", "") }
-  line
+// The event that a command is about. Which one a question means is left to `subject.find`.
+fn Roof.target_of(self, order: Command, ledger: Ledger) -> EventId? {
+  story = @serial.story
+  match order {
+    :ask_about_scene(number) => try story.broadcast.get(number - 1)
+    :what_else => try story.broadcast.last_where(id => not ledger.known.has(id))
+    :ask(question) if question == Question {} => try story.broadcast.last()
+    :ask(question) => match subject.find(story, @memory, question) {
+      :event(id) | :old_quarrel(id) | :other_way_round(id) => id
+      :nothing_shown | :unclear_pronoun => none
+    }
+    else => none
+  }
 }
 
-fn Ledger.check(edit self, story: Story, printed: Str) {
-  line = without_introductions(printed)
-  plots = story.broadcast.map(id => story.event(id).plot)
-  if line.starts_with("Scene ") {
-    plot = plots.last_where(plot => line.ends_with(wording.scene(plot))) else panic("it aired")
-    @seen.push(wording.gist(plot))
-  } else if says_you_saw(line) {
-    expect @seen.any(gist => line.ends_with("{gist}."))
-  } else if says_i_told(line) {
-    expect @told.any(gist => line.ends_with("{gist}."))
-  } else if is_news(line) {
-    matching = plots.filter(
-      plot => line.ends_with(wording.telling(plot)) or line.ends_with("{wording.gist(plot)}.")
-    )
-    expect not matching.is_empty()
-    @told.append(matching.map(plot => wording.gist(plot)))
-  }
+// Responds, and checks the answer and your memory against the ledger.
+fn Roof.respond_on_record(edit self, shout: Str, edit ledger: Ledger) -> List<Text> {
+  target = @target_of(command.parse(shout), ledger)
+  lines = @respond(shout)
+  ledger.read(@serial.story, lines, target)
+  expect @memory.known == ledger.known
+  lines
 }
 
 const things_to_shout: List<Text> = [
@@ -115,16 +112,28 @@ const things_to_shout: List<Text> = [
   "what happens next?",
 ]
 
-test "she only tells what has aired, and only reminds you of what was printed" {
-  seed = each(0..10)
+// Shouts at random for a whole evening, checking every answer.
+fn ledger_of_evening(seed: Int) -> Ledger {
   var roof = Roof.new(seed), rng = random.new(seed), ledger = Ledger {}
-  for line in roof.climb_up() { ledger.check(roof.serial.story, line) }
+  welcome = roof.climb_up()
+  ledger.read(roof.serial.story, welcome, none)
   for _ in 0..200 {
     shout = rng.choice(things_to_shout) else panic("there are choices")
-    for line in roof.respond(shout) { ledger.check(roof.serial.story, line) }
+    _ = roof.respond_on_record(shout, edit ledger)
   }
 
   expect gran.listener_with(roof.memory) == :addict
+  ledger
+}
+
+test "she tells just what you're missing, and only reminds you of what was printed" {
+  var lookalikes = 0
+  for seed in 0..10 { lookalikes += ledger_of_evening(seed).lookalikes }
+  expect lookalikes >= 10  // Those are where a mix-up of two events would show.
+}
+
+test "an evening agrees with the ledger, whatever the seed" (seed: Int) {
+  _ = ledger_of_evening(seed)
 }
 
 test "a scene can be asked about by its number, once it has aired" {
