@@ -124,60 +124,91 @@ pub fn Roof.respond(edit self, line: Str) -> List<Text> {
 fn Roof.carry_out(edit self, order: Command) -> List<Text> {
   claim account_for(result, @serial.story, old @memory, @memory)
   claim @serial.story.broadcast == old @serial.story.broadcast or @has_seen_the_latest()
+  claim if order is not :turn(_) | :wait {
+    identical(@serial.story, old @serial.story)
+      and identical((result, @memory), replied(old @serial.story, old @memory, order))
+  }
 
   match order {
     :turn(way) => [@turn(way)] + @watch()
     :wait => @watch() + @weather()
-    :ask(question) => @ask(question)
-    :ask_about_scene(number) => match @serial.story.broadcast.get(number - 1) {
-      some(id) => @ask_about(id)
+    else => {
+      if order == :quit { @has_climbed_down = true }
+      reply(@serial.story, edit @memory, order)
+    }
+  }
+}
+
+// Rule 3: take two evenings on which the same has aired, and you know the same. Whatever secrets
+// the writers hold in each, a line that doesn't run the serial on gets the same answer in both.
+pub fn secrets_make_no_difference(edit one: Roof, edit other: Roof, line: Str) -> ProofOnly<Bool>
+    fails nothing {
+  claim result
+
+  if command.parse(line) is :turn(_) | :wait { return proof_only(true) }
+  spec began_alike = are_alike_to_a_viewer(one, other)
+  lines = one.respond(line)
+  other_lines = other.respond(line)
+  proof_only(not began_alike or (lines == other_lines and are_alike_to_a_viewer(one, other)))
+}
+
+spec fn are_alike_to_a_viewer(one: Roof, other: Roof) -> Bool {
+  identical(one.serial.story, other.serial.story) and identical(one.memory, other.memory)
+}
+
+// Answers whatever takes no time. It isn't given the Serial, which holds the secrets.
+fn reply(story: Story, edit memory: Memory, order: Command) -> List<Text> {
+  claim account_for(result, story, old memory, memory)
+
+  match order {
+    :turn(_) | :wait => panic("that takes time")
+    :ask(question) => answer(story, edit memory, question)
+    :ask_about_scene(number) => match story.broadcast.get(number - 1) {
+      some(id) => gran.explain(story, edit memory, id)
       none => ["Gran: They've not shown that one."]
     }
     :what_next => ["Gran: I've read ahead, and wild horses wouldn't drag it out of me."]
     :who_is(person) => ["Gran: {gran.describe(person)}"]
-    :who_is_pronoun(sex) => match subject.people_meant(@serial.story, @memory, sex) {
+    :who_is_pronoun(sex) => match subject.people_meant(story, memory, sex) {
       some(people) => people.map(person => "Gran: {gran.describe(person)}")
       none => [cats_mother]
     }
-    :who_is_that => @on_screen().map(person => "Gran: {gran.describe(person)}")
+    :who_is_that => on_screen(story).map(person => "Gran: {gran.describe(person)}")
     :unknown_name => ["Gran: You're thinking of the other channel. Shout for the cast."]
     :cast_list => Person.all.map(person => "- {gran.describe(person)}")
-    :what_else => match @serial.story.broadcast.last_where(id => not @memory.known.has(id)) {
-      some(id) => @ask_about(id)
+    :what_else => match story.broadcast.last_where(id => not memory.known.has(id)) {
+      some(id) => gran.explain(story, edit memory, id)
       none => ["Gran: That's the lot. You know as much as I do."]
     }
     :help => instructions
-    :quit => {
-      @has_climbed_down = true
-      ["Gran: Mind the gutter. Same time tomorrow?", @tally()]
-    }
+    :quit => ["Gran: Mind the gutter. Same time tomorrow?", tally(story, memory)]
     :unclear => ["Gran: You what? Ask me why, or shout for help."]
   }
 }
 
-fn Roof.on_screen(self) -> List<Person> {
-  latest = @serial.story.broadcast.last() else panic("the serial has begun")
-  @serial.story.event(latest).plot.people()
+// This is `reply` in a form that a claim can call.
+fn replied(story: Story, take memory: Memory, order: Command) -> (List<Text>, Memory) {
+  lines = reply(story, edit memory, order)
+  (lines, memory)
 }
 
-fn Roof.ask(edit self, question: Question) -> List<Text> {
-  claim account_for(result, @serial.story, old @memory, @memory)
+fn on_screen(story: Story) -> List<Person> {
+  latest = story.broadcast.last() else panic("the serial has begun")
+  story.event(latest).plot.people()
+}
 
-  match subject.find(@serial.story, @memory, question) {
-    :event(id) => @ask_about(id)
-    :old_quarrel(id) => ["Gran: They've made it up since, mind."] + @ask_about(id)
-    :other_way_round(id) => ["Gran: It's the other way round."] + @ask_about(id)
+fn answer(story: Story, edit memory: Memory, question: Question) -> List<Text> {
+  claim account_for(result, story, old memory, memory)
+
+  match subject.find(story, memory, question) {
+    :event(id) => gran.explain(story, edit memory, id)
+    :old_quarrel(id) =>
+      ["Gran: They've made it up since, mind."] + gran.explain(story, edit memory, id)
+    :other_way_round(id) =>
+      ["Gran: It's the other way round."] + gran.explain(story, edit memory, id)
     :nothing_shown => ["Gran: Not that they've shown."]
     :unclear_pronoun => [cats_mother]
   }
-}
-
-fn Roof.ask_about(edit self, id: EventId) -> List<Text> {
-  proved require @serial.story.has_aired(id)
-
-  claim account_for(result, @serial.story, old @memory, @memory)
-
-  gran.explain(@serial.story, edit @memory, id)
 }
 
 fn Roof.turn(edit self, way: Way) -> Text {
@@ -220,10 +251,10 @@ fn Roof.catch_scene(edit self, id: EventId) -> Text {
   "Scene {@serial.story.broadcast.size}: {wording.scene(@serial.story.event(id).plot)}"
 }
 
-fn Roof.tally(self) -> Text {
-  seen = @memory.known.values().count(source => source == :seen)
-  told = @memory.known.size - seen
-  "(Of {@serial.story.broadcast.size} scenes, you saw {seen} and were told {told}.)"
+fn tally(story: Story, memory: Memory) -> Text {
+  seen = memory.known.values().count(source => source == :seen)
+  told = memory.known.size - seen
+  "(Of {story.broadcast.size} scenes, you saw {seen} and were told {told}.)"
 }
 
 fn Roof.any_of(edit self, choices: [Text]) -> Text {
