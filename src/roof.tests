@@ -1,6 +1,7 @@
 import ./aerial { Picture }
 import ./cast { Sex }
 import ./ledger { Ledger, without_introductions }
+import ./plot { Beat }
 
 // Does as Gran says, and returns the way to turn next.
 fn Roof.obey(edit self, way: Str) -> Text {
@@ -134,6 +135,91 @@ test "she tells just what you're missing, and only reminds you of what was print
 
 test "an evening agrees with the ledger, whatever the seed" (seed: Int) {
   _ = ledger_of_evening(seed)
+}
+
+// Reads ahead in a copy of the serial, to find what the writers are holding back.
+fn secret_behind(mystery: EventId, take serial: Serial) -> Plot {
+  secret = serial.story.event(mystery).causes.first_where(id => not serial.story.has_aired(id))
+    else panic("it's unsolved")
+  while not serial.story.has_aired(secret) { _ = serial.advance() }
+  serial.story.event(secret).plot
+}
+
+// Ways to guess at the secret, with X for whoever the mystery doesn't show.
+fn guesses_at(secret: Plot) -> List<Text> {
+  victim = secret.whom?.called else panic("a secret is kept from somebody")
+  (cheat, place) = (secret.who.called, secret.place?.called else "")
+  match secret.beat {
+    :arson => [
+      "why did X set fire to {place}?",
+      "was {place} set on fire by X?",
+      "did X start the fire?",
+      "did X burn {place} down to spite {victim}?",
+    ]
+    :poison_pen => [
+      "why did X send {victim} poison-pen letters?",
+      "did {victim} get letters from X?",
+      "is X behind the letters?",
+    ]
+    :kidnapping => [
+      "has X kidnapped {victim}'s pet?",
+      "why was {victim}'s pet kidnapped by X?",
+      "does X want the ransom?",
+    ]
+    :survival => ["why did X write to {victim}?", "why is X alive?", "is the postcard from X?"]
+    :affair => [
+      "why did {cheat} cheat on {victim} with X?",
+      "is {cheat} cheating on {victim} with X?",
+      "is X the lover?",
+    ]
+    else => panic("a kind of secret has no guesses")
+  }
+}
+
+// Tries every name in each guess, from the same moment. Gran may tell you of an earlier scene of
+// the kind that somebody was in, which the ledger checks, and everybody else has to get the same
+// answer. Returns the secret's beat if the right name was one of those.
+fn Roof.compare_guesses(self, ledger: Ledger, mystery: EventId) -> Beat? {
+  story = @serial.story
+  secret = secret_behind(mystery, @serial)
+  alike = [secret.beat, story.event(mystery).plot.beat, :caught]
+  with_a_past = story.broadcast
+    .map(id => story.event(id).plot)
+    .filter(plot => alike.has(plot.beat))
+    .flat_map(plot => plot.people())
+
+  for guess in guesses_at(secret) {
+    for person in Person.all {
+      var roof = copy self, record = copy ledger
+      shout = guess.replace("X", person.called)
+      lines = roof.respond_on_record(shout, edit record)
+      if not with_a_past.has(person) {
+        expect (shout, lines) == (shout, ["Gran: Not that they've shown."])
+      }
+    }
+  }
+
+  if with_a_past.has(secret.other else secret.who) { none } else { secret.beat }
+}
+
+test "in a real serial, a right guess at a secret is answered like the wrong ones" {
+  var compared = List<Beat>()
+  for seed in 0..12 {
+    var roof = Roof.new(seed), ledger = Ledger {}
+    welcome = roof.climb_up()
+    ledger.read(roof.serial.story, welcome, none)
+    for _ in 0..30 {
+      story = roof.serial.story
+      for mystery in story.broadcast.filter(id => story.is_unsolved(id)) {
+        if roof.compare_guesses(ledger, mystery) is some(beat) { compared.push(beat) }
+      }
+
+      for shout in ["what else?", "wait"] { _ = roof.respond_on_record(shout, edit ledger) }
+    }
+  }
+
+  expect Beat.all.filter(beat => beat.kind == :secret and compared.count(each => each == beat) < 5)
+    == []
 }
 
 test "a scene can be asked about by its number, once it has aired" {
