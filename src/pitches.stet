@@ -8,6 +8,8 @@ fn between(beat: Beat, who: Person, whom: Person) -> Plot { Plot { beat, who, wh
 fn thread(tie: Tie, who: Person, whom: Person) -> Thread { Thread { tie, who, whom } }
 
 pub fn openers(street: Street, a: Person, b: Person) -> List<Pitch> {
+  claim every idea in result { idea.plot.beat.kind == :opener and idea.secret is none }
+
   var ideas: List<Pitch> = [
     Pitch { plot: between(:romance, a, b), opens: [thread(:courting, a, b)], weight: 2.0 },
     Pitch { plot: between(:rescue, a, b), opens: [thread(:gratitude, b, a)] },
@@ -28,6 +30,8 @@ pub fn openers(street: Street, a: Person, b: Person) -> List<Pitch> {
 
 // Each of these closes the loose end, and so has its events as causes.
 pub fn follow_ups(street: Street, end: LooseEnd) -> List<Pitch> {
+  claim every idea in result { idea.closes.first() == end }
+
   (a, b, place) = (end.thread.who, end.thread.whom, end.thread.place)
   ideas: List<Pitch> = match end.thread.tie {
     :courting => [

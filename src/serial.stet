@@ -12,6 +12,18 @@ pub type Serial {
   variations: Map<Beat, Size>,  // Each beat takes its wordings in turn, so they seldom repeat.
   rng: random.Rng,
 }
+  // Rule 6: only the opening of a storyline comes out of the blue.
+  claim every slot in @story.events {
+    if slot is some(event) { is_motivated(event) }
+  }
+
+  claim every end in @street.loose_ends {
+    not end.causes.is_empty() and (if end.secret is some(secret) { is_motivated(secret.event) })
+  }
+
+spec fn is_motivated(event: Event) -> Bool {
+  event.plot.beat.kind == :opener or not event.causes.is_empty()
+}
 
 // With fewer storylines on the go than this, the writers begin another.
 const fewest_storylines = 4
@@ -49,6 +61,8 @@ fn Serial.is_ready(self, end: LooseEnd) -> Bool {
 }
 
 fn Serial.opening(edit self) -> Pitch {
+  claim result.plot.beat.kind == :opener and result.secret is none
+
   loop {
     pair = @rng.sample(Person.all, 2)
     if not @street.are_unconnected(pair[0], pair[1]) { continue }
@@ -63,6 +77,8 @@ fn Serial.allowed(self, ideas: [Pitch]) -> List<Pitch> {
 
 // A beat that has aired lately is less likely to be chosen again.
 fn Serial.choose(edit self, ideas: [Pitch]) -> Pitch {
+  claim any idea in ideas { identical(idea, result) }
+
   lately = @story.broadcast.last_items(30).map(id => @story.event(id).plot.beat)
   weights =
     ideas.map(idea => idea.weight * F64(0.4).powi(lately.count(beat => beat == idea.plot.beat)))
@@ -70,6 +86,9 @@ fn Serial.choose(edit self, ideas: [Pitch]) -> Pitch {
 }
 
 fn Serial.stage(edit self, pitch: Pitch) -> EventId {
+  proved require (pitch.plot.beat.kind == :opener and pitch.secret is none)
+    or (pitch.closes.first() is some(end) and not end.causes.is_empty())
+
   claim @story.continues(old @story, result)
 
   var causes = pitch.closes.flat_map(end => end.causes), secret: Secret? = none
@@ -92,6 +111,8 @@ fn Serial.stage(edit self, pitch: Pitch) -> EventId {
 }
 
 fn Serial.flash_back(edit self, sealed: LooseEnd, secret: Secret) -> EventId {
+  proved require is_motivated(secret.event)
+
   claim @story.continues(old @story, result)
 
   @air(secret.id, secret.event)
@@ -101,11 +122,15 @@ fn Serial.flash_back(edit self, sealed: LooseEnd, secret: Secret) -> EventId {
 }
 
 fn Serial.air(edit self, id: EventId, take event: Event) {
+  proved require is_motivated(event)
+
   @story.air(id, event)  // allow(slow-guard): an event has only a few causes
 }
 
 // The last of the causes is the latest, and the others lead to it.
 fn Serial.leave_loose(edit self, thread: Thread, causes: [EventId], secret: Secret?) {
+  proved require if secret is some(kept) { is_motivated(kept.event) }
+
   past = @story.trace_causes(causes[causes.size - 1]).map(id => @story.event(id).plot.beat)
   @street.loose_ends.push(LooseEnd {
     thread,
