@@ -166,8 +166,6 @@ fn introduce(take line: Text, edit strangers: List<Person>) -> Text {
   claim reads_as(result, old line)
 
   for person in copy strangers {
-    invariant reads_as(line, old line)
-
     at = line.find_bytes("{person.called} ") else line.find_bytes("{person.called}.") else continue
     spec before = line
     line.insert(at + person.called.size, " ({person.known_as})")

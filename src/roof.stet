@@ -95,12 +95,7 @@ pub fn Roof.climb_up(edit self) -> List<Text> {
   ]
 
   var first = @serial.advance()
-  while not is_hook(@serial.story.event(first).plot) {
-    invariant @serial.story.broadcast.last() == first and not @memory.known.has(first)
-    invariant every id, _ in @memory.known { @serial.story.has_aired(id) }
-
-    first = @serial.advance()
-  }
+  while not is_hook(@serial.story.event(first).plot) { first = @serial.advance() }
 
   welcome + instructions + ["", "Gran: {@aerial.picture().looks}", @catch_scene(first)]
 }

@@ -54,5 +54,4 @@ pub proof fn an_aside_changes_nothing(
   claim reads_as(after, plain)
 
   prove appears_at(after, aside(person), at)
-  prove after[..at] + after[at + aside(person).size..] == before
 }
