@@ -195,6 +195,14 @@ fn on_screen(story: Story) -> List<Person> {
 fn answer(story: Story, edit memory: Memory, question: Question) -> List<Text> {
   claim account_for(result, story, old memory, memory)
 
+  // Rules 1 and 4: you learn all that leads to the question's subject, and nothing else.
+  claim every id: EventId {
+    memory.known.has(id)
+      == ((old memory).known.has(id)
+        or (subject.find(story, old memory, question).id() is some(target)
+          and story.leads_to(id, target)))
+  }
+
   match subject.find(story, memory, question) {
     :event(id) => gran.explain(story, edit memory, id)
     :old_quarrel(id) =>
