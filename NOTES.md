@@ -12,7 +12,8 @@
   there's only a suspicion, "is he cheating on her?" is about the suspicion, whichever of the couple
   you accuse. But "why did he cheat on her?" is a guess, since the suspicion doesn't lead to the
   affair. Somebody who isn't in the mystery's scene always gets "Not that they've shown", guilty or
-  not.
+  not, unless they were in an earlier scene that fits the question. Then she explains that one, and
+  doesn't say that it's old, so it can sound as if you'd guessed right.
 - **Does a detail pick out a deed?** No. If Bev has thrown things at Ken twice, Gran chooses between
   the scenes in her usual way, whichever missile you name.
 

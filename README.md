@@ -42,31 +42,71 @@ words for the same thing. Where a question has no deed that she knows, as in "wh
 Ken?", she guesses from the names and a few key words, and may explain another scene.
 
 ## What's proved
-A recap is first planned as a list of events, each marked as news or as a reminder. For every story,
-and whatever you know, it's proved of that plan that:
-- Each event leads to the one asked about, by a chain of causes that have all aired.
-- An event is a reminder exactly if your memory has it, and is rightly marked as seen or as told.
-- Each event has been broadcast. The story that Gran is given holds no event that hasn't.
-- It has every such cause that you don't know, once each, and no effect comes before its cause.
+These hold for every story and whatever you know, in any call that returns.
+
+**What a question is about,** once its words have been read as a deed, a topic, people and a place:
+- The scene that Gran picks has aired, and is at any business that you named.
+- If you named a deed, it's a scene of that deed, done by and to the people that you named. She may
+  pick an unsolved mystery instead, but only if you named no doer, or asked about cheating without
+  asking why. If such a scene has aired, she never comes up empty.
+- Otherwise the scene is on the topic, and has everybody that you named. Anger goes the way that you
+  said, unless she's telling you that it's the other way round.
+- Pronouns mean people in the last scene that you saw with someone for each of them.
+- You then learn just what leads to that scene.
+
+The proofs take the tables on trust: which scenes count as a deed or a topic, which part is the
+doer's, and who is angry in each.
+
+**What a recap says:**
+- Each event in it leads to the one being explained, by a chain of causes that have all aired.
+- It has one line for each such cause that you don't know, and no effect comes before its cause.
+- It skips what you know. You're reminded of just the event being explained, and the direct causes
+  of that and of the news. An addict may get fewer reminders, and never less news.
+- It ends on the event being explained, unless you're an addict and that's on the screen.
+- A line begins "You saw" or "I told you", or the like, exactly if that's how you know its event.
+  News may begin with a link such as "Then". The rest is that event's own wording, with nothing
+  added but who somebody is.
 - Knowing more never adds to the news.
 
-It's also proved that seeing a scene adds just that event to your memory, and that hearing a recap
-adds just its events.
+The proofs take each event's wording on trust, and say nothing of what's in Gran's own remarks
+before and after the list.
+
+**What you know:**
+- You begin by knowing nothing, forget nothing, and only come to know what has aired. An event is
+  only marked as seen or as told if the answer that you get has a line that shows it or tells it.
+- Whenever the serial runs on, its latest scene is marked as seen.
+- Every paragraph of every answer is passed to the line wrapper, and what that gives is printed.
+
+**Secrets.** The story that Gran is given holds only what has been broadcast. If the same has aired
+on two evenings and you know the same, then anything but a turn or a wait gets the same answer on
+both, whatever the writers are holding back. So being right about a secret can't change her answer.
+Two names can still get different answers, because of what has aired about them.
+
+**The writers** never change a scene that has aired. Every scene has a cause unless it's of a kind
+that opens a storyline, so every betrayal, inheritance and return has one.
+
+## What's checked as it runs
+That a cause is earlier than its effect is checked as each scene airs.
 
 ## What's only tested
-- Working out which event a question means, and that a right guess at a secret is answered like a
-  wrong one. One test asks about every kind of deed in the words of its reminder.
-- Putting the plan into words. One test reads whole evenings as printed, and checks each "you saw"
-  and "I told you" against the earlier lines.
-- That your memory holds just the scenes that were printed, and that recaps get shorter in words.
-- The writers: that every betrayal, inheritance and return has a cause, that a mystery doesn't show
-  its culprit or motive, that there are no continuity errors, and that the serial doesn't run dry.
-
-That a cause is earlier than its effect is checked as each scene airs.
+- Reading a line's words, and those tables. One test asks about every kind of deed in the words of
+  its reminder.
+- Which scene she picks if several fit, that she finds one for a question with no deed, and whether
+  a quarrel has blown over.
+- That `why?`, `what else?` and `scene 12` explain the right scene, and which reminders an addict
+  gets. One test reads whole evenings, and keeps its own ledger of what you know by each event's
+  id. It compares each recap with that line by line, and your memory after each answer.
+- That a right guess at a secret gets the very words that a wrong one does. One test reads ahead in
+  real serials, and tries every name on each open mystery.
+- The wording of each event, that wrapping a line loses nothing, and that recaps get shorter in
+  words.
+- The writers: that a cause has to do with its effect, that a mystery doesn't show its culprit or
+  motive, that there are no continuity errors, and that the serial doesn't run dry.
+- That the program doesn't crash or hang.
 
 ## The code
 In src/, `serial`, `pitches` and `street` are the writers, who keep the secrets. `story` is what has
 aired, and `recap` plans an answer from it. `command`, `question`, `deed` and `subject` work out
-what was asked, `gran` says it, and `roof` runs the evening. To add a kind of scene, give it a row
-in `plot`, words in `scripts`, a row in `deed` with its verb in `phrase`, a mood in `anger` and a
-pitch in `pitches`.
+what was asked, `gran` says it, and `roof` runs the evening. `said` tells the claims how a line of a
+recap may be worded. To add a kind of scene, give it a row in `plot`, words in `scripts`, a row in
+`deed` with its verb in `phrase`, a mood in `anger` and a pitch in `pitches`.
