@@ -375,3 +375,9 @@ test "he and she are the men and the women of the last printed scene that had an
 fn described(people: [Person], but_not: Sex?) -> List<Text> {
   people.filter(person => person.sex != but_not).map(person => "Gran: {gran.describe(person)}")
 }
+
+test "you can call her Gran" {
+  expect answer_after(2, ["who is Bev, Gran?"]) == ["Gran: Bev: all leopard print."]
+  expect answer_after(2, ["what was that about, Gran?"]) == answer_after(2, ["why?"])
+  expect answer_after(0, ["wait", "Gran, who did it?"]) == answer_after(0, ["wait", "who did it?"])
+}
