@@ -26,20 +26,21 @@ const question_words: List<Text> = [
 
 const future_words: List<Text> = ["next", "spoiler", "spoilers", "spoil", "tomorrow"]
 
-const fillers: List<Text> = [
-  "turn", "it", "the", "aerial", "to", "a", "bit", "go", "please", "gran",
-]
+// These can go anywhere in a line, and change nothing.
+const manners: List<Text> = ["please", "gran"]
+
+const fillers: List<Text> = ["turn", "it", "the", "aerial", "to", "a", "bit", "go"]
 
 const before_names: List<Text> = ["is", "was", "did", "does", "with", "about"]
 
 pub fn parse(line: Str) -> Command {
-  written = words_of(line)
+  written = words_of(line).filter(word => not manners.has(word.lower_ascii()))
   words = written.map(word => unicode.lower(word).replace("é", "e"))
   match words.filter(word => not fillers.has(word)).join(" ") {
     "left" | "l" => :turn(:left)
     "right" | "r" => :turn(:right)
     "" if line.contains("?") => :ask(Question {})
-    "" => if words.is_empty() { :wait } else { :unclear }
+    "" => if words_of(line).is_empty() { :wait } else { :unclear }
     "wait" | "w" | "watch" | "hold" => :wait
     "what else" | "what else did i miss" | "anything else" | "more" => :what_else
     "cast" | "who" | "who s who" | "who is who" => :cast_list
