@@ -381,3 +381,8 @@ test "you can call her Gran" {
   expect answer_after(2, ["what was that about, Gran?"]) == answer_after(2, ["why?"])
   expect answer_after(0, ["wait", "Gran, who did it?"]) == answer_after(0, ["wait", "who did it?"])
 }
+
+test "her is Bev, in a question about what was done to Bev" {
+  expect answer_after(2, ["wait", "why is Bev angry with Ken for betraying her?"])
+    == answer_after(2, ["wait", "why is Bev angry with Ken?"])
+}
