@@ -1,3 +1,5 @@
+import ./mention { Mention }
+
 // One of each kind of line that Gran understands.
 const plain_lines: List<Text> = [
   "left",
@@ -24,4 +26,41 @@ test "manners make no difference to what a line means" {
   line = each(plain_lines)
   polite = each("Gran, {line}?", "{line}, Gran?", "please, {line}?", "{line} please gran?")
   expect (polite, parse(polite)) == (polite, parse(line))
+}
+
+fn mentions_in(line: Str) -> List<Mention> {
+  :ask(question) = parse(line) else panic("that isn't a question")
+  question.mentions()
+}
+
+test "in a reason, a pronoun for somebody who was just named is nobody new" {
+  line = each(
+    "why is Bev angry with Ken",
+    "why does Ken hate Bev",
+    "why did Bev throw a trifle at Ken",
+    "why did Ken hit Bev",
+  )
+
+  reason = each(
+    "for ignoring her",
+    "for ignoring him",
+    "because he ignored her",
+    "after she ignored him",
+    "when he likes her",
+    "if she likes him",
+  )
+
+  expect (line, reason, mentions_in("{line} {reason}?")) == (line, reason, mentions_in(line))
+}
+
+test "any other pronoun is somebody on the screen" {
+  line = each(
+    "why is Ken angry with him?",
+    "why did Ken fall for him?",
+    "why did Ken and Derek frame him?",
+    "why did Ken cheat on Bev with him?",
+    "why is Joyce angry with Bev for kissing him?",
+  )
+
+  expect mentions_in(line).has(:pronoun(:male))
 }
