@@ -110,8 +110,7 @@ pub fn Act.of(words: [Text]) -> Act? {
   (deed, verb) = try deed_in(words)
   var act = Act { deed, asks_why: words.has("why") }
   passive = is_passive(words, verb)
-  for at in 0..words.size {
-    mention = Mention.at(words, at) else continue
+  for (at, mention) in Mention.all_in(words) {
     if at < verb {
       if passive {
         act.targets.push(mention)

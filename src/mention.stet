@@ -22,3 +22,20 @@ const after_her: Str =
 pub fn Mention.at(words: [Text], at: Size) -> Mention? {
   Mention.of(words[at], stands_alone: at == words.size - 1 or after_her.words().has(words[at + 1]))
 }
+
+const before_reasons: Str = "after because for if that when"
+
+// Returns each mention with its position. In "why is Bev angry with Ken for leaving her?", the
+// pronoun is left out, since it's Bev again and not somebody on the screen.
+pub fn Mention.all_in(words: [Text]) -> List<(Size, Mention)> {
+  var found = List<(Size, Mention)>(), sexes_named = Set<Sex>(), is_in_reason = false
+  for at, word in words {
+    if found.size >= 2 and before_reasons.words().has(word) { is_in_reason = true }
+    mention = Mention.at(words, at) else continue
+    if mention is :name(person) { sexes_named.add(person.sex) }
+    if is_in_reason and mention is :pronoun(some(sex)) and sexes_named.has(sex) { continue }
+    found.push((at, mention))
+  }
+
+  found
+}

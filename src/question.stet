@@ -23,11 +23,14 @@ pub fn Question.of(words: [Text]) -> Question {
     question.topic = :whodunit
   }
 
-  var is_past_topic = false
-  for at, word in words {
-    if question.topic is not none and Topic.of_word(word) == question.topic { is_past_topic = true }
+  for word in words {
     if Place.all.first_where(place => place.word == word) is some(place) { question.place = place }
-    mention = Mention.of(word, stands_alone: at == words.size - 1) else continue
+  }
+
+  topic_at =
+    words.find_where(word => Topic.of_word(word) is some(topic) and topic == question.topic)
+  for (at, mention) in Mention.all_in(words) {
+    is_past_topic = at > (topic_at else words.size)
     if is_past_topic { question.objects.push(mention) } else { question.subjects.push(mention) }
   }
 
