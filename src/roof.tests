@@ -386,3 +386,8 @@ test "her is Bev, in a question about what was done to Bev" {
   expect answer_after(2, ["wait", "why is Bev angry with Ken for betraying her?"])
     == answer_after(2, ["wait", "why is Bev angry with Ken?"])
 }
+
+test "her is still heard with a word after it" {
+  expect answer_after(6, ["wait", "why is he angry with her now?"])
+    == answer_after(6, ["wait", "why is he angry with her?"])
+}
