@@ -64,3 +64,44 @@ test "any other pronoun is somebody on the screen" {
 
   expect mentions_in(line).has(:pronoun(:male))
 }
+
+const afterthoughts: Str =
+  "again already anyway before earlier exactly here now then there though today too yet"
+
+test "her is heard wherever him would be" {
+  line = each(
+    "why is he angry with X",
+    "why did he jilt X",
+    "why did he leave X",
+    "what about X",
+    "what made X",
+  )
+
+  endings: List<Text> = [
+    "after all",
+    "all the time",
+    "and Ken",
+    "angry",
+    "as well",
+    "at the bingo",
+    "because of that",
+    "but not Ken",
+    "if it was nothing",
+    "just now",
+    "last time",
+    "like that",
+    "or Ken",
+    "over the pub",
+    "so much",
+    "this time",
+    "upset",
+    "when it rained",
+  ]
+
+  ending = each(endings + afterthoughts.words().map(word => Text(word)))
+  with_her = "{line.replace("X", "her")} {ending}?"
+  with_him = "{line.replace("X", "him")} {ending}?"
+  expect (with_her, mentions_in(with_her).size) == (with_her, mentions_in(with_him).size)
+}
+
+expect mentions_in("why is he angry with her husband?") == [:pronoun(:male)]
