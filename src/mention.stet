@@ -17,7 +17,10 @@ pub fn Mention.of(word: Str, stands_alone: Bool) -> Mention? {
 
 // None of these can be a thing of hers, as in "pay her back".
 const after_her: Str =
-  "a about at away back for from in of off on out sent some that the to up with"
+  "a about after again all already and angry annoyed any anyway as at away back because before but "
+    + "by cross down earlier exactly for from furious here if in into just last like mad now of off "
+    + "on or out over sent since so some still that the then there this though to today too up "
+    + "upset when while with yet"
 
 pub fn Mention.at(words: [Text], at: Size) -> Mention? {
   Mention.of(words[at], stands_alone: at == words.size - 1 or after_her.words().has(words[at + 1]))
