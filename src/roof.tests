@@ -391,3 +391,8 @@ test "her is still heard with a word after it" {
   expect answer_after(6, ["wait", "why is he angry with her now?"])
     == answer_after(6, ["wait", "why is he angry with her?"])
 }
+
+test "whoever upsets somebody isn't the angry one" {
+  expect answer_after(20, ["wait", "why did Joyce upset Ken?"])
+    == answer_after(20, ["wait", "why is Ken upset with Joyce?"])
+}
