@@ -105,3 +105,29 @@ test "her is heard wherever him would be" {
 }
 
 expect mentions_in("why is he angry with her husband?") == [:pronoun(:male)]
+
+test "the angry one is the subject, however the question is put" {
+  (bev, ken) = (Mention.name(:bev), Mention.name(:ken))
+  (wording, has_bev, has_ken) = each(
+    ("why is Bev X with Ken?", true, true),
+    ("why's Bev X by Ken?", true, true),
+    ("why isn't Bev X with Ken?", true, true),
+    ("why did Bev get X with Ken?", true, true),
+    ("why is Bev X Ken left?", true, true),
+    ("why has Ken X Bev?", true, true),
+    ("how did Ken X Bev?", true, true),
+    ("what did Ken do to X Bev?", true, true),
+    ("why is Bev X?", true, false),
+    ("who is Bev X with?", true, false),
+    ("who X Bev?", true, false),
+    ("what's X Bev?", true, false),
+    ("what has X Bev?", true, false),
+    ("who is X with Ken?", false, true),
+    ("who has Ken X?", false, true),
+  )
+
+  line = wording.replace("X", each("upset", "annoyed"))
+  subjects: List<Mention> = if has_bev { [bev] } else { [] }
+  objects: List<Mention> = if has_ken { [ken] } else { [] }
+  expect (line, parse(line)) == (line, :ask(Question { topic: :anger, subjects, objects }))
+}
