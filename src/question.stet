@@ -34,8 +34,25 @@ pub fn Question.of(words: [Text]) -> Question {
     if is_past_topic { question.objects.push(mention) } else { question.subjects.push(mention) }
   }
 
+  if topic_at is some(at) and is_done_to_somebody(words, at) {
+    swap(edit question.subjects, edit question.objects)
+  }
+
   if question.topic != :anger { question.act = Act.of(words) }
   question
 }
 
 pub fn Question.mentions(self) -> List<Mention> { @act?.mentions() else @subjects + @objects }
+
+// In "why did Ken upset Bev?" and "who upset Bev?", the angry one comes last.
+fn is_done_to_somebody(words: [Text], at: Size) -> Bool {
+  if words[at] is not "upset" | "annoyed" { return false }
+  follows_somebody = at > 0 and Mention.at(words, at - 1) is not none
+  if follows_somebody {
+    return words.get(at - 2) is some("did" | "does" | "has" | "have" | "would")
+  }
+
+  words.get(at - 1) is some("who" | "what" | "s" | "has" | "to")
+    and at + 1 < words.size
+    and Mention.at(words, at + 1) is not none
+}
