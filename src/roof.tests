@@ -396,3 +396,7 @@ test "whoever upsets somebody isn't the angry one" {
   expect answer_after(20, ["wait", "why did Joyce upset Ken?"])
     == answer_after(20, ["wait", "why is Ken upset with Joyce?"])
 }
+
+test "what will happen isn't about a will" {
+  expect answer_after(2, ["what will happen?"]) == answer_after(2, ["what happens next?"])
+}
