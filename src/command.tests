@@ -131,3 +131,20 @@ test "the angry one is the subject, however the question is put" {
   objects: List<Mention> = if has_ken { [ken] } else { [] }
   expect (line, parse(line)) == (line, :ask(Question { topic: :anger, subjects, objects }))
 }
+
+test "will is only a document if it's somebody's" {
+  owned = each("the", "a", "that", "Ken's", "his", "her", "whose")
+  expect parse("what about {owned} will?") is :ask(Question { topic: some(:inheritance), .. })
+}
+
+test "any other will is about the future" {
+  line =
+    "{each("", "what", "who", "when", "how", "so")} will {each("she do", "Ken marry", "happen")}?"
+  expect (line, parse(line)) == (line, :what_next)
+}
+
+test "will changes nothing in a request, or in asking why" {
+  question = each("tell me who did it", "explain", "tell me why he left", "say why Ken jilted Bev")
+  expect parse("will you {question}?") == parse(question)
+  expect parse("why will he not leave?") == parse("why does he not leave?")
+}
