@@ -50,8 +50,34 @@ pub fn parse(line: Str) -> Command {
   }
 }
 
+// Whether the word is "will" as in "what will happen?", and not as in "Ken's will".
+fn is_future_will(words: [Text], at: Size) -> Bool {
+  words[at] == "will"
+    and words.get(at - 1) is not some("the" | "a" | "that" | "s" | "his" | "her" | "whose")
+}
+
+// "Will you tell me?" and "why will he not pay?" are about what has aired.
+fn asks_for_spoilers(words: [Text]) -> Bool {
+  if words.any(word => future_words.has(word)) { return true }
+  if words.has("why") { return false }
+  for at in 0..words.size {
+    if is_future_will(words, at) and words.get(at + 1) != "you" { return true }
+  }
+
+  false
+}
+
+fn without_future_wills(words: [Text]) -> List<Text> {
+  var kept = List<Text>()
+  for at, word in words {
+    if not is_future_will(words, at) { kept.push(word) }
+  }
+
+  kept
+}
+
 fn parse_question(words: [Text]) -> Command {
-  if words.first() == "will" or words.any(word => future_words.has(word)) { return :what_next }
+  if asks_for_spoilers(words) { return :what_next }
   if words is ["left" | "right", count] and count[0].is_digit() { return :unclear }
   if words is ["who", "is" | "s", name] {
     if Person.from_name(name) is some(person) { return :who_is(person) }
@@ -64,7 +90,7 @@ fn parse_question(words: [Text]) -> Command {
     return :ask_about_scene(digits.to_int() else return :unclear)
   }
 
-  question = Question.of(words)
+  question = Question.of(without_future_wills(words))
   is_question = question != Question {} or words.any(word => question_words.has(word))
   if is_question { :ask(question) } else { :unclear }
 }
