@@ -400,3 +400,8 @@ test "whoever upsets somebody isn't the angry one" {
 test "what will happen isn't about a will" {
   expect answer_after(2, ["what will happen?"]) == answer_after(2, ["what happens next?"])
 }
+
+test "a number isn't always a scene's" {
+  shout = each("what happened 1 scene ago?", "scene 1,000")
+  expect answer_after(2, [shout]) == ["Gran: You what? Ask me why, or shout for help."]
+}
