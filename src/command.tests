@@ -148,3 +148,17 @@ test "will changes nothing in a request, or in asking why" {
   expect parse("will you {question}?") == parse(question)
   expect parse("why will he not leave?") == parse("why does he not leave?")
 }
+
+test "a scene is only picked by a whole number that follows the word" (number: u16, other: u8) {
+  for line in [
+    "scene {number}",
+    "scene number {number}",
+    "after {other} years, why scene {number}?",
+  ] {
+    expect (line, parse(line)) == (line, :ask_about_scene(number))
+  }
+
+  for line in ["why {number} scene ago?", "scene {other},{number}", "scene {number}.{other}"] {
+    expect (line, parse(line)) == (line, :unclear)
+  }
+}
