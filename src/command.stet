@@ -86,13 +86,20 @@ fn parse_question(words: [Text]) -> Command {
     if Question.of(words) == Question {} { return :unknown_name }
   }
 
-  if words.has("scene") and words.first_where(word => word[0].is_digit()) is some(digits) {
-    return :ask_about_scene(digits.to_int() else return :unclear)
+  if words.find("scene") is some(at) and words.any(word => word[0].is_digit()) {
+    return :ask_about_scene(scene_number(words[at + 1..]) else return :unclear)
   }
 
   question = Question.of(without_future_wills(words))
   is_question = question != Question {} or words.any(word => question_words.has(word))
   if is_question { :ask(question) } else { :unclear }
+}
+
+// Reads the words after "scene". "1,000" is two words by now, and mustn't pass for 1.
+fn scene_number(words: [Text]) -> Int? {
+  rest = if words.first() is some("number" | "no") { words[1..] } else { words }
+  if rest.get(1) is some(next) and next[0].is_digit() { return none }
+  (try rest.first()).to_int()
 }
 
 // Whether a word is written as a name, where a name would go, and means nothing to Gran.
