@@ -405,3 +405,8 @@ test "a number isn't always a scene's" {
   shout = each("what happened 1 scene ago?", "scene 1,000")
   expect answer_after(2, [shout]) == ["Gran: You what? Ask me why, or shout for help."]
 }
+
+test "Ken never married Rita" {
+  expect answer_after(2, ["why did Ken marry Rita?"])
+    == ["Gran: You're thinking of the other channel. Shout for the cast."]
+}
