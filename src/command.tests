@@ -1,4 +1,6 @@
 import ./mention { Mention }
+import ./plot { Beat, Plot }
+import ./wording
 
 // One of each kind of line that Gran understands.
 const plain_lines: List<Text> = [
@@ -160,5 +162,29 @@ test "a scene is only picked by a whole number that follows the word" (number: u
 
   for line in ["why {number} scene ago?", "scene {other},{number}", "scene {number}.{other}"] {
     expect (line, parse(line)) == (line, :unclear)
+  }
+}
+
+test "a strange name is noticed in any part of a deed" {
+  plot = Plot { beat: each(Beat.all), who: :bev, whom: :ken, other: :joyce, place: :cafe }
+  line = "why did {wording.gist(plot)}?"
+  for name in ["Bev", "Ken", "Joyce"].filter(name => line.contains(name)) {
+    with_stranger = line.replace(name, "Rita")
+    expect (with_stranger, parse(with_stranger)) == (with_stranger, :unknown_name)
+  }
+}
+
+test "nothing that Gran says herself is a strange name" {
+  plot = Plot {
+    beat: each(Beat.all),
+    who: :bev,
+    whom: :ken,
+    other: :joyce,
+    place: :cafe,
+    variation: each(0..5),
+  }
+
+  for line in [wording.gist(plot), wording.telling(plot), "Ken left. Can you say why?"] {
+    expect (line, parse(line) == :unknown_name) == (line, false)
   }
 }
