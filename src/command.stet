@@ -2,7 +2,11 @@
 import unicode
 import ./aerial { Way }
 import ./cast { Person, Sex }
+import ./phrase
+import ./plot { Beat }
 import ./question { Question }
+import ./scripts { script }
+import ./topic { Topic }
 
 pub type Command =
   | turn(Way)
@@ -31,11 +35,16 @@ const manners: List<Text> = ["please", "gran"]
 
 const fillers: List<Text> = ["turn", "it", "the", "aerial", "to", "a", "bit", "go"]
 
-const before_names: List<Text> = ["is", "was", "did", "does", "with", "about"]
+// A name may also follow a deed's verb, or a topic's word.
+const before_names: Str = "is was did does about and at by for from of off on spite to with"
+
+// These include names that aren't anybody's, such as Torquay.
+const words_in_details: Set<Text> = Set.of(Beat.all.flat_map(beat => {
+  script(beat).details.flat_map(detail => detail.words().map(word => Text(word)))
+}))
 
 pub fn parse(line: Str) -> Command {
-  written = words_of(line).filter(word => not manners.has(word.lower_ascii()))
-  words = written.map(word => unicode.lower(word).replace("é", "e"))
+  words = without_manners(line).map(word => unicode.lower(word).replace("é", "e"))
   match words.filter(word => not fillers.has(word)).join(" ") {
     "left" | "l" => :turn(:left)
     "right" | "r" => :turn(:right)
@@ -46,7 +55,7 @@ pub fn parse(line: Str) -> Command {
     "cast" | "who" | "who s who" | "who is who" => :cast_list
     "help" | "h" => :help
     "quit" | "q" | "exit" | "bye" | "down" | "climb down" => :quit
-    else => if names_a_stranger(written) { :unknown_name } else { parse_question(words) }
+    else => if names_a_stranger(line) { :unknown_name } else { parse_question(words) }
   }
 }
 
@@ -102,19 +111,34 @@ fn scene_number(words: [Text]) -> Int? {
   (try rest.first()).to_int()
 }
 
+const sentence_ends = ascii_set(".?!")
+
 // Whether a word is written as a name, where a name would go, and means nothing to Gran.
-fn names_a_stranger(written: [Text]) -> Bool {
-  for at in 1..written.size {
-    word = written[at]
-    is_capitalized = word.size > 1 and word[0] is 'A'..='Z' and word[1] is 'a'..='z'
-    if is_capitalized
-        and before_names.has(written[at - 1])
-        and Question.of([word.lower_ascii()]) == Question {} {
-      return true
+fn names_a_stranger(line: Str) -> Bool {
+  for sentence in line.split_in(sentence_ends) {
+    written = without_manners(sentence)
+    for at in 1..written.size {
+      if is_strange_name(written[at]) and may_come_before_name(written[at - 1]) { return true }
     }
   }
 
   false
+}
+
+fn is_strange_name(word: Text) -> Bool {
+  is_capitalized = word.size > 1 and word[0] is 'A'..='Z' and word[1] is 'a'..='z'
+  is_capitalized
+    and not words_in_details.has(word)
+    and not question_words.has(word.lower_ascii())
+    and Question.of([word.lower_ascii()]) == Question {}
+}
+
+fn may_come_before_name(word: Str) -> Bool {
+  before_names.words().has(word) or phrase.is_known_verb(word) or Topic.of_word(word) is not none
+}
+
+fn without_manners(line: Str) -> List<Text> {
+  words_of(line).filter(word => not manners.has(word.lower_ascii()))
 }
 
 // Punctuation is dropped, so "Who's Bev?" is Who, s and Bev.

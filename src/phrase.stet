@@ -52,6 +52,8 @@ const infinitives: Map<Text, Text> = Map.of_pairs(verbs.flat_map(forms => {
   forms.words().map(form => (Text(form), Text(infinitive)))
 }))
 
+pub fn is_known_verb(word: Str) -> Bool { infinitives.has(word) }
+
 pub fn is_past(word: Str) -> Bool { verbs.any(forms => forms.words().list()[3..].has(word)) }
 
 // The positions of the phrase's verb, and of the word after its last.
