@@ -410,3 +410,8 @@ test "Ken never married Rita" {
   expect answer_after(2, ["why did Ken marry Rita?"])
     == ["Gran: You're thinking of the other channel. Shout for the cast."]
 }
+
+test "the one who jilted Ken is the jilter" {
+  expect answer_after(20, ["wait", "was Joyce the one who jilted Ken?"])
+    == answer_after(20, ["wait", "did Joyce jilt Ken?"])
+}
