@@ -319,3 +319,11 @@ test "every guess at a culprit gets the same answer" {
 
   expect (line, subject_of(line, unsolved(mystery))) == (line, :nothing_shown)
 }
+
+test "asking if somebody was the one who did a deed is asking if they did it" {
+  gist = wording.gist(plot_of(each(Beat.all), castings[0], 0))
+  (doer, some(rest)) = gist.cut(' ') else panic("a reminder has several words")
+  if doer.ends_with("'s") or rest.starts_with("and ") { return }  // It has no one doer.
+  line = "{each("was", "is")} {doer} the {each("one who", "person that")} {rest}?"
+  expect (line, command.parse(line)) == (line, command.parse("{gist}?"))
+}
