@@ -156,14 +156,15 @@ fn deed_in(words: [Text]) -> (Deed, Size)? {
 const passive_helpers: Str =
   "is isn are aren was wasn were weren be been being get gets got getting"
 
-// "Why was Ken jilted?" and "why was Ken's pet kidnapped?" are passive, and "why is it that Ken
-// jilted her?" isn't.
+// "Why was Ken jilted?" and "why was Ken's pet kidnapped?" are passive. "Why is it that Ken jilted
+// her?" and "was Ken the one who jilted her?" aren't.
 fn is_passive(words: [Text], verb: Size) -> Bool {
   helper =
     words[..verb].find_last_where(word => passive_helpers.words().has(word)) else return false
   between = words[helper + 1..verb].filter(word => word != "t")
   first_person = between.find_where(word => Mention.of(word, stands_alone: false) is not none)
-  phrase.is_past(words[verb]) and first_person is none | some(0)
+  begins_clause = between.last() is some("who" | "that")
+  phrase.is_past(words[verb]) and first_person is none | some(0) and not begins_clause
 }
 
 // It's "with Joyce", and not "with Joyce's money".
