@@ -415,3 +415,12 @@ test "the one who jilted Ken is the jilter" {
   expect answer_after(20, ["wait", "was Joyce the one who jilted Ken?"])
     == answer_after(20, ["wait", "did Joyce jilt Ken?"])
 }
+
+test "a newcomer is told who the whippet's owner is" {
+  expect answer_after(37, ["what else?"]) == [
+    "Gran: You've only missed one thing.",
+    "- To begin with, Ken's whippet disappeared, and somebody wanted a ransom.",
+    "Gran: Ken: the cardigan.",
+    "Gran: They haven't shown who's behind it. I've read ahead, but my lips are sealed.",
+  ]
+}
