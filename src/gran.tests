@@ -1,3 +1,5 @@
+import ./plot { Beat }
+import ./scripts { script }
 import ./story { Event }
 
 fn add(edit story: Story, plot: Plot, causes: [EventId]) {
@@ -100,4 +102,24 @@ test "an addict is reminded of an old scene, but not of the one on the screen" {
   row = "- You saw how Bev threw a trifle at Ken."
   expect explain(story, edit memory, 3)[1..] == ["- You saw how Ken wouldn't pay Bev back.", row]
   expect explain(story, edit memory, 84)[1..] == [row]
+}
+
+test "a newcomer is told once who each person is, in every kind of scene" {
+  beat = each(Beat.all)
+  gist = script(beat).gist
+  plot = Plot {
+    beat,
+    who: :bev,
+    whom: if gist.contains("[B]") { :ken } else { none },
+    other: if gist.contains("[C]") { :joyce } else { none },
+    place: :cafe,
+  }
+
+  var story = Story.new(), memory = Memory.new()
+  add(edit story, plot, [])
+  said = (explain(story, edit memory, 0) + explain(story, edit memory, 0)).join("\n")
+  for person in Person.all {
+    times = if plot.people().has(person) { 1 } else { 0 }
+    expect (beat, person, said.count(person.known_as)) == (beat, person, times)
+  }
 }
