@@ -69,6 +69,11 @@ pub fn explain(story: Story, edit memory: Memory, target: EventId) -> List<Text>
     lines.push(introduce(plain, edit strangers))
   }
 
+  // A name in "Ken's whippet" leaves no room for an aside.
+  mentioned = spoken.flat_map(step => story.event(step.id).plot.people())
+  left_over = strangers.filter(person => mentioned.has(person))
+  lines.append(left_over.map(person => "Gran: {describe(person)}"))
+
   if story.is_unsolved(target) {
     lines.push("Gran: They haven't shown who's behind it. I've read ahead, but my lips are sealed.")
   } else if news_in(steps) > 0 {
