@@ -424,3 +424,8 @@ test "a newcomer is told who the whippet's owner is" {
     "Gran: They haven't shown who's behind it. I've read ahead, but my lips are sealed.",
   ]
 }
+
+test "the barm cakes aren't mistaken for the wreath" {
+  lines = answer_after(16, ["why did Meena throw a tray of barm cakes at Elsie?"])
+  expect lines[lines.size - 2].cut_text("threw ").1 == "a tray of barm cakes at her."
+}
