@@ -327,3 +327,34 @@ test "asking if somebody was the one who did a deed is asking if they did it" {
   line = "{each("was", "is")} {doer} the {each("one who", "person that")} {rest}?"
   expect (line, command.parse(line)) == (line, command.parse("{gist}?"))
 }
+
+// The same deed by the same people, once with each of its details.
+fn with_each_detail(beat: Beat) -> List<Plot> {
+  List.filled_by(scripts.script(beat).details.size, at => plot_of(beat, castings[0], at))
+}
+
+test "a detail picks out one of several like deeds" {
+  beat = each(Beat.all)
+  plots = with_each_detail(beat)
+  for id, plot in plots {
+    detail = scripts.script(beat).details[id]
+    is_in_gist = scripts.script(beat).gist.contains("[detail]")
+    line = "why {wording.gist(plot)}{if is_in_gist { "" } else { ", with {detail}" }}?"
+    expect (line, subject_of(line, story_of_plots(plots))) == (line, :event(id))
+  }
+}
+
+test "with no detail, it's the latest of several like deeds" {
+  beat = each(Beat.all.filter(beat => not scripts.script(beat).gist.contains("[detail]")))
+  plots = with_each_detail(beat)
+  for line in questions_about(plots[0]) {
+    for story in [story_of_plots(plots), story_of_plots(plots.reversed())] {
+      expect (line, subject_of(line, story)) == (line, :event(plots.size - 1))
+    }
+  }
+}
+
+test "a detail that was never shown is forgiven" {
+  story = story_of_plots([plot_of(:row, castings[0], 0)])
+  expect subject_of("why did Bev throw a haddock at Ken?", story) == :event(0)
+}
