@@ -14,8 +14,6 @@
   affair. Somebody who isn't in the mystery's scene always gets "Not that they've shown", guilty or
   not, unless they were in an earlier scene that fits the question. Then she explains that one, and
   doesn't say that it's old, so it can sound as if you'd guessed right.
-- **Does a detail pick out a deed?** No. If Bev has thrown things at Ken twice, Gran chooses between
-  the scenes in her usual way, whichever missile you name.
 
 ## Rules that must always hold
 1. Gran only tells me things that lead to what I asked about. If I ask why someone did a thing, in
@@ -46,6 +44,8 @@
   likewise the women. "Who is that?" describes everybody in the latest scene.
 - A question means the latest event that fits it, looking first in the storyline that you were
   watching. One that she finds nothing in but a "why" or a "what" means the latest scene.
+- If a deed was done twice, a word of its detail, such as "haddock", picks one out. A detail that
+  fits neither is ignored.
 - In the passive, as in "why was Ken swindled?", it was done to whoever comes before the verb.
 - Either of a couple falls in love, marries or splits up, and either of two allies gangs up or
   frames.

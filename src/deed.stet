@@ -3,6 +3,7 @@ import ./cast { Person }
 import ./mention { Mention }
 import ./phrase
 import ./plot { Beat, Plot }
+import ./scripts { script }
 
 // Some of a plot's people. The `pair` are its `who` and its `other`.
 pub type Role = who | whom | pair | anybody
@@ -104,11 +105,13 @@ pub data Act {
   doers: List<Mention> = [],
   targets: List<Mention> = [],
   others: List<Mention> = [],
+  // Those of the deed's details that it has a word of, such as "haddock".
+  details: List<Text> = [],
 }
 
 pub fn Act.of(words: [Text]) -> Act? {
   (deed, verb) = try deed_in(words)
-  var act = Act { deed, asks_why: words.has("why") }
+  var act = Act { deed, asks_why: words.has("why"), details: details_named(deed, words, verb) }
   passive = is_passive(words, verb)
   for (at, mention) in Mention.all_in(words) {
     if at < verb {
@@ -151,6 +154,19 @@ fn deed_in(words: [Text]) -> (Deed, Size)? {
   (_, first) = try named.min_by(((_, found)) => (found.end, -found.verb))
   (deed, _) = try named.first_where(((_, found)) => found.verb == first.verb)
   (deed, first.verb)
+}
+
+// These are in some detail, but are too common in questions to point to it.
+const common_words: Str =
+  "a about an at back been by does face for has his in into is know money never not now of on "
+    + "one over s that the to was who years"
+
+const word_breaks = ascii_set(" '-")
+
+fn details_named(deed: Deed, words: [Text], verb: Size) -> List<Text> {
+  clues = Set.of(words.filter(word => word != words[verb] and not common_words.words().has(word)))
+  details = Beat.all.filter(beat => deed.covers(beat)).flat_map(beat => script(beat).details)
+  details.filter(detail => detail.lower_ascii().split_in(word_breaks).any(word => clues.has(word)))
 }
 
 const passive_helpers: Str =

@@ -8,6 +8,7 @@ import ./plot { Plot }
 import ./question { Question }
 import ./recap { Memory }
 import ./story { EventId, Story }
+import ./wording
 
 pub type Subject =
   | event(EventId)
@@ -162,18 +163,12 @@ fn find_as_asked(story: Story, memory: Memory, question: Question) -> Subject {
   context = context_of(story, memory, question) else return :unclear_pronoun
   on_screen = story.event(context).plot.people()
 
-  // A topic or a deed is most likely one from the storyline that you were watching. Failing that, a
-  // question as vague as "who did it?" is about something that you know of.
-  has_theme = question.topic is not none or question.act is not none
-  storyline: List<EventId> = if has_theme { story.trace_causes(context) } else { [] }
-  is_vague = question.mentions().is_empty() and question.place is none
-  found = storyline.last_where(id => fits(question, story.event(id).plot, on_screen))
-    else story.broadcast.last_where(
-      id => is_vague and memory.known.has(id) and fits(question, story.event(id).plot, on_screen)
-    )
-    else story.broadcast.last_where(id => fits(question, story.event(id).plot, on_screen))
-
-  id = found else return :nothing_shown
+  fitting = story.broadcast.filter(id => fits(question, story.event(id).plot, on_screen))
+  detailed = fitting.filter(
+    id => question.act is some(act) and act.details.has(wording.detail(story.event(id).plot))
+  )
+  candidates = if detailed.is_empty() { fitting } else { detailed }
+  id = likeliest(story, memory, question, context, candidates) else return :nothing_shown
   if question.topic != :anger { return :event(id) }
   angers = angers_meant(question, story.event(id).plot, on_screen)
   if angers.all(each => anger.has_blown_over(story, each, since: id)) {
@@ -181,6 +176,25 @@ fn find_as_asked(story: Story, memory: Memory, question: Question) -> Subject {
   } else {
     :event(id)
   }
+}
+
+// A topic or a deed is most likely one from the storyline that you were watching. Failing that, a
+// question as vague as "who did it?" is about something that you know of.
+fn likeliest(
+  story: Story,
+  memory: Memory,
+  question: Question,
+  context: EventId,
+  ids: [EventId],
+) -> EventId? {
+  claim if result is some(id) { ids.has(id) } else { ids.is_empty() }
+
+  has_theme = question.topic is not none or question.act is not none
+  storyline: List<EventId> = if has_theme { story.trace_causes(context) } else { [] }
+  is_vague = question.mentions().is_empty() and question.place is none
+  storyline.last_where(id => ids.has(id))
+    else ids.last_where(id => is_vague and memory.known.has(id))
+    else ids.last()
 }
 
 // Everybody that "he" or "she" could mean.

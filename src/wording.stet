@@ -8,11 +8,13 @@ pub fn telling(plot: Plot) -> Text { fill(script(plot.beat).telling, plot) }
 pub fn gist(plot: Plot) -> Text { fill(script(plot.beat).gist, plot) }
 pub fn opinion(plot: Plot) -> Text { fill(script(plot.beat).opinion, plot) }
 
+pub fn detail(plot: Plot) -> Text { pick(script(plot.beat).details, plot) }
+
 fn pick(choices: [Text], plot: Plot) -> Text { choices[plot.variation % choices.size] }
 
 fn fill(template: Str, plot: Plot) -> Text {
   // The detail goes in first, since it may have blanks of its own.
-  detailed = template.replace("[detail]", pick(script(plot.beat).details, plot))
+  detailed = template.replace("[detail]", detail(plot))
   var text = ""
   for piece in detailed.split('[') {
     match piece.cut(']') {
