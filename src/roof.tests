@@ -429,3 +429,13 @@ test "the barm cakes aren't mistaken for the wreath" {
   lines = answer_after(16, ["why did Meena throw a tray of barm cakes at Elsie?"])
   expect lines[lines.size - 2].cut_text("threw ").1 == "a tray of barm cakes at her."
 }
+
+test "who cheated on Audrey isn't who she's suspected of cheating on" {
+  lines = answer_after(76, ["who cheated on Audrey?"])
+  expect lines == answer_after(76, ["why did Meena cheat on Audrey?"])
+}
+
+test "who wrote to Ken is a mystery, even if he has been in a scene since" {
+  expect answer_after(9, ["who wrote to Ken?"]).last()
+    == "Gran: They haven't shown who's behind it. I've read ahead, but my lips are sealed."
+}
