@@ -75,6 +75,19 @@ pub fn Deed.covers(self, beat: Beat) -> Bool {
   }
 }
 
+// Whether a viewer would put the mystery down to this deed.
+pub fn Deed.may_be_behind(self, mystery: Beat) -> Bool {
+  match self {
+    :arson => mystery == :fire
+    :poison_pen | :letters_from => mystery == :letters
+    :kidnapping => mystery == :ransom
+    :affair => mystery == :suspicion
+    :survival => mystery is :message | :letters
+    :postcard_from => mystery == :message
+    else => false
+  }
+}
+
 expect Deed.all.all(deed => Beat.all.any(beat => deed.covers(beat)))
 
 pub spec fn Role.is_played_by(self, person: Person, plot: Plot) -> Bool {

@@ -49,6 +49,26 @@ spec fn is_scene_of(act: Act, plot: Plot, on_screen: [Person]) -> Bool {
     and all_play(act.others, :anybody, plot, on_screen)
 }
 
+// A mystery shows its victim as `who`. It's no answer to a question that names a doer, unless that
+// just asks whether one of a suspicious couple is cheating.
+spec fn is_mystery_of(act: Act, plot: Plot, on_screen: [Person]) -> Bool {
+  act.deed.may_be_behind(plot.beat)
+    and all_play(act.others, :anybody, plot, on_screen)
+    and if act.doers.is_empty() {
+      all_play(act.targets, :who, plot, on_screen)
+    } else {
+      act.deed == :affair
+        and not act.asks_why
+        and all_play(act.doers, :anybody, plot, on_screen)
+        and all_play(act.targets, :anybody, plot, on_screen)
+    }
+}
+
+spec fn answers(act: Act, story: Story, id: EventId, on_screen: [Person]) -> Bool {
+  is_scene_of(act, story.event(id).plot, on_screen)
+    or (story.is_unsolved(id) and is_mystery_of(act, story.event(id).plot, on_screen))
+}
+
 spec fn is_at(place: Place?, plot: Plot) -> Bool { place is none or plot.place == place }
 
 // With no mentions, it could be anybody.
@@ -81,20 +101,17 @@ pub fn find(story: Story, memory: Memory, question: Question) -> Subject {
   claim if result.id() is some(id) { story.has_aired(id) and story.broadcast.has(id) }
 
   // Rule 1: it's at the business that you named, and is the deed that you named, done by and to
-  // those that you named. You may get an unsolved mystery instead, but only if you name no doer, or
-  // just ask whether somebody is cheating.
+  // those that you named. You may get an unsolved mystery instead, but only that deed's.
   claim if result.id() is some(id) { is_at(question.place, story.event(id).plot) }
   claim if question.act is some(act) and result.id() is some(id) {
-    is_scene_of(act, story.event(id).plot, on_screen)
-      or (story.is_unsolved(id)
-        and (act.doers.is_empty() or (act.deed == :affair and not act.asks_why)))
+    answers(act, story, id, on_screen)
   }
 
-  // She never denies a deed that has aired, and only asks for a name if a pronoun fits no scene.
+  // She never denies a deed that has aired or its mystery, and only asks for a name if a pronoun
+  // fits no scene.
   claim if question.act is some(act) and result == :nothing_shown {
     every id in story.broadcast {
-      not (is_at(question.place, story.event(id).plot)
-        and is_scene_of(act, story.event(id).plot, on_screen))
+      not (is_at(question.place, story.event(id).plot) and answers(act, story, id, on_screen))
     }
   }
 
