@@ -40,7 +40,7 @@ pub table Deed   | by: Role | to: Role | phrases: Str {
   poison_pen     | :who     | :whom    | "SEND .. letter|letters, WRITE .. letter|letters"
   letters_from   | :whom    | :who     | "GET .. letter|letters from @"
   letters        | :who     | :who     | "GET .. letter|letters"
-  kidnapping     | :who     | :whom    | "KIDNAP"
+  kidnapping     | :who     | :whom    | "KIDNAP, RUN off .. pet|whippet|ferret|rabbit|tortoise|pekinese"
   ransom         | :who     | :who     | "HOLD to ransom"
   ruination      | :who     | :whom    | "SHOP @, @ SHOP"
   conspiracy     | :pair    | :whom    | "GANG up"

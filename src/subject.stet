@@ -133,7 +133,6 @@ pub fn find(story: Story, memory: Memory, question: Question) -> Subject {
     }
   }
 
-  if mystery_meant(story, memory, question) is some(id) { return :event(id) }
   subject = find_as_asked(story, memory, question)
   if subject != :nothing_shown or question.topic != :anger or question.objects.is_empty() {
     return subject
@@ -144,35 +143,26 @@ pub fn find(story: Story, memory: Memory, question: Question) -> Subject {
   if find_as_asked(story, memory, swapped) is :event(id) { :other_way_round(id) } else { subject }
 }
 
-// "Who set fire to the garage?" names a deed, but it's about the fire for as long as that's
-// unsolved.
-fn mystery_meant(story: Story, memory: Memory, question: Question) -> EventId? {
-  claim if result is some(id) {
-    story.has_aired(id)
-      and story.is_unsolved(id)
-      and is_at(question.place, story.event(id).plot)
-      and question.act is some(act)
-      and not act.names_a_culprit()
-  }
-
-  act = try question.act
-  if act.names_a_culprit() { return none }
-  :event(id) = find_as_asked(story, memory, Question { ..question, act: none }) else return none
-  is_named = question.topic is not none | some(:whodunit)
-    or (act.deed, story.event(id).plot.beat) is (:arson, :fire) | (:survival, :message | :letters)
-  if is_named and story.is_unsolved(id) { id } else { none }
-}
-
 fn find_as_asked(story: Story, memory: Memory, question: Question) -> Subject {
   claim result is not :other_way_round(_)
   claim (result == :unclear_pronoun) == (context_of(story, memory, question) is none)
   claim if result.id() is some(id) { story.has_aired(id) }
   claim if context_of(story, memory, question) is some(context) {
     if result.id() is some(id) {
-      fits(question, story.event(id).plot, story.event(context).plot.people())
+      fits(
+        question,
+        story.event(id).plot,
+        story.is_unsolved(id),
+        story.event(context).plot.people(),
+      )
     } else {
       every id in story.broadcast {
-        not fits(question, story.event(id).plot, story.event(context).plot.people())
+        not fits(
+          question,
+          story.event(id).plot,
+          story.is_unsolved(id),
+          story.event(context).plot.people(),
+        )
       }
     }
   }
@@ -180,7 +170,9 @@ fn find_as_asked(story: Story, memory: Memory, question: Question) -> Subject {
   context = context_of(story, memory, question) else return :unclear_pronoun
   on_screen = story.event(context).plot.people()
 
-  fitting = story.broadcast.filter(id => fits(question, story.event(id).plot, on_screen))
+  fitting = story.broadcast.filter(
+    id => fits(question, story.event(id).plot, story.is_unsolved(id), on_screen)
+  )
   detailed = fitting.filter(
     id => question.act is some(act) and act.details.has(wording.detail(story.event(id).plot))
   )
@@ -257,7 +249,7 @@ fn could_mean(mention: Mention, person: Person, on_screen: [Person]) -> Bool {
   }
 }
 
-fn fits(question: Question, plot: Plot, on_screen: [Person]) -> Bool {
+fn fits(question: Question, plot: Plot, is_unsolved: Bool, on_screen: [Person]) -> Bool {
   claim if result and question.topic == :anger {
     is_quarrel(question.subjects, question.objects, plot, on_screen)
   }
@@ -268,7 +260,10 @@ fn fits(question: Question, plot: Plot, on_screen: [Person]) -> Bool {
   }
 
   if question.place is not none and question.place != plot.place { return false }
-  if question.act is some(act) { return shows(plot, act, on_screen) }
+  if question.act is some(act) {
+    return shows(plot, act, on_screen) or (is_unsolved and hides(plot, act, on_screen))
+  }
+
   if question.topic is some(topic) {
     if not topic.covers(plot) { return false }
     if topic == :anger and angers_meant(question, plot, on_screen).is_empty() { return false }
@@ -292,6 +287,19 @@ fn shows(plot: Plot, act: Act, on_screen: [Person]) -> Bool {
     and are_all_among(act.doers, act.deed.by.in_plot(plot), on_screen)
     and are_all_among(act.targets, act.deed.to.in_plot(plot), on_screen)
     and are_all_among(act.others, plot.people(), on_screen)
+}
+
+// "Who set fire to the garage?" names a deed, but it's about the fire for as long as that's
+// unsolved.
+fn hides(mystery: Plot, act: Act, on_screen: [Person]) -> Bool {
+  claim result == is_mystery_of(act, mystery, on_screen)
+
+  victim: Role = if act.doers.is_empty() { :who } else { :anybody }
+  act.deed.may_be_behind(mystery.beat)
+    and not act.names_a_culprit()
+    and are_all_among(act.doers, mystery.people(), on_screen)
+    and are_all_among(act.targets, victim.in_plot(mystery), on_screen)
+    and are_all_among(act.others, mystery.people(), on_screen)
 }
 
 fn are_all_among(mentions: [Mention], people: [Person], on_screen: [Person]) -> Bool {
