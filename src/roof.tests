@@ -439,3 +439,7 @@ test "who wrote to Ken is a mystery, even if he has been in a scene since" {
   expect answer_after(9, ["who wrote to Ken?"]).last()
     == "Gran: They haven't shown who's behind it. I've read ahead, but my lips are sealed."
 }
+
+test "did Derek do it is a guess at the fire" {
+  expect answer_after(2, ["wait", "did Derek do it?"]) == ["Gran: Not that they've shown."]
+}
