@@ -358,3 +358,28 @@ test "a detail that was never shown is forgiven" {
   story = story_of_plots([plot_of(:row, castings[0], 0)])
   expect subject_of("why did Bev throw a haddock at Ken?", story) == :event(0)
 }
+
+test "a guess with no word for the crime is answered like any other" {
+  var story = Story.new()
+  for person in Person.all {
+    story.air(story.reserve(), Event { plot: Plot { beat: :snub, who: person }, causes: [] })
+  }
+
+  secret = story.reserve()
+  mystery = each(Beat.all.filter(beat => beat.kind == :mystery))
+  story.air(story.reserve(), Event { plot: plot_of(mystery, castings[0], 0), causes: [secret] })
+
+  guess = each(Person.all.filter(person => person is not :bev | :ken)).called
+  line = each(
+    "did {guess} do it?",
+    "has {guess} done it?",
+    "was it {guess}?",
+    "is it {guess}?",
+    "is {guess} behind it?",
+    "I bet {guess} did it",
+  )
+
+  expect (line, subject_of(line, story)) == (line, :nothing_shown)
+}
+
+expect subject_of("why did he do it?", two_storylines()) == :event(5)
