@@ -19,9 +19,7 @@ pub fn Question.of(words: [Text]) -> Question {
     topic: words.filter_map(word => Topic.of_word(word)).min_by(topic => Int(topic)),
   }
 
-  if question.topic is none and words.first() == "who" and words.last() == "it" {
-    question.topic = :whodunit
-  }
+  if question.topic is none and asks_whodunit(words) { question.topic = :whodunit }
 
   for word in words {
     if Place.all.first_where(place => place.word == word) is some(place) { question.place = place }
@@ -43,6 +41,16 @@ pub fn Question.of(words: [Text]) -> Question {
 }
 
 pub fn Question.mentions(self) -> List<Mention> { @act?.mentions() else @subjects + @objects }
+
+// "Who did it?" and "did Ken do it?" are about a mystery, and "why did Ken do it?" needn't be.
+fn asks_whodunit(words: [Text]) -> Bool {
+  match words {
+    ["who", .., "it"] => true
+    ["is" | "was", "it", _] => Mention.at(words, 2) is not none
+    [.., "do" | "did" | "done" | "behind", "it"] => not words.any(word => word is "why" | "how")
+    else => false
+  }
+}
 
 // In "why did Ken upset Bev?" and "who upset Bev?", the angry one comes last.
 fn is_done_to_somebody(words: [Text], at: Size) -> Bool {
