@@ -443,3 +443,8 @@ test "who wrote to Ken is a mystery, even if he has been in a scene since" {
 test "did Derek do it is a guess at the fire" {
   expect answer_after(2, ["wait", "did Derek do it?"]) == ["Gran: Not that they've shown."]
 }
+
+test "an old arson at the garage doesn't pass for the new one" {
+  lines = answer_after(188, waits(10) + ["did Clive set fire to the garage?"])
+  expect lines[0] == "Gran: That's not the one they're keeping us guessing about, mind."
+}
