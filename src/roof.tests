@@ -176,9 +176,16 @@ fn guesses_at(secret: Plot) -> List<Text> {
   }
 }
 
+fn sounds_solved(lines: [Text]) -> Bool {
+  lines != ["Gran: Not that they've shown."]
+    and not lines[0].contains("not the one they're keeping us guessing about")
+    and not lines.any(line => line.contains("They haven't shown who's behind it"))
+}
+
 // Tries every name in each guess, from the same moment. Gran may tell you of an earlier scene of
 // the kind that somebody was in, which the ledger checks, and everybody else has to get the same
-// answer. Returns the secret's beat if the right name was one of those.
+// answer. If you know of the mystery, no answer may sound like its solution. Returns the secret's
+// beat if the right name had no such past.
 fn Roof.compare_guesses(self, ledger: Ledger, mystery: EventId) -> Beat? {
   story = @serial.story
   secret = secret_behind(mystery, @serial)
@@ -196,6 +203,8 @@ fn Roof.compare_guesses(self, ledger: Ledger, mystery: EventId) -> Beat? {
       if not with_a_past.has(person) {
         expect (shout, lines) == (shout, ["Gran: Not that they've shown."])
       }
+
+      if ledger.known.has(mystery) { expect (shout, sounds_solved(lines)) == (shout, false) }
     }
   }
 
