@@ -209,6 +209,8 @@ fn answer(story: Story, edit memory: Memory, question: Question) -> List<Text> {
       ["Gran: They've made it up since, mind."] + gran.explain(story, edit memory, id)
     :other_way_round(id) =>
       ["Gran: It's the other way round."] + gran.explain(story, edit memory, id)
+    :another_time(id) => ["Gran: That's not the one they're keeping us guessing about, mind."]
+      + gran.explain(story, edit memory, id)
     :nothing_shown => ["Gran: Not that they've shown."]
     :unclear_pronoun => [cats_mother]
   }

@@ -14,12 +14,13 @@ pub type Subject =
   | event(EventId)
   | old_quarrel(EventId)      // They were angry then, but have made it up.
   | other_way_round(EventId)  // It's the other one who is angry.
+  | another_time(EventId)     // It could be taken for the answer to a mystery that's still open.
   | nothing_shown
   | unclear_pronoun
 
 pub spec fn Subject.id(self) -> EventId? {
   match self {
-    :event(id) | :old_quarrel(id) | :other_way_round(id) => id
+    :event(id) | :old_quarrel(id) | :other_way_round(id) | :another_time(id) => id
     :nothing_shown | :unclear_pronoun => none
   }
 }
@@ -134,6 +135,12 @@ pub fn find(story: Story, memory: Memory, question: Question) -> Subject {
   }
 
   subject = find_as_asked(story, memory, question)
+  if subject is :event(id)
+      and not story.is_unsolved(id)
+      and may_be_a_guess(story, memory, question) {
+    return :another_time(id)
+  }
+
   if subject != :nothing_shown or question.topic != :anger or question.objects.is_empty() {
     return subject
   }
@@ -141,6 +148,19 @@ pub fn find(story: Story, memory: Memory, question: Question) -> Subject {
   swapped = Question { ..question, subjects: question.objects, objects: question.subjects }
   proof order_of_mentions_is_ignored(story, memory, question, swapped)
   if find_as_asked(story, memory, swapped) is :event(id) { :other_way_round(id) } else { subject }
+}
+
+// Whether it puts a name to the kind of thing that's behind an unsolved mystery that you know of.
+fn may_be_a_guess(story: Story, memory: Memory, question: Question) -> Bool {
+  if question.topic == :anger or question.mentions().is_empty() { return false }
+  story.broadcast.any(id => {
+    plot = story.event(id).plot
+    story.is_unsolved(id)
+      and memory.known.has(id)
+      and (question.place is none or question.place == plot.place)
+      and ((question.act is some(act) and act.deed.may_be_behind(plot.beat))
+        or (question.topic is some(topic) and topic.covers(plot)))
+  })
 }
 
 fn find_as_asked(story: Story, memory: Memory, question: Question) -> Subject {

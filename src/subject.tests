@@ -195,7 +195,7 @@ test "in a real serial, a deed is still found 25 scenes later" {
     _ = serial.advance()
     asked = serial.story.event(serial.story.broadcast[at]).plot
     misheard = questions_about(asked).filter(line => {
-      :event(id) = subject_of(line, serial.story) else return true
+      :event(id) | :another_time(id) = subject_of(line, serial.story) else return true
       not is_same_deed(asked, serial.story.event(id).plot)
     })
 
