@@ -383,3 +383,28 @@ test "a guess with no word for the crime is answered like any other" {
 }
 
 expect subject_of("why did he do it?", two_storylines()) == :event(5)
+
+test "who did the deed is about the mystery that you saw last, even if you missed its flashback" {
+  (mystery, deed, line) = each(
+    (Beat.fire, Beat.arson, "who set fire to it?"),
+    (:letters, :poison_pen, "who sent the letters?"),
+    (:ransom, :kidnapping, "who kidnapped the pet?"),
+    (:suspicion, :affair, "who was cheating?"),
+  )
+
+  // Each of three secrets is followed by its mystery. Only the second is solved.
+  var story = Story.new(), memory = Memory.new()
+  for _ in 0..3 {
+    secret = story.reserve()
+    story.air(story.reserve(), Event { plot: plot_of(mystery, castings[0], 0), causes: [secret] })
+  }
+
+  story.air(2, Event { plot: plot_of(deed, castings[2], 0), causes: [] })
+  story.air(story.reserve(), Event { plot: plot_of(:snub, castings[0], 0), causes: [] })
+  for id in [1, 3, 6] { memory.see(id) }
+  :ask(question) = command.parse(line) else panic("that isn't a question")
+  expect find(story, memory, question) == :event(2)
+
+  memory.see(5)
+  expect find(story, memory, question) == :event(5)
+}
