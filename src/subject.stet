@@ -221,9 +221,21 @@ fn likeliest(
   has_theme = question.topic is not none or question.act is not none
   storyline: List<EventId> = if has_theme { story.trace_causes(context) } else { [] }
   is_vague = question.mentions().is_empty() and question.place is none
+  familiar: List<EventId> = if has_theme and is_vague { known_of(story, memory) } else { [] }
   storyline.last_where(id => ids.has(id))
-    else ids.last_where(id => is_vague and memory.known.has(id))
+    else familiar.last_where(id => ids.has(id))
     else ids.last()
+}
+
+// What you know, in the order of the broadcast. Each mystery brings its secret, if that has aired.
+fn known_of(story: Story, memory: Memory) -> List<EventId> {
+  story.broadcast.filter(id => memory.known.has(id)).flat_map(id => {
+    event = story.event(id)
+    if event.plot.beat.kind != :mystery { return [id] }
+    event.causes.filter(
+      cause => story.has_aired(cause) and story.event(cause).plot.beat.kind == :secret
+    ) + [id]
+  })
 }
 
 // Everybody that "he" or "she" could mean.
