@@ -47,7 +47,8 @@ fn asks_whodunit(words: [Text]) -> Bool {
   match words {
     ["who", .., "it"] => true
     ["is" | "was", "it", _] => Mention.at(words, 2) is not none
-    [.., "do" | "did" | "done" | "behind", "it"] => not words.any(word => word is "why" | "how")
+    [.., "do" | "did" | "done" | "behind", "it"] =>
+      not words.any(word => word is "why" | "how" | "what" | "when" | "where")
     else => false
   }
 }

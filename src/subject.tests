@@ -382,7 +382,10 @@ test "a guess with no word for the crime is answered like any other" {
   expect (line, subject_of(line, story)) == (line, :nothing_shown)
 }
 
-expect subject_of("why did he do it?", two_storylines()) == :event(5)
+test "asking about something that he did isn't a guess" {
+  line = "{each("why did he", "how did he", "when did he", "where did he", "what made him")} do it?"
+  expect (line, subject_of(line, two_storylines())) == (line, :event(5))
+}
 
 test "who did the deed is about the mystery that you saw last, even if you missed its flashback" {
   (mystery, deed, line) = each(
