@@ -13,7 +13,20 @@
   you accuse. But "why did he cheat on her?" is a guess, since the suspicion doesn't lead to the
   affair. Somebody who isn't in the mystery's scene always gets "Not that they've shown", guilty or
   not, unless they were in an earlier scene that fits the question. Then she explains that one, and
-  doesn't say that it's old, so it can sound as if you'd guessed right.
+  first says that it isn't the open mystery, if you know of that.
+- **Should Gran guess when she doesn't know your words?** She does, and doesn't say so. "Why did
+  Joyce go to prison?" gets her latest scene about prison, which may be her release, and "what about
+  the bookies?" or "scene twelve" gets the latest scene. She could ask you to put it another way,
+  but would then refuse many questions that she now guesses right.
+- **Is "they" everybody on the screen?** No, any one of them will do. So "why did they get
+  married?", of Ken and Bev, who never did, gets Ken's wedding to Gloria. It could need two of them,
+  but "they" may also be people unknown.
+- **Can a business be a reason?** No, it's where the scene is. "Why was Joyce sent to prison for the
+  fire at the salon?" gets "Not that they've shown", since the trial wasn't at the salon. She could
+  look for the business among the scene's causes instead.
+- **Should a telling say how things stand now?** Two do, with "they've been courting since" and
+  "those two have been an item since", even if the next line is the jilting. It's left, because one
+  of the given examples has those words.
 
 ## Rules that must always hold
 1. Gran only tells me things that lead to what I asked about. If I ask why someone did a thing, in
@@ -38,14 +51,22 @@
   "who set fire to the garage?" too.
 - She reminds you of a known event only if it's the one you asked about, or a direct cause of that
   or of something that she's telling you.
-- Until you know 20 events, she says who each new person is. From 80, you only get headlines.
+- Until you know 20 events, she says who each new person in a recap is, after the name or else after
+  the list. From 80, you only get headlines.
 - "She", "him" and "they" mean people in the last scene you saw that has someone for each pronoun.
+- A pronoun in a reason, as in "why is Bev angry with Ken for leaving her?", means the person named.
 - "Who is he?" describes just the men of the last scene you saw with a man in it, and "who is she?"
   likewise the women. "Who is that?" describes everybody in the latest scene.
 - A question means the latest event that fits it, looking first in the storyline that you were
   watching. One that she finds nothing in but a "why" or a "what" means the latest scene.
 - If a deed was done twice, a word of its detail, such as "haddock", picks one out. A detail that
   fits neither is ignored.
+- "Did Ken do it?" and "was it Ken?" are guesses at a mystery.
+- "Gran" and "please" change nothing. A question with "will" asks for spoilers, unless it's
+  somebody's will, "will you", or a question that asks why.
+- A scene's number has to follow "scene", in digits with no comma.
+- A name that isn't in the cast is only noticed if it has a capital and doesn't begin the sentence.
+- In "why did Ken upset Bev?", it's Bev who is angry. "Annoyed" goes the same way.
 - In the passive, as in "why was Ken swindled?", it was done to whoever comes before the verb.
 - Either of a couple falls in love, marries or splits up, and either of two allies gangs up or
   frames.

@@ -31,6 +31,7 @@ Gran: Lovely aim.
 | `what else?` | hear about the last scene that you missed |
 | `why is she angry with him?`, `why did Ken leave?`, `who did it?`, `what about the pub?` | ask about a person, a business or a kind of event |
 | `why did Bev throw barm cakes at Ken?`, `who swindled Meena?` | ask about a deed |
+| `did Norris do it?` | guess at a mystery |
 | `scene 12` | ask about a scene by its number |
 | `who is Bev?`, `who is he?`, `who is that?`, `cast` | see who's who |
 | `help`, `quit` | see the commands, or climb down |
@@ -46,16 +47,18 @@ These hold for every story and whatever you know, in any call that returns.
 
 **What a question is about,** once its words have been read as a deed, a topic, people and a place:
 - The scene that Gran picks has aired, and is at any business that you named.
-- If you named a deed, it's a scene of that deed, done by and to the people that you named. She may
-  pick an unsolved mystery instead, but only if you named no doer, or asked about cheating without
-  asking why. If such a scene has aired, she never comes up empty.
+- If you named a deed, it's a scene of that deed, done by and to the people that you named. If you
+  named no doer, it may instead be an unsolved mystery of that kind, whose victim is whoever you
+  named. "Is he cheating?" may get a suspicion that he's in. If any such scene has aired, she never
+  comes up empty.
 - Otherwise the scene is on the topic, and has everybody that you named. Anger goes the way that you
   said, unless she's telling you that it's the other way round.
-- Pronouns mean people in the last scene that you saw with someone for each of them.
+- Pronouns mean people in the last scene that you saw with someone for each of them. "They" is
+  any one of those people.
 - You then learn just what leads to that scene.
 
 The proofs take the tables on trust: which scenes count as a deed or a topic, which part is the
-doer's, and who is angry in each.
+doer's, which mystery a deed may be behind, and who is angry in each.
 
 **What a recap says:**
 - Each event in it leads to the one being explained, by a chain of causes that have all aired.
@@ -91,15 +94,15 @@ That a cause is earlier than its effect is checked as each scene airs.
 ## What's only tested
 - Reading a line's words, and those tables. One test asks about every kind of deed in the words of
   its reminder.
-- Which scene she picks if several fit, that she finds one for a question with no deed, and whether
-  a quarrel has blown over.
+- Which scene she picks if several fit, that she finds one for a question with no deed, whether a
+  quarrel has blown over, and that she says when an old crime isn't the open mystery.
 - That `why?`, `what else?` and `scene 12` explain the right scene, and which reminders an addict
   gets. One test reads whole evenings, and keeps its own ledger of what you know by each event's
   id. It compares each recap with that line by line, and your memory after each answer.
 - That a right guess at a secret gets the very words that a wrong one does. One test reads ahead in
   real serials, and tries every name on each open mystery.
-- The wording of each event, that wrapping a line loses nothing, and that recaps get shorter in
-  words.
+- The wording of each event, that a newcomer is told who's who, that wrapping a line loses nothing,
+  and that recaps get shorter in words.
 - The writers: that a cause has to do with its effect, that a mystery doesn't show its culprit or
   motive, that there are no continuity errors, and that the serial doesn't run dry.
 - That the program doesn't crash or hang.
@@ -109,4 +112,5 @@ In src/, `serial`, `pitches` and `street` are the writers, who keep the secrets.
 aired, and `recap` plans an answer from it. `command`, `question`, `deed` and `subject` work out
 what was asked, `gran` says it, and `roof` runs the evening. `said` tells the claims how a line of a
 recap may be worded. To add a kind of scene, give it a row in `plot`, words in `scripts`, a row in
-`deed` with its verb in `phrase`, a mood in `anger` and a pitch in `pitches`.
+`deed` with its verb in `phrase`, a mood in `anger` and a pitch in `pitches`. A new secret also
+goes in `Deed.may_be_behind`.
