@@ -457,3 +457,12 @@ test "an old arson at the garage doesn't pass for the new one" {
   lines = answer_after(188, waits(10) + ["did Clive set fire to the garage?"])
   expect lines[0] == "Gran: That's not the one they're keeping us guessing about, mind."
 }
+
+test "going to prison is the trial, and not the release" {
+  expect answer_after(2, ["why did Joyce go to prison?"]) == answer_after(2, ["scene 38"])
+  expect answer_after(2, ["why did Joyce go to prison?", "why is Joyce in jail?"]) == [
+    "Gran: You know all this.",
+    "- I told you how Gloria found Joyce out.",
+    "- And as I told you, Gloria got Joyce sent to prison.",
+  ]
+}
