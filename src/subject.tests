@@ -411,3 +411,48 @@ test "who did the deed is about the mystery that you saw last, even if you misse
   memory.see(5)
   expect find(story, memory, question) == :event(5)
 }
+
+// Bev and Ken each get the other sent to prison, twice, and each term ends in a release.
+fn prison_terms() -> List<Plot> {
+  [0, 1].flat_map(variation => [castings[0], castings[2]].flat_map(cast => {
+    [plot_of(:arrest, cast, variation), plot_of(:release, cast, variation)]
+  }))
+}
+
+test "going to prison, or being in it, is being sent there" {
+  asking = each(
+    "why did X go to Y",
+    "why has X gone to Y",
+    "why is X going back to Y",
+    "why has X been to Y",
+    "tell me why X went to Y",
+    "why did X end up in Y",
+    "why is X in Y",
+    "why's X still in Y",
+    "why were X in Y",
+    "why has X been in Y",
+    "how come X is in Y",
+    "what is X in Y for",
+  )
+
+  (who, ending) = (each("Bev", "Joyce", "he", "they"), each("", " for five years", " over Ken"))
+  line = "{asking.replace("X", who).replace("Y", each("prison", "jail"))}{ending}?"
+  for scenes in [1, 2, 4, 8] {
+    story = story_of_plots(prison_terms()[..scenes] + [plot_of(:snub, castings[3], 0)])
+    sent = subject_of("why was {who} sent to prison{ending}?", story)
+    expect (line, subject_of(line, story)) == (line, sent)
+  }
+}
+
+test "being out of prison is still the release" {
+  line = each(
+    "why did Bev get out of prison?",
+    "why is Bev out of jail?",
+    "why isn't Bev in prison?",
+    "why is Bev not in prison?",
+    "why is Bev no longer in jail?",
+    "is Bev still in prison?",
+  )
+
+  expect (line, subject_of(line, story_of_plots(prison_terms()[..2]))) == (line, :event(1))
+}
