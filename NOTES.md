@@ -14,10 +14,8 @@
   affair. Somebody who isn't in the mystery's scene always gets "Not that they've shown", guilty or
   not, unless they were in an earlier scene that fits the question. Then she explains that one, and
   first says that it isn't the open mystery, if you know of that.
-- **Should Gran guess when she doesn't know your words?** She does, and doesn't say so. "Why did
-  Joyce go to prison?" gets her latest scene about prison, which may be her release, and "what about
-  the bookies?" or "scene twelve" gets the latest scene. She could ask you to put it another way,
-  but would then refuse many questions that she now guesses right.
+- **Should Gran guess when she doesn't know your words?** She does, and doesn't say so. She could ask
+  you to put it another way, but would then refuse many questions that she now guesses right.
 - **Is "they" everybody on the screen?** No, any one of them will do. So "why did they get
   married?", of Ken and Bev, who never did, gets Ken's wedding to Gloria. It could need two of them,
   but "they" may also be people unknown.
@@ -68,6 +66,8 @@
 - A name that isn't in the cast is only noticed if it has a capital and doesn't begin the sentence.
 - In "why did Ken upset Bev?", it's Bev who is angry. "Annoyed" goes the same way.
 - In the passive, as in "why was Ken swindled?", it was done to whoever comes before the verb.
+- Going to prison or jail is being sent there, and so is being in it if you ask why. "Is Joyce in
+  prison?" names no deed, and "why is Joyce not in prison?" is about her release.
 - Either of a couple falls in love, marries or splits up, and either of two allies gangs up or
   frames.
 - "Come back" is any return, from prison and the dead too. "Why didn't Bev marry Ken?" is a jilting.

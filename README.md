@@ -37,10 +37,11 @@ Gran: Lovely aim.
 | `help`, `quit` | see the commands, or climb down |
 
 Gran knows each deed by the verb of her own reminder of it, in its usual forms: throw, swindle,
-blab, show up, run off, pay back and so on. She also knows "leave the cafe to" as a will. Whoever
-comes before the verb did it, and if no such scene has aired, she says so. She doesn't know other
-words for the same thing. Where a question has no deed that she knows, as in "why did Frank rob
-Ken?", she guesses from the names and a few key words, and may explain another scene.
+blab, show up, run off, pay back and so on. She also knows "leave the cafe to" as a will, and going
+to prison, or being in it, as being sent there. Whoever comes before the verb did it, and if no such
+scene has aired, she says so. She doesn't know other words for the same thing. Where a question has
+no deed that she knows, as in "why did Frank rob Ken?", she guesses from the names and a few key
+words, and may explain another scene.
 
 ## What's proved
 These hold for every story and whatever you know, in any call that returns.

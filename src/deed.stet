@@ -36,7 +36,9 @@ pub table Deed   | by: Role | to: Role | phrases: Str {
   arson          | :who     | :whom    | "SET .. fire|light|alight"
   fire           | :who     | :who     | "HAVE a fire"
   arrest         | :whom    | :who     | "GET @ sent, SEND .. prison|jail"
-  release        | :who     | :whom    | "GET out .. prison|jail, GO looking, COME back .. prison|jail"
+  release        | :who     | :whom    | "GET out .. prison|jail, GO looking, COME back .. prison|jail, why .. not|longer IN prison|jail"
+  going_inside   | :whom    | :who     | "GO to|into prison|jail, GO back|off to prison|jail, BEEN to prison|jail"
+  being_inside   | :whom    | :who     | "why|how|what .. is|s|was|are|were|been|up .. IN prison|jail"
   poison_pen     | :who     | :whom    | "SEND .. letter|letters, WRITE .. letter|letters"
   letters_from   | :whom    | :who     | "GET .. letter|letters from @"
   letters        | :who     | :who     | "GET .. letter|letters"
@@ -65,6 +67,7 @@ pub table Deed   | by: Role | to: Role | phrases: Str {
 pub fn Deed.covers(self, beat: Beat) -> Bool {
   match self {
     :not_marrying => beat == :jilting
+    :going_inside | :being_inside => beat == :arrest
     :letters_from => beat == :poison_pen
     :postcard_from => beat == :survival
     :comeback => beat.kind == :comeback
@@ -125,7 +128,9 @@ pub data Act {
 pub fn Act.of(words: [Text]) -> Act? {
   (deed, verb) = try deed_in(words)
   var act = Act { deed, asks_why: words.has("why"), details: details_named(deed, words, verb) }
-  passive = is_passive(words, verb)
+
+  // To go to prison is to be sent there.
+  passive = deed is :going_inside | :being_inside or is_passive(words, verb)
   for (at, mention) in Mention.all_in(words) {
     if at < verb {
       if passive {
