@@ -466,3 +466,23 @@ test "going to prison is the trial, and not the release" {
     "- And as I told you, Gloria got Joyce sent to prison.",
   ]
 }
+
+test "they are the two who are kissing, and not one of them and somebody else" {
+  expect answer_after(94, waits(5) + ["why did they get married?"]) == [
+    "Gran: Right, listen.",
+    "- To begin with, Audrey and Joyce fell for each other at the bus stop, in front of everybody.",
+    "- Then Audrey married Joyce on Christmas Day, and for once nobody burst in.",
+    "Gran: I wore a hat for it.",
+  ]
+}
+
+test "it takes two to fight or marry, but not to burn a garage" {
+  expect answer_after(2, ["wait", "why are they fighting?"])
+    == answer_after(2, ["wait", "scene 59"])
+  expect answer_after(2, ["wait", "why did they get married?"]) == ["Gran: Not that they've shown."]
+  expect answer_after(2, ["wait", "why did they burn the garage?"]) == [
+    "Gran: There's no more to tell than this.",
+    "- You saw how Elsie had a fire at the garage.",
+    "Gran: They haven't shown who's behind it. I've read ahead, but my lips are sealed.",
+  ]
+}
