@@ -42,6 +42,21 @@ pub fn Question.of(words: [Text]) -> Question {
 
 pub fn Question.mentions(self) -> List<Mention> { @act?.mentions() else @subjects + @objects }
 
+// Whether it's about something that takes two, and only says "they" or "them" of who they are.
+pub fn Question.is_about_a_pair(self) -> Bool {
+  takes_two = if @act is some(act) {
+    act.deed is :romance | :devotion | :wedding | :not_marrying | :jilting | :parting
+  } else {
+    @topic is some(:anger | :love | :wedding | :breakup)
+  }
+
+  takes_two and are_all_they(@subjects + @objects)
+}
+
+fn are_all_they(mentions: [Mention]) -> Bool {
+  not mentions.is_empty() and mentions.all(mention => mention == :pronoun(none))
+}
+
 // "Who did it?" and "did Ken do it?" are about a mystery, and "why did Ken do it?" needn't be.
 fn asks_whodunit(words: [Text]) -> Bool {
   match words {

@@ -89,6 +89,14 @@ spec fn has_someone_for_each_pronoun(mentions: [Mention], plot: Plot) -> Bool {
   }
 }
 
+spec fn has_two_of(people: [Person], plot: Plot) -> Bool {
+  any one in people {
+    any other in people {
+      one != other and plot.people().has(one) and plot.people().has(other)
+    }
+  }
+}
+
 // Those that the question's pronouns can stand for.
 spec fn watched(story: Story, memory: Memory, question: Question) -> [Person] {
   context = context_of(story, memory, question) else return []
@@ -123,6 +131,11 @@ pub fn find(story: Story, memory: Memory, question: Question) -> Subject {
     (if question.topic is some(topic) { topic.covers(story.event(id).plot) })
       and all_play(question.subjects, :anybody, story.event(id).plot, on_screen)
       and all_play(question.objects, :anybody, story.event(id).plot, on_screen)
+  }
+
+  // If "they" are a pair, she never tells you of one of them and somebody else.
+  claim if question.is_about_a_pair() and result.id() is some(id) {
+    has_two_of(on_screen, story.event(id).plot)
   }
 
   // Anger goes the way that you said, unless she tells you that it's the other way round.

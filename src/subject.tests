@@ -456,3 +456,70 @@ test "being out of prison is still the release" {
 
   expect (line, subject_of(line, story_of_plots(prison_terms()[..2]))) == (line, :event(1))
 }
+
+const love_scenes: List<Beat> = [:romance, :devotion, :wedding, :caught]
+
+// The kinds of scene that may answer each question.
+fn questions_about_a_pair() -> List<(Text, List<Beat>)> {
+  [
+    ("why are they kissing?", love_scenes),
+    ("is it love between them?", love_scenes),
+    ("why did they fall in love?", [:romance]),
+    ("why did they get married?", [:wedding]),
+    ("why did they marry after the fire?", [:wedding]),
+    ("why did they have a wedding?", [:wedding, :jilting]),
+    ("why didn't they marry?", [:jilting]),
+    ("why are they splitting up?", [:parting]),
+    ("why did they split?", [:parting, :jilting, :caught]),
+    ("why did they break up?", [:parting, :jilting, :caught]),
+    (
+      "why are they fighting?",
+      Beat.all.filter(beat => { not anger.shown_in(plot_of(beat, castings[0], 0)).is_empty() }),
+    ),
+  ]
+}
+
+test "in a real serial, they are two of the last people that you saw together" {
+  var serial = Serial.new(random.new(each(0..3))), memory = Memory.new(), together: EventId? = none
+  for scenes in 0..240 {
+    latest = serial.advance()
+    if scenes % 4 != 0 { continue }
+    story = serial.story
+    memory.see(latest)
+    if story.event(latest).plot.whom is not none { together = latest }
+    context = together else panic("a serial opens with two people")
+    them = story.event(context).plot.people()
+
+    for (line, beats) in questions_about_a_pair() {
+      theirs = story.broadcast.filter(id => {
+        plot = story.event(id).plot
+        beats.has(plot.beat) and plot.people().count(person => them.has(person)) >= 2
+      })
+
+      in_storyline = story.trace_causes(context).filter(id => theirs.has(id))
+      :ask(question) = command.parse(line) else panic("that isn't a question")
+      picked = find(story, memory, question)
+      if theirs.is_empty() { expect (line, picked) == (line, :nothing_shown) }
+      if not theirs.is_empty() {
+        :event(id) | :old_quarrel(id) | :another_time(id) = picked else panic("she denied it")
+        expect (line, theirs.has(id)) == (line, true)
+        if in_storyline.last() is some(due) { expect (line, id) == (line, due) }
+      }
+    }
+  }
+}
+
+test "in any other question, they may be one person" {
+  story = story_of_plots([
+    Plot { beat: :wedding, who: :bev, whom: :ken },
+    Plot { beat: :jilting, who: :joyce, whom: :ken },
+    Plot { beat: :swindle, who: :ken, whom: :clive, place: :cafe },
+    Plot { beat: :ransom, who: :ken },
+  ])
+
+  expect subject_of("why did they marry Bev?", story) == :event(0)
+  expect subject_of("why is Clive angry with them?", story) == :event(2)
+  expect subject_of("why is he in love with them?", story) == :event(0)
+  expect subject_of("why did they swindle somebody at the wedding?", story) == :event(2)
+  expect subject_of("what did they do?", story) == :event(3)
+}
