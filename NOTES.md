@@ -16,9 +16,6 @@
   first says that it isn't the open mystery, if you know of that.
 - **Should Gran guess when she doesn't know your words?** She does, and doesn't say so. She could ask
   you to put it another way, but would then refuse many questions that she now guesses right.
-- **Is "they" everybody on the screen?** No, any one of them will do. So "why did they get
-  married?", of Ken and Bev, who never did, gets Ken's wedding to Gloria. It could need two of them,
-  but "they" may also be people unknown.
 - **Can a business be a reason?** No, it's where the scene is. "Why was Joyce sent to prison for the
   fire at the salon?" gets "Not that they've shown", since the trial wasn't at the salon. She could
   look for the business among the scene's causes instead.
@@ -52,6 +49,11 @@
 - Until you know 20 events, she says who each new person in a recap is, after the name or else after
   the list. From 80, you only get headlines.
 - "She", "him" and "they" mean people in the last scene you saw that has someone for each pronoun.
+- If "they" or "them" is the only name or pronoun in a question about anger, love, a wedding or a
+  break-up, it means the people of the last scene you saw with two or more in it. She picks a scene
+  with at least two of them, looking first in that storyline, or says "Not that they've shown". A
+  deed decides what the question is about, so "why did they marry after the fire?" is about a
+  wedding. "Why did they break up?" counts too, though with a name she doesn't know those words.
 - A pronoun in a reason, as in "why is Bev angry with Ken for leaving her?", means the person named.
 - "Who is he?" describes just the men of the last scene you saw with a man in it, and "who is she?"
   likewise the women. "Who is that?" describes everybody in the latest scene.

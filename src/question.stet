@@ -2,6 +2,7 @@
 import ./cast { Place }
 import ./deed { Act }
 import ./mention { Mention }
+import ./phrase
 import ./topic { Topic }
 
 // In "why did she jilt Ken?", she is a subject and Ken is an object. With no topic, all are
@@ -36,6 +37,10 @@ pub fn Question.of(words: [Text]) -> Question {
     swap(edit question.subjects, edit question.objects)
   }
 
+  if question.topic is none and are_all_they(question.subjects) and says_break_up(words) {
+    question.topic = :breakup
+  }
+
   if question.topic != :anger { question.act = Act.of(words) }
   question
 }
@@ -55,6 +60,10 @@ pub fn Question.is_about_a_pair(self) -> Bool {
 
 fn are_all_they(mentions: [Mention]) -> Bool {
   not mentions.is_empty() and mentions.all(mention => mention == :pronoun(none))
+}
+
+fn says_break_up(words: [Text]) -> Bool {
+  phrase.find("break|breaks|breaking|broke|broken up", words) is not none
 }
 
 // "Who did it?" and "did Ken do it?" are about a mystery, and "why did Ken do it?" needn't be.

@@ -97,6 +97,10 @@ spec fn has_two_of(people: [Person], plot: Plot) -> Bool {
   }
 }
 
+spec fn has_any_pair_meant(question: Question, plot: Plot, on_screen: [Person]) -> Bool {
+  not question.is_about_a_pair() or has_two_of(on_screen, plot)
+}
+
 // Those that the question's pronouns can stand for.
 spec fn watched(story: Story, memory: Memory, question: Question) -> [Person] {
   context = context_of(story, memory, question) else return []
@@ -120,7 +124,9 @@ pub fn find(story: Story, memory: Memory, question: Question) -> Subject {
   // fits no scene.
   claim if question.act is some(act) and result == :nothing_shown {
     every id in story.broadcast {
-      not (is_at(question.place, story.event(id).plot) and answers(act, story, id, on_screen))
+      not (is_at(question.place, story.event(id).plot)
+        and answers(act, story, id, on_screen)
+        and has_any_pair_meant(question, story.event(id).plot, on_screen))
     }
   }
 
@@ -257,25 +263,36 @@ pub fn people_meant(story: Story, memory: Memory, sex: Sex) -> List<Person>? {
   story.event(context).plot.people().filter(person => person.sex == sex)
 }
 
-// The last scene that you saw with somebody in it for each pronoun.
+// The last scene that you saw with somebody in it for each pronoun, or with two for a pair.
 fn context_of(story: Story, memory: Memory, question: Question) -> EventId? {
   claim if result is some(id) { story.has_aired(id) and memory.known.get(id) == :seen }
   claim result == story.broadcast.last_where(id => {
     memory.known.get(id) == :seen
       and has_someone_for_each_pronoun(question.mentions(), story.event(id).plot)
+      and has_any_pair_meant(question, story.event(id).plot, story.event(id).plot.people())
   })
 
+  story.broadcast.last_where(
+    id => memory.known.get(id) == :seen and could_be_context(question, story.event(id).plot)
+  )
+}
+
+fn could_be_context(question: Question, plot: Plot) -> Bool {
+  claim result
+    == (has_someone_for_each_pronoun(question.mentions(), plot)
+      and has_any_pair_meant(question, plot, plot.people()))
+
+  people = plot.people()
   pronouns = question.mentions().filter(mention => mention is :pronoun(_))
-  story.broadcast.last_where(id => {
-    people = story.event(id).plot.people()
-    memory.known.get(id) == :seen
-      and pronouns.all(pronoun => people.any(person => could_mean(pronoun, person, people)))
-  })
+  pronouns.all(pronoun => people.any(person => could_mean(pronoun, person, people)))
+    and (not question.is_about_a_pair() or includes_two(plot, people))
 }
 
 proof fn order_of_mentions_is_ignored(story: Story, memory: Memory, a: Question, b: Question) {
-  require a.act is none and b.act is none and a.subjects == b.objects and a.objects == b.subjects
+  require a.act is none and b.act is none and a.topic == b.topic
+  require a.subjects == b.objects and a.objects == b.subjects
 
+  claim a.is_about_a_pair() == b.is_about_a_pair()
   claim if context_of(story, memory, a) returns first
       and context_of(story, memory, b) returns second {
     first == second
@@ -295,6 +312,7 @@ fn could_mean(mention: Mention, person: Person, on_screen: [Person]) -> Bool {
 }
 
 fn fits(question: Question, plot: Plot, is_unsolved: Bool, on_screen: [Person]) -> Bool {
+  claim if result { has_any_pair_meant(question, plot, on_screen) }
   claim if result and question.topic == :anger {
     is_quarrel(question.subjects, question.objects, plot, on_screen)
   }
@@ -305,6 +323,7 @@ fn fits(question: Question, plot: Plot, is_unsolved: Bool, on_screen: [Person]) 
   }
 
   if question.place is not none and question.place != plot.place { return false }
+  if question.is_about_a_pair() and not includes_two(plot, on_screen) { return false }
   if question.act is some(act) {
     return shows(plot, act, on_screen) or (is_unsolved and hides(plot, act, on_screen))
   }
@@ -353,6 +372,13 @@ fn are_all_among(mentions: [Mention], people: [Person], on_screen: [Person]) -> 
   }
 
   mentions.all(mention => people.any(person => could_mean(mention, person, on_screen)))
+}
+
+fn includes_two(plot: Plot, people: [Person]) -> Bool {
+  claim result == has_two_of(people, plot)
+
+  present = people.filter(person => plot.people().has(person))
+  present.any(person => person != present[0])
 }
 
 // "Bev is angry with Ken" has a direction, and "Bev and Ken are fighting" can go either way.

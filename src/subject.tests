@@ -472,10 +472,7 @@ fn questions_about_a_pair() -> List<(Text, List<Beat>)> {
     ("why are they splitting up?", [:parting]),
     ("why did they split?", [:parting, :jilting, :caught]),
     ("why did they break up?", [:parting, :jilting, :caught]),
-    (
-      "why are they fighting?",
-      Beat.all.filter(beat => { not anger.shown_in(plot_of(beat, castings[0], 0)).is_empty() }),
-    ),
+    ("why are they fighting?", Beat.all),
   ]
 }
 
@@ -493,7 +490,10 @@ test "in a real serial, they are two of the last people that you saw together" {
     for (line, beats) in questions_about_a_pair() {
       theirs = story.broadcast.filter(id => {
         plot = story.event(id).plot
-        beats.has(plot.beat) and plot.people().count(person => them.has(person)) >= 2
+        is_one_angry = anger.shown_in(plot).any(shown => them.has(shown.from))
+        beats.has(plot.beat)
+          and plot.people().count(person => them.has(person)) >= 2
+          and (is_one_angry or not line.contains("fighting"))
       })
 
       in_storyline = story.trace_causes(context).filter(id => theirs.has(id))
