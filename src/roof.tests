@@ -486,3 +486,10 @@ test "it takes two to fight or marry, but not to burn a garage" {
     "Gran: They haven't shown who's behind it. I've read ahead, but my lips are sealed.",
   ]
 }
+
+test "the trial needn't have been at the salon, but the fire has to have been at the pub" {
+  expect answer_after(2, ["Why was Joyce sent to prison for the fire at the salon?"])
+    == answer_after(2, ["scene 38"])
+  expect answer_after(2, ["why did Joyce set fire to the pub?"])
+    == ["Gran: Not that they've shown."]
+}
