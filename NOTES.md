@@ -16,9 +16,6 @@
   first says that it isn't the open mystery, if you know of that.
 - **Should Gran guess when she doesn't know your words?** She does, and doesn't say so. She could ask
   you to put it another way, but would then refuse many questions that she now guesses right.
-- **Can a business be a reason?** No, it's where the scene is. "Why was Joyce sent to prison for the
-  fire at the salon?" gets "Not that they've shown", since the trial wasn't at the salon. She could
-  look for the business among the scene's causes instead.
 - **Should a telling say how things stand now?** Two do, with "they've been courting since" and
   "those two have been an item since", even if the next line is the jilting. It's left, because one
   of the given examples has those words.
@@ -59,6 +56,8 @@
   likewise the women. "Who is that?" describes everybody in the latest scene.
 - A question means the latest event that fits it, looking first in the storyline that you were
   watching. One that she finds nothing in but a "why" or a "what" means the latest scene.
+- A business in a question is where the scene is. It's ignored if the question names a deed that
+  never happens at one, even in a question about anger.
 - If a deed was done twice, a word of its detail, such as "haddock", picks one out. A detail that
   fits neither is ignored.
 - "Did Ken do it?" and "was it Ken?" are guesses at a mystery.

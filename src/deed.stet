@@ -78,6 +78,10 @@ pub fn Deed.covers(self, beat: Beat) -> Bool {
   }
 }
 
+pub fn Deed.may_be_at_a_business(self) -> Bool {
+  Beat.all.any(beat => @covers(beat) and script(beat).gist.contains("[place]"))
+}
+
 // Whether a viewer would put the mystery down to this deed.
 pub fn Deed.may_be_behind(self, mystery: Beat) -> Bool {
   match self {

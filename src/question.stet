@@ -41,7 +41,10 @@ pub fn Question.of(words: [Text]) -> Question {
     question.topic = :breakup
   }
 
-  if question.topic != :anger { question.act = Act.of(words) }
+  // In "sent to prison for the fire at the salon", the salon isn't where the scene is.
+  act = Act.of(words)
+  if act is some(named) and not named.deed.may_be_at_a_business() { question.place = none }
+  if question.topic != :anger { question.act = act }
   question
 }
 
