@@ -328,7 +328,7 @@ test "a jilting isn't mistaken for another kind of breakup" {
     "- Then Derek married Frank in a thunderstorm, and for once nobody burst in.",
     "- So Frank was carrying on with Clive, when Derek thought he was at the chiropodist's.",
     "- Next thing, Derek found a hotel key in Frank's coat.",
-    "- After that, Derek caught Frank with Clive in the airing cupboard, and those two have been an item since.",
+    "- After that, Derek caught Frank with Clive in the airing cupboard, and those two went off together.",
     "- And you saw the upshot: Clive jilted Frank.",
     "Gran: And all that ham went to waste.",
   ]
@@ -492,4 +492,13 @@ test "the trial needn't have been at the salon, but the fire has to have been at
     == answer_after(2, ["scene 38"])
   expect answer_after(2, ["why did Joyce set fire to the pub?"])
     == ["Gran: Not that they've shown."]
+}
+
+test "a courtship is told as something that began, since it may be over" {
+  expect answer_after(184, List.filled(6, Text("what else?"))) == [
+    "Gran: Right, listen.",
+    "- To begin with, Derek pulled Meena out of a runaway milk float, and ruined a good coat doing it.",
+    "- Then Meena went round to thank Derek with a poem, and they started courting.",
+    "Gran: A card would have done.",
+  ]
 }
