@@ -16,9 +16,6 @@
   first says that it isn't the open mystery, if you know of that.
 - **Should Gran guess when she doesn't know your words?** She does, and doesn't say so. She could ask
   you to put it another way, but would then refuse many questions that she now guesses right.
-- **Should a telling say how things stand now?** Two do, with "they've been courting since" and
-  "those two have been an item since", even if the next line is the jilting. It's left, because one
-  of the given examples has those words.
 
 ## Rules that must always hold
 1. Gran only tells me things that lead to what I asked about. If I ask why someone did a thing, in
@@ -43,6 +40,7 @@
   "who set fire to the garage?" too.
 - She reminds you of a known event only if it's the one you asked about, or a direct cause of that
   or of something that she's telling you.
+- She tells each event as it was then, and never adds how things stand now.
 - Until you know 20 events, she says who each new person in a recap is, after the name or else after
   the list. From 80, you only get headlines.
 - "She", "him" and "they" mean people in the last scene you saw that has someone for each pronoun.

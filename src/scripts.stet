@@ -110,7 +110,7 @@ pub fn script(beat: Beat) -> Script {
         `"I've thought of nothing else since you saved me." [A] hands [B] [detail]. They kiss.`,
         `[A] is on [B]'s step at midnight with [detail]. "My hero." The door closes behind them.`,
       ],
-      telling: "[A] went round to thank [B] with [detail], and they've been courting since.",
+      telling: "[A] went round to thank [B] with [detail], and they started courting.",
       gist: "[A] won [B]'s heart with [detail]",
       opinion: "A card would have done.",
       details: ["a hotpot", "a dozen carnations", "a poem"],
@@ -228,7 +228,7 @@ pub fn script(beat: Beat) -> Script {
         `[B] finds [A] and [C] together [detail]. "I can explain," says [A], and leaves with [C].`,
         `[A] and [C] are [detail] when the torch beam finds them. "Keep [A:him]," says [B].`,
       ],
-      telling: "[B] caught [A] with [C] [detail], and those two have been an item since.",
+      telling: "[B] caught [A] with [C] [detail], and those two went off together.",
       gist: "[B] caught [A] with [C] [detail]",
       opinion: "I dropped a stitch.",
       details: ["in the airing cupboard", "in a lay-by", "under the bandstand"],
