@@ -502,3 +502,32 @@ test "a courtship is told as something that began, since it may be over" {
     "Gran: A card would have done.",
   ]
 }
+
+const owning_up: Text = "Gran: I think I know the one you mean. If not, shout its scene number."
+
+test "Gran owns up to guessing which scene it was" {
+  expect answer_after(2, ["wait", "why did Ken leave?"]) == [
+    owning_up,
+    "Gran: Right, listen.",
+    "- To begin with, Ken pulled Bev out of the canal, and ruined a good coat doing it.",
+    "- Then Bev came to trust Ken, and let on that she has been dipping into the roof fund.",
+    "- So Ken went and repeated what Bev had confided, out loud, at the harvest supper.",
+    "- You saw how Bev threw a tray of barm cakes at Ken.",
+    "- After that, Ken stormed off from Bev, vanished on the moors, and was given up for dead.",
+    "Gran: They did a lovely buffet.",
+  ]
+}
+
+test "she doesn't for the latest scene, for anger, or on top of another warning" {
+  (shout, opening) = each(
+    ("what about the garage?", "Gran: There's no more to tell than this."),
+    ("why is Bev angry with Ken?", "Gran: You know all this."),
+    (
+      "did Joyce start the fire?",
+      "Gran: That's not the one they're keeping us guessing about, mind.",
+    ),
+  )
+
+  lines = answer_after(2, ["wait", "why did Ken leave?", shout])
+  expect lines[0] == opening and not lines.has(owning_up)
+}
