@@ -531,3 +531,49 @@ test "she doesn't for the latest scene, for anger, or on top of another warning"
   lines = answer_after(2, ["wait", "why did Ken leave?", shout])
   expect lines[0] == opening and not lines.has(owning_up)
 }
+
+const shouts_with_no_deed: List<Text> = [
+  "why?",
+  "why did Ken insult Bev?",
+  "why did he rob her?",
+  "why did she leave?",
+  "why are they kissing?",
+  "what about Joyce?",
+  "what about the pub?",
+  "who did it?",
+  "did Clive start the fire?",
+]
+
+const plain_shouts: List<Text> = [
+  "who swindled him?",
+  "why did she go to prison?",
+  "why did they get married?",
+  "who set fire to it?",
+  "why is she angry with him?",
+  "why are they fighting?",
+  "what else?",
+  "scene 12",
+]
+
+test "she owns up to every guess at an earlier scene, and to nothing else" {
+  var roof = Roof.new(each(0..5)), ledger = Ledger {}, guesses = 0
+  welcome = roof.climb_up()
+  ledger.read(roof.serial.story, welcome, none)
+  for _ in 0..20 {
+    for shout in shouts_with_no_deed + plain_shouts {
+      target = roof.target_of(command.parse(shout), ledger)
+      lines = roof.respond_on_record(shout, edit ledger)
+      is_due = shouts_with_no_deed.has(shout)
+        and target is not none
+        and target != roof.serial.story.broadcast.last()
+        and not lines[0].contains("not the one they're keeping us guessing about")
+
+      expect (shout, lines[0] == owning_up) == (shout, is_due) and not lines[1..].has(owning_up)
+      if is_due { guesses += 1 }
+    }
+
+    _ = roof.respond_on_record("wait", edit ledger)
+  }
+
+  expect guesses >= 20
+}

@@ -153,6 +153,12 @@ pub fn find(story: Story, memory: Memory, question: Question) -> Subject {
     }
   }
 
+  // Rule 1: she only gives a scene with no warning if you named a deed or asked about anger, or if
+  // it's the latest.
+  claim if result is :event(id) {
+    question.act is not none or question.topic == :anger or story.broadcast.last() == id
+  }
+
   subject = find_as_asked(story, memory, question)
   if subject is :event(id)
       and not story.is_unsolved(id)
