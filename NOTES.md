@@ -14,12 +14,11 @@
   affair. Somebody who isn't in the mystery's scene always gets "Not that they've shown", guilty or
   not, unless they were in an earlier scene that fits the question. Then she explains that one, and
   first says that it isn't the open mystery, if you know of that.
-- **Should Gran guess when she doesn't know your words?** She does, and doesn't say so. She could ask
-  you to put it another way, but would then refuse many questions that she now guesses right.
 
 ## Rules that must always hold
-1. Gran only tells me things that lead to what I asked about. If I ask why someone did a thing, in
-   the words that she uses for it, they all lead to that deed.
+1. Gran only tells me things that lead to what I asked about, and says so when she's guessing at a
+   scene other than the latest. If I ask why someone did a thing, in the words that she uses for it,
+   they all lead to that deed.
 2. Gran never talks as if I know an event, unless I saw it or she told me.
 3. Gran never gives away a secret that hasn't aired, not even by telling me its motive. However I
    put it, a right guess at one gets the same answer as a wrong one.

@@ -41,7 +41,16 @@ blab, show up, run off, pay back and so on. She also knows "leave the cafe to" a
 to prison, or being in it, as being sent there. Whoever comes before the verb did it, and if no such
 scene has aired, she says so. She doesn't know other words for the same thing. Where a question has
 no deed that she knows, as in "why did Frank rob Ken?", she guesses from the names and a few key
-words, and may explain another scene.
+words.
+
+**Her guesses are often wrong:** for "insult" and "rob", about seven times in ten. So if a question
+names no deed that she knows, isn't about anger, and gets a scene other than the latest, she begins:
+
+    Gran: I think I know the one you mean. If not, shout its scene number.
+
+She leaves that out if she opens with "That's not the one they're keeping us guessing about", and
+`what else?` and scene numbers never get it. A guess that lands on the latest scene has no warning,
+though it may be wrong too.
 
 ## What's proved
 These hold for every story and whatever you know, in any call that returns.

@@ -26,6 +26,7 @@ pub type Roof {
 const fewest_scenes_before_you_arrive = 30
 
 const cats_mother: Text = "Gran: Who's that, the cat's mother? Give me a name."
+const only_guessing: Text = "Gran: I think I know the one you mean. If not, shout its scene number."
 
 const instructions: List<Text> = [
   "left, right: turn the aerial. The better the picture, the less you miss.",
@@ -203,8 +204,14 @@ fn answer(story: Story, edit memory: Memory, question: Question) -> List<Text> {
           and story.leads_to(id, target)))
   }
 
+  // Rule 1: if she's guessing, that's the first thing that she says.
+  claim if subject.find(story, old memory, question) is :best_guess(_) {
+    result.first() == only_guessing
+  }
+
   match subject.find(story, memory, question) {
     :event(id) => gran.explain(story, edit memory, id)
+    :best_guess(id) => [only_guessing] + gran.explain(story, edit memory, id)
     :old_quarrel(id) =>
       ["Gran: They've made it up since, mind."] + gran.explain(story, edit memory, id)
     :other_way_round(id) =>

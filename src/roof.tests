@@ -81,7 +81,8 @@ fn Roof.target_of(self, order: Command, ledger: Ledger) -> EventId? {
     :what_else => try story.broadcast.last_where(id => not ledger.known.has(id))
     :ask(question) if question == Question {} => try story.broadcast.last()
     :ask(question) => match subject.find(story, @memory, question) {
-      :event(id) | :old_quarrel(id) | :other_way_round(id) | :another_time(id) => id
+      :event(id) | :best_guess(id) | :another_time(id) => id
+      :old_quarrel(id) | :other_way_round(id) => id
       :nothing_shown | :unclear_pronoun => none
     }
     else => none

@@ -12,6 +12,7 @@ import ./wording
 
 pub type Subject =
   | event(EventId)
+  | best_guess(EventId)       // She had no deed to go on, and it isn't the latest scene.
   | old_quarrel(EventId)      // They were angry then, but have made it up.
   | other_way_round(EventId)  // It's the other one who is angry.
   | another_time(EventId)     // It could be taken for the answer to a mystery that's still open.
@@ -20,7 +21,8 @@ pub type Subject =
 
 pub spec fn Subject.id(self) -> EventId? {
   match self {
-    :event(id) | :old_quarrel(id) | :other_way_round(id) | :another_time(id) => id
+    :event(id) | :best_guess(id) | :another_time(id) => id
+    :old_quarrel(id) | :other_way_round(id) => id
     :nothing_shown | :unclear_pronoun => none
   }
 }
@@ -154,9 +156,13 @@ pub fn find(story: Story, memory: Memory, question: Question) -> Subject {
   }
 
   // Rule 1: she only gives a scene with no warning if you named a deed or asked about anger, or if
-  // it's the latest.
-  claim if result is :event(id) {
-    question.act is not none or question.topic == :anger or story.broadcast.last() == id
+  // it's the latest. In those cases she never calls it a guess.
+  claim if result.id() is some(id) {
+    if question.act is none and question.topic != :anger and story.broadcast.last() != id {
+      result is :best_guess(_) | :another_time(_)
+    } else {
+      result is not :best_guess(_)
+    }
   }
 
   subject = find_as_asked(story, memory, question)
@@ -164,6 +170,11 @@ pub fn find(story: Story, memory: Memory, question: Question) -> Subject {
       and not story.is_unsolved(id)
       and may_be_a_guess(story, memory, question) {
     return :another_time(id)
+  }
+
+  is_guessing = question.act is none and question.topic != :anger
+  if subject is :event(id) and is_guessing and story.broadcast.last() != id {
+    return :best_guess(id)
   }
 
   if subject != :nothing_shown or question.topic != :anger or question.objects.is_empty() {

@@ -39,12 +39,12 @@ test "a question finds its event" {
   expect subject_of("why?", story) == :event(5)
   expect subject_of("What did I miss?", story) == :event(5)
   expect subject_of("WHY IS HE BACK", story) == :event(5)
-  expect subject_of("why did he leave?", story) == :event(1)
-  expect subject_of("who left?", story) == :event(1)
-  expect subject_of("why did Clive leave?", story) == :event(4)
-  expect subject_of("what about Derek?", story) == :event(4)
-  expect subject_of("who betrayed Clive?", story) == :event(3)
-  expect subject_of("who's got the café?", story) == :event(3)
+  expect subject_of("why did he leave?", story) == :best_guess(1)
+  expect subject_of("who left?", story) == :best_guess(1)
+  expect subject_of("why did Clive leave?", story) == :best_guess(4)
+  expect subject_of("what about Derek?", story) == :best_guess(4)
+  expect subject_of("who betrayed Clive?", story) == :best_guess(3)
+  expect subject_of("who's got the café?", story) == :best_guess(3)
 }
 
 test "a question about what hasn't happened finds nothing" {
@@ -109,7 +109,7 @@ test "a vague question is about what you saw, before what you missed" {
 
   var memory = Memory.new()
   for id in [0, 2] { memory.see(id) }
-  expect find(story, memory, Question { topic: :whodunit }) == :event(0)
+  expect find(story, memory, Question { topic: :whodunit }) == :best_guess(0)
 }
 
 // The beat, played by as many of the three as its reminder names.
@@ -501,7 +501,8 @@ test "in a real serial, they are two of the last people that you saw together" {
       picked = find(story, memory, question)
       if theirs.is_empty() { expect (line, picked) == (line, :nothing_shown) }
       if not theirs.is_empty() {
-        :event(id) | :old_quarrel(id) | :another_time(id) = picked else panic("she denied it")
+        :event(id) | :best_guess(id) | :old_quarrel(id) | :another_time(id) =
+          picked else panic("she denied it")
         expect (line, theirs.has(id)) == (line, true)
         if in_storyline.last() is some(due) { expect (line, id) == (line, due) }
       }
@@ -519,7 +520,7 @@ test "in any other question, they may be one person" {
 
   expect subject_of("why did they marry Bev?", story) == :event(0)
   expect subject_of("why is Clive angry with them?", story) == :event(2)
-  expect subject_of("why is he in love with them?", story) == :event(0)
+  expect subject_of("why is he in love with them?", story) == :best_guess(0)
   expect subject_of("why did they swindle somebody at the wedding?", story) == :event(2)
   expect subject_of("what did they do?", story) == :event(3)
 }
