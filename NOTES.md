@@ -19,7 +19,8 @@
 1. Gran only tells me things that lead to what I asked about, and says so when she's guessing at a
    scene other than the latest. If I ask why someone did a thing, in the words that she uses for it,
    they all lead to that deed.
-2. Gran never talks as if I know an event, unless I saw it or she told me.
+2. Gran never talks as if I know an event that I neither saw nor was told, in her remarks as well as
+   her list.
 3. Gran never gives away a secret that hasn't aired, not even by telling me its motive. However I
    put it, a right guess at one gets the same answer as a wrong one.
 4. Gran tells me all the causes that I'm missing, each before its effects, and none of them twice.

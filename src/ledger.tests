@@ -28,6 +28,10 @@ pub fn Ledger.read(edit self, story: Story, lines: [Text], target: EventId?) {
     @known[id] = :seen
   }
 
+  if lines.any(line => line.contains("keeping us guessing")) {
+    expect @known.any((id, _) => story.is_unsolved(id))
+  }
+
   printed = lines.filter(line => line.starts_with("- ")).map(line => without_introductions(line))
   due: List<EventId> = if target is some(id) { @due_for(story, id) } else { [] }
   expect printed.size == due.size

@@ -578,3 +578,21 @@ test "she owns up to every guess at an earlier scene, and to nothing else" {
 
   expect guesses >= 20
 }
+
+test "she doesn't allude to an open mystery until you've heard of it" {
+  shout = "why did Ken kidnap Derek's pet?"
+  expect answer_after(18, [shout]) == [
+    "Gran: Right, listen.",
+    "- To begin with, Ken (the cardigan) took Derek (him with the wig) on as a partner at the cafe, with the contract on the back of a hymn sheet.",
+    "- Then Derek got Ken to sign the cafe away, by passing the deeds off as a sponsor form.",
+    "- So Ken smuggled Derek's pet away in a tuba case.",
+    "Gran: It had put weight on, if anything.",
+  ]
+
+  expect answer_after(18, [shout, "scene 31", shout]) == [
+    "Gran: That's not the one they're keeping us guessing about, mind.",
+    "Gran: You know all this.",
+    "- I told you how Derek swindled Ken out of the cafe.",
+    "- And as I told you, Ken kidnapped Derek's pet.",
+  ]
+}

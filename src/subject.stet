@@ -74,6 +74,12 @@ spec fn answers(act: Act, story: Story, id: EventId, on_screen: [Person]) -> Boo
 
 spec fn is_at(place: Place?, plot: Plot) -> Bool { place is none or plot.place == place }
 
+spec fn could_be_about(question: Question, mystery: Plot) -> Bool {
+  is_at(question.place, mystery)
+    and ((question.act is some(act) and act.deed.may_be_behind(mystery.beat))
+      or (question.topic is some(topic) and topic.covers(mystery)))
+}
+
 // With no mentions, it could be anybody.
 spec fn may_be(mentions: [Mention], person: Person, on_screen: [Person]) -> Bool {
   mentions.is_empty() or any mention in mentions { refers_to(mention, person, on_screen) }
@@ -165,6 +171,15 @@ pub fn find(story: Story, memory: Memory, question: Question) -> Subject {
     }
   }
 
+  // Rule 2: she only alludes to an open mystery if you know of one that you could have meant.
+  claim if result is :another_time(_) {
+    any id, _ in memory.known {
+      story.has_aired(id)
+        and story.is_unsolved(id)
+        and could_be_about(question, story.event(id).plot)
+    }
+  }
+
   subject = find_as_asked(story, memory, question)
   if subject is :event(id)
       and not story.is_unsolved(id)
@@ -200,7 +215,7 @@ fn may_be_a_guess(story: Story, memory: Memory, question: Question) -> Bool {
 }
 
 fn find_as_asked(story: Story, memory: Memory, question: Question) -> Subject {
-  claim result is not :other_way_round(_)
+  claim result is not :other_way_round(_) | :another_time(_) | :best_guess(_)
   claim (result == :unclear_pronoun) == (context_of(story, memory, question) is none)
   claim if result.id() is some(id) { story.has_aired(id) }
   claim if context_of(story, memory, question) is some(context) {
