@@ -36,9 +36,9 @@ pub table Deed   | by: Role | to: Role | phrases: Str {
   arson          | :who     | :whom    | "SET .. fire|light|alight"
   fire           | :who     | :who     | "HAVE a fire"
   arrest         | :whom    | :who     | "GET @ sent, SEND .. prison|jail"
-  release        | :who     | :whom    | "GET out .. prison|jail, GO looking, COME back .. prison|jail, why .. not|longer IN prison|jail"
-  going_inside   | :whom    | :who     | "GO to|into prison|jail, GO back|off to prison|jail, BEEN to prison|jail"
-  being_inside   | :whom    | :who     | "why|how|what .. is|s|was|are|were|been|up .. IN prison|jail"
+  release        | :who     | :whom    | "GET out .. prison|jail, GO looking, COME back .. prison|jail, not|longer IN prison|jail"
+  going_inside   | :whom    | :who     | "GO to|into prison|jail, GO back|down|off to prison|jail, BEEN to prison|jail"
+  being_inside   | :whom    | :who     | "why|how|what .. is|s|was|are|were|been|up|land|landed .. IN prison|jail, IN prison|jail .. why"
   poison_pen     | :who     | :whom    | "SEND .. letter|letters, WRITE .. letter|letters"
   letters_from   | :whom    | :who     | "GET .. letter|letters from @"
   letters        | :who     | :who     | "GET .. letter|letters"

@@ -427,7 +427,10 @@ test "going to prison, or being in it, is being sent there" {
     "why has X been to Y",
     "tell me why X went to Y",
     "why did X end up in Y",
+    "why did X land in Y",
+    "why did X go down to Y",
     "why is X in Y",
+    "X is in Y, but why",
     "why's X still in Y",
     "why were X in Y",
     "why has X been in Y",
@@ -451,6 +454,7 @@ test "being out of prison is still the release" {
     "why isn't Bev in prison?",
     "why is Bev not in prison?",
     "why is Bev no longer in jail?",
+    "Bev is not in prison, but why?",
     "is Bev still in prison?",
   )
 
