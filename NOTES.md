@@ -1,19 +1,11 @@
 # Notes
 
 ## Open questions about the spec
-- **How much is "just enough history"?** Seeing a scene isn't the same as understanding it, so Gran
-  traces the causes right back, through the scenes that you know, and tells all that you don't. The
-  writers keep that short by winding a storyline up once it has a long past.
-- **Does every event need a cause?** Something has to come first. A storyline may open out of the
-  blue, with a kiss, a loan or an insult. Everything else has a cause, and that includes every
-  betrayal, inheritance and return.
-- **Is a guess at a culprit a question about the mystery, or about the deed?** The deed, so until
-  the flashback every guess gets "Not that they've shown", even one that names the victim. While
-  there's only a suspicion, "is he cheating on her?" is about the suspicion, whichever of the couple
-  you accuse. But "why did he cheat on her?" is a guess, since the suspicion doesn't lead to the
-  affair. Somebody who isn't in the mystery's scene always gets "Not that they've shown", guilty or
-  not, unless they were in an earlier scene that fits the question. Then she explains that one, and
-  first says that it isn't the open mystery, if you know of that.
+- **Should Gran know "break up" after a name too?** "Why did they break up?" is a question about a
+  break-up, so she has to know it there. "Why did Ken and Bev break up?" is still a guess, since her
+  guesses aren't to be sharpened. So is "why did they fall out?", where "they" is any one person.
+- **Does a question about anger name a deed, as far as a business goes?** It's taken to, so "why is
+  Ken angry with Bev for blabbing at the pub?" ignores the pub. With no deed, the business counts.
 
 ## Rules that must always hold
 1. Gran only tells me things that lead to what I asked about, and says so when she's guessing at a
@@ -30,6 +22,16 @@
    business that isn't theirs.
 
 ## Other rules
+- Gran traces the causes right back, through the scenes that you know, and tells all that you don't.
+  The writers keep that short by winding a storyline up once it has a long past.
+- A storyline may open with no cause, with a kiss, a loan or an insult. Everything else has one.
+- A guess at a culprit is about the deed, so until the flashback every guess gets "Not that they've
+  shown", even one that names the victim. While there's only a suspicion, "is he cheating on her?"
+  is about the suspicion, whichever of the couple you accuse. But "why did he cheat on her?" is a
+  guess, since the suspicion doesn't lead to the affair.
+- Somebody who isn't in a mystery's scene always gets "Not that they've shown", guilty or not,
+  unless they were in an earlier scene that fits the question. Then she explains that one, and first
+  says that it isn't the open mystery, but only if you know of that.
 - Each turn or wait runs the serial on to the next scene that you catch. Questions take no time.
 - You arrive at least 30 scenes late, as a woman has a row with a man.
 - A seed tells the same serial whatever you do. Nothing is saved between evenings.
@@ -48,7 +50,7 @@
   break-up, it means the people of the last scene you saw with two or more in it. She picks a scene
   with at least two of them, looking first in that storyline, or says "Not that they've shown". A
   deed decides what the question is about, so "why did they marry after the fire?" is about a
-  wedding. "Why did they break up?" counts too, though with a name she doesn't know those words.
+  wedding.
 - A pronoun in a reason, as in "why is Bev angry with Ken for leaving her?", means the person named.
 - "Who is he?" describes just the men of the last scene you saw with a man in it, and "who is she?"
   likewise the women. "Who is that?" describes everybody in the latest scene.

@@ -56,19 +56,25 @@ though it may be wrong too.
 These hold for every story and whatever you know, in any call that returns.
 
 **What a question is about,** once its words have been read as a deed, a topic, people and a place:
-- The scene that Gran picks has aired, and is at any business that you named.
+- The scene that Gran picks has aired, and is at the question's business, if it has one that counts.
 - If you named a deed, it's a scene of that deed, done by and to the people that you named. If you
   named no doer, it may instead be an unsolved mystery of that kind, whose victim is whoever you
-  named. "Is he cheating?" may get a suspicion that he's in. If any such scene has aired, she never
-  comes up empty.
+  named. "Is he cheating?" may get a suspicion that he's in. If any such scene has aired, with two
+  of the pair if you asked about one, she never comes up empty.
 - Otherwise the scene is on the topic, and has everybody that you named. Anger goes the way that you
   said, unless she's telling you that it's the other way round.
 - Pronouns mean people in the last scene that you saw with someone for each of them. "They" is
-  any one of those people.
+  any one of those people, unless the question is about a pair, as "why did they split up?" is. Then
+  it's the last scene that you saw with two or more in it, and her scene has at least two of them.
+- She only decides that her scene isn't the open mystery if you know of an open one that fits the
+  question's deed or topic, and its business.
+- Unless she has decided that, a question with no deed or anger in it that gets a scene other than
+  the latest has an answer that begins "I think I know the one you mean".
 - You then learn just what leads to that scene.
 
 The proofs take the tables on trust: which scenes count as a deed or a topic, which part is the
-doer's, which mystery a deed may be behind, and who is angry in each.
+doer's, which mystery a deed may be behind, who is angry in each, and which questions are about a
+pair.
 
 **What a recap says:**
 - Each event in it leads to the one being explained, by a chain of causes that have all aired.
@@ -81,8 +87,8 @@ doer's, which mystery a deed may be behind, and who is angry in each.
   added but who somebody is.
 - Knowing more never adds to the news.
 
-The proofs take each event's wording on trust, and say nothing of what's in Gran's own remarks
-before and after the list.
+The proofs take each event's wording on trust, and apart from the line that owns up to a guess, say
+nothing of the words of Gran's own remarks before and after the list.
 
 **What you know:**
 - You begin by knowing nothing, forget nothing, and only come to know what has aired. An event is
@@ -103,16 +109,17 @@ That a cause is earlier than its effect is checked as each scene airs.
 
 ## What's only tested
 - Reading a line's words, and those tables. One test asks about every kind of deed in the words of
-  its reminder.
+  its reminder, and another checks that a business is ignored just if the deed never happens at one.
 - Which scene she picks if several fit, that she finds one for a question with no deed, whether a
   quarrel has blown over, and that she says when an old crime isn't the open mystery.
+- That she doesn't print either warning, of a guess or of an open mystery, at any other time.
 - That `why?`, `what else?` and `scene 12` explain the right scene, and which reminders an addict
   gets. One test reads whole evenings, and keeps its own ledger of what you know by each event's
   id. It compares each recap with that line by line, and your memory after each answer.
 - That a right guess at a secret gets the very words that a wrong one does. One test reads ahead in
   real serials, and tries every name on each open mystery.
-- The wording of each event, that a newcomer is told who's who, that wrapping a line loses nothing,
-  and that recaps get shorter in words.
+- The wording of each event, that none says how things stand now, that a newcomer is told who's who,
+  that wrapping a line loses nothing, and that recaps get shorter in words.
 - The writers: that a cause has to do with its effect, that a mystery doesn't show its culprit or
   motive, that there are no continuity errors, and that the serial doesn't run dry.
 - That the program doesn't crash or hang.
