@@ -6,6 +6,10 @@
   guesses aren't to be sharpened. So is "why did they fall out?", where "they" is any one person.
 - **Does a question about anger name a deed, as far as a business goes?** It's taken to, so "why is
   Ken angry with Bev for blabbing at the pub?" ignores the pub. With no deed, the business counts.
+- **Should Gran know other ways to ask how things stand?** She knows just the ticket's wordings,
+  since other questions are to stay as they were. So "is Ken in jail?" and "who is Ken married to?"
+  are answered with a scene, and she notices the stranger in "where is Rita?" but not in "where's
+  Rita?". The one addition is that "now" and "still" change nothing in "how do things stand?" either.
 
 ## Rules that must always hold
 1. Gran only tells me things that lead to what I asked about, and says so when she's guessing at a
@@ -20,6 +24,8 @@
 6. The serial never ends, and every betrayal, inheritance and return is caused by earlier events.
 7. The serial makes sense: nobody acts while they're gone, has two sweethearts in public, or loses a
    business that isn't theirs.
+8. What Gran says of how things stand is true of the serial as aired so far, and her answers never
+   contradict each other.
 
 ## Other rules
 - Gran traces the causes right back, through the scenes that you know, and tells all that you don't.
@@ -42,7 +48,7 @@
   "who set fire to the garage?" too.
 - She reminds you of a known event only if it's the one you asked about, or a direct cause of that
   or of something that she's telling you.
-- She tells each event as it was then, and never adds how things stand now.
+- A recap tells each event as it was then, and never adds how things stand now.
 - Until you know 20 events, she says who each new person in a recap is, after the name or else after
   the list. From 80, you only get headlines.
 - "She", "him" and "they" mean people in the last scene you saw that has someone for each pronoun.
@@ -68,7 +74,7 @@
 - In "why did Ken upset Bev?", it's Bev who is angry. "Annoyed" goes the same way.
 - In the passive, as in "why was Ken swindled?", it was done to whoever comes before the verb.
 - Going to prison or jail is being sent there, and so is being in it if you ask why. "Is Joyce in
-  prison?" names no deed, and "why is Joyce not in prison?" is about her release.
+  jail?" names no deed, and "why is Joyce not in prison?" is about her release.
 - Either of a couple falls in love, marries or splits up, and either of two allies gangs up or
   frames.
 - "Come back" is any return, from prison and the dead too. "Why didn't Bev marry Ken?" is a jilting.
@@ -76,3 +82,30 @@
 - If you ask about anger that has blown over, or have it the wrong way round, she says so, and then
   explains the quarrel.
 - The cast is always the same twelve. At most three are gone at once, and they all come back.
+- Gran says how things stand from all that has aired, even if you missed it. None of those sentences
+  is part of a recap, or counts as telling you a scene.
+- "Where is Ken?", "is Ken dead?", "is Ken alive?" and "is Ken in prison?" get one sentence. He's in
+  the street if he has never left, has gone to wherever he ran off or was driven to, is in prison,
+  has been given up for dead, is alive and in hiding from that flashback, or is back after a return.
+- "Who is Ken with?", "is Ken married?" and "is Ken single?" get whoever he's courting or married
+  to, and then whoever he's carrying on with. With neither, he isn't with anybody.
+- Courting begins when two people fall in love, one wins the other's heart, or they're caught
+  together. A couple ends when they split up, one jilts the other, one is caught cheating, or one
+  inherits a business from the other. Being gone doesn't end it.
+- The cheat and the lover are carrying on from the affair's flashback until they're caught.
+- "Who owns the pub?" and "whose is the pub?" get the owner, and then anybody who is a partner, from
+  a partnership until its swindle. A business changes hands by a swindle, a will or a return from
+  the dead. A partnership or a fire also shows whose it is. Until then, they haven't shown who owns
+  it. It goes by its full name, or by "the factory" or "the bookie".
+- A sentence's scene is the one that last made it true. An owner has one only if the business has
+  changed hands. Never having left, or been with anybody, has none.
+- After her sentences, Gran explains the one of their scenes that aired last, as if you'd shouted
+  its number. Before that, in an answer about a couple or a business, she says once where each
+  person that she named is, if they're gone, in the order named. Those lines' scenes don't count.
+- In those questions, "now" and "still" change nothing, and "'s" may stand for "is". "He" or "she"
+  may stand for the name if "who is he?" or "who is she?" would describe one person. Otherwise she
+  asks for a name.
+- "How do things stand?" lists who is gone, then the couples and affairs, and then the shown owners
+  and partners. Each group is in the alphabetical order of its sentences, and a pair comes once,
+  under the name that's first in the alphabet. A line gives its scene, if any, with "ask me about"
+  unless you saw it or were told.
