@@ -2,6 +2,7 @@
 import unicode
 import ./aerial { Way }
 import ./cast { Person, Sex }
+import ./mention { Mention }
 import ./phrase
 import ./plot { Beat }
 import ./question { Question }
@@ -13,6 +14,7 @@ pub type Command =
   | wait
   | ask(Question)
   | ask_about_scene(number: Int)
+  | where_is(Mention)
   | what_else
   | what_next
   | who_is(Person)
@@ -55,8 +57,25 @@ pub fn parse(line: Str) -> Command {
     "cast" | "who" | "who s who" | "who is who" => :cast_list
     "help" | "h" => :help
     "quit" | "q" | "exit" | "bye" | "down" | "climb down" => :quit
-    else => if names_a_stranger(line) { :unknown_name } else { parse_question(words) }
+    else => parse_standing(words)
+      else if names_a_stranger(line) { :unknown_name } else { parse_question(words) }
   }
+}
+
+// A question about how things stand has to be in just these words, since "why is Ken in prison?"
+// and "who is Ken angry with?" are about scenes.
+fn parse_standing(words: [Text]) -> Command? {
+  match words.filter(word => word is not "now" | "still") {
+    ["where", "is" | "s", name]
+      | ["is" | "s", name, "dead" | "alive"]
+      | ["is" | "s", name, "in", "prison"] => :where_is(try one_person(name))
+    else => none
+  }
+}
+
+fn one_person(word: Str) -> Mention? {
+  if Sex.all.first_where(sex => sex.he == word) is some(sex) { return :pronoun(sex) }
+  :name(try Person.from_name(word))
 }
 
 // Whether the word is "will" as in "what will happen?", and not as in "Ken's will".

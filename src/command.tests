@@ -188,3 +188,48 @@ test "nothing that Gran says herself is a strange name" {
     expect (line, parse(line) == :unknown_name) == (line, false)
   }
 }
+
+// Each way to ask how things stand, with X for a person.
+fn standing_questions(mention: Mention) -> List<(Text, Command)> {
+  [
+    ("where is X", :where_is(mention)),
+    ("is X dead", :where_is(mention)),
+    ("is X alive", :where_is(mention)),
+    ("is X in prison", :where_is(mention)),
+  ]
+}
+
+test "now, still and 's change nothing in a question about how things stand" {
+  (name, mention) = each(
+    ("Ken", Mention.name(:ken)),
+    ("bev", Mention.name(:bev)),
+    ("he", Mention.pronoun(:male)),
+    ("she", Mention.pronoun(:female)),
+  )
+
+  (form, order) = each(standing_questions(mention))
+  for line in [
+    form,
+    "{form} now?",
+    "Now, {form}, Gran?",
+    form.replace("X", "X still"),
+    " {form}".replace(" is ", "'s "),
+    " {form}".replace(" is ", "’s "),
+  ] {
+    expect (line, parse(line.replace("X", name))) == (line, order)
+  }
+}
+
+test "a question that only comes close is still about a scene" {
+  line = each(
+    "why is Ken in prison?",
+    "why is Ken alive?",
+    "is Ken in jail?",
+    "are they dead?",
+    "is Ken's ferret dead?",
+    "where did Ken go?",
+    "where is the pub?",
+  )
+
+  expect (line, parse(line) is :ask(_)) == (line, true)
+}

@@ -3,6 +3,7 @@ import ./cast { Person }
 import ./plot { Plot }
 import ./recap { Memory, Source, Step, recap }
 import ./said { an_aside_changes_nothing, are_words_for, reads_as, says }
+import ./standing { Report }
 import ./story { EventId, Story }
 import ./wording
 
@@ -20,6 +21,13 @@ pub fn listener_with(memory: Memory) -> Listener {
 }
 
 pub fn describe(person: Person) -> Text { "{person.called}: {person.known_as}." }
+
+// Says how things stand, which tells you no scene, and then explains the report's scene.
+pub fn give_report(story: Story, edit memory: Memory, report: Report) -> List<Text> {
+  sentences = report.facts.map(fact => "Gran: {fact.statement.sentence()}.")
+  scene = report.scene else return sentences
+  sentences + explain(story, edit memory, story.broadcast[scene])
+}
 
 // Shouts up the recap of an event, a line for each step, and you remember it.
 pub fn explain(story: Story, edit memory: Memory, target: EventId) -> List<Text> {

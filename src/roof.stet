@@ -9,6 +9,7 @@ import ./question { Question }
 import ./recap { Memory }
 import ./said { says }
 import ./serial { Serial }
+import ./standing
 import ./story { EventId, Story }
 import ./subject
 import ./wording
@@ -162,6 +163,10 @@ fn reply(story: Story, edit memory: Memory, order: Command) -> List<Text> {
     :ask_about_scene(number) => match story.broadcast.get(number - 1) {
       some(id) => gran.explain(story, edit memory, id)
       none => ["Gran: They've not shown that one."]
+    }
+    :where_is(mention) => {
+      person = subject.person_meant(story, memory, mention) else return [cats_mother]
+      gran.give_report(story, edit memory, standing.where_is(story.plots(), person))
     }
     :what_next => ["Gran: I've read ahead, and wild horses wouldn't drag it out of me."]
     :who_is(person) => ["Gran: {gran.describe(person)}"]

@@ -1,5 +1,6 @@
 import ./aerial { Picture }
 import ./cast { Sex }
+import ./chart { Answer, Chart }
 import ./ledger { Ledger, without_introductions }
 import ./plot { Beat }
 
@@ -85,6 +86,16 @@ fn Roof.target_of(self, order: Command, ledger: Ledger) -> EventId? {
       :old_quarrel(id) | :other_way_round(id) => id
       :nothing_shown | :unclear_pronoun => none
     }
+    else => story.broadcast[(try (try @charted(order)).scene) - 1]
+  }
+}
+
+// What the chart says, if it's a question about how things stand.
+fn Roof.charted(self, order: Command) -> Answer? {
+  story = @serial.story
+  match order {
+    :where_is(mention) =>
+      Chart.of(story).where_is(try subject.person_meant(story, @memory, mention))
     else => none
   }
 }
@@ -107,7 +118,7 @@ const things_to_shout: List<Text> = [
   "who did it?",
   "why did she leave?",
   "what about Ken?",
-  "is he dead?",
+  "did he die?",
   "why is she angry with him?",
   "scene 45",
   "scene 150",
@@ -115,12 +126,12 @@ const things_to_shout: List<Text> = [
 ]
 
 // Shouts at random for a whole evening, checking every answer.
-fn ledger_of_evening(seed: Int) -> Ledger {
+fn ledger_of_evening(seed: Int, shouts: [Text]) -> Ledger {
   var roof = Roof.new(seed), rng = random.new(seed), ledger = Ledger {}
   welcome = roof.climb_up()
   ledger.read(roof.serial.story, welcome, none)
   for _ in 0..200 {
-    shout = rng.choice(things_to_shout) else panic("there are choices")
+    shout = rng.choice(shouts) else panic("there are choices")
     _ = roof.respond_on_record(shout, edit ledger)
   }
 
@@ -130,12 +141,21 @@ fn ledger_of_evening(seed: Int) -> Ledger {
 
 test "she tells just what you're missing, and only reminds you of what was printed" {
   var lookalikes = 0
-  for seed in 0..10 { lookalikes += ledger_of_evening(seed).lookalikes }
+  for seed in 0..10 {
+    lookalikes += ledger_of_evening(seed, things_to_shout).lookalikes
+  }
+
   expect lookalikes >= 10  // Those are where a mix-up of two events would show.
 }
 
 test "an evening agrees with the ledger, whatever the seed" (seed: Int) {
-  _ = ledger_of_evening(seed)
+  _ = ledger_of_evening(seed, things_to_shout)
+}
+
+const standing_shouts: List<Text> = ["is he dead?", "where is Bev?"]
+
+test "hearing how things stand tells you no scene but those in the recap" {
+  _ = ledger_of_evening(each(0..4), things_to_shout + standing_shouts)
 }
 
 // Reads ahead in a copy of the serial, to find what the writers are holding back.
@@ -595,4 +615,125 @@ test "she doesn't allude to an open mystery until you've heard of it" {
     "- I told you how Derek swindled Ken out of the cafe.",
     "- And as I told you, Ken kidnapped Derek's pet.",
   ]
+}
+
+fn evening(seed: Int) -> Roof {
+  var roof = Roof.new(seed)
+  _ = roof.climb_up()
+  roof
+}
+
+test "Elsie has run off, and Joyce is out of prison" {
+  var roof = evening(2)
+  expect roof.respond("where is Elsie?") == [
+    "Gran: Elsie has gone to Benidorm.",
+    "Gran: Right, listen.",
+    "- To begin with, Norris (sucks mints) lent Elsie (the chapel organist) every penny he had, for an ostrich farm.",
+    "- Then Elsie did a moonlight flit to Benidorm, and took Norris's money with her.",
+    "Gran: Took the light bulbs too.",
+  ]
+
+  expect roof.respond("is Joyce still in prison?") == [
+    "Gran: Joyce is back in the street.",
+    "Gran: Ooh, you are behind.",
+    "- To begin with, Joyce (reads tea leaves) took Gloria (did a season on the cruise ships) on as a partner at the salon, with the contract on a bus ticket.",
+    "- Then Gloria got Joyce to sign the salon away, by passing the deeds off as a birthday card.",
+    "- So Joyce crept out and set light to the salon with a box of firelighters, to get back at Gloria.",
+    "- Next thing, Gloria watched the salon go up in flames, and saved nothing but the till.",
+    "- After that, Gloria came across a dropped button, and worked out that Joyce was behind it.",
+    "- And then Gloria went to the police, and Joyce was sent down for twelve years.",
+    "- Then Joyce was let out on a technicality, and had spent every day inside thinking about Gloria.",
+    "Gran: That went quick.",
+  ]
+
+  expect roof.respond("where's Joyce now?") == [
+    "Gran: Joyce is back in the street.",
+    "Gran: You know all this.",
+    "- I told you how Gloria got Joyce sent to prison.",
+    "- And as I told you, Joyce got out of prison and went looking for Gloria.",
+  ]
+
+  expect roof.respond("where is Rita?")
+    == ["Gran: You're thinking of the other channel. Shout for the cast."]
+}
+
+test "Bev is dead until the flashback, then in hiding, and then back" {
+  var roof = evening(5)
+  expect roof.respond("is Bev alive?") == [
+    "Gran: Bev has been given up for dead.",
+    "Gran: Ooh, you are behind.",
+    "- To begin with, Gloria (did a season on the cruise ships) lent Bev (all leopard print) every penny she had, for a new set of teeth.",
+    "- Then Bev did a moonlight flit to Benidorm, and took Gloria's money with her.",
+    "- So Bev came back, bold as brass, with a limp, and walked straight into Gloria.",
+    "- Next thing, Gloria had it out with Bev in the street, and threw a tray of barm cakes at her.",
+    "- After that, Bev stormed off from Gloria, vanished on the moors, and was given up for dead.",
+    "Gran: They did a lovely buffet.",
+  ]
+
+  _ = roof.respond("wait")
+  expect roof.respond("is Bev dead?") == [
+    "Gran: Bev is alive, and in hiding.",
+    "Gran: Right, listen.",
+    "- I told you how Bev was given up for dead, after falling out with Gloria.",
+    "- Then Bev's will left the chippy to Gloria, of all people, along with the dry rot.",
+    "- So Bev was alive all along, in a caravan at Filey, and sent Gloria a little something.",
+    "Gran: And after I sent a wreath.",
+  ]
+
+  _ = roof.respond("wait")
+  _ = roof.respond("wait")
+  _ = roof.respond("wait")
+  expect roof.respond("where is Bev?") == [
+    "Gran: Bev is back in the street.",
+    "Gran: Right, listen.",
+    "- I told you how Bev was alive, and writing to Gloria.",
+    "- Then Gloria got an unsigned postcard of a gasworks, and had to sit down.",
+    "- So Bev walked in from the dead, two stone lighter, and took the chippy back off Gloria.",
+    "Gran: Your grandad never made the effort.",
+  ]
+}
+
+// A twin roof shouts the number of the chart's scene instead, and has to end up knowing the same.
+fn Roof.expect_answer(edit self, shout: Str, answer: Answer) {
+  var twin = copy self
+  recap: List<Text> = if answer.scene is some(number) { twin.respond("scene {number}") } else { [] }
+  expected = answer.sentences.map(sentence => "Gran: {sentence}.") + recap
+  expect (shout, @respond(shout)) == (shout, expected)
+  expect @memory == twin.memory and @serial.story == twin.serial.story
+}
+
+test "she says what the chart does, and explains its scene as if you'd shouted the number" {
+  var roof = evening(each(0..6))
+  for _ in 0..40 {
+    chart = Chart.of(roof.serial.story)
+    for person in Person.all {
+      roof.expect_answer("where is {person.called}?", chart.where_is(person))
+    }
+
+    _ = roof.respond("wait")
+  }
+}
+
+test "he or she stands for a name just if who is he or she describes one person" {
+  var roof = evening(each(0..3)), named = 0, refused = 0
+  for _ in 0..30 {
+    for pronoun in ["he", "she"] {
+      for form in ["where is X?"] {
+        var twin = copy roof
+        expected: List<Text> = if roof.respond("who is {pronoun}?") is [description] {
+          named += 1
+          twin.respond(form.replace("X", description.trim_prefix("Gran: ").cut(':').0))
+        } else {
+          refused += 1
+          ["Gran: Who's that, the cat's mother? Give me a name."]
+        }
+
+        expect roof.respond(form.replace("X", pronoun)) == expected
+      }
+    }
+
+    _ = roof.respond("wait")
+  }
+
+  expect named > 0 and refused > 0
 }

@@ -34,6 +34,9 @@ pub fn Story.event(self, id: EventId) -> read Event {
   @events[id] else panic("it has aired")
 }
 
+// What each scene showed, in the order of the broadcast.
+pub fn Story.plots(self) -> List<Plot> { @broadcast.map(id => @event(id).plot) }
+
 // Only a mystery has a cause that hasn't aired, and any viewer can see that it's a mystery.
 pub fn Story.is_unsolved(self, id: EventId) -> Bool {
   @event(id).causes.any(cause => not @has_aired(cause))

@@ -295,6 +295,17 @@ pub fn people_meant(story: Story, memory: Memory, sex: Sex) -> List<Person>? {
   story.event(context).plot.people().filter(person => person.sex == sex)
 }
 
+// A pronoun will only do if it could mean nobody else.
+pub fn person_meant(story: Story, memory: Memory, mention: Mention) -> Person? {
+  match mention {
+    :name(person) => person
+    :pronoun(sex) => {
+      [person] = try people_meant(story, memory, try sex) else return none
+      person
+    }
+  }
+}
+
 // The last scene that you saw with somebody in it for each pronoun, or with two for a pair.
 fn context_of(story: Story, memory: Memory, question: Question) -> EventId? {
   claim if result is some(id) { story.has_aired(id) and memory.known.get(id) == :seen }

@@ -48,7 +48,7 @@ test "a question finds its event" {
 }
 
 test "a question about what hasn't happened finds nothing" {
-  line = each("why did Derek leave?", "is Ken dead?", "who did it?", "Ken and Clive?", "Meena?")
+  line = each("why did Derek leave?", "did Ken die?", "who did it?", "Ken and Clive?", "Meena?")
   expect subject_of(line, two_storylines()) == :nothing_shown
 }
 
@@ -455,7 +455,7 @@ test "being out of prison is still the release" {
     "why is Bev not in prison?",
     "why is Bev no longer in jail?",
     "Bev is not in prison, but why?",
-    "is Bev still in prison?",
+    "is Bev still in jail?",
   )
 
   expect (line, subject_of(line, story_of_plots(prison_terms()[..2]))) == (line, :event(1))
