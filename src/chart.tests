@@ -8,6 +8,8 @@ import ./wording
 // Scenes go by their numbers here.
 pub data Entry { words: Text, scene: Size? = none }
 
+data Link { words: Text, other: Person, scene: Size }
+
 // The sentences of an answer, and the scene that should be explained after them.
 pub data Answer { sentences: List<Text>, scene: Size? }
 
@@ -15,6 +17,9 @@ pub type Chart {
   scenes: Size = 0,
   gone: Map<Person, Entry> = Map(),
   returned: Map<Person, Size> = Map(),
+  sweethearts: Map<Person, Link> = Map(),
+  lovers: Map<Person, Link> = Map(),
+  left_alone: Map<Person, Size> = Map(),
 }
 
 pub fn Chart.of(story: Story) -> Chart {
@@ -25,7 +30,7 @@ pub fn Chart.of(story: Story) -> Chart {
 
 fn Chart.mark(edit self, plot: Plot) {
   @scenes += 1
-  a = plot.who
+  (a, b, c) = (plot.who, plot.whom else plot.who, plot.other else plot.who)
   if plot.beat.kind == :comeback {
     _ = @gone.swap_remove(a)
     @returned[a] = @scenes
@@ -36,7 +41,34 @@ fn Chart.mark(edit self, plot: Plot) {
     :arrest => @gone[a] = @entry("is in prison")
     :vanishing => @gone[a] = @entry("has been given up for dead")
     :survival => @gone[a] = @entry("is alive, and in hiding")
+    :romance | :devotion => @couple(a, "is courting", b)
+    :wedding => @couple(a, "is married to", b)
+    :parting | :jilting => @uncouple(a, b)
+    :bequest | :spiteful_will => if @sweethearts.get(a)?.other == b { @uncouple(a, b) }
+    :affair => for (one, other) in [(a, c), (c, a)] {
+      expect not @lovers.has(one)
+      @lovers[one] = Link { words: "is carrying on with", other, scene: @scenes }
+    }
+    :caught => {
+      expect @lovers.swap_remove(a)?.other == c and @lovers.swap_remove(c)?.other == a
+      @uncouple(a, b)
+      @couple(a, "is courting", c)
+    }
     else => {}
+  }
+}
+
+fn Chart.couple(edit self, a: Person, words: Str, b: Person) {
+  for (one, other) in [(a, b), (b, a)] {
+    expect (@sweethearts.get(one)?.other else other) == other
+    @sweethearts[one] = Link { words, other, scene: @scenes }
+  }
+}
+
+fn Chart.uncouple(edit self, a: Person, b: Person) {
+  for (one, other) in [(a, b), (b, a)] {
+    expect @sweethearts.swap_remove(one)?.other == other
+    @left_alone[one] = @scenes
   }
 }
 
@@ -50,4 +82,31 @@ pub fn Chart.where_is(self, person: Person) -> Answer {
   }
 
   Answer { sentences: ["{person.called} {entry.words}"], scene: entry.scene }
+}
+
+pub fn Chart.who_is_with(self, person: Person) -> Answer {
+  links = @links_of(person)
+  absences = @absences([person] + links.map(link => link.other))
+  if links.is_empty() {
+    return Answer {
+      sentences: ["{person.called} isn't with anybody"] + absences,
+      scene: @left_alone.get(person),
+    }
+  }
+
+  Answer {
+    sentences: links.map(link => "{person.called} {link.words} {link.other.called}") + absences,
+    scene: links.map(link => link.scene).max(),
+  }
+}
+
+fn Chart.links_of(self, person: Person) -> List<Link> {
+  var links = List<Link>()
+  if @sweethearts.get(person) is some(link) { links.push(link) }
+  if @lovers.get(person) is some(link) { links.push(link) }
+  links
+}
+
+fn Chart.absences(self, named: [Person]) -> List<Text> {
+  named.filter_map(person => "{person.called} {(try @gone.get(person)).words}")
 }

@@ -15,6 +15,7 @@ pub type Command =
   | ask(Question)
   | ask_about_scene(number: Int)
   | where_is(Mention)
+  | who_is_with(Mention)
   | what_else
   | what_next
   | who_is(Person)
@@ -69,6 +70,8 @@ fn parse_standing(words: [Text]) -> Command? {
     ["where", "is" | "s", name]
       | ["is" | "s", name, "dead" | "alive"]
       | ["is" | "s", name, "in", "prison"] => :where_is(try one_person(name))
+    ["who", "is" | "s", name, "with"] | ["is" | "s", name, "married" | "single"] =>
+      :who_is_with(try one_person(name))
     else => none
   }
 }

@@ -196,6 +196,9 @@ fn standing_questions(mention: Mention) -> List<(Text, Command)> {
     ("is X dead", :where_is(mention)),
     ("is X alive", :where_is(mention)),
     ("is X in prison", :where_is(mention)),
+    ("who is X with", :who_is_with(mention)),
+    ("is X married", :who_is_with(mention)),
+    ("is X single", :who_is_with(mention)),
   ]
 }
 
@@ -229,6 +232,9 @@ test "a question that only comes close is still about a scene" {
     "is Ken's ferret dead?",
     "where did Ken go?",
     "where is the pub?",
+    "who is Ken angry with?",
+    "is Ken married to Bev?",
+    "are they married?",
   )
 
   expect (line, parse(line) is :ask(_)) == (line, true)

@@ -96,6 +96,8 @@ fn Roof.charted(self, order: Command) -> Answer? {
   match order {
     :where_is(mention) =>
       Chart.of(story).where_is(try subject.person_meant(story, @memory, mention))
+    :who_is_with(mention) =>
+      Chart.of(story).who_is_with(try subject.person_meant(story, @memory, mention))
     else => none
   }
 }
@@ -152,7 +154,9 @@ test "an evening agrees with the ledger, whatever the seed" (seed: Int) {
   _ = ledger_of_evening(seed, things_to_shout)
 }
 
-const standing_shouts: List<Text> = ["is he dead?", "where is Bev?"]
+const standing_shouts: List<Text> = [
+  "is he dead?", "where is Bev?", "who is she with?", "is Ken single?",
+]
 
 test "hearing how things stand tells you no scene but those in the recap" {
   _ = ledger_of_evening(each(0..4), things_to_shout + standing_shouts)
@@ -693,6 +697,106 @@ test "Bev is dead until the flashback, then in hiding, and then back" {
   ]
 }
 
+test "Audrey's affair counts from its flashback until she's caught" {
+  var roof = evening(10)
+  expect roof.respond("is Audrey married?") == [
+    "Gran: Audrey is married to Hassan.",
+    "Gran: Right, listen.",
+    "- To begin with, Hassan and Audrey (her with the beehive) fell for each other at a funeral, in front of everybody.",
+    "- Then Hassan married Audrey on Christmas Day, and for once nobody burst in.",
+    "Gran: I wore a hat for it.",
+  ]
+
+  expect roof.respond("who is Clive with?") == ["Gran: Clive isn't with anybody."]
+
+  _ = roof.respond("wait")
+  expect roof.respond("who is Clive with?") == [
+    "Gran: Clive is carrying on with Audrey.",
+    "Gran: You've only missed one thing.",
+    "- I told you how Hassan married Audrey on Christmas Day.",
+    "- Then Audrey was carrying on with Clive, when Hassan thought she was at night school.",
+    "Gran: Clive: him with the pigeons.",
+    "Gran: I knew from the way she ate a biscuit.",
+  ]
+
+  expect roof.respond("who is Audrey with?") == [
+    "Gran: Audrey is married to Hassan.",
+    "Gran: Audrey is carrying on with Clive.",
+    "Gran: You know all this.",
+    "- I told you how Hassan married Audrey on Christmas Day.",
+    "- And as I told you, Audrey cheated on Hassan with Clive.",
+  ]
+
+  expect roof.respond("who is Hassan with?") == [
+    "Gran: Hassan is married to Audrey.",
+    "Gran: You know all this.",
+    "- I told you how Hassan and Audrey fell in love at a funeral.",
+    "- And as I told you, Hassan married Audrey on Christmas Day.",
+  ]
+
+  _ = roof.respond("wait")
+  expect roof.respond("is Hassan still married?") == [
+    "Gran: Hassan isn't with anybody.",
+    "Gran: Right, listen.",
+    "- I told you how Hassan married Audrey on Christmas Day.",
+    "- I told you how Audrey cheated on Hassan with Clive.",
+    "- So Hassan found a hotel key in Audrey's coat.",
+    "- Next thing, Hassan caught Audrey with Clive in the airing cupboard, and those two went off together.",
+    "Gran: I dropped a stitch.",
+  ]
+
+  expect roof.respond("who's Audrey with now?") == [
+    "Gran: Audrey is courting Clive.",
+    "Gran: You know all this.",
+    "- I told you how Audrey cheated on Hassan with Clive.",
+    "- I told you how Hassan found a hotel key on Audrey.",
+    "- And as I told you, Hassan caught Audrey with Clive in the airing cupboard.",
+  ]
+}
+
+test "a marriage outlasts a vanishing, but not the will" {
+  var roof = evening(198)
+  expect roof.respond("who is Gloria with?") == [
+    "Gran: Gloria is married to Elsie.",
+    "Gran: Elsie has been given up for dead.",
+    "Gran: Ooh, you are behind.",
+    "- To begin with, Frank (used to be a wrestler) and Elsie (the chapel organist) fell for each other at the bingo, in front of everybody.",
+    "- Then Elsie was carrying on with Gloria, when Frank thought she was at night school.",
+    "- So Frank found a hotel key in Elsie's coat.",
+    "- Next thing, Frank caught Elsie with Gloria (did a season on the cruise ships) under the bandstand, and those two went off together.",
+    "- After that, Elsie married Gloria in a thunderstorm, and for once nobody burst in.",
+    "Gran: I wore a hat for it.",
+  ]
+
+  _ = roof.respond("wait")
+  expect roof.respond("is Gloria single?") == [
+    "Gran: Gloria isn't with anybody.",
+    "Gran: Hook your leg round the chimney, love. This goes back a bit.",
+    "- To begin with, Elsie pulled Norris (sucks mints) out of a collapsed marquee, and ruined a good coat doing it.",
+    "- Then Norris came to trust Elsie, and let on that he ran over the vicar's tortoise.",
+    "- So Elsie went and repeated what Norris had confided, out loud, at the karaoke.",
+    "- Next thing, Norris crept out and set light to the pub with a parish newsletter, to get back at Elsie.",
+    "- After that, Elsie watched the pub go up in flames, and saved nothing but the budgie.",
+    "- And then Elsie came across a diary, and worked out that Norris was behind it.",
+    "- Then Elsie went to the police, and Norris was sent down for twelve years.",
+    "- I told you how Elsie married Gloria in a thunderstorm.",
+    "- Meanwhile, Norris was let out for good behaviour, and had spent every day inside thinking about Elsie.",
+    "- After that, Norris had it out with Elsie in the street, and threw a tray of barm cakes at her.",
+    "- And then Elsie stormed off from Norris, vanished at the end of the pier, and was given up for dead.",
+    "- Then Elsie's will turned up in a biscuit tin, and left the pub to her dear Gloria.",
+    "Gran: Black suits her.",
+  ]
+
+  expect roof.respond("is Elsie married?") == [
+    "Gran: Elsie isn't with anybody.",
+    "Gran: Elsie has been given up for dead.",
+    "Gran: You know all this.",
+    "- I told you how Elsie married Gloria in a thunderstorm.",
+    "- I told you how Elsie was given up for dead, after falling out with Norris.",
+    "- And as I told you, Gloria inherited the pub from Elsie.",
+  ]
+}
+
 // A twin roof shouts the number of the chart's scene instead, and has to end up knowing the same.
 fn Roof.expect_answer(edit self, shout: Str, answer: Answer) {
   var twin = copy self
@@ -708,6 +812,7 @@ test "she says what the chart does, and explains its scene as if you'd shouted t
     chart = Chart.of(roof.serial.story)
     for person in Person.all {
       roof.expect_answer("where is {person.called}?", chart.where_is(person))
+      roof.expect_answer("who is {person.called} with?", chart.who_is_with(person))
     }
 
     _ = roof.respond("wait")
@@ -718,7 +823,7 @@ test "he or she stands for a name just if who is he or she describes one person"
   var roof = evening(each(0..3)), named = 0, refused = 0
   for _ in 0..30 {
     for pronoun in ["he", "she"] {
-      for form in ["where is X?"] {
+      for form in ["where is X?", "who is X with?"] {
         var twin = copy roof
         expected: List<Text> = if roof.respond("who is {pronoun}?") is [description] {
           named += 1

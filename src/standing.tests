@@ -1,0 +1,45 @@
+import ./plot { Beat }
+
+fn between(beat: Beat, who: Person, whom: Person) -> Plot { Plot { beat, who, whom } }
+
+fn Report.as_said(self) -> (List<Text>, Scene?) {
+  (@facts.map(fact => fact.statement.sentence()), @scene)
+}
+
+test "a will only ends the couple that it's between" {
+  will = each(Beat.bequest, Beat.spiteful_will)
+  married: List<Plot> = [between(:wedding, :ken, :bev), between(:vanishing, :ken, :joyce)]
+  expect who_is_with(married + [between(will, :joyce, :ken)], :bev).as_said()
+    == (["Bev is married to Ken", "Ken has been given up for dead"], 0)
+  expect who_is_with(married + [between(will, :bev, :ken)], :bev).as_said()
+    == (["Bev isn't with anybody"], 2)
+}
+
+test "a will that ends no couple isn't why somebody is single" {
+  will = between(:bequest, :bev, :ken)
+  expect who_is_with([will], :bev).scene is none
+  expect who_is_with(
+    [between(:romance, :ken, :bev), between(:jilting, :ken, :bev), will],
+    :bev,
+  ).scene == 1
+}
+
+test "everybody who is gone is mentioned once, in the order named" {
+  aired = [
+    between(:wedding, :ken, :norris),
+    Plot { beat: :affair, who: :ken, whom: :norris, other: :audrey },
+    between(:arrest, :audrey, :joyce),
+    between(:exile, :ken, :joyce),
+    between(:vanishing, :norris, :joyce),
+  ]
+
+  sentences: List<Text> = [
+    "Ken is married to Norris",
+    "Ken is carrying on with Audrey",
+    "Ken has gone to Canada",
+    "Norris has been given up for dead",
+    "Audrey is in prison",
+  ]
+
+  expect who_is_with(aired, :ken).as_said() == (sentences, 1)
+}
