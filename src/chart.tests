@@ -1,6 +1,6 @@
 // The chart of how things stand that a viewer would keep by hand, by the rules in NOTES.md. It's
 // marked up as each scene airs, where the program searches back from the latest.
-import ./cast { Person }
+import ./cast { Person, Place }
 import ./plot { Plot }
 import ./story { Story }
 import ./wording
@@ -9,6 +9,8 @@ import ./wording
 pub data Entry { words: Text, scene: Size? = none }
 
 data Link { words: Text, other: Person, scene: Size }
+
+data Stake { holder: Person, scene: Size? }
 
 // The sentences of an answer, and the scene that should be explained after them.
 pub data Answer { sentences: List<Text>, scene: Size? }
@@ -20,6 +22,8 @@ pub type Chart {
   sweethearts: Map<Person, Link> = Map(),
   lovers: Map<Person, Link> = Map(),
   left_alone: Map<Person, Size> = Map(),
+  owners: Map<Place, Stake> = Map(),
+  partners: Map<Place, Stake> = Map(),
 }
 
 pub fn Chart.of(story: Story) -> Chart {
@@ -56,6 +60,24 @@ fn Chart.mark(edit self, plot: Plot) {
     }
     else => {}
   }
+
+  place = plot.place else return
+  match plot.beat {
+    :partnership | :fire =>
+      expect @owners.get_or_insert(place, Stake { holder: a, scene: none }).holder == a
+    :swindle | :bequest | :spiteful_will | :resurrection => @owners[place] = Stake {
+      holder: a,
+      scene: @scenes,
+    }
+    else => {}
+  }
+
+  if plot.beat == :partnership {
+    expect not @partners.has(place)
+    @partners[place] = Stake { holder: b, scene: @scenes }
+  }
+
+  if plot.beat == :swindle { expect @partners.swap_remove(place)?.holder == a }
 }
 
 fn Chart.couple(edit self, a: Person, words: Str, b: Person) {
@@ -105,6 +127,22 @@ fn Chart.links_of(self, person: Person) -> List<Link> {
   if @sweethearts.get(person) is some(link) { links.push(link) }
   if @lovers.get(person) is some(link) { links.push(link) }
   links
+}
+
+pub fn Chart.who_owns(self, place: Place) -> Answer {
+  owner = @owners.get(place)
+    else return Answer { sentences: ["They haven't shown who owns {place.called}"], scene: none }
+  owns: List<Text> = ["{owner.holder.called} owns {place.called}"]
+  partner = @partners.get(place)
+    else return Answer { sentences: owns + @absences([owner.holder]), scene: owner.scene }
+
+  // A business doesn't change hands while it has a partner.
+  expect (owner.scene else 0) < (partner.scene else 0)
+  shares: List<Text> = ["{partner.holder.called} is a partner at {place.called}"]
+  Answer {
+    sentences: owns + shares + @absences([owner.holder, partner.holder]),
+    scene: partner.scene,
+  }
 }
 
 fn Chart.absences(self, named: [Person]) -> List<Text> {

@@ -1,7 +1,7 @@
 // Reads a line that the player typed.
 import unicode
 import ./aerial { Way }
-import ./cast { Person, Sex }
+import ./cast { Person, Place, Sex }
 import ./mention { Mention }
 import ./phrase
 import ./plot { Beat }
@@ -16,6 +16,7 @@ pub type Command =
   | ask_about_scene(number: Int)
   | where_is(Mention)
   | who_is_with(Mention)
+  | who_owns(Place)
   | what_else
   | what_next
   | who_is(Person)
@@ -66,12 +67,14 @@ pub fn parse(line: Str) -> Command {
 // A question about how things stand has to be in just these words, since "why is Ken in prison?"
 // and "who is Ken angry with?" are about scenes.
 fn parse_standing(words: [Text]) -> Command? {
-  match words.filter(word => word is not "now" | "still") {
+  kept = words.filter(word => word is not "now" | "still")
+  match kept {
     ["where", "is" | "s", name]
       | ["is" | "s", name, "dead" | "alive"]
       | ["is" | "s", name, "in", "prison"] => :where_is(try one_person(name))
     ["who", "is" | "s", name, "with"] | ["is" | "s", name, "married" | "single"] =>
       :who_is_with(try one_person(name))
+    ["who", "owns", ..] | ["whose", "is" | "s", ..] => :who_owns(try business(kept[2..]))
     else => none
   }
 }
@@ -79,6 +82,13 @@ fn parse_standing(words: [Text]) -> Command? {
 fn one_person(word: Str) -> Mention? {
   if Sex.all.first_where(sex => sex.he == word) is some(sex) { return :pronoun(sex) }
   :name(try Person.from_name(word))
+}
+
+// "The knicker factory" is also just "the factory".
+fn business(words: [Text]) -> Place? {
+  try Place.all.first_where(
+    place => words == words_of(place.called) or words == words_of("the {place.word}")
+  )
 }
 
 // Whether the word is "will" as in "what will happen?", and not as in "Ken's will".

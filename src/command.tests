@@ -223,6 +223,15 @@ test "now, still and 's change nothing in a question about how things stand" {
   }
 }
 
+test "a business goes by its whole name, or by its word" {
+  place = each(Place.all)
+  name = each(Text(place.called), "the {place.word}")
+  form = each("who owns X?", "who still owns X?", "whose is X now?", "Whose's X, Gran?")
+  expect parse(form.replace("X", name)) == :who_owns(place)
+}
+
+expect parse("who owns the café?") == :who_owns(:cafe)
+
 test "a question that only comes close is still about a scene" {
   line = each(
     "why is Ken in prison?",
@@ -235,6 +244,9 @@ test "a question that only comes close is still about a scene" {
     "who is Ken angry with?",
     "is Ken married to Bev?",
     "are they married?",
+    "who owns the ferret?",
+    "who owns the pub and the cafe?",
+    "who owned the pub?",
   )
 
   expect (line, parse(line) is :ask(_)) == (line, true)

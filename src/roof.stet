@@ -172,6 +172,8 @@ fn reply(story: Story, edit memory: Memory, order: Command) -> List<Text> {
       person = subject.person_meant(story, memory, mention) else return [cats_mother]
       gran.give_report(story, edit memory, standing.who_is_with(story.plots(), person))
     }
+    :who_owns(place) =>
+      gran.give_report(story, edit memory, standing.who_owns(story.plots(), place))
     :what_next => ["Gran: I've read ahead, and wild horses wouldn't drag it out of me."]
     :who_is(person) => ["Gran: {gran.describe(person)}"]
     :who_is_pronoun(sex) => match subject.people_meant(story, memory, sex) {

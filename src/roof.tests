@@ -1,5 +1,5 @@
 import ./aerial { Picture }
-import ./cast { Sex }
+import ./cast { Place, Sex }
 import ./chart { Answer, Chart }
 import ./ledger { Ledger, without_introductions }
 import ./plot { Beat }
@@ -98,6 +98,7 @@ fn Roof.charted(self, order: Command) -> Answer? {
       Chart.of(story).where_is(try subject.person_meant(story, @memory, mention))
     :who_is_with(mention) =>
       Chart.of(story).who_is_with(try subject.person_meant(story, @memory, mention))
+    :who_owns(place) => Chart.of(story).who_owns(place)
     else => none
   }
 }
@@ -155,7 +156,7 @@ test "an evening agrees with the ledger, whatever the seed" (seed: Int) {
 }
 
 const standing_shouts: List<Text> = [
-  "is he dead?", "where is Bev?", "who is she with?", "is Ken single?",
+  "is he dead?", "where is Bev?", "who is she with?", "is Ken single?", "who owns the pub?",
 ]
 
 test "hearing how things stand tells you no scene but those in the recap" {
@@ -797,6 +798,28 @@ test "a marriage outlasts a vanishing, but not the will" {
   ]
 }
 
+test "the garage gets an owner and a partner, and then changes hands" {
+  var roof = evening(0)
+  expect roof.respond("who owns the garage?") == ["Gran: They haven't shown who owns the garage."]
+
+  _ = roof.respond("wait")
+  expect roof.respond("who owns the garage?") == [
+    "Gran: Audrey owns the garage.",
+    "Gran: Elsie is a partner at the garage.",
+    "Gran: There's no more to tell than this.",
+    "- You saw how Audrey made Elsie a partner at the garage.",
+  ]
+
+  _ = roof.respond("wait")
+  expect roof.respond("whose is the garage now?") == [
+    "Gran: Elsie owns the garage.",
+    "Gran: You've only missed one thing.",
+    "- You saw how Audrey made Elsie a partner at the garage.",
+    "- Then Elsie got Audrey to sign the garage away, by passing the deeds off as a petition.",
+    "Gran: It's the eyes. Too close together.",
+  ]
+}
+
 // A twin roof shouts the number of the chart's scene instead, and has to end up knowing the same.
 fn Roof.expect_answer(edit self, shout: Str, answer: Answer) {
   var twin = copy self
@@ -813,6 +836,10 @@ test "she says what the chart does, and explains its scene as if you'd shouted t
     for person in Person.all {
       roof.expect_answer("where is {person.called}?", chart.where_is(person))
       roof.expect_answer("who is {person.called} with?", chart.who_is_with(person))
+    }
+
+    for place in Place.all {
+      roof.expect_answer("who owns {place.called}?", chart.who_owns(place))
     }
 
     _ = roof.respond("wait")

@@ -1,7 +1,7 @@
 // How things stand, as a viewer can tell. It's worked out from the plots that have aired, in the
 // order of the broadcast, and never from the writers' Street, which knows of secret affairs.
 import ./bond { Bond }
-import ./cast { Person }
+import ./cast { Person, Place }
 import ./plot { Plot }
 import ./wording
 
@@ -10,7 +10,13 @@ pub type Scene = Size
 
 pub type Whereabouts = never_left | gone_to(Text) | in_prison | presumed_dead | in_hiding | back
 
-pub type Statement = located(Person, Whereabouts) | joined(Person, Bond, Person) | single(Person)
+pub type Statement =
+  | located(Person, Whereabouts)
+  | joined(Person, Bond, Person)
+  | single(Person)
+  | owner(Person, Place)
+  | partner(Person, Place)
+  | owner_not_shown(Place)
 
 // Its scene is the one that last made it true.
 pub data Fact { statement: Statement, scene: Scene? = none }
@@ -35,6 +41,13 @@ pub fn who_is_with(aired: [Plot], person: Person) -> Report {
     })
   }
 
+  with_absences(aired, facts)
+}
+
+pub fn who_owns(aired: [Plot], place: Place) -> Report {
+  owner = owner_of(aired, place) else Fact { statement: :owner_not_shown(place) }
+  var facts: List<Fact> = [owner]
+  if partner_at(aired, place) is some(partner) { facts.push(partner) }
   with_absences(aired, facts)
 }
 
@@ -88,11 +101,35 @@ fn last_spell(aired: [Plot], person: Person, bond: Bond, other: Person) -> Spell
   Spell { bond, other, began, ended: lasted.map(scenes => began + scenes) }
 }
 
+fn owner_of(aired: [Plot], place: Place) -> Fact? {
+  shown = try aired.find_last_where(plot => shows_owner(plot, place))
+  scene = aired.find_last_where(plot => changes_hands(plot, place))
+  Fact { statement: :owner(aired[shown].who, place), scene }
+}
+
+// In each such plot, the owner is its `who`.
+fn shows_owner(plot: Plot, place: Place) -> Bool {
+  changes_hands(plot, place) or (plot.place == place and plot.beat is :partnership | :fire)
+}
+
+fn changes_hands(plot: Plot, place: Place) -> Bool {
+  plot.place == place and plot.beat is :swindle | :bequest | :spiteful_will | :resurrection
+}
+
+fn partner_at(aired: [Plot], place: Place) -> Fact? {
+  scene =
+    try aired.find_last_where(plot => plot.place == place and plot.beat is :partnership | :swindle)
+  if aired[scene].beat == :swindle { return none }
+  partner = aired[scene].whom else panic("a partnership has a partner")
+  Fact { statement: :partner(partner, place), scene }
+}
+
 // In the order that its sentence names them.
 fn Statement.people(self) -> List<Person> {
   match self {
-    :located(person, _) | :single(person) => [person]
+    :located(person, _) | :single(person) | :owner(person, _) | :partner(person, _) => [person]
     :joined(person, _, other) => [person, other]
+    :owner_not_shown(_) => []
   }
 }
 
@@ -101,6 +138,9 @@ pub fn Statement.sentence(self) -> Text {
     :located(person, whereabouts) => "{person.called} {whereabouts.words()}"
     :joined(person, bond, other) => "{person.called} {bond.words} {other.called}"
     :single(person) => "{person.called} isn't with anybody"
+    :owner(person, place) => "{person.called} owns {place.called}"
+    :partner(person, place) => "{person.called} is a partner at {place.called}"
+    :owner_not_shown(place) => "They haven't shown who owns {place.called}"
   }
 }
 

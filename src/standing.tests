@@ -43,3 +43,17 @@ test "everybody who is gone is mentioned once, in the order named" {
 
   expect who_is_with(aired, :ken).as_said() == (sentences, 1)
 }
+
+test "an owner's scene is the last change of hands, and not a later fire" {
+  fire = Plot { beat: :fire, who: :ken, place: :cafe }
+  swindle = Plot { beat: :swindle, who: :ken, whom: :bev, place: :cafe }
+  expect who_owns([fire], :cafe).as_said() == (["Ken owns the cafe"], none)
+  expect who_owns([swindle, fire], :cafe).as_said() == (["Ken owns the cafe"], 0)
+  expect who_owns([swindle, fire], :salon).as_said()
+    == (["They haven't shown who owns the salon"], none)
+}
+
+test "she says that an owner is gone, even with no scene to explain" {
+  aired = [Plot { beat: :fire, who: :ken, place: :cafe }, between(:arrest, :ken, :bev)]
+  expect who_owns(aired, :cafe).as_said() == (["Ken owns the cafe", "Ken is in prison"], none)
+}
