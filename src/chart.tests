@@ -148,3 +148,27 @@ pub fn Chart.who_owns(self, place: Place) -> Answer {
 fn Chart.absences(self, named: [Person]) -> List<Text> {
   named.filter_map(person => "{person.called} {(try @gone.get(person)).words}")
 }
+
+// Each entry here is a whole sentence.
+pub fn Chart.whole_street(self) -> List<Entry> {
+  gone = @gone.map((person, entry) => Entry { ..entry, words: "{person.called} {entry.words}" })
+  var pairs = List<Entry>(), done = Set<Person>()
+  for person in Person.all.sorted_by(person => person.called) {
+    for link in @links_of(person).filter(link => not done.has(link.other)) {
+      pairs.push(Entry {
+        words: "{person.called} {link.words} {link.other.called}",
+        scene: link.scene,
+      })
+    }
+
+    done.add(person)
+  }
+
+  stakes = @owners.map((place, stake) => stake.entry("owns", place))
+    + @partners.map((place, stake) => stake.entry("is a partner at", place))
+  [gone, pairs, stakes].flat_map(group => group.sorted_by(entry => entry.words))
+}
+
+fn Stake.entry(self, words: Str, place: Place) -> Entry {
+  Entry { words: "{@holder.called} {words} {place.called}", scene: @scene }
+}

@@ -17,6 +17,7 @@ pub type Command =
   | where_is(Mention)
   | who_is_with(Mention)
   | who_owns(Place)
+  | how_things_stand
   | what_else
   | what_next
   | who_is(Person)
@@ -75,6 +76,7 @@ fn parse_standing(words: [Text]) -> Command? {
     ["who", "is" | "s", name, "with"] | ["is" | "s", name, "married" | "single"] =>
       :who_is_with(try one_person(name))
     ["who", "owns", ..] | ["whose", "is" | "s", ..] => :who_owns(try business(kept[2..]))
+    ["how", "do", "things", "stand"] => :how_things_stand
     else => none
   }
 }

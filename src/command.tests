@@ -231,6 +231,7 @@ test "a business goes by its whole name, or by its word" {
 }
 
 expect parse("who owns the café?") == :who_owns(:cafe)
+expect parse("Gran, how do things stand now?") == :how_things_stand
 
 test "a question that only comes close is still about a scene" {
   line = each(
@@ -247,6 +248,7 @@ test "a question that only comes close is still about a scene" {
     "who owns the ferret?",
     "who owns the pub and the cafe?",
     "who owned the pub?",
+    "how do things stand with Ken?",
   )
 
   expect (line, parse(line) is :ask(_)) == (line, true)

@@ -3,7 +3,7 @@ import ./cast { Person }
 import ./plot { Plot }
 import ./recap { Memory, Source, Step, recap }
 import ./said { an_aside_changes_nothing, are_words_for, reads_as, says }
-import ./standing { Report }
+import ./standing { Fact, Report }
 import ./story { EventId, Story }
 import ./wording
 
@@ -27,6 +27,22 @@ pub fn give_report(story: Story, edit memory: Memory, report: Report) -> List<Te
   sentences = report.facts.map(fact => "Gran: {fact.statement.sentence()}.")
   scene = report.scene else return sentences
   sentences + explain(story, edit memory, story.broadcast[scene])
+}
+
+// This isn't a recap, and tells you no scene.
+pub fn list_facts(story: Story, memory: Memory, facts: [Fact]) -> List<Text> {
+  heading: List<Text> = ["Gran: Here's how things stand."]
+  heading + facts.map(fact => listed(story, memory, fact))
+}
+
+fn listed(story: Story, memory: Memory, fact: Fact) -> Text {
+  sentence = fact.statement.sentence()
+  scene = fact.scene else return "- {sentence}."
+  if memory.known.has(story.broadcast[scene]) {
+    "- {sentence} (scene {scene + 1})."
+  } else {
+    "- {sentence} (ask me about scene {scene + 1})."
+  }
 }
 
 // Shouts up the recap of an event, a line for each step, and you remember it.

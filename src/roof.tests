@@ -820,6 +820,134 @@ test "the garage gets an owner and a partner, and then changes hands" {
   ]
 }
 
+test "the whole street says which of its scenes you've been told" {
+  var roof = evening(2)
+  _ = roof.respond("wait")
+  expect roof.respond("how do things stand?") == [
+    "Gran: Here's how things stand.",
+    "- Derek has been given up for dead (ask me about scene 61).",
+    "- Ken has been given up for dead (ask me about scene 64).",
+    "- Derek is courting Joyce (ask me about scene 56).",
+    "- Gloria is married to Ken (ask me about scene 42).",
+    "- Elsie owns the garage.",
+    "- Frank owns the cafe (ask me about scene 49).",
+    "- Gloria owns the salon (ask me about scene 15).",
+  ]
+
+  expect roof.respond("who owns the garage?") == ["Gran: Elsie owns the garage."]
+
+  expect roof.respond("scene 64") == [
+    "Gran: Right, listen.",
+    "- To begin with, Ken pulled Bev out of the canal, and ruined a good coat doing it.",
+    "- Then Bev came to trust Ken, and let on that she has been dipping into the roof fund.",
+    "- So Ken went and repeated what Bev had confided, out loud, at the harvest supper.",
+    "- You saw how Bev threw a tray of barm cakes at Ken.",
+    "- After that, Ken stormed off from Bev, vanished on the moors, and was given up for dead.",
+    "Gran: They did a lovely buffet.",
+  ]
+
+  expect roof.respond("how do things stand?") == [
+    "Gran: Here's how things stand.",
+    "- Derek has been given up for dead (ask me about scene 61).",
+    "- Ken has been given up for dead (scene 64).",
+    "- Derek is courting Joyce (ask me about scene 56).",
+    "- Gloria is married to Ken (ask me about scene 42).",
+    "- Elsie owns the garage.",
+    "- Frank owns the cafe (ask me about scene 49).",
+    "- Gloria owns the salon (ask me about scene 15).",
+  ]
+}
+
+test "Clive is away, and still has a sweetheart and a lover" {
+  var roof = evening(16)
+  _ = roof.respond("wait")
+  expect roof.respond("how do things stand?") == [
+    "Gran: Here's how things stand.",
+    "- Clive has gone to Torquay (ask me about scene 170).",
+    "- Hassan is alive, and in hiding (ask me about scene 175).",
+    "- Audrey is carrying on with Clive (ask me about scene 174).",
+    "- Clive is courting Meena (ask me about scene 158).",
+    "- Derek owns the bookie's (ask me about scene 149).",
+    "- Frank owns the knicker factory.",
+    "- Gloria owns the garage (ask me about scene 81).",
+    "- Joyce owns the chippy (ask me about scene 139).",
+    "- Norris owns the cafe (ask me about scene 128).",
+  ]
+
+  expect roof.respond("who owns the knicker factory?") == ["Gran: Frank owns the knicker factory."]
+
+  expect roof.respond("who is Meena with?") == [
+    "Gran: Meena is courting Clive.",
+    "Gran: Clive has gone to Torquay.",
+    "Gran: You've only missed one thing.",
+    "- To begin with, Clive (him with the pigeons) and Meena (her on the motorbike) fell for each other at the bus stop, in front of everybody.",
+    "Gran: I gave it a month.",
+  ]
+}
+
+test "he is Ken, until there are two men on the screen" {
+  var roof = evening(2)
+  expect roof.respond("where is she?") == ["Gran: Bev is in the street."]
+
+  expect roof.respond("who is he with?") == [
+    "Gran: Ken is married to Gloria.",
+    "Gran: Ooh, you are behind.",
+    "- To begin with, Hassan (lovely forearms) and Ken fell for each other behind the allotments, in front of everybody.",
+    "- Then Ken was carrying on with Gloria, when Hassan thought he was at night school.",
+    "- So Hassan found a receipt for two scampi in Ken's coat.",
+    "- Next thing, Hassan caught Ken with Gloria (did a season on the cruise ships) in the airing cupboard, and those two went off together.",
+    "- After that, Ken married Gloria on Christmas Day, and for once nobody burst in.",
+    "Gran: I wore a hat for it.",
+  ]
+
+  _ = roof.respond("left")
+  _ = roof.respond("left")
+  expect roof.respond("who is he?")
+    == ["Gran: Hassan: lovely forearms.", "Gran: Frank: used to be a wrestler."]
+
+  expect roof.respond("is he single?") == ["Gran: Who's that, the cat's mother? Give me a name."]
+
+  expect roof.respond("where is she?") == [
+    "Gran: Elsie is back in the street.",
+    "Gran: Right, listen.",
+    "- To begin with, Norris (sucks mints) lent Elsie every penny he had, for an ostrich farm.",
+    "- Then Elsie did a moonlight flit to Benidorm, and took Norris's money with her.",
+    "- So Elsie came back, bold as brass, with a completely different face, and walked straight into Norris.",
+    "Gran: They always come back.",
+  ]
+}
+
+test "the help and the opening give the questions, just before the cast" {
+  var roof = Roof.new(2)
+  for lines in [roof.climb_up(), roof.respond("help")] {
+    cast = lines.find_where(line => line.starts_with("cast, ")) else panic("it has a cast line")
+    expect lines[cast - 1]
+      == "how do things stand? where is Ken? who is Ken with? who owns the pub?"
+  }
+}
+
+test "the whole street is the chart's, and takes no time and tells you nothing" {
+  var roof = Roof.new(each(0..6)), ledger = Ledger {}
+  welcome = roof.climb_up()
+  ledger.read(roof.serial.story, welcome, none)
+  for _ in 0..60 {
+    story = roof.serial.story
+    var expected: List<Text> = ["Gran: Here's how things stand."]
+    for entry in Chart.of(story).whole_street() {
+      expected.push(match entry.scene {
+        none => "- {entry.words}."
+        some(number) if ledger.known.has(story.broadcast[number - 1]) =>
+          "- {entry.words} (scene {number})."
+        some(number) => "- {entry.words} (ask me about scene {number})."
+      })
+    }
+
+    expect roof.respond("how do things stand?") == expected
+    expect roof.memory.known == ledger.known and roof.serial.story == story
+    for shout in ["why?", "wait"] { _ = roof.respond_on_record(shout, edit ledger) }
+  }
+}
+
 // A twin roof shouts the number of the chart's scene instead, and has to end up knowing the same.
 fn Roof.expect_answer(edit self, shout: Str, answer: Answer) {
   var twin = copy self

@@ -30,26 +30,27 @@ pub fn where_is(aired: [Plot], person: Person) -> Report {
 }
 
 pub fn who_is_with(aired: [Plot], person: Person) -> Report {
-  spells = spells_of(aired, person)
-  current = spells.filter(spell => spell.ended is none)
-  facts: List<Fact> = if current.is_empty() {
-    [Fact { statement: :single(person), scene: spells.filter_map(spell => spell.ended).max() }]
-  } else {
-    current.map(spell => Fact {
-      statement: :joined(person, spell.bond, spell.other),
-      scene: spell.began,
-    })
-  }
-
-  with_absences(aired, facts)
+  bonds = bonds_of(aired, person)
+  if not bonds.is_empty() { return with_absences(aired, bonds) }
+  scene = spells_of(aired, person).filter_map(spell => spell.ended).max()
+  with_absences(aired, [Fact { statement: :single(person), scene }])
 }
 
 pub fn who_owns(aired: [Plot], place: Place) -> Report {
-  owner = owner_of(aired, place) else Fact { statement: :owner_not_shown(place) }
-  var facts: List<Fact> = [owner]
-  if partner_at(aired, place) is some(partner) { facts.push(partner) }
-  with_absences(aired, facts)
+  stakes = stakes_in(aired, place)
+  if not stakes.is_empty() { return with_absences(aired, stakes) }
+  with_absences(aired, [Fact { statement: :owner_not_shown(place) }])
 }
+
+pub fn whole_street(aired: [Plot]) -> List<Fact> {
+  pairs = Person.all
+    .flat_map(person => bonds_of(aired, person))
+    .filter(fact => fact.statement is :joined(first, _, second) and first.called < second.called)
+  stakes = Place.all.flat_map(place => stakes_in(aired, place))
+  alphabetical(absences(aired, Person.all)) + alphabetical(pairs) + alphabetical(stakes)
+}
+
+fn alphabetical(facts: [Fact]) -> List<Fact> { facts.sorted_by(fact => fact.statement.sentence()) }
 
 // Adds where each person named is, if they're gone. That doesn't affect the scene to explain.
 fn with_absences(aired: [Plot], facts: [Fact]) -> Report {
@@ -87,6 +88,12 @@ fn move_in(plot: Plot, person: Person) -> Whereabouts? {
   }
 }
 
+fn bonds_of(aired: [Plot], person: Person) -> List<Fact> {
+  spells_of(aired, person)
+    .filter(spell => spell.ended is none)
+    .map(spell => Fact { statement: :joined(person, spell.bond, spell.other), scene: spell.began })
+}
+
 // The latest time that somebody had this bond with this other person.
 data Spell { bond: Bond, other: Person, began: Scene, ended: Scene? }
 
@@ -99,6 +106,13 @@ fn last_spell(aired: [Plot], person: Person, bond: Bond, other: Person) -> Spell
   began = try aired.find_last_where(plot => bond.begins_in(plot, person, other))
   lasted = aired[began..].find_where(plot => bond.ends_in(plot, person, other))
   Spell { bond, other, began, ended: lasted.map(scenes => began + scenes) }
+}
+
+fn stakes_in(aired: [Plot], place: Place) -> List<Fact> {
+  var stakes = List<Fact>()
+  if owner_of(aired, place) is some(owner) { stakes.push(owner) }
+  if partner_at(aired, place) is some(partner) { stakes.push(partner) }
+  stakes
 }
 
 fn owner_of(aired: [Plot], place: Place) -> Fact? {
