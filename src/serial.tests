@@ -1,4 +1,6 @@
 import ./anger
+import ./bond { Bond }
+import ./standing { Statement }
 import ./wording
 
 fn serial_after(seed: Int, scenes: Int) -> Serial {
@@ -150,5 +152,48 @@ test "whoever holds a grudge has been shown to be angry" {
       expect anger.shown_in(serial.story.event(end.causes[0]).plot).has(grudge)
       expect not anger.has_blown_over(serial.story, grudge, since: end.causes[0])
     }
+  }
+}
+
+// What the writers' own books say, but for a secret that they're still keeping. They don't note
+// where somebody has gone to.
+fn LooseEnd.as_a_viewer_knows_it(self) -> List<Statement> {
+  (who, whom, is_secret) = (@thread.who, @thread.whom, @secret is not none)
+  match @thread.tie {
+    :away => [:located(who, :gone_to(""))]
+    :jailed => [:located(who, :in_prison)]
+    :missing | :mourned => [:located(who, :presumed_dead)]
+    :in_hiding => [:located(who, if is_secret { :presumed_dead } else { :in_hiding })]
+    :courting => [pair(who, :courting, whom)]
+    :married => [pair(who, :married, whom)]
+    :cheating => {
+      couple = pair(who, if @past.has(:wedding) { :married } else { :courting }, whom)
+      lover = @thread.other else panic("an affair has a lover")
+      if is_secret { [couple] } else { [couple, pair(who, :affair, lover)] }
+    }
+    :partners => [:partner(whom, @thread.place else panic("partners have a business"))]
+    else => []
+  }
+}
+
+fn pair(a: Person, bond: Bond, b: Person) -> Statement {
+  if a.called < b.called { :joined(a, bond, b) } else { :joined(b, bond, a) }
+}
+
+test "how things stand is what the writers have in their books, but for their secrets" {
+  var serial = Serial.new(random.new(each(0..8)))
+  for _ in 0..500 {
+    _ = serial.advance()
+    var said = List<Text>()
+    for fact in standing.whole_street(serial.story.plots()) {
+      match fact.statement {
+        :owner(person, place) => expect serial.street.owners[place] == person
+        :located(person, :gone_to(_)) => said.push("{person.called} has gone to ")
+        else => said.push(fact.statement.sentence())
+      }
+    }
+
+    in_books = serial.street.loose_ends.flat_map(end => end.as_a_viewer_knows_it())
+    expect said.sorted() == in_books.map(statement => statement.sentence()).sorted()
   }
 }
