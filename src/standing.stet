@@ -3,6 +3,7 @@
 import ./bond { Bond }
 import ./cast { Person, Place }
 import ./plot { Plot }
+import ./truth { has_lasted, is_true }
 import ./wording
 
 // A position in the broadcast, which is one less than the scene's number.
@@ -24,36 +25,119 @@ pub data Fact { statement: Statement, scene: Scene? = none }
 // What Gran says, and the scene that she then explains.
 pub data Report { facts: List<Fact>, scene: Scene? }
 
+pub spec fn Report.is_true_of(self, aired: [Plot]) -> Bool {
+  (every fact in @facts { is_true(fact, aired) })
+    and (@scene is none or any fact in @facts { fact.scene == @scene })
+}
+
 pub fn where_is(aired: [Plot], person: Person) -> Report {
+  claim result.facts is [fact]
+    and is_true(fact, aired)
+    and result.scene == fact.scene
+    and fact.statement is :located(named, _)
+    and named == person
+
   fact = location_of(aired, person)
   Report { facts: [fact], scene: fact.scene }
 }
 
 pub fn who_is_with(aired: [Plot], person: Person) -> Report {
+  claim result.is_true_of(aired)
+
+  // It begins with the person that you asked about, and leaves out nobody that they're with.
+  claim result.facts.first()?.statement is some(:single(named) | :joined(named, _, _))
+    and named == person
+  claim every bond: Bond, other: Person, scene: Scene {
+    if has_lasted(aired, person, bond, other, scene) {
+      result.facts.has(Fact { statement: :joined(person, bond, other), scene })
+    }
+  }
+
   bonds = bonds_of(aired, person)
   if not bonds.is_empty() { return with_absences(aired, bonds) }
+
+  prove every bond: Bond, other: Person, since: Scene {
+    not bonds.has(Fact { statement: :joined(person, bond, other), scene: since })
+      and not has_lasted(aired, person, bond, other, since)
+  }
+
   scene = spells_of(aired, person).filter_map(spell => spell.ended).max()
   with_absences(aired, [Fact { statement: :single(person), scene }])
 }
 
 pub fn who_owns(aired: [Plot], place: Place) -> Report {
+  claim result.is_true_of(aired)
+
+  // It begins with the business that you asked about, and leaves out no partner.
+  claim result.facts.first()?.statement is some(:owner(_, named) | :owner_not_shown(named))
+    and named == place
+  claim every fact: Fact {
+    if fact.statement is :partner(_, named) and named == place and is_true(fact, aired) {
+      result.facts.has(fact)
+    }
+  }
+
   stakes = stakes_in(aired, place)
   if not stakes.is_empty() { return with_absences(aired, stakes) }
   with_absences(aired, [Fact { statement: :owner_not_shown(place) }])
 }
 
 pub fn whole_street(aired: [Plot]) -> List<Fact> {
-  pairs = Person.all
-    .flat_map(person => bonds_of(aired, person))
-    .filter(fact => fact.statement is :joined(first, _, second) and first.called < second.called)
-  stakes = Place.all.flat_map(place => stakes_in(aired, place))
-  alphabetical(absences(aired, Person.all)) + alphabetical(pairs) + alphabetical(stakes)
+  claim every fact: Fact {
+    result.has(fact) == (is_true(fact, aired) and is_worth_listing(fact.statement))
+  }
+
+  alphabetical(absences(aired, Person.all))
+    + alphabetical(all_pairs(aired))
+    + alphabetical(all_stakes(aired))
 }
 
-fn alphabetical(facts: [Fact]) -> List<Fact> { facts.sorted_by(fact => fact.statement.sentence()) }
+// Each comes once, under the name that's first in the alphabet.
+fn all_pairs(aired: [Plot]) -> List<Fact> {
+  claim every fact: Fact {
+    result.has(fact)
+      == (fact.statement is :joined(first, _, second)
+        and first.called < second.called
+        and is_true(fact, aired))
+  }
+
+  Person.all
+    .flat_map(person => bonds_of(aired, person))
+    .filter(fact => fact.statement is :joined(first, _, second) and first.called < second.called)
+}
+
+fn all_stakes(aired: [Plot]) -> List<Fact> {
+  claim every fact: Fact {
+    result.has(fact) == (fact.statement is :owner(_, _) | :partner(_, _) and is_true(fact, aired))
+  }
+
+  Place.all.flat_map(place => stakes_in(aired, place))
+}
+
+spec fn is_worth_listing(statement: Statement) -> Bool {
+  match statement {
+    :located(_, whereabouts) => whereabouts is not :never_left | :back
+    :joined(first, _, second) => first.called < second.called
+    :owner(_, _) | :partner(_, _) => true
+    :single(_) | :owner_not_shown(_) => false
+  }
+}
+
+fn alphabetical(facts: [Fact]) -> List<Fact> {
+  claim every fact: Fact { result.has(fact) == facts.has(fact) }
+
+  facts.sorted_by(fact => fact.statement.sentence())
+}
 
 // Adds where each person named is, if they're gone. That doesn't affect the scene to explain.
 fn with_absences(aired: [Plot], facts: [Fact]) -> Report {
+  claim result.facts.size >= facts.size and result.facts[..facts.size] == facts
+  claim every fact in result.facts { facts.has(fact) or is_true(fact, aired) }
+  claim result.scene is none or any fact in facts { fact.scene == result.scene }
+  claim every fact in facts {
+    if fact.scene is some(scene) { result.scene is some(latest) and scene <= latest }
+  }
+
   var named = List<Person>()
   for person in facts.flat_map(fact => fact.statement.people()) { named.push_unique(person) }
   Report {
@@ -63,12 +147,25 @@ fn with_absences(aired: [Plot], facts: [Fact]) -> Report {
 }
 
 fn absences(aired: [Plot], people: [Person]) -> List<Fact> {
+  claim every fact: Fact {
+    result.has(fact)
+      == (fact.statement is :located(person, whereabouts)
+        and people.has(person)
+        and whereabouts is not :never_left | :back
+        and is_true(fact, aired))
+  }
+
   people
     .map(person => location_of(aired, person))
     .filter(fact => fact.statement is not :located(_, :never_left | :back))
 }
 
 fn location_of(aired: [Plot], person: Person) -> Fact {
+  claim every fact: Fact {
+    (fact == result)
+      == (fact.statement is :located(named, _) and named == person and is_true(fact, aired))
+  }
+
   scene = aired.find_last_where(plot => move_in(plot, person) is not none)
     else return Fact { statement: :located(person, :never_left) }
   whereabouts = move_in(aired[scene], person) else panic("the scene has a move")
@@ -76,7 +173,7 @@ fn location_of(aired: [Plot], person: Person) -> Fact {
 }
 
 // Where the plot leaves the person, if it changes that.
-fn move_in(plot: Plot, person: Person) -> Whereabouts? {
+pub fn move_in(plot: Plot, person: Person) -> Whereabouts? {
   if plot.who != person { return none }
   match plot.beat {
     :absconding | :exile => :gone_to(wording.detail(plot))
@@ -89,26 +186,68 @@ fn move_in(plot: Plot, person: Person) -> Whereabouts? {
 }
 
 fn bonds_of(aired: [Plot], person: Person) -> List<Fact> {
-  spells_of(aired, person)
+  claim every fact: Fact {
+    result.has(fact)
+      == (fact.statement is :joined(named, _, _) and named == person and is_true(fact, aired))
+  }
+
+  spells = spells_of(aired, person)
+  bonds = spells
     .filter(spell => spell.ended is none)
     .map(spell => Fact { statement: :joined(person, spell.bond, spell.other), scene: spell.began })
+
+  prove every bond: Bond, other: Person, scene: Scene {
+    if has_lasted(aired, person, bond, other, scene) {
+      spells.has(Spell { bond, other, began: scene, ended: none })
+        and bonds.has(Fact { statement: :joined(person, bond, other), scene })
+    }
+  }
+
+  bonds
 }
 
 // The latest time that somebody had this bond with this other person.
 data Spell { bond: Bond, other: Person, began: Scene, ended: Scene? }
 
 fn spells_of(aired: [Plot], person: Person) -> List<Spell> {
+  claim every spell in result {
+    if spell.ended is some(scene) { scene < aired.size }
+  }
+
+  claim every bond: Bond, other: Person, scene: Scene {
+    has_lasted(aired, person, bond, other, scene)
+      == result.has(Spell { bond, other, began: scene, ended: none })
+  }
+
   Bond.all.flat_map(bond => Person.all.filter_map(other => last_spell(aired, person, bond, other)))
 }
 
 // It's the first ending that counts, since a will may name somebody who is already an ex.
 fn last_spell(aired: [Plot], person: Person, bond: Bond, other: Person) -> Spell? {
+  claim if result is some(spell) {
+    spell.bond == bond
+      and spell.other == other
+      and (if spell.ended is some(scene) { scene < aired.size })
+  }
+
+  claim every scene: Scene {
+    has_lasted(aired, person, bond, other, scene)
+      == (result == Spell { bond, other, began: scene, ended: none })
+  }
+
   began = try aired.find_last_where(plot => bond.begins_in(plot, person, other))
-  lasted = aired[began..].find_where(plot => bond.ends_in(plot, person, other))
-  Spell { bond, other, began, ended: lasted.map(scenes => began + scenes) }
+  lasted = aired[began + 1..].find_where(plot => bond.ends_in(plot, person, other))
+  Spell { bond, other, began, ended: lasted.map(scenes => began + 1 + scenes) }
 }
 
 fn stakes_in(aired: [Plot], place: Place) -> List<Fact> {
+  claim every fact: Fact {
+    result.has(fact)
+      == (fact.statement is :owner(_, named) | :partner(_, named)
+        and named == place
+        and is_true(fact, aired))
+  }
+
   var stakes = List<Fact>()
   if owner_of(aired, place) is some(owner) { stakes.push(owner) }
   if partner_at(aired, place) is some(partner) { stakes.push(partner) }
@@ -122,11 +261,11 @@ fn owner_of(aired: [Plot], place: Place) -> Fact? {
 }
 
 // In each such plot, the owner is its `who`.
-fn shows_owner(plot: Plot, place: Place) -> Bool {
+pub fn shows_owner(plot: Plot, place: Place) -> Bool {
   changes_hands(plot, place) or (plot.place == place and plot.beat is :partnership | :fire)
 }
 
-fn changes_hands(plot: Plot, place: Place) -> Bool {
+pub fn changes_hands(plot: Plot, place: Place) -> Bool {
   plot.place == place and plot.beat is :swindle | :bequest | :spiteful_will | :resurrection
 }
 
