@@ -5,6 +5,7 @@ import ./recap { Memory, Source, Step, recap }
 import ./said { an_aside_changes_nothing, are_words_for, reads_as, says }
 import ./standing { Fact, Report }
 import ./story { EventId, Story }
+import ./truth { is_true }
 import ./wording
 
 const follow_ons: List<Text> = ["Then", "So", "Next thing,", "After that,", "And then"]
@@ -24,6 +25,18 @@ pub fn describe(person: Person) -> Text { "{person.called}: {person.known_as}." 
 
 // Says how things stand, which tells you no scene, and then explains the report's scene.
 pub fn give_report(story: Story, edit memory: Memory, report: Report) -> List<Text> {
+  proved require report.is_true_of(story.plots())
+
+  // The sentences come first, and you only learn what leads to the scene that she explains.
+  claim result.size >= report.facts.size
+    and every at, fact in report.facts { result[at] == "Gran: {fact.statement.sentence()}." }
+
+  claim every id: EventId {
+    memory.known.has(id)
+      == ((old memory).known.has(id)
+        or (report.scene is some(scene) and story.leads_to(id, story.broadcast[scene])))
+  }
+
   sentences = report.facts.map(fact => "Gran: {fact.statement.sentence()}.")
   scene = report.scene else return sentences
   sentences + explain(story, edit memory, story.broadcast[scene])
@@ -31,6 +44,8 @@ pub fn give_report(story: Story, edit memory: Memory, report: Report) -> List<Te
 
 // This isn't a recap, and tells you no scene.
 pub fn list_facts(story: Story, memory: Memory, facts: [Fact]) -> List<Text> {
+  proved require every fact in facts { is_true(fact, story.plots()) }
+
   heading: List<Text> = ["Gran: Here's how things stand."]
   heading + facts.map(fact => listed(story, memory, fact))
 }

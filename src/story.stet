@@ -35,7 +35,12 @@ pub fn Story.event(self, id: EventId) -> read Event {
 }
 
 // What each scene showed, in the order of the broadcast.
-pub fn Story.plots(self) -> List<Plot> { @broadcast.map(id => @event(id).plot) }
+pub fn Story.plots(self) -> List<Plot> {
+  claim result.size == @broadcast.size
+    and every at, id in @broadcast { result[at] == @event(id).plot }
+
+  @broadcast.map(id => @event(id).plot)
+}
 
 // Only a mystery has a cause that hasn't aired, and any viewer can see that it's a mystery.
 pub fn Story.is_unsolved(self, id: EventId) -> Bool {
