@@ -46,6 +46,9 @@ pub fn give_report(story: Story, edit memory: Memory, report: Report) -> List<Te
 pub fn list_facts(story: Story, memory: Memory, facts: [Fact]) -> List<Text> {
   proved require every fact in facts { is_true(fact, story.plots()) }
 
+  claim result.size == facts.size + 1
+    and every at, fact in facts { result[at + 1].starts_with("- {fact.statement.sentence()}") }
+
   heading: List<Text> = ["Gran: Here's how things stand."]
   heading + facts.map(fact => listed(story, memory, fact))
 }

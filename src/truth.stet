@@ -14,9 +14,10 @@ pub spec fn is_true(fact: Fact, aired: [Plot]) -> Bool {
     :single(person) => every bond: Bond, other: Person, scene: Scene {
       not has_lasted(aired, person, bond, other, scene)
     }
-    :owner(person, place) => is_last_sale(aired, place, fact.scene) and any scene in 0..aired.size {
-      is_last_sight_of_owner(aired, place, scene) and aired[scene].who == person
-    }
+    :owner(person, place) => is_last_handover(aired, place, fact.scene)
+      and any scene in 0..aired.size {
+        is_last_sight_of_owner(aired, place, scene) and aired[scene].who == person
+      }
     :partner(person, place) =>
       fact.scene is some(scene) and is_still_partner(aired, person, place, scene)
     :owner_not_shown(place) => fact.scene is none
@@ -47,7 +48,7 @@ spec fn is_last_sight_of_owner(aired: [Plot], place: Place, scene: Int) -> Bool 
     and every later in scene + 1..aired.size { not shows_owner(aired[later], place) }
 }
 
-spec fn is_last_sale(aired: [Plot], place: Place, since: Scene?) -> Bool {
+spec fn is_last_handover(aired: [Plot], place: Place, since: Scene?) -> Bool {
   match since {
     none => every plot in aired { not changes_hands(plot, place) }
     some(scene) => scene < aired.size
