@@ -10,6 +10,17 @@ longest=$(awk '/^- / { steps++ } /^$/ { if (steps > most) most = steps; steps = 
 test "$longest" -ge 5
 test "$longest" -le 25
 
+# She can still say how things stand, some 70,000 scenes in.
+awk 'BEGIN {
+  for (i = 1; i <= 20000; i++) print "wait"
+  print "how do things stand?\nwhere is Ken?\nwho is Ken with?\nwho owns the pub?"
+}' | "$PROGRAM" --seed 1 > out
+test "$(grep -c '^- [A-Za-z]* owns the ' out)" = 8
+grep -qx -- '- Clive owns the pub (scene 70175).' out
+grep -qx 'Gran: Ken is back in the street.' out
+grep -qx "Gran: Ken isn't with anybody." out
+grep -qx 'Gran: Clive owns the pub.' out
+
 # A very long question is still only a question.
 awk 'BEGIN { for (i = 0; i < 50000; i++) printf "why is she angry with him "; print "" }' |
   "$PROGRAM" --seed 1 > out
