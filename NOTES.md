@@ -9,7 +9,8 @@
 - **Should Gran know other ways to ask how things stand?** She knows just the ticket's wordings,
   since other questions are to stay as they were. So "is Ken in jail?" and "who is Ken married to?"
   are answered with a scene, and she notices the stranger in "where is Rita?" but not in "where's
-  Rita?". The one addition is that "now" and "still" change nothing in "how do things stand?" either.
+  Rita?". The one addition is that "now" and "still" change nothing in "how do things stand?"
+  either.
 
 ## Rules that must always hold
 1. Gran only tells me things that lead to what I asked about, and says so when she's guessing at a

@@ -33,6 +33,10 @@ Gran: Lovely aim.
 | `why did Bev throw barm cakes at Ken?`, `who swindled Meena?` | ask about a deed |
 | `did Norris do it?` | guess at a mystery |
 | `scene 12` | ask about a scene by its number |
+| `where is Ken?`, `is Ken dead?`, `is Ken alive?`, `is Ken in prison?` | hear where somebody is now |
+| `who is Ken with?`, `is Ken married?`, `is Ken single?` | hear who somebody is with now |
+| `who owns the pub?`, `whose is the pub?` | hear who owns a business now, and any partner |
+| `how do things stand?` | have all that listed for the whole street |
 | `who is Bev?`, `who is he?`, `who is that?`, `cast` | see who's who |
 | `help`, `quit` | see the commands, or climb down |
 
@@ -51,6 +55,11 @@ names no deed that she knows, isn't about anger, and gets a scene other than the
 She leaves that out if she opens with "That's not the one they're keeping us guessing about", and
 `what else?` and scene numbers never get it. A guess that lands on the latest scene has no warning,
 though it may be wrong too.
+
+Gran says how things stand from all that has aired, even if you missed it, and then explains the
+scene that made it so. The whole street's list just gives the scenes' numbers. Ask in the table's
+words, though you may add "now" or "still", shorten "is" to "'s", and say "he" or "she" if that can
+only mean one person. Anything else, such as "is Ken in jail?", is a question about a scene.
 
 ## What's proved
 These hold for every story and whatever you know, in any call that returns.
@@ -90,6 +99,22 @@ pair.
 The proofs take each event's wording on trust, and apart from the line that owns up to a guess, say
 nothing of the words of Gran's own remarks before and after the list.
 
+**How things stand,** once the question's words have been read as a person or a business:
+- Each fact that Gran gives is true of what has aired: a scene made it so, and none since has undone
+  it. That somebody has never left or is with nobody, or that no owner has been shown, is true too.
+- A fact's scene is the last that made it true, and an owner's is the last change of hands. Which
+  scene left somebody single is only tested.
+- An answer begins with the person or the business asked about, and leaves out no sweetheart, lover
+  or partner. The whole street's list has all who are gone, every pair, and every shown owner and
+  partner, and nothing else.
+- Until another scene airs, no two facts put somebody in two places, have somebody both single and
+  with someone, have a pair both courting and married, or give a business two owners or two
+  partners, or one of those as well as no shown owner. If Ken is with Bev, Bev is with Ken.
+- The sentences come before the recap, and you only learn what leads to the scene that she explains.
+
+The proofs take on trust which scenes move somebody, begin or end a couple or an affair, or show an
+owner, and the wording of each fact.
+
 **What you know:**
 - You begin by knowing nothing, forget nothing, and only come to know what has aired. An event is
   only marked as seen or as told if the answer that you get has a line that shows it or tells it.
@@ -116,6 +141,11 @@ That a cause is earlier than its effect is checked as each scene airs.
 - That `why?`, `what else?` and `scene 12` explain the right scene, and which reminders an addict
   gets. One test reads whole evenings, and keeps its own ledger of what you know by each event's
   id. It compares each recap with that line by line, and your memory after each answer.
+- For how things stand: its tables, that each question gets its own kind of answer, the wording and
+  order of the sentences, whose absence she adds, which scene she explains, "ask me about", and who
+  "he" or "she" is. Tests compare each answer in real serials with a chart that's kept scene by
+  scene, and with shouting the scene's number. Another compares the whole street with the writers'
+  own books, less their secrets. That Gran never gives somebody two sweethearts rests on those.
 - That a right guess at a secret gets the very words that a wrong one does. One test reads ahead in
   real serials, and tries every name on each open mystery.
 - The wording of each event, that none says how things stand now, that a newcomer is told who's who,
@@ -128,6 +158,8 @@ That a cause is earlier than its effect is checked as each scene airs.
 In src/, `serial`, `pitches` and `street` are the writers, who keep the secrets. `story` is what has
 aired, and `recap` plans an answer from it. `command`, `question`, `deed` and `subject` work out
 what was asked, `gran` says it, and `roof` runs the evening. `said` tells the claims how a line of a
-recap may be worded. To add a kind of scene, give it a row in `plot`, words in `scripts`, a row in
+recap may be worded. `standing` and `bond` work out how things stand, and `truth` tells the claims
+what makes that true. To add a kind of scene, give it a row in `plot`, words in `scripts`, a row in
 `deed` with its verb in `phrase`, a mood in `anger` and a pitch in `pitches`. A new secret also
-goes in `Deed.may_be_behind`.
+goes in `Deed.may_be_behind`, and a scene that changes how things stand goes in `standing` or
+`bond`.
