@@ -1,16 +1,11 @@
 # Notes
 
 ## Open questions about the spec
-- **Should Gran know "break up" after a name too?** "Why did they break up?" is a question about a
-  break-up, so she has to know it there. "Why did Ken and Bev break up?" is still a guess, since her
-  guesses aren't to be sharpened. So is "why did they fall out?", where "they" is any one person.
-- **Does a question about anger name a deed, as far as a business goes?** It's taken to, so "why is
-  Ken angry with Bev for blabbing at the pub?" ignores the pub. With no deed, the business counts.
-- **Should Gran know other ways to ask how things stand?** She knows just the ticket's wordings,
-  since other questions are to stay as they were. So "is Ken in jail?" and "who is Ken married to?"
-  are answered with a scene, and she notices the stranger in "where is Rita?" but not in "where's
-  Rita?". The one addition is that "now" and "still" change nothing in "how do things stand?"
-  either.
+- **How should Gran list an open mystery that you neither saw nor were told?** The ticket has her
+  say "Remember how" of each, but rule 2 forbids that of one that you don't know, and leaving it out
+  could have her say that there are none. So she lists it without those two words: "- Clive got some
+  nasty letters. That was scene 54." That doesn't count as telling you the scene, since the answer
+  isn't a recap.
 
 ## Rules that must always hold
 1. Gran only tells me things that lead to what I asked about, and says so when she's guessing at a
@@ -27,6 +22,7 @@
    business that isn't theirs.
 8. What Gran says of how things stand is true of the serial as aired so far, and her answers never
    contradict each other.
+9. Gran never lists a mystery that has been solved, and never says there are none while one is open.
 
 ## Other rules
 - Gran traces the causes right back, through the scenes that you know, and tells all that you don't.
@@ -47,8 +43,14 @@
   Gran tells it where it happened in the story, even if you missed the flashback.
 - Of an unsolved mystery, Gran says that the culprit hasn't been shown. That's her answer to
   "who set fire to the garage?" too.
-- She reminds you of a known event only if it's the one you asked about, or a direct cause of that
-  or of something that she's telling you.
+- A mystery is a find in somebody's pockets, a fire, nasty letters, a ransom or an unsigned
+  postcard. It's open until its flashback has aired, whether or not you caught that.
+- "Any mysteries?" and "mysteries" list the open ones, oldest first, each in the words of its
+  reminder and with its scene's number. A line begins "Remember how" just if you saw that scene or
+  were told it. The list isn't a recap and tells you no scene, and newcomers and addicts get the
+  same words. With none open, she only says so.
+- A recap reminds you of a known event only if it's the one you asked about, or a direct cause of
+  that or of something that she's telling you.
 - A recap tells each event as it was then, and never adds how things stand now.
 - Until you know 20 events, she says who each new person in a recap is, after the name or else after
   the list. From 80, you only get headlines.
@@ -58,13 +60,16 @@
   with at least two of them, looking first in that storyline, or says "Not that they've shown". A
   deed decides what the question is about, so "why did they marry after the fire?" is about a
   wedding.
+- She only knows "break up" of "they". "Why did Ken and Bev break up?" is a guess, and so is "why
+  did they fall out?", where "they" is any one person.
 - A pronoun in a reason, as in "why is Bev angry with Ken for leaving her?", means the person named.
 - "Who is he?" describes just the men of the last scene you saw with a man in it, and "who is she?"
   likewise the women. "Who is that?" describes everybody in the latest scene.
 - A question means the latest event that fits it, looking first in the storyline that you were
   watching. One that she finds nothing in but a "why" or a "what" means the latest scene.
 - A business in a question is where the scene is. It's ignored if the question names a deed that
-  never happens at one, even in a question about anger.
+  never happens at one, even in a question about anger, such as "why is Ken angry with Bev for
+  blabbing at the pub?". With no deed, the business counts.
 - If a deed was done twice, a word of its detail, such as "haddock", picks one out. A detail that
   fits neither is ignored.
 - "Did Ken do it?" and "was it Ken?" are guesses at a mystery.
@@ -74,8 +79,8 @@
 - A name that isn't in the cast is only noticed if it has a capital and doesn't begin the sentence.
 - In "why did Ken upset Bev?", it's Bev who is angry. "Annoyed" goes the same way.
 - In the passive, as in "why was Ken swindled?", it was done to whoever comes before the verb.
-- Going to prison or jail is being sent there, and so is being in it if you ask why. "Is Joyce in
-  jail?" names no deed, and "why is Joyce not in prison?" is about her release.
+- Going to prison or jail is being sent there, and so is being in it if you ask why. "Why is Joyce
+  not in prison?" is about her release.
 - Either of a couple falls in love, marries or splits up, and either of two allies gangs up or
   frames.
 - "Come back" is any return, from prison and the dead too. "Why didn't Bev marry Ken?" is a jilting.
@@ -85,11 +90,13 @@
 - The cast is always the same twelve. At most three are gone at once, and they all come back.
 - Gran says how things stand from all that has aired, even if you missed it. None of those sentences
   is part of a recap, or counts as telling you a scene.
-- "Where is Ken?", "is Ken dead?", "is Ken alive?" and "is Ken in prison?" get one sentence. He's in
-  the street if he has never left, has gone to wherever he ran off or was driven to, is in prison,
-  has been given up for dead, is alive and in hiding from that flashback, or is back after a return.
-- "Who is Ken with?", "is Ken married?" and "is Ken single?" get whoever he's courting or married
-  to, and then whoever he's carrying on with. With neither, he isn't with anybody.
+- "Where is Ken?", "is Ken dead?", "is Ken alive?", "is Ken in prison?" and "is Ken in jail?" get
+  one sentence. He's in the street if he has never left, has gone to wherever he ran off or was
+  driven to, is in prison, has been given up for dead, is alive and in hiding from that flashback,
+  or is back after a return.
+- "Who is Ken with?", "who is Ken married to?", "is Ken married?" and "is Ken single?" get whoever
+  he's courting or married to, and then whoever he's carrying on with. With neither, he isn't with
+  anybody.
 - Courting begins when two people fall in love, one wins the other's heart, or they're caught
   together. A couple ends when they split up, one jilts the other, one is caught cheating, or one
   inherits a business from the other. Being gone doesn't end it.
@@ -105,8 +112,9 @@
   person that she named is, if they're gone, in the order named. Those lines' scenes don't count.
 - In those questions, "now" and "still" change nothing, and "'s" may stand for "is". "He" or "she"
   may stand for the name if "who is he?" or "who is she?" would describe one person. Otherwise she
-  asks for a name.
+  asks for a name. She knows no other wordings, and notices the stranger in "where is Rita?" but not
+  in "where's Rita?".
 - "How do things stand?" lists who is gone, then the couples and affairs, and then the shown owners
   and partners. Each group is in the alphabetical order of its sentences, and a pair comes once,
   under the name that's first in the alphabet. A line gives its scene, if any, with "ask me about"
-  unless you saw it or were told.
+  unless you saw it or were told. "Now" and "still" change nothing here either.
