@@ -33,8 +33,8 @@ Gran: Lovely aim.
 | `why did Bev throw barm cakes at Ken?`, `who swindled Meena?` | ask about a deed |
 | `did Norris do it?` | guess at a mystery |
 | `scene 12` | ask about a scene by its number |
-| `where is Ken?`, `is Ken dead?`, `is Ken alive?`, `is Ken in prison?` | hear where somebody is now |
-| `who is Ken with?`, `is Ken married?`, `is Ken single?` | hear who somebody is with now |
+| `where is Ken?`, `is Ken dead?`, `is Ken alive?`, `is Ken in prison?`, `is Ken in jail?` | hear where somebody is now |
+| `who is Ken with?`, `who is Ken married to?`, `is Ken married?`, `is Ken single?` | hear who somebody is with now |
 | `who owns the pub?`, `whose is the pub?` | hear who owns a business now, and any partner |
 | `how do things stand?` | have all that listed for the whole street |
 | `who is Bev?`, `who is he?`, `who is that?`, `cast` | see who's who |
@@ -59,7 +59,7 @@ though it may be wrong too.
 Gran says how things stand from all that has aired, even if you missed it, and then explains the
 scene that made it so. The whole street's list just gives the scenes' numbers. Ask in the table's
 words, though you may add "now" or "still", shorten "is" to "'s", and say "he" or "she" if that can
-only mean one person. Anything else, such as "is Ken in jail?", is a question about a scene.
+only mean one person. Anything else, such as "where did Ken go?", is a question about a scene.
 
 ## What's proved
 These hold for every story and whatever you know, in any call that returns.

@@ -72,9 +72,10 @@ fn parse_standing(words: [Text]) -> Command? {
   match kept {
     ["where", "is" | "s", name]
       | ["is" | "s", name, "dead" | "alive"]
-      | ["is" | "s", name, "in", "prison"] => :where_is(try one_person(name))
-    ["who", "is" | "s", name, "with"] | ["is" | "s", name, "married" | "single"] =>
-      :who_is_with(try one_person(name))
+      | ["is" | "s", name, "in", "prison" | "jail"] => :where_is(try one_person(name))
+    ["who", "is" | "s", name, "with"]
+      | ["who", "is" | "s", name, "married", "to"]
+      | ["is" | "s", name, "married" | "single"] => :who_is_with(try one_person(name))
     ["who", "owns", ..] | ["whose", "is" | "s", ..] => :who_owns(try business(kept[2..]))
     ["how", "do", "things", "stand"] => :how_things_stand
     else => none

@@ -196,7 +196,9 @@ fn standing_questions(mention: Mention) -> List<(Text, Command)> {
     ("is X dead", :where_is(mention)),
     ("is X alive", :where_is(mention)),
     ("is X in prison", :where_is(mention)),
+    ("is X in jail", :where_is(mention)),
     ("who is X with", :who_is_with(mention)),
+    ("who is X married to", :who_is_with(mention)),
     ("is X married", :who_is_with(mention)),
     ("is X single", :who_is_with(mention)),
   ]
@@ -237,13 +239,16 @@ test "a question that only comes close is still about a scene" {
   line = each(
     "why is Ken in prison?",
     "why is Ken alive?",
-    "is Ken in jail?",
+    "why is Ken in jail?",
+    "is Ken out of jail?",
     "are they dead?",
     "is Ken's ferret dead?",
     "where did Ken go?",
     "where is the pub?",
     "who is Ken angry with?",
     "is Ken married to Bev?",
+    "who is married to Ken?",
+    "who was Ken married to?",
     "are they married?",
     "who owns the ferret?",
     "who owns the pub and the cafe?",

@@ -917,6 +917,53 @@ test "he is Ken, until there are two men on the screen" {
   ]
 }
 
+test "who Bev is married to isn't the wedding of a marriage that's over" {
+  var roof = evening(2)
+  expect roof.respond("who is Bev married to?") == [
+    "Gran: Bev isn't with anybody.",
+    "Gran: Right, listen.",
+    "- To begin with, Bev and Norris (sucks mints) fell for each other at the bingo, in front of everybody.",
+    "- Then Bev married Norris during a power cut, and for once nobody burst in.",
+    "- So Bev and Norris called it a day, and split the encyclopedias between them.",
+    "Gran: No staying power, that generation.",
+  ]
+
+  expect roof.respond("who's Gloria married to now?") == [
+    "Gran: Gloria is married to Ken.",
+    "Gran: Ooh, you are behind.",
+    "- To begin with, Hassan (lovely forearms) and Ken fell for each other behind the allotments, in front of everybody.",
+    "- Then Ken was carrying on with Gloria, when Hassan thought he was at night school.",
+    "- So Hassan found a receipt for two scampi in Ken's coat.",
+    "- Next thing, Hassan caught Ken with Gloria (did a season on the cruise ships) in the airing cupboard, and those two went off together.",
+    "- After that, Ken married Gloria on Christmas Day, and for once nobody burst in.",
+    "Gran: I wore a hat for it.",
+  ]
+}
+
+test "Ken is in jail, and Audrey isn't" {
+  var roof = evening(11)
+  expect roof.respond("is Ken still in jail?") == [
+    "Gran: Ken is in prison.",
+    "Gran: Ooh, you are behind.",
+    "- To begin with, Ken (the cardigan) took Audrey (her with the beehive) on as a partner at the bookie's, with the contract on the back of a hymn sheet.",
+    "- Then Audrey got Ken to sign the bookie's away, by passing the deeds off as a sponsor form.",
+    "- So Ken had it out with Audrey in the street, and threw a funeral wreath at her.",
+    "- Next thing, Ken crept out and set light to the bookie's with a parish newsletter, to get back at Audrey.",
+    "- After that, Audrey watched the bookie's go up in flames, and saved nothing but the budgie.",
+    "- And then Audrey came across a muddy slipper, and worked out that Ken was behind it.",
+    "- Then Audrey went to the police, and Ken was sent down for five years.",
+    "Gran: I bet he won't serve a fortnight.",
+  ]
+
+  expect roof.respond("is Audrey in jail?") == ["Gran: Audrey is in the street."]
+
+  expect roof.respond("why is Ken in prison?") == [
+    "Gran: You know all this.",
+    "- I told you how Audrey found Ken out.",
+    "- And as I told you, Audrey got Ken sent to prison.",
+  ]
+}
+
 test "the help and the opening give the questions, just before the cast" {
   var roof = Roof.new(2)
   for lines in [roof.climb_up(), roof.respond("help")] {

@@ -455,7 +455,7 @@ test "being out of prison is still the release" {
     "why is Bev not in prison?",
     "why is Bev no longer in jail?",
     "Bev is not in prison, but why?",
-    "is Bev still in jail?",
+    "is Bev in jail any more?",
   )
 
   expect (line, subject_of(line, story_of_plots(prison_terms()[..2]))) == (line, :event(1))
