@@ -18,6 +18,7 @@ pub type Command =
   | who_is_with(Mention)
   | who_owns(Place)
   | how_things_stand
+  | any_mysteries
   | what_else
   | what_next
   | who_is(Person)
@@ -50,6 +51,7 @@ const words_in_details: Set<Text> = Set.of(Beat.all.flat_map(beat => {
 
 pub fn parse(line: Str) -> Command {
   words = without_manners(line).map(word => unicode.lower(word).replace("é", "e"))
+  if words is ["any", "mysteries"] | ["mysteries"] { return :any_mysteries }
   match words.filter(word => not fillers.has(word)).join(" ") {
     "left" | "l" => :turn(:left)
     "right" | "r" => :turn(:right)

@@ -8,6 +8,8 @@ const plain_lines: List<Text> = [
   "wait",
   "what else",
   "cast",
+  "any mysteries",
+  "mysteries",
   "why",
   "what was that about",
   "who did it",
@@ -257,4 +259,11 @@ test "a question that only comes close is still about a scene" {
   )
 
   expect (line, parse(line) is :ask(_)) == (line, true)
+}
+
+test "the open mysteries are asked for in just two ways" {
+  expect parse(each("Any mysteries?", "MYSTERIES")) == :any_mysteries
+  expect parse(each("any", "the mysteries", "any mysteries now?")) == :unclear
+  expect parse("any mysteries left?") == :ask(Question { topic: :departure })
+  expect parse("any mystery?") == :ask(Question { topic: :whodunit })
 }

@@ -63,6 +63,28 @@ fn listed(story: Story, memory: Memory, fact: Fact) -> Text {
   }
 }
 
+// This isn't a recap either, and tells you no scene.
+pub fn list_mysteries(story: Story, memory: Memory) -> List<Text> {
+  scenes = story.open_mysteries()
+  if scenes.is_empty() {
+    return ["Gran: No mysteries just now. Give it five minutes."]
+  }
+
+  heading: List<Text> = ["Gran: They're keeping us guessing."]
+  heading + scenes.map(scene => mystery_line(story, memory, scene))
+}
+
+// Rule 2: she can't ask you to remember one that you neither saw nor were told.
+fn mystery_line(story: Story, memory: Memory, scene: Size) -> Text {
+  id = story.broadcast[scene]
+  gist = wording.gist(story.event(id).plot)
+  if memory.known.has(id) {
+    "- Remember how {gist}? That was scene {scene + 1}."
+  } else {
+    "- {gist}. That was scene {scene + 1}."
+  }
+}
+
 // Shouts up the recap of an event, a line for each step, and you remember it.
 pub fn explain(story: Story, edit memory: Memory, target: EventId) -> List<Text> {
   require story.has_aired(target)

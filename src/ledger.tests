@@ -28,7 +28,7 @@ pub fn Ledger.read(edit self, story: Story, lines: [Text], target: EventId?) {
     @known[id] = :seen
   }
 
-  if lines.any(line => line.contains("keeping us guessing")) {
+  if lines.any(line => line.starts_with("Gran: ") and line.contains("keeping us guessing")) {
     expect @known.any((id, _) => story.is_unsolved(id))
   }
 

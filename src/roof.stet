@@ -37,6 +37,7 @@ const instructions: List<Text> = [
   "Or shout your own: why is she angry with him? why did Ken leave? who did it?",
   "what about the pub? who is Bev? what happened in scene 12?",
   "how do things stand? where is Ken? who is Ken with? who owns the pub?",
+  "any mysteries?: hear what they're keeping us guessing about.",
   "cast, help, quit: see who's who, see this again, or climb down.",
 ]
 
@@ -176,6 +177,7 @@ fn reply(story: Story, edit memory: Memory, order: Command) -> List<Text> {
     :who_owns(place) =>
       gran.give_report(story, edit memory, standing.who_owns(story.plots(), place))
     :how_things_stand => gran.list_facts(story, memory, standing.whole_street(story.plots()))
+    :any_mysteries => gran.list_mysteries(story, memory)
     :what_next => ["Gran: I've read ahead, and wild horses wouldn't drag it out of me."]
     :who_is(person) => ["Gran: {gran.describe(person)}"]
     :who_is_pronoun(sex) => match subject.people_meant(story, memory, sex) {

@@ -968,8 +968,10 @@ test "the help and the opening give the questions, just before the cast" {
   var roof = Roof.new(2)
   for lines in [roof.climb_up(), roof.respond("help")] {
     cast = lines.find_where(line => line.starts_with("cast, ")) else panic("it has a cast line")
-    expect lines[cast - 1]
-      == "how do things stand? where is Ken? who is Ken with? who owns the pub?"
+    expect lines[cast - 2..cast] == [
+      "how do things stand? where is Ken? who is Ken with? who owns the pub?",
+      "any mysteries?: hear what they're keeping us guessing about.",
+    ]
   }
 }
 
@@ -1043,4 +1045,55 @@ test "he or she stands for a name just if who is he or she describes one person"
   }
 
   expect named > 0 and refused > 0
+}
+
+const keeping_us_guessing: Text = "Gran: They're keeping us guessing."
+const no_mysteries: Text = "Gran: No mysteries just now. Give it five minutes."
+
+fn lefts(count: Size) -> List<Text> { List.filled(count, Text("left")) }
+
+expect answer_after(1, ["any mysteries?"]) == [no_mysteries]
+
+test "two postcards are listed, oldest first, however you ask" {
+  var roof = evening(7)
+  for shout in lefts(6) { _ = roof.respond(shout) }
+  for shout in ["any mysteries?", "mysteries"] {
+    expect roof.respond(shout) == [
+      keeping_us_guessing,
+      "- Remember how Norris got an unsigned postcard of a gasworks? That was scene 46.",
+      "- Remember how Bev got an unsigned postcard of a floral clock? That was scene 52.",
+    ]
+  }
+}
+
+test "a flashback that you missed still solves its mystery" {
+  expect answer_after(10, lefts(4) + ["any mysteries?"])
+    == [keeping_us_guessing, "- Remember how Clive got some nasty letters? That was scene 54."]
+  expect answer_after(10, lefts(4) + ["any mysteries?", "left", "any mysteries?"]) == [no_mysteries]
+}
+
+test "a flashback solves just its own mystery" {
+  letters: Text = "- Remember how Joyce got some nasty letters? That was scene 136."
+  ransom: Text = "- Remember how Ken's show rabbit was held to ransom? That was scene 150."
+  expect answer_after(57, waits(5) + ["any mysteries?"]) == [keeping_us_guessing, letters, ransom]
+  expect answer_after(57, waits(5) + ["any mysteries?", "wait", "any mysteries?"])
+    == [keeping_us_guessing, ransom]
+}
+
+test "mysteries that you were told of come in the order that they aired" {
+  expect answer_after(26, ["scene 86", "scene 83", "scene 78", "Gran, any mysteries please"]) == [
+    keeping_us_guessing,
+    "- Remember how Derek got an unsigned postcard of a donkey? That was scene 78.",
+    "- Remember how Frank had a fire at the pub? That was scene 83.",
+    "- Remember how Meena found a hotel key on Elsie? That was scene 86.",
+  ]
+}
+
+test "a mystery that you missed is listed, but you're never asked to remember it" {
+  expect answer_after(26, ["any mysteries?", "scene 83", "any mysteries?"]) == [
+    keeping_us_guessing,
+    "- Derek got an unsigned postcard of a donkey. That was scene 78.",
+    "- Remember how Frank had a fire at the pub? That was scene 83.",
+    "- Meena found a hotel key on Elsie. That was scene 86.",
+  ]
 }

@@ -47,6 +47,16 @@ pub fn Story.is_unsolved(self, id: EventId) -> Bool {
   @event(id).causes.any(cause => not @has_aired(cause))
 }
 
+// The positions in the broadcast of the mysteries whose flashbacks haven't aired, oldest first.
+pub fn Story.open_mysteries(self) -> List<Size> {
+  var scenes = List<Size>()
+  for scene, id in @broadcast {
+    if @is_unsolved(id) { scenes.push(scene) }
+  }
+
+  scenes
+}
+
 // Makes room for an event that happens now, and will air later.
 pub fn Story.reserve(edit self) -> EventId {
   claim result == old @events.size and @events == old @events + [none]
