@@ -1097,3 +1097,61 @@ test "a mystery that you missed is listed, but you're never asked to remember it
     "- Meena found a hotel key on Elsie. That was scene 86.",
   ]
 }
+
+const mysteries: List<Beat> = [:suspicion, :fire, :letters, :ransom, :message]
+
+// Reads the broadcast as a viewer would, crossing off each mystery at its flashback.
+fn awaiting_flashbacks(story: Story) -> List<(Int, EventId)> {
+  var awaiting = List<(Int, EventId)>()
+  for at, id in story.broadcast {
+    plot = story.event(id).plot
+    if mysteries.has(plot.beat) { awaiting.push((at + 1, id)) }
+    if wording.scene(plot).starts_with("Flashback.") {
+      awaiting.retain(((_, mystery)) => not story.event(mystery).causes.has(id))
+    }
+  }
+
+  awaiting
+}
+
+test "newcomer or addict, you hear of just the open mysteries, in no time, and learn no scene" {
+  var roof = Roof.new(each(0..6)), ledger = Ledger {}, sources = List<recap.Source?>()
+  welcome = roof.climb_up()
+  ledger.read(roof.serial.story, welcome, none)
+  for _ in 0..100 {
+    story = roof.serial.story
+    var expected: List<Text> = [keeping_us_guessing]
+    for (number, id) in awaiting_flashbacks(story) {
+      gist = wording.gist(story.event(id).plot)
+      words = if ledger.known.has(id) { "Remember how {gist}?" } else { "{gist}." }
+      expected.push("- {words} That was scene {number}.")
+      sources.push_unique(ledger.known.get(id))
+    }
+
+    if expected.size == 1 { expected = [no_mysteries] }
+    expect roof.respond("any mysteries?") == expected
+    expect roof.memory.known == ledger.known and roof.serial.story == story
+    for shout in ["what else?", "wait"] { _ = roof.respond_on_record(shout, edit ledger) }
+  }
+
+  expect gran.listener_with(roof.memory) == :addict and sources.size == 3
+}
+
+test "the list never names whoever is behind a mystery" {
+  var listed = Set<Beat>()
+  for seed in 0..6 {
+    var roof = evening(seed)
+    for _ in 0..30 {
+      lines = roof.respond("any mysteries?")
+      for at, (_, id) in awaiting_flashbacks(roof.serial.story) {
+        secret = secret_behind(id, roof.serial)
+        expect not lines[at + 1].contains((secret.other else secret.who).called)
+        listed.add(roof.serial.story.event(id).plot.beat)
+      }
+
+      _ = roof.respond("wait")
+    }
+  }
+
+  expect listed == Set.of(mysteries)
+}

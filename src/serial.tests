@@ -197,3 +197,13 @@ test "how things stand is what the writers have in their books, but for their se
     expect said.sorted() == in_books.map(statement => statement.sentence()).sorted()
   }
 }
+
+test "the open mysteries are those whose secrets the writers are still keeping" {
+  var serial = Serial.new(random.new(each(0..8)))
+  for _ in 0..500 {
+    _ = serial.advance()
+    sealed = serial.street.loose_ends.filter(end => end.secret is not none)
+    expect serial.story.open_mysteries().map(scene => serial.story.broadcast[scene])
+      == sealed.map(end => end.causes[0]).sorted()
+  }
+}

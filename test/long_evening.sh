@@ -10,16 +10,19 @@ longest=$(awk '/^- / { steps++ } /^$/ { if (steps > most) most = steps; steps = 
 test "$longest" -ge 5
 test "$longest" -le 25
 
-# She can still say how things stand, some 70,000 scenes in.
+# She can still say how things stand, and which mysteries are open, some 70,000 scenes in.
 awk 'BEGIN {
   for (i = 1; i <= 20000; i++) print "wait"
-  print "how do things stand?\nwhere is Ken?\nwho is Ken with?\nwho owns the pub?"
+  print "how do things stand?\nwhere is Ken?\nwho is Ken with?\nwho owns the pub?\nany mysteries?"
 }' | "$PROGRAM" --seed 1 > out
 test "$(grep -c '^- [A-Za-z]* owns the ' out)" = 8
 grep -qx -- '- Clive owns the pub (scene 70175).' out
 grep -qx 'Gran: Ken is back in the street.' out
 grep -qx "Gran: Ken isn't with anybody." out
 grep -qx 'Gran: Clive owns the pub.' out
+test "$(grep -c '^- .* That was scene' out)" = 3
+grep -qx -- '- Remember how Audrey got some nasty letters? That was scene 70161.' out
+grep -qx -- "- Joyce's show rabbit was held to ransom. That was scene 70170." out
 
 # A very long question is still only a question.
 awk 'BEGIN { for (i = 0; i < 50000; i++) printf "why is she angry with him "; print "" }' |
