@@ -2,7 +2,7 @@
 import ./cast { Person }
 import ./plot { Plot }
 import ./recap { Memory, Source, Step, recap }
-import ./said { an_aside_changes_nothing, are_words_for, reads_as, says }
+import ./said { an_aside_changes_nothing, are_words_for, lists_mystery, reads_as, says }
 import ./standing { Fact, Report }
 import ./story { EventId, Story }
 import ./truth { is_true }
@@ -65,6 +65,23 @@ fn listed(story: Story, memory: Memory, fact: Fact) -> Text {
 
 // This isn't a recap either, and tells you no scene.
 pub fn list_mysteries(story: Story, memory: Memory) -> List<Text> {
+  spec open = story.open_mysteries()
+
+  // Rule 9: she says that there are none just if none is open.
+  claim result.has("Gran: No mysteries just now. Give it five minutes.")
+    == every scene in 0..story.broadcast.size { not story.is_open_mystery(scene) }
+
+  // Rules 2 and 9: after her first line comes one for each open mystery, and nothing else.
+  claim result.size == open.size + 1 and every at, scene in open {
+    story.is_open_mystery(scene)
+      and lists_mystery(
+        result[at + 1],
+        scene + 1,
+        story.event(story.broadcast[scene]).plot,
+        memory.known.has(story.broadcast[scene]),
+      )
+  }
+
   scenes = story.open_mysteries()
   if scenes.is_empty() {
     return ["Gran: No mysteries just now. Give it five minutes."]

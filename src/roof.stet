@@ -159,6 +159,11 @@ spec fn are_alike_to_a_viewer(one: Roof, other: Roof) -> Bool {
 fn reply(story: Story, edit memory: Memory, order: Command) -> List<Text> {
   claim account_for(result, story, old memory, memory)
 
+  // The list of mysteries is all of her answer, and tells you no scene.
+  claim if order == :any_mysteries {
+    result == gran.list_mysteries(story, old memory) and identical(memory, old memory)
+  }
+
   match order {
     :turn(_) | :wait => panic("that takes time")
     :ask(question) => answer(story, edit memory, question)

@@ -27,6 +27,16 @@ pub spec fn are_words_for(plain: [u8], plot: Plot, known_from: Source?) -> Bool 
   }
 }
 
+// Whether the line gives the mystery and its scene's number, as familiar just if you know it.
+pub spec fn lists_mystery(line: [u8], number: Int, plot: Plot, is_known: Bool) -> Bool {
+  gist = wording.gist(plot)
+  if is_known {
+    line == "- Remember how {gist}? That was scene {number}."
+  } else {
+    line == "- {gist}. That was scene {number}."
+  }
+}
+
 // Whether the line is `plain`, but for asides that say who somebody is.
 pub spec fn reads_as(line: [u8], plain: [u8]) -> Bool {
   decreases line.size

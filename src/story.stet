@@ -47,8 +47,22 @@ pub fn Story.is_unsolved(self, id: EventId) -> Bool {
   @event(id).causes.any(cause => not @has_aired(cause))
 }
 
+// Whether the scene at this position has something behind it that has yet to be broadcast. This is
+// for claims, and is kept apart from `is_unsolved`, so that one slip can't change both.
+pub spec fn Story.is_open_mystery(self, scene: Int) -> Bool {
+  0 <= scene < @broadcast.size
+    and any cause in @event(@broadcast[scene]).causes { not @broadcast.has(cause) }
+}
+
 // The positions in the broadcast of the mysteries whose flashbacks haven't aired, oldest first.
 pub fn Story.open_mysteries(self) -> List<Size> {
+  claim every scene in result { @is_open_mystery(scene) }
+  claim every scene in 0..@broadcast.size {
+    if @is_open_mystery(scene) { result.has(scene) }
+  }
+
+  claim is_rising(result)
+
   var scenes = List<Size>()
   for scene, id in @broadcast {
     if @is_unsolved(id) { scenes.push(scene) }
