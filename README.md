@@ -37,6 +37,7 @@ Gran: Lovely aim.
 | `who is Ken with?`, `who is Ken married to?`, `is Ken married?`, `is Ken single?` | hear who somebody is with now |
 | `who owns the pub?`, `whose is the pub?` | hear who owns a business now, and any partner |
 | `how do things stand?` | have all that listed for the whole street |
+| `any mysteries?`, `mysteries` | hear which mysteries are still open |
 | `who is Bev?`, `who is he?`, `who is that?`, `cast` | see who's who |
 | `help`, `quit` | see the commands, or climb down |
 
@@ -60,6 +61,14 @@ Gran says how things stand from all that has aired, even if you missed it, and t
 scene that made it so. The whole street's list just gives the scenes' numbers. Ask in the table's
 words, though you may add "now" or "still", shorten "is" to "'s", and say "he" or "she" if that can
 only mean one person. Anything else, such as "where did Ken go?", is a question about a scene.
+
+A mystery is open until its flashback has aired, even if you missed that. Gran lists the open ones
+oldest first, and only asks you to remember those that you saw or were told. The list isn't a recap,
+so shout a scene's number to be told it.
+
+    Gran: They're keeping us guessing.
+    - Derek got an unsigned postcard of a donkey. That was scene 78.
+    - Remember how Frank had a fire at the pub? That was scene 83.
 
 ## What's proved
 These hold for every story and whatever you know, in any call that returns.
@@ -115,6 +124,17 @@ nothing of the words of Gran's own remarks before and after the list.
 The proofs take on trust which scenes move somebody, begin or end a couple or an affair, or show an
 owner, and the wording of each fact.
 
+**The open mysteries,** once the line has been read as asking for them:
+- Gran's list has one line for each open mystery, oldest first and with its scene's number, and none
+  for any other scene. She says that there are none exactly if none is open.
+- A line asks you to remember its mystery exactly if you saw it or were told. The rest is the
+  wording of its reminder, however much you know.
+- Asking doesn't run the serial on, or change what you know.
+
+The proofs take an open mystery to be a scene with a cause that hasn't aired. That those are just
+the five kinds of mystery, each until its flashback, is only tested. They take each reminder's
+wording on trust, and don't give the words of the line above the list.
+
 **What you know:**
 - You begin by knowing nothing, forget nothing, and only come to know what has aired. An event is
   only marked as seen or as told if the answer that you get has a line that shows it or tells it.
@@ -146,6 +166,9 @@ That a cause is earlier than its effect is checked as each scene airs.
   "he" or "she" is. Tests compare each answer in real serials with a chart that's kept scene by
   scene, and with shouting the scene's number. Another compares the whole street with the writers'
   own books, less their secrets. That Gran never gives somebody two sweethearts rests on those.
+- Which scenes are open mysteries. Tests compare Gran's list in real serials with the flashbacks
+  that have aired, and with the secrets that the writers are keeping. Another checks that a
+  mystery's line never names whoever is behind it.
 - That a right guess at a secret gets the very words that a wrong one does. One test reads ahead in
   real serials, and tries every name on each open mystery.
 - The wording of each event, that none says how things stand now, that a newcomer is told who's who,
@@ -158,8 +181,8 @@ That a cause is earlier than its effect is checked as each scene airs.
 In src/, `serial`, `pitches` and `street` are the writers, who keep the secrets. `story` is what has
 aired, and `recap` plans an answer from it. `command`, `question`, `deed` and `subject` work out
 what was asked, `gran` says it, and `roof` runs the evening. `said` tells the claims how a line of a
-recap may be worded. `standing` and `bond` work out how things stand, and `truth` tells the claims
-what makes that true. To add a kind of scene, give it a row in `plot`, words in `scripts`, a row in
-`deed` with its verb in `phrase`, a mood in `anger` and a pitch in `pitches`. A new secret also
-goes in `Deed.may_be_behind`, and a scene that changes how things stand goes in `standing` or
-`bond`.
+recap, or of the list of mysteries, may be worded. `standing` and `bond` work out how things stand,
+and `truth` tells the claims what makes that true. To add a kind of scene, give it a row in `plot`,
+words in `scripts`, a row in `deed` with its verb in `phrase`, a mood in `anger` and a pitch in
+`pitches`. A new secret also goes in `Deed.may_be_behind`, and a scene that changes how things stand
+goes in `standing` or `bond`.
