@@ -71,34 +71,43 @@ so shout a scene's number to be told it.
     - Remember how Frank had a fire at the pub? That was scene 83.
 
 ## What's proved
-These hold for every story and whatever you know, in any call that returns.
+These hold for every story and whatever you know, unless the program crashes or hangs. Two things are
+only tested for all of them:
+- That Gran understands your words. If she takes them for another deed, she may explain the wrong
+  scene, or deny one that you've just watched. REVIEWS.md has examples.
+- That she then gives the kind of answer that you asked for, and all of it.
 
-**What a question is about,** once its words have been read as a deed, a topic, people and a place:
-- The scene that Gran picks has aired, and is at the question's business, if it has one that counts.
+**What a question is about:**
+- The scene that Gran picks has aired. If she goes by a business that you named, it's at that one.
 - If you named a deed, it's a scene of that deed, done by and to the people that you named. If you
-  named no doer, it may instead be an unsolved mystery of that kind, whose victim is whoever you
-  named. "Is he cheating?" may get a suspicion that he's in. If any such scene has aired, with two
-  of the pair if you asked about one, she never comes up empty.
-- Otherwise the scene is on the topic, and has everybody that you named. Anger goes the way that you
-  said, unless she's telling you that it's the other way round.
-- Pronouns mean people in the last scene that you saw with someone for each of them. "They" is
-  any one of those people, unless the question is about a pair, as "why did they split up?" is. Then
-  it's the last scene that you saw with two or more in it, and her scene has at least two of them.
-- She only decides that her scene isn't the open mystery if you know of an open one that fits the
-  question's deed or topic, and its business.
-- Unless she has decided that, a question with no deed or anger in it that gets a scene other than
-  the latest has an answer that begins "I think I know the one you mean".
-- You then learn just what leads to that scene.
+  didn't say who did it, it may instead be an open mystery of that kind, with the victim that you
+  named. "Is he cheating?" may get a scene of suspicion that he's in.
+- If any such scene has aired, she finds one.
+- If you named no deed, the scene has everybody that you named, and is on your topic, such as money
+  or love. Anger goes the way that you said, unless she has found it to be the other way round.
+- Pronouns mean people in the last scene that you saw with someone for each of them. "They" may be
+  any one of those people.
+- In a question about a pair, such as "why did they split up?", "they" are the people of the last
+  scene that you saw with two or more in it. Only a scene with two of them fits.
+- She only decides to say "That's not the one they're keeping us guessing about" if you know of an
+  open mystery that fits the question.
+- If your question has no deed or anger in it, and her scene isn't the latest, she either decides to
+  say that or begins "I think I know the one you mean".
+- You learn just what leads to her scene.
 
-The proofs take the tables on trust: which scenes count as a deed or a topic, which part is the
-doer's, which mystery a deed may be behind, who is angry in each, and which questions are about a
-pair.
+If several scenes fit, it isn't proved that she picks the one you meant, or warns you that a solved
+crime isn't the open mystery. She can fail at both: "who kidnapped the tortoise?" may get whoever
+took another pet.
+
+The proofs take the tables on trust: which scenes count as a deed or a topic, who does the deed in
+each, which mystery a deed may be behind, who is angry, and which questions are about a pair.
 
 **What a recap says:**
 - Each event in it leads to the one being explained, by a chain of causes that have all aired.
 - It has one line for each such cause that you don't know, and no effect comes before its cause.
-- It skips what you know. You're reminded of just the event being explained, and the direct causes
-  of that and of the news. An addict may get fewer reminders, and never less news.
+- It skips what you know, but for reminders of the event being explained, and of the direct causes
+  of that and of anything new. An addict, who knows 80 events or more, may get fewer reminders, but
+  is still told all that's new.
 - It ends on the event being explained, unless you're an addict and that's on the screen.
 - A line begins "You saw" or "I told you", or the like, exactly if that's how you know its event.
   News may begin with a link such as "Then". The rest is that event's own wording, with nothing
@@ -108,23 +117,24 @@ pair.
 The proofs take each event's wording on trust, and apart from the line that owns up to a guess, say
 nothing of the words of Gran's own remarks before and after the list.
 
-**How things stand,** once the question's words have been read as a person or a business:
+**How things stand:**
 - Each fact that Gran gives is true of what has aired: a scene made it so, and none since has undone
   it. That somebody has never left or is with nobody, or that no owner has been shown, is true too.
-- A fact's scene is the last that made it true, and an owner's is the last change of hands. Which
-  scene left somebody single is only tested.
+- The scene that she finds for a fact is the last that made it true, and for an owner, the last
+  change of hands. Which scene left somebody single is only tested, and so are the scene numbers
+  that are printed in the whole street's list.
 - An answer begins with the person or the business asked about, and leaves out no sweetheart, lover
   or partner. The whole street's list has all who are gone, every pair, and every shown owner and
   partner, and nothing else.
-- Until another scene airs, no two facts put somebody in two places, have somebody both single and
-  with someone, have a pair both courting and married, or give a business two owners or two
-  partners, or one of those as well as no shown owner. If Ken is with Bev, Bev is with Ken.
+- Until another scene airs, her facts agree. Nobody is in two places, or both single and with
+  someone. No pair is both courting and married, and if Ken is with Bev, Bev is with Ken. No
+  business has two owners or two partners, or has either while she says that no owner was shown.
 - The sentences come before the recap, and you only learn what leads to the scene that she explains.
 
 The proofs take on trust which scenes move somebody, begin or end a couple or an affair, or show an
 owner, and the wording of each fact.
 
-**The open mysteries,** once the line has been read as asking for them:
+**The open mysteries:**
 - Gran's list has one line for each open mystery, oldest first and with its scene's number, and none
   for any other scene. She says that there are none exactly if none is open.
 - A line asks you to remember its mystery exactly if you saw it or were told. The rest is the
@@ -144,7 +154,8 @@ wording on trust, and don't give the words of the line above the list.
 **Secrets.** The story that Gran is given holds only what has been broadcast. If the same has aired
 on two evenings and you know the same, then anything but a turn or a wait gets the same answer on
 both, whatever the writers are holding back. So being right about a secret can't change her answer.
-Two names can still get different answers, because of what has aired about them.
+Two names can still get different answers, because of what has aired about them. That a mystery's
+own scene doesn't give away its culprit or motive is only tested.
 
 **The writers** never change a scene that has aired. Every scene has a cause unless it's of a kind
 that opens a storyline, so every betrayal, inheritance and return has one.
@@ -156,7 +167,8 @@ That a cause is earlier than its effect is checked as each scene airs.
 - Reading a line's words, and those tables. One test asks about every kind of deed in the words of
   its reminder, and another checks that a business is ignored just if the deed never happens at one.
 - Which scene she picks if several fit, that she finds one for a question with no deed, whether a
-  quarrel has blown over, and that she says when an old crime isn't the open mystery.
+  quarrel has blown over, and that she says when an old crime isn't the open mystery. She only says
+  that if your question has a name or a pronoun in it, and you saw or were told the mystery's scene.
 - That she doesn't print either warning, of a guess or of an open mystery, at any other time.
 - That `why?`, `what else?` and `scene 12` explain the right scene, and which reminders an addict
   gets. One test reads whole evenings, and keeps its own ledger of what you know by each event's
@@ -173,8 +185,8 @@ That a cause is earlier than its effect is checked as each scene airs.
   real serials, and tries every name on each open mystery.
 - The wording of each event, that none says how things stand now, that a newcomer is told who's who,
   that wrapping a line loses nothing, and that recaps get shorter in words.
-- The writers: that a cause has to do with its effect, that a mystery doesn't show its culprit or
-  motive, that there are no continuity errors, and that the serial doesn't run dry.
+- The writers: that a cause has to do with its effect, that there are no continuity errors, and that
+  the serial doesn't run dry.
 - That the program doesn't crash or hang.
 
 ## The code
