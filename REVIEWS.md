@@ -82,3 +82,101 @@ README.md or NOTES.md allows each of these, but they can mislead a player.
   Norris, and `who's Rita married to?` gets Ken's to Gloria, both with no warning.
 - **Should a guess at the latest scene have a warning?** With seed 2, `why did Ken rob Bev?` gets the
   barm cakes, as if that were the answer.
+
+## 2027-01-07, at f898ddb
+This second review looked where the first didn't. The code is the same, so the first one's bugs
+still stand, and aren't repeated here.
+- In 200 serials, I asked about the scene on the screen with pronouns for two men or two women,
+  about scenes with three people, and about anger after a quarrel had been made up.
+- In 100 serials, as an addict, I asked about every scene that had aired in its reminder's words,
+  put five ways. Of 99,000 questions, 350 got another scene. Those that I read fitted the question
+  too, but for "who caught Bev with Norris?" and its like, where Norris may play any part.
+- In 200 evenings of 150 waits, I followed who was gone. It was never more than three, and the
+  longest absence that ended was 108 scenes.
+- I tried a real terminal, Windows line endings, bytes that aren't text, a folder as standard input,
+  a 5 MB line, and piping the program into itself. Nothing crashed or hung.
+
+I saw no unaired secret given away.
+
+### Bugs, worst first
+Each input is a seed for `--seed`, and then the lines to type.
+
+**1. Asked about two women or two men with a pronoun, Gran tells of the wrong couple, with no
+warning.**
+- Input: seed 94, `wait` five times, `why did she marry her?` or `why did she marry Joyce?` Audrey
+  is kissing Joyce on the screen, and they were married once.
+- Right answer: their wedding, which `why did they get married?` and `why did Audrey marry Joyce?`
+  both get. NOTES.md has a pronoun mean somebody on the screen, and by rule 1 all that she tells
+  leads to the deed asked about.
+- What it did: it ended on "So Joyce married Frank in a thunderstorm". An earlier ticket called this
+  very answer a fault, when the question said "they".
+- Also: seed 25, `wait`, `why did she fall in love with her?`, at Joyce's wedding to Elsie, gets
+  only "Meena and Joyce fell for each other". Seed 176, `wait`, `did he marry him?`, as Norris
+  kisses Clive, gets Clive's wedding to Joyce, where `did they marry?` gets "Not that they've
+  shown".
+- How often: with such a couple on the screen, I asked with two pronouns about marrying, falling in
+  love and splitting up. Of 267 questions, 71 got another couple.
+
+**2. Once the letters are solved, "who is writing to Derek?" names the wrong person, or nobody.**
+- Input: seed 1083, `wait`, `who is writing to Derek?`, `wait` twice, and the same question again.
+  The first time, Gran takes it as Derek's nasty letters, and says "They haven't shown who's behind
+  it". The second time, the flashback of Meena making those letters is on the screen.
+- Right answer: Meena's letters. It's the same question about the same mystery, and now they have
+  shown who's behind it.
+- What it did: with no warning, it told an older storyline, ending "Audrey was alive all along, in a
+  lighthouse, and sent Derek a little something." So you take it that Audrey wrote them.
+- Also: the same lines with seed 473 and Norris get "Not that they've shown", with Elsie's flashback
+  on the screen.
+- How often: I asked `who was writing to <name>?` at 77 such flashbacks, and none got the letters.
+  It was denied 62 times, and got somebody else 15 times, 14 of them with no warning.
+
+**3. A blackmailer saw a crime that happened while they were gone.**
+- Input: seed 52, `wait` three times, `scene 26`, `scene 28`, `scene 49`.
+- Right answer: a blackmailer who was there. By rule 7, the serial makes sense, and nobody acts
+  while they're gone.
+- What it did: Audrey leaves for Leeds in scene 26, and is still there when Norris's chippy burns in
+  scene 28. Of that fire, Gran says in scene 49's recap that "Audrey had seen Gloria at it".
+- Also: with seed 48 and two waits, the cafe is burning on the screen, and `where is Norris?` gets
+  "Norris has gone to an oil rig". Four waits later, he blackmails Frank over it, with photographs.
+- How often: the blackmailer was gone at the time of 305 of 2,423 fires and kidnappings that led to
+  blackmail.
+
+**4. A plain "who is" question is taken for a stranger's name.**
+- Input: seed 2, `wait`, `who is responsible?` The scene is Elsie's fire.
+- Right answer: the fire, and that they haven't shown who's behind it, as `who is behind it?` gets.
+  NOTES.md says that a stranger's name is only noticed if it has a capital, and this is no name at
+  all.
+- What it did: "Gran: You're thinking of the other channel. Shout for the cast." So do `who is
+  guilty?`, `who is missing?` and `who's shouting?`
+
+**5. Gran warns of an open mystery that has nothing to do with the question.** This does little
+harm.
+- Input: seed 121, `wait` four times, `why did Gloria blab Frank's secret?` That's on the screen.
+- Right answer: just the recap, as `why did Gloria blab about Frank?` gets. The warning is for an
+  old crime that could be taken for the open one, and blabbing is behind no mystery.
+- What it did: the recap was right, but it began "That's not the one they're keeping us guessing
+  about, mind."
+
+**6. A quarrel that has blown over is denied if you have it the wrong way round.** This does little
+harm too.
+- Input: seed 15, `wait`, `why was Meena angry with Ken?` Ken is forgiving Meena on the screen.
+- Right answer: by NOTES.md, if anger has blown over, or you have it the wrong way round, "she says
+  so, and then explains the quarrel". Here it's both.
+- What it did: "Gran: Not that they've shown." That was 52 of 210 such scenes.
+
+### For the owner to decide
+README.md or NOTES.md allows each of these, but they can mislead a player.
+- **Should "upset" always mean a quarrel?** With seed 2 and one `wait`, Elsie stands in the ashes of
+  her garage. `why is she upset?`, and even `why is Elsie upset about the fire?`, get her catching
+  Clive with Joyce, with no warning. Asked of a mystery's victim on the screen, `why is she upset?`
+  or `why is he upset?` got some other quarrel 290 times in 302, and was denied in the rest.
+- **Should "double-cross" count as a word for anger?** With seed 19 and two waits, Norris swindles
+  Clive. `why did Norris double-cross Clive?` gets "It's the other way round", as if Clive did it.
+- **Should she say "They've made it up since" of two who have just fallen out again?** With seed 26
+  and one `wait`, Hassan is refusing to pay Elsie back. `why is he angry with her?` gets that line
+  and an old quarrel, and no word that it's now Elsie who is angry.
+- **Should "why are Gloria and Ken fighting?" need them to be on opposite sides?** With seed 78 and
+  one `wait`, it gets the two of them ganging up on Norris, with no warning.
+- **Should a scene or a business that she can't make out mean the latest scene?** With seed 2 and
+  one `wait`, `what about scene twelve?`, `what happened in 12?` and `what about the bookies?`, with
+  no apostrophe, all get Elsie's fire at the garage, with no warning.
