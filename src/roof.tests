@@ -1155,3 +1155,28 @@ test "the list never names whoever is behind a mystery" {
 
   expect listed == Set.of(mysteries)
 }
+
+const not_shown: Text = "Gran: Not that they've shown."
+
+const lips_are_sealed: Text =
+  "Gran: They haven't shown who's behind it. I've read ahead, but my lips are sealed."
+
+test "Ken took the rabbit, and the tortoise is still a mystery" {
+  var roof = evening(115)
+  for shout in waits(5) { _ = roof.respond(shout) }
+  expect roof.respond("who kidnapped the tortoise?") == [
+    "Gran: There's no more to tell than this.",
+    "- You saw how Bev's tortoise was held to ransom.",
+    lips_are_sealed,
+  ]
+
+  expect roof.respond("did Ken kidnap the tortoise?") == [not_shown]
+  expect roof.respond("who kidnapped the ferret?") == [not_shown]
+  expect roof.respond("who kidnapped the rabbit?") == [
+    "Gran: Right, listen.",
+    "- To begin with, Ken lent Meena (her on the motorbike) every penny he had, for a timeshare.",
+    "- Then Meena swore blind there'd never been a loan, and let Ken see her buy a new fur coat.",
+    "- So Ken smuggled Meena's pet away in a shopping trolley.",
+    "Gran: It had put weight on, if anything.",
+  ]
+}
