@@ -566,3 +566,52 @@ test "a business is ignored however the deed comes up" {
 
   expect (line, subject_of(line, both_ways(beat))) == (line, :event(0))
 }
+
+const animals: List<Text> = ["whippet", "ferret", "rabbit", "show rabbit", "tortoise", "Pekinese"]
+
+fn question_of(line: Str) -> Question {
+  :ask(question) = command.parse(line) else panic("that isn't a question")
+  question
+}
+
+fn id_of(subject: Subject) -> EventId? {
+  match subject {
+    :event(id) | :best_guess(id) | :another_time(id) => id
+    :old_quarrel(id) | :other_way_round(id) => id
+    :nothing_shown | :unclear_pronoun => none
+  }
+}
+
+test "in a real serial, a question about an animal only ever gets that animal" {
+  var serial = Serial.new(random.new(each(0..4))), memory = Memory.new(), answered = 0
+  for scenes in 0..400 {
+    latest = serial.advance()
+    if scenes % 3 == 0 { memory.see(latest) }
+    if scenes % 12 != 0 { continue }
+    story = serial.story
+    for animal in animals {
+      ransoms = story.broadcast.filter(id => {
+        story.event(id).plot.beat == :ransom
+          and wording.scene(story.event(id).plot).contains(animal)
+      })
+
+      open_or_behind =
+        ransoms.map(id => if story.is_unsolved(id) { id } else { story.event(id).causes[0] })
+      for (line, due) in [
+        ("who kidnapped the {animal}?", open_or_behind),
+        ("who ran off with the {animal}?", open_or_behind),
+        ("why was the {animal} kidnapped?", open_or_behind),
+        ("who stole the {animal}?", open_or_behind),
+        ("is the {animal} dead?", open_or_behind),
+        ("why was the {animal} held to ransom?", ransoms),
+      ] {
+        picked = find(story, memory, question_of(line))
+        is_right = if id_of(picked) is some(id) { due.has(id) } else { due.is_empty() }
+        expect (line, is_right) == (line, true)
+        if picked != :nothing_shown { answered += 1 }
+      }
+    }
+  }
+
+  expect answered >= 100
+}
