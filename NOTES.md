@@ -10,7 +10,7 @@
 ## Rules that must always hold
 1. Gran only tells me things that lead to what I asked about, and says so when she's guessing at a
    scene other than the latest. If I ask why someone did a thing, in the words that she uses for it,
-   they all lead to that deed.
+   they all lead to that deed, with the people and the animal that I meant.
 2. Gran never talks as if I know an event that I neither saw nor was told, in her remarks as well as
    her list.
 3. Gran never gives away a secret that hasn't aired, not even by telling me its motive. However I
@@ -71,7 +71,11 @@
   never happens at one, even in a question about anger, such as "why is Ken angry with Bev for
   blabbing at the pub?". With no deed, the business counts.
 - If a deed was done twice, a word of its detail, such as "haddock", picks one out. A detail that
-  fits neither is ignored.
+  fits neither is ignored, unless it's an animal.
+- A whippet, ferret, rabbit, tortoise or Pekinese that you name counts. Only its open ransom fits, or
+  the kidnapping behind its solved one, and otherwise it's "Not that they've shown". "Why was the
+  rabbit held to ransom?" gets that animal's ransom, solved or not. An animal is ignored in a
+  question about another deed, anger, a fire or letters, and so is the vicar's tortoise.
 - "Did Ken do it?" and "was it Ken?" are guesses at a mystery.
 - "Gran" and "please" change nothing. A question with "will" asks for spoilers, unless it's
   somebody's will, "will you", or a question that asks why.

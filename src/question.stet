@@ -3,6 +3,7 @@ import ./cast { Place }
 import ./deed { Act }
 import ./mention { Mention }
 import ./phrase
+import ./scripts { script }
 import ./topic { Topic }
 
 // In "why did she jilt Ken?", she is a subject and Ken is an object. With no topic, all are
@@ -13,6 +14,7 @@ pub data Question {
   objects: List<Mention> = [],
   place: Place? = none,
   act: Act? = none,
+  pets: List<Text> = [],  // The animals that it's about, each as a ransom's detail gives it.
 } where topic != :anger or act is none
 
 pub fn Question.of(words: [Text]) -> Question {
@@ -45,7 +47,28 @@ pub fn Question.of(words: [Text]) -> Question {
   act = Act.of(words)
   if act is some(named) and not named.deed.may_be_at_a_business() { question.place = none }
   if question.topic != :anger { question.act = act }
+
+  pets = pets_named(words)
+  if not pets.is_empty() and is_about_a_pet(question, words) {
+    question.pets = pets
+    if act is none { question.topic = :pet }
+  }
+
   question
+}
+
+// "The rabbit" is the show rabbit.
+fn pets_named(words: [Text]) -> List<Text> {
+  script(:ransom).details
+    .filter(pet => pet.lower_ascii().words().last() is some(noun) and words.has(noun))
+}
+
+// Whether an animal in the question is what it asks about. The tortoise isn't among the pet topic's
+// words, since the one that was run over is the vicar's, and was never kidnapped.
+fn is_about_a_pet(question: Question, words: [Text]) -> Bool {
+  if question.act is some(act) { return act.deed is :kidnapping | :ransom }
+  has_earlier_topic = question.topic is some(topic) and Int(topic) < Int(Topic.pet)
+  not has_earlier_topic and not words.has("vicar") and phrase.find("RUN over", words) is none
 }
 
 pub fn Question.mentions(self) -> List<Mention> { @act?.mentions() else @subjects + @objects }

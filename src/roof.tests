@@ -1157,6 +1157,7 @@ test "the list never names whoever is behind a mystery" {
 }
 
 const not_shown: Text = "Gran: Not that they've shown."
+const not_that_one: Text = "Gran: That's not the one they're keeping us guessing about, mind."
 
 const lips_are_sealed: Text =
   "Gran: They haven't shown who's behind it. I've read ahead, but my lips are sealed."
@@ -1179,4 +1180,9 @@ test "Ken took the rabbit, and the tortoise is still a mystery" {
     "- So Ken smuggled Meena's pet away in a shopping trolley.",
     "Gran: It had put weight on, if anything.",
   ]
+}
+
+test "she only warns of an open ransom if it could be for the animal that you named" {
+  expect answer_after(115, waits(5) + ["did Ken kidnap the rabbit?"])[0] == "Gran: Right, listen."
+  expect answer_after(115, waits(5) + ["did Ken kidnap the pet?"])[0] == not_that_one
 }

@@ -209,6 +209,7 @@ fn may_be_a_guess(story: Story, memory: Memory, question: Question) -> Bool {
     story.is_unsolved(id)
       and memory.known.has(id)
       and (question.place is none or question.place == plot.place)
+      and (question.pets.is_empty() or is_ransom_for(question.pets, plot))
       and ((question.act is some(act) and act.deed.may_be_behind(plot.beat))
         or (question.topic is some(topic) and topic.covers(plot)))
   })
@@ -241,9 +242,12 @@ fn find_as_asked(story: Story, memory: Memory, question: Question) -> Subject {
   context = context_of(story, memory, question) else return :unclear_pronoun
   on_screen = story.event(context).plot.people()
 
-  fitting = story.broadcast.filter(
-    id => fits(question, story.event(id).plot, story.is_unsolved(id), on_screen)
-  )
+  of_the_pets = scenes_of_pets(story, question)
+  fitting = story.broadcast.filter(id => {
+    (question.pets.is_empty() or of_the_pets.has(id))
+      and fits(question, story.event(id).plot, story.is_unsolved(id), on_screen)
+  })
+
   detailed = fitting.filter(
     id => question.act is some(act) and act.details.has(wording.detail(story.event(id).plot))
   )
@@ -256,6 +260,26 @@ fn find_as_asked(story: Story, memory: Memory, question: Question) -> Subject {
   } else {
     :event(id)
   }
+}
+
+// Only a ransom shows the animal. Once that's solved, a question about the animal is about the
+// kidnapping behind it, unless the deed that it names is the ransom itself.
+fn scenes_of_pets(story: Story, question: Question) -> Set<EventId> {
+  var scenes = Set<EventId>()
+  for id in story.broadcast {
+    if not is_ransom_for(question.pets, story.event(id).plot) { continue }
+    if story.is_unsolved(id) or question.act?.deed == :ransom {
+      scenes.add(id)
+    } else {
+      scenes.extend(story.event(id).causes)
+    }
+  }
+
+  scenes
+}
+
+fn is_ransom_for(pets: [Text], plot: Plot) -> Bool {
+  plot.beat == :ransom and pets.any(pet => pet == wording.detail(plot))
 }
 
 // A topic or a deed is most likely one from the storyline that you were watching. Failing that, a

@@ -615,3 +615,16 @@ test "in a real serial, a question about an animal only ever gets that animal" {
 
   expect answered >= 100
 }
+
+test "an animal is ignored if the question is about something else" {
+  (beat, line) = each(
+    (Beat.confidence, "why did Bev tell Ken about the tortoise?"),
+    (:confidence, "why did Bev run over a tortoise?"),
+    (:confidence, "what about the vicar's tortoise?"),
+    (:blackmail, "why did Bev blackmail Ken over the ferret?"),
+    (:row, "why is Bev angry about the rabbit?"),
+  )
+
+  story = story_of_plots([plot_of(beat, castings[0], 2)])
+  expect (line, subject_of(line, story)) == (line, :event(0))
+}
