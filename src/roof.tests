@@ -1186,3 +1186,11 @@ test "she only warns of an open ransom if it could be for the animal that you na
   expect answer_after(115, waits(5) + ["did Ken kidnap the rabbit?"])[0] == "Gran: Right, listen."
   expect answer_after(115, waits(5) + ["did Ken kidnap the pet?"])[0] == not_that_one
 }
+
+test "who set fire to the factory is the fire that you've just seen, and not an older one" {
+  expect answer_after(51, waits(31) + ["who set fire to the knicker factory?"]) == [
+    "Gran: There's no more to tell than this.",
+    "- You saw how Hassan had a fire at the knicker factory.",
+    lips_are_sealed,
+  ]
+}
