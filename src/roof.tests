@@ -1194,3 +1194,66 @@ test "who set fire to the factory is the fire that you've just seen, and not an 
     lips_are_sealed,
   ]
 }
+
+// Each way to ask who is behind the mystery, with the kinds of mystery that it could mean and any
+// victim or business that it names.
+fn whodunits_about(mystery: Plot) -> List<(Text, List<Beat>, Person?, Place?)> {
+  (victim, name, beat) = (mystery.who, mystery.who.called, mystery.beat)
+  match beat {
+    :fire => [
+      ("who set fire to it?", [beat], none, none),
+      ("who set it alight with an oily rag?", [beat], none, none),
+      ("tell me who set fire to {mystery.place?.called else "it"}", [beat], none, mystery.place),
+      ("who had a fire?", [beat], none, none),
+    ]
+    :letters => [
+      ("who sent the letters?", [beat], none, none),
+      ("who sent {name} poison-pen letters?", [beat], victim, none),
+    ]
+    :ransom => [
+      ("who kidnapped the pet?", [beat], none, none),
+      ("who ran off with {name}'s pet?", [beat], victim, none),
+    ]
+    :suspicion => [
+      ("who was cheating?", [beat], none, none),
+      ("who cheated on {name}?", [beat], victim, none),
+    ]
+    else => [("who's writing to {name}?", [:letters, :message], victim, none)]
+  }
+}
+
+// Asks who is behind each open mystery that you've heard of, from the same moment. Returns how many
+// questions that was.
+fn Roof.ask_whodunits(self, heard_of: [EventId]) -> Size {
+  story = @serial.story
+  var asked = 0
+  for mystery in heard_of {
+    for (shout, beats, victim, place) in whodunits_about(story.event(mystery).plot) {
+      newest = heard_of.last_where(id => {
+        plot = story.event(id).plot
+        beats.has(plot.beat)
+          and (victim else plot.who) == plot.who
+          and (place else plot.place) == plot.place
+      }) else panic("the mystery fits its own question")
+
+      number = (story.broadcast.find(newest) else panic("it has aired")) + 1
+      var roof = copy self, twin = copy self
+      expect (shout, roof.respond(shout)) == (shout, twin.respond("scene {number}"))
+      asked += 1
+    }
+  }
+
+  asked
+}
+
+test "in a real serial, who did it is the newest open mystery that you've heard of" {
+  var roof = evening(each(0..6)), asked = 0
+  for turn in 0..80 {
+    open = awaiting_flashbacks(roof.serial.story).map(((_, id)) => id)
+    asked += roof.ask_whodunits(open.filter(id => roof.memory.known.has(id)))
+    if turn % 2 == 0 { _ = roof.respond("what else?") }
+    _ = roof.respond("wait")
+  }
+
+  expect asked >= 30
+}
