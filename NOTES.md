@@ -67,6 +67,9 @@
   likewise the women. "Who is that?" describes everybody in the latest scene.
 - A question means the latest event that fits it, looking first in the storyline that you were
   watching. One that she finds nothing in but a "why" or a "what" means the latest scene.
+- Ahead of that, and of any solved crime, a "who" question about a deed gets the newest open mystery
+  that fits and that you saw or were told. The "who" has to come before any name or pronoun. A
+  crime's detail, such as "an oily rag", doesn't rule out the mystery, but a mystery's own does.
 - A business in a question is where the scene is. It's ignored if the question names a deed that
   never happens at one, even in a question about anger, such as "why is Ken angry with Bev for
   blabbing at the pub?". With no deed, the business counts.

@@ -122,6 +122,7 @@ pub fn Role.in_plot(self, plot: Plot) -> List<Person> {
 pub data Act {
   deed: Deed,
   asks_why: Bool,
+  asks_who: Bool,
   doers: List<Mention> = [],
   targets: List<Mention> = [],
   others: List<Mention> = [],
@@ -131,7 +132,12 @@ pub data Act {
 
 pub fn Act.of(words: [Text]) -> Act? {
   (deed, verb) = try deed_in(words)
-  var act = Act { deed, asks_why: words.has("why"), details: details_named(deed, words, verb) }
+  var act = Act {
+    deed,
+    asks_why: words.has("why"),
+    asks_who: asks_who(words),
+    details: details_named(deed, words, verb),
+  }
 
   // To go to prison is to be sent there.
   passive = deed is :going_inside | :being_inside or is_passive(words, verb)
@@ -164,6 +170,12 @@ pub fn Act.mentions(self) -> List<Mention> { @doers + @targets + @others }
 // ask if they are is no guess, though to ask why takes it as known.
 pub fn Act.names_a_culprit(self) -> Bool {
   not @doers.is_empty() and (@deed != :affair or @asks_why)
+}
+
+// "Was Ken the one who did it?" doesn't.
+fn asks_who(words: [Text]) -> Bool {
+  who = words.find("who") else return false
+  Mention.all_in(words[..who]).is_empty()
 }
 
 // Returns the deed, and the position of its verb. That's the verb of the phrase that is complete

@@ -252,6 +252,17 @@ fn find_as_asked(story: Story, memory: Memory, question: Question) -> Subject {
     id => question.act is some(act) and act.details.has(wording.detail(story.event(id).plot))
   )
   candidates = if detailed.is_empty() { fitting } else { detailed }
+  if question.act is some(act) and act.asks_who {
+    // The detail of a secret hasn't aired, so it can't rule out the mystery in front of it.
+    awaited = fitting.last_where(id => {
+      story.is_unsolved(id)
+        and memory.known.has(id)
+        and (candidates.has(id) or act.deed.may_be_behind(story.event(id).plot.beat))
+    })
+
+    if awaited is some(id) { return :event(id) }
+  }
+
   id = likeliest(story, memory, question, context, candidates) else return :nothing_shown
   if question.topic != :anger { return :event(id) }
   angers = angers_meant(question, story.event(id).plot, on_screen)

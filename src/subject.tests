@@ -387,7 +387,7 @@ test "asking about something that he did isn't a guess" {
   expect (line, subject_of(line, two_storylines())) == (line, :event(5))
 }
 
-test "who did the deed is about the mystery that you saw last, even if you missed its flashback" {
+test "who did the deed is about an open mystery that you saw, or else a flashback that you missed" {
   (mystery, deed, line) = each(
     (Beat.fire, Beat.arson, "who set fire to it?"),
     (:letters, :poison_pen, "who sent the letters?"),
@@ -404,9 +404,12 @@ test "who did the deed is about the mystery that you saw last, even if you misse
 
   story.air(2, Event { plot: plot_of(deed, castings[2], 0), causes: [] })
   story.air(story.reserve(), Event { plot: plot_of(:snub, castings[0], 0), causes: [] })
-  for id in [1, 3, 6] { memory.see(id) }
+  for id in [3, 6] { memory.see(id) }
   :ask(question) = command.parse(line) else panic("that isn't a question")
   expect find(story, memory, question) == :event(2)
+
+  memory.see(1)
+  expect find(story, memory, question) == :event(1)
 
   memory.see(5)
   expect find(story, memory, question) == :event(5)
@@ -627,4 +630,12 @@ test "an animal is ignored if the question is about something else" {
 
   story = story_of_plots([plot_of(beat, castings[0], 2)])
   expect (line, subject_of(line, story)) == (line, :event(0))
+}
+
+test "who got the postcard of a donkey isn't who got the one that's still a mystery" {
+  var story = story_of_plots([plot_of(:message, castings[0], 0)])
+  secret = story.reserve()
+  story.air(story.reserve(), Event { plot: plot_of(:message, castings[2], 1), causes: [secret] })
+  expect subject_of("who got a postcard of a donkey?", story) == :event(0)
+  expect subject_of("who got a postcard?", story) == :event(2)
 }
