@@ -1257,3 +1257,32 @@ test "in a real serial, who did it is the newest open mystery that you've heard 
 
   expect asked >= 30
 }
+
+test "once she has listed the fire at the chippy, Gloria's old one doesn't sound like a yes" {
+  var roof = evening(52)
+  for shout in waits(3) { _ = roof.respond(shout) }
+  expect roof.respond("who kidnapped the Pekinese?").last_items(2) == [
+    "- After that, Derek smuggled Gloria's pet away in a shopping trolley.",
+    "Gran: It had put weight on, if anything.",
+  ]
+
+  expect roof.respond("did Gloria set fire to the chippy?")[0] == "Gran: Right, listen."
+  expect roof.respond("any mysteries?") == [
+    keeping_us_guessing,
+    "- Meena's ferret was held to ransom. That was scene 63.",
+    "- Norris had a fire at the chippy. That was scene 75.",
+  ]
+
+  expect roof.respond("did Gloria set fire to the chippy?") == [
+    not_that_one,
+    "Gran: You know all this.",
+    "- I told you how Norris inherited the fortune, and Gloria got the commode.",
+    "- And as I told you, Gloria set fire to the chippy to spite Norris.",
+  ]
+
+  expect roof.respond("who set fire to the chippy?") == [
+    "Gran: You've only missed one thing.",
+    "- To begin with, Norris watched the chippy go up in flames, and saved nothing but the budgie.",
+    lips_are_sealed,
+  ]
+}
