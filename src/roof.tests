@@ -1247,10 +1247,15 @@ fn Roof.ask_whodunits(self, heard_of: [EventId]) -> Size {
 }
 
 test "in a real serial, who did it is the newest open mystery that you've heard of" {
-  var roof = evening(each(0..6)), asked = 0
+  var roof = evening(each(0..6)), listed = List<EventId>(), asked = 0
   for turn in 0..80 {
     open = awaiting_flashbacks(roof.serial.story).map(((_, id)) => id)
-    asked += roof.ask_whodunits(open.filter(id => roof.memory.known.has(id)))
+    if turn % 5 == 0 {
+      _ = roof.respond("any mysteries?")
+      listed.extend(open)
+    }
+
+    asked += roof.ask_whodunits(open.filter(id => roof.memory.known.has(id) or listed.has(id)))
     if turn % 2 == 0 { _ = roof.respond("what else?") }
     _ = roof.respond("wait")
   }
@@ -1285,4 +1290,42 @@ test "once she has listed the fire at the chippy, Gloria's old one doesn't sound
     "- To begin with, Norris watched the chippy go up in flames, and saved nothing but the budgie.",
     lips_are_sealed,
   ]
+}
+
+test "no guess at a mystery that she has listed sounds like its solution" {
+  var roof = evening(each(0..3))
+  for _ in 0..40 {
+    _ = roof.respond("any mysteries?")
+    for (_, mystery) in awaiting_flashbacks(roof.serial.story) {
+      for guess in guesses_at(secret_behind(mystery, roof.serial)) {
+        for person in Person.all {
+          var guesser = copy roof
+          shout = guess.replace("X", person.called)
+          expect (shout, sounds_solved(guesser.respond(shout))) == (shout, false)
+        }
+      }
+    }
+
+    for shout in waits(2) { _ = roof.respond(shout) }
+  }
+}
+
+test "for everything else, a mystery that she has only listed is still unknown" {
+  var roof = evening(each(0..4))
+  var twin = copy roof
+  for _ in 0..40 {
+    var fresh = copy twin
+    expect roof.respond("any mysteries?") == fresh.respond("any mysteries?")
+    for shout in [
+      "who did it?",
+      "what about the fire?",
+      "why was it set alight?",
+      "what else?",
+      "wait",
+    ] {
+      expect (shout, roof.respond(shout)) == (shout, twin.respond(shout))
+    }
+  }
+
+  expect roof.respond("quit") == twin.respond("quit")
 }
