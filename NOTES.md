@@ -1,18 +1,16 @@
 # Notes
 
 ## Open questions about the spec
-- **How should Gran list an open mystery that you neither saw nor were told?** The ticket has her
-  say "Remember how" of each, but rule 2 forbids that of one that you don't know, and leaving it out
-  could have her say that there are none. So she lists it without those two words: "- Clive got some
-  nasty letters. That was scene 54." That doesn't count as telling you the scene, since the answer
-  isn't a recap.
+- **Should an animal that's never kidnapped count?** The ticket says that an animal you name counts.
+  Gran knows the five that are held to ransom. "Who kidnapped the dog?" or "the budgie" is taken as
+  "who kidnapped the pet?", and may get any of them.
 
 ## Rules that must always hold
 1. Gran only tells me things that lead to what I asked about, and says so when she's guessing at a
    scene other than the latest. If I ask why someone did a thing, in the words that she uses for it,
    they all lead to that deed, with the people and the animal that I meant.
 2. Gran never talks as if I know an event that I neither saw nor was told, in her remarks as well as
-   her list.
+   her list. The one exception is that she may warn me off an open mystery that she has listed.
 3. Gran never gives away a secret that hasn't aired, not even by telling me its motive. However I
    put it, a right guess at one gets the same answer as a wrong one.
 4. Gran tells me all the causes that I'm missing, each before its effects, and none of them twice.
@@ -34,7 +32,7 @@
   guess, since the suspicion doesn't lead to the affair.
 - Somebody who isn't in a mystery's scene always gets "Not that they've shown", guilty or not,
   unless they were in an earlier scene that fits the question. Then she explains that one, and first
-  says that it isn't the open mystery, but only if you know of that.
+  says that it isn't the open mystery, but only if you've heard of that.
 - Each turn or wait runs the serial on to the next scene that you catch. Questions take no time.
 - You arrive at least 30 scenes late, as a woman has a row with a man.
 - A seed tells the same serial whatever you do. Nothing is saved between evenings.
@@ -47,8 +45,12 @@
   postcard. It's open until its flashback has aired, whether or not you caught that.
 - "Any mysteries?" and "mysteries" list the open ones, oldest first, each in the words of its
   reminder and with its scene's number. A line begins "Remember how" just if you saw that scene or
-  were told it. The list isn't a recap and tells you no scene, and newcomers and addicts get the
-  same words. With none open, she only says so.
+  were told it. Any other is listed without those words: "- Clive got some nasty letters. That was
+  scene 54." The list isn't a recap and tells you no scene, and newcomers and addicts get the same
+  words. With none open, she only says so.
+- You've heard of a mystery if you saw it, were told it, or she has listed it. That counts for a
+  "who" question about a deed, and for "That's not the one they're keeping us guessing about". For
+  everything else, one that she has only listed is still unknown to you.
 - A recap reminds you of a known event only if it's the one you asked about, or a direct cause of
   that or of something that she's telling you.
 - A recap tells each event as it was then, and never adds how things stand now.
@@ -68,7 +70,7 @@
 - A question means the latest event that fits it, looking first in the storyline that you were
   watching. One that she finds nothing in but a "why" or a "what" means the latest scene.
 - Ahead of that, and of any solved crime, a "who" question about a deed gets the newest open mystery
-  that fits and that you saw or were told. The "who" has to come before any name or pronoun. A
+  that fits and that you've heard of. The "who" has to come before any name or pronoun. A
   crime's detail, such as "an oily rag", doesn't rule out the mystery, but a mystery's own does.
 - A business in a question is where the scene is. It's ignored if the question names a deed that
   never happens at one, even in a question about anger, such as "why is Ken angry with Bev for

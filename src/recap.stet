@@ -3,16 +3,26 @@ import ./story { EventId, Story }
 
 pub type Source = seen | told
 
-pub type Memory { pub readonly known: Map<EventId, Source> = Map() }
+pub type Memory {
+  pub readonly known: Map<EventId, Source> = Map(),
+  // Gran has listed these, which doesn't make them known.
+  pub readonly listed: Set<EventId> = Set(),
+}
 
 // Gran tells the event if `known_from` is none, and otherwise just reminds you of it.
 pub data Step { id: EventId, known_from: Source? }
 
 pub fn Memory.new() -> Memory {
-  claim result.known.is_empty()
+  claim result.known.is_empty() and result.listed.is_empty()
 
   Memory {}
 }
+
+pub fn Memory.has_heard_of(self, mystery: EventId) -> Bool {
+  @known.has(mystery) or @listed.has(mystery)
+}
+
+pub fn Memory.hear_of(edit self, mysteries: [EventId]) { @listed.extend(mysteries) }
 
 pub fn Memory.see(edit self, seen: EventId) {
   claim @known.get(seen) == :seen

@@ -161,7 +161,15 @@ fn reply(story: Story, edit memory: Memory, order: Command) -> List<Text> {
 
   // The list of mysteries is all of her answer, and tells you no scene.
   claim if order == :any_mysteries {
-    result == gran.list_mysteries(story, old memory) and identical(memory, old memory)
+    result == gran.list_mysteries(story, old memory) and identical(memory.known, (old memory).known)
+  }
+
+  // Rule 2: a mystery counts as listed just once she has listed it.
+  claim every id: EventId {
+    memory.listed.has(id)
+      == ((old memory).listed.has(id)
+        or (order == :any_mysteries
+          and any scene in story.open_mysteries() { story.broadcast[scene] == id }))
   }
 
   match order {
@@ -182,7 +190,11 @@ fn reply(story: Story, edit memory: Memory, order: Command) -> List<Text> {
     :who_owns(place) =>
       gran.give_report(story, edit memory, standing.who_owns(story.plots(), place))
     :how_things_stand => gran.list_facts(story, memory, standing.whole_street(story.plots()))
-    :any_mysteries => gran.list_mysteries(story, memory)
+    :any_mysteries => {
+      lines = gran.list_mysteries(story, memory)
+      memory.hear_of(story.open_mysteries().map(scene => story.broadcast[scene]))
+      lines
+    }
     :what_next => ["Gran: I've read ahead, and wild horses wouldn't drag it out of me."]
     :who_is(person) => ["Gran: {gran.describe(person)}"]
     :who_is_pronoun(sex) => match subject.people_meant(story, memory, sex) {

@@ -171,10 +171,10 @@ pub fn find(story: Story, memory: Memory, question: Question) -> Subject {
     }
   }
 
-  // Rule 2: she only alludes to an open mystery if you know of one that you could have meant.
+  // Rule 2: she only alludes to an open mystery if you've heard of one that you could have meant.
   claim if result is :another_time(_) {
-    any id, _ in memory.known {
-      story.has_aired(id)
+    any id in story.broadcast {
+      (memory.known.has(id) or memory.listed.has(id))
         and story.is_unsolved(id)
         and could_be_about(question, story.event(id).plot)
     }
@@ -201,13 +201,13 @@ pub fn find(story: Story, memory: Memory, question: Question) -> Subject {
   if find_as_asked(story, memory, swapped) is :event(id) { :other_way_round(id) } else { subject }
 }
 
-// Whether it puts a name to the kind of thing that's behind an unsolved mystery that you know of.
+// Whether it puts a name to the kind of thing that's behind an open mystery that you've heard of.
 fn may_be_a_guess(story: Story, memory: Memory, question: Question) -> Bool {
   if question.topic == :anger or question.mentions().is_empty() { return false }
   story.broadcast.any(id => {
     plot = story.event(id).plot
     story.is_unsolved(id)
-      and memory.known.has(id)
+      and memory.has_heard_of(id)
       and (question.place is none or question.place == plot.place)
       and (question.pets.is_empty() or is_ransom_for(question.pets, plot))
       and ((question.act is some(act) and act.deed.may_be_behind(plot.beat))
@@ -256,7 +256,7 @@ fn find_as_asked(story: Story, memory: Memory, question: Question) -> Subject {
     // The detail of a secret hasn't aired, so it can't rule out the mystery in front of it.
     awaited = fitting.last_where(id => {
       story.is_unsolved(id)
-        and memory.known.has(id)
+        and memory.has_heard_of(id)
         and (candidates.has(id) or act.deed.may_be_behind(story.event(id).plot.beat))
     })
 
