@@ -1329,3 +1329,20 @@ test "for everything else, a mystery that she has only listed is still unknown" 
 
   expect roof.respond("quit") == twin.respond("quit")
 }
+
+test "she and her are the two who are kissing, and not one of them and somebody else" {
+  expect answer_after(94, waits(5) + ["why did she marry her?"]) == [
+    "Gran: Right, listen.",
+    "- To begin with, Audrey and Joyce fell for each other at the bus stop, in front of everybody.",
+    "- Then Audrey married Joyce on Christmas Day, and for once nobody burst in.",
+    "Gran: I wore a hat for it.",
+  ]
+
+  expect answer_after(94, waits(5) + ["why did she marry her?", "why did she marry Joyce?"]) == [
+    "Gran: You know all this.",
+    "- I told you how Audrey and Joyce fell in love at the bus stop.",
+    "- And as I told you, Audrey married Joyce on Christmas Day.",
+  ]
+
+  expect answer_after(176, ["wait", "did he marry him?"]) == [not_shown]
+}
