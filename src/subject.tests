@@ -639,3 +639,75 @@ test "who got the postcard of a donkey isn't who got the one that's still a myst
   expect subject_of("who got a postcard of a donkey?", story) == :event(0)
   expect subject_of("who got a postcard?", story) == :event(2)
 }
+
+// X and Y are two people.
+const questions_about_two: List<Text> = [
+  "why did X marry Y?",
+  "why did X fall in love with Y?",
+  "why did X split up with Y?",
+  "why didn't X marry Y?",
+  "why did X throw that trifle at Y?",
+  "why did X go looking for Y?",
+  "why did X cheat with Y?",
+  "why did X gang up with Y?",
+  "why was X caught with Y?",
+  "why did X give Y up for dead?",
+  "why is X angry with Y?",
+]
+
+// The pairs that the two mentions could be, in the last of the scenes that allows any.
+fn pairs_meant(first: Mention, second: Mention, seen: [Plot]) -> List<(Person, Person)> {
+  for plot in reverse seen {
+    pairs = people_for(first, plot)
+      .flat_map(one => people_for(second, plot).map(other => (one, other)))
+      .filter(((one, other)) => one != other)
+    if not pairs.is_empty() { return pairs }
+  }
+
+  []
+}
+
+fn people_for(mention: Mention, plot: Plot) -> List<Person> {
+  match mention {
+    :name(person) => [person]
+    :pronoun(sex) => plot.people().filter(person => person.sex == sex)
+  }
+}
+
+test "in a real serial, a question with a pronoun gets a scene that the two names would" {
+  var serial = Serial.new(random.new(each(0..3))), memory = Memory.new(), seen = List<Plot>()
+  var answered = 0
+  for scenes in 0..200 {
+    latest = serial.advance()
+    if scenes % 5 != 0 { continue }
+    story = serial.story
+    memory.see(latest)
+    seen.push(story.event(latest).plot)
+    named = story.event(latest).plot.who
+    (name, pronoun) = (Mention.name(named), Mention.pronoun(named.sex))
+    for (first, x, second, y) in [
+      (pronoun, named.sex.he, pronoun, named.sex.him),
+      (pronoun, named.sex.he, name, named.called),
+      (name, named.called, pronoun, named.sex.him),
+    ] {
+      for form in questions_about_two {
+        line = form.replace("X", x).replace("Y", y)
+        by_name = pairs_meant(first, second, seen)
+          .map(((one, other)) => { form.replace("X", one.called).replace("Y", other.called) })
+
+        picked = find(story, memory, question_of(line))
+        expect (line, picked == :unclear_pronoun) == (line, by_name.is_empty())
+        if id_of(picked) is some(id) {
+          alone = story_of_plots([story.event(id).plot])
+          expect (line, by_name.any(each => subject_of(each, alone) != :nothing_shown))
+            == (line, true)
+          answered += 1
+        } else {
+          expect by_name.filter(each => subject_of(each, story) != :nothing_shown) == []
+        }
+      }
+    }
+  }
+
+  expect answered >= 50
+}
