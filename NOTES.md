@@ -57,6 +57,12 @@
 - Until you know 20 events, she says who each new person in a recap is, after the name or else after
   the list. From 80, you only get headlines.
 - "She", "him" and "they" mean people in the last scene you saw that has someone for each pronoun.
+- In a question about a deed or anger between two people, two pronouns, or a pronoun and a name, are
+  two different people, and so are the three of an affair or a plot. The pronouns come from the last
+  scene you saw that allows this, and with none she asks for a name. If no scene of those people
+  fits, it's "Not that they've shown". A pronoun in a reason or another clause may be one of them
+  again. "They" may still be people unknown, as in "why did they set fire to Elsie's garage?", but
+  not in "why did they marry Joyce?"
 - If "they" or "them" is the only name or pronoun in a question about anger, love, a wedding or a
   break-up, it means the people of the last scene you saw with two or more in it. She picks a scene
   with at least two of them, looking first in that storyline, or says "Not that they've shown". A

@@ -82,6 +82,12 @@ pub fn Deed.may_be_at_a_business(self) -> Bool {
   Beat.all.any(beat => @covers(beat) and script(beat).gist.contains("[place]"))
 }
 
+// How many people its scenes have.
+fn Deed.headcount(self) -> Size {
+  gists = Beat.all.filter(beat => @covers(beat)).map(beat => script(beat).gist)
+  ["[A]", "[B]", "[C]"].count(blank => gists.any(gist => gist.contains(blank)))
+}
+
 // Whether a viewer would put the mystery down to this deed.
 pub fn Deed.may_be_behind(self, mystery: Beat) -> Bool {
   match self {
@@ -126,6 +132,7 @@ pub data Act {
   doers: List<Mention> = [],
   targets: List<Mention> = [],
   others: List<Mention> = [],
+  apart: List<Mention> = [],  // These are all different people.
   // Those of the deed's details that it has a word of, such as "haddock".
   details: List<Text> = [],
 }
@@ -161,6 +168,10 @@ pub fn Act.of(words: [Text]) -> Act? {
     }
   }
 
+  // In "who kidnapped Bev's pet from her?", one of the deed's two people is the one who is unknown.
+  is_doer_unknown = act.doers.is_empty() and deed.by != deed.to
+  act.apart =
+    Mention.to_tell_apart(words, verb, deed.headcount() - if is_doer_unknown { 1 } else { 0 })
   act
 }
 

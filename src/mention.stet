@@ -1,5 +1,6 @@
 // The words by which a question refers to somebody.
 import ./cast { Person, Sex }
+import ./phrase
 
 // A pronoun with no sex is "they".
 pub type Mention = name(Person) | pronoun(Sex?)
@@ -41,4 +42,56 @@ pub fn Mention.all_in(words: [Text]) -> List<(Size, Mention)> {
   }
 
   found
+}
+
+// Of the people that a deed or a quarrel takes, those that have to be told apart, since the words
+// alone would let two of them be one person. In "why did she marry Joyce?", she isn't Joyce.
+pub fn Mention.to_tell_apart(words: [Text], verb: Size, headcount: Size) -> List<Mention> {
+  parties = in_clause(words, verb).first_items(headcount)
+  var alike = List<Mention>()
+  for at, one in parties {
+    others = parties[..at] + parties[at + 1..]
+    if others.any(other => may_be_alike(one, other)) { alike.push(one) }
+  }
+
+  alike
+}
+
+fn may_be_alike(one: Mention, other: Mention) -> Bool {
+  match (one, other) {
+    (:name(_), :name(_)) => false
+    (:name(person), :pronoun(sex)) | (:pronoun(sex), :name(person)) =>
+      sex is none or sex == person.sex
+    (:pronoun(sex), :pronoun(other_sex)) => sex is none or other_sex is none or sex == other_sex
+  }
+}
+
+// The mentions that go with the verb. Any other may be one of those again, as in "what did Ken do
+// before he married Bev?", "what happened to Ken to make him angry?" or "why was Ken sent to prison
+// for attacking him?"
+fn in_clause(words: [Text], verb: Size) -> List<Mention> {
+  var start = 0, end = verb + 1
+  for at in 0..verb {
+    if is_subject(words[at]) and words.get(at - 1) != "and" { start = at }
+  }
+
+  while end < words.size and not is_subject(words[end]) and not begins_reason(words, verb, end) {
+    end += 1
+  }
+
+  Mention.all_in(words).filter_map(((at, mention)) => {
+    is_aside = at < verb and words.get(at - 1) is some("about" | "to" | "with")
+    if start <= at < end and not is_aside { mention } else { none }
+  })
+}
+
+fn is_subject(word: Str) -> Bool { word is "he" | "she" | "they" }
+
+// There's no reason in "looking for her" or "throw that trifle at her".
+fn begins_reason(words: [Text], verb: Size, at: Size) -> Bool {
+  match words[at] {
+    "for" => not words[at - 1].starts_with("look")
+    "that" => at > verb + 1 or not phrase.is_known_verb(words[verb])
+    else => before_reasons.words().has(words[at])
+  }
 }

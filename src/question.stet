@@ -7,11 +7,13 @@ import ./scripts { script }
 import ./topic { Topic }
 
 // In "why did she jilt Ken?", she is a subject and Ken is an object. With no topic, all are
-// subjects. If it names a deed, `act` stands in for the topic, the subjects and the objects.
+// subjects. If it names a deed, `act` stands in for the topic, the subjects, the objects and
+// `apart`.
 pub data Question {
   topic: Topic? = none,
   subjects: List<Mention> = [],
   objects: List<Mention> = [],
+  apart: List<Mention> = [],  // These are all different people.
   place: Place? = none,
   act: Act? = none,
   pets: List<Text> = [],  // The animals that it's about, each as a ransom's detail gives it.
@@ -37,6 +39,10 @@ pub fn Question.of(words: [Text]) -> Question {
 
   if topic_at is some(at) and is_done_to_somebody(words, at) {
     swap(edit question.subjects, edit question.objects)
+  }
+
+  if question.topic == :anger and topic_at is some(at) {
+    question.apart = Mention.to_tell_apart(words, at, headcount: 2)
   }
 
   if question.topic is none and are_all_they(question.subjects) and says_break_up(words) {
@@ -72,6 +78,7 @@ fn is_about_a_pet(question: Question, words: [Text]) -> Bool {
 }
 
 pub fn Question.mentions(self) -> List<Mention> { @act?.mentions() else @subjects + @objects }
+pub fn Question.told_apart(self) -> List<Mention> { @act?.apart else @apart }
 
 // Whether it's about something that takes two, and only says "they" or "them" of who they are.
 pub fn Question.is_about_a_pair(self) -> Bool {

@@ -240,7 +240,7 @@ fn find_as_asked(story: Story, memory: Memory, question: Question) -> Subject {
   }
 
   context = context_of(story, memory, question) else return :unclear_pronoun
-  on_screen = story.event(context).plot.people()
+  on_screen = left_for_pronouns(question, story.event(context).plot)
 
   of_the_pets = scenes_of_pets(story, question)
   fitting = story.broadcast.filter(id => {
@@ -341,7 +341,8 @@ pub fn person_meant(story: Story, memory: Memory, mention: Mention) -> Person? {
   }
 }
 
-// The last scene that you saw with somebody in it for each pronoun, or with two for a pair.
+// The last scene that you saw with somebody in it for each pronoun, and with two for a pair or for
+// two pronouns that are told apart.
 fn context_of(story: Story, memory: Memory, question: Question) -> EventId? {
   claim if result is some(id) { story.has_aired(id) and memory.known.get(id) == :seen }
   claim result == story.broadcast.last_where(id => {
@@ -360,10 +361,34 @@ fn could_be_context(question: Question, plot: Plot) -> Bool {
     == (has_someone_for_each_pronoun(question.mentions(), plot)
       and has_any_pair_meant(question, plot, plot.people()))
 
-  people = plot.people()
+  people = left_for_pronouns(question, plot)
   pronouns = question.mentions().filter(mention => mention is :pronoun(_))
   pronouns.all(pronoun => people.any(person => could_mean(pronoun, person, people)))
     and (not question.is_about_a_pair() or includes_two(plot, people))
+    and can_all_differ(question.told_apart(), Person.all, people)
+}
+
+// In "why did she marry Joyce?", she may be anybody in the scene but Joyce.
+fn left_for_pronouns(question: Question, plot: Plot) -> List<Person> {
+  plot.people().filter(person => not question.told_apart().has(:name(person)))
+}
+
+// Whether every two of the mentions could be two of the people.
+fn can_all_differ(mentions: [Mention], people: [Person], on_screen: [Person]) -> Bool {
+  for at, first in mentions {
+    if not mentions[at + 1..].all(second => can_differ(first, second, people, on_screen)) {
+      return false
+    }
+  }
+
+  true
+}
+
+fn can_differ(first: Mention, second: Mention, people: [Person], on_screen: [Person]) -> Bool {
+  people.any(one => {
+    could_mean(first, one, on_screen)
+      and people.any(other => other != one and could_mean(second, other, on_screen))
+  })
 }
 
 proof fn order_of_mentions_is_ignored(story: Story, memory: Memory, a: Question, b: Question) {
@@ -402,6 +427,7 @@ fn fits(question: Question, plot: Plot, is_unsolved: Bool, on_screen: [Person]) 
 
   if question.place is not none and question.place != plot.place { return false }
   if question.is_about_a_pair() and not includes_two(plot, on_screen) { return false }
+  if not can_all_differ(question.told_apart(), plot.people(), on_screen) { return false }
   if question.act is some(act) {
     return shows(plot, act, on_screen) or (is_unsolved and hides(plot, act, on_screen))
   }

@@ -711,3 +711,52 @@ test "in a real serial, a question with a pronoun gets a scene that the two name
 
   expect answered >= 50
 }
+
+// Joyce does it to Frank, with any third person being Ken. You then see her kiss Audrey.
+fn before_a_kiss(beat: Beat) -> Story {
+  story_of_plots([
+    plot_of(beat, [:joyce, :frank, :ken], 0),
+    Plot { beat: :romance, who: :audrey, whom: :joyce },
+  ])
+}
+
+test "Joyce isn't two of the people in a question, however it's put" {
+  (beat, line) = each(
+    (Beat.wedding, "why did she and Joyce marry?"),
+    (:wedding, "why did Joyce and she get married?"),
+    (:wedding, "why is she married to her?"),
+    (:wedding, "why did they marry Joyce?"),
+    (:wedding, "why did she marry them?"),
+    (:affair, "why did Joyce cheat on Frank with her?"),
+    (:framing, "why did she frame Frank with Joyce?"),
+    (:row, "why are she and Joyce fighting?"),
+  )
+
+  expect (line, subject_of(line, before_a_kiss(beat))) == (line, :nothing_shown)
+}
+
+test "a pronoun in a reason or another clause may be Joyce again, and they may be anybody" {
+  (beat, line) = each(
+    (Beat.row, "why is Joyce angry with Frank for leaving her?"),
+    (:affair, "why did she cheat on Frank after somebody insulted her?"),
+    (:affair, "why did she cheat on Frank, given that somebody likes her?"),
+    (:row, "what happened to Joyce to make her angry?"),
+    (:wedding, "what did Joyce do before she married Frank?"),
+    (:wedding, "why did she say she married Frank?"),
+    (:framing, "why did she frame Frank for insulting her?"),
+    (:framing, "why did Joyce frame Frank for her?"),
+    (:letters, "why did Joyce get letters about her?"),
+    (:arrest, "why did they send Joyce to prison?"),
+  )
+
+  expect (line, subject_of(line, before_a_kiss(beat))) == (line, :event(0))
+}
+
+test "the victim is the only person in a question about who is behind a mystery" {
+  (mystery, line) = each(
+    (Beat.ransom, "who kidnapped Bev's pet from her?"),
+    (:fire, "why did they set fire to Bev's cafe?"),
+  )
+
+  expect (line, subject_of(line, unsolved(mystery))) == (line, :event(1))
+}
