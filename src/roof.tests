@@ -1346,3 +1346,16 @@ test "she and her are the two who are kissing, and not one of them and somebody 
 
   expect answer_after(176, ["wait", "did he marry him?"]) == [not_shown]
 }
+
+const you_what: Text = "Gran: You what? Ask me why, or shout for help."
+
+test "an order to turn the aerial down doesn't end the evening" {
+  var roof = evening(2)
+  for shout in ["turn the aerial down", "turn it down a bit", "down"] {
+    expect (shout, roof.respond(shout)) == (shout, [you_what]) and not roof.has_climbed_down
+  }
+
+  expect roof.respond("Gran, climb down please")
+    == ["Gran: Mind the gutter. Same time tomorrow?", "(Of 59 scenes, you saw 1 and were told 0.)"]
+  expect roof.has_climbed_down
+}
