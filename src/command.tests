@@ -267,3 +267,16 @@ test "the open mysteries are asked for in just two ways" {
   expect parse("any mysteries left?") == :ask(Question { topic: :departure })
   expect parse("any mystery?") == :ask(Question { topic: :whodunit })
 }
+
+const ways_to_leave: List<Text> = ["quit", "q", "exit", "bye", "climb down"]
+
+test "only asking to leave, with nothing else but manners and punctuation, ends the evening" {
+  words = "quit q exit bye climb down turn it the aerial to a bit go left wait why Ken 1 👋".words()
+    .list()
+  (first, second) = (each(words), each(words))
+  for said in [Text(first), "{first} {second}"] + words.map(third => "{first} {second} {third}") {
+    for line in [said, "Gran, {said.upper_ascii()}, please!", "“{said}…” :)"] {
+      expect (line, parse(line) == :quit) == (line, ways_to_leave.has(said))
+    }
+  }
+}
