@@ -21,6 +21,7 @@
 8. What Gran says of how things stand is true of the serial as aired so far, and her answers never
    contradict each other.
 9. Gran never lists a mystery that has been solved, and never says there are none while one is open.
+10. The evening only ends when I ask to leave, or my input runs out.
 
 ## Other rules
 - Gran traces the causes right back, through the scenes that you know, and tells all that you don't.
@@ -35,6 +36,8 @@
   says that it isn't the open mystery, but only if you've heard of that.
 - Each turn or wait runs the serial on to the next scene that you catch. Questions take no time.
 - You arrive at least 30 scenes late, as a woman has a row with a man.
+- Only "quit", "q", "exit", "bye" and "climb down" ask to leave, with nothing else on the line but
+  "Gran", "please" and punctuation. "Down" and "turn the aerial down" get "You what?".
 - A seed tells the same serial whatever you do. Nothing is saved between evenings.
 - Weather only knocks the aerial after a wait with a clear picture.
 - A secret first shows as a mystery, and airs as a flashback at least 8 scenes later. From then on,

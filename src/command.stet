@@ -52,6 +52,7 @@ const words_in_details: Set<Text> = Set.of(Beat.all.flat_map(beat => {
 pub fn parse(line: Str) -> Command {
   words = without_manners(line).map(word => unicode.lower(word).replace("é", "e"))
   if words is ["any", "mysteries"] | ["mysteries"] { return :any_mysteries }
+  if asks_to_leave(line, words) { return :quit }
   match words.filter(word => not fillers.has(word)).join(" ") {
     "left" | "l" => :turn(:left)
     "right" | "r" => :turn(:right)
@@ -61,10 +62,17 @@ pub fn parse(line: Str) -> Command {
     "what else" | "what else did i miss" | "anything else" | "more" => :what_else
     "cast" | "who" | "who s who" | "who is who" => :cast_list
     "help" | "h" => :help
-    "quit" | "q" | "exit" | "bye" | "down" | "climb down" => :quit
     else => parse_standing(words)
       else if names_a_stranger(line) { :unknown_name } else { parse_question(words) }
   }
+}
+
+// Nothing is saved, so the line may have nothing else on it but manners and punctuation.
+fn asks_to_leave(line: Str, words: [Text]) -> Bool {
+  words is ["quit" | "q" | "exit" | "bye"] | ["climb", "down"]
+    and line.chars.all(
+      c => c is ' '..='~' or c.is_space() or unicode.category(c).label.starts_with("P")
+    )
 }
 
 // A question about how things stand has to be in just these words, since "why is Ken in prison?"
