@@ -207,3 +207,28 @@ test "the open mysteries are those whose secrets the writers are still keeping" 
       == sealed.map(end => end.causes[0]).sorted()
   }
 }
+
+const words_for_witnessing: Str = "saw seen watched witnessed spotted noticed overheard"
+
+test "nobody is said to have witnessed what happened while they were gone" {
+  story = serial_after(each(0..4), 2000).story
+  var gone = Set<Person>(), gone_during = Map<EventId, Set<Person>>(), checked = 0
+  for id, slot in story.events {
+    event = slot else continue
+    plot = event.plot
+    gone_during[id] = gone
+    if plot.beat.kind == :departure { gone.add(plot.who) }
+    if plot.beat.kind == :comeback { _ = gone.swap_remove(plot.who) }
+
+    causes = event.causes.filter(cause => story.has_aired(cause))
+    if not causes.any(cause => gone_during[cause].has_any(Set.of(plot.people()))) { continue }
+    for text in [wording.scene(plot), wording.telling(plot), wording.gist(plot)] {
+      expect (text, text.words().any(word => words_for_witnessing.words().has(word)))
+        == (text, false)
+    }
+
+    if plot.beat == :blackmail { checked += 1 }
+  }
+
+  expect checked > 0
+}
