@@ -42,6 +42,8 @@
 - Weather only knocks the aerial after a wait with a clear picture.
 - A secret first shows as a mystery, and airs as a flashback at least 8 scenes later. From then on,
   Gran tells it where it happened in the story, even if you missed the flashback.
+- A blackmailer has found out about the crime, and never claims to have seen it, since they may have
+  been gone at the time.
 - Of an unsolved mystery, Gran says that the culprit hasn't been shown. That's her answer to
   "who set fire to the garage?" too.
 - A mystery is a find in somebody's pockets, a fire, nasty letters, a ransom or an unsigned

@@ -180,8 +180,9 @@ fn comeuppances(street: Street, guilt: Thread) -> List<Pitch> {
     ],
   }
 
-  blackmails = street.bystanders(guilt).map(witness => Pitch {
-    ..wrong(between(:blackmail, witness, culprit)),
+  // A blackmailer may have been gone at the time of the crime, so the script can't say they saw it.
+  blackmails = street.bystanders(guilt).map(blackmailer => Pitch {
+    ..wrong(between(:blackmail, blackmailer, culprit)),
     weight: 0.06,
     is_twist: true,
   })

@@ -285,10 +285,10 @@ pub fn script(beat: Beat) -> Script {
     }
     :blackmail => Script {
       scenes: [
-        `"I saw what you did, [B]." [A] names [A:his] price: [detail].`,
+        `"I know what you did, [B]." [A] names [A:his] price: [detail].`,
         `[A] fans some photographs out in front of [B]. "Shall we say [detail]?"`,
       ],
-      telling: "[A] had seen [B] at it, and wanted [detail] to keep quiet.",
+      telling: "[A] had found out what [B] did, and wanted [detail] to keep quiet.",
       gist: "[A] blackmailed [B]",
       opinion: "I'd have asked for more.",
       details: ["fifty pounds a week", "the good allotment", "a conservatory"],
