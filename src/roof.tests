@@ -1380,3 +1380,23 @@ test "a blackmailer on the screen knows what you did" {
     "Gran: I'd have asked for more.",
   ]
 }
+
+test "why they didn't get married is the jilting on the screen" {
+  var roof = evening(20)
+  _ = roof.respond("wait")
+  expect roof.respond("why didn't they get married?") == [
+    "Gran: Right, listen.",
+    "- To begin with, Joyce pulled Ken out of the canal, and ruined a good coat doing it.",
+    "- Then Ken went round to thank Joyce with a hotpot, and they started courting.",
+    "- And you saw the upshot: Joyce jilted Ken.",
+    "Gran: And all that ham went to waste.",
+  ]
+
+  for shout in ["why didn't Joyce and Ken marry?", "why did Joyce not marry Ken?"] {
+    expect roof.respond(shout) == [
+      "Gran: You know all this.",
+      "- I told you how Ken won Joyce's heart with a hotpot.",
+      "- And you saw the upshot: Joyce jilted Ken.",
+    ]
+  }
+}
