@@ -760,3 +760,48 @@ test "the victim is the only person in a question about who is behind a mystery"
 
   expect (line, subject_of(line, unsolved(mystery))) == (line, :event(1))
 }
+
+test "why people didn't marry is their jilting, however it's put and whoever did it" {
+  (who, whom) = each(
+    ("they", ""),
+    ("Bev and Ken", ""),
+    ("Ken and Bev", ""),
+    ("she and Ken", ""),
+    ("the two of them", ""),
+    ("those two", ""),
+    ("the couple", ""),
+    ("Bev", "Ken"),
+    ("Ken", "Bev"),
+    ("he", "her"),
+    ("Ken", ""),
+  )
+
+  form = each(
+    "why didn't X Y",
+    "why didn’t X ever Y",
+    "why didnt X Y",
+    "why did X not Y",
+    "why did not X Y",
+    "tell me why X didn't Y",
+    "how come X did not Y",
+  )
+
+  // They have been married before, so a question that's misheard gets the wedding.
+  story = story_of_plots([Beat.jilting, :wedding].map(beat => plot_of(beat, castings[0], 0)))
+  for deed in if whom == "" { ["marry", "get married"] } else { ["marry Z", "get married to Z"] } {
+    line = "{form.replace("X", who).replace("Y", deed).replace("Z", whom)}?"
+    expect (line, subject_of(line, story)) == (line, :event(0))
+  }
+}
+
+test "a not that belongs to another verb leaves it a wedding" {
+  line = each(
+    "why didn't you tell me that Bev married Ken?",
+    "why did Bev marry Ken if she didn't want to?",
+    "why don't you say, did Bev marry Ken?",
+    "didn't Bev marry Ken?",
+  )
+
+  story = story_of_plots([Beat.wedding, :jilting].map(beat => plot_of(beat, castings[0], 0)))
+  expect (line, subject_of(line, story)) == (line, :event(0))
+}
