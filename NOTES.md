@@ -103,7 +103,9 @@
   not in prison?" is about her release.
 - Either of a couple falls in love, marries or splits up, and either of two allies gangs up or
   frames.
-- "Come back" is any return, from prison and the dead too. "Why didn't Bev marry Ken?" is a jilting.
+- "Come back" is any return, from prison and the dead too.
+- Asking why, or how come, people didn't or did not marry or get married is about their jilting,
+  whichever of them did it.
 - A question with a word for anger in it is about the anger, whatever deed it names.
 - If you ask about anger that has blown over, or have it the wrong way round, she says so, and then
   explains the quarrel.

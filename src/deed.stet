@@ -18,7 +18,7 @@ pub table Deed   | by: Role | to: Role | phrases: Str {
   loan           | :who     | :whom    | "LEND"
   snub           | :who     | :whom    | "SHOW up, SHOW @ up"
   visiting       | :who     | :whom    | "MAKE .. fuss"
-  not_marrying   | :anybody | :anybody | "why .. t @ MARRY"
+  not_marrying   | :anybody | :anybody | "why|come .. t|not|didnt @* MARRY, why|come .. t|not|didnt @* get MARRY"
   wedding        | :anybody | :anybody | "MARRY"
   parting        | :anybody | :anybody | "SPLIT up"
   devotion       | :who     | :whom    | "WIN .. heart"

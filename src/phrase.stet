@@ -1,7 +1,8 @@
 // Finds a phrase such as "PAY .. back" among a question's words.
 //
 // The word in capitals is the verb, which may be in any of its forms. @ is a person, # is a
-// business, a|b is either word, .. is any number of words, and $ is the end of the question.
+// business, a|b is either word, .. is any number of words, and $ is the end of the question. @* is
+// any number of people, with the small words that go with them, as in "the two of them ever".
 import ./cast { Person, Place }
 import ./mention { Mention }
 
@@ -61,30 +62,38 @@ pub data Found { verb: Size, end: Size }
 
 pub fn find(phrase: Str, words: [Text]) -> Found? {
   var found = Found { verb: 0, end: 0 }
-  for run in phrase.split_text(" .. ") {
-    parts = run.words().list()
-    start = try find_run(parts, words, from: found.end)
-    if parts.find_where(part => is_verb(part)) is some(offset) { found.verb = start + offset }
-    found.end = start + parts.size
-  }
-
+  for run in phrase.split_text(" .. ") { found = try find_run(run.words().list(), words, found) }
   found
 }
 
-fn find_run(parts: [Str], words: [Text], from: Size) -> Size? {
-  for start in from..words.size {
-    if has_run_at(parts, words, start) { return start }
+fn find_run(parts: [Str], words: [Text], so_far: Found) -> Found? {
+  for start in so_far.end..words.size {
+    if run_from(parts, words, Found { ..so_far, end: start }) is some(found) { return found }
   }
 
   none
 }
 
-fn has_run_at(parts: [Str], words: [Text], start: Size) -> Bool {
-  for offset, part in parts {
-    if not has_part_at(part, words, start + offset) { return false }
+// Matches the parts, one after another, from where `found` ends.
+fn run_from(parts: [Str], words: [Text], take found: Found) -> Found? {
+  for part in parts {
+    if part == "@*" {
+      while found.end < words.size and is_of_people(words, found.end) { found.end += 1 }
+      continue
+    }
+
+    if not has_part_at(part, words, found.end) { return none }
+    if is_verb(part) { found.verb = found.end }
+    found.end += 1
   }
 
-  true
+  found
+}
+
+const with_people: Str = "and both couple ever just of pair the these those two"
+
+fn is_of_people(words: [Text], at: Size) -> Bool {
+  Mention.at(words, at) is not none or with_people.words().has(words[at])
 }
 
 fn has_part_at(part: Str, words: [Text], at: Size) -> Bool {
@@ -119,5 +128,7 @@ expect found_in("FIND out $", "how did he find out")?.verb == 3
 expect found_in("FIND out $", "find out why") == none
 expect found_in("LEAVE .. # .. to", "who did bev leave the bookie s to")?.verb == 3
 expect found_in("WIN .. heart|hearts", "why won t he win her heart")?.verb == 4
+expect found_in("t @* MARRY", "why didn t bev and ken marry") == Found { verb: 6, end: 7 }
+expect found_in("t @* MARRY", "why didn t bev let ken marry") == none
 expect found_in("FRAME", "the frame") == none and found_in("TELL", "tell me") == none
 expect is_past("thrown") and is_past("set") and not is_past("throwing") and not is_past("ken")
