@@ -1400,3 +1400,8 @@ test "why they didn't get married is the jilting on the screen" {
     ]
   }
 }
+
+test "any mysteries left isn't about somebody leaving" {
+  expect answer_after(2, ["any mysteries left?"])
+    == [keeping_us_guessing, "- Bev got some nasty letters. That was scene 48."]
+}
