@@ -261,12 +261,14 @@ test "a question that only comes close is still about a scene" {
   expect (line, parse(line) is :ask(_)) == (line, true)
 }
 
-test "the open mysteries are asked for in just two ways" {
-  expect parse(each("Any mysteries?", "MYSTERIES")) == :any_mysteries
-  expect parse(each("any", "the mysteries", "any mysteries now?")) == :unclear
-  expect parse("any mysteries left?") == :ask(Question { topic: :departure })
-  expect parse("any mystery?") == :ask(Question { topic: :whodunit })
+test "any line with the word mysteries asks for the list" {
+  other = each(plain_lines + ways_to_leave + ["", "any", "the", "scene -1"])
+  for line in ["{other} mysteries?", "MYSTERIES, {other}", "{other} (Mysteries) {other} now"] {
+    expect (line, parse(line)) == (line, :any_mysteries)
+  }
 }
+
+expect parse("any") == :unclear and parse("any mystery?") == :ask(Question { topic: :whodunit })
 
 const ways_to_leave: List<Text> = ["quit", "q", "exit", "bye", "climb down"]
 
