@@ -48,7 +48,7 @@
   "who set fire to the garage?" too.
 - A mystery is a find in somebody's pockets, a fire, nasty letters, a ransom or an unsigned
   postcard. It's open until its flashback has aired, whether or not you caught that.
-- "Any mysteries?" and "mysteries" list the open ones, oldest first, each in the words of its
+- Any line with the word "mysteries" lists the open ones, oldest first, each in the words of its
   reminder and with its scene's number. A line begins "Remember how" just if you saw that scene or
   were told it. Any other is listed without those words: "- Clive got some nasty letters. That was
   scene 54." The list isn't a recap and tells you no scene, and newcomers and addicts get the same

@@ -51,7 +51,7 @@ const words_in_details: Set<Text> = Set.of(Beat.all.flat_map(beat => {
 
 pub fn parse(line: Str) -> Command {
   words = without_manners(line).map(word => unicode.lower(word).replace("é", "e"))
-  if words is ["any", "mysteries"] | ["mysteries"] { return :any_mysteries }
+  if words.has("mysteries") { return :any_mysteries }
   if asks_to_leave(line, words) { return :quit }
   match words.filter(word => not fillers.has(word)).join(" ") {
     "left" | "l" => :turn(:left)
