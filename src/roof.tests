@@ -1405,3 +1405,7 @@ test "any mysteries left isn't about somebody leaving" {
   expect answer_after(2, ["any mysteries left?"])
     == [keeping_us_guessing, "- Bev got some nasty letters. That was scene 48."]
 }
+
+test "there's no scene -1, and !!! isn't a wait" {
+  expect answer_after(2, [each("scene -1", "!!!")]) == [you_what]
+}
