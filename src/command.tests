@@ -282,3 +282,37 @@ test "only asking to leave, with nothing else but manners and punctuation, ends 
     }
   }
 }
+
+test "a negative number is never a scene's, but a dash isn't always a minus" (number: u16) {
+  for form in [
+    "scene X",
+    "what about Scene X?",
+    "why scene number X, Gran?",
+    "scene #X",
+    "scene:X",
+  ] {
+    for minus in ["-", "--", "−", "–"] {
+      line = form.replace("X", "{minus}{number}")
+      expect (line, parse(line)) == (line, :unclear)
+    }
+  }
+
+  for line in ["scene-{number}", "scene - {number}", "- scene {number} -"] {
+    expect (line, parse(line)) == (line, :ask_about_scene(number))
+  }
+}
+
+test "a line with no words only runs the serial on if it's blank" {
+  spaces: List<Text> = ["", " ", "\t", "\u{a0}"]
+  marks = spaces + ["!", ".", "-", "…", "\\", "👋", "\u{fffd}", "?"]
+  pieces = [each(marks), each(marks), each(marks)]
+  due: Command = if pieces.has("?") {
+    :ask(Question {})
+  } else if pieces.all(piece => spaces.has(piece)) {
+    :wait
+  } else {
+    :unclear
+  }
+
+  expect parse(pieces.join("")) == due
+}
