@@ -95,7 +95,10 @@
 - "Did Ken do it?" and "was it Ken?" are guesses at a mystery.
 - "Gran" and "please" change nothing. A question with "will" asks for spoilers, unless it's
   somebody's will, "will you", or a question that asks why.
-- A scene's number has to follow "scene", in digits with no comma.
+- A scene's number has to follow "scene", in digits with no comma. A negative one gets "You what?",
+  but the hyphen in "scene-12" or "scene - 12" isn't a minus.
+- A line that has no words but isn't blank gets "You what?", unless it has a question mark, and so
+  asks about the latest scene.
 - A name that isn't in the cast is only noticed if it has a capital and doesn't begin the sentence.
 - In "why did Ken upset Bev?", it's Bev who is angry. "Annoyed" goes the same way.
 - In the passive, as in "why was Ken swindled?", it was done to whoever comes before the verb.

@@ -53,11 +53,12 @@ pub fn parse(line: Str) -> Command {
   words = without_manners(line).map(word => unicode.lower(word).replace("é", "e"))
   if words.has("mysteries") { return :any_mysteries }
   if asks_to_leave(line, words) { return :quit }
+  if has_negative_scene(line, words) { return :unclear }
   match words.filter(word => not fillers.has(word)).join(" ") {
     "left" | "l" => :turn(:left)
     "right" | "r" => :turn(:right)
     "" if line.contains("?") => :ask(Question {})
-    "" => if words_of(line).is_empty() { :wait } else { :unclear }
+    "" => if unicode.trim(line).is_empty() { :wait } else { :unclear }
     "wait" | "w" | "watch" | "hold" => :wait
     "what else" | "what else did i miss" | "anything else" | "more" => :what_else
     "cast" | "who" | "who s who" | "who is who" => :cast_list
@@ -156,6 +157,19 @@ fn scene_number(words: [Text]) -> Int? {
   (try rest.first()).to_int()
 }
 
+// The words have lost any minus sign, so this looks for it in the line. It has to be right before
+// the number, and not join it to a word, as the hyphen in "scene-12" does.
+fn has_negative_scene(line: Str, words: [Text]) -> Bool {
+  at = words.find("scene") else return false
+  number = scene_number(words[at + 1..]) else return false
+  unicode.split_where(line, c => not is_in_word(c) and not is_minus(c)).any(piece => {
+    (sign, rest) = unicode.split_prefix_where(piece, c => is_minus(c))
+    not sign.is_empty() and words_of(rest).first()?.to_int() == number
+  })
+}
+
+fn is_minus(c: Char) -> Bool { c is '-' | '−' | '–' }
+
 const sentence_ends = ascii_set(".?!")
 
 // Whether a word is written as a name, where a name would go, and means nothing to Gran.
@@ -188,9 +202,11 @@ fn without_manners(line: Str) -> List<Text> {
 
 // Punctuation is dropped, so "Who's Bev?" is Who, s and Bev.
 fn words_of(line: Str) -> List<Text> {
-  pieces = unicode.split_where(line, c => not unicode.is_letter(c) and not c.is_digit())
+  pieces = unicode.split_where(line, c => not is_in_word(c))
   pieces.filter(piece => not piece.is_empty()).map(piece => Text(piece))
 }
+
+fn is_in_word(c: Char) -> Bool { unicode.is_letter(c) or c.is_digit() }
 
 expect parse("  Turn LEFT! ") == :turn(:left) and parse("r") == :turn(:right)
 expect parse("") == :wait and parse("climb down") == :quit
