@@ -168,10 +168,12 @@ pub fn Act.of(words: [Text]) -> Act? {
     }
   }
 
-  // In "who kidnapped Bev's pet from her?", one of the deed's two people is the one who is unknown.
+  // An unknown doer is one of the deed's people, so "who kidnapped Bev's pet from her?" names just
+  // one. If it's "they", they're nobody in particular.
   is_doer_unknown = act.doers.is_empty() and deed.by != deed.to
-  act.apart =
-    Mention.to_tell_apart(words, verb, deed.headcount() - if is_doer_unknown { 1 } else { 0 })
+  if is_doer_unknown and act.others.has(:pronoun(none)) { return act }
+  headcount = if is_doer_unknown { deed.headcount() - 1 } else { deed.headcount() }
+  act.apart = Mention.to_tell_apart(words, verb, headcount)
   act
 }
 

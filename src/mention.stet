@@ -79,7 +79,7 @@ fn in_clause(words: [Text], verb: Size) -> List<Mention> {
     end += 1
   }
 
-  Mention.all_in(words).filter_map(((at, mention)) => {
+  Mention.all_in(words.first_items(end + 1)).filter_map(((at, mention)) => {
     is_aside = at < verb and words.get(at - 1) is some("about" | "to" | "with")
     if start <= at < end and not is_aside { mention } else { none }
   })

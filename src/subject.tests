@@ -747,6 +747,7 @@ test "a pronoun in a reason or another clause may be Joyce again, and they may b
     (:framing, "why did Joyce frame Frank for her?"),
     (:letters, "why did Joyce get letters about her?"),
     (:arrest, "why did they send Joyce to prison?"),
+    (:caught, "why did they catch Joyce?"),
   )
 
   expect (line, subject_of(line, before_a_kiss(beat))) == (line, :event(0))
