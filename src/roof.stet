@@ -80,7 +80,7 @@ spec fn Roof.has_seen_the_latest(self) -> Bool {
 
 // The serial has a generator to itself, so a seed tells the same story whatever you do.
 pub fn Roof.new(seed: Int) -> Roof {
-  claim result.memory.known.is_empty()
+  claim result.memory.known.is_empty() and result.memory.listed.is_empty()
 
   var serial = Serial.new(random.stream(seed, 0)), rng = random.stream(seed, 1)
   for _ in 0..fewest_scenes_before_you_arrive { _ = serial.advance() }
@@ -112,6 +112,10 @@ fn is_hook(plot: Plot) -> Bool {
 pub fn Roof.respond(edit self, line: Str) -> List<Text> {
   claim account_for(result, @serial.story, old @memory, @memory)
   claim @serial.story.broadcast == old @serial.story.broadcast or @has_seen_the_latest()
+  claim command.parse(line) == :any_mysteries or @memory.listed == old @memory.listed
+
+  // Rule 10: you only climb down if you ask to.
+  claim @has_climbed_down == (old @has_climbed_down or command.parse(line) == :quit)
 
   before = gran.listener_with(@memory)
   var lines = @carry_out(command.parse(line))
@@ -123,6 +127,8 @@ pub fn Roof.respond(edit self, line: Str) -> List<Text> {
 fn Roof.carry_out(edit self, order: Command) -> List<Text> {
   claim account_for(result, @serial.story, old @memory, @memory)
   claim @serial.story.broadcast == old @serial.story.broadcast or @has_seen_the_latest()
+  claim @has_climbed_down == (old @has_climbed_down or order == :quit)
+  claim order == :any_mysteries or @memory.listed == old @memory.listed
   claim if order is not :turn(_) | :wait {
     identical(@serial.story, old @serial.story)
       and identical((result, @memory), replied(old @serial.story, old @memory, order))

@@ -74,8 +74,35 @@ spec fn answers(act: Act, story: Story, id: EventId, on_screen: [Person]) -> Boo
 
 spec fn is_at(place: Place?, plot: Plot) -> Bool { place is none or plot.place == place }
 
+spec fn holds_to_ransom(pets: [Text], plot: Plot) -> Bool {
+  plot.beat == :ransom and any pet in pets { pet == wording.detail(plot) }
+}
+
+// Whether it's the open ransom of an animal that you named, or what's behind its solved one. If the
+// deed that you named is the ransom, it's that either way.
+spec fn is_of_a_pet_named(question: Question, story: Story, id: EventId) -> Bool {
+  any ransom in story.broadcast {
+    holds_to_ransom(question.pets, story.event(ransom).plot)
+      and if story.is_unsolved(ransom) or (question.act is some(act) and act.deed == :ransom) {
+        id == ransom
+      } else {
+        story.event(ransom).causes.has(id)
+      }
+  }
+}
+
+spec fn has_any_pet_meant(question: Question, story: Story, id: EventId) -> Bool {
+  question.pets.is_empty() or is_of_a_pet_named(question, story, id)
+}
+
+// Whether it's an open mystery that you saw, were told or had listed.
+spec fn is_awaited(story: Story, memory: Memory, id: EventId) -> Bool {
+  story.has_aired(id) and story.is_unsolved(id) and (memory.known.has(id) or memory.listed.has(id))
+}
+
 spec fn could_be_about(question: Question, mystery: Plot) -> Bool {
   is_at(question.place, mystery)
+    and (question.pets.is_empty() or holds_to_ransom(question.pets, mystery))
     and ((question.act is some(act) and act.deed.may_be_behind(mystery.beat))
       or (question.topic is some(topic) and topic.covers(mystery)))
 }
@@ -91,9 +118,23 @@ spec fn is_quarrel(from: [Mention], at: [Mention], plot: Plot, on_screen: [Perso
   }
 }
 
-spec fn has_someone_for_each_pronoun(mentions: [Mention], plot: Plot) -> Bool {
+spec fn has_someone_for_each_pronoun(mentions: [Mention], on_screen: [Person]) -> Bool {
   every mention in mentions {
-    mention is :name(_) or any person in plot.people() { refers_to(mention, person, plot.people()) }
+    mention is :name(_) or any person in on_screen { refers_to(mention, person, on_screen) }
+  }
+}
+
+spec fn are_two(first: Mention, second: Mention, people: [Person], on_screen: [Person]) -> Bool {
+  any one in people {
+    any other in people {
+      one != other and refers_to(first, one, on_screen) and refers_to(second, other, on_screen)
+    }
+  }
+}
+
+spec fn are_apart(mentions: [Mention], people: [Person], on_screen: [Person]) -> Bool {
+  every i in 0..mentions.size {
+    every j in i + 1..mentions.size { are_two(mentions[i], mentions[j], people, on_screen) }
   }
 }
 
@@ -109,10 +150,51 @@ spec fn has_any_pair_meant(question: Question, plot: Plot, on_screen: [Person]) 
   not question.is_about_a_pair() or has_two_of(on_screen, plot)
 }
 
+// Whether the question's pronouns could be these people of the scene. A name may be anybody.
+spec fn has_everybody_meant(question: Question, plot: Plot, on_screen: [Person]) -> Bool {
+  has_someone_for_each_pronoun(question.mentions(), on_screen)
+    and has_any_pair_meant(question, plot, on_screen)
+    and are_apart(question.told_apart(), Person.all, on_screen)
+}
+
+// Whether the event has all that a question about a deed asks for.
+spec fn is_all_asked(question: Question, story: Story, id: EventId, on_screen: [Person]) -> Bool {
+  question.act is some(act)
+    and answers(act, story, id, on_screen)
+    and is_at(question.place, story.event(id).plot)
+    and has_any_pair_meant(question, story.event(id).plot, on_screen)
+    and are_apart(question.told_apart(), story.event(id).plot.people(), on_screen)
+    and has_any_pet_meant(question, story, id)
+}
+
+// Whether the subject is an open mystery that you've heard of, and as new as any such that fits. A
+// detail that you named may rule out a mystery that's itself the deed.
+spec fn is_newest_awaited(
+  subject: Subject,
+  question: Question,
+  story: Story,
+  memory: Memory,
+  on_screen: [Person],
+) -> Bool {
+  every at, id in story.broadcast {
+    if is_awaited(story, memory, id)
+        and is_all_asked(question, story, id, on_screen)
+        and question.act is some(act)
+        and (act.details.is_empty() or act.deed.may_be_behind(story.event(id).plot.beat)) {
+      subject is :event(found) and is_awaited(story, memory, found) and airs_from(story, found, at)
+    }
+  }
+}
+
+// Whether the event is the scene at this position in the broadcast, or a later one.
+spec fn airs_from(story: Story, id: EventId, scene: Size) -> Bool {
+  any later in scene..story.broadcast.size { story.broadcast[later] == id }
+}
+
 // Those that the question's pronouns can stand for.
 spec fn watched(story: Story, memory: Memory, question: Question) -> [Person] {
   context = context_of(story, memory, question) else return []
-  story.event(context).plot.people()
+  left_for_pronouns(question, story.event(context).plot)
 }
 
 pub fn find(story: Story, memory: Memory, question: Question) -> Subject {
@@ -130,12 +212,8 @@ pub fn find(story: Story, memory: Memory, question: Question) -> Subject {
 
   // She never denies a deed that has aired or its mystery, and only asks for a name if a pronoun
   // fits no scene.
-  claim if question.act is some(act) and result == :nothing_shown {
-    every id in story.broadcast {
-      not (is_at(question.place, story.event(id).plot)
-        and answers(act, story, id, on_screen)
-        and has_any_pair_meant(question, story.event(id).plot, on_screen))
-    }
+  claim if question.act is not none and result == :nothing_shown {
+    every id in story.broadcast { not is_all_asked(question, story, id, on_screen) }
   }
 
   claim if result == :unclear_pronoun { context_of(story, memory, question) is none }
@@ -150,6 +228,19 @@ pub fn find(story: Story, memory: Memory, question: Question) -> Subject {
   // If "they" are a pair, she never tells you of one of them and somebody else.
   claim if question.is_about_a_pair() and result.id() is some(id) {
     has_two_of(on_screen, story.event(id).plot)
+  }
+
+  // Rule 1: those that you told apart are different people in it, and it's the animal that you
+  // named.
+  claim if result.id() is some(id) {
+    are_apart(question.told_apart(), story.event(id).plot.people(), on_screen)
+  }
+
+  claim if result.id() is some(id) { has_any_pet_meant(question, story, id) }
+
+  // If you ask who did a deed, no solved crime comes ahead of an open mystery that you've heard of.
+  claim if question.act is some(act) and act.asks_who and result != :unclear_pronoun {
+    is_newest_awaited(result, question, story, memory, on_screen)
   }
 
   // Anger goes the way that you said, unless she tells you that it's the other way round.
@@ -174,9 +265,17 @@ pub fn find(story: Story, memory: Memory, question: Question) -> Subject {
   // Rule 2: she only alludes to an open mystery if you've heard of one that you could have meant.
   claim if result is :another_time(_) {
     any id in story.broadcast {
-      (memory.known.has(id) or memory.listed.has(id))
-        and story.is_unsolved(id)
-        and could_be_about(question, story.event(id).plot)
+      is_awaited(story, memory, id) and could_be_about(question, story.event(id).plot)
+    }
+  }
+
+  // If you put a name to it, she never lets anything else pass for the solution of such a mystery.
+  claim if result is :event(found) | :best_guess(found)
+      and not story.is_unsolved(found)
+      and question.topic != :anger
+      and not question.mentions().is_empty() {
+    every id in story.broadcast {
+      not (is_awaited(story, memory, id) and could_be_about(question, story.event(id).plot))
     }
   }
 
@@ -221,46 +320,47 @@ fn find_as_asked(story: Story, memory: Memory, question: Question) -> Subject {
   claim if result.id() is some(id) { story.has_aired(id) }
   claim if context_of(story, memory, question) is some(context) {
     if result.id() is some(id) {
-      fits(
-        question,
-        story.event(id).plot,
-        story.is_unsolved(id),
-        story.event(context).plot.people(),
-      )
-    } else {
-      every id in story.broadcast {
-        not fits(
+      has_any_pet_meant(question, story, id)
+        and fits(
           question,
           story.event(id).plot,
           story.is_unsolved(id),
-          story.event(context).plot.people(),
+          left_for_pronouns(question, story.event(context).plot),
         )
+    } else {
+      every id in story.broadcast {
+        not has_any_pet_meant(question, story, id)
+          or not fits(
+            question,
+            story.event(id).plot,
+            story.is_unsolved(id),
+            left_for_pronouns(question, story.event(context).plot),
+          )
       }
     }
+  }
+
+  claim if question.act is some(act)
+      and act.asks_who
+      and context_of(story, memory, question) is some(context) {
+    is_newest_awaited(
+      result,
+      question,
+      story,
+      memory,
+      left_for_pronouns(question, story.event(context).plot),
+    )
   }
 
   context = context_of(story, memory, question) else return :unclear_pronoun
   on_screen = left_for_pronouns(question, story.event(context).plot)
 
-  of_the_pets = scenes_of_pets(story, question)
-  fitting = story.broadcast.filter(id => {
-    (question.pets.is_empty() or of_the_pets.has(id))
-      and fits(question, story.event(id).plot, story.is_unsolved(id), on_screen)
-  })
-
-  detailed = fitting.filter(
-    id => question.act is some(act) and act.details.has(wording.detail(story.event(id).plot))
-  )
-  candidates = if detailed.is_empty() { fitting } else { detailed }
-  if question.act is some(act) and act.asks_who {
-    // The detail of a secret hasn't aired, so it can't rule out the mystery in front of it.
-    awaited = fitting.last_where(id => {
-      story.is_unsolved(id)
-        and memory.has_heard_of(id)
-        and (candidates.has(id) or act.deed.may_be_behind(story.event(id).plot.beat))
-    })
-
-    if awaited is some(id) { return :event(id) }
+  fitting = all_that_fit(story, question, on_screen)
+  candidates = picked_by_detail(story, question, fitting)
+  if question.act is some(act)
+      and act.asks_who
+      and newest_awaited(story, memory, act, fitting, candidates) is some(id) {
+    return :event(id)
   }
 
   id = likeliest(story, memory, question, context, candidates) else return :nothing_shown
@@ -273,9 +373,73 @@ fn find_as_asked(story: Story, memory: Memory, question: Question) -> Subject {
   }
 }
 
+fn all_that_fit(story: Story, question: Question, on_screen: [Person]) -> List<EventId> {
+  claim every id in result {
+    story.has_aired(id)
+      and has_any_pet_meant(question, story, id)
+      and fits(question, story.event(id).plot, story.is_unsolved(id), on_screen)
+  }
+
+  claim every id in story.broadcast {
+    if has_any_pet_meant(question, story, id)
+        and fits(question, story.event(id).plot, story.is_unsolved(id), on_screen) {
+      result.has(id)
+    }
+  }
+
+  claim every id in story.broadcast {
+    if is_all_asked(question, story, id, on_screen) { result.has(id) }
+  }
+
+  of_the_pets = scenes_of_pets(story, question)
+  story.broadcast.filter(id => {
+    (question.pets.is_empty() or of_the_pets.has(id))
+      and fits(question, story.event(id).plot, story.is_unsolved(id), on_screen)
+  })
+}
+
+// A detail that fits none of them is ignored.
+fn picked_by_detail(story: Story, question: Question, ids: [EventId]) -> List<EventId> {
+  claim (every id in result { ids.has(id) }) and result.is_empty() == ids.is_empty()
+  claim if question.act is some(act) and act.details.is_empty() { result == ids }
+
+  detailed = ids.filter(
+    id => question.act is some(act) and act.details.has(wording.detail(story.event(id).plot))
+  )
+  if detailed.is_empty() { ids } else { detailed }
+}
+
+// The newest of the fitting events that's an open mystery that you've heard of. The detail of a
+// secret hasn't aired, so a mystery in front of the deed needn't be among the candidates.
+fn newest_awaited(
+  story: Story,
+  memory: Memory,
+  act: Act,
+  fitting: [EventId],
+  candidates: [EventId],
+) -> EventId? {
+  claim if result is some(found) { fitting.has(found) and is_awaited(story, memory, found) }
+  claim every at, id in story.broadcast {
+    if is_awaited(story, memory, id)
+        and fitting.has(id)
+        and (candidates.has(id) or act.deed.may_be_behind(story.event(id).plot.beat)) {
+      result is some(found) and airs_from(story, found, at)
+    }
+  }
+
+  story.broadcast.last_where(id => {
+    story.is_unsolved(id)
+      and memory.has_heard_of(id)
+      and fitting.has(id)
+      and (candidates.has(id) or act.deed.may_be_behind(story.event(id).plot.beat))
+  })
+}
+
 // Only a ransom shows the animal. Once that's solved, a question about the animal is about the
 // kidnapping behind it, unless the deed that it names is the ransom itself.
 fn scenes_of_pets(story: Story, question: Question) -> Set<EventId> {
+  claim every id: EventId { result.has(id) == is_of_a_pet_named(question, story, id) }
+
   var scenes = Set<EventId>()
   for id in story.broadcast {
     if not is_ransom_for(question.pets, story.event(id).plot) { continue }
@@ -347,8 +511,11 @@ fn context_of(story: Story, memory: Memory, question: Question) -> EventId? {
   claim if result is some(id) { story.has_aired(id) and memory.known.get(id) == :seen }
   claim result == story.broadcast.last_where(id => {
     memory.known.get(id) == :seen
-      and has_someone_for_each_pronoun(question.mentions(), story.event(id).plot)
-      and has_any_pair_meant(question, story.event(id).plot, story.event(id).plot.people())
+      and has_everybody_meant(
+        question,
+        story.event(id).plot,
+        left_for_pronouns(question, story.event(id).plot),
+      )
   })
 
   story.broadcast.last_where(
@@ -357,9 +524,7 @@ fn context_of(story: Story, memory: Memory, question: Question) -> EventId? {
 }
 
 fn could_be_context(question: Question, plot: Plot) -> Bool {
-  claim result
-    == (has_someone_for_each_pronoun(question.mentions(), plot)
-      and has_any_pair_meant(question, plot, plot.people()))
+  claim result == has_everybody_meant(question, plot, left_for_pronouns(question, plot))
 
   people = left_for_pronouns(question, plot)
   pronouns = question.mentions().filter(mention => mention is :pronoun(_))
@@ -370,11 +535,18 @@ fn could_be_context(question: Question, plot: Plot) -> Bool {
 
 // In "why did she marry Joyce?", she may be anybody in the scene but Joyce.
 fn left_for_pronouns(question: Question, plot: Plot) -> List<Person> {
+  claim every person: Person {
+    result.has(person)
+      == (plot.people().has(person) and not question.told_apart().has(:name(person)))
+  }
+
   plot.people().filter(person => not question.told_apart().has(:name(person)))
 }
 
 // Whether every two of the mentions could be two of the people.
 fn can_all_differ(mentions: [Mention], people: [Person], on_screen: [Person]) -> Bool {
+  claim result == are_apart(mentions, people, on_screen)
+
   for at, first in mentions {
     if not mentions[at + 1..].all(second => can_differ(first, second, people, on_screen)) {
       return false
@@ -385,6 +557,8 @@ fn can_all_differ(mentions: [Mention], people: [Person], on_screen: [Person]) ->
 }
 
 fn can_differ(first: Mention, second: Mention, people: [Person], on_screen: [Person]) -> Bool {
+  claim result == are_two(first, second, people, on_screen)
+
   people.any(one => {
     could_mean(first, one, on_screen)
       and people.any(other => other != one and could_mean(second, other, on_screen))
@@ -393,7 +567,7 @@ fn can_differ(first: Mention, second: Mention, people: [Person], on_screen: [Per
 
 proof fn order_of_mentions_is_ignored(story: Story, memory: Memory, a: Question, b: Question) {
   require a.act is none and b.act is none and a.topic == b.topic
-  require a.subjects == b.objects and a.objects == b.subjects
+  require a.subjects == b.objects and a.objects == b.subjects and a.apart == b.apart
 
   claim a.is_about_a_pair() == b.is_about_a_pair()
   claim if context_of(story, memory, a) returns first
@@ -402,8 +576,8 @@ proof fn order_of_mentions_is_ignored(story: Story, memory: Memory, a: Question,
   }
 
   prove every id in story.broadcast {
-    has_someone_for_each_pronoun(a.mentions(), story.event(id).plot)
-      == has_someone_for_each_pronoun(b.mentions(), story.event(id).plot)
+    has_everybody_meant(a, story.event(id).plot, left_for_pronouns(a, story.event(id).plot))
+      == has_everybody_meant(b, story.event(id).plot, left_for_pronouns(b, story.event(id).plot))
   }
 }
 
@@ -416,6 +590,7 @@ fn could_mean(mention: Mention, person: Person, on_screen: [Person]) -> Bool {
 
 fn fits(question: Question, plot: Plot, is_unsolved: Bool, on_screen: [Person]) -> Bool {
   claim if result { has_any_pair_meant(question, plot, on_screen) }
+  claim if result { are_apart(question.told_apart(), plot.people(), on_screen) }
   claim if result and question.topic == :anger {
     is_quarrel(question.subjects, question.objects, plot, on_screen)
   }
@@ -487,6 +662,8 @@ fn includes_two(plot: Plot, people: [Person]) -> Bool {
 
 // "Bev is angry with Ken" has a direction, and "Bev and Ken are fighting" can go either way.
 fn angers_meant(question: Question, plot: Plot, on_screen: [Person]) -> List<Anger> {
+  claim result.is_empty() or is_quarrel(question.subjects, question.objects, plot, on_screen)
+
   anger.shown_in(plot).filter(shown => {
     is_among(question.subjects, shown.from, on_screen)
       and is_among(question.objects, shown.at, on_screen)
