@@ -88,8 +88,8 @@
   blabbing at the pub?". With no deed, the business counts.
 - If a deed was done twice, a word of its detail, such as "haddock", picks one out. A detail that
   fits neither is ignored, unless it's an animal.
-- A whippet, ferret, rabbit, tortoise or Pekinese that you name counts. Only its open ransom fits, or
-  the kidnapping behind its solved one, and otherwise it's "Not that they've shown". "Why was the
+- A whippet, ferret, rabbit, tortoise or Pekinese that you name counts. Only its open ransom fits,
+  or the kidnapping behind its solved one, and otherwise it's "Not that they've shown". "Why was the
   rabbit held to ransom?" gets that animal's ransom, solved or not. An animal is ignored in a
   question about another deed, anger, a fire or letters, and so is the vicar's tortoise.
 - "Did Ken do it?" and "was it Ken?" are guesses at a mystery.

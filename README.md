@@ -37,9 +37,10 @@ Gran: Lovely aim.
 | `who is Ken with?`, `who is Ken married to?`, `is Ken married?`, `is Ken single?` | hear who somebody is with now |
 | `who owns the pub?`, `whose is the pub?` | hear who owns a business now, and any partner |
 | `how do things stand?` | have all that listed for the whole street |
-| `any mysteries?`, `mysteries` | hear which mysteries are still open |
+| `any mysteries?`, or any line with `mysteries` in it | hear which mysteries are still open |
 | `who is Bev?`, `who is he?`, `who is that?`, `cast` | see who's who |
-| `help`, `quit` | see the commands, or climb down |
+| `help` | see the commands |
+| `quit`, `q`, `exit`, `bye`, `climb down` | end the evening |
 
 Gran knows each deed by the verb of her own reminder of it, in its usual forms: throw, swindle,
 blab, show up, run off, pay back and so on. She also knows "leave the cafe to" as a will, and going
@@ -47,6 +48,9 @@ to prison, or being in it, as being sent there. Whoever comes before the verb di
 scene has aired, she says so. She doesn't know other words for the same thing. Where a question has
 no deed that she knows, as in "why did Frank rob Ken?", she guesses from the names and a few key
 words.
+
+In a question about a deed or anger, "she" and "her" are two women, and so are "she" and "Joyce". If
+you name one of the five pets, as in "who kidnapped the tortoise?", you only hear about that animal.
 
 **Her guesses are often wrong:** for "insult" and "rob", about seven times in ten. So if a question
 names no deed that she knows, isn't about anger, and gets a scene other than the latest, she begins:
@@ -64,7 +68,9 @@ only mean one person. Anything else, such as "where did Ken go?", is a question 
 
 A mystery is open until its flashback has aired, even if you missed that. Gran lists the open ones
 oldest first, and only asks you to remember those that you saw or were told. The list isn't a recap,
-so shout a scene's number to be told it.
+so shout a scene's number to be told it. You've *heard of* a mystery if you saw it, were told it or
+had it listed. Ask who did a deed, and you get the newest open one that fits, ahead of any solved
+crime.
 
     Gran: They're keeping us guessing.
     - Derek got an unsigned postcard of a donkey. That was scene 78.
@@ -82,25 +88,33 @@ only tested for all of them:
 - If you named a deed, it's a scene of that deed, done by and to the people that you named. If you
   didn't say who did it, it may instead be an open mystery of that kind, with the victim that you
   named. "Is he cheating?" may get a scene of suspicion that he's in.
-- If any such scene has aired, she finds one.
+- If you asked about a pet, it's that animal's open ransom, or a cause of its solved one. If the
+  deed that you named is the ransom, it's a ransom of that animal.
+- Any two pronouns, or pronoun and name, that she takes for different people can be two people in
+  that scene.
+- If you named a deed, and a scene with all of that has aired, she finds one.
+- If you ask who did a deed, and you've heard of an open mystery that fits, you get the newest such
+  mystery. That isn't proved of one that a detail could rule out, as in "who got the postcard of a
+  donkey?"
 - If you named no deed, the scene has everybody that you named, and is on your topic, such as money
   or love. Anger goes the way that you said, unless she has found it to be the other way round.
-- Pronouns mean people in the last scene that you saw with someone for each of them. "They" may be
-  any one of those people.
+- Pronouns mean people in the last scene that you saw with someone for each of them, and with
+  different people where she tells them apart. "They" may be any one of those people.
 - In a question about a pair, such as "why did they split up?", "they" are the people of the last
   scene that you saw with two or more in it. Only a scene with two of them fits.
-- She only decides to say "That's not the one they're keeping us guessing about" if you know of an
-  open mystery that fits the question.
+- She only decides to say "That's not the one they're keeping us guessing about" if you've heard of
+  an open mystery of the kind, and at any business or of any animal, that you asked about. If you
+  have, and your question has a name or a pronoun and isn't about anger, she always decides to say
+  it of a scene that isn't an open mystery.
 - If your question has no deed or anger in it, and her scene isn't the latest, she either decides to
   say that or begins "I think I know the one you mean".
 - You learn just what leads to her scene.
 
-If several scenes fit, it isn't proved that she picks the one you meant, or warns you that a solved
-crime isn't the open mystery. She can fail at both: "who kidnapped the tortoise?" may get whoever
-took another pet.
+Otherwise, if several scenes fit, it isn't proved that she picks the one you meant.
 
 The proofs take the tables on trust: which scenes count as a deed or a topic, who does the deed in
-each, which mystery a deed may be behind, who is angry, and which questions are about a pair.
+each, which mystery a deed may be behind, who is angry, which animal a ransom shows, and which
+questions are about a pair.
 
 **What a recap says:**
 - Each event in it leads to the one being explained, by a chain of causes that have all aired.
@@ -139,7 +153,8 @@ owner, and the wording of each fact.
   for any other scene. She says that there are none exactly if none is open.
 - A line asks you to remember its mystery exactly if you saw it or were told. The rest is the
   wording of its reminder, however much you know.
-- Asking doesn't run the serial on, or change what you know.
+- Asking doesn't run the serial on, or change which scenes you know. It marks just the open
+  mysteries as listed, and no other line marks any.
 
 The proofs take an open mystery to be a scene with a cause that hasn't aired. That those are just
 the five kinds of mystery, each until its flashback, is only tested. They take each reminder's
@@ -157,6 +172,9 @@ both, whatever the writers are holding back. So being right about a secret can't
 Two names can still get different answers, because of what has aired about them. That a mystery's
 own scene doesn't give away its culprit or motive is only tested.
 
+**Leaving.** You climb down exactly if a line is read as asking to. Which lines those are, and that
+the end of the input is one, is only tested.
+
 **The writers** never change a scene that has aired. Every scene has a cause unless it's of a kind
 that opens a storyline, so every betrayal, inheritance and return has one.
 
@@ -166,9 +184,12 @@ That a cause is earlier than its effect is checked as each scene airs.
 ## What's only tested
 - Reading a line's words, and those tables. One test asks about every kind of deed in the words of
   its reminder, and another checks that a business is ignored just if the deed never happens at one.
+  Others ask about every animal in real serials, compare a question's pronouns with the names that
+  they could stand for, and try lines of up to three words to see which end the evening.
 - Which scene she picks if several fit, that she finds one for a question with no deed, whether a
-  quarrel has blown over, and that she says when an old crime isn't the open mystery. She only says
-  that if your question has a name or a pronoun in it, and you saw or were told the mystery's scene.
+  quarrel has blown over, and that she prints that an old crime isn't the open mystery once she has
+  decided to. She only says that if your question has a name or a pronoun in it.
+- That a mystery that she has only listed is still unknown to you when she picks any other scene.
 - That she doesn't print either warning, of a guess or of an open mystery, at any other time.
 - That `why?`, `what else?` and `scene 12` explain the right scene, and which reminders an addict
   gets. One test reads whole evenings, and keeps its own ledger of what you know by each event's
@@ -185,8 +206,8 @@ That a cause is earlier than its effect is checked as each scene airs.
   real serials, and tries every name on each open mystery.
 - The wording of each event, that none says how things stand now, that a newcomer is told who's who,
   that wrapping a line loses nothing, and that recaps get shorter in words.
-- The writers: that a cause has to do with its effect, that there are no continuity errors, and that
-  the serial doesn't run dry.
+- The writers: that a cause has to do with its effect, that there are no continuity errors, that
+  nobody is said to have seen what they were gone for, and that the serial doesn't run dry.
 - That the program doesn't crash or hang.
 
 ## The code

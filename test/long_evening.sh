@@ -24,6 +24,14 @@ test "$(grep -c '^- .* That was scene' out)" = 3
 grep -qx -- '- Remember how Audrey got some nasty letters? That was scene 70161.' out
 grep -qx -- "- Joyce's show rabbit was held to ransom. That was scene 70170." out
 
+# An animal that you name is found among them, whether or not its ransom is solved.
+awk 'BEGIN {
+  for (i = 1; i <= 20000; i++) print "wait"
+  print "any mysteries left?\nwho kidnapped the rabbit?\nwho kidnapped the ferret?"
+}' | "$PROGRAM" --seed 1 | tail -n 30 > out
+grep -qx -- "- Joyce's show rabbit was held to ransom." out
+grep -q -- "^- .* kidnapped .*'s pet" out
+
 # A very long question is still only a question.
 awk 'BEGIN { for (i = 0; i < 50000; i++) printf "why is she angry with him "; print "" }' |
   "$PROGRAM" --seed 1 > out
@@ -31,5 +39,10 @@ grep -q 'Same time tomorrow' out
 
 # So is one that keeps beginning a deed's phrase, and never finishes it.
 awk 'BEGIN { for (i = 0; i < 50000; i++) printf "why did Ken get her to make "; print "" }' |
+  "$PROGRAM" --seed 1 > out
+grep -q 'Same time tomorrow' out
+
+# And so is one about a great many people.
+awk 'BEGIN { printf "why did not "; for (i = 0; i < 50000; i++) printf "Bev and she and "; print "marry" }' |
   "$PROGRAM" --seed 1 > out
 grep -q 'Same time tomorrow' out
