@@ -270,7 +270,8 @@ pub fn find(story: Story, memory: Memory, question: Question) -> Subject {
   }
 
   // If you put a name to it, she never lets anything else pass for the solution of such a mystery.
-  claim if result is :event(found) | :best_guess(found)
+  claim if result.id() is some(found)
+      and result is not :another_time(_)
       and not story.is_unsolved(found)
       and question.topic != :anger
       and not question.mentions().is_empty() {
@@ -317,6 +318,7 @@ fn may_be_a_guess(story: Story, memory: Memory, question: Question) -> Bool {
 fn find_as_asked(story: Story, memory: Memory, question: Question) -> Subject {
   claim result is not :other_way_round(_) | :another_time(_) | :best_guess(_)
   claim (result == :unclear_pronoun) == (context_of(story, memory, question) is none)
+  claim question.topic == :anger or result is not :old_quarrel(_)
   claim if result.id() is some(id) { story.has_aired(id) }
   claim if context_of(story, memory, question) is some(context) {
     if result.id() is some(id) {
