@@ -1,5 +1,5 @@
-import ./mention { Mention }
-import ./plot { Beat, Plot }
+import ./plot { Plot }
+import ./testing/staging { question_of }
 import ./wording
 
 // One of each kind of line that Gran understands.
@@ -32,10 +32,7 @@ test "manners make no difference to what a line means" {
   expect (polite, parse(polite)) == (polite, parse(line))
 }
 
-fn mentions_in(line: Str) -> List<Mention> {
-  :ask(question) = parse(line) else panic("that isn't a question")
-  question.mentions()
-}
+fn mentions_in(line: Str) -> List<Mention> { question_of(line).mentions() }
 
 test "in a reason, a pronoun for somebody who was just named is nobody new" {
   line = each(
@@ -235,6 +232,7 @@ test "a business goes by its whole name, or by its word" {
 }
 
 expect parse("who owns the café?") == :who_owns(:cafe)
+
 expect parse("Gran, how do things stand now?") == :how_things_stand
 
 test "a question that only comes close is still about a scene" {

@@ -1,17 +1,13 @@
 import ./plot { Beat }
-import ./scripts { script }
 import ./story { Event }
-
-fn add(edit story: Story, plot: Plot, causes: [EventId]) {
-  story.air(story.reserve(), Event { plot, causes: copy causes })
-}
+import ./testing/staging { add_scene, castings, plot_of, story_of_plots }
 
 fn bad_debt() -> Story {
   var story = Story.new()
-  add(edit story, Plot { beat: :loan, who: :bev, whom: :ken }, [])
-  add(edit story, Plot { beat: :romance, who: :joyce, whom: :clive }, [])
-  add(edit story, Plot { beat: :denial, who: :ken, whom: :bev }, [0])
-  add(edit story, Plot { beat: :row, who: :bev, whom: :ken }, [2])
+  add_scene(edit story, Plot { beat: :loan, who: :bev, whom: :ken })
+  add_scene(edit story, Plot { beat: :romance, who: :joyce, whom: :clive })
+  add_scene(edit story, Plot { beat: :denial, who: :ken, whom: :bev }, [0])
+  add_scene(edit story, Plot { beat: :row, who: :bev, whom: :ken }, [2])
   story
 }
 
@@ -36,7 +32,7 @@ test "she tells what you missed, and the second time she only reminds you" {
 test "she keeps a culprit and the motive to herself, until the flashback" {
   var story = bad_debt(), memory = Memory.new()
   secret = story.reserve()
-  add(edit story, Plot { beat: :fire, who: :ken, place: :chippy }, [secret])
+  add_scene(edit story, Plot { beat: :fire, who: :ken, place: :chippy }, [secret])
   expect explain(story, edit memory, 5) == [
     "Gran: You've only missed one thing.",
     "- To begin with, Ken (the cardigan) watched the chippy go up in flames, and saved nothing but the budgie.",
@@ -55,8 +51,8 @@ test "she keeps a culprit and the motive to herself, until the flashback" {
 
 test "a scene isn't familiar just because you saw one with the same words" {
   var story = bad_debt(), memory = Memory.new()
-  add(edit story, story.event(0).plot, [])
-  add(edit story, story.event(2).plot, [4])
+  add_scene(edit story, story.event(0).plot)
+  add_scene(edit story, story.event(2).plot, [4])
   for id in [0, 2] { memory.see(id) }
   expect explain(story, edit memory, 5)[1..3] == [
     "- To begin with, Bev lent Ken every penny she had, for a greyhound.",
@@ -71,7 +67,7 @@ test "a scene isn't familiar just because you saw one with the same words" {
 fn recap_for_one_who_knows(count: Int) -> List<Text> {
   var story = bad_debt(), memory = Memory.new()
   for _ in 0..count {
-    add(edit story, Plot { beat: :snub, who: :joyce, whom: :clive }, [])
+    add_scene(edit story, Plot { beat: :snub, who: :joyce, whom: :clive })
     memory.see(story.events.size - 1)
   }
 
@@ -93,10 +89,10 @@ test "a newcomer is told who's who, and an addict gets the headlines" {
 test "an addict is reminded of an old scene, but not of the one on the screen" {
   var story = bad_debt(), memory = Memory.new()
   for _ in 0..80 {
-    add(edit story, Plot { beat: :snub, who: :joyce, whom: :clive }, [])
+    add_scene(edit story, Plot { beat: :snub, who: :joyce, whom: :clive })
   }
 
-  add(edit story, Plot { beat: :reconciliation, who: :bev, whom: :ken }, [3])
+  add_scene(edit story, Plot { beat: :reconciliation, who: :bev, whom: :ken }, [3])
   for id in story.broadcast { memory.see(id) }
 
   row = "- You saw how Bev threw a trifle at Ken."
@@ -106,17 +102,9 @@ test "an addict is reminded of an old scene, but not of the one on the screen" {
 
 test "a newcomer is told once who each person is, in every kind of scene" {
   beat = each(Beat.all)
-  gist = script(beat).gist
-  plot = Plot {
-    beat,
-    who: :bev,
-    whom: if gist.contains("[B]") { :ken } else { none },
-    other: if gist.contains("[C]") { :joyce } else { none },
-    place: :cafe,
-  }
-
-  var story = Story.new(), memory = Memory.new()
-  add(edit story, plot, [])
+  plot = plot_of(beat, castings[0], 0)
+  story = story_of_plots([plot])
+  var memory = Memory.new()
   said = (explain(story, edit memory, 0) + explain(story, edit memory, 0)).join("\n")
   for person in Person.all {
     times = if plot.people().has(person) { 1 } else { 0 }

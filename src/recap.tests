@@ -1,4 +1,4 @@
-import ./sketch { Sketch, story_of }
+import ./testing/sketch { Sketch, story_of }
 
 fn tell(id: EventId) -> Step { Step { id, known_from: none } }
 

@@ -1,7 +1,7 @@
 import ./aerial { Picture }
 import ./cast { Place, Sex }
-import ./chart { Answer, Chart }
-import ./ledger { Ledger, without_introductions }
+import ./testing/chart { Answer, Chart }
+import ./testing/ledger { Ledger, without_introductions }
 import ./plot { Beat }
 
 // Does as Gran says, and returns the way to turn next.

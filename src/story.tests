@@ -1,4 +1,4 @@
-import ./sketch { Sketch, event_after, story_of }
+import ./testing/sketch { Sketch, event_after, story_of }
 
 test "a shared cause is traced once, and a bystander not at all" {
   story = story_of([

@@ -4,34 +4,9 @@ import ./plot { Beat }
 import ./scripts
 import ./serial { Serial }
 import ./story { Event }
-import ./wording
-
-fn story_with(events: [Event]) -> Story {
-  var story = Story.new()
-  for event in events { story.air(story.reserve(), event) }
-  story
-}
-
-// You have seen only the latest scene.
-fn subject_of(line: Str, story: Story) -> Subject {
-  var memory = Memory.new()
-  memory.see(story.broadcast.last() else panic("something has aired"))
-  :ask(question) = command.parse(line) else panic("that isn't a question")
-  find(story, memory, question)
-}
-
-fn two_storylines() -> Story {
-  story_with([
-    Event { plot: Plot { beat: :loan, who: :bev, whom: :ken }, causes: [] },
-    Event { plot: Plot { beat: :absconding, who: :ken, whom: :bev }, causes: [0] },
-    Event {
-      plot: Plot { beat: :partnership, who: :clive, whom: :derek, place: :cafe },
-      causes: [],
-    },
-    Event { plot: Plot { beat: :swindle, who: :derek, whom: :clive, place: :cafe }, causes: [2] },
-    Event { plot: Plot { beat: :exile, who: :clive, whom: :derek }, causes: [3] },
-    Event { plot: Plot { beat: :homecoming, who: :ken, whom: :bev }, causes: [1] },
-  ])
+import ./testing/staging {
+  add_mystery, add_scene, both_ways, castings, id_of, plot_of, question_of, story_of_plots,
+  story_with, subject_of, two_storylines, unsolved,
 }
 
 test "a question finds its event" {
@@ -65,10 +40,7 @@ test "a pronoun needs someone that you saw" {
 test "guessing the culprit gets you nowhere until the flashback" {
   var story = Story.new()
   secret = story.reserve()
-  story.air(story.reserve(), Event {
-    plot: Plot { beat: :fire, who: :ken, place: :cafe },
-    causes: [secret],
-  })
+  add_scene(edit story, Plot { beat: :fire, who: :ken, place: :cafe }, [secret])
 
   expect subject_of("who did it?", story) == :event(1)
   expect subject_of("did Bev start the fire?", story) == :nothing_shown
@@ -92,10 +64,7 @@ test "why is she angry with him?" {
   expect subject_of("why are Ken and Bev fighting?", story) == :event(5)
   expect subject_of("why is Bev angry with Derek?", story) == :nothing_shown
 
-  story.air(story.reserve(), Event {
-    plot: Plot { beat: :reconciliation, who: :bev, whom: :ken },
-    causes: [5],
-  })
+  add_scene(edit story, Plot { beat: :reconciliation, who: :bev, whom: :ken }, [5])
 
   expect subject_of("why is she angry with him?", story) == :old_quarrel(5)
 }
@@ -111,28 +80,6 @@ test "a vague question is about what you saw, before what you missed" {
   for id in [0, 2] { memory.see(id) }
   expect find(story, memory, Question { topic: :whodunit }) == :best_guess(0)
 }
-
-// The beat, played by as many of the three as its reminder names.
-fn plot_of(beat: Beat, cast: [Person], variation: Size) -> Plot {
-  gist = scripts.script(beat).gist
-  Plot {
-    beat,
-    who: cast[0],
-    whom: if gist.contains("[B]") { cast[1] } else { none },
-    other: if gist.contains("[C]") { cast[2] } else { none },
-    place: if gist.contains("[place]") { :cafe } else { none },
-    variation,
-  }
-}
-
-const castings: List<List<Person>> = [
-  [:bev, :ken, :joyce],
-  [:bev, :joyce, :ken],
-  [:ken, :bev, :joyce],
-  [:ken, :joyce, :bev],
-  [:joyce, :bev, :ken],
-  [:joyce, :ken, :bev],
-]
 
 // Whether Gran's reminder of `asked` is true of the plot too, apart from its detail.
 fn is_same_deed(asked: Plot, plot: Plot) -> Bool {
@@ -203,15 +150,6 @@ test "in a real serial, a deed is still found 25 scenes later" {
   }
 }
 
-fn story_of_plots(plots: [Plot]) -> Story {
-  story_with(plots.map(plot => Event { plot, causes: [] }))
-}
-
-// Bev does it to Ken, and then they swap parts.
-fn both_ways(beat: Beat) -> Story {
-  story_of_plots([plot_of(beat, castings[0], 0), plot_of(beat, castings[2], 0)])
-}
-
 test "who did it to whom is heard, however the question is put" {
   (beat, line) = each(
     (Beat.swindle, "who swindled Ken?"),
@@ -276,14 +214,6 @@ test "a deed is looked for in the storyline that you were watching, and then it'
   line = "why did Bev show Ken up?"
   expect subject_of(line, story_with([snub, snub, Event { plot: row, causes: [0] }])) == :event(0)
   expect subject_of(line, story_with([snub, snub, Event { plot: row, causes: [] }])) == :event(1)
-}
-
-// The mystery is event 1, and the secret behind it hasn't aired.
-fn unsolved(mystery: Beat) -> Story {
-  var story = Story.new()
-  secret = story.reserve()
-  story.air(story.reserve(), Event { plot: plot_of(mystery, castings[0], 0), causes: [secret] })
-  story
 }
 
 test "asking who did a secret deed is asking about its mystery" {
@@ -361,13 +291,10 @@ test "a detail that was never shown is forgiven" {
 
 test "a guess with no word for the crime is answered like any other" {
   var story = Story.new()
-  for person in Person.all {
-    story.air(story.reserve(), Event { plot: Plot { beat: :snub, who: person }, causes: [] })
-  }
+  for person in Person.all { add_scene(edit story, Plot { beat: :snub, who: person }) }
 
-  secret = story.reserve()
   mystery = each(Beat.all.filter(beat => beat.kind == :mystery))
-  story.air(story.reserve(), Event { plot: plot_of(mystery, castings[0], 0), causes: [secret] })
+  add_mystery(edit story, plot_of(mystery, castings[0], 0))
 
   guess = each(Person.all.filter(person => person is not :bev | :ken)).called
   line = each(
@@ -397,15 +324,12 @@ test "who did the deed is about an open mystery that you saw, or else a flashbac
 
   // Each of three secrets is followed by its mystery. Only the second is solved.
   var story = Story.new(), memory = Memory.new()
-  for _ in 0..3 {
-    secret = story.reserve()
-    story.air(story.reserve(), Event { plot: plot_of(mystery, castings[0], 0), causes: [secret] })
-  }
+  for _ in 0..3 { add_mystery(edit story, plot_of(mystery, castings[0], 0)) }
 
   story.air(2, Event { plot: plot_of(deed, castings[2], 0), causes: [] })
-  story.air(story.reserve(), Event { plot: plot_of(:snub, castings[0], 0), causes: [] })
+  add_scene(edit story, plot_of(:snub, castings[0], 0))
   for id in [3, 6] { memory.see(id) }
-  :ask(question) = command.parse(line) else panic("that isn't a question")
+  question = question_of(line)
   expect find(story, memory, question) == :event(2)
 
   memory.see(1)
@@ -504,8 +428,7 @@ test "in a real serial, they are two of the last people that you saw together" {
       })
 
       in_storyline = story.trace_causes(context).filter(id => theirs.has(id))
-      :ask(question) = command.parse(line) else panic("that isn't a question")
-      picked = find(story, memory, question)
+      picked = find(story, memory, question_of(line))
       if theirs.is_empty() { expect (line, picked) == (line, :nothing_shown) }
       if not theirs.is_empty() {
         :event(id) | :best_guess(id) | :old_quarrel(id) | :another_time(id) =
@@ -572,19 +495,6 @@ test "a business is ignored however the deed comes up" {
 
 const animals: List<Text> = ["whippet", "ferret", "rabbit", "show rabbit", "tortoise", "Pekinese"]
 
-fn question_of(line: Str) -> Question {
-  :ask(question) = command.parse(line) else panic("that isn't a question")
-  question
-}
-
-fn id_of(subject: Subject) -> EventId? {
-  match subject {
-    :event(id) | :best_guess(id) | :another_time(id) => id
-    :old_quarrel(id) | :other_way_round(id) => id
-    :nothing_shown | :unclear_pronoun => none
-  }
-}
-
 test "in a real serial, a question about an animal only ever gets that animal" {
   var serial = Serial.new(random.new(each(0..4))), memory = Memory.new(), answered = 0
   for scenes in 0..400 {
@@ -634,8 +544,7 @@ test "an animal is ignored if the question is about something else" {
 
 test "who got the postcard of a donkey isn't who got the one that's still a mystery" {
   var story = story_of_plots([plot_of(:message, castings[0], 0)])
-  secret = story.reserve()
-  story.air(story.reserve(), Event { plot: plot_of(:message, castings[2], 1), causes: [secret] })
+  add_mystery(edit story, plot_of(:message, castings[2], 1))
   expect subject_of("who got a postcard of a donkey?", story) == :event(0)
   expect subject_of("who got a postcard?", story) == :event(2)
 }

@@ -1,10 +1,10 @@
 // What a player knows from the printed lines, kept without the program's Memory or its search. Two
 // events may have the same words, so it goes by their ids: a scene's comes from its number, and
 // those in a recap from their places among the causes of what was asked about.
-import ./cast { Person }
-import ./recap { Source }
-import ./story { EventId, Story }
-import ./wording
+import ../cast { Person }
+import ../recap { Source }
+import ../story { EventId, Story }
+import ../wording
 
 pub data Ledger {
   known: Map<EventId, Source> = Map(),

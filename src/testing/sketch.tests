@@ -1,6 +1,6 @@
 // Small stories for tests, in which only the causes matter.
-import ./plot { Plot }
-import ./story { Event, EventId, Story }
+import ../plot { Plot }
+import ../story { Event, EventId, Story }
 
 pub data Sketch { causes: List<u8>, is_secret: Bool = false }
 

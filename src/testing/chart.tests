@@ -1,9 +1,9 @@
 // The chart of how things stand that a viewer would keep by hand, by the rules in NOTES.md. It's
 // marked up as each scene airs, where the program searches back from the latest.
-import ./cast { Person, Place }
-import ./plot { Plot }
-import ./story { Story }
-import ./wording
+import ../cast { Person, Place }
+import ../plot { Plot }
+import ../story { Story }
+import ../wording
 
 // Scenes go by their numbers here.
 pub data Entry { words: Text, scene: Size? = none }
