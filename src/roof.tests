@@ -1,17 +1,25 @@
 import ./aerial { Picture }
 import ./cast { Place, Sex }
-import ./testing/chart { Answer, Chart }
-import ./testing/ledger { Ledger, without_introductions }
 import ./plot { Beat }
+import ./testing/chart { Answer, Chart }
+import ./testing/evening {
+  OnRecord, answer_after, evening, keeping_us_guessing, lips_are_sealed, no_mysteries,
+  no_such_scene, not_shown, not_that_one, other_channel, owning_up, times, waits, you_what,
+}
+import ./testing/ledger { Ledger, without_introductions }
+
+// Only the tests get to look inside.
+pub fn story_on(roof: Roof) -> read Story { roof.serial.story }
+pub fn memory_on(roof: Roof) -> read Memory { roof.memory }
 
 // Does as Gran says, and returns the way to turn next.
-fn Roof.obey(edit self, way: Str) -> Text {
-  if @aerial.picture() == :clear {
-    _ = @respond("wait")
+pub fn obey(edit roof: Roof, way: Str) -> Text {
+  if roof.aerial.picture() == :clear {
+    _ = roof.respond("wait")
     return way
   }
 
-  if not @respond(way)[0].contains("Worse") {
+  if not roof.respond(way)[0].contains("Worse") {
     way
   } else if way == "left" {
     "right"
@@ -23,7 +31,7 @@ fn Roof.obey(edit self, way: Str) -> Text {
 test "doing as Gran says clears the picture" {
   var roof = Roof.new(each(0..20)), way = "left", pictures = List<Picture>()
   for _ in 0..12 {
-    way = roof.obey(way)
+    way = obey(edit roof, way)
     pictures.push(roof.aerial.picture())
   }
 
@@ -35,10 +43,10 @@ test "you know just the scenes that were printed" {
   var lines = roof.climb_up()
   for _ in 0..30 { lines.append(roof.respond("left")) }
 
-  story = roof.serial.story
+  story = story_on(roof)
   for at, id in story.broadcast {
     was_printed = lines.has("Scene {at + 1}: {wording.scene(story.event(id).plot)}")
-    expect roof.memory.known.has(id) == was_printed
+    expect memory_on(roof).known.has(id) == was_printed
   }
 }
 
@@ -50,15 +58,14 @@ test "a seed tells the same story, whatever you do" {
   }
 
   for at in 0..100 {
-    (a, b) = (still.serial.story, busy.serial.story)
+    (a, b) = (story_on(still), story_on(busy))
     expect a.event(a.broadcast[at]) == b.event(b.broadcast[at])
   }
 }
 
 test "asking what else, for long enough, tells you everything once" {
-  var roof = Roof.new(each(0..5)), news = 0
-  _ = roof.climb_up()
-  missed = roof.serial.story.broadcast.size - 1
+  var roof = evening(each(0..5)), news = 0
+  missed = story_on(roof).broadcast.size - 1
   for _ in 0..missed {
     news += roof.respond("what else?").count(line => is_news(line))
   }
@@ -68,48 +75,11 @@ test "asking what else, for long enough, tells you everything once" {
 }
 
 fn says_you_saw(line: Str) -> Bool { line.lower_ascii().contains("you saw") }
+
 fn says_i_told(line: Str) -> Bool { line.contains("I told you") }
 
 fn is_news(line: Str) -> Bool {
   line.starts_with("- ") and not says_you_saw(line) and not says_i_told(line)
-}
-
-// The event that a command is about. Which one a question means is left to `subject.find`.
-fn Roof.target_of(self, order: Command, ledger: Ledger) -> EventId? {
-  story = @serial.story
-  match order {
-    :ask_about_scene(number) => try story.broadcast.get(number - 1)
-    :what_else => try story.broadcast.last_where(id => not ledger.known.has(id))
-    :ask(question) if question == Question {} => try story.broadcast.last()
-    :ask(question) => match subject.find(story, @memory, question) {
-      :event(id) | :best_guess(id) | :another_time(id) => id
-      :old_quarrel(id) | :other_way_round(id) => id
-      :nothing_shown | :unclear_pronoun => none
-    }
-    else => story.broadcast[(try (try @charted(order)).scene) - 1]
-  }
-}
-
-// What the chart says, if it's a question about how things stand.
-fn Roof.charted(self, order: Command) -> Answer? {
-  story = @serial.story
-  match order {
-    :where_is(mention) =>
-      Chart.of(story).where_is(try subject.person_meant(story, @memory, mention))
-    :who_is_with(mention) =>
-      Chart.of(story).who_is_with(try subject.person_meant(story, @memory, mention))
-    :who_owns(place) => Chart.of(story).who_owns(place)
-    else => none
-  }
-}
-
-// Responds, and checks the answer and your memory against the ledger.
-fn Roof.respond_on_record(edit self, shout: Str, edit ledger: Ledger) -> List<Text> {
-  target = @target_of(command.parse(shout), ledger)
-  lines = @respond(shout)
-  ledger.read(@serial.story, lines, target)
-  expect @memory.known == ledger.known
-  lines
 }
 
 const things_to_shout: List<Text> = [
@@ -130,16 +100,14 @@ const things_to_shout: List<Text> = [
 
 // Shouts at random for a whole evening, checking every answer.
 fn ledger_of_evening(seed: Int, shouts: [Text]) -> Ledger {
-  var roof = Roof.new(seed), rng = random.new(seed), ledger = Ledger {}
-  welcome = roof.climb_up()
-  ledger.read(roof.serial.story, welcome, none)
+  var record = OnRecord.new(seed), rng = random.new(seed)
   for _ in 0..200 {
     shout = rng.choice(shouts) else panic("there are choices")
-    _ = roof.respond_on_record(shout, edit ledger)
+    _ = record.respond(shout)
   }
 
-  expect gran.listener_with(roof.memory) == :addict
-  ledger
+  expect gran.listener_with(memory_on(record.roof)) == :addict
+  record.ledger
 }
 
 test "she tells just what you're missing, and only reminds you of what was printed" {
@@ -164,7 +132,8 @@ test "hearing how things stand tells you no scene but those in the recap" {
 }
 
 // Reads ahead in a copy of the serial, to find what the writers are holding back.
-fn secret_behind(mystery: EventId, take serial: Serial) -> Plot {
+pub fn secret_behind(mystery: EventId, roof: Roof) -> Plot {
+  var serial = copy roof.serial
   secret = serial.story.event(mystery).causes.first_where(id => not serial.story.has_aired(id))
     else panic("it's unsolved")
   while not serial.story.has_aired(secret) { _ = serial.advance() }
@@ -203,7 +172,7 @@ fn guesses_at(secret: Plot) -> List<Text> {
 }
 
 fn sounds_solved(lines: [Text]) -> Bool {
-  lines != ["Gran: Not that they've shown."]
+  lines != [not_shown]
     and not lines[0].contains("not the one they're keeping us guessing about")
     and not lines.any(line => line.contains("They haven't shown who's behind it"))
 }
@@ -212,9 +181,9 @@ fn sounds_solved(lines: [Text]) -> Bool {
 // the kind that somebody was in, which the ledger checks, and everybody else has to get the same
 // answer. If you know of the mystery, no answer may sound like its solution. Returns the secret's
 // beat if the right name had no such past.
-fn Roof.compare_guesses(self, ledger: Ledger, mystery: EventId) -> Beat? {
-  story = @serial.story
-  secret = secret_behind(mystery, @serial)
+fn compare_guesses(record: OnRecord, mystery: EventId) -> Beat? {
+  story = story_on(record.roof)
+  secret = secret_behind(mystery, record.roof)
   alike = [secret.beat, story.event(mystery).plot.beat, :caught]
   with_a_past = story.broadcast
     .map(id => story.event(id).plot)
@@ -223,14 +192,12 @@ fn Roof.compare_guesses(self, ledger: Ledger, mystery: EventId) -> Beat? {
 
   for guess in guesses_at(secret) {
     for person in Person.all {
-      var roof = copy self, record = copy ledger
+      var guesser = copy record
       shout = guess.replace("X", person.called)
-      lines = roof.respond_on_record(shout, edit record)
-      if not with_a_past.has(person) {
-        expect (shout, lines) == (shout, ["Gran: Not that they've shown."])
-      }
+      lines = guesser.respond(shout)
+      if not with_a_past.has(person) { expect (shout, lines) == (shout, [not_shown]) }
 
-      if ledger.known.has(mystery) { expect (shout, sounds_solved(lines)) == (shout, false) }
+      if record.ledger.known.has(mystery) { expect (shout, sounds_solved(lines)) == (shout, false) }
     }
   }
 
@@ -240,16 +207,14 @@ fn Roof.compare_guesses(self, ledger: Ledger, mystery: EventId) -> Beat? {
 test "in a real serial, a right guess at a secret is answered like the wrong ones" {
   var compared = List<Beat>()
   for seed in 0..12 {
-    var roof = Roof.new(seed), ledger = Ledger {}
-    welcome = roof.climb_up()
-    ledger.read(roof.serial.story, welcome, none)
+    var record = OnRecord.new(seed)
     for _ in 0..30 {
-      story = roof.serial.story
+      story = story_on(record.roof)
       for mystery in story.broadcast.filter(id => story.is_unsolved(id)) {
-        if roof.compare_guesses(ledger, mystery) is some(beat) { compared.push(beat) }
+        if compare_guesses(record, mystery) is some(beat) { compared.push(beat) }
       }
 
-      for shout in ["what else?", "wait"] { _ = roof.respond_on_record(shout, edit ledger) }
+      for shout in ["what else?", "wait"] { _ = record.respond(shout) }
     }
   }
 
@@ -258,31 +223,27 @@ test "in a real serial, a right guess at a secret is answered like the wrong one
 }
 
 test "a scene can be asked about by its number, once it has aired" {
-  var roof = Roof.new(1)
-  _ = roof.climb_up()
-  first = wording.telling(roof.serial.story.event(0).plot)
+  var roof = evening(1)
+  first = wording.telling(story_on(roof).event(0).plot)
   expect without_introductions(roof.respond("scene 1")[1]) == "- To begin with, {first}"
-  latest = roof.serial.story.broadcast.size
-  expect roof.respond("scene {latest}") != ["Gran: They've not shown that one."]
-  expect roof.respond(each("scene 0", "scene {latest + 1}"))
-    == ["Gran: They've not shown that one."]
+  latest = story_on(roof).broadcast.size
+  expect roof.respond("scene {latest}") != [no_such_scene]
+  expect roof.respond(each("scene 0", "scene {latest + 1}")) == [no_such_scene]
 }
 
 test "any line gets an answer" (line: Text) {
-  var roof = Roof.new(1)
-  _ = roof.climb_up()
+  var roof = evening(1)
   expect not roof.respond(line).is_empty()
 }
 
 test "recaps grow shorter over an evening" {
   var early = 0, late = 0
   for seed in 0..20 {
-    var roof = Roof.new(seed), way = "left"
-    _ = roof.climb_up()
+    var roof = evening(seed), way = "left"
     for turn in 0..60 {
       size = roof.respond("why?").sum(line => line.size)
       if turn < 10 { early += size } else if turn >= 50 { late += size }
-      way = roof.obey(way)
+      way = obey(edit roof, way)
     }
   }
 
@@ -290,22 +251,11 @@ test "recaps grow shorter over an evening" {
 }
 
 test "the spec's own question works on the first scene" {
-  var roof = Roof.new(each(0..30))
-  _ = roof.climb_up()
+  var roof = evening(each(0..30))
   lines = roof.respond("why is she angry with him?")
   expect lines.count(line => is_news(line)) >= 1
   expect lines.any(line => line.starts_with("- And you saw the upshot:"))
 }
-
-// What Gran says to the last of the lines.
-fn answer_after(seed: Int, lines: [Text]) -> List<Text> {
-  var roof = Roof.new(seed)
-  var answer = roof.climb_up()
-  for line in lines { answer = roof.respond(line) }
-  answer
-}
-
-fn waits(count: Size) -> List<Text> { List.filled(count, Text("wait")) }
 
 test "a throwing isn't mistaken for a later scene with the same people" {
   expect answer_after(2, ["wait", "why did Bev throw barm cakes at Ken?"]) == [
@@ -361,8 +311,7 @@ test "a jilting isn't mistaken for another kind of breakup" {
 }
 
 test "the swindler isn't mistaken for the swindled" {
-  expect answer_after(291, waits(3) + ["why did Meena swindle Joyce?"])
-    == ["Gran: Not that they've shown."]
+  expect answer_after(291, waits(3) + ["why did Meena swindle Joyce?"]) == [not_shown]
   expect answer_after(291, waits(3) + ["why did Joyce swindle Meena?"]) == [
     "Gran: You know all this.",
     "- You saw how Meena made Joyce a partner at the pub.",
@@ -372,16 +321,13 @@ test "the swindler isn't mistaken for the swindled" {
 
 test "she won't say who set fire to the garage" {
   guess = "why did {each("Norris", "Derek")} set fire to the garage?"
-  expect answer_after(2, ["wait", guess]) == ["Gran: Not that they've shown."]
+  expect answer_after(2, ["wait", guess]) == [not_shown]
 }
 
 test "a headline doesn't speak of letters as if you knew of them" {
-  lines = List.filled(16, Text("what else?")) + ["wait", "what else?"]
-  expect answer_after(184, lines) == [
-    "Gran: You've only missed one thing.",
-    "- Meena got some nasty letters.",
-    "Gran: They haven't shown who's behind it. I've read ahead, but my lips are sealed.",
-  ]
+  lines = times(16, "what else?") + ["wait", "what else?"]
+  expect answer_after(184, lines)
+    == ["Gran: You've only missed one thing.", "- Meena got some nasty letters.", lips_are_sealed]
 }
 
 test "who is he, when there's only a woman on the screen?" {
@@ -438,12 +384,11 @@ test "what will happen isn't about a will" {
 
 test "a number isn't always a scene's" {
   shout = each("what happened 1 scene ago?", "scene 1,000")
-  expect answer_after(2, [shout]) == ["Gran: You what? Ask me why, or shout for help."]
+  expect answer_after(2, [shout]) == [you_what]
 }
 
 test "Ken never married Rita" {
-  expect answer_after(2, ["why did Ken marry Rita?"])
-    == ["Gran: You're thinking of the other channel. Shout for the cast."]
+  expect answer_after(2, ["why did Ken marry Rita?"]) == [other_channel]
 }
 
 test "the one who jilted Ken is the jilter" {
@@ -456,7 +401,7 @@ test "a newcomer is told who the whippet's owner is" {
     "Gran: You've only missed one thing.",
     "- To begin with, Ken's whippet disappeared, and somebody wanted a ransom.",
     "Gran: Ken: the cardigan.",
-    "Gran: They haven't shown who's behind it. I've read ahead, but my lips are sealed.",
+    lips_are_sealed,
   ]
 }
 
@@ -471,17 +416,16 @@ test "who cheated on Audrey isn't who she's suspected of cheating on" {
 }
 
 test "who wrote to Ken is a mystery, even if he has been in a scene since" {
-  expect answer_after(9, ["who wrote to Ken?"]).last()
-    == "Gran: They haven't shown who's behind it. I've read ahead, but my lips are sealed."
+  expect answer_after(9, ["who wrote to Ken?"]).last() == lips_are_sealed
 }
 
 test "did Derek do it is a guess at the fire" {
-  expect answer_after(2, ["wait", "did Derek do it?"]) == ["Gran: Not that they've shown."]
+  expect answer_after(2, ["wait", "did Derek do it?"]) == [not_shown]
 }
 
 test "an old arson at the garage doesn't pass for the new one" {
   lines = answer_after(188, waits(10) + ["did Clive set fire to the garage?"])
-  expect lines[0] == "Gran: That's not the one they're keeping us guessing about, mind."
+  expect lines[0] == not_that_one
 }
 
 test "going to prison is the trial, and not the release" {
@@ -505,31 +449,28 @@ test "they are the two who are kissing, and not one of them and somebody else" {
 test "it takes two to fight or marry, but not to burn a garage" {
   expect answer_after(2, ["wait", "why are they fighting?"])
     == answer_after(2, ["wait", "scene 59"])
-  expect answer_after(2, ["wait", "why did they get married?"]) == ["Gran: Not that they've shown."]
+  expect answer_after(2, ["wait", "why did they get married?"]) == [not_shown]
   expect answer_after(2, ["wait", "why did they burn the garage?"]) == [
     "Gran: There's no more to tell than this.",
     "- You saw how Elsie had a fire at the garage.",
-    "Gran: They haven't shown who's behind it. I've read ahead, but my lips are sealed.",
+    lips_are_sealed,
   ]
 }
 
 test "the trial needn't have been at the salon, but the fire has to have been at the pub" {
   expect answer_after(2, ["Why was Joyce sent to prison for the fire at the salon?"])
     == answer_after(2, ["scene 38"])
-  expect answer_after(2, ["why did Joyce set fire to the pub?"])
-    == ["Gran: Not that they've shown."]
+  expect answer_after(2, ["why did Joyce set fire to the pub?"]) == [not_shown]
 }
 
 test "a courtship is told as something that began, since it may be over" {
-  expect answer_after(184, List.filled(6, Text("what else?"))) == [
+  expect answer_after(184, times(6, "what else?")) == [
     "Gran: Right, listen.",
     "- To begin with, Derek pulled Meena out of a runaway milk float, and ruined a good coat doing it.",
     "- Then Meena went round to thank Derek with a poem, and they started courting.",
     "Gran: A card would have done.",
   ]
 }
-
-const owning_up: Text = "Gran: I think I know the one you mean. If not, shout its scene number."
 
 test "Gran owns up to guessing which scene it was" {
   expect answer_after(2, ["wait", "why did Ken leave?"]) == [
@@ -548,10 +489,7 @@ test "she doesn't for the latest scene, for anger, or on top of another warning"
   (shout, opening) = each(
     ("what about the garage?", "Gran: There's no more to tell than this."),
     ("why is Bev angry with Ken?", "Gran: You know all this."),
-    (
-      "did Joyce start the fire?",
-      "Gran: That's not the one they're keeping us guessing about, mind.",
-    ),
+    ("did Joyce start the fire?", not_that_one),
   )
 
   lines = answer_after(2, ["wait", "why did Ken leave?", shout])
@@ -582,23 +520,21 @@ const plain_shouts: List<Text> = [
 ]
 
 test "she owns up to every guess at an earlier scene, and to nothing else" {
-  var roof = Roof.new(each(0..5)), ledger = Ledger {}, guesses = 0
-  welcome = roof.climb_up()
-  ledger.read(roof.serial.story, welcome, none)
+  var record = OnRecord.new(each(0..5)), guesses = 0
   for _ in 0..20 {
     for shout in shouts_with_no_deed + plain_shouts {
-      target = roof.target_of(command.parse(shout), ledger)
-      lines = roof.respond_on_record(shout, edit ledger)
+      target = record.target_of(shout)
+      lines = record.respond(shout)
       is_due = shouts_with_no_deed.has(shout)
         and target is not none
-        and target != roof.serial.story.broadcast.last()
+        and target != story_on(record.roof).broadcast.last()
         and not lines[0].contains("not the one they're keeping us guessing about")
 
       expect (shout, lines[0] == owning_up) == (shout, is_due) and not lines[1..].has(owning_up)
       if is_due { guesses += 1 }
     }
 
-    _ = roof.respond_on_record("wait", edit ledger)
+    _ = record.respond("wait")
   }
 
   expect guesses >= 20
@@ -615,17 +551,11 @@ test "she doesn't allude to an open mystery until you've heard of it" {
   ]
 
   expect answer_after(18, [shout, "scene 31", shout]) == [
-    "Gran: That's not the one they're keeping us guessing about, mind.",
+    not_that_one,
     "Gran: You know all this.",
     "- I told you how Derek swindled Ken out of the cafe.",
     "- And as I told you, Ken kidnapped Derek's pet.",
   ]
-}
-
-fn evening(seed: Int) -> Roof {
-  var roof = Roof.new(seed)
-  _ = roof.climb_up()
-  roof
 }
 
 test "Elsie has run off, and Joyce is out of prison" {
@@ -658,8 +588,7 @@ test "Elsie has run off, and Joyce is out of prison" {
     "- And as I told you, Joyce got out of prison and went looking for Gloria.",
   ]
 
-  expect roof.respond("where is Rita?")
-    == ["Gran: You're thinking of the other channel. Shout for the cast."]
+  expect roof.respond("where is Rita?") == [other_channel]
 }
 
 test "Bev is dead until the flashback, then in hiding, and then back" {
@@ -821,8 +750,7 @@ test "the garage gets an owner and a partner, and then changes hands" {
 }
 
 test "the whole street says which of its scenes you've been told" {
-  var roof = evening(2)
-  _ = roof.respond("wait")
+  var roof = evening(2, ["wait"])
   expect roof.respond("how do things stand?") == [
     "Gran: Here's how things stand.",
     "- Derek has been given up for dead (ask me about scene 61).",
@@ -859,8 +787,7 @@ test "the whole street says which of its scenes you've been told" {
 }
 
 test "Clive is away, and still has a sweetheart and a lover" {
-  var roof = evening(16)
-  _ = roof.respond("wait")
+  var roof = evening(16, ["wait"])
   expect roof.respond("how do things stand?") == [
     "Gran: Here's how things stand.",
     "- Clive has gone to Torquay (ask me about scene 170).",
@@ -976,47 +903,45 @@ test "the help and the opening give the questions, just before the cast" {
 }
 
 test "the whole street is the chart's, and takes no time and tells you nothing" {
-  var roof = Roof.new(each(0..6)), ledger = Ledger {}
-  welcome = roof.climb_up()
-  ledger.read(roof.serial.story, welcome, none)
+  var record = OnRecord.new(each(0..6))
   for _ in 0..60 {
-    story = roof.serial.story
+    story = copy story_on(record.roof)
     var expected: List<Text> = ["Gran: Here's how things stand."]
     for entry in Chart.of(story).whole_street() {
       expected.push(match entry.scene {
         none => "- {entry.words}."
-        some(number) if ledger.known.has(story.broadcast[number - 1]) =>
+        some(number) if record.ledger.known.has(story.broadcast[number - 1]) =>
           "- {entry.words} (scene {number})."
         some(number) => "- {entry.words} (ask me about scene {number})."
       })
     }
 
-    expect roof.respond("how do things stand?") == expected
-    expect roof.memory.known == ledger.known and roof.serial.story == story
-    for shout in ["why?", "wait"] { _ = roof.respond_on_record(shout, edit ledger) }
+    expect record.roof.respond("how do things stand?") == expected
+    expect record.agrees() and story_on(record.roof) == story
+    for shout in ["why?", "wait"] { _ = record.respond(shout) }
   }
 }
 
 // A twin roof shouts the number of the chart's scene instead, and has to end up knowing the same.
-fn Roof.expect_answer(edit self, shout: Str, answer: Answer) {
-  var twin = copy self
+fn expect_answer(edit roof: Roof, shout: Str, answer: Answer) {
+  var twin = copy roof
   recap: List<Text> = if answer.scene is some(number) { twin.respond("scene {number}") } else { [] }
   expected = answer.sentences.map(sentence => "Gran: {sentence}.") + recap
-  expect (shout, @respond(shout)) == (shout, expected)
-  expect @memory == twin.memory and @serial.story == twin.serial.story
+  expect (shout, roof.respond(shout)) == (shout, expected)
+  expect memory_on(roof) == memory_on(twin) and story_on(roof) == story_on(twin)
 }
 
 test "she says what the chart does, and explains its scene as if you'd shouted the number" {
   var roof = evening(each(0..6))
   for _ in 0..40 {
-    chart = Chart.of(roof.serial.story)
+    chart = Chart.of(story_on(roof))
     for person in Person.all {
-      roof.expect_answer("where is {person.called}?", chart.where_is(person))
-      roof.expect_answer("who is {person.called} with?", chart.who_is_with(person))
+      expect_answer(edit roof, "where is {person.called}?", chart.where_is(person))
+      expect_answer(edit roof, "who is {person.called} with?", chart.who_is_with(person))
     }
 
     for place in Place.all {
-      roof.expect_answer("who owns {place.called}?", chart.who_owns(place))
+      expect_answer(edit roof, "who owns {place.called}?", chart.who_owns(place))
     }
 
     _ = roof.respond("wait")
@@ -1047,16 +972,10 @@ test "he or she stands for a name just if who is he or she describes one person"
   expect named > 0 and refused > 0
 }
 
-const keeping_us_guessing: Text = "Gran: They're keeping us guessing."
-const no_mysteries: Text = "Gran: No mysteries just now. Give it five minutes."
-
-fn lefts(count: Size) -> List<Text> { List.filled(count, Text("left")) }
-
 expect answer_after(1, ["any mysteries?"]) == [no_mysteries]
 
 test "two postcards are listed, oldest first, however you ask" {
-  var roof = evening(7)
-  for shout in lefts(6) { _ = roof.respond(shout) }
+  var roof = evening(7, times(6, "left"))
   for shout in ["any mysteries?", "mysteries"] {
     expect roof.respond(shout) == [
       keeping_us_guessing,
@@ -1067,9 +986,10 @@ test "two postcards are listed, oldest first, however you ask" {
 }
 
 test "a flashback that you missed still solves its mystery" {
-  expect answer_after(10, lefts(4) + ["any mysteries?"])
+  expect answer_after(10, times(4, "left") + ["any mysteries?"])
     == [keeping_us_guessing, "- Remember how Clive got some nasty letters? That was scene 54."]
-  expect answer_after(10, lefts(4) + ["any mysteries?", "left", "any mysteries?"]) == [no_mysteries]
+  expect answer_after(10, times(4, "left") + ["any mysteries?", "left", "any mysteries?"])
+    == [no_mysteries]
 }
 
 test "a flashback solves just its own mystery" {
@@ -1115,26 +1035,24 @@ fn awaiting_flashbacks(story: Story) -> List<(Int, EventId)> {
 }
 
 test "newcomer or addict, you hear of just the open mysteries, in no time, and learn no scene" {
-  var roof = Roof.new(each(0..6)), ledger = Ledger {}, sources = List<recap.Source?>()
-  welcome = roof.climb_up()
-  ledger.read(roof.serial.story, welcome, none)
+  var record = OnRecord.new(each(0..6)), sources = List<recap.Source?>()
   for _ in 0..100 {
-    story = roof.serial.story
+    story = copy story_on(record.roof)
     var expected: List<Text> = [keeping_us_guessing]
     for (number, id) in awaiting_flashbacks(story) {
       gist = wording.gist(story.event(id).plot)
-      words = if ledger.known.has(id) { "Remember how {gist}?" } else { "{gist}." }
+      words = if record.ledger.known.has(id) { "Remember how {gist}?" } else { "{gist}." }
       expected.push("- {words} That was scene {number}.")
-      sources.push_unique(ledger.known.get(id))
+      sources.push_unique(record.ledger.known.get(id))
     }
 
     if expected.size == 1 { expected = [no_mysteries] }
-    expect roof.respond("any mysteries?") == expected
-    expect roof.memory.known == ledger.known and roof.serial.story == story
-    for shout in ["what else?", "wait"] { _ = roof.respond_on_record(shout, edit ledger) }
+    expect record.roof.respond("any mysteries?") == expected
+    expect record.agrees() and story_on(record.roof) == story
+    for shout in ["what else?", "wait"] { _ = record.respond(shout) }
   }
 
-  expect gran.listener_with(roof.memory) == :addict and sources.size == 3
+  expect gran.listener_with(memory_on(record.roof)) == :addict and sources.size == 3
 }
 
 test "the list never names whoever is behind a mystery" {
@@ -1143,10 +1061,10 @@ test "the list never names whoever is behind a mystery" {
     var roof = evening(seed)
     for _ in 0..30 {
       lines = roof.respond("any mysteries?")
-      for at, (_, id) in awaiting_flashbacks(roof.serial.story) {
-        secret = secret_behind(id, roof.serial)
+      for at, (_, id) in awaiting_flashbacks(story_on(roof)) {
+        secret = secret_behind(id, roof)
         expect not lines[at + 1].contains((secret.other else secret.who).called)
-        listed.add(roof.serial.story.event(id).plot.beat)
+        listed.add(story_on(roof).event(id).plot.beat)
       }
 
       _ = roof.respond("wait")
@@ -1156,15 +1074,8 @@ test "the list never names whoever is behind a mystery" {
   expect listed == Set.of(mysteries)
 }
 
-const not_shown: Text = "Gran: Not that they've shown."
-const not_that_one: Text = "Gran: That's not the one they're keeping us guessing about, mind."
-
-const lips_are_sealed: Text =
-  "Gran: They haven't shown who's behind it. I've read ahead, but my lips are sealed."
-
 test "Ken took the rabbit, and the tortoise is still a mystery" {
-  var roof = evening(115)
-  for shout in waits(5) { _ = roof.respond(shout) }
+  var roof = evening(115, waits(5))
   expect roof.respond("who kidnapped the tortoise?") == [
     "Gran: There's no more to tell than this.",
     "- You saw how Bev's tortoise was held to ransom.",
@@ -1224,8 +1135,8 @@ fn whodunits_about(mystery: Plot) -> List<(Text, List<Beat>, Person?, Place?)> {
 
 // Asks who is behind each open mystery that you've heard of, from the same moment. Returns how many
 // questions that was.
-fn Roof.ask_whodunits(self, heard_of: [EventId]) -> Size {
-  story = @serial.story
+fn ask_whodunits(roof: Roof, heard_of: [EventId]) -> Size {
+  story = story_on(roof)
   var asked = 0
   for mystery in heard_of {
     for (shout, beats, victim, place) in whodunits_about(story.event(mystery).plot) {
@@ -1237,8 +1148,8 @@ fn Roof.ask_whodunits(self, heard_of: [EventId]) -> Size {
       }) else panic("the mystery fits its own question")
 
       number = (story.broadcast.find(newest) else panic("it has aired")) + 1
-      var roof = copy self, twin = copy self
-      expect (shout, roof.respond(shout)) == (shout, twin.respond("scene {number}"))
+      var asker = copy roof, twin = copy roof
+      expect (shout, asker.respond(shout)) == (shout, twin.respond("scene {number}"))
       asked += 1
     }
   }
@@ -1249,13 +1160,13 @@ fn Roof.ask_whodunits(self, heard_of: [EventId]) -> Size {
 test "in a real serial, who did it is the newest open mystery that you've heard of" {
   var roof = evening(each(0..6)), listed = List<EventId>(), asked = 0
   for turn in 0..80 {
-    open = awaiting_flashbacks(roof.serial.story).map(((_, id)) => id)
+    open = awaiting_flashbacks(story_on(roof)).map(((_, id)) => id)
     if turn % 5 == 0 {
       _ = roof.respond("any mysteries?")
       listed.extend(open)
     }
 
-    asked += roof.ask_whodunits(open.filter(id => roof.memory.known.has(id) or listed.has(id)))
+    asked += ask_whodunits(roof, open.filter(id => memory_on(roof).known.has(id) or listed.has(id)))
     if turn % 2 == 0 { _ = roof.respond("what else?") }
     _ = roof.respond("wait")
   }
@@ -1264,8 +1175,7 @@ test "in a real serial, who did it is the newest open mystery that you've heard 
 }
 
 test "once she has listed the fire at the chippy, Gloria's old one doesn't sound like a yes" {
-  var roof = evening(52)
-  for shout in waits(3) { _ = roof.respond(shout) }
+  var roof = evening(52, waits(3))
   expect roof.respond("who kidnapped the Pekinese?").last_items(2) == [
     "- After that, Derek smuggled Gloria's pet away in a shopping trolley.",
     "Gran: It had put weight on, if anything.",
@@ -1296,8 +1206,8 @@ test "no guess at a mystery that she has listed sounds like its solution" {
   var roof = evening(each(0..3))
   for _ in 0..40 {
     _ = roof.respond("any mysteries?")
-    for (_, mystery) in awaiting_flashbacks(roof.serial.story) {
-      for guess in guesses_at(secret_behind(mystery, roof.serial)) {
+    for (_, mystery) in awaiting_flashbacks(story_on(roof)) {
+      for guess in guesses_at(secret_behind(mystery, roof)) {
         for person in Person.all {
           var guesser = copy roof
           shout = guess.replace("X", person.called)
@@ -1347,8 +1257,6 @@ test "she and her are the two who are kissing, and not one of them and somebody 
   expect answer_after(176, ["wait", "did he marry him?"]) == [not_shown]
 }
 
-const you_what: Text = "Gran: You what? Ask me why, or shout for help."
-
 test "an order to turn the aerial down doesn't end the evening" {
   var roof = evening(2)
   for shout in ["turn the aerial down", "turn it down a bit", "down"] {
@@ -1382,8 +1290,7 @@ test "a blackmailer on the screen knows what you did" {
 }
 
 test "why they didn't get married is the jilting on the screen" {
-  var roof = evening(20)
-  _ = roof.respond("wait")
+  var roof = evening(20, ["wait"])
   expect roof.respond("why didn't they get married?") == [
     "Gran: Right, listen.",
     "- To begin with, Joyce pulled Ken out of the canal, and ruined a good coat doing it.",
