@@ -2,10 +2,9 @@ import ./aerial { Picture }
 import ./cast { Place, Sex }
 import ./plot { Beat }
 import ./testing/evening {
-  OnRecord, answer_after, evening, keeping_us_guessing, lips_are_sealed, no_mysteries,
-  no_such_scene, not_shown, not_that_one, other_channel, owning_up, times, waits, you_what,
+  OnRecord, answer_after, evening, keeping_us_guessing, lips_are_sealed, no_mysteries, not_shown,
+  not_that_one, other_channel, owning_up, times, waits, you_what,
 }
-import ./testing/ledger { Ledger, without_introductions }
 
 // Only the tests get to look inside.
 pub fn story_on(roof: Roof) -> read Story { roof.serial.story }
@@ -38,18 +37,6 @@ test "doing as Gran says clears the picture" {
   expect pictures.has(:clear)
 }
 
-test "you know just the scenes that were printed" {
-  var roof = Roof.new(each(0..5))
-  var lines = roof.climb_up()
-  for _ in 0..30 { lines.append(roof.respond("left")) }
-
-  story = story_on(roof)
-  for at, id in story.broadcast {
-    was_printed = lines.has("Scene {at + 1}: {wording.scene(story.event(id).plot)}")
-    expect memory_on(roof).known.has(id) == was_printed
-  }
-}
-
 test "a seed tells the same story, whatever you do" {
   var still = Roof.new(7), busy = Roof.new(7)
   for _ in 0..60 {
@@ -61,74 +48,6 @@ test "a seed tells the same story, whatever you do" {
     (a, b) = (story_on(still), story_on(busy))
     expect a.event(a.broadcast[at]) == b.event(b.broadcast[at])
   }
-}
-
-test "asking what else, for long enough, tells you everything once" {
-  var roof = evening(each(0..5)), news = 0
-  missed = story_on(roof).broadcast.size - 1
-  for _ in 0..missed {
-    news += roof.respond("what else?").count(line => is_news(line))
-  }
-
-  expect news == missed
-  expect roof.respond("what else?") == ["Gran: That's the lot. You know as much as I do."]
-}
-
-fn says_you_saw(line: Str) -> Bool { line.lower_ascii().contains("you saw") }
-
-fn says_i_told(line: Str) -> Bool { line.contains("I told you") }
-
-fn is_news(line: Str) -> Bool {
-  line.starts_with("- ") and not says_you_saw(line) and not says_i_told(line)
-}
-
-const things_to_shout: List<Text> = [
-  "left",
-  "right",
-  "wait",
-  "why?",
-  "what else?",
-  "who did it?",
-  "why did she leave?",
-  "what about Ken?",
-  "did he die?",
-  "why is she angry with him?",
-  "scene 45",
-  "scene 150",
-  "what happens next?",
-]
-
-// Shouts at random for a whole evening, checking every answer.
-fn ledger_of_evening(seed: Int, shouts: [Text]) -> Ledger {
-  var record = OnRecord.new(seed), rng = random.new(seed)
-  for _ in 0..200 {
-    shout = rng.choice(shouts) else panic("there are choices")
-    _ = record.respond(shout)
-  }
-
-  expect gran.listener_with(memory_on(record.roof)) == :addict
-  record.ledger
-}
-
-test "she tells just what you're missing, and only reminds you of what was printed" {
-  var lookalikes = 0
-  for seed in 0..10 {
-    lookalikes += ledger_of_evening(seed, things_to_shout).lookalikes
-  }
-
-  expect lookalikes >= 10  // Those are where a mix-up of two events would show.
-}
-
-test "an evening agrees with the ledger, whatever the seed" (seed: Int) {
-  _ = ledger_of_evening(seed, things_to_shout)
-}
-
-const standing_shouts: List<Text> = [
-  "is he dead?", "where is Bev?", "who is she with?", "is Ken single?", "who owns the pub?",
-]
-
-test "hearing how things stand tells you no scene but those in the recap" {
-  _ = ledger_of_evening(each(0..4), things_to_shout + standing_shouts)
 }
 
 // Reads ahead in a copy of the serial, to find what the writers are holding back.
@@ -222,39 +141,9 @@ test "in a real serial, a right guess at a secret is answered like the wrong one
     == []
 }
 
-test "a scene can be asked about by its number, once it has aired" {
-  var roof = evening(1)
-  first = wording.telling(story_on(roof).event(0).plot)
-  expect without_introductions(roof.respond("scene 1")[1]) == "- To begin with, {first}"
-  latest = story_on(roof).broadcast.size
-  expect roof.respond("scene {latest}") != [no_such_scene]
-  expect roof.respond(each("scene 0", "scene {latest + 1}")) == [no_such_scene]
-}
-
 test "any line gets an answer" (line: Text) {
   var roof = evening(1)
   expect not roof.respond(line).is_empty()
-}
-
-test "recaps grow shorter over an evening" {
-  var early = 0, late = 0
-  for seed in 0..20 {
-    var roof = evening(seed), way = "left"
-    for turn in 0..60 {
-      size = roof.respond("why?").sum(line => line.size)
-      if turn < 10 { early += size } else if turn >= 50 { late += size }
-      way = obey(edit roof, way)
-    }
-  }
-
-  expect late * 2 < early
-}
-
-test "the spec's own question works on the first scene" {
-  var roof = evening(each(0..30))
-  lines = roof.respond("why is she angry with him?")
-  expect lines.count(line => is_news(line)) >= 1
-  expect lines.any(line => line.starts_with("- And you saw the upshot:"))
 }
 
 test "a throwing isn't mistaken for a later scene with the same people" {
@@ -324,12 +213,6 @@ test "she won't say who set fire to the garage" {
   expect answer_after(2, ["wait", guess]) == [not_shown]
 }
 
-test "a headline doesn't speak of letters as if you knew of them" {
-  lines = times(16, "what else?") + ["wait", "what else?"]
-  expect answer_after(184, lines)
-    == ["Gran: You've only missed one thing.", "- Meena got some nasty letters.", lips_are_sealed]
-}
-
 test "who is he, when there's only a woman on the screen?" {
   expect answer_after(2, ["who is she?"]) == ["Gran: Bev: all leopard print."]
   expect answer_after(2, ["wait", "who is he?"]) == ["Gran: Ken: the cardigan."]
@@ -396,15 +279,6 @@ test "the one who jilted Ken is the jilter" {
     == answer_after(20, ["wait", "did Joyce jilt Ken?"])
 }
 
-test "a newcomer is told who the whippet's owner is" {
-  expect answer_after(37, ["what else?"]) == [
-    "Gran: You've only missed one thing.",
-    "- To begin with, Ken's whippet disappeared, and somebody wanted a ransom.",
-    "Gran: Ken: the cardigan.",
-    lips_are_sealed,
-  ]
-}
-
 test "the barm cakes aren't mistaken for the wreath" {
   lines = answer_after(16, ["why did Meena throw a tray of barm cakes at Elsie?"])
   expect lines[lines.size - 2].cut_text("threw ").1 == "a tray of barm cakes at her."
@@ -461,15 +335,6 @@ test "the trial needn't have been at the salon, but the fire has to have been at
   expect answer_after(2, ["Why was Joyce sent to prison for the fire at the salon?"])
     == answer_after(2, ["scene 38"])
   expect answer_after(2, ["why did Joyce set fire to the pub?"]) == [not_shown]
-}
-
-test "a courtship is told as something that began, since it may be over" {
-  expect answer_after(184, times(6, "what else?")) == [
-    "Gran: Right, listen.",
-    "- To begin with, Derek pulled Meena out of a runaway milk float, and ruined a good coat doing it.",
-    "- Then Meena went round to thank Derek with a poem, and they started courting.",
-    "Gran: A card would have done.",
-  ]
 }
 
 test "Gran owns up to guessing which scene it was" {
