@@ -2,9 +2,10 @@ import ./aerial { Picture }
 import ./cast { Place, Sex }
 import ./plot { Beat }
 import ./testing/evening {
-  OnRecord, answer_after, evening, keeping_us_guessing, lips_are_sealed, no_mysteries, not_shown,
-  not_that_one, other_channel, owning_up, times, waits, you_what,
+  OnRecord, answer_after, evening, keeping_us_guessing, lips_are_sealed, not_shown, not_that_one,
+  other_channel, owning_up, waits, you_what,
 }
+import ./testing/mysteries { awaiting_flashbacks, guesses_at, sounds_solved }
 
 // Only the tests get to look inside.
 pub fn story_on(roof: Roof) -> read Story { roof.serial.story }
@@ -57,88 +58,6 @@ pub fn secret_behind(mystery: EventId, roof: Roof) -> Plot {
     else panic("it's unsolved")
   while not serial.story.has_aired(secret) { _ = serial.advance() }
   serial.story.event(secret).plot
-}
-
-// Ways to guess at the secret, with X for whoever the mystery doesn't show.
-fn guesses_at(secret: Plot) -> List<Text> {
-  victim = secret.whom?.called else panic("a secret is kept from somebody")
-  (cheat, place) = (secret.who.called, secret.place?.called else "")
-  match secret.beat {
-    :arson => [
-      "why did X set fire to {place}?",
-      "was {place} set on fire by X?",
-      "did X start the fire?",
-      "did X burn {place} down to spite {victim}?",
-    ]
-    :poison_pen => [
-      "why did X send {victim} poison-pen letters?",
-      "did {victim} get letters from X?",
-      "is X behind the letters?",
-    ]
-    :kidnapping => [
-      "has X kidnapped {victim}'s pet?",
-      "why was {victim}'s pet kidnapped by X?",
-      "does X want the ransom?",
-    ]
-    :survival => ["why did X write to {victim}?", "why is X alive?", "is the postcard from X?"]
-    :affair => [
-      "why did {cheat} cheat on {victim} with X?",
-      "is {cheat} cheating on {victim} with X?",
-      "is X the lover?",
-    ]
-    else => panic("a kind of secret has no guesses")
-  }
-}
-
-fn sounds_solved(lines: [Text]) -> Bool {
-  lines != [not_shown]
-    and not lines[0].contains("not the one they're keeping us guessing about")
-    and not lines.any(line => line.contains("They haven't shown who's behind it"))
-}
-
-// Tries every name in each guess, from the same moment. Gran may tell you of an earlier scene of
-// the kind that somebody was in, which the ledger checks, and everybody else has to get the same
-// answer. If you know of the mystery, no answer may sound like its solution. Returns the secret's
-// beat if the right name had no such past.
-fn compare_guesses(record: OnRecord, mystery: EventId) -> Beat? {
-  story = story_on(record.roof)
-  secret = secret_behind(mystery, record.roof)
-  alike = [secret.beat, story.event(mystery).plot.beat, :caught]
-  with_a_past = story.broadcast
-    .map(id => story.event(id).plot)
-    .filter(plot => alike.has(plot.beat))
-    .flat_map(plot => plot.people())
-
-  for guess in guesses_at(secret) {
-    for person in Person.all {
-      var guesser = copy record
-      shout = guess.replace("X", person.called)
-      lines = guesser.respond(shout)
-      if not with_a_past.has(person) { expect (shout, lines) == (shout, [not_shown]) }
-
-      if record.ledger.known.has(mystery) { expect (shout, sounds_solved(lines)) == (shout, false) }
-    }
-  }
-
-  if with_a_past.has(secret.other else secret.who) { none } else { secret.beat }
-}
-
-test "in a real serial, a right guess at a secret is answered like the wrong ones" {
-  var compared = List<Beat>()
-  for seed in 0..12 {
-    var record = OnRecord.new(seed)
-    for _ in 0..30 {
-      story = story_on(record.roof)
-      for mystery in story.broadcast.filter(id => story.is_unsolved(id)) {
-        if compare_guesses(record, mystery) is some(beat) { compared.push(beat) }
-      }
-
-      for shout in ["what else?", "wait"] { _ = record.respond(shout) }
-    }
-  }
-
-  expect Beat.all.filter(beat => beat.kind == :secret and compared.count(each => each == beat) < 5)
-    == []
 }
 
 test "any line gets an answer" (line: Text) {
@@ -206,11 +125,6 @@ test "the swindler isn't mistaken for the swindled" {
     "- You saw how Meena made Joyce a partner at the pub.",
     "- And you saw the upshot: Joyce swindled Meena out of the pub.",
   ]
-}
-
-test "she won't say who set fire to the garage" {
-  guess = "why did {each("Norris", "Derek")} set fire to the garage?"
-  expect answer_after(2, ["wait", guess]) == [not_shown]
 }
 
 test "who is he, when there's only a woman on the screen?" {
@@ -291,10 +205,6 @@ test "who cheated on Audrey isn't who she's suspected of cheating on" {
 
 test "who wrote to Ken is a mystery, even if he has been in a scene since" {
   expect answer_after(9, ["who wrote to Ken?"]).last() == lips_are_sealed
-}
-
-test "did Derek do it is a guess at the fire" {
-  expect answer_after(2, ["wait", "did Derek do it?"]) == [not_shown]
 }
 
 test "an old arson at the garage doesn't pass for the new one" {
@@ -432,108 +342,6 @@ test "the help and the opening give the questions, just before the cast" {
       "any mysteries?: hear what they're keeping us guessing about.",
     ]
   }
-}
-
-expect answer_after(1, ["any mysteries?"]) == [no_mysteries]
-
-test "two postcards are listed, oldest first, however you ask" {
-  var roof = evening(7, times(6, "left"))
-  for shout in ["any mysteries?", "mysteries"] {
-    expect roof.respond(shout) == [
-      keeping_us_guessing,
-      "- Remember how Norris got an unsigned postcard of a gasworks? That was scene 46.",
-      "- Remember how Bev got an unsigned postcard of a floral clock? That was scene 52.",
-    ]
-  }
-}
-
-test "a flashback that you missed still solves its mystery" {
-  expect answer_after(10, times(4, "left") + ["any mysteries?"])
-    == [keeping_us_guessing, "- Remember how Clive got some nasty letters? That was scene 54."]
-  expect answer_after(10, times(4, "left") + ["any mysteries?", "left", "any mysteries?"])
-    == [no_mysteries]
-}
-
-test "a flashback solves just its own mystery" {
-  letters: Text = "- Remember how Joyce got some nasty letters? That was scene 136."
-  ransom: Text = "- Remember how Ken's show rabbit was held to ransom? That was scene 150."
-  expect answer_after(57, waits(5) + ["any mysteries?"]) == [keeping_us_guessing, letters, ransom]
-  expect answer_after(57, waits(5) + ["any mysteries?", "wait", "any mysteries?"])
-    == [keeping_us_guessing, ransom]
-}
-
-test "mysteries that you were told of come in the order that they aired" {
-  expect answer_after(26, ["scene 86", "scene 83", "scene 78", "Gran, any mysteries please"]) == [
-    keeping_us_guessing,
-    "- Remember how Derek got an unsigned postcard of a donkey? That was scene 78.",
-    "- Remember how Frank had a fire at the pub? That was scene 83.",
-    "- Remember how Meena found a hotel key on Elsie? That was scene 86.",
-  ]
-}
-
-test "a mystery that you missed is listed, but you're never asked to remember it" {
-  expect answer_after(26, ["any mysteries?", "scene 83", "any mysteries?"]) == [
-    keeping_us_guessing,
-    "- Derek got an unsigned postcard of a donkey. That was scene 78.",
-    "- Remember how Frank had a fire at the pub? That was scene 83.",
-    "- Meena found a hotel key on Elsie. That was scene 86.",
-  ]
-}
-
-const mysteries: List<Beat> = [:suspicion, :fire, :letters, :ransom, :message]
-
-// Reads the broadcast as a viewer would, crossing off each mystery at its flashback.
-fn awaiting_flashbacks(story: Story) -> List<(Int, EventId)> {
-  var awaiting = List<(Int, EventId)>()
-  for at, id in story.broadcast {
-    plot = story.event(id).plot
-    if mysteries.has(plot.beat) { awaiting.push((at + 1, id)) }
-    if wording.scene(plot).starts_with("Flashback.") {
-      awaiting.retain(((_, mystery)) => not story.event(mystery).causes.has(id))
-    }
-  }
-
-  awaiting
-}
-
-test "newcomer or addict, you hear of just the open mysteries, in no time, and learn no scene" {
-  var record = OnRecord.new(each(0..6)), sources = List<recap.Source?>()
-  for _ in 0..100 {
-    story = copy story_on(record.roof)
-    var expected: List<Text> = [keeping_us_guessing]
-    for (number, id) in awaiting_flashbacks(story) {
-      gist = wording.gist(story.event(id).plot)
-      words = if record.ledger.known.has(id) { "Remember how {gist}?" } else { "{gist}." }
-      expected.push("- {words} That was scene {number}.")
-      sources.push_unique(record.ledger.known.get(id))
-    }
-
-    if expected.size == 1 { expected = [no_mysteries] }
-    expect record.roof.respond("any mysteries?") == expected
-    expect record.agrees() and story_on(record.roof) == story
-    for shout in ["what else?", "wait"] { _ = record.respond(shout) }
-  }
-
-  expect gran.listener_with(memory_on(record.roof)) == :addict and sources.size == 3
-}
-
-test "the list never names whoever is behind a mystery" {
-  var listed = Set<Beat>()
-  for seed in 0..6 {
-    var roof = evening(seed)
-    for _ in 0..30 {
-      lines = roof.respond("any mysteries?")
-      for at, (_, id) in awaiting_flashbacks(story_on(roof)) {
-        secret = secret_behind(id, roof)
-        expect not lines[at + 1].contains((secret.other else secret.who).called)
-        listed.add(story_on(roof).event(id).plot.beat)
-      }
-
-      _ = roof.respond("wait")
-    }
-  }
-
-  expect listed == Set.of(mysteries)
 }
 
 test "Ken took the rabbit, and the tortoise is still a mystery" {
@@ -682,26 +490,6 @@ test "no guess at a mystery that she has listed sounds like its solution" {
   }
 }
 
-test "for everything else, a mystery that she has only listed is still unknown" {
-  var roof = evening(each(0..4))
-  var twin = copy roof
-  for _ in 0..40 {
-    var fresh = copy twin
-    expect roof.respond("any mysteries?") == fresh.respond("any mysteries?")
-    for shout in [
-      "who did it?",
-      "what about the fire?",
-      "why was it set alight?",
-      "what else?",
-      "wait",
-    ] {
-      expect (shout, roof.respond(shout)) == (shout, twin.respond(shout))
-    }
-  }
-
-  expect roof.respond("quit") == twin.respond("quit")
-}
-
 test "she and her are the two who are kissing, and not one of them and somebody else" {
   expect answer_after(94, waits(5) + ["why did she marry her?"]) == [
     "Gran: Right, listen.",
@@ -768,11 +556,6 @@ test "why they didn't get married is the jilting on the screen" {
       "- And you saw the upshot: Joyce jilted Ken.",
     ]
   }
-}
-
-test "any mysteries left isn't about somebody leaving" {
-  expect answer_after(2, ["any mysteries left?"])
-    == [keeping_us_guessing, "- Bev got some nasty letters. That was scene 48."]
 }
 
 test "there's no scene -1, and !!! isn't a wait" {

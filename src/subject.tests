@@ -37,24 +37,6 @@ test "a pronoun needs someone that you saw" {
   expect subject_of("what did they do?", story) == :event(1)
 }
 
-test "guessing the culprit gets you nowhere until the flashback" {
-  var story = Story.new()
-  secret = story.reserve()
-  add_scene(edit story, Plot { beat: :fire, who: :ken, place: :cafe }, [secret])
-
-  expect subject_of("who did it?", story) == :event(1)
-  expect subject_of("did Bev start the fire?", story) == :nothing_shown
-  expect subject_of("did Joyce start the fire?", story) == :nothing_shown
-
-  story.air(secret, Event {
-    plot: Plot { beat: :arson, who: :bev, whom: :ken, place: :cafe },
-    causes: [],
-  })
-
-  expect subject_of("did Bev start the fire?", story) == :event(0)
-  expect subject_of("did Joyce start the fire?", story) == :nothing_shown
-}
-
 test "why is she angry with him?" {
   var story = two_storylines()
   expect subject_of("why is she angry with him?", story) == :event(5)
@@ -234,22 +216,6 @@ test "asking who did a secret deed is asking about its mystery" {
   expect subject_of("who swindled Bev?", unsolved(mystery)) == :nothing_shown
 }
 
-test "every guess at a culprit gets the same answer" {
-  guess = each(Person.all).called
-  (mystery, line) = each(
-    (Beat.fire, "why did {guess} set fire to the cafe?"),
-    (:fire, "was the cafe set on fire by {guess}?"),
-    (:letters, "did {guess} send Bev poison-pen letters?"),
-    (:letters, "did Bev get letters from {guess}?"),
-    (:ransom, "has {guess} kidnapped Bev's pet?"),
-    (:message, "why did {guess} write to Bev?"),
-    (:suspicion, "why did {guess} cheat on Bev?"),
-    (:suspicion, "why did Ken cheat on Bev with {guess}?"),
-  )
-
-  expect (line, subject_of(line, unsolved(mystery))) == (line, :nothing_shown)
-}
-
 test "asking if somebody was the one who did a deed is asking if they did it" {
   gist = wording.gist(plot_of(each(Beat.all), castings[0], 0))
   (doer, some(rest)) = gist.cut(' ') else panic("a reminder has several words")
@@ -287,31 +253,6 @@ test "with no detail, it's the latest of several like deeds" {
 test "a detail that was never shown is forgiven" {
   story = story_of_plots([plot_of(:row, castings[0], 0)])
   expect subject_of("why did Bev throw a haddock at Ken?", story) == :event(0)
-}
-
-test "a guess with no word for the crime is answered like any other" {
-  var story = Story.new()
-  for person in Person.all { add_scene(edit story, Plot { beat: :snub, who: person }) }
-
-  mystery = each(Beat.all.filter(beat => beat.kind == :mystery))
-  add_mystery(edit story, plot_of(mystery, castings[0], 0))
-
-  guess = each(Person.all.filter(person => person is not :bev | :ken)).called
-  line = each(
-    "did {guess} do it?",
-    "has {guess} done it?",
-    "was it {guess}?",
-    "is it {guess}?",
-    "is {guess} behind it?",
-    "I bet {guess} did it",
-  )
-
-  expect (line, subject_of(line, story)) == (line, :nothing_shown)
-}
-
-test "asking about something that he did isn't a guess" {
-  line = "{each("why did he", "how did he", "when did he", "where did he", "what made him")} do it?"
-  expect (line, subject_of(line, two_storylines())) == (line, :event(5))
 }
 
 test "who did the deed is about an open mystery that you saw, or else a flashback that you missed" {
