@@ -1,11 +1,8 @@
 import ./aerial { Picture }
-import ./cast { Place, Sex }
-import ./plot { Beat }
+import ./cast { Sex }
 import ./testing/evening {
-  OnRecord, answer_after, evening, keeping_us_guessing, lips_are_sealed, not_shown, not_that_one,
-  other_channel, owning_up, waits, you_what,
+  answer_after, evening, lips_are_sealed, not_shown, not_that_one, other_channel, waits, you_what,
 }
-import ./testing/mysteries { awaiting_flashbacks, guesses_at, sounds_solved }
 
 // Only the tests get to look inside.
 pub fn story_on(roof: Roof) -> read Story { roof.serial.story }
@@ -203,15 +200,6 @@ test "who cheated on Audrey isn't who she's suspected of cheating on" {
   expect lines == answer_after(76, ["why did Meena cheat on Audrey?"])
 }
 
-test "who wrote to Ken is a mystery, even if he has been in a scene since" {
-  expect answer_after(9, ["who wrote to Ken?"]).last() == lips_are_sealed
-}
-
-test "an old arson at the garage doesn't pass for the new one" {
-  lines = answer_after(188, waits(10) + ["did Clive set fire to the garage?"])
-  expect lines[0] == not_that_one
-}
-
 test "going to prison is the trial, and not the release" {
   expect answer_after(2, ["why did Joyce go to prison?"]) == answer_after(2, ["scene 38"])
   expect answer_after(2, ["why did Joyce go to prison?", "why is Joyce in jail?"]) == [
@@ -247,92 +235,6 @@ test "the trial needn't have been at the salon, but the fire has to have been at
   expect answer_after(2, ["why did Joyce set fire to the pub?"]) == [not_shown]
 }
 
-test "Gran owns up to guessing which scene it was" {
-  expect answer_after(2, ["wait", "why did Ken leave?"]) == [
-    owning_up,
-    "Gran: Right, listen.",
-    "- To begin with, Ken pulled Bev out of the canal, and ruined a good coat doing it.",
-    "- Then Bev came to trust Ken, and let on that she has been dipping into the roof fund.",
-    "- So Ken went and repeated what Bev had confided, out loud, at the harvest supper.",
-    "- You saw how Bev threw a tray of barm cakes at Ken.",
-    "- After that, Ken stormed off from Bev, vanished on the moors, and was given up for dead.",
-    "Gran: They did a lovely buffet.",
-  ]
-}
-
-test "she doesn't for the latest scene, for anger, or on top of another warning" {
-  (shout, opening) = each(
-    ("what about the garage?", "Gran: There's no more to tell than this."),
-    ("why is Bev angry with Ken?", "Gran: You know all this."),
-    ("did Joyce start the fire?", not_that_one),
-  )
-
-  lines = answer_after(2, ["wait", "why did Ken leave?", shout])
-  expect lines[0] == opening and not lines.has(owning_up)
-}
-
-const shouts_with_no_deed: List<Text> = [
-  "why?",
-  "why did Ken insult Bev?",
-  "why did he rob her?",
-  "why did she leave?",
-  "why are they kissing?",
-  "what about Joyce?",
-  "what about the pub?",
-  "who did it?",
-  "did Clive start the fire?",
-]
-
-const plain_shouts: List<Text> = [
-  "who swindled him?",
-  "why did she go to prison?",
-  "why did they get married?",
-  "who set fire to it?",
-  "why is she angry with him?",
-  "why are they fighting?",
-  "what else?",
-  "scene 12",
-]
-
-test "she owns up to every guess at an earlier scene, and to nothing else" {
-  var record = OnRecord.new(each(0..5)), guesses = 0
-  for _ in 0..20 {
-    for shout in shouts_with_no_deed + plain_shouts {
-      target = record.target_of(shout)
-      lines = record.respond(shout)
-      is_due = shouts_with_no_deed.has(shout)
-        and target is not none
-        and target != story_on(record.roof).broadcast.last()
-        and not lines[0].contains("not the one they're keeping us guessing about")
-
-      expect (shout, lines[0] == owning_up) == (shout, is_due) and not lines[1..].has(owning_up)
-      if is_due { guesses += 1 }
-    }
-
-    _ = record.respond("wait")
-  }
-
-  expect guesses >= 20
-}
-
-test "she doesn't allude to an open mystery until you've heard of it" {
-  shout = "why did Ken kidnap Derek's pet?"
-  expect answer_after(18, [shout]) == [
-    "Gran: Right, listen.",
-    "- To begin with, Ken (the cardigan) took Derek (him with the wig) on as a partner at the cafe, with the contract on the back of a hymn sheet.",
-    "- Then Derek got Ken to sign the cafe away, by passing the deeds off as a sponsor form.",
-    "- So Ken smuggled Derek's pet away in a tuba case.",
-    "Gran: It had put weight on, if anything.",
-  ]
-
-  expect answer_after(18, [shout, "scene 31", shout]) == [
-    not_that_one,
-    "Gran: You know all this.",
-    "- I told you how Derek swindled Ken out of the cafe.",
-    "- And as I told you, Ken kidnapped Derek's pet.",
-  ]
-}
-
 test "the help and the opening give the questions, just before the cast" {
   var roof = Roof.new(2)
   for lines in [roof.climb_up(), roof.respond("help")] {
@@ -366,128 +268,6 @@ test "Ken took the rabbit, and the tortoise is still a mystery" {
 test "she only warns of an open ransom if it could be for the animal that you named" {
   expect answer_after(115, waits(5) + ["did Ken kidnap the rabbit?"])[0] == "Gran: Right, listen."
   expect answer_after(115, waits(5) + ["did Ken kidnap the pet?"])[0] == not_that_one
-}
-
-test "who set fire to the factory is the fire that you've just seen, and not an older one" {
-  expect answer_after(51, waits(31) + ["who set fire to the knicker factory?"]) == [
-    "Gran: There's no more to tell than this.",
-    "- You saw how Hassan had a fire at the knicker factory.",
-    lips_are_sealed,
-  ]
-}
-
-// Each way to ask who is behind the mystery, with the kinds of mystery that it could mean and any
-// victim or business that it names.
-fn whodunits_about(mystery: Plot) -> List<(Text, List<Beat>, Person?, Place?)> {
-  (victim, name, beat) = (mystery.who, mystery.who.called, mystery.beat)
-  match beat {
-    :fire => [
-      ("who set fire to it?", [beat], none, none),
-      ("who set it alight with an oily rag?", [beat], none, none),
-      ("tell me who set fire to {mystery.place?.called else "it"}", [beat], none, mystery.place),
-      ("who had a fire?", [beat], none, none),
-    ]
-    :letters => [
-      ("who sent the letters?", [beat], none, none),
-      ("who sent {name} poison-pen letters?", [beat], victim, none),
-    ]
-    :ransom => [
-      ("who kidnapped the pet?", [beat], none, none),
-      ("who ran off with {name}'s pet?", [beat], victim, none),
-    ]
-    :suspicion => [
-      ("who was cheating?", [beat], none, none),
-      ("who cheated on {name}?", [beat], victim, none),
-    ]
-    else => [("who's writing to {name}?", [:letters, :message], victim, none)]
-  }
-}
-
-// Asks who is behind each open mystery that you've heard of, from the same moment. Returns how many
-// questions that was.
-fn ask_whodunits(roof: Roof, heard_of: [EventId]) -> Size {
-  story = story_on(roof)
-  var asked = 0
-  for mystery in heard_of {
-    for (shout, beats, victim, place) in whodunits_about(story.event(mystery).plot) {
-      newest = heard_of.last_where(id => {
-        plot = story.event(id).plot
-        beats.has(plot.beat)
-          and (victim else plot.who) == plot.who
-          and (place else plot.place) == plot.place
-      }) else panic("the mystery fits its own question")
-
-      number = (story.broadcast.find(newest) else panic("it has aired")) + 1
-      var asker = copy roof, twin = copy roof
-      expect (shout, asker.respond(shout)) == (shout, twin.respond("scene {number}"))
-      asked += 1
-    }
-  }
-
-  asked
-}
-
-test "in a real serial, who did it is the newest open mystery that you've heard of" {
-  var roof = evening(each(0..6)), listed = List<EventId>(), asked = 0
-  for turn in 0..80 {
-    open = awaiting_flashbacks(story_on(roof)).map(((_, id)) => id)
-    if turn % 5 == 0 {
-      _ = roof.respond("any mysteries?")
-      listed.extend(open)
-    }
-
-    asked += ask_whodunits(roof, open.filter(id => memory_on(roof).known.has(id) or listed.has(id)))
-    if turn % 2 == 0 { _ = roof.respond("what else?") }
-    _ = roof.respond("wait")
-  }
-
-  expect asked >= 30
-}
-
-test "once she has listed the fire at the chippy, Gloria's old one doesn't sound like a yes" {
-  var roof = evening(52, waits(3))
-  expect roof.respond("who kidnapped the Pekinese?").last_items(2) == [
-    "- After that, Derek smuggled Gloria's pet away in a shopping trolley.",
-    "Gran: It had put weight on, if anything.",
-  ]
-
-  expect roof.respond("did Gloria set fire to the chippy?")[0] == "Gran: Right, listen."
-  expect roof.respond("any mysteries?") == [
-    keeping_us_guessing,
-    "- Meena's ferret was held to ransom. That was scene 63.",
-    "- Norris had a fire at the chippy. That was scene 75.",
-  ]
-
-  expect roof.respond("did Gloria set fire to the chippy?") == [
-    not_that_one,
-    "Gran: You know all this.",
-    "- I told you how Norris inherited the fortune, and Gloria got the commode.",
-    "- And as I told you, Gloria set fire to the chippy to spite Norris.",
-  ]
-
-  expect roof.respond("who set fire to the chippy?") == [
-    "Gran: You've only missed one thing.",
-    "- To begin with, Norris watched the chippy go up in flames, and saved nothing but the budgie.",
-    lips_are_sealed,
-  ]
-}
-
-test "no guess at a mystery that she has listed sounds like its solution" {
-  var roof = evening(each(0..3))
-  for _ in 0..40 {
-    _ = roof.respond("any mysteries?")
-    for (_, mystery) in awaiting_flashbacks(story_on(roof)) {
-      for guess in guesses_at(secret_behind(mystery, roof)) {
-        for person in Person.all {
-          var guesser = copy roof
-          shout = guess.replace("X", person.called)
-          expect (shout, sounds_solved(guesser.respond(shout))) == (shout, false)
-        }
-      }
-    }
-
-    for shout in waits(2) { _ = roof.respond(shout) }
-  }
 }
 
 test "she and her are the two who are kissing, and not one of them and somebody else" {

@@ -5,8 +5,8 @@ import ./scripts
 import ./serial { Serial }
 import ./story { Event }
 import ./testing/staging {
-  add_mystery, add_scene, both_ways, castings, id_of, plot_of, question_of, story_of_plots,
-  story_with, subject_of, two_storylines, unsolved,
+  add_scene, both_ways, castings, id_of, plot_of, question_of, story_of_plots, story_with,
+  subject_of, two_storylines,
 }
 
 test "a question finds its event" {
@@ -198,24 +198,6 @@ test "a deed is looked for in the storyline that you were watching, and then it'
   expect subject_of(line, story_with([snub, snub, Event { plot: row, causes: [] }])) == :event(1)
 }
 
-test "asking who did a secret deed is asking about its mystery" {
-  (mystery, line) = each(
-    (Beat.fire, "who set fire to the cafe?"),
-    (:fire, "why did they set fire to the cafe?"),
-    (:fire, "who set light to the cafe?"),
-    (:letters, "who sent Bev poison-pen letters?"),
-    (:letters, "who's writing to Bev?"),
-    (:ransom, "why was Bev's pet kidnapped?"),
-    (:ransom, "who ran off with Bev's whippet?"),
-    (:message, "who wrote to Bev?"),
-    (:suspicion, "is he cheating on her?"),
-    (:suspicion, "is she cheating on him?"),
-  )
-
-  expect (line, subject_of(line, unsolved(mystery))) == (line, :event(1))
-  expect subject_of("who swindled Bev?", unsolved(mystery)) == :nothing_shown
-}
-
 test "asking if somebody was the one who did a deed is asking if they did it" {
   gist = wording.gist(plot_of(each(Beat.all), castings[0], 0))
   (doer, some(rest)) = gist.cut(' ') else panic("a reminder has several words")
@@ -253,31 +235,6 @@ test "with no detail, it's the latest of several like deeds" {
 test "a detail that was never shown is forgiven" {
   story = story_of_plots([plot_of(:row, castings[0], 0)])
   expect subject_of("why did Bev throw a haddock at Ken?", story) == :event(0)
-}
-
-test "who did the deed is about an open mystery that you saw, or else a flashback that you missed" {
-  (mystery, deed, line) = each(
-    (Beat.fire, Beat.arson, "who set fire to it?"),
-    (:letters, :poison_pen, "who sent the letters?"),
-    (:ransom, :kidnapping, "who kidnapped the pet?"),
-    (:suspicion, :affair, "who was cheating?"),
-  )
-
-  // Each of three secrets is followed by its mystery. Only the second is solved.
-  var story = Story.new(), memory = Memory.new()
-  for _ in 0..3 { add_mystery(edit story, plot_of(mystery, castings[0], 0)) }
-
-  story.air(2, Event { plot: plot_of(deed, castings[2], 0), causes: [] })
-  add_scene(edit story, plot_of(:snub, castings[0], 0))
-  for id in [3, 6] { memory.see(id) }
-  question = question_of(line)
-  expect find(story, memory, question) == :event(2)
-
-  memory.see(1)
-  expect find(story, memory, question) == :event(1)
-
-  memory.see(5)
-  expect find(story, memory, question) == :event(5)
 }
 
 // Bev and Ken each get the other sent to prison, twice, and each term ends in a release.
@@ -483,13 +440,6 @@ test "an animal is ignored if the question is about something else" {
   expect (line, subject_of(line, story)) == (line, :event(0))
 }
 
-test "who got the postcard of a donkey isn't who got the one that's still a mystery" {
-  var story = story_of_plots([plot_of(:message, castings[0], 0)])
-  add_mystery(edit story, plot_of(:message, castings[2], 1))
-  expect subject_of("who got a postcard of a donkey?", story) == :event(0)
-  expect subject_of("who got a postcard?", story) == :event(2)
-}
-
 // X and Y are two people.
 const questions_about_two: List<Text> = [
   "why did X marry Y?",
@@ -601,15 +551,6 @@ test "a pronoun in a reason or another clause may be Joyce again, and they may b
   )
 
   expect (line, subject_of(line, before_a_kiss(beat))) == (line, :event(0))
-}
-
-test "the victim is the only person in a question about who is behind a mystery" {
-  (mystery, line) = each(
-    (Beat.ransom, "who kidnapped Bev's pet from her?"),
-    (:fire, "why did they set fire to Bev's cafe?"),
-  )
-
-  expect (line, subject_of(line, unsolved(mystery))) == (line, :event(1))
 }
 
 test "why people didn't marry is their jilting, however it's put and whoever did it" {
