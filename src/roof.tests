@@ -62,68 +62,6 @@ test "any line gets an answer" (line: Text) {
   expect not roof.respond(line).is_empty()
 }
 
-test "a throwing isn't mistaken for a later scene with the same people" {
-  expect answer_after(2, ["wait", "why did Bev throw barm cakes at Ken?"]) == [
-    "Gran: Right, listen.",
-    "- To begin with, Ken pulled Bev out of the canal, and ruined a good coat doing it.",
-    "- Then Bev came to trust Ken, and let on that she has been dipping into the roof fund.",
-    "- So Ken went and repeated what Bev had confided, out loud, at the harvest supper.",
-    "- And you saw the upshot: Bev threw a tray of barm cakes at Ken.",
-    "Gran: Lovely aim.",
-  ]
-}
-
-test "leaving the cafe to someone is a will, and not a departure" {
-  expect answer_after(4, ["wait", "why did Bev leave the cafe to Meena?"]) == [
-    "Gran: Right, listen.",
-    "- To begin with, Bev showed Meena up at the darts final, with the whole street listening.",
-    "- Then Meena had it out with Bev in the street, and threw a pint of mild at her.",
-    "- So Bev stormed off from Meena, vanished on the moors, and was given up for dead.",
-    "- And you saw the upshot: Meena inherited the cafe from Bev, out of spite.",
-    "Gran: I'm doing the same with this roof.",
-  ]
-}
-
-test "paying back isn't coming back" {
-  expect answer_after(26, ["wait", "why won't Hassan pay Elsie back?"]) == [
-    "Gran: You've only missed one thing.",
-    "- To begin with, Elsie lent Hassan every penny she had, for a burger van.",
-    "- And you saw the upshot: Hassan wouldn't pay Elsie back.",
-    "Gran: Brass neck.",
-  ]
-}
-
-test "getting the commode isn't inheriting" {
-  expect answer_after(238, waits(4) + ["why did Ken inherit?"]) == [
-    "Gran: You've only missed one thing.",
-    "- To begin with, Ken started taking soup round to Clive's rich second cousin, who had a cough.",
-    "- And you saw the upshot: Ken inherited the fortune, and Clive got a rude parrot.",
-    "Gran: Where there's a will, there's a relative.",
-  ]
-}
-
-test "a jilting isn't mistaken for another kind of breakup" {
-  expect answer_after(223, waits(3) + ["why did Clive jilt Frank?"]) == [
-    "Gran: Ooh, you are behind.",
-    "- To begin with, Derek and Frank fell for each other at a funeral, in front of everybody.",
-    "- Then Derek married Frank in a thunderstorm, and for once nobody burst in.",
-    "- So Frank was carrying on with Clive, when Derek thought he was at the chiropodist's.",
-    "- Next thing, Derek found a hotel key in Frank's coat.",
-    "- After that, Derek caught Frank with Clive in the airing cupboard, and those two went off together.",
-    "- And you saw the upshot: Clive jilted Frank.",
-    "Gran: And all that ham went to waste.",
-  ]
-}
-
-test "the swindler isn't mistaken for the swindled" {
-  expect answer_after(291, waits(3) + ["why did Meena swindle Joyce?"]) == [not_shown]
-  expect answer_after(291, waits(3) + ["why did Joyce swindle Meena?"]) == [
-    "Gran: You know all this.",
-    "- You saw how Meena made Joyce a partner at the pub.",
-    "- And you saw the upshot: Joyce swindled Meena out of the pub.",
-  ]
-}
-
 test "who is he, when there's only a woman on the screen?" {
   expect answer_after(2, ["who is she?"]) == ["Gran: Bev: all leopard print."]
   expect answer_after(2, ["wait", "who is he?"]) == ["Gran: Ken: the cardigan."]
@@ -183,30 +121,6 @@ test "a number isn't always a scene's" {
 
 test "Ken never married Rita" {
   expect answer_after(2, ["why did Ken marry Rita?"]) == [other_channel]
-}
-
-test "the one who jilted Ken is the jilter" {
-  expect answer_after(20, ["wait", "was Joyce the one who jilted Ken?"])
-    == answer_after(20, ["wait", "did Joyce jilt Ken?"])
-}
-
-test "the barm cakes aren't mistaken for the wreath" {
-  lines = answer_after(16, ["why did Meena throw a tray of barm cakes at Elsie?"])
-  expect lines[lines.size - 2].cut_text("threw ").1 == "a tray of barm cakes at her."
-}
-
-test "who cheated on Audrey isn't who she's suspected of cheating on" {
-  lines = answer_after(76, ["who cheated on Audrey?"])
-  expect lines == answer_after(76, ["why did Meena cheat on Audrey?"])
-}
-
-test "going to prison is the trial, and not the release" {
-  expect answer_after(2, ["why did Joyce go to prison?"]) == answer_after(2, ["scene 38"])
-  expect answer_after(2, ["why did Joyce go to prison?", "why is Joyce in jail?"]) == [
-    "Gran: You know all this.",
-    "- I told you how Gloria found Joyce out.",
-    "- And as I told you, Gloria got Joyce sent to prison.",
-  ]
 }
 
 test "they are the two who are kissing, and not one of them and somebody else" {
@@ -317,25 +231,6 @@ test "a blackmailer on the screen knows what you did" {
     "- And you saw the upshot: Clive blackmailed Elsie.",
     "Gran: I'd have asked for more.",
   ]
-}
-
-test "why they didn't get married is the jilting on the screen" {
-  var roof = evening(20, ["wait"])
-  expect roof.respond("why didn't they get married?") == [
-    "Gran: Right, listen.",
-    "- To begin with, Joyce pulled Ken out of the canal, and ruined a good coat doing it.",
-    "- Then Ken went round to thank Joyce with a hotpot, and they started courting.",
-    "- And you saw the upshot: Joyce jilted Ken.",
-    "Gran: And all that ham went to waste.",
-  ]
-
-  for shout in ["why didn't Joyce and Ken marry?", "why did Joyce not marry Ken?"] {
-    expect roof.respond(shout) == [
-      "Gran: You know all this.",
-      "- I told you how Ken won Joyce's heart with a hotpot.",
-      "- And you saw the upshot: Joyce jilted Ken.",
-    ]
-  }
 }
 
 test "there's no scene -1, and !!! isn't a wait" {

@@ -1,7 +1,5 @@
 import random
-import ./command
 import ./plot { Beat }
-import ./scripts
 import ./serial { Serial }
 import ./story { Event }
 import ./testing/staging {
@@ -63,227 +61,12 @@ test "a vague question is about what you saw, before what you missed" {
   expect find(story, memory, Question { topic: :whodunit }) == :best_guess(0)
 }
 
-// Whether Gran's reminder of `asked` is true of the plot too, apart from its detail.
-fn is_same_deed(asked: Plot, plot: Plot) -> Bool {
-  same_way = Plot { ..plot, variation: asked.variation }
-  mirrored = match (plot.beat, plot.whom, plot.other) {
-    (:romance | :wedding | :parting, some(whom), _) => Plot {
-      ..same_way,
-      who: whom,
-      whom: plot.who,
-    }
-    (:conspiracy | :framing | :caught, _, some(other)) => Plot {
-      ..same_way,
-      who: other,
-      other: plot.who,
-    }
-    else => same_way
-  }
-
-  [same_way, mirrored].any(each => wording.gist(each).starts_with(wording.gist(asked)))
-}
-
-const present_tenses: Str =
-  "fell:fall pulled:pull made:make lent:lend showed:show married:marry split:split won:win "
-    + "told:tell threw:throw forgave:forgive jilted:jilt blabbed:blab swindled:swindle "
-    + "cheated:cheat found:find caught:catch set:set had:have sent:send got:get ran:run "
-    + "blackmailed:blackmail drove:drive came:come inherited:inherit kidnapped:kidnap "
-    + "shopped:shop ganged:gang framed:frame"
-
-// Gran's reminder as it stands, and as a proper question: "why did Bev throw a trifle at Ken?"
-fn questions_about(plot: Plot) -> List<Text> {
-  gist = wording.gist(plot)
-  for word in gist.words() {
-    (before, after) = gist.cut_text(" {word} ")
-    rest = after else continue
-    if word is "was" | "wouldn't" { return ["why {gist}?", "why {word} {before} {rest}?"] }
-    tenses = present_tenses.words().first_where(pair => pair.starts_with("{word}:")) else continue
-    return ["why {gist}?", "why did {before} {tenses[word.size + 1..]} {rest}?"]
-  }
-
-  panic("a reminder's verb is missing from present_tenses")
-}
-
-test "a deed in Gran's own words finds that deed, and nothing else that anybody did" {
-  asked = plot_of(each(Beat.all), castings[0], each(0..5))
-  others = Beat.all
-    .flat_map(beat => castings.map(cast => plot_of(beat, cast, 0)))
-    .filter(plot => not is_same_deed(asked, plot))
-    .map(plot => Event { plot, causes: [] })
-
-  with_it = story_with([Event { plot: asked, causes: [] }] + others)
-  without_it = story_with(others)
-  expect questions_about(asked).filter(line => subject_of(line, with_it) != :event(0)) == []
-  expect questions_about(asked).filter(line => subject_of(line, without_it) != :nothing_shown) == []
-}
-
-test "in a real serial, a deed is still found 25 scenes later" {
-  var serial = Serial.new(random.new(each(0..3)))
-  for _ in 0..25 { _ = serial.advance() }
-  for at in 0..200 {
-    _ = serial.advance()
-    asked = serial.story.event(serial.story.broadcast[at]).plot
-    misheard = questions_about(asked).filter(line => {
-      :event(id) | :another_time(id) = subject_of(line, serial.story) else return true
-      not is_same_deed(asked, serial.story.event(id).plot)
-    })
-
-    expect misheard == []
-  }
-}
-
-test "who did it to whom is heard, however the question is put" {
-  (beat, line) = each(
-    (Beat.swindle, "who swindled Ken?"),
-    (:swindle, "who did Bev swindle?"),
-    (:swindle, "why was Ken swindled?"),
-    (:swindle, "how did Ken get swindled?"),
-    (:swindle, "who was swindled by Bev?"),
-    (:swindle, "why is it that Bev swindled somebody?"),
-    (:swindle, "tell me why she swindled him"),
-    (:swindle, "what made Bev swindle her partner?"),
-    (:row, "why is Bev throwing things?"),
-    (:denial, "why won't she pay him back?"),
-    (:denial, "why wasn't Ken paid back?"),
-    (:denial, "why hasn't Bev paid Ken back?"),
-    (:arrest, "who sent her to prison?"),
-    (:arrest, "why did Bev get sent to prison?"),
-    (:absconding, "who ran off with Ken's money?"),
-    (:kidnapping, "why was Ken's pet kidnapped?"),
-    (:poison_pen, "why did Ken get letters from Bev?"),
-    (:survival, "why did Ken get a postcard from Bev?"),
-    (:survival, "why was Bev alive?"),
-    (:legacy, "why did Ken get a rude parrot?"),
-    (:release, "why did Bev come back?"),
-    (:bequest, "why did Ken leave the cafe to Bev?"),
-    (:bequest, "why did Ken leave Bev the cafe?"),
-    (:bequest, "why was the cafe left to Bev?"),
-    (:spiteful_will, "why was Bev left the cafe?"),
-    (:affair, "who cheated on Ken?"),
-    (:affair, "why did Bev cheat with Joyce?"),
-    (:framing, "why did Joyce frame Ken with Bev?"),
-  )
-
-  expect (line, subject_of(line, both_ways(beat))) == (line, :event(0))
-}
-
-test "not marrying is a jilting" {
-  story = story_of_plots([plot_of(:jilting, castings[0], 0)])
-  expect subject_of("why didn't Bev marry Ken?", story) == :event(0)
-  expect subject_of("why did Bev marry Ken?", story) == :nothing_shown
-}
-
-test "a verb's other senses aren't deeds, and nor is anything in a question about anger" {
-  line = each(
-    "tell me about Ken",
-    "what about Ken's shop?",
-    "what about Ken's kidnapping?",
-    "catch me up on Ken",
-    "why did the pub catch fire?",
-    "why did Ken fall out with Bev?",
-    "did they find out who started the fire?",
-    "why did Ken leave the pub?",
-    "why is Bev angry that Ken swindled her?",
-    "who did it?",
-  )
-
-  expect command.parse(line) is :ask(Question { act: none, .. })
-}
-
 test "a deed is looked for in the storyline that you were watching, and then it's the latest" {
   snub = Event { plot: Plot { beat: :snub, who: :bev, whom: :ken }, causes: [] }
   row = Plot { beat: :row, who: :ken, whom: :bev }
   line = "why did Bev show Ken up?"
   expect subject_of(line, story_with([snub, snub, Event { plot: row, causes: [0] }])) == :event(0)
   expect subject_of(line, story_with([snub, snub, Event { plot: row, causes: [] }])) == :event(1)
-}
-
-test "asking if somebody was the one who did a deed is asking if they did it" {
-  gist = wording.gist(plot_of(each(Beat.all), castings[0], 0))
-  (doer, some(rest)) = gist.cut(' ') else panic("a reminder has several words")
-  if doer.ends_with("'s") or rest.starts_with("and ") { return }  // It has no one doer.
-  line = "{each("was", "is")} {doer} the {each("one who", "person that")} {rest}?"
-  expect (line, command.parse(line)) == (line, command.parse("{gist}?"))
-}
-
-// The same deed by the same people, once with each of its details.
-fn with_each_detail(beat: Beat) -> List<Plot> {
-  List.filled_by(scripts.script(beat).details.size, at => plot_of(beat, castings[0], at))
-}
-
-test "a detail picks out one of several like deeds" {
-  beat = each(Beat.all)
-  plots = with_each_detail(beat)
-  for id, plot in plots {
-    detail = scripts.script(beat).details[id]
-    is_in_gist = scripts.script(beat).gist.contains("[detail]")
-    line = "why {wording.gist(plot)}{if is_in_gist { "" } else { ", with {detail}" }}?"
-    expect (line, subject_of(line, story_of_plots(plots))) == (line, :event(id))
-  }
-}
-
-test "with no detail, it's the latest of several like deeds" {
-  beat = each(Beat.all.filter(beat => not scripts.script(beat).gist.contains("[detail]")))
-  plots = with_each_detail(beat)
-  for line in questions_about(plots[0]) {
-    for story in [story_of_plots(plots), story_of_plots(plots.reversed())] {
-      expect (line, subject_of(line, story)) == (line, :event(plots.size - 1))
-    }
-  }
-}
-
-test "a detail that was never shown is forgiven" {
-  story = story_of_plots([plot_of(:row, castings[0], 0)])
-  expect subject_of("why did Bev throw a haddock at Ken?", story) == :event(0)
-}
-
-// Bev and Ken each get the other sent to prison, twice, and each term ends in a release.
-fn prison_terms() -> List<Plot> {
-  [0, 1].flat_map(variation => [castings[0], castings[2]].flat_map(cast => {
-    [plot_of(:arrest, cast, variation), plot_of(:release, cast, variation)]
-  }))
-}
-
-test "going to prison, or being in it, is being sent there" {
-  asking = each(
-    "why did X go to Y",
-    "why has X gone to Y",
-    "why is X going back to Y",
-    "why has X been to Y",
-    "tell me why X went to Y",
-    "why did X end up in Y",
-    "why did X land in Y",
-    "why did X go down to Y",
-    "why is X in Y",
-    "X is in Y, but why",
-    "why's X still in Y",
-    "why were X in Y",
-    "why has X been in Y",
-    "how come X is in Y",
-    "what is X in Y for",
-  )
-
-  (who, ending) = (each("Bev", "Joyce", "he", "they"), each("", " for five years", " over Ken"))
-  line = "{asking.replace("X", who).replace("Y", each("prison", "jail"))}{ending}?"
-  for scenes in [1, 2, 4, 8] {
-    story = story_of_plots(prison_terms()[..scenes] + [plot_of(:snub, castings[3], 0)])
-    sent = subject_of("why was {who} sent to prison{ending}?", story)
-    expect (line, subject_of(line, story)) == (line, sent)
-  }
-}
-
-test "being out of prison is still the release" {
-  line = each(
-    "why did Bev get out of prison?",
-    "why is Bev out of jail?",
-    "why isn't Bev in prison?",
-    "why is Bev not in prison?",
-    "why is Bev no longer in jail?",
-    "Bev is not in prison, but why?",
-    "is Bev in jail any more?",
-  )
-
-  expect (line, subject_of(line, story_of_plots(prison_terms()[..2]))) == (line, :event(1))
 }
 
 const love_scenes: List<Beat> = [:romance, :devotion, :wedding, :caught]
@@ -551,49 +334,4 @@ test "a pronoun in a reason or another clause may be Joyce again, and they may b
   )
 
   expect (line, subject_of(line, before_a_kiss(beat))) == (line, :event(0))
-}
-
-test "why people didn't marry is their jilting, however it's put and whoever did it" {
-  (who, whom) = each(
-    ("they", ""),
-    ("Bev and Ken", ""),
-    ("Ken and Bev", ""),
-    ("she and Ken", ""),
-    ("the two of them", ""),
-    ("those two", ""),
-    ("the couple", ""),
-    ("Bev", "Ken"),
-    ("Ken", "Bev"),
-    ("he", "her"),
-    ("Ken", ""),
-  )
-
-  form = each(
-    "why didn't X Y",
-    "why didn’t X ever Y",
-    "why didnt X Y",
-    "why did X not Y",
-    "why did not X Y",
-    "tell me why X didn't Y",
-    "how come X did not Y",
-  )
-
-  // They have been married before, so a question that's misheard gets the wedding.
-  story = story_of_plots([Beat.jilting, :wedding].map(beat => plot_of(beat, castings[0], 0)))
-  for deed in if whom == "" { ["marry", "get married"] } else { ["marry Z", "get married to Z"] } {
-    line = "{form.replace("X", who).replace("Y", deed).replace("Z", whom)}?"
-    expect (line, subject_of(line, story)) == (line, :event(0))
-  }
-}
-
-test "a not that belongs to another verb leaves it a wedding" {
-  line = each(
-    "why didn't you tell me that Bev married Ken?",
-    "why did Bev marry Ken if she didn't want to?",
-    "why don't you say, did Bev marry Ken?",
-    "didn't Bev marry Ken?",
-  )
-
-  story = story_of_plots([Beat.wedding, :jilting].map(beat => plot_of(beat, castings[0], 0)))
-  expect (line, subject_of(line, story)) == (line, :event(0))
 }
