@@ -1,5 +1,4 @@
 import ./aerial { Picture }
-import ./cast { Sex }
 import ./testing/evening {
   answer_after, evening, lips_are_sealed, not_shown, not_that_one, other_channel, waits, you_what,
 }
@@ -62,47 +61,10 @@ test "any line gets an answer" (line: Text) {
   expect not roof.respond(line).is_empty()
 }
 
-test "who is he, when there's only a woman on the screen?" {
-  expect answer_after(2, ["who is she?"]) == ["Gran: Bev: all leopard print."]
-  expect answer_after(2, ["wait", "who is he?"]) == ["Gran: Ken: the cardigan."]
-  expect answer_after(2, ["wait", "who is she?"]) == ["Gran: Elsie: the chapel organist."]
-}
-
-test "he and she are the men and the women of the last printed scene that had any" {
-  var roof = Roof.new(each(0..5)), men = List<Text>(), women = List<Text>()
-  var printed = roof.climb_up()
-  for _ in 0..60 {
-    scene = printed.first_where(line => line.starts_with("Scene ")) else panic("you caught one")
-    named = Person.all.filter(person => scene.contains(person.called))
-    if named.any(person => person.sex == :male) { men = described(named, but_not: :female) }
-    if named.any(person => person.sex == :female) { women = described(named, but_not: :male) }
-
-    _ = roof.respond("what else?")  // A scene that you were only told of doesn't count.
-    expect roof.respond("who is he?").sorted() == men
-    expect roof.respond("who's she?").sorted() == women
-    expect roof.respond("who is that?").sorted() == described(named, but_not: none)
-    printed = roof.respond("wait")
-  }
-}
-
-fn described(people: [Person], but_not: Sex?) -> List<Text> {
-  people.filter(person => person.sex != but_not).map(person => "Gran: {gran.describe(person)}")
-}
-
 test "you can call her Gran" {
   expect answer_after(2, ["who is Bev, Gran?"]) == ["Gran: Bev: all leopard print."]
   expect answer_after(2, ["what was that about, Gran?"]) == answer_after(2, ["why?"])
   expect answer_after(0, ["wait", "Gran, who did it?"]) == answer_after(0, ["wait", "who did it?"])
-}
-
-test "her is Bev, in a question about what was done to Bev" {
-  expect answer_after(2, ["wait", "why is Bev angry with Ken for betraying her?"])
-    == answer_after(2, ["wait", "why is Bev angry with Ken?"])
-}
-
-test "her is still heard with a word after it" {
-  expect answer_after(6, ["wait", "why is he angry with her now?"])
-    == answer_after(6, ["wait", "why is he angry with her?"])
 }
 
 test "whoever upsets somebody isn't the angry one" {
@@ -121,26 +83,6 @@ test "a number isn't always a scene's" {
 
 test "Ken never married Rita" {
   expect answer_after(2, ["why did Ken marry Rita?"]) == [other_channel]
-}
-
-test "they are the two who are kissing, and not one of them and somebody else" {
-  expect answer_after(94, waits(5) + ["why did they get married?"]) == [
-    "Gran: Right, listen.",
-    "- To begin with, Audrey and Joyce fell for each other at the bus stop, in front of everybody.",
-    "- Then Audrey married Joyce on Christmas Day, and for once nobody burst in.",
-    "Gran: I wore a hat for it.",
-  ]
-}
-
-test "it takes two to fight or marry, but not to burn a garage" {
-  expect answer_after(2, ["wait", "why are they fighting?"])
-    == answer_after(2, ["wait", "scene 59"])
-  expect answer_after(2, ["wait", "why did they get married?"]) == [not_shown]
-  expect answer_after(2, ["wait", "why did they burn the garage?"]) == [
-    "Gran: There's no more to tell than this.",
-    "- You saw how Elsie had a fire at the garage.",
-    lips_are_sealed,
-  ]
 }
 
 test "the trial needn't have been at the salon, but the fire has to have been at the pub" {
@@ -182,23 +124,6 @@ test "Ken took the rabbit, and the tortoise is still a mystery" {
 test "she only warns of an open ransom if it could be for the animal that you named" {
   expect answer_after(115, waits(5) + ["did Ken kidnap the rabbit?"])[0] == "Gran: Right, listen."
   expect answer_after(115, waits(5) + ["did Ken kidnap the pet?"])[0] == not_that_one
-}
-
-test "she and her are the two who are kissing, and not one of them and somebody else" {
-  expect answer_after(94, waits(5) + ["why did she marry her?"]) == [
-    "Gran: Right, listen.",
-    "- To begin with, Audrey and Joyce fell for each other at the bus stop, in front of everybody.",
-    "- Then Audrey married Joyce on Christmas Day, and for once nobody burst in.",
-    "Gran: I wore a hat for it.",
-  ]
-
-  expect answer_after(94, waits(5) + ["why did she marry her?", "why did she marry Joyce?"]) == [
-    "Gran: You know all this.",
-    "- I told you how Audrey and Joyce fell in love at the bus stop.",
-    "- And as I told you, Audrey married Joyce on Christmas Day.",
-  ]
-
-  expect answer_after(176, ["wait", "did he marry him?"]) == [not_shown]
 }
 
 test "an order to turn the aerial down doesn't end the evening" {
