@@ -1,4 +1,5 @@
 import ./plot { Plot }
+import ./testing/evening { answer_after, evening, other_channel, you_what }
 import ./testing/staging { question_of }
 import ./wording
 
@@ -30,6 +31,12 @@ test "manners make no difference to what a line means" {
   line = each(plain_lines)
   polite = each("Gran, {line}?", "{line}, Gran?", "please, {line}?", "{line} please gran?")
   expect (polite, parse(polite)) == (polite, parse(line))
+}
+
+test "you can call her Gran" {
+  expect answer_after(2, ["who is Bev, Gran?"]) == ["Gran: Bev: all leopard print."]
+  expect answer_after(2, ["what was that about, Gran?"]) == answer_after(2, ["why?"])
+  expect answer_after(0, ["wait", "Gran, who did it?"]) == answer_after(0, ["wait", "who did it?"])
 }
 
 fn mentions_in(line: Str) -> List<Mention> { question_of(line).mentions() }
@@ -144,6 +151,10 @@ test "any other will is about the future" {
   expect (line, parse(line)) == (line, :what_next)
 }
 
+test "what will happen isn't about a will" {
+  expect answer_after(2, ["what will happen?"]) == answer_after(2, ["what happens next?"])
+}
+
 test "will changes nothing in a request, or in asking why" {
   question = each("tell me who did it", "explain", "tell me why he left", "say why Ken jilted Bev")
   expect parse("will you {question}?") == parse(question)
@@ -164,6 +175,11 @@ test "a scene is only picked by a whole number that follows the word" (number: u
   }
 }
 
+test "a number isn't always a scene's" {
+  shout = each("what happened 1 scene ago?", "scene 1,000")
+  expect answer_after(2, [shout]) == [you_what]
+}
+
 test "a strange name is noticed in any part of a deed" {
   plot = Plot { beat: each(Beat.all), who: :bev, whom: :ken, other: :joyce, place: :cafe }
   line = "why did {wording.gist(plot)}?"
@@ -171,6 +187,10 @@ test "a strange name is noticed in any part of a deed" {
     with_stranger = line.replace(name, "Rita")
     expect (with_stranger, parse(with_stranger)) == (with_stranger, :unknown_name)
   }
+}
+
+test "Ken never married Rita" {
+  expect answer_after(2, ["why did Ken marry Rita?"]) == [other_channel]
 }
 
 test "nothing that Gran says herself is a strange name" {
@@ -281,6 +301,17 @@ test "only asking to leave, with nothing else but manners and punctuation, ends 
   }
 }
 
+test "an order to turn the aerial down doesn't end the evening" {
+  var roof = evening(2)
+  for shout in ["turn the aerial down", "turn it down a bit", "down"] {
+    expect (shout, roof.respond(shout)) == (shout, [you_what]) and not roof.has_climbed_down
+  }
+
+  expect roof.respond("Gran, climb down please")
+    == ["Gran: Mind the gutter. Same time tomorrow?", "(Of 59 scenes, you saw 1 and were told 0.)"]
+  expect roof.has_climbed_down
+}
+
 test "a negative number is never a scene's, but a dash isn't always a minus" (number: u16) {
   for form in [
     "scene X",
@@ -313,4 +344,8 @@ test "a line with no words only runs the serial on if it's blank" {
   }
 
   expect parse(pieces.join("")) == due
+}
+
+test "there's no scene -1, and !!! isn't a wait" {
+  expect answer_after(2, [each("scene -1", "!!!")]) == [you_what]
 }

@@ -1,6 +1,7 @@
 import ./anger
 import ./bond { Bond }
 import ./standing { Statement }
+import ./testing/evening { answer_after, evening, waits }
 import ./wording
 
 fn serial_after(seed: Int, scenes: Int) -> Serial {
@@ -231,4 +232,25 @@ test "nobody is said to have witnessed what happened while they were gone" {
   }
 
   expect checked > 0
+}
+
+test "Audrey was in Leeds, so she only found out about the fire" {
+  lines = answer_after(52, waits(3) + ["scene 26", "scene 28", "scene 49"])
+  expect lines[lines.size - 2].ends_with(
+    " Audrey had found out what Gloria did, and wanted the good allotment to keep quiet."
+  )
+}
+
+test "a blackmailer on the screen knows what you did" {
+  var roof = evening(21)
+  expect roof.respond("wait")
+    .has(`Scene 74: "I know what you did, Elsie." Clive names his price: a conservatory.`)
+  expect roof.respond("why?") == [
+    "Gran: Right, listen.",
+    "- To begin with, Ken (the cardigan) showed Elsie up at the flower show, with the whole street listening.",
+    "- Then Elsie took to sending Ken poison-pen letters, cut out of the racing pages.",
+    "- So Ken started getting unsigned letters that said I KNOW ABOUT MORECAMBE.",
+    "- And you saw the upshot: Clive blackmailed Elsie.",
+    "Gran: I'd have asked for more.",
+  ]
 }
