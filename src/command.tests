@@ -331,6 +331,30 @@ test "a negative number is never a scene's, but a dash isn't always a minus" (nu
   }
 }
 
+test "scene-12 is a scene, a question mark is the latest, and bye ends the evening" {
+  var roof = evening(2)
+  expect roof.respond("scene-12") == [
+    "Gran: Right, listen.",
+    "- To begin with, Norris (sucks mints) pulled Hassan (lovely forearms) out of the old mine shaft, and ruined a good coat doing it.",
+    "- Then Hassan came to trust Norris, and let on that he never passed his driving test.",
+    "Gran: Some things you take to the grave.",
+  ]
+
+  expect roof.respond("?") == [
+    "Gran: Right, listen.",
+    "- To begin with, Ken pulled Bev out of the canal, and ruined a good coat doing it.",
+    "- Then Bev came to trust Ken, and let on that she has been dipping into the roof fund.",
+    "- So Ken went and repeated what Bev had confided, out loud, at the harvest supper.",
+    "- And you saw the upshot: Bev threw a tray of barm cakes at Ken.",
+    "Gran: Lovely aim.",
+  ]
+
+  expect roof.respond("bye")
+    == ["Gran: Mind the gutter. Same time tomorrow?", "(Of 59 scenes, you saw 1 and were told 5.)"]
+
+  expect roof.has_climbed_down
+}
+
 test "a line with no words only runs the serial on if it's blank" {
   spaces: List<Text> = ["", " ", "\t", "\u{a0}"]
   marks = spaces + ["!", ".", "-", "…", "\\", "👋", "\u{fffd}", "?"]

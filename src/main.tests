@@ -35,7 +35,10 @@ test "each paragraph is printed whole and in order, however it's wrapped" with s
 }
 
 test "a seed has to be a number" with scenarios {
-  with_tool(() => { expect run_command("--seed soap").exit_code == 2 })
+  with_tool(() => {
+    refused = run_command("--seed soap")
+    expect refused.exit_code == 2 and refused.stdout == "" and refused.stderr.contains("--seed")
+  })
 }
 
 test "a reader that goes away ends the tool with 141" with scenarios {

@@ -1,5 +1,5 @@
 import ./aerial { Picture }
-import ./testing/evening { evening }
+import ./testing/evening { evening, lips_are_sealed }
 
 // Only the tests get to look inside.
 pub fn story_on(roof: Roof) -> read Story { roof.serial.story }
@@ -30,6 +30,42 @@ test "doing as Gran says clears the picture" {
   }
 
   expect pictures.has(:clear)
+}
+
+test "you miss less as the picture clears, until a pigeon lands" {
+  var roof = evening(17)
+  expect roof.respond("right") == [
+    "Gran: Better! It's rolling like a ferry.",
+    "(You miss 2 scenes, hanging on to the chimney.)",
+    `Scene 41: Audrey and Hassan are stuck on the big wheel all night. "Life's too short," says Audrey. They hug.`,
+  ]
+
+  expect roof.respond("right") == [
+    "Gran: Better! It's only a bit grainy.",
+    "(You miss 2 scenes, chasing a washer along the gutter.)",
+    `Scene 44: "You're the only one I trust, Elsie." Clive admits that he ran over the vicar's tortoise.`,
+  ]
+
+  expect roof.respond("right") == [
+    "Gran: Better! Clear as a bell. Don't breathe.",
+    `Scene 45: Flashback. Something scratches inside a shopping trolley. "Gloria will miss you," says Hassan.`,
+  ]
+
+  expect roof.respond("wait") == [
+    "(You miss 1 scene, staring down a seagull.)",
+    `Scene 47: "What's this, Joyce?" Ken holds up a receipt for two scampi. Joyce has never seen it before.`,
+    "(A fat pigeon lands on one end of the aerial.)",
+    "Gran: Oi! It's rolling like a ferry.",
+  ]
+
+  expect roof.respond("what did I miss?") == [
+    "Gran: Right, listen.",
+    "- To begin with, Ken pulled Joyce out of a collapsed marquee, and ruined a good coat doing it.",
+    "- Then Joyce went round to thank Ken with a dozen carnations, and they started courting.",
+    "- So Joyce married Ken on Christmas Day, and for once nobody burst in.",
+    "- And you saw the upshot: Ken found a receipt for two scampi on Joyce.",
+    lips_are_sealed,
+  ]
 }
 
 test "a seed tells the same story, whatever you do" {

@@ -63,6 +63,24 @@ test "Ken took the rabbit, and the tortoise is still a mystery" {
   ]
 }
 
+test "the dog is any pet, and the rabbit's ransom is still there once it's solved" {
+  var roof = evening(115, waits(5))
+  expect roof.respond("who kidnapped the dog?") == [
+    "Gran: There's no more to tell than this.",
+    "- You saw how Bev's tortoise was held to ransom.",
+    lips_are_sealed,
+  ]
+
+  expect roof.respond("why was the rabbit held to ransom?") == [
+    "Gran: Right, listen.",
+    "- To begin with, Ken lent Meena (her on the motorbike) every penny he had, for a timeshare.",
+    "- Then Meena swore blind there'd never been a loan, and let Ken see her buy a new fur coat.",
+    "- So Ken smuggled Meena's pet away in a shopping trolley.",
+    "- Next thing, Meena's show rabbit disappeared, and somebody wanted a ransom.",
+    "Gran: Best actor in it, that animal.",
+  ]
+}
+
 test "she only warns of an open ransom if it could be for the animal that you named" {
   expect answer_after(115, waits(5) + ["did Ken kidnap the rabbit?"])[0] == "Gran: Right, listen."
   expect answer_after(115, waits(5) + ["did Ken kidnap the pet?"])[0] == not_that_one

@@ -10,7 +10,7 @@ import ../roof { Roof }
 import ../serial { Serial }
 import ../story { Event, EventId, Story }
 import ../subject
-import ../testing/evening { answer_after, lips_are_sealed, not_shown, waits }
+import ../testing/evening { answer_after, cats_mother, evening, lips_are_sealed, not_shown, waits }
 import ../testing/staging { id_of, plot_of, question_of, story_of_plots, story_with, subject_of }
 
 test "a pronoun needs someone that you saw" {
@@ -31,6 +31,29 @@ test "who is he, when there's only a woman on the screen?" {
   expect answer_after(2, ["who is she?"]) == ["Gran: Bev: all leopard print."]
   expect answer_after(2, ["wait", "who is he?"]) == ["Gran: Ken: the cardigan."]
   expect answer_after(2, ["wait", "who is she?"]) == ["Gran: Elsie: the chapel organist."]
+}
+
+test "who is that is everybody on the screen, and the cast is everybody there is" {
+  var roof = evening(2)
+  expect roof.respond("who is that?")
+    == ["Gran: Bev: all leopard print.", "Gran: Ken: the cardigan."]
+
+  expect roof.respond("who is Meena?") == ["Gran: Meena: her on the motorbike."]
+
+  expect roof.respond("cast") == [
+    "- Audrey: her with the beehive.",
+    "- Bev: all leopard print.",
+    "- Clive: him with the pigeons.",
+    "- Derek: him with the wig.",
+    "- Elsie: the chapel organist.",
+    "- Frank: used to be a wrestler.",
+    "- Gloria: did a season on the cruise ships.",
+    "- Hassan: lovely forearms.",
+    "- Joyce: reads tea leaves.",
+    "- Ken: the cardigan.",
+    "- Meena: her on the motorbike.",
+    "- Norris: sucks mints.",
+  ]
 }
 
 test "he and she are the men and the women of the last printed scene that had any" {
@@ -252,6 +275,10 @@ test "she and her are the two who are kissing, and not one of them and somebody 
   ]
 
   expect answer_after(176, ["wait", "did he marry him?"]) == [not_shown]
+}
+
+test "she asks for a name if you've seen no two women together" {
+  expect answer_after(2, ["why did she marry her?"]) == [cats_mother]
 }
 
 test "a pronoun in a reason or another clause may be Joyce again, and they may be anybody" {

@@ -53,6 +53,93 @@ test "asking what else, for long enough, tells you everything once" {
   expect roof.respond("what else?") == ["Gran: That's the lot. You know as much as I do."]
 }
 
+test "what else works back through all that you missed, as you become a regular" {
+  var roof = evening(7)
+  expect roof.respond("what else?") == [
+    "Gran: Ooh, you are behind.",
+    "- To begin with, Norris (sucks mints) pulled Clive (him with the pigeons) out of the old mine shaft, and ruined a good coat doing it.",
+    "- Then Clive came to trust Norris, and let on that he never passed his driving test.",
+    "- So Norris went and repeated what Clive had confided, out loud, at the quiz night.",
+    "- Next thing, Clive had it out with Norris in the street, and threw a wet haddock at him.",
+    "- After that, Clive took to sending Norris poison-pen letters, cut out of the racing pages.",
+    "Gran: It was the spelling that told me.",
+  ]
+
+  expect roof.respond("what else?") == [
+    "Gran: Ooh, you are behind.",
+    "- To begin with, Norris started taking soup round to Hassan's rich uncle, who had a cough.",
+    "- Meanwhile, Norris and Ken (the cardigan) fell for each other at a funeral, in front of everybody.",
+    "- Meanwhile, the old dear died and left Norris the lot, and all Hassan got was a stuffed owl.",
+    "- Next thing, Ken was carrying on with Hassan, when Norris thought he was at night school.",
+    "- After that, Norris found a hotel key in Ken's coat.",
+    "- And then Norris caught Ken with Hassan in the airing cupboard, and those two went off together.",
+    "Gran: I dropped a stitch.",
+  ]
+
+  expect roof.respond("what else?") == [
+    "Gran: Right, listen.",
+    "- To begin with, Norris lent Audrey (her with the beehive) every penny he had, for an ostrich farm.",
+    "- Then Audrey did a moonlight flit to Torquay, and took Norris's money with her.",
+    "- So Audrey came back, bold as brass, with a small dog, and walked straight into Norris.",
+    "- Next thing, Norris had it out with Audrey in the street, and threw a tray of barm cakes at her.",
+    "Gran: Lovely aim.",
+  ]
+
+  expect roof.respond("what else?") == [
+    "Gran: Right, listen.",
+    "- To begin with, Hassan started taking soup round to Elsie's rich godmother, who had a cough.",
+    "- Then the old dear died and left Hassan the lot, and all Elsie (the chapel organist) got was a rude parrot.",
+    "- So Elsie smuggled Hassan's pet away in a tuba case.",
+    "Gran: It had put weight on, if anything.",
+  ]
+
+  expect roof.respond("what else?") == [
+    "Gran: Right, listen.",
+    "- To begin with, Bev took Hassan on as a partner at the chippy, with the contract on the back of a hymn sheet.",
+    "- Then Hassan got Bev to sign the chippy away, by passing the deeds off as a sponsor form.",
+    "Gran: It's the eyes. Too close together.",
+    "Gran: You're getting quite the regular. You'll know who's who by now.",
+  ]
+
+  expect roof.respond("what else?") == [
+    "Gran: Ooh, you are behind.",
+    "- To begin with, Bev lent Ken every penny she had, for a new set of teeth.",
+    "- Meanwhile, Ken started taking soup round to Frank's rich second cousin, who had a cough.",
+    "- Meanwhile, Ken swore blind there'd never been a loan, and let Bev see him buy a cocktail cabinet.",
+    "- Next thing, Bev had it out with Ken in the street, and threw a pint of mild at him.",
+    "- Meanwhile, the old dear died and left Ken the lot, and all Frank got was the commode.",
+    "- And then Bev and Frank met in the snug, and found that they'd both had enough of Ken.",
+    "- Then Bev and Frank planted the Christmas club money on Ken, and cried thief.",
+    "- So Ken reported Bev to the tax office, and didn't care who knew.",
+    "Gran: Nobody likes a grass.",
+  ]
+
+  expect roof.respond("what else?") == [
+    "Gran: You've only missed one thing.",
+    "- I told you how Clive sent Norris poison-pen letters.",
+    "- Then Norris started getting unsigned letters that said I KNOW ABOUT MORECAMBE.",
+    "Gran: At least somebody still writes.",
+  ]
+
+  expect roof.respond("what else?") == [
+    "Gran: You've only missed one thing.",
+    "- I told you how Elsie kidnapped Hassan's pet.",
+    "- Then Hassan's tortoise disappeared, and somebody wanted a ransom.",
+    "Gran: Best actor in it, that animal.",
+  ]
+
+  expect roof.respond("what else?") == [
+    "Gran: Right, listen.",
+    "- To begin with, Bev showed Gloria up at the christening, with the whole street listening.",
+    "- Then Gloria forgave Bev, after a long heart-to-heart in Casualty.",
+    "Gran: I wouldn't have.",
+  ]
+
+  expect roof.respond("what else?") == ["Gran: That's the lot. You know as much as I do."]
+
+  expect roof.respond("quit")[1] == "(Of 33 scenes, you saw 1 and were told 32.)"
+}
+
 const things_to_shout: List<Text> = [
   "left",
   "right",

@@ -3,7 +3,7 @@ import ../cast { Person }
 import ../plot { Beat, Plot }
 import ../roof { secret_behind, story_on }
 import ../story { Event, EventId, Story }
-import ../testing/evening { OnRecord, answer_after, evening, not_shown }
+import ../testing/evening { OnRecord, answer_after, evening, no_such_scene, not_shown }
 import ../testing/mysteries { awaiting_flashbacks, guesses_at, mysteries, sounds_solved }
 import ../testing/staging {
   add_mystery, add_scene, castings, plot_of, subject_of, two_storylines, unsolved,
@@ -139,4 +139,17 @@ test "the list never names whoever is behind a mystery" {
   }
 
   expect listed == Set.of(mysteries)
+}
+
+test "she gives no spoilers, and no scene that has yet to air" {
+  var roof = evening(2)
+  expect roof.respond("what happens next?")
+    == ["Gran: I've read ahead, and wild horses wouldn't drag it out of me."]
+
+  expect roof.respond("will she forgive him?")
+    == ["Gran: I've read ahead, and wild horses wouldn't drag it out of me."]
+
+  expect roof.respond("scene 60") == [no_such_scene]
+
+  expect roof.respond("scene 0") == [no_such_scene]
 }
