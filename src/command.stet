@@ -2,7 +2,7 @@
 import unicode
 import ./aerial { Way }
 import ./cast { Person, Place, Sex }
-import ./mention { Mention }
+import ./mention { Mention, Parties }
 import ./phrase
 import ./plot { Beat }
 import ./question { Question }
@@ -220,5 +220,8 @@ expect parse("who is she?") == :who_is_pronoun(:female) and parse("who's that?")
 expect parse("who is rita?") == :unknown_name
 expect parse("why is Rita angry with Ken?") == :unknown_name
 expect parse("WHY IS THAT?") == :ask(Question {}) and parse("Gran!") == :unclear
-expect parse("why did Ken go to Torquay?") == :ask(Question { subjects: [:name(:ken)] })
+
+expect parse("why did Ken go to Torquay?")
+  == :ask(Question { parties: Parties { subjects: [:name(:ken)] } })
+
 expect parse("who is it?") == :ask(Question { topic: :whodunit })

@@ -39,7 +39,7 @@ test "you can call her Gran" {
   expect answer_after(0, ["wait", "Gran, who did it?"]) == answer_after(0, ["wait", "who did it?"])
 }
 
-fn mentions_in(line: Str) -> List<Mention> { question_of(line).mentions() }
+fn mentions_in(line: Str) -> List<Mention> { question_of(line).parties.all() }
 
 test "in a reason, a pronoun for somebody who was just named is nobody new" {
   line = each(
@@ -137,7 +137,8 @@ test "the angry one is the subject, however the question is put" {
   line = wording.replace("X", each("upset", "annoyed"))
   subjects: List<Mention> = if has_bev { [bev] } else { [] }
   objects: List<Mention> = if has_ken { [ken] } else { [] }
-  expect (line, parse(line)) == (line, :ask(Question { topic: :anger, subjects, objects }))
+  expect (line, parse(line))
+    == (line, :ask(Question { topic: :anger, parties: Parties { subjects, objects } }))
 }
 
 test "will is only a document if it's somebody's" {

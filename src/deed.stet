@@ -1,6 +1,6 @@
 // The deeds that Gran knows, each by the verb of her own reminder of it, and who did what in them.
 import ./cast { Person }
-import ./mention { Mention }
+import ./mention { Mention, Parties }
 import ./phrase
 import ./plot { Beat, Plot }
 import ./scripts { script }
@@ -123,66 +123,63 @@ pub fn Role.in_plot(self, plot: Plot) -> List<Person> {
   })
 }
 
-// A deed as a question puts it. In "why did Ken cheat on Bev with Joyce?", Ken is a doer, Bev is a
-// target, and Joyce is one of the others, who only have to be in the scene.
+// A deed as a question puts it.
 pub data Act {
   deed: Deed,
   asks_why: Bool,
   asks_who: Bool,
-  doers: List<Mention> = [],
-  targets: List<Mention> = [],
-  others: List<Mention> = [],
-  apart: List<Mention> = [],  // These are all different people.
   // Those of the deed's details that it has a word of, such as "haddock".
   details: List<Text> = [],
 }
 
-pub fn Act.of(words: [Text]) -> Act? {
-  (deed, verb) = try deed_in(words)
-  var act = Act {
+pub fn Act.of(deed: Deed, words: [Text], verb: Size) -> Act {
+  Act {
     deed,
     asks_why: words.has("why"),
     asks_who: asks_who(words),
     details: details_named(deed, words, verb),
   }
+}
+
+// Who the words say did the deed, and to whom.
+pub fn Deed.parties_in(self, words: [Text], verb: Size) -> Parties {
+  var parties = Parties {}
 
   // To go to prison is to be sent there.
-  passive = deed is :going_inside | :being_inside or is_passive(words, verb)
+  passive = self is :going_inside | :being_inside or is_passive(words, verb)
   for (at, mention) in Mention.all_in(words) {
     if at < verb {
       if passive {
-        act.targets.push(mention)
+        parties.objects.push(mention)
       } else if mention == :pronoun(none) {
-        act.others.push(mention)  // "They" may be people unknown.
+        parties.others.push(mention)  // "They" may be people unknown.
       } else {
-        act.doers.push(mention)
+        parties.subjects.push(mention)
       }
     } else if words[at - 1] == "by" {
-      act.doers.push(mention)
+      parties.subjects.push(mention)
     } else if words[at] is "he" | "she" | "they" {
       continue  // In "tell Ken that she sings", this isn't anybody on the screen.
-    } else if act.targets.is_empty() and not is_companion(words, at) {
-      act.targets.push(mention)
+    } else if parties.objects.is_empty() and not is_companion(words, at) {
+      parties.objects.push(mention)
     } else {
-      act.others.push(mention)
+      parties.others.push(mention)
     }
   }
 
   // An unknown doer is one of the deed's people, so "who kidnapped Bev's pet from her?" names just
   // one. If it's "they", they're nobody in particular.
-  is_doer_unknown = act.doers.is_empty() and deed.by != deed.to
-  if is_doer_unknown and act.others.has(:pronoun(none)) { return act }
-  headcount = if is_doer_unknown { deed.headcount() - 1 } else { deed.headcount() }
-  act.apart = Mention.to_tell_apart(words, verb, headcount)
-  act
+  is_doer_unknown = parties.subjects.is_empty() and @by != @to
+  if is_doer_unknown and parties.others.has(:pronoun(none)) { return parties }
+  headcount = if is_doer_unknown { @headcount() - 1 } else { @headcount() }
+  parties.apart = Mention.to_tell_apart(words, verb, headcount)
+  parties
 }
-
-pub fn Act.mentions(self) -> List<Mention> { @doers + @targets + @others }
 
 // Whether it says who is behind a mystery. A suspicion already shows who might be cheating, so to
 // ask if they are is no guess, though to ask why takes it as known.
-pub fn Act.names_a_culprit(self) -> Bool {
-  not @doers.is_empty() and (@deed != :affair or @asks_why)
+pub fn Act.names_a_culprit(self, parties: Parties) -> Bool {
+  not parties.subjects.is_empty() and (@deed != :affair or @asks_why)
 }
 
 // "Was Ken the one who did it?" doesn't.
@@ -193,7 +190,7 @@ fn asks_who(words: [Text]) -> Bool {
 
 // Returns the deed, and the position of its verb. That's the verb of the phrase that is complete
 // first, so "what made Ken swindle his partner?" is about a swindle.
-fn deed_in(words: [Text]) -> (Deed, Size)? {
+pub fn deed_in(words: [Text]) -> (Deed, Size)? {
   named = Deed.all.flat_map(deed => {
     deed.phrases.split_text(", ").filter_map(each => (deed, try phrase.find(each, words)))
   })

@@ -5,6 +5,17 @@ import ./phrase
 // A pronoun with no sex is "they".
 pub type Mention = name(Person) | pronoun(Sex?)
 
+// The people in a question, by their parts. In "why did Ken cheat on Bev with Joyce?", Ken is a
+// subject, Bev is an object, and Joyce is one of the others, who only have to be in the scene.
+pub data Parties {
+  subjects: List<Mention> = [],  // They do the deed, or are angry.
+  objects: List<Mention> = [],
+  others: List<Mention> = [],
+  apart: List<Mention> = [],  // These are among the above, and are all different people.
+}
+
+pub fn Parties.all(self) -> List<Mention> { @subjects + @objects + @others }
+
 // "Her" only counts if it stands alone, since "her husband" is somebody else.
 pub fn Mention.of(word: Str, stands_alone: Bool) -> Mention? {
   match word {

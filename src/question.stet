@@ -1,66 +1,93 @@
 // Picks the names, pronouns and key words out of a question. Gran can't hear the rest from there.
 import ./cast { Place }
-import ./deed { Act }
-import ./mention { Mention }
+import ./deed { Act, deed_in }
+import ./mention { Mention, Parties }
 import ./phrase
 import ./scripts { script }
 import ./topic { Topic }
 
-// In "why did she jilt Ken?", she is a subject and Ken is an object. With no topic, all are
-// subjects. If it names a deed, `act` stands in for the topic, the subjects, the objects and
-// `apart`.
+// With an act, it's the deed that says which scenes fit. The topic then only says what kind of open
+// mystery you might have had in mind.
 pub data Question {
-  topic: Topic? = none,
-  subjects: List<Mention> = [],
-  objects: List<Mention> = [],
-  apart: List<Mention> = [],  // These are all different people.
-  place: Place? = none,
   act: Act? = none,
+  topic: Topic? = none,
+  parties: Parties = Parties {},
+  place: Place? = none,
   pets: List<Text> = [],  // The animals that it's about, each as a ransom's detail gives it.
+  // It's about something that takes two, and only says "they" or "them" of who they are.
+  is_about_a_pair: Bool = false,
 } where topic != :anger or act is none
 
+// The word that gives a question its topic, and its position.
+data KeyWord { topic: Topic, at: Size }
+
 pub fn Question.of(words: [Text]) -> Question {
-  var question = Question {
-    topic: words.filter_map(word => Topic.of_word(word)).min_by(topic => Int(topic)),
-  }
-
-  if question.topic is none and asks_whodunit(words) { question.topic = :whodunit }
-
-  for word in words {
-    if Place.all.first_where(place => place.word == word) is some(place) { question.place = place }
-  }
-
-  topic_at =
-    words.find_where(word => Topic.of_word(word) is some(topic) and topic == question.topic)
-  for (at, mention) in Mention.all_in(words) {
-    is_past_topic = at > (topic_at else words.size)
-    if is_past_topic { question.objects.push(mention) } else { question.subjects.push(mention) }
-  }
-
-  if topic_at is some(at) and is_done_to_somebody(words, at) {
-    swap(edit question.subjects, edit question.objects)
-  }
-
-  if question.topic == :anger and topic_at is some(at) {
-    question.apart = Mention.to_tell_apart(words, at, headcount: 2)
-  }
-
-  if question.topic is none and are_all_they(question.subjects) and says_break_up(words) {
-    question.topic = :breakup
-  }
+  key_word = key_word_in(words)
+  named = deed_in(words)
 
   // In "sent to prison for the fire at the salon", the salon isn't where the scene is.
-  act = Act.of(words)
-  if act is some(named) and not named.deed.may_be_at_a_business() { question.place = none }
-  if question.topic != :anger { question.act = act }
-
-  pets = pets_named(words)
-  if not pets.is_empty() and is_about_a_pet(question, words) {
-    question.pets = pets
-    if act is none { question.topic = :pet }
+  place = if named is some((deed, _)) and not deed.may_be_at_a_business() {
+    none
+  } else {
+    words.filter_map(word => Place.all.first_where(place => place.word == word)).last()
   }
 
-  question
+  // "Why is Bev angry that Ken swindled her?" is about the anger.
+  if named is some((deed, verb)) and key_word?.topic != :anger {
+    return Question {
+      act: Act.of(deed, words, verb),
+      topic: topic_of(words, key_word),
+      parties: deed.parties_in(words, verb),
+      place,
+      pets: if deed is :kidnapping | :ransom { pets_named(words) } else { [] },
+      is_about_a_pair: deed is :romance | :devotion | :wedding | :not_marrying | :jilting | :parting
+        and says_only_they(words),
+    }
+  }
+
+  pets = pets_named(words)
+  is_about_a_pet = not pets.is_empty() and may_be_about_a_pet(words, key_word)
+  topic: Topic? = if is_about_a_pet { :pet } else { topic_of(words, key_word) }
+  Question {
+    topic,
+    parties: parties_around(key_word, words),
+    place,
+    pets: if is_about_a_pet { pets } else { [] },
+    is_about_a_pair: topic is some(:anger | :love | :wedding | :breakup) and says_only_they(words),
+  }
+}
+
+// Of several, it's the first word for the topic that's first in the table.
+fn key_word_in(words: [Text]) -> KeyWord? {
+  var found = List<KeyWord>()
+  for at, word in words {
+    if Topic.of_word(word) is some(topic) { found.push(KeyWord { topic, at }) }
+  }
+
+  found.min_by(key_word => (Int(key_word.topic), key_word.at))
+}
+
+// A key word is the surest sign, so two turns of phrase only count where there's none.
+fn topic_of(words: [Text], key_word: KeyWord?) -> Topic? {
+  if key_word is some(found) { return found.topic }
+  if asks_whodunit(words) { return :whodunit }
+  if says_break_up(words) and says_only_they(words) { :breakup } else { none }
+}
+
+// The subjects come before the key word, and the objects after. With none, all are subjects.
+fn parties_around(key_word: KeyWord?, words: [Text]) -> Parties {
+  var parties = Parties {}
+  for (at, mention) in Mention.all_in(words) {
+    is_object = key_word is some(found) and at > found.at
+    if is_object { parties.objects.push(mention) } else { parties.subjects.push(mention) }
+  }
+
+  if key_word is some(found) and found.topic == :anger {
+    if is_done_to_somebody(words, found.at) { swap(edit parties.subjects, edit parties.objects) }
+    parties.apart = Mention.to_tell_apart(words, found.at, headcount: 2)
+  }
+
+  parties
 }
 
 // "The rabbit" is the show rabbit.
@@ -69,30 +96,16 @@ fn pets_named(words: [Text]) -> List<Text> {
     .filter(pet => pet.lower_ascii().words().last() is some(noun) and words.has(noun))
 }
 
-// Whether an animal in the question is what it asks about. The tortoise isn't among the pet topic's
-// words, since the one that was run over is the vicar's, and was never kidnapped.
-fn is_about_a_pet(question: Question, words: [Text]) -> Bool {
-  if question.act is some(act) { return act.deed is :kidnapping | :ransom }
-  has_earlier_topic = question.topic is some(topic) and Int(topic) < Int(Topic.pet)
+// With no deed, an animal outranks every topic that's after `pet` in the table. But the tortoise
+// that was run over is the vicar's, and was never kidnapped.
+fn may_be_about_a_pet(words: [Text], key_word: KeyWord?) -> Bool {
+  has_earlier_topic = key_word is some(found) and Int(found.topic) < Int(Topic.pet)
   not has_earlier_topic and not words.has("vicar") and phrase.find("RUN over", words) is none
 }
 
-pub fn Question.mentions(self) -> List<Mention> { @act?.mentions() else @subjects + @objects }
-pub fn Question.told_apart(self) -> List<Mention> { @act?.apart else @apart }
-
-// Whether it's about something that takes two, and only says "they" or "them" of who they are.
-pub fn Question.is_about_a_pair(self) -> Bool {
-  takes_two = if @act is some(act) {
-    act.deed is :romance | :devotion | :wedding | :not_marrying | :jilting | :parting
-  } else {
-    @topic is some(:anger | :love | :wedding | :breakup)
-  }
-
-  takes_two and are_all_they(@subjects + @objects)
-}
-
-fn are_all_they(mentions: [Mention]) -> Bool {
-  not mentions.is_empty() and mentions.all(mention => mention == :pronoun(none))
+fn says_only_they(words: [Text]) -> Bool {
+  mentions = Mention.all_in(words)
+  not mentions.is_empty() and mentions.all(((_, mention)) => mention == :pronoun(none))
 }
 
 fn says_break_up(words: [Text]) -> Bool {

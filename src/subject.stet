@@ -3,7 +3,7 @@
 import ./anger { Anger }
 import ./cast { Person, Place, Sex }
 import ./deed { Act, Role }
-import ./mention { Mention }
+import ./mention { Mention, Parties }
 import ./plot { Plot }
 import ./question { Question }
 import ./recap { Memory }
@@ -45,31 +45,37 @@ spec fn all_play(mentions: [Mention], role: Role, plot: Plot, on_screen: [Person
   }
 }
 
-spec fn is_scene_of(act: Act, plot: Plot, on_screen: [Person]) -> Bool {
+spec fn is_scene_of(act: Act, parties: Parties, plot: Plot, on_screen: [Person]) -> Bool {
   act.deed.covers(plot.beat)
-    and all_play(act.doers, act.deed.by, plot, on_screen)
-    and all_play(act.targets, act.deed.to, plot, on_screen)
-    and all_play(act.others, :anybody, plot, on_screen)
+    and all_play(parties.subjects, act.deed.by, plot, on_screen)
+    and all_play(parties.objects, act.deed.to, plot, on_screen)
+    and all_play(parties.others, :anybody, plot, on_screen)
 }
 
 // A mystery shows its victim as `who`. It's no answer to a question that names a doer, unless that
 // just asks whether one of a suspicious couple is cheating.
-spec fn is_mystery_of(act: Act, plot: Plot, on_screen: [Person]) -> Bool {
+spec fn is_mystery_of(act: Act, parties: Parties, plot: Plot, on_screen: [Person]) -> Bool {
   act.deed.may_be_behind(plot.beat)
-    and all_play(act.others, :anybody, plot, on_screen)
-    and if act.doers.is_empty() {
-      all_play(act.targets, :who, plot, on_screen)
+    and all_play(parties.others, :anybody, plot, on_screen)
+    and if parties.subjects.is_empty() {
+      all_play(parties.objects, :who, plot, on_screen)
     } else {
       act.deed == :affair
         and not act.asks_why
-        and all_play(act.doers, :anybody, plot, on_screen)
-        and all_play(act.targets, :anybody, plot, on_screen)
+        and all_play(parties.subjects, :anybody, plot, on_screen)
+        and all_play(parties.objects, :anybody, plot, on_screen)
     }
 }
 
-spec fn answers(act: Act, story: Story, id: EventId, on_screen: [Person]) -> Bool {
-  is_scene_of(act, story.event(id).plot, on_screen)
-    or (story.is_unsolved(id) and is_mystery_of(act, story.event(id).plot, on_screen))
+spec fn answers(
+  act: Act,
+  parties: Parties,
+  story: Story,
+  id: EventId,
+  on_screen: [Person],
+) -> Bool {
+  is_scene_of(act, parties, story.event(id).plot, on_screen)
+    or (story.is_unsolved(id) and is_mystery_of(act, parties, story.event(id).plot, on_screen))
 }
 
 spec fn is_at(place: Place?, plot: Plot) -> Bool { place is none or plot.place == place }
@@ -147,23 +153,23 @@ spec fn has_two_of(people: [Person], plot: Plot) -> Bool {
 }
 
 spec fn has_any_pair_meant(question: Question, plot: Plot, on_screen: [Person]) -> Bool {
-  not question.is_about_a_pair() or has_two_of(on_screen, plot)
+  not question.is_about_a_pair or has_two_of(on_screen, plot)
 }
 
 // Whether the question's pronouns could be these people of the scene. A name may be anybody.
 spec fn has_everybody_meant(question: Question, plot: Plot, on_screen: [Person]) -> Bool {
-  has_someone_for_each_pronoun(question.mentions(), on_screen)
+  has_someone_for_each_pronoun(question.parties.all(), on_screen)
     and has_any_pair_meant(question, plot, on_screen)
-    and are_apart(question.told_apart(), Person.all, on_screen)
+    and are_apart(question.parties.apart, Person.all, on_screen)
 }
 
 // Whether the event has all that a question about a deed asks for.
 spec fn is_all_asked(question: Question, story: Story, id: EventId, on_screen: [Person]) -> Bool {
   question.act is some(act)
-    and answers(act, story, id, on_screen)
+    and answers(act, question.parties, story, id, on_screen)
     and is_at(question.place, story.event(id).plot)
     and has_any_pair_meant(question, story.event(id).plot, on_screen)
-    and are_apart(question.told_apart(), story.event(id).plot.people(), on_screen)
+    and are_apart(question.parties.apart, story.event(id).plot.people(), on_screen)
     and has_any_pet_meant(question, story, id)
 }
 
@@ -207,7 +213,7 @@ pub fn find(story: Story, memory: Memory, question: Question) -> Subject {
   // those that you named. You may get an unsolved mystery instead, but only that deed's.
   claim if result.id() is some(id) { is_at(question.place, story.event(id).plot) }
   claim if question.act is some(act) and result.id() is some(id) {
-    answers(act, story, id, on_screen)
+    answers(act, question.parties, story, id, on_screen)
   }
 
   // She never denies a deed that has aired or its mystery, and only asks for a name if a pronoun
@@ -221,19 +227,19 @@ pub fn find(story: Story, memory: Memory, question: Question) -> Subject {
   // With no deed, it's on the topic, and has everybody that you named.
   claim if question.act is none and result.id() is some(id) {
     (if question.topic is some(topic) { topic.covers(story.event(id).plot) })
-      and all_play(question.subjects, :anybody, story.event(id).plot, on_screen)
-      and all_play(question.objects, :anybody, story.event(id).plot, on_screen)
+      and all_play(question.parties.subjects, :anybody, story.event(id).plot, on_screen)
+      and all_play(question.parties.objects, :anybody, story.event(id).plot, on_screen)
   }
 
   // If "they" are a pair, she never tells you of one of them and somebody else.
-  claim if question.is_about_a_pair() and result.id() is some(id) {
+  claim if question.is_about_a_pair and result.id() is some(id) {
     has_two_of(on_screen, story.event(id).plot)
   }
 
   // Rule 1: those that you told apart are different people in it, and it's the animal that you
   // named.
   claim if result.id() is some(id) {
-    are_apart(question.told_apart(), story.event(id).plot.people(), on_screen)
+    are_apart(question.parties.apart, story.event(id).plot.people(), on_screen)
   }
 
   claim if result.id() is some(id) { has_any_pet_meant(question, story, id) }
@@ -246,9 +252,19 @@ pub fn find(story: Story, memory: Memory, question: Question) -> Subject {
   // Anger goes the way that you said, unless she tells you that it's the other way round.
   claim if question.topic == :anger and result.id() is some(id) {
     if result is :other_way_round(_) {
-      is_quarrel(question.objects, question.subjects, story.event(id).plot, on_screen)
+      is_quarrel(
+        question.parties.objects,
+        question.parties.subjects,
+        story.event(id).plot,
+        on_screen,
+      )
     } else {
-      is_quarrel(question.subjects, question.objects, story.event(id).plot, on_screen)
+      is_quarrel(
+        question.parties.subjects,
+        question.parties.objects,
+        story.event(id).plot,
+        on_screen,
+      )
     }
   }
 
@@ -274,7 +290,7 @@ pub fn find(story: Story, memory: Memory, question: Question) -> Subject {
       and result is not :another_time(_)
       and not story.is_unsolved(found)
       and question.topic != :anger
-      and not question.mentions().is_empty() {
+      and not question.parties.all().is_empty() {
     every id in story.broadcast {
       not (is_awaited(story, memory, id) and could_be_about(question, story.event(id).plot))
     }
@@ -292,18 +308,23 @@ pub fn find(story: Story, memory: Memory, question: Question) -> Subject {
     return :best_guess(id)
   }
 
-  if subject != :nothing_shown or question.topic != :anger or question.objects.is_empty() {
+  if subject != :nothing_shown or question.topic != :anger or question.parties.objects.is_empty() {
     return subject
   }
 
-  swapped = Question { ..question, subjects: question.objects, objects: question.subjects }
+  parties = question.parties
+  swapped = Question {
+    ..question,
+    parties: Parties { ..parties, subjects: parties.objects, objects: parties.subjects },
+  }
+
   proof order_of_mentions_is_ignored(story, memory, question, swapped)
   if find_as_asked(story, memory, swapped) is :event(id) { :other_way_round(id) } else { subject }
 }
 
 // Whether it puts a name to the kind of thing that's behind an open mystery that you've heard of.
 fn may_be_a_guess(story: Story, memory: Memory, question: Question) -> Bool {
-  if question.topic == :anger or question.mentions().is_empty() { return false }
+  if question.topic == :anger or question.parties.all().is_empty() { return false }
   story.broadcast.any(id => {
     plot = story.event(id).plot
     story.is_unsolved(id)
@@ -472,7 +493,7 @@ fn likeliest(
 
   has_theme = question.topic is not none or question.act is not none
   storyline: List<EventId> = if has_theme { story.trace_causes(context) } else { [] }
-  is_vague = question.mentions().is_empty() and question.place is none
+  is_vague = question.parties.all().is_empty() and question.place is none
   familiar: List<EventId> = if has_theme and is_vague { known_of(story, memory) } else { [] }
   storyline.last_where(id => ids.has(id))
     else familiar.last_where(id => ids.has(id))
@@ -492,7 +513,8 @@ fn known_of(story: Story, memory: Memory) -> List<EventId> {
 
 // Everybody that "he" or "she" could mean.
 pub fn people_meant(story: Story, memory: Memory, sex: Sex) -> List<Person>? {
-  context = try context_of(story, memory, Question { subjects: [:pronoun(sex)] })
+  context =
+    try context_of(story, memory, Question { parties: Parties { subjects: [:pronoun(sex)] } })
   story.event(context).plot.people().filter(person => person.sex == sex)
 }
 
@@ -529,20 +551,20 @@ fn could_be_context(question: Question, plot: Plot) -> Bool {
   claim result == has_everybody_meant(question, plot, left_for_pronouns(question, plot))
 
   people = left_for_pronouns(question, plot)
-  pronouns = question.mentions().filter(mention => mention is :pronoun(_))
+  pronouns = question.parties.all().filter(mention => mention is :pronoun(_))
   pronouns.all(pronoun => people.any(person => could_mean(pronoun, person, people)))
-    and (not question.is_about_a_pair() or includes_two(plot, people))
-    and can_all_differ(question.told_apart(), Person.all, people)
+    and (not question.is_about_a_pair or includes_two(plot, people))
+    and can_all_differ(question.parties.apart, Person.all, people)
 }
 
 // In "why did she marry Joyce?", she may be anybody in the scene but Joyce.
 fn left_for_pronouns(question: Question, plot: Plot) -> List<Person> {
   claim every person: Person {
     result.has(person)
-      == (plot.people().has(person) and not question.told_apart().has(:name(person)))
+      == (plot.people().has(person) and not question.parties.apart.has(:name(person)))
   }
 
-  plot.people().filter(person => not question.told_apart().has(:name(person)))
+  plot.people().filter(person => not question.parties.apart.has(:name(person)))
 }
 
 // Whether every two of the mentions could be two of the people.
@@ -568,10 +590,11 @@ fn can_differ(first: Mention, second: Mention, people: [Person], on_screen: [Per
 }
 
 proof fn order_of_mentions_is_ignored(story: Story, memory: Memory, a: Question, b: Question) {
-  require a.act is none and b.act is none and a.topic == b.topic
-  require a.subjects == b.objects and a.objects == b.subjects and a.apart == b.apart
+  require a.is_about_a_pair == b.is_about_a_pair and a.parties.others == b.parties.others
+  require a.parties.subjects == b.parties.objects
+    and a.parties.objects == b.parties.subjects
+    and a.parties.apart == b.parties.apart
 
-  claim a.is_about_a_pair() == b.is_about_a_pair()
   claim if context_of(story, memory, a) returns first
       and context_of(story, memory, b) returns second {
     first == second
@@ -592,21 +615,22 @@ fn could_mean(mention: Mention, person: Person, on_screen: [Person]) -> Bool {
 
 fn fits(question: Question, plot: Plot, is_unsolved: Bool, on_screen: [Person]) -> Bool {
   claim if result { has_any_pair_meant(question, plot, on_screen) }
-  claim if result { are_apart(question.told_apart(), plot.people(), on_screen) }
+  claim if result { are_apart(question.parties.apart, plot.people(), on_screen) }
   claim if result and question.topic == :anger {
-    is_quarrel(question.subjects, question.objects, plot, on_screen)
+    is_quarrel(question.parties.subjects, question.parties.objects, plot, on_screen)
   }
 
   claim if result and question.act is none {
-    all_play(question.subjects, :anybody, plot, on_screen)
-      and all_play(question.objects, :anybody, plot, on_screen)
+    all_play(question.parties.subjects, :anybody, plot, on_screen)
+      and all_play(question.parties.objects, :anybody, plot, on_screen)
   }
 
   if question.place is not none and question.place != plot.place { return false }
-  if question.is_about_a_pair() and not includes_two(plot, on_screen) { return false }
-  if not can_all_differ(question.told_apart(), plot.people(), on_screen) { return false }
+  if question.is_about_a_pair and not includes_two(plot, on_screen) { return false }
+  if not can_all_differ(question.parties.apart, plot.people(), on_screen) { return false }
   if question.act is some(act) {
-    return shows(plot, act, on_screen) or (is_unsolved and hides(plot, act, on_screen))
+    return shows(plot, act, question.parties, on_screen)
+      or (is_unsolved and hides(plot, act, question.parties, on_screen))
   }
 
   if question.topic is some(topic) {
@@ -616,35 +640,35 @@ fn fits(question: Question, plot: Plot, is_unsolved: Bool, on_screen: [Person]) 
     // "Why did Ken leave?" isn't about someone that Ken drove away.
     is_move = topic is :death | :prison | :comeback | :departure
     if is_move
-        and question.subjects.first() is some(mover)
+        and question.parties.subjects.first() is some(mover)
         and not could_mean(mover, plot.who, on_screen) {
       return false
     }
   }
 
-  are_all_among(question.mentions(), plot.people(), on_screen)
+  are_all_among(question.parties.all(), plot.people(), on_screen)
 }
 
-fn shows(plot: Plot, act: Act, on_screen: [Person]) -> Bool {
-  claim result == is_scene_of(act, plot, on_screen)
+fn shows(plot: Plot, act: Act, parties: Parties, on_screen: [Person]) -> Bool {
+  claim result == is_scene_of(act, parties, plot, on_screen)
 
   act.deed.covers(plot.beat)
-    and are_all_among(act.doers, act.deed.by.in_plot(plot), on_screen)
-    and are_all_among(act.targets, act.deed.to.in_plot(plot), on_screen)
-    and are_all_among(act.others, plot.people(), on_screen)
+    and are_all_among(parties.subjects, act.deed.by.in_plot(plot), on_screen)
+    and are_all_among(parties.objects, act.deed.to.in_plot(plot), on_screen)
+    and are_all_among(parties.others, plot.people(), on_screen)
 }
 
 // "Who set fire to the garage?" names a deed, but it's about the fire for as long as that's
 // unsolved.
-fn hides(mystery: Plot, act: Act, on_screen: [Person]) -> Bool {
-  claim result == is_mystery_of(act, mystery, on_screen)
+fn hides(mystery: Plot, act: Act, parties: Parties, on_screen: [Person]) -> Bool {
+  claim result == is_mystery_of(act, parties, mystery, on_screen)
 
-  victim: Role = if act.doers.is_empty() { :who } else { :anybody }
+  victim: Role = if parties.subjects.is_empty() { :who } else { :anybody }
   act.deed.may_be_behind(mystery.beat)
-    and not act.names_a_culprit()
-    and are_all_among(act.doers, mystery.people(), on_screen)
-    and are_all_among(act.targets, victim.in_plot(mystery), on_screen)
-    and are_all_among(act.others, mystery.people(), on_screen)
+    and not act.names_a_culprit(parties)
+    and are_all_among(parties.subjects, mystery.people(), on_screen)
+    and are_all_among(parties.objects, victim.in_plot(mystery), on_screen)
+    and are_all_among(parties.others, mystery.people(), on_screen)
 }
 
 fn are_all_among(mentions: [Mention], people: [Person], on_screen: [Person]) -> Bool {
@@ -664,11 +688,12 @@ fn includes_two(plot: Plot, people: [Person]) -> Bool {
 
 // "Bev is angry with Ken" has a direction, and "Bev and Ken are fighting" can go either way.
 fn angers_meant(question: Question, plot: Plot, on_screen: [Person]) -> List<Anger> {
-  claim result.is_empty() or is_quarrel(question.subjects, question.objects, plot, on_screen)
+  claim result.is_empty()
+    or is_quarrel(question.parties.subjects, question.parties.objects, plot, on_screen)
 
   anger.shown_in(plot).filter(shown => {
-    is_among(question.subjects, shown.from, on_screen)
-      and is_among(question.objects, shown.at, on_screen)
+    is_among(question.parties.subjects, shown.from, on_screen)
+      and is_among(question.parties.objects, shown.at, on_screen)
   })
 }
 
