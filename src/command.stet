@@ -42,7 +42,10 @@ const manners: List<Text> = ["please", "gran"]
 const fillers: List<Text> = ["turn", "it", "the", "aerial", "to", "a", "bit", "go"]
 
 // A name may also follow a deed's verb, or a topic's word.
-const before_names: Str = "is was did does about and at by for from of off on spite to with"
+const before_names: List<Text> = [
+  "is", "was", "did", "does", "about", "and", "at", "by", "for", "from", "of", "off", "on", "spite",
+  "to", "with",
+]
 
 // These include names that aren't anybody's, such as Torquay.
 const words_in_details: Set<Text> = Set.of(Beat.all.flat_map(beat => {
@@ -193,7 +196,7 @@ fn is_strange_name(word: Text) -> Bool {
 }
 
 fn may_come_before_name(word: Str) -> Bool {
-  before_names.words().has(word) or phrase.is_known_verb(word) or Topic.of_word(word) is not none
+  before_names.has(word) or phrase.is_known_verb(word) or Topic.of_word(word) is not none
 }
 
 fn without_manners(line: Str) -> List<Text> {

@@ -73,8 +73,10 @@ test "any other pronoun is somebody on the screen" {
   expect mentions_in(line).has(:pronoun(:male))
 }
 
-const afterthoughts: Str =
-  "again already anyway before earlier exactly here now then there though today too yet"
+const afterthoughts: List<Text> = [
+  "again", "already", "anyway", "before", "earlier", "exactly", "here", "now", "then", "there",
+  "though", "today", "too", "yet",
+]
 
 test "her is heard wherever him would be" {
   line = each(
@@ -106,7 +108,7 @@ test "her is heard wherever him would be" {
     "when it rained",
   ]
 
-  ending = each(endings + afterthoughts.words().map(word => Text(word)))
+  ending = each(endings + afterthoughts)
   with_her = "{line.replace("X", "her")} {ending}?"
   with_him = "{line.replace("X", "him")} {ending}?"
   expect (with_her, mentions_in(with_her).size) == (with_her, mentions_in(with_him).size)

@@ -8,60 +8,63 @@ import ./scripts { script }
 // Some of a plot's people. The `pair` are its `who` and its `other`.
 pub type Role = who | whom | pair | anybody
 
+// "Come" is the end of "how come", and "t" is what's left of "didn't" once it's split into words.
+const why_not: Str = "why|come .. t|not|didnt"
+
 // A deed is done `by` one role, and `to` another. Its phrases are written as phrase.stet says. If
 // several have the same verb, the first here that fits the question wins. A deed covers the beat of
 // the same name, unless `covers` says otherwise.
-pub table Deed   | by: Role | to: Role | phrases: Str {
-  romance        | :anybody | :anybody | "FALL .. love"
-  rescue         | :who     | :whom    | "PULL .. out"
-  partnership    | :who     | :whom    | "MAKE .. partner|partners"
-  loan           | :who     | :whom    | "LEND"
-  snub           | :who     | :whom    | "SHOW up, SHOW @ up"
-  visiting       | :who     | :whom    | "MAKE .. fuss"
-  not_marrying   | :anybody | :anybody | "why|come .. t|not|didnt @* MARRY, why|come .. t|not|didnt @* get MARRY"
-  wedding        | :anybody | :anybody | "MARRY"
-  parting        | :anybody | :anybody | "SPLIT up"
-  devotion       | :who     | :whom    | "WIN .. heart"
-  confidence     | :who     | :whom    | "TELL @, @ TELL"
-  row            | :who     | :whom    | "THROW"
-  reconciliation | :who     | :whom    | "FORGIVE"
-  jilting        | :who     | :whom    | "JILT"
-  gossip         | :who     | :whom    | "BLAB"
-  swindle        | :who     | :whom    | "SWINDLE"
-  denial         | :who     | :whom    | "PAY .. back"
-  affair         | :who     | :whom    | "CHEAT"
-  unmasking      | :who     | :whom    | "FIND @ out, FIND out @, FIND out $"
-  suspicion      | :who     | :whom    | "FIND .. key|receipt|locket, FIND .. on @"
-  caught         | :whom    | :pair    | "CATCH @, @ CATCH, get CATCH"
-  arson          | :who     | :whom    | "SET .. fire|light|alight"
-  fire           | :who     | :who     | "HAVE a fire"
-  arrest         | :whom    | :who     | "GET @ sent, SEND .. prison|jail"
-  release        | :who     | :whom    | "GET out .. prison|jail, GO looking, COME back .. prison|jail, not|longer IN prison|jail"
-  going_inside   | :whom    | :who     | "GO to|into prison|jail, GO back|down|off to prison|jail, BEEN to prison|jail"
-  being_inside   | :whom    | :who     | "why|how|what .. is|s|was|are|were|been|up|land|landed .. IN prison|jail, IN prison|jail .. why"
-  poison_pen     | :who     | :whom    | "SEND .. letter|letters, WRITE .. letter|letters"
-  letters_from   | :whom    | :who     | "GET .. letter|letters from @"
-  letters        | :who     | :who     | "GET .. letter|letters"
-  kidnapping     | :who     | :whom    | "KIDNAP, RUN off .. pet|whippet|ferret|rabbit|tortoise|pekinese"
-  ransom         | :who     | :who     | "HOLD to ransom"
-  ruination      | :who     | :whom    | "SHOP @, @ SHOP"
-  conspiracy     | :pair    | :whom    | "GANG up"
-  framing        | :pair    | :whom    | "FRAME"
-  blackmail      | :who     | :whom    | "BLACKMAIL"
-  absconding     | :who     | :whom    | "RUN off"
-  exile          | :whom    | :who     | "DRIVE .. away"
-  vanishing      | :anybody | :who     | "GIVE .. up .. dead"
-  survival       | :who     | :whom    | "WRITE .. to, why .. ALIVE"
-  postcard_from  | :whom    | :who     | "GET .. postcard .. from @"
-  message        | :who     | :who     | "GET .. postcard"
-  resurrection   | :who     | :whom    | "COME back .. dead, TAKE .. # .. off"
-  homecoming     | :who     | :whom    | "COME back .. face|faces|faced|facing, FACE @"
-  comeback       | :who     | :whom    | "COME back"
-  legacy         | :who     | :whom    | "INHERIT .. fortune"
-  keepsake       | :whom    | :who     | "GET .. owl|parrot|commode"
-  spiteful_will  | :who     | :whom    | "INHERIT .. spite"
-  inheritance    | :who     | :whom    | "INHERIT"
-  will           | :whom    | :who     | "LEAVE .. # .. to, # LEAVE to, LEAVE @ the .. #, was @ LEAVE the .. #"
+pub table Deed   | by: Role | to: Role | phrases: [Str] {
+  romance        | :anybody | :anybody | ["FALL .. love"]
+  rescue         | :who     | :whom    | ["PULL .. out"]
+  partnership    | :who     | :whom    | ["MAKE .. partner|partners"]
+  loan           | :who     | :whom    | ["LEND"]
+  snub           | :who     | :whom    | ["SHOW up", "SHOW @ up"]
+  visiting       | :who     | :whom    | ["MAKE .. fuss"]
+  not_marrying   | :anybody | :anybody | ["{why_not} @* MARRY", "{why_not} @* get MARRY"]
+  wedding        | :anybody | :anybody | ["MARRY"]
+  parting        | :anybody | :anybody | ["SPLIT up"]
+  devotion       | :who     | :whom    | ["WIN .. heart"]
+  confidence     | :who     | :whom    | ["TELL @", "@ TELL"]
+  row            | :who     | :whom    | ["THROW"]
+  reconciliation | :who     | :whom    | ["FORGIVE"]
+  jilting        | :who     | :whom    | ["JILT"]
+  gossip         | :who     | :whom    | ["BLAB"]
+  swindle        | :who     | :whom    | ["SWINDLE"]
+  denial         | :who     | :whom    | ["PAY .. back"]
+  affair         | :who     | :whom    | ["CHEAT"]
+  unmasking      | :who     | :whom    | ["FIND @ out", "FIND out @", "FIND out $"]
+  suspicion      | :who     | :whom    | ["FIND .. key|receipt|locket", "FIND .. on @"]
+  caught         | :whom    | :pair    | ["CATCH @", "@ CATCH", "get CATCH"]
+  arson          | :who     | :whom    | ["SET .. fire|light|alight"]
+  fire           | :who     | :who     | ["HAVE a fire"]
+  arrest         | :whom    | :who     | ["GET @ sent", "SEND .. prison|jail"]
+  release        | :who     | :whom    | ["GET out .. prison|jail", "GO looking", "COME back .. prison|jail", "not|longer IN prison|jail"]
+  going_inside   | :whom    | :who     | ["GO to|into prison|jail", "GO back|down|off to prison|jail", "BEEN to prison|jail"]
+  being_inside   | :whom    | :who     | ["why|how|what .. is|s|was|are|were|been|up|land|landed .. IN prison|jail", "IN prison|jail .. why"]
+  poison_pen     | :who     | :whom    | ["SEND .. letter|letters", "WRITE .. letter|letters"]
+  letters_from   | :whom    | :who     | ["GET .. letter|letters from @"]
+  letters        | :who     | :who     | ["GET .. letter|letters"]
+  kidnapping     | :who     | :whom    | ["KIDNAP", "RUN off .. pet|whippet|ferret|rabbit|tortoise|pekinese"]
+  ransom         | :who     | :who     | ["HOLD to ransom"]
+  ruination      | :who     | :whom    | ["SHOP @", "@ SHOP"]
+  conspiracy     | :pair    | :whom    | ["GANG up"]
+  framing        | :pair    | :whom    | ["FRAME"]
+  blackmail      | :who     | :whom    | ["BLACKMAIL"]
+  absconding     | :who     | :whom    | ["RUN off"]
+  exile          | :whom    | :who     | ["DRIVE .. away"]
+  vanishing      | :anybody | :who     | ["GIVE .. up .. dead"]
+  survival       | :who     | :whom    | ["WRITE .. to", "why .. ALIVE"]
+  postcard_from  | :whom    | :who     | ["GET .. postcard .. from @"]
+  message        | :who     | :who     | ["GET .. postcard"]
+  resurrection   | :who     | :whom    | ["COME back .. dead", "TAKE .. # .. off"]
+  homecoming     | :who     | :whom    | ["COME back .. face|faces|faced|facing", "FACE @"]
+  comeback       | :who     | :whom    | ["COME back"]
+  legacy         | :who     | :whom    | ["INHERIT .. fortune"]
+  keepsake       | :whom    | :who     | ["GET .. owl|parrot|commode"]
+  spiteful_will  | :who     | :whom    | ["INHERIT .. spite"]
+  inheritance    | :who     | :whom    | ["INHERIT"]
+  will           | :whom    | :who     | ["LEAVE .. # .. to", "# LEAVE to", "LEAVE @ the .. #", "was @ LEAVE the .. #"]
 }
 
 pub fn Deed.covers(self, beat: Beat) -> Bool {
@@ -192,7 +195,7 @@ fn asks_who(words: [Text]) -> Bool {
 // first, so "what made Ken swindle his partner?" is about a swindle.
 pub fn deed_in(words: [Text]) -> (Deed, Size)? {
   named = Deed.all.flat_map(deed => {
-    deed.phrases.split_text(", ").filter_map(each => (deed, try phrase.find(each, words)))
+    deed.phrases.filter_map(each => (deed, try phrase.find(each, words)))
   })
 
   (_, first) = try named.min_by(((_, found)) => (found.end, -found.verb))
@@ -201,26 +204,29 @@ pub fn deed_in(words: [Text]) -> (Deed, Size)? {
 }
 
 // These are in some detail, but are too common in questions to point to it.
-const common_words: Str =
-  "a about an at back been by does face for has his in into is know money never not now of on "
-    + "one over s that the to was who years"
+const common_words: List<Text> = [
+  "a", "about", "an", "at", "back", "been", "by", "does", "face", "for", "has", "his", "in", "into",
+  "is", "know", "money", "never", "not", "now", "of", "on", "one", "over", "s", "that", "the", "to",
+  "was", "who", "years",
+]
 
 const word_breaks = ascii_set(" '-")
 
 fn details_named(deed: Deed, words: [Text], verb: Size) -> List<Text> {
-  clues = Set.of(words.filter(word => word != words[verb] and not common_words.words().has(word)))
+  clues = Set.of(words.filter(word => word != words[verb] and not common_words.has(word)))
   details = Beat.all.filter(beat => deed.covers(beat)).flat_map(beat => script(beat).details)
   details.filter(detail => detail.lower_ascii().split_in(word_breaks).any(word => clues.has(word)))
 }
 
-const passive_helpers: Str =
-  "is isn are aren was wasn were weren be been being get gets got getting"
+const passive_helpers: List<Text> = [
+  "is", "isn", "are", "aren", "was", "wasn", "were", "weren", "be", "been", "being", "get", "gets",
+  "got", "getting",
+]
 
 // "Why was Ken jilted?" and "why was Ken's pet kidnapped?" are passive. "Why is it that Ken jilted
 // her?" and "was Ken the one who jilted her?" aren't.
 fn is_passive(words: [Text], verb: Size) -> Bool {
-  helper =
-    words[..verb].find_last_where(word => passive_helpers.words().has(word)) else return false
+  helper = words[..verb].find_last_where(word => passive_helpers.has(word)) else return false
   between = words[helper + 1..verb].filter(word => word != "t")
   first_person = between.find_where(word => Mention.of(word, stands_alone: false) is not none)
   begins_clause = between.last() is some("who" | "that")

@@ -28,24 +28,27 @@ pub fn Mention.of(word: Str, stands_alone: Bool) -> Mention? {
 }
 
 // None of these can be a thing of hers, as in "pay her back".
-const after_her: Str =
-  "a about after again all already and angry annoyed any anyway as at away back because before but "
-    + "by cross down earlier exactly for from furious here if in into just last like mad now of off "
-    + "on or out over sent since so some still that the then there this though to today too up "
-    + "upset when while with yet"
+const after_her: List<Text> = [
+  "a", "about", "after", "again", "all", "already", "and", "angry", "annoyed", "any", "anyway",
+  "as", "at", "away", "back", "because", "before", "but", "by", "cross", "down", "earlier",
+  "exactly", "for", "from", "furious", "here", "if", "in", "into", "just", "last", "like", "mad",
+  "now", "of", "off", "on", "or", "out", "over", "sent", "since", "so", "some", "still", "that",
+  "the", "then", "there", "this", "though", "to", "today", "too", "up", "upset", "when", "while",
+  "with", "yet",
+]
 
 pub fn Mention.at(words: [Text], at: Size) -> Mention? {
-  Mention.of(words[at], stands_alone: at == words.size - 1 or after_her.words().has(words[at + 1]))
+  Mention.of(words[at], stands_alone: at == words.size - 1 or after_her.has(words[at + 1]))
 }
 
-const before_reasons: Str = "after because for if that when"
+const before_reasons: List<Text> = ["after", "because", "for", "if", "that", "when"]
 
 // Returns each mention with its position. In "why is Bev angry with Ken for leaving her?", the
 // pronoun is left out, since it's Bev again and not somebody on the screen.
 pub fn Mention.all_in(words: [Text]) -> List<(Size, Mention)> {
   var found = List<(Size, Mention)>(), sexes_named = Set<Sex>(), is_in_reason = false
   for at, word in words {
-    if found.size >= 2 and before_reasons.words().has(word) { is_in_reason = true }
+    if found.size >= 2 and before_reasons.has(word) { is_in_reason = true }
     mention = Mention.at(words, at) else continue
     if mention is :name(person) { sexes_named.add(person.sex) }
     if is_in_reason and mention is :pronoun(some(sex)) and sexes_named.has(sex) { continue }
@@ -103,6 +106,6 @@ fn begins_reason(words: [Text], verb: Size, at: Size) -> Bool {
   match words[at] {
     "for" => not words[at - 1].starts_with("look")
     "that" => at > verb + 1 or not phrase.is_known_verb(words[verb])
-    else => before_reasons.words().has(words[at])
+    else => before_reasons.has(words[at])
   }
 }

@@ -3,59 +3,60 @@
 // The word in capitals is the verb, which may be in any of its forms. @ is a person, # is a
 // business, a|b is either word, .. is any number of words, and $ is the end of the question. @* is
 // any number of people, with the small words that go with them, as in "the two of them ever".
+//
+// A line is split into words at its apostrophes too, so "s" is what's left of "Ken's" or "why's",
+// and "t" of "didn't" or "won't".
 import ./cast { Person, Place }
 import ./mention { Mention }
 
 // Each verb has three forms for the present, and then those for the past.
-const verbs: List<Text> = [
-  "blab blabs blabbing blabbed",
-  "blackmail blackmails blackmailing blackmailed",
-  "catch catches catching caught",
-  "cheat cheats cheating cheated",
-  "come comes coming came",
-  "drive drives driving drove driven",
-  "face faces facing faced",
-  "fall falls falling fell fallen",
-  "find finds finding found",
-  "forgive forgives forgiving forgave forgiven",
-  "frame frames framing framed",
-  "gang gangs ganging ganged",
-  "get gets getting got gotten",
-  "give gives giving gave given",
-  "go goes going went gone",
-  "have has having had",
-  "hold holds holding held",
-  "inherit inherits inheriting inherited",
-  "jilt jilts jilting jilted",
-  "kidnap kidnaps kidnapping kidnapped",
-  "leave leaves leaving left",
-  "lend lends lending lent",
-  "make makes making made",
-  "marry marries marrying married",
-  "pay pays paying paid",
-  "pull pulls pulling pulled",
-  "run runs running ran",
-  "send sends sending sent",
-  "set sets setting set",
-  "shop shops shopping shopped",
-  "show shows showing showed shown",
-  "split splits splitting split",
-  "swindle swindles swindling swindled",
-  "take takes taking took taken",
-  "tell tells telling told",
-  "throw throws throwing threw thrown",
-  "win wins winning won",
-  "write writes writing wrote written",
+const verbs: List<List<Text>> = [
+  ["blab", "blabs", "blabbing", "blabbed"],
+  ["blackmail", "blackmails", "blackmailing", "blackmailed"],
+  ["catch", "catches", "catching", "caught"],
+  ["cheat", "cheats", "cheating", "cheated"],
+  ["come", "comes", "coming", "came"],
+  ["drive", "drives", "driving", "drove", "driven"],
+  ["face", "faces", "facing", "faced"],
+  ["fall", "falls", "falling", "fell", "fallen"],
+  ["find", "finds", "finding", "found"],
+  ["forgive", "forgives", "forgiving", "forgave", "forgiven"],
+  ["frame", "frames", "framing", "framed"],
+  ["gang", "gangs", "ganging", "ganged"],
+  ["get", "gets", "getting", "got", "gotten"],
+  ["give", "gives", "giving", "gave", "given"],
+  ["go", "goes", "going", "went", "gone"],
+  ["have", "has", "having", "had"],
+  ["hold", "holds", "holding", "held"],
+  ["inherit", "inherits", "inheriting", "inherited"],
+  ["jilt", "jilts", "jilting", "jilted"],
+  ["kidnap", "kidnaps", "kidnapping", "kidnapped"],
+  ["leave", "leaves", "leaving", "left"],
+  ["lend", "lends", "lending", "lent"],
+  ["make", "makes", "making", "made"],
+  ["marry", "marries", "marrying", "married"],
+  ["pay", "pays", "paying", "paid"],
+  ["pull", "pulls", "pulling", "pulled"],
+  ["run", "runs", "running", "ran"],
+  ["send", "sends", "sending", "sent"],
+  ["set", "sets", "setting", "set"],
+  ["shop", "shops", "shopping", "shopped"],
+  ["show", "shows", "showing", "showed", "shown"],
+  ["split", "splits", "splitting", "split"],
+  ["swindle", "swindles", "swindling", "swindled"],
+  ["take", "takes", "taking", "took", "taken"],
+  ["tell", "tells", "telling", "told"],
+  ["throw", "throws", "throwing", "threw", "thrown"],
+  ["win", "wins", "winning", "won"],
+  ["write", "writes", "writing", "wrote", "written"],
 ]
 
-const infinitives: Map<Text, Text> = Map.of_pairs(verbs.flat_map(forms => {
-  infinitive = forms.cut(' ').0
-  forms.words().map(form => (Text(form), Text(infinitive)))
-}))
+const infinitives: Map<Text, Text> =
+  Map.of_pairs(verbs.flat_map(forms => forms.map(form => (form, forms[0]))))
 
 pub fn is_known_verb(word: Str) -> Bool { infinitives.has(word) }
 
-pub fn is_past(word: Str) -> Bool { verbs.any(forms => forms.words().list()[3..].has(word)) }
+pub fn is_past(word: Str) -> Bool { verbs.any(forms => forms[3..].has(word)) }
 
 // The positions of the phrase's verb, and of the word after its last.
 pub data Found { verb: Size, end: Size }
@@ -90,10 +91,12 @@ fn run_from(parts: [Str], words: [Text], take found: Found) -> Found? {
   found
 }
 
-const with_people: Str = "and both couple ever just of pair the these those two"
+const with_people: List<Text> = [
+  "and", "both", "couple", "ever", "just", "of", "pair", "the", "these", "those", "two",
+]
 
 fn is_of_people(words: [Text], at: Size) -> Bool {
-  Mention.at(words, at) is not none or with_people.words().has(words[at])
+  Mention.at(words, at) is not none or with_people.has(words[at])
 }
 
 fn has_part_at(part: Str, words: [Text], at: Size) -> Bool {

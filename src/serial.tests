@@ -209,7 +209,9 @@ test "the open mysteries are those whose secrets the writers are still keeping" 
   }
 }
 
-const words_for_witnessing: Str = "saw seen watched witnessed spotted noticed overheard"
+const words_for_witnessing: List<Text> = [
+  "saw", "seen", "watched", "witnessed", "spotted", "noticed", "overheard",
+]
 
 test "nobody is said to have witnessed what happened while they were gone" {
   story = serial_after(each(0..4), 2000).story
@@ -224,8 +226,7 @@ test "nobody is said to have witnessed what happened while they were gone" {
     causes = event.causes.filter(cause => story.has_aired(cause))
     if not causes.any(cause => gone_during[cause].has_any(Set.of(plot.people()))) { continue }
     for text in [wording.scene(plot), wording.telling(plot), wording.gist(plot)] {
-      expect (text, text.words().any(word => words_for_witnessing.words().has(word)))
-        == (text, false)
+      expect (text, text.words().any(word => words_for_witnessing.has(word))) == (text, false)
     }
 
     if plot.beat == :blackmail { checked += 1 }

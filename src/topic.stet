@@ -2,32 +2,30 @@
 import ./anger
 import ./plot { Plot }
 
-pub table Topic | words: Str {
-  anger         | "angry cross mad furious upset annoyed hate hates fight fighting arguing row feud"
-  fire          | "fire arson burn burned burnt burning flames"
-  letters       | "letter letters poison"
-  pet           | "pet ransom kidnap kidnapped kidnapping whippet ferret rabbit pekinese"
-  postcard      | "postcard"
-  blackmail     | "blackmail blackmailed blackmailing"
-  affair        | "affair cheat cheated cheating lover unfaithful suspicious"
-  betrayal      | "betray betrayed betraying betrayal"
-  death         | "dead die died death alive killed vanish vanished"
-  inheritance   | "inherit inherited inheritance heir will legacy fortune"
-  prison        | "prison jail jailed arrested"
-  money         | "money loan lend lent owe owes savings"
-  wedding       | "wedding marry married marrying altar"
-  breakup       | "split breakup jilt jilted dump dumped"
-  love          | "love loves kiss kissed kissing together couple"
-  rescue        | "rescue rescued save saved"
-  forgiveness   | "forgive forgave forgiven hug hugging"
-  comeback      | "back return returned returning"
-  departure     | "leave leaves leaving left gone away"
-  whodunit      | "whodunit whodunnit culprit mystery secret secrets"
+pub table Topic | words: [Str] {
+  anger         | ["angry", "cross", "mad", "furious", "upset", "annoyed", "hate", "hates", "fight", "fighting", "arguing", "row", "feud"]
+  fire          | ["fire", "arson", "burn", "burned", "burnt", "burning", "flames"]
+  letters       | ["letter", "letters", "poison"]
+  pet           | ["pet", "ransom", "kidnap", "kidnapped", "kidnapping", "whippet", "ferret", "rabbit", "pekinese"]
+  postcard      | ["postcard"]
+  blackmail     | ["blackmail", "blackmailed", "blackmailing"]
+  affair        | ["affair", "cheat", "cheated", "cheating", "lover", "unfaithful", "suspicious"]
+  betrayal      | ["betray", "betrayed", "betraying", "betrayal"]
+  death         | ["dead", "die", "died", "death", "alive", "killed", "vanish", "vanished"]
+  inheritance   | ["inherit", "inherited", "inheritance", "heir", "will", "legacy", "fortune"]
+  prison        | ["prison", "jail", "jailed", "arrested"]
+  money         | ["money", "loan", "lend", "lent", "owe", "owes", "savings"]
+  wedding       | ["wedding", "marry", "married", "marrying", "altar"]
+  breakup       | ["split", "breakup", "jilt", "jilted", "dump", "dumped"]
+  love          | ["love", "loves", "kiss", "kissed", "kissing", "together", "couple"]
+  rescue        | ["rescue", "rescued", "save", "saved"]
+  forgiveness   | ["forgive", "forgave", "forgiven", "hug", "hugging"]
+  comeback      | ["back", "return", "returned", "returning"]
+  departure     | ["leave", "leaves", "leaving", "left", "gone", "away"]
+  whodunit      | ["whodunit", "whodunnit", "culprit", "mystery", "secret", "secrets"]
 }
 
-pub fn Topic.of_word(word: Str) -> Topic? {
-  Topic.all.first_where(topic => topic.words.words().has(word))
-}
+pub fn Topic.of_word(word: Str) -> Topic? { Topic.all.first_where(topic => topic.words.has(word)) }
 
 pub fn Topic.covers(self, plot: Plot) -> Bool {
   beat = plot.beat

@@ -57,14 +57,16 @@ test "what may be told as news doesn't point back to anything" {
   expect back_references(telling(plot)) + back_references(gist(plot)) == []
 }
 
-const words_for_now: Str =
-  "since still now today nowadays has hasn have haven ve is isn are aren re"
+const words_for_now: List<Text> = [
+  "since", "still", "now", "today", "nowadays", "has", "hasn", "have", "haven", "ve", "is", "isn",
+  "are", "aren", "re",
+]
 
 // A detail is left out, since it may be what somebody said or wrote at the time.
 test "an event is told in the past, and never says how things stand now" {
   beat = each(Beat.all)
   for template in [script(beat).telling, script(beat).gist] {
     words = template.lower_ascii().split_in(punctuation)
-    expect (template, words.any(word => words_for_now.words().has(word))) == (template, false)
+    expect (template, words.any(word => words_for_now.has(word))) == (template, false)
   }
 }

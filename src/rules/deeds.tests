@@ -30,12 +30,14 @@ fn is_same_deed(asked: Plot, plot: Plot) -> Bool {
   [same_way, mirrored].any(each => wording.gist(each).starts_with(wording.gist(asked)))
 }
 
-const present_tenses: Str =
-  "fell:fall pulled:pull made:make lent:lend showed:show married:marry split:split won:win "
-    + "told:tell threw:throw forgave:forgive jilted:jilt blabbed:blab swindled:swindle "
-    + "cheated:cheat found:find caught:catch set:set had:have sent:send got:get ran:run "
-    + "blackmailed:blackmail drove:drive came:come inherited:inherit kidnapped:kidnap "
-    + "shopped:shop ganged:gang framed:frame"
+const present_tenses: List<Text> = [
+  "fell:fall", "pulled:pull", "made:make", "lent:lend", "showed:show", "married:marry",
+  "split:split", "won:win", "told:tell", "threw:throw", "forgave:forgive", "jilted:jilt",
+  "blabbed:blab", "swindled:swindle", "cheated:cheat", "found:find", "caught:catch", "set:set",
+  "had:have", "sent:send", "got:get", "ran:run", "blackmailed:blackmail", "drove:drive",
+  "came:come", "inherited:inherit", "kidnapped:kidnap", "shopped:shop", "ganged:gang",
+  "framed:frame",
+]
 
 // Gran's reminder as it stands, and as a proper question: "why did Bev throw a trifle at Ken?"
 fn questions_about(plot: Plot) -> List<Text> {
@@ -44,7 +46,7 @@ fn questions_about(plot: Plot) -> List<Text> {
     (before, after) = gist.cut_text(" {word} ")
     rest = after else continue
     if word is "was" | "wouldn't" { return ["why {gist}?", "why {word} {before} {rest}?"] }
-    tenses = present_tenses.words().first_where(pair => pair.starts_with("{word}:")) else continue
+    tenses = present_tenses.first_where(pair => pair.starts_with("{word}:")) else continue
     return ["why {gist}?", "why did {before} {tenses[word.size + 1..]} {rest}?"]
   }
 
