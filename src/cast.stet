@@ -1,5 +1,5 @@
-// The people and businesses of Cinder Street. The cast never changes, since nobody in a soap opera
-// stays gone for good.
+// The people, businesses and pets of Cinder Street. The cast never changes, since nobody in a soap
+// opera stays gone for good.
 
 pub table Sex | he: Str | him: Str | his: Str {
   female      | "she"   | "her"    | "her"
@@ -32,4 +32,13 @@ pub table Place | called: Str           | word: Str {
   factory       | "the knicker factory" | "factory"
   bookies       | "the bookie's"        | "bookie"
   cafe          | "the cafe"            | "cafe"
+}
+
+// The animals that get held to ransom. A question picks one out by its name here.
+pub table Pet | called: Str {
+  whippet     | "whippet"
+  ferret      | "ferret"
+  rabbit      | "show rabbit"
+  tortoise    | "tortoise"
+  pekinese    | "Pekinese"
 }

@@ -1,5 +1,5 @@
 // The deeds that Gran knows, each by the verb of her own reminder of it, and who did what in them.
-import ./cast { Person }
+import ./cast { Person, Pet }
 import ./mention { Mention, Parties }
 import ./phrase
 import ./plot { Beat, Plot }
@@ -10,6 +10,8 @@ pub type Role = who | whom | pair | anybody
 
 // "Come" is the end of "how come", and "t" is what's left of "didn't" once it's split into words.
 const why_not: Str = "why|come .. t|not|didnt"
+
+const any_animal: Text = Pet.all.map(pet => pet.name).join("|")
 
 // A deed is done `by` one role, and `to` another. Its phrases are written as phrase.stet says. If
 // several have the same verb, the first here that fits the question wins. A deed covers the beat of
@@ -45,7 +47,7 @@ pub table Deed   | by: Role | to: Role | phrases: [Str] {
   poison_pen     | :who     | :whom    | ["SEND .. letter|letters", "WRITE .. letter|letters"]
   letters_from   | :whom    | :who     | ["GET .. letter|letters from @"]
   letters        | :who     | :who     | ["GET .. letter|letters"]
-  kidnapping     | :who     | :whom    | ["KIDNAP", "RUN off .. pet|whippet|ferret|rabbit|tortoise|pekinese"]
+  kidnapping     | :who     | :whom    | ["KIDNAP", "RUN off .. pet|{any_animal}"]
   ransom         | :who     | :who     | ["HOLD to ransom"]
   ruination      | :who     | :whom    | ["SHOP @", "@ SHOP"]
   conspiracy     | :pair    | :whom    | ["GANG up"]

@@ -1,9 +1,8 @@
 // Picks the names, pronouns and key words out of a question. Gran can't hear the rest from there.
-import ./cast { Place }
+import ./cast { Pet, Place }
 import ./deed { Act, deed_in }
 import ./mention { Mention, Parties }
 import ./phrase
-import ./scripts { script }
 import ./topic { Topic }
 
 // With an act, it's the deed that says which scenes fit. The topic then only says what kind of open
@@ -13,7 +12,7 @@ pub data Question {
   topic: Topic? = none,
   parties: Parties = Parties {},
   place: Place? = none,
-  pets: List<Text> = [],  // The animals that it's about, each as a ransom's detail gives it.
+  pets: List<Pet> = [],
   // It's about something that takes two, and only says "they" or "them" of who they are.
   is_about_a_pair: Bool = false,
 } where topic != :anger or act is none
@@ -90,11 +89,7 @@ fn parties_around(key_word: KeyWord?, words: [Text]) -> Parties {
   parties
 }
 
-// "The rabbit" is the show rabbit.
-fn pets_named(words: [Text]) -> List<Text> {
-  script(:ransom).details
-    .filter(pet => pet.lower_ascii().words().last() is some(noun) and words.has(noun))
-}
+fn pets_named(words: [Text]) -> List<Pet> { Pet.all.filter(pet => words.has(pet.name)) }
 
 // With no deed, an animal outranks every topic that's after `pet` in the table. But the tortoise
 // that was run over is the vicar's, and was never kidnapped.

@@ -3,6 +3,7 @@
 //
 // Gran's lines may only allude to a beat's own causes, since those are all that a recap has made
 // sure that you know.
+import ./cast { Pet }
 import ./plot { Beat }
 
 pub data Script {
@@ -441,7 +442,7 @@ pub fn script(beat: Beat) -> Script {
       telling: "[A]'s [detail] disappeared, and somebody wanted a ransom.",
       gist: "[A]'s [detail] was held to ransom",
       opinion: "Best actor in it, that animal.",
-      details: ["whippet", "ferret", "show rabbit", "tortoise", "Pekinese"],
+      details: Pet.all.map(pet => Text(pet.called)),
     }
     :ruination => Script {
       scenes: [

@@ -1,7 +1,7 @@
 // Finds the event that a question is about. It only looks at what has been broadcast, so a lucky
 // guess at a secret gets the same answer as a wrong one.
 import ./anger { Anger }
-import ./cast { Person, Place, Sex }
+import ./cast { Person, Pet, Place, Sex }
 import ./deed { Act, Role }
 import ./mention { Mention, Parties }
 import ./plot { Plot }
@@ -80,8 +80,8 @@ spec fn answers(
 
 spec fn is_at(place: Place?, plot: Plot) -> Bool { place is none or plot.place == place }
 
-spec fn holds_to_ransom(pets: [Text], plot: Plot) -> Bool {
-  plot.beat == :ransom and any pet in pets { pet == wording.detail(plot) }
+spec fn holds_to_ransom(pets: [Pet], plot: Plot) -> Bool {
+  plot.beat == :ransom and any pet in pets { pet.called == wording.detail(plot) }
 }
 
 // Whether it's the open ransom of an animal that you named, or what's behind its solved one. If the
@@ -476,8 +476,8 @@ fn scenes_of_pets(story: Story, question: Question) -> Set<EventId> {
   scenes
 }
 
-fn is_ransom_for(pets: [Text], plot: Plot) -> Bool {
-  plot.beat == :ransom and pets.any(pet => pet == wording.detail(plot))
+fn is_ransom_for(pets: [Pet], plot: Plot) -> Bool {
+  plot.beat == :ransom and pets.any(pet => pet.called == wording.detail(plot))
 }
 
 // A topic or a deed is most likely one from the storyline that you were watching. Failing that, a

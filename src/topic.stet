@@ -1,12 +1,13 @@
 // What a question can be about. If it has the words of several topics, the first here wins.
 import ./anger
+import ./cast { Pet }
 import ./plot { Plot }
 
 pub table Topic | words: [Str] {
   anger         | ["angry", "cross", "mad", "furious", "upset", "annoyed", "hate", "hates", "fight", "fighting", "arguing", "row", "feud"]
   fire          | ["fire", "arson", "burn", "burned", "burnt", "burning", "flames"]
   letters       | ["letter", "letters", "poison"]
-  pet           | ["pet", "ransom", "kidnap", "kidnapped", "kidnapping", "whippet", "ferret", "rabbit", "pekinese"]
+  pet           | ["pet", "ransom", "kidnap", "kidnapped", "kidnapping"]
   postcard      | ["postcard"]
   blackmail     | ["blackmail", "blackmailed", "blackmailing"]
   affair        | ["affair", "cheat", "cheated", "cheating", "lover", "unfaithful", "suspicious"]
@@ -25,7 +26,11 @@ pub table Topic | words: [Str] {
   whodunit      | ["whodunit", "whodunnit", "culprit", "mystery", "secret", "secrets"]
 }
 
-pub fn Topic.of_word(word: Str) -> Topic? { Topic.all.first_where(topic => topic.words.has(word)) }
+pub fn Topic.of_word(word: Str) -> Topic? {
+  // A tortoise may be the vicar's, which was run over, so that's left to `Question.of`.
+  if Pet.from_name(word) is some(pet) and pet != :tortoise { return :pet }
+  Topic.all.first_where(topic => topic.words.has(word))
+}
 
 pub fn Topic.covers(self, plot: Plot) -> Bool {
   beat = plot.beat
