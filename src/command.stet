@@ -21,8 +21,7 @@ pub type Command =
   | any_mysteries
   | what_else
   | what_next
-  | who_is(Person)
-  | who_is_pronoun(Sex)
+  | who_is(Mention)
   | who_is_that
   | unknown_name
   | cast_list
@@ -52,11 +51,21 @@ const words_in_details: Set<Text> = Set.of(Beat.all.flat_map(beat => {
   script(beat).details.flat_map(detail => detail.words().map(word => Text(word)))
 }))
 
+// The narrowest readings are tried first, since almost anything can pass for a question.
 pub fn parse(line: Str) -> Command {
   words = without_manners(line).map(word => unicode.lower(word).replace("é", "e"))
+
+  // This one word outranks all the rest, or "any mysteries left?" would be about a departure.
   if words.has("mysteries") { return :any_mysteries }
+  parse_set_phrase(line, words) else parse_standing(words) else parse_question(line, words)
+}
+
+// Each of these has to be the whole line.
+fn parse_set_phrase(line: Str, words: [Text]) -> Command? {
   if asks_to_leave(line, words) { return :quit }
-  if has_negative_scene(line, words) { return :unclear }
+
+  // The aerial only goes a notch at a time, and "left 3" isn't about who left.
+  if words is ["left" | "right", count] and count[0].is_digit() { return :unclear }
   match words.filter(word => not fillers.has(word)).join(" ") {
     "left" | "l" => :turn(:left)
     "right" | "r" => :turn(:right)
@@ -66,8 +75,7 @@ pub fn parse(line: Str) -> Command {
     "what else" | "what else did i miss" | "anything else" | "more" => :what_else
     "cast" | "who" | "who s who" | "who is who" => :cast_list
     "help" | "h" => :help
-    else => parse_standing(words)
-      else if names_a_stranger(line) { :unknown_name } else { parse_question(words) }
+    else => none
   }
 }
 
@@ -134,18 +142,23 @@ fn without_future_wills(words: [Text]) -> List<Text> {
   kept
 }
 
-fn parse_question(words: [Text]) -> Command {
+fn parse_question(line: Str, words: [Text]) -> Command {
+  number = scene_number(words)
+
+  // Gran refuses these whatever else the line asks, so they come first. She objects to what she
+  // can't make out before she objects to what she won't tell.
+  if number is some(digits) and has_minus_before(line, digits) { return :unclear }
+  if names_a_stranger(line) { return :unknown_name }
   if asks_for_spoilers(words) { return :what_next }
-  if words is ["left" | "right", count] and count[0].is_digit() { return :unclear }
+
   if words is ["who", "is" | "s", name] {
-    if Person.from_name(name) is some(person) { return :who_is(person) }
-    if Sex.all.first_where(sex => sex.he == name) is some(sex) { return :who_is_pronoun(sex) }
+    if one_person(name) is some(mention) { return :who_is(mention) }
     if name is "that" | "this" { return :who_is_that }
     if Question.of(words) == Question {} { return :unknown_name }
   }
 
-  if words.find("scene") is some(at) and words.any(word => word[0].is_digit()) {
-    return :ask_about_scene(scene_number(words[at + 1..]) else return :unclear)
+  if words.has("scene") and words.any(word => word[0].is_digit()) {
+    return :ask_about_scene(number else return :unclear)
   }
 
   question = Question.of(without_future_wills(words))
@@ -153,18 +166,17 @@ fn parse_question(words: [Text]) -> Command {
   if is_question { :ask(question) } else { :unclear }
 }
 
-// Reads the words after "scene". "1,000" is two words by now, and mustn't pass for 1.
+// Reads the number after "scene". "1,000" is two words by now, and mustn't pass for 1.
 fn scene_number(words: [Text]) -> Int? {
-  rest = if words.first() is some("number" | "no") { words[1..] } else { words }
+  after = words[(try words.find("scene")) + 1..]
+  rest = if after.first() is some("number" | "no") { after[1..] } else { after }
   if rest.get(1) is some(next) and next[0].is_digit() { return none }
   (try rest.first()).to_int()
 }
 
 // The words have lost any minus sign, so this looks for it in the line. It has to be right before
 // the number, and not join it to a word, as the hyphen in "scene-12" does.
-fn has_negative_scene(line: Str, words: [Text]) -> Bool {
-  at = words.find("scene") else return false
-  number = scene_number(words[at + 1..]) else return false
+fn has_minus_before(line: Str, number: Int) -> Bool {
   unicode.split_where(line, c => not is_in_word(c) and not is_minus(c)).any(piece => {
     (sign, rest) = unicode.split_prefix_where(piece, c => is_minus(c))
     not sign.is_empty() and words_of(rest).first()?.to_int() == number
@@ -214,12 +226,12 @@ fn is_in_word(c: Char) -> Bool { unicode.is_letter(c) or c.is_digit() }
 expect parse("  Turn LEFT! ") == :turn(:left) and parse("r") == :turn(:right)
 expect parse("") == :wait and parse("climb down") == :quit
 expect parse("What did I miss?") == :ask(Question {}) and parse("?") == :ask(Question {})
-expect parse("Who's Bev?") == :who_is(:bev)
+expect parse("Who's Bev?") == :who_is(:name(:bev))
 expect parse("what happened in scene 12?") == :ask_about_scene(12)
 expect parse("Will she marry him?") == :what_next and parse("what happens next") == :what_next
 expect parse("custard") == :unclear and parse("scene 99999999999999999999") == :unclear
 expect parse("turn the aerial a bit to the left") == :turn(:left) and parse("left 3") == :unclear
-expect parse("who is she?") == :who_is_pronoun(:female) and parse("who's that?") == :who_is_that
+expect parse("who is she?") == :who_is(:pronoun(:female)) and parse("who's that?") == :who_is_that
 expect parse("who is rita?") == :unknown_name
 expect parse("why is Rita angry with Ken?") == :unknown_name
 expect parse("WHY IS THAT?") == :ask(Question {}) and parse("Gran!") == :unclear

@@ -202,8 +202,7 @@ fn reply(story: Story, edit memory: Memory, order: Command) -> List<Text> {
       lines
     }
     :what_next => ["Gran: I've read ahead, and wild horses wouldn't drag it out of me."]
-    :who_is(person) => ["Gran: {gran.describe(person)}"]
-    :who_is_pronoun(sex) => match subject.people_meant(story, memory, sex) {
+    :who_is(mention) => match subject.people_meant(story, memory, mention) {
       some(people) => people.map(person => "Gran: {gran.describe(person)}")
       none => [cats_mother]
     }

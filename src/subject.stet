@@ -1,7 +1,7 @@
 // Finds the event that a question is about. It only looks at what has been broadcast, so a lucky
 // guess at a secret gets the same answer as a wrong one.
 import ./anger { Anger }
-import ./cast { Person, Pet, Place, Sex }
+import ./cast { Person, Pet, Place }
 import ./deed { Act, Role }
 import ./mention { Mention, Parties }
 import ./plot { Plot }
@@ -511,22 +511,18 @@ fn known_of(story: Story, memory: Memory) -> List<EventId> {
   })
 }
 
-// Everybody that "he" or "she" could mean.
-pub fn people_meant(story: Story, memory: Memory, sex: Sex) -> List<Person>? {
-  context =
-    try context_of(story, memory, Question { parties: Parties { subjects: [:pronoun(sex)] } })
-  story.event(context).plot.people().filter(person => person.sex == sex)
+// Everybody that the mention could mean.
+pub fn people_meant(story: Story, memory: Memory, mention: Mention) -> List<Person>? {
+  if mention is :name(person) { return [person] }
+  context = try context_of(story, memory, Question { parties: Parties { subjects: [mention] } })
+  people = story.event(context).plot.people()
+  people.filter(person => could_mean(mention, person, people))
 }
 
 // A pronoun will only do if it could mean nobody else.
 pub fn person_meant(story: Story, memory: Memory, mention: Mention) -> Person? {
-  match mention {
-    :name(person) => person
-    :pronoun(sex) => {
-      [person] = try people_meant(story, memory, try sex) else return none
-      person
-    }
-  }
+  [person] = try people_meant(story, memory, mention) else return none
+  person
 }
 
 // The last scene that you saw with somebody in it for each pronoun, and with two for a pair or for
