@@ -1,8 +1,9 @@
 // Finds the event that a question is about. It only looks at what has been broadcast, so a lucky
 // guess at a secret gets the same answer as a wrong one.
 import ./anger { Anger }
-import ./cast { Person, Pet, Place }
+import ./cast { Person, Pet }
 import ./deed { Act, Role }
+import ./meaning
 import ./mention { Mention, Parties }
 import ./plot { Plot }
 import ./question { Question }
@@ -27,176 +28,6 @@ pub spec fn Subject.id(self) -> EventId? {
   }
 }
 
-// These say what a question means, for the claims. They're kept apart from the search's own tests,
-// so that one slip can't change both.
-spec fn refers_to(mention: Mention, person: Person, on_screen: [Person]) -> Bool {
-  match mention {
-    :name(named) => person == named
-    :pronoun(none) => on_screen.has(person)
-    :pronoun(some(sex)) => on_screen.has(person) and person.sex == sex
-  }
-}
-
-spec fn all_play(mentions: [Mention], role: Role, plot: Plot, on_screen: [Person]) -> Bool {
-  every mention in mentions {
-    any person: Person {
-      role.is_played_by(person, plot) and refers_to(mention, person, on_screen)
-    }
-  }
-}
-
-spec fn is_scene_of(act: Act, parties: Parties, plot: Plot, on_screen: [Person]) -> Bool {
-  act.deed.covers(plot.beat)
-    and all_play(parties.subjects, act.deed.by, plot, on_screen)
-    and all_play(parties.objects, act.deed.to, plot, on_screen)
-    and all_play(parties.others, :anybody, plot, on_screen)
-}
-
-// A mystery shows its victim as `who`. It's no answer to a question that names a doer, unless that
-// just asks whether one of a suspicious couple is cheating.
-spec fn is_mystery_of(act: Act, parties: Parties, plot: Plot, on_screen: [Person]) -> Bool {
-  act.deed.may_be_behind(plot.beat)
-    and all_play(parties.others, :anybody, plot, on_screen)
-    and if parties.subjects.is_empty() {
-      all_play(parties.objects, :who, plot, on_screen)
-    } else {
-      act.deed == :affair
-        and not act.asks_why
-        and all_play(parties.subjects, :anybody, plot, on_screen)
-        and all_play(parties.objects, :anybody, plot, on_screen)
-    }
-}
-
-spec fn answers(
-  act: Act,
-  parties: Parties,
-  story: Story,
-  id: EventId,
-  on_screen: [Person],
-) -> Bool {
-  is_scene_of(act, parties, story.event(id).plot, on_screen)
-    or (story.is_unsolved(id) and is_mystery_of(act, parties, story.event(id).plot, on_screen))
-}
-
-spec fn is_at(place: Place?, plot: Plot) -> Bool { place is none or plot.place == place }
-
-spec fn holds_to_ransom(pets: [Pet], plot: Plot) -> Bool {
-  plot.beat == :ransom and any pet in pets { pet.called == wording.detail(plot) }
-}
-
-// Whether it's the open ransom of an animal that you named, or what's behind its solved one. If the
-// deed that you named is the ransom, it's that either way.
-spec fn is_of_a_pet_named(question: Question, story: Story, id: EventId) -> Bool {
-  any ransom in story.broadcast {
-    holds_to_ransom(question.pets, story.event(ransom).plot)
-      and if story.is_unsolved(ransom) or (question.act is some(act) and act.deed == :ransom) {
-        id == ransom
-      } else {
-        story.event(ransom).causes.has(id)
-      }
-  }
-}
-
-spec fn has_any_pet_meant(question: Question, story: Story, id: EventId) -> Bool {
-  question.pets.is_empty() or is_of_a_pet_named(question, story, id)
-}
-
-// Whether it's an open mystery that you saw, were told or had listed.
-spec fn is_awaited(story: Story, memory: Memory, id: EventId) -> Bool {
-  story.has_aired(id) and story.is_unsolved(id) and (memory.known.has(id) or memory.listed.has(id))
-}
-
-spec fn could_be_about(question: Question, mystery: Plot) -> Bool {
-  is_at(question.place, mystery)
-    and (question.pets.is_empty() or holds_to_ransom(question.pets, mystery))
-    and ((question.act is some(act) and act.deed.may_be_behind(mystery.beat))
-      or (question.topic is some(topic) and topic.covers(mystery)))
-}
-
-// With no mentions, it could be anybody.
-spec fn may_be(mentions: [Mention], person: Person, on_screen: [Person]) -> Bool {
-  mentions.is_empty() or any mention in mentions { refers_to(mention, person, on_screen) }
-}
-
-spec fn is_quarrel(from: [Mention], at: [Mention], plot: Plot, on_screen: [Person]) -> Bool {
-  any shown in anger.shown_in(plot) {
-    may_be(from, shown.from, on_screen) and may_be(at, shown.at, on_screen)
-  }
-}
-
-spec fn has_someone_for_each_pronoun(mentions: [Mention], on_screen: [Person]) -> Bool {
-  every mention in mentions {
-    mention is :name(_) or any person in on_screen { refers_to(mention, person, on_screen) }
-  }
-}
-
-spec fn are_two(first: Mention, second: Mention, people: [Person], on_screen: [Person]) -> Bool {
-  any one in people {
-    any other in people {
-      one != other and refers_to(first, one, on_screen) and refers_to(second, other, on_screen)
-    }
-  }
-}
-
-spec fn are_apart(mentions: [Mention], people: [Person], on_screen: [Person]) -> Bool {
-  every i in 0..mentions.size {
-    every j in i + 1..mentions.size { are_two(mentions[i], mentions[j], people, on_screen) }
-  }
-}
-
-spec fn has_two_of(people: [Person], plot: Plot) -> Bool {
-  any one in people {
-    any other in people {
-      one != other and plot.people().has(one) and plot.people().has(other)
-    }
-  }
-}
-
-spec fn has_any_pair_meant(question: Question, plot: Plot, on_screen: [Person]) -> Bool {
-  not question.is_about_a_pair or has_two_of(on_screen, plot)
-}
-
-// Whether the question's pronouns could be these people of the scene. A name may be anybody.
-spec fn has_everybody_meant(question: Question, plot: Plot, on_screen: [Person]) -> Bool {
-  has_someone_for_each_pronoun(question.parties.all(), on_screen)
-    and has_any_pair_meant(question, plot, on_screen)
-    and are_apart(question.parties.apart, Person.all, on_screen)
-}
-
-// Whether the event has all that a question about a deed asks for.
-spec fn is_all_asked(question: Question, story: Story, id: EventId, on_screen: [Person]) -> Bool {
-  question.act is some(act)
-    and answers(act, question.parties, story, id, on_screen)
-    and is_at(question.place, story.event(id).plot)
-    and has_any_pair_meant(question, story.event(id).plot, on_screen)
-    and are_apart(question.parties.apart, story.event(id).plot.people(), on_screen)
-    and has_any_pet_meant(question, story, id)
-}
-
-// Whether the subject is an open mystery that you've heard of, and as new as any such that fits. A
-// detail that you named may rule out a mystery that's itself the deed.
-spec fn is_newest_awaited(
-  subject: Subject,
-  question: Question,
-  story: Story,
-  memory: Memory,
-  on_screen: [Person],
-) -> Bool {
-  every at, id in story.broadcast {
-    if is_awaited(story, memory, id)
-        and is_all_asked(question, story, id, on_screen)
-        and question.act is some(act)
-        and (act.details.is_empty() or act.deed.may_be_behind(story.event(id).plot.beat)) {
-      subject is :event(found) and is_awaited(story, memory, found) and airs_from(story, found, at)
-    }
-  }
-}
-
-// Whether the event is the scene at this position in the broadcast, or a later one.
-spec fn airs_from(story: Story, id: EventId, scene: Size) -> Bool {
-  any later in scene..story.broadcast.size { story.broadcast[later] == id }
-}
-
 // Those that the question's pronouns can stand for.
 spec fn watched(story: Story, memory: Memory, question: Question) -> [Person] {
   context = context_of(story, memory, question) else return []
@@ -204,22 +35,22 @@ spec fn watched(story: Story, memory: Memory, question: Question) -> [Person] {
 }
 
 pub fn find(story: Story, memory: Memory, question: Question) -> Subject {
-  spec on_screen = watched(story, memory, question)
+  spec referents = watched(story, memory, question)
 
   // Rule 3: it has been broadcast.
   claim if result.id() is some(id) { story.has_aired(id) and story.broadcast.has(id) }
 
   // Rule 1: it's at the business that you named, and is the deed that you named, done by and to
   // those that you named. You may get an unsolved mystery instead, but only that deed's.
-  claim if result.id() is some(id) { is_at(question.place, story.event(id).plot) }
+  claim if result.id() is some(id) { meaning.is_at(question.place, story.event(id).plot) }
   claim if question.act is some(act) and result.id() is some(id) {
-    answers(act, question.parties, story, id, on_screen)
+    meaning.answers(act, question.parties, story, id, referents)
   }
 
   // She never denies a deed that has aired or its mystery, and only asks for a name if a pronoun
   // fits no scene.
   claim if question.act is not none and result == :nothing_shown {
-    every id in story.broadcast { not is_all_asked(question, story, id, on_screen) }
+    every id in story.broadcast { not meaning.is_all_asked(question, story, id, referents) }
   }
 
   claim if result == :unclear_pronoun { context_of(story, memory, question) is none }
@@ -227,43 +58,43 @@ pub fn find(story: Story, memory: Memory, question: Question) -> Subject {
   // With no deed, it's on the topic, and has everybody that you named.
   claim if question.act is none and result.id() is some(id) {
     (if question.topic is some(topic) { topic.covers(story.event(id).plot) })
-      and all_play(question.parties.subjects, :anybody, story.event(id).plot, on_screen)
-      and all_play(question.parties.objects, :anybody, story.event(id).plot, on_screen)
+      and meaning.all_play(question.parties.subjects, :anybody, story.event(id).plot, referents)
+      and meaning.all_play(question.parties.objects, :anybody, story.event(id).plot, referents)
   }
 
   // If "they" are a pair, she never tells you of one of them and somebody else.
   claim if question.is_about_a_pair and result.id() is some(id) {
-    has_two_of(on_screen, story.event(id).plot)
+    meaning.includes_two(story.event(id).plot, referents)
   }
 
   // Rule 1: those that you told apart are different people in it, and it's the animal that you
   // named.
   claim if result.id() is some(id) {
-    are_apart(question.parties.apart, story.event(id).plot.people(), on_screen)
+    meaning.can_all_differ(question.parties.apart, story.event(id).plot.people(), referents)
   }
 
-  claim if result.id() is some(id) { has_any_pet_meant(question, story, id) }
+  claim if result.id() is some(id) { meaning.has_any_pet_meant(question, story, id) }
 
   // If you ask who did a deed, no solved crime comes ahead of an open mystery that you've heard of.
   claim if question.act is some(act) and act.asks_who and result != :unclear_pronoun {
-    is_newest_awaited(result, question, story, memory, on_screen)
+    meaning.is_newest_awaited(result, question, story, memory, referents)
   }
 
   // Anger goes the way that you said, unless she tells you that it's the other way round.
   claim if question.topic == :anger and result.id() is some(id) {
     if result is :other_way_round(_) {
-      is_quarrel(
+      meaning.is_quarrel(
         question.parties.objects,
         question.parties.subjects,
         story.event(id).plot,
-        on_screen,
+        referents,
       )
     } else {
-      is_quarrel(
+      meaning.is_quarrel(
         question.parties.subjects,
         question.parties.objects,
         story.event(id).plot,
-        on_screen,
+        referents,
       )
     }
   }
@@ -281,7 +112,8 @@ pub fn find(story: Story, memory: Memory, question: Question) -> Subject {
   // Rule 2: she only alludes to an open mystery if you've heard of one that you could have meant.
   claim if result is :another_time(_) {
     any id in story.broadcast {
-      is_awaited(story, memory, id) and could_be_about(question, story.event(id).plot)
+      meaning.is_awaited(story, memory, id)
+        and meaning.could_be_about(question, story.event(id).plot)
     }
   }
 
@@ -292,7 +124,8 @@ pub fn find(story: Story, memory: Memory, question: Question) -> Subject {
       and question.topic != :anger
       and not question.parties.all().is_empty() {
     every id in story.broadcast {
-      not (is_awaited(story, memory, id) and could_be_about(question, story.event(id).plot))
+      not (meaning.is_awaited(story, memory, id)
+        and meaning.could_be_about(question, story.event(id).plot))
     }
   }
 
@@ -343,7 +176,7 @@ fn find_as_asked(story: Story, memory: Memory, question: Question) -> Subject {
   claim if result.id() is some(id) { story.has_aired(id) }
   claim if context_of(story, memory, question) is some(context) {
     if result.id() is some(id) {
-      has_any_pet_meant(question, story, id)
+      meaning.has_any_pet_meant(question, story, id)
         and fits(
           question,
           story.event(id).plot,
@@ -352,7 +185,7 @@ fn find_as_asked(story: Story, memory: Memory, question: Question) -> Subject {
         )
     } else {
       every id in story.broadcast {
-        not has_any_pet_meant(question, story, id)
+        not meaning.has_any_pet_meant(question, story, id)
           or not fits(
             question,
             story.event(id).plot,
@@ -366,7 +199,7 @@ fn find_as_asked(story: Story, memory: Memory, question: Question) -> Subject {
   claim if question.act is some(act)
       and act.asks_who
       and context_of(story, memory, question) is some(context) {
-    is_newest_awaited(
+    meaning.is_newest_awaited(
       result,
       question,
       story,
@@ -376,9 +209,9 @@ fn find_as_asked(story: Story, memory: Memory, question: Question) -> Subject {
   }
 
   context = context_of(story, memory, question) else return :unclear_pronoun
-  on_screen = left_for_pronouns(question, story.event(context).plot)
+  referents = left_for_pronouns(question, story.event(context).plot)
 
-  fitting = all_that_fit(story, question, on_screen)
+  fitting = all_that_fit(story, question, referents)
   candidates = picked_by_detail(story, question, fitting)
   if question.act is some(act)
       and act.asks_who
@@ -388,7 +221,7 @@ fn find_as_asked(story: Story, memory: Memory, question: Question) -> Subject {
 
   id = likeliest(story, memory, question, context, candidates) else return :nothing_shown
   if question.topic != :anger { return :event(id) }
-  angers = angers_meant(question, story.event(id).plot, on_screen)
+  angers = angers_meant(question, story.event(id).plot, referents)
   if angers.all(each => anger.has_blown_over(story, each, since: id)) {
     :old_quarrel(id)
   } else {
@@ -396,28 +229,28 @@ fn find_as_asked(story: Story, memory: Memory, question: Question) -> Subject {
   }
 }
 
-fn all_that_fit(story: Story, question: Question, on_screen: [Person]) -> List<EventId> {
+fn all_that_fit(story: Story, question: Question, referents: [Person]) -> List<EventId> {
   claim every id in result {
     story.has_aired(id)
-      and has_any_pet_meant(question, story, id)
-      and fits(question, story.event(id).plot, story.is_unsolved(id), on_screen)
+      and meaning.has_any_pet_meant(question, story, id)
+      and fits(question, story.event(id).plot, story.is_unsolved(id), referents)
   }
 
   claim every id in story.broadcast {
-    if has_any_pet_meant(question, story, id)
-        and fits(question, story.event(id).plot, story.is_unsolved(id), on_screen) {
+    if meaning.has_any_pet_meant(question, story, id)
+        and fits(question, story.event(id).plot, story.is_unsolved(id), referents) {
       result.has(id)
     }
   }
 
   claim every id in story.broadcast {
-    if is_all_asked(question, story, id, on_screen) { result.has(id) }
+    if meaning.is_all_asked(question, story, id, referents) { result.has(id) }
   }
 
   of_the_pets = scenes_of_pets(story, question)
   story.broadcast.filter(id => {
     (question.pets.is_empty() or of_the_pets.has(id))
-      and fits(question, story.event(id).plot, story.is_unsolved(id), on_screen)
+      and fits(question, story.event(id).plot, story.is_unsolved(id), referents)
   })
 }
 
@@ -441,12 +274,15 @@ fn newest_awaited(
   fitting: [EventId],
   candidates: [EventId],
 ) -> EventId? {
-  claim if result is some(found) { fitting.has(found) and is_awaited(story, memory, found) }
+  claim if result is some(found) {
+    fitting.has(found) and meaning.is_awaited(story, memory, found)
+  }
+
   claim every at, id in story.broadcast {
-    if is_awaited(story, memory, id)
+    if meaning.is_awaited(story, memory, id)
         and fitting.has(id)
         and (candidates.has(id) or act.deed.may_be_behind(story.event(id).plot.beat)) {
-      result is some(found) and airs_from(story, found, at)
+      result is some(found) and meaning.airs_from(story, found, at)
     }
   }
 
@@ -461,7 +297,9 @@ fn newest_awaited(
 // Only a ransom shows the animal. Once that's solved, a question about the animal is about the
 // kidnapping behind it, unless the deed that it names is the ransom itself.
 fn scenes_of_pets(story: Story, question: Question) -> Set<EventId> {
-  claim every id: EventId { result.has(id) == is_of_a_pet_named(question, story, id) }
+  claim every id: EventId {
+    result.has(id) == meaning.is_of_a_pet_named(question, story, id)
+  }
 
   var scenes = Set<EventId>()
   for id in story.broadcast {
@@ -477,6 +315,8 @@ fn scenes_of_pets(story: Story, question: Question) -> Set<EventId> {
 }
 
 fn is_ransom_for(pets: [Pet], plot: Plot) -> Bool {
+  claim result == meaning.is_ransom_for(pets, plot)
+
   plot.beat == :ransom and pets.any(pet => pet.called == wording.detail(plot))
 }
 
@@ -531,7 +371,7 @@ fn context_of(story: Story, memory: Memory, question: Question) -> EventId? {
   claim if result is some(id) { story.has_aired(id) and memory.known.get(id) == :seen }
   claim result == story.broadcast.last_where(id => {
     memory.known.get(id) == :seen
-      and has_everybody_meant(
+      and meaning.could_be_context(
         question,
         story.event(id).plot,
         left_for_pronouns(question, story.event(id).plot),
@@ -544,7 +384,7 @@ fn context_of(story: Story, memory: Memory, question: Question) -> EventId? {
 }
 
 fn could_be_context(question: Question, plot: Plot) -> Bool {
-  claim result == has_everybody_meant(question, plot, left_for_pronouns(question, plot))
+  claim result == meaning.could_be_context(question, plot, left_for_pronouns(question, plot))
 
   people = left_for_pronouns(question, plot)
   pronouns = question.parties.all().filter(mention => mention is :pronoun(_))
@@ -564,11 +404,11 @@ fn left_for_pronouns(question: Question, plot: Plot) -> List<Person> {
 }
 
 // Whether every two of the mentions could be two of the people.
-fn can_all_differ(mentions: [Mention], people: [Person], on_screen: [Person]) -> Bool {
-  claim result == are_apart(mentions, people, on_screen)
+fn can_all_differ(mentions: [Mention], people: [Person], referents: [Person]) -> Bool {
+  claim result == meaning.can_all_differ(mentions, people, referents)
 
   for at, first in mentions {
-    if not mentions[at + 1..].all(second => can_differ(first, second, people, on_screen)) {
+    if not mentions[at + 1..].all(second => can_differ(first, second, people, referents)) {
       return false
     }
   }
@@ -576,12 +416,12 @@ fn can_all_differ(mentions: [Mention], people: [Person], on_screen: [Person]) ->
   true
 }
 
-fn can_differ(first: Mention, second: Mention, people: [Person], on_screen: [Person]) -> Bool {
-  claim result == are_two(first, second, people, on_screen)
+fn can_differ(first: Mention, second: Mention, people: [Person], referents: [Person]) -> Bool {
+  claim result == meaning.can_differ(first, second, people, referents)
 
   people.any(one => {
-    could_mean(first, one, on_screen)
-      and people.any(other => other != one and could_mean(second, other, on_screen))
+    could_mean(first, one, referents)
+      and people.any(other => other != one and could_mean(second, other, referents))
   })
 }
 
@@ -597,103 +437,114 @@ proof fn order_of_mentions_is_ignored(story: Story, memory: Memory, a: Question,
   }
 
   prove every id in story.broadcast {
-    has_everybody_meant(a, story.event(id).plot, left_for_pronouns(a, story.event(id).plot))
-      == has_everybody_meant(b, story.event(id).plot, left_for_pronouns(b, story.event(id).plot))
+    meaning.could_be_context(a, story.event(id).plot, left_for_pronouns(a, story.event(id).plot))
+      == meaning.could_be_context(
+        b,
+        story.event(id).plot,
+        left_for_pronouns(b, story.event(id).plot),
+      )
   }
 }
 
-fn could_mean(mention: Mention, person: Person, on_screen: [Person]) -> Bool {
+fn could_mean(mention: Mention, person: Person, referents: [Person]) -> Bool {
+  claim result == meaning.could_mean(mention, person, referents)
+
   match mention {
     :name(named) => person == named
-    :pronoun(sex) => on_screen.has(person) and (sex is none or sex == person.sex)
+    :pronoun(sex) => referents.has(person) and (sex is none or sex == person.sex)
   }
 }
 
-fn fits(question: Question, plot: Plot, is_unsolved: Bool, on_screen: [Person]) -> Bool {
-  claim if result { has_any_pair_meant(question, plot, on_screen) }
-  claim if result { are_apart(question.parties.apart, plot.people(), on_screen) }
+fn fits(question: Question, plot: Plot, is_unsolved: Bool, referents: [Person]) -> Bool {
+  claim if result { meaning.has_any_pair_meant(question, plot, referents) }
+  claim if result {
+    meaning.can_all_differ(question.parties.apart, plot.people(), referents)
+  }
+
   claim if result and question.topic == :anger {
-    is_quarrel(question.parties.subjects, question.parties.objects, plot, on_screen)
+    meaning.is_quarrel(question.parties.subjects, question.parties.objects, plot, referents)
   }
 
   claim if result and question.act is none {
-    all_play(question.parties.subjects, :anybody, plot, on_screen)
-      and all_play(question.parties.objects, :anybody, plot, on_screen)
+    meaning.all_play(question.parties.subjects, :anybody, plot, referents)
+      and meaning.all_play(question.parties.objects, :anybody, plot, referents)
   }
 
   if question.place is not none and question.place != plot.place { return false }
-  if question.is_about_a_pair and not includes_two(plot, on_screen) { return false }
-  if not can_all_differ(question.parties.apart, plot.people(), on_screen) { return false }
+  if question.is_about_a_pair and not includes_two(plot, referents) { return false }
+  if not can_all_differ(question.parties.apart, plot.people(), referents) { return false }
   if question.act is some(act) {
-    return shows(plot, act, question.parties, on_screen)
-      or (is_unsolved and hides(plot, act, question.parties, on_screen))
+    return is_scene_of(act, question.parties, plot, referents)
+      or (is_unsolved and is_mystery_of(act, question.parties, plot, referents))
   }
 
   if question.topic is some(topic) {
     if not topic.covers(plot) { return false }
-    if topic == :anger and angers_meant(question, plot, on_screen).is_empty() { return false }
+    if topic == :anger and angers_meant(question, plot, referents).is_empty() { return false }
 
     // "Why did Ken leave?" isn't about someone that Ken drove away.
     is_move = topic is :death | :prison | :comeback | :departure
     if is_move
         and question.parties.subjects.first() is some(mover)
-        and not could_mean(mover, plot.who, on_screen) {
+        and not could_mean(mover, plot.who, referents) {
       return false
     }
   }
 
-  are_all_among(question.parties.all(), plot.people(), on_screen)
+  are_all_among(question.parties.all(), plot.people(), referents)
 }
 
-fn shows(plot: Plot, act: Act, parties: Parties, on_screen: [Person]) -> Bool {
-  claim result == is_scene_of(act, parties, plot, on_screen)
+fn is_scene_of(act: Act, parties: Parties, plot: Plot, referents: [Person]) -> Bool {
+  claim result == meaning.is_scene_of(act, parties, plot, referents)
 
   act.deed.covers(plot.beat)
-    and are_all_among(parties.subjects, act.deed.by.in_plot(plot), on_screen)
-    and are_all_among(parties.objects, act.deed.to.in_plot(plot), on_screen)
-    and are_all_among(parties.others, plot.people(), on_screen)
+    and are_all_among(parties.subjects, act.deed.by.in_plot(plot), referents)
+    and are_all_among(parties.objects, act.deed.to.in_plot(plot), referents)
+    and are_all_among(parties.others, plot.people(), referents)
 }
 
 // "Who set fire to the garage?" names a deed, but it's about the fire for as long as that's
 // unsolved.
-fn hides(mystery: Plot, act: Act, parties: Parties, on_screen: [Person]) -> Bool {
-  claim result == is_mystery_of(act, parties, mystery, on_screen)
+fn is_mystery_of(act: Act, parties: Parties, mystery: Plot, referents: [Person]) -> Bool {
+  claim result == meaning.is_mystery_of(act, parties, mystery, referents)
 
   victim: Role = if parties.subjects.is_empty() { :who } else { :anybody }
   act.deed.may_be_behind(mystery.beat)
     and not act.names_a_culprit(parties)
-    and are_all_among(parties.subjects, mystery.people(), on_screen)
-    and are_all_among(parties.objects, victim.in_plot(mystery), on_screen)
-    and are_all_among(parties.others, mystery.people(), on_screen)
+    and are_all_among(parties.subjects, mystery.people(), referents)
+    and are_all_among(parties.objects, victim.in_plot(mystery), referents)
+    and are_all_among(parties.others, mystery.people(), referents)
 }
 
-fn are_all_among(mentions: [Mention], people: [Person], on_screen: [Person]) -> Bool {
+fn are_all_among(mentions: [Mention], people: [Person], referents: [Person]) -> Bool {
   claim result == every mention in mentions {
-    any person in people { refers_to(mention, person, on_screen) }
+    any person in people { meaning.could_mean(mention, person, referents) }
   }
 
-  mentions.all(mention => people.any(person => could_mean(mention, person, on_screen)))
+  mentions.all(mention => people.any(person => could_mean(mention, person, referents)))
 }
 
 fn includes_two(plot: Plot, people: [Person]) -> Bool {
-  claim result == has_two_of(people, plot)
+  claim result == meaning.includes_two(plot, people)
 
   present = people.filter(person => plot.people().has(person))
   present.any(person => person != present[0])
 }
 
 // "Bev is angry with Ken" has a direction, and "Bev and Ken are fighting" can go either way.
-fn angers_meant(question: Question, plot: Plot, on_screen: [Person]) -> List<Anger> {
+fn angers_meant(question: Question, plot: Plot, referents: [Person]) -> List<Anger> {
   claim result.is_empty()
-    or is_quarrel(question.parties.subjects, question.parties.objects, plot, on_screen)
+    or meaning.is_quarrel(question.parties.subjects, question.parties.objects, plot, referents)
 
   anger.shown_in(plot).filter(shown => {
-    is_among(question.parties.subjects, shown.from, on_screen)
-      and is_among(question.parties.objects, shown.at, on_screen)
+    may_be(question.parties.subjects, shown.from, referents)
+      and may_be(question.parties.objects, shown.at, referents)
   })
 }
 
 // With no mentions, anybody will do.
-fn is_among(mentions: [Mention], person: Person, on_screen: [Person]) -> Bool {
-  mentions.is_empty() or mentions.any(mention => could_mean(mention, person, on_screen))
+fn may_be(mentions: [Mention], person: Person, referents: [Person]) -> Bool {
+  claim result == meaning.may_be(mentions, person, referents)
+
+  mentions.is_empty() or mentions.any(mention => could_mean(mention, person, referents))
 }
