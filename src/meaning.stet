@@ -7,11 +7,19 @@ import ./cast { Person, Pet, Place }
 import ./deed { Act, Role }
 import ./mention { Mention, Parties }
 import ./plot { Plot }
+import ./pronouns
 import ./question { Question }
 import ./recap { Memory }
 import ./story { EventId, Story }
 import ./subject { Subject }
 import ./wording
+
+// This is the one place that calls the search. `context_of` and `referents_in` claim what they
+// give.
+pub spec fn referents_of(story: Story, memory: Memory, question: Question) -> [Person] {
+  context = pronouns.context_of(story, memory, question) else return []
+  pronouns.referents_in(question, story.event(context).plot)
+}
 
 pub spec fn could_mean(mention: Mention, person: Person, referents: [Person]) -> Bool {
   match mention {

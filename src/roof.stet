@@ -5,6 +5,7 @@ import ./cast { Person }
 import ./command { Command }
 import ./gran
 import ./plot { Plot }
+import ./pronouns
 import ./question { Question }
 import ./recap { Memory }
 import ./said { says }
@@ -186,11 +187,11 @@ fn reply(story: Story, edit memory: Memory, order: Command) -> List<Text> {
       none => ["Gran: They've not shown that one."]
     }
     :where_is(mention) => {
-      person = subject.person_meant(story, memory, mention) else return [cats_mother]
+      person = pronouns.person_meant(story, memory, mention) else return [cats_mother]
       gran.give_report(story, edit memory, standing.where_is(story.plots(), person))
     }
     :who_is_with(mention) => {
-      person = subject.person_meant(story, memory, mention) else return [cats_mother]
+      person = pronouns.person_meant(story, memory, mention) else return [cats_mother]
       gran.give_report(story, edit memory, standing.who_is_with(story.plots(), person))
     }
     :who_owns(place) =>
@@ -202,7 +203,7 @@ fn reply(story: Story, edit memory: Memory, order: Command) -> List<Text> {
       lines
     }
     :what_next => ["Gran: I've read ahead, and wild horses wouldn't drag it out of me."]
-    :who_is(mention) => match subject.people_meant(story, memory, mention) {
+    :who_is(mention) => match pronouns.people_meant(story, memory, mention) {
       some(people) => people.map(person => "Gran: {gran.describe(person)}")
       none => [cats_mother]
     }

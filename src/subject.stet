@@ -1,11 +1,11 @@
 // Finds the event that a question is about. It only looks at what has been broadcast, so a lucky
 // guess at a secret gets the same answer as a wrong one.
-import ./anger { Anger }
-import ./cast { Person, Pet }
-import ./deed { Act, Role }
+import ./anger
+import ./deed { Act }
+import ./fitting { all_that_fit, angers_meant, fits, is_ransom_for }
 import ./meaning
-import ./mention { Mention, Parties }
-import ./plot { Plot }
+import ./mention { Parties }
+import ./pronouns { context_of, referents_in }
 import ./question { Question }
 import ./recap { Memory }
 import ./story { EventId, Story }
@@ -28,14 +28,8 @@ pub spec fn Subject.id(self) -> EventId? {
   }
 }
 
-// Those that the question's pronouns can stand for.
-spec fn watched(story: Story, memory: Memory, question: Question) -> [Person] {
-  context = context_of(story, memory, question) else return []
-  left_for_pronouns(question, story.event(context).plot)
-}
-
 pub fn find(story: Story, memory: Memory, question: Question) -> Subject {
-  spec referents = watched(story, memory, question)
+  spec referents = meaning.referents_of(story, memory, question)
 
   // Rule 3: it has been broadcast.
   claim if result.id() is some(id) { story.has_aired(id) and story.broadcast.has(id) }
@@ -181,7 +175,7 @@ fn find_as_asked(story: Story, memory: Memory, question: Question) -> Subject {
           question,
           story.event(id).plot,
           story.is_unsolved(id),
-          left_for_pronouns(question, story.event(context).plot),
+          referents_in(question, story.event(context).plot),
         )
     } else {
       every id in story.broadcast {
@@ -190,7 +184,7 @@ fn find_as_asked(story: Story, memory: Memory, question: Question) -> Subject {
             question,
             story.event(id).plot,
             story.is_unsolved(id),
-            left_for_pronouns(question, story.event(context).plot),
+            referents_in(question, story.event(context).plot),
           )
       }
     }
@@ -204,12 +198,12 @@ fn find_as_asked(story: Story, memory: Memory, question: Question) -> Subject {
       question,
       story,
       memory,
-      left_for_pronouns(question, story.event(context).plot),
+      referents_in(question, story.event(context).plot),
     )
   }
 
   context = context_of(story, memory, question) else return :unclear_pronoun
-  referents = left_for_pronouns(question, story.event(context).plot)
+  referents = referents_in(question, story.event(context).plot)
 
   fitting = all_that_fit(story, question, referents)
   candidates = picked_by_detail(story, question, fitting)
@@ -227,31 +221,6 @@ fn find_as_asked(story: Story, memory: Memory, question: Question) -> Subject {
   } else {
     :event(id)
   }
-}
-
-fn all_that_fit(story: Story, question: Question, referents: [Person]) -> List<EventId> {
-  claim every id in result {
-    story.has_aired(id)
-      and meaning.has_any_pet_meant(question, story, id)
-      and fits(question, story.event(id).plot, story.is_unsolved(id), referents)
-  }
-
-  claim every id in story.broadcast {
-    if meaning.has_any_pet_meant(question, story, id)
-        and fits(question, story.event(id).plot, story.is_unsolved(id), referents) {
-      result.has(id)
-    }
-  }
-
-  claim every id in story.broadcast {
-    if meaning.is_all_asked(question, story, id, referents) { result.has(id) }
-  }
-
-  of_the_pets = scenes_of_pets(story, question)
-  story.broadcast.filter(id => {
-    (question.pets.is_empty() or of_the_pets.has(id))
-      and fits(question, story.event(id).plot, story.is_unsolved(id), referents)
-  })
 }
 
 // A detail that fits none of them is ignored.
@@ -294,32 +263,6 @@ fn newest_awaited(
   })
 }
 
-// Only a ransom shows the animal. Once that's solved, a question about the animal is about the
-// kidnapping behind it, unless the deed that it names is the ransom itself.
-fn scenes_of_pets(story: Story, question: Question) -> Set<EventId> {
-  claim every id: EventId {
-    result.has(id) == meaning.is_of_a_pet_named(question, story, id)
-  }
-
-  var scenes = Set<EventId>()
-  for id in story.broadcast {
-    if not is_ransom_for(question.pets, story.event(id).plot) { continue }
-    if story.is_unsolved(id) or question.act?.deed == :ransom {
-      scenes.add(id)
-    } else {
-      scenes.extend(story.event(id).causes)
-    }
-  }
-
-  scenes
-}
-
-fn is_ransom_for(pets: [Pet], plot: Plot) -> Bool {
-  claim result == meaning.is_ransom_for(pets, plot)
-
-  plot.beat == :ransom and pets.any(pet => pet.called == wording.detail(plot))
-}
-
 // A topic or a deed is most likely one from the storyline that you were watching. Failing that, a
 // question as vague as "who did it?" is about something that you know of.
 fn likeliest(
@@ -351,80 +294,6 @@ fn known_of(story: Story, memory: Memory) -> List<EventId> {
   })
 }
 
-// Everybody that the mention could mean.
-pub fn people_meant(story: Story, memory: Memory, mention: Mention) -> List<Person>? {
-  if mention is :name(person) { return [person] }
-  context = try context_of(story, memory, Question { parties: Parties { subjects: [mention] } })
-  people = story.event(context).plot.people()
-  people.filter(person => could_mean(mention, person, people))
-}
-
-// A pronoun will only do if it could mean nobody else.
-pub fn person_meant(story: Story, memory: Memory, mention: Mention) -> Person? {
-  [person] = try people_meant(story, memory, mention) else return none
-  person
-}
-
-// The last scene that you saw with somebody in it for each pronoun, and with two for a pair or for
-// two pronouns that are told apart.
-fn context_of(story: Story, memory: Memory, question: Question) -> EventId? {
-  claim if result is some(id) { story.has_aired(id) and memory.known.get(id) == :seen }
-  claim result == story.broadcast.last_where(id => {
-    memory.known.get(id) == :seen
-      and meaning.could_be_context(
-        question,
-        story.event(id).plot,
-        left_for_pronouns(question, story.event(id).plot),
-      )
-  })
-
-  story.broadcast.last_where(
-    id => memory.known.get(id) == :seen and could_be_context(question, story.event(id).plot)
-  )
-}
-
-fn could_be_context(question: Question, plot: Plot) -> Bool {
-  claim result == meaning.could_be_context(question, plot, left_for_pronouns(question, plot))
-
-  people = left_for_pronouns(question, plot)
-  pronouns = question.parties.all().filter(mention => mention is :pronoun(_))
-  pronouns.all(pronoun => people.any(person => could_mean(pronoun, person, people)))
-    and (not question.is_about_a_pair or includes_two(plot, people))
-    and can_all_differ(question.parties.apart, Person.all, people)
-}
-
-// In "why did she marry Joyce?", she may be anybody in the scene but Joyce.
-fn left_for_pronouns(question: Question, plot: Plot) -> List<Person> {
-  claim every person: Person {
-    result.has(person)
-      == (plot.people().has(person) and not question.parties.apart.has(:name(person)))
-  }
-
-  plot.people().filter(person => not question.parties.apart.has(:name(person)))
-}
-
-// Whether every two of the mentions could be two of the people.
-fn can_all_differ(mentions: [Mention], people: [Person], referents: [Person]) -> Bool {
-  claim result == meaning.can_all_differ(mentions, people, referents)
-
-  for at, first in mentions {
-    if not mentions[at + 1..].all(second => can_differ(first, second, people, referents)) {
-      return false
-    }
-  }
-
-  true
-}
-
-fn can_differ(first: Mention, second: Mention, people: [Person], referents: [Person]) -> Bool {
-  claim result == meaning.can_differ(first, second, people, referents)
-
-  people.any(one => {
-    could_mean(first, one, referents)
-      and people.any(other => other != one and could_mean(second, other, referents))
-  })
-}
-
 proof fn order_of_mentions_is_ignored(story: Story, memory: Memory, a: Question, b: Question) {
   require a.is_about_a_pair == b.is_about_a_pair and a.parties.others == b.parties.others
   require a.parties.subjects == b.parties.objects
@@ -437,114 +306,7 @@ proof fn order_of_mentions_is_ignored(story: Story, memory: Memory, a: Question,
   }
 
   prove every id in story.broadcast {
-    meaning.could_be_context(a, story.event(id).plot, left_for_pronouns(a, story.event(id).plot))
-      == meaning.could_be_context(
-        b,
-        story.event(id).plot,
-        left_for_pronouns(b, story.event(id).plot),
-      )
+    meaning.could_be_context(a, story.event(id).plot, referents_in(a, story.event(id).plot))
+      == meaning.could_be_context(b, story.event(id).plot, referents_in(b, story.event(id).plot))
   }
-}
-
-fn could_mean(mention: Mention, person: Person, referents: [Person]) -> Bool {
-  claim result == meaning.could_mean(mention, person, referents)
-
-  match mention {
-    :name(named) => person == named
-    :pronoun(sex) => referents.has(person) and (sex is none or sex == person.sex)
-  }
-}
-
-fn fits(question: Question, plot: Plot, is_unsolved: Bool, referents: [Person]) -> Bool {
-  claim if result { meaning.has_any_pair_meant(question, plot, referents) }
-  claim if result {
-    meaning.can_all_differ(question.parties.apart, plot.people(), referents)
-  }
-
-  claim if result and question.topic == :anger {
-    meaning.is_quarrel(question.parties.subjects, question.parties.objects, plot, referents)
-  }
-
-  claim if result and question.act is none {
-    meaning.all_play(question.parties.subjects, :anybody, plot, referents)
-      and meaning.all_play(question.parties.objects, :anybody, plot, referents)
-  }
-
-  if question.place is not none and question.place != plot.place { return false }
-  if question.is_about_a_pair and not includes_two(plot, referents) { return false }
-  if not can_all_differ(question.parties.apart, plot.people(), referents) { return false }
-  if question.act is some(act) {
-    return is_scene_of(act, question.parties, plot, referents)
-      or (is_unsolved and is_mystery_of(act, question.parties, plot, referents))
-  }
-
-  if question.topic is some(topic) {
-    if not topic.covers(plot) { return false }
-    if topic == :anger and angers_meant(question, plot, referents).is_empty() { return false }
-
-    // "Why did Ken leave?" isn't about someone that Ken drove away.
-    is_move = topic is :death | :prison | :comeback | :departure
-    if is_move
-        and question.parties.subjects.first() is some(mover)
-        and not could_mean(mover, plot.who, referents) {
-      return false
-    }
-  }
-
-  are_all_among(question.parties.all(), plot.people(), referents)
-}
-
-fn is_scene_of(act: Act, parties: Parties, plot: Plot, referents: [Person]) -> Bool {
-  claim result == meaning.is_scene_of(act, parties, plot, referents)
-
-  act.deed.covers(plot.beat)
-    and are_all_among(parties.subjects, act.deed.by.in_plot(plot), referents)
-    and are_all_among(parties.objects, act.deed.to.in_plot(plot), referents)
-    and are_all_among(parties.others, plot.people(), referents)
-}
-
-// "Who set fire to the garage?" names a deed, but it's about the fire for as long as that's
-// unsolved.
-fn is_mystery_of(act: Act, parties: Parties, mystery: Plot, referents: [Person]) -> Bool {
-  claim result == meaning.is_mystery_of(act, parties, mystery, referents)
-
-  victim: Role = if parties.subjects.is_empty() { :who } else { :anybody }
-  act.deed.may_be_behind(mystery.beat)
-    and not act.names_a_culprit(parties)
-    and are_all_among(parties.subjects, mystery.people(), referents)
-    and are_all_among(parties.objects, victim.in_plot(mystery), referents)
-    and are_all_among(parties.others, mystery.people(), referents)
-}
-
-fn are_all_among(mentions: [Mention], people: [Person], referents: [Person]) -> Bool {
-  claim result == every mention in mentions {
-    any person in people { meaning.could_mean(mention, person, referents) }
-  }
-
-  mentions.all(mention => people.any(person => could_mean(mention, person, referents)))
-}
-
-fn includes_two(plot: Plot, people: [Person]) -> Bool {
-  claim result == meaning.includes_two(plot, people)
-
-  present = people.filter(person => plot.people().has(person))
-  present.any(person => person != present[0])
-}
-
-// "Bev is angry with Ken" has a direction, and "Bev and Ken are fighting" can go either way.
-fn angers_meant(question: Question, plot: Plot, referents: [Person]) -> List<Anger> {
-  claim result.is_empty()
-    or meaning.is_quarrel(question.parties.subjects, question.parties.objects, plot, referents)
-
-  anger.shown_in(plot).filter(shown => {
-    may_be(question.parties.subjects, shown.from, referents)
-      and may_be(question.parties.objects, shown.at, referents)
-  })
-}
-
-// With no mentions, anybody will do.
-fn may_be(mentions: [Mention], person: Person, referents: [Person]) -> Bool {
-  claim result == meaning.may_be(mentions, person, referents)
-
-  mentions.is_empty() or mentions.any(mention => could_mean(mention, person, referents))
 }

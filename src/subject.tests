@@ -1,3 +1,4 @@
+import ./plot { Plot }
 import ./story { Event }
 import ./testing/staging { story_with, subject_of, two_storylines }
 

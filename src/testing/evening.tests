@@ -1,5 +1,6 @@
 // Evenings on the roof, with a real serial.
 import ../command { Command }
+import ../pronouns
 import ../question { Question }
 import ../roof { Roof, memory_on, story_on }
 import ../story { EventId }
@@ -77,9 +78,10 @@ pub fn OnRecord.target_of(self, line: Str) -> EventId? {
 fn charted(roof: Roof, order: Command) -> Answer? {
   (story, memory) = (story_on(roof), memory_on(roof))
   match order {
-    :where_is(mention) => Chart.of(story).where_is(try subject.person_meant(story, memory, mention))
+    :where_is(mention) =>
+      Chart.of(story).where_is(try pronouns.person_meant(story, memory, mention))
     :who_is_with(mention) =>
-      Chart.of(story).who_is_with(try subject.person_meant(story, memory, mention))
+      Chart.of(story).who_is_with(try pronouns.person_meant(story, memory, mention))
     :who_owns(place) => Chart.of(story).who_owns(place)
     else => none
   }
