@@ -11,7 +11,6 @@ import ./pronouns
 import ./question { Question }
 import ./recap { Memory }
 import ./story { EventId, Story }
-import ./subject { Subject }
 import ./wording
 
 // This is the one place that calls the search. `context_of` and `referents_in` claim what they
@@ -175,10 +174,10 @@ pub spec fn is_all_asked(
     and has_any_pet_meant(question, story, id)
 }
 
-// Whether the subject is an open mystery that you've heard of, and as new as any such that fits. A
+// Whether her pick is an open mystery that you've heard of, and as new as any such that fits. A
 // detail that you named may rule out a mystery that's itself the deed.
 pub spec fn is_newest_awaited(
-  subject: Subject,
+  picked: EventId?,
   question: Question,
   story: Story,
   memory: Memory,
@@ -189,7 +188,7 @@ pub spec fn is_newest_awaited(
         and is_all_asked(question, story, id, referents)
         and question.act is some(act)
         and (act.details.is_empty() or act.deed.may_be_behind(story.event(id).plot.beat)) {
-      subject is :event(found) and is_awaited(story, memory, found) and airs_from(story, found, at)
+      picked is some(found) and is_awaited(story, memory, found) and airs_from(story, found, at)
     }
   }
 }

@@ -16,6 +16,10 @@ pub data Parties {
 
 pub fn Parties.all(self) -> List<Mention> { @subjects + @objects + @others }
 
+pub fn Parties.turned_round(take self) -> Parties {
+  Parties { ..self, subjects: @objects, objects: @subjects }
+}
+
 // "Her" only counts if it stands alone, since "her husband" is somebody else.
 pub fn Mention.of(word: Str, stands_alone: Bool) -> Mention? {
   match word {

@@ -82,7 +82,7 @@ fn parties_around(key_word: KeyWord?, words: [Text]) -> Parties {
   }
 
   if key_word is some(found) and found.topic == :anger {
-    if is_done_to_somebody(words, found.at) { swap(edit parties.subjects, edit parties.objects) }
+    if is_done_to_somebody(words, found.at) { parties = parties.turned_round() }
     parties.apart = Mention.to_tell_apart(words, found.at, headcount: 2)
   }
 

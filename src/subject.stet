@@ -1,10 +1,9 @@
-// Finds the event that a question is about. It only looks at what has been broadcast, so a lucky
+// Picks the event that a question is about. It only looks at what has been broadcast, so a lucky
 // guess at a secret gets the same answer as a wrong one.
 import ./anger
 import ./deed { Act }
 import ./fitting { all_that_fit, angers_meant, fits, is_ransom_for }
 import ./meaning
-import ./mention { Parties }
 import ./pronouns { context_of, referents_in }
 import ./question { Question }
 import ./recap { Memory }
@@ -71,7 +70,13 @@ pub fn find(story: Story, memory: Memory, question: Question) -> Subject {
 
   // If you ask who did a deed, no solved crime comes ahead of an open mystery that you've heard of.
   claim if question.act is some(act) and act.asks_who and result != :unclear_pronoun {
-    meaning.is_newest_awaited(result, question, story, memory, referents)
+    meaning.is_newest_awaited(
+      if result is :event(id) { id } else { none },
+      question,
+      story,
+      memory,
+      referents,
+    )
   }
 
   // Anger goes the way that you said, unless she tells you that it's the other way round.
@@ -123,35 +128,47 @@ pub fn find(story: Story, memory: Memory, question: Question) -> Subject {
     }
   }
 
-  subject = find_as_asked(story, memory, question)
-  if subject is :event(id)
-      and not story.is_unsolved(id)
-      and may_be_a_guess(story, memory, question) {
-    return :another_time(id)
-  }
-
-  is_guessing = question.act is none and question.topic != :anger
-  if subject is :event(id) and is_guessing and story.broadcast.last() != id {
-    return :best_guess(id)
-  }
-
-  if subject != :nothing_shown or question.topic != :anger or question.parties.objects.is_empty() {
-    return subject
-  }
-
-  parties = question.parties
-  swapped = Question {
-    ..question,
-    parties: Parties { ..parties, subjects: parties.objects, objects: parties.subjects },
-  }
-
-  proof order_of_mentions_is_ignored(story, memory, question, swapped)
-  if find_as_asked(story, memory, swapped) is :event(id) { :other_way_round(id) } else { subject }
+  context = context_of(story, memory, question) else return :unclear_pronoun
+  if question.topic == :anger { return find_quarrel(story, memory, question, context) }
+  id = search(story, memory, question, context) else return :nothing_shown
+  with_any_warning(story, memory, question, id)
 }
 
-// Whether it puts a name to the kind of thing that's behind an open mystery that you've heard of.
-fn may_be_a_guess(story: Story, memory: Memory, question: Question) -> Bool {
-  if question.topic == :anger or question.parties.all().is_empty() { return false }
+// If nobody was angry the way that you said, she tries it the other way round.
+fn find_quarrel(story: Story, memory: Memory, question: Question, context: EventId) -> Subject {
+  proved require story.has_aired(context)
+
+  if search(story, memory, question, context) is some(id) {
+    return if is_made_up(story, question, context, id) { :old_quarrel(id) } else { :event(id) }
+  }
+
+  if question.parties.objects.is_empty() { return :nothing_shown }
+  turned = Question { ..question, parties: question.parties.turned_round() }
+  id = search(story, memory, turned, context) else return :nothing_shown
+  if is_made_up(story, turned, context, id) { :nothing_shown } else { :other_way_round(id) }
+}
+
+// Whether all of the quarrel's anger that you asked about has blown over.
+fn is_made_up(story: Story, question: Question, context: EventId, quarrel: EventId) -> Bool {
+  referents = referents_in(question, story.event(context).plot)
+  angers = angers_meant(question, story.event(quarrel).plot, referents)
+  angers.all(each => anger.has_blown_over(story, each, since: quarrel))
+}
+
+// She gives one warning at most, and it matters more that you don't take the scene for a solution.
+fn with_any_warning(story: Story, memory: Memory, question: Question, id: EventId) -> Subject {
+  if not story.is_unsolved(id) and may_be_an_accusation(story, memory, question) {
+    :another_time(id)
+  } else if question.act is none and story.broadcast.last() != id {
+    :best_guess(id)
+  } else {
+    :event(id)
+  }
+}
+
+// Whether you put a name to the kind of thing that's behind an open mystery that you've heard of.
+fn may_be_an_accusation(story: Story, memory: Memory, question: Question) -> Bool {
+  if question.parties.all().is_empty() { return false }
   story.broadcast.any(id => {
     plot = story.event(id).plot
     story.is_unsolved(id)
@@ -163,64 +180,36 @@ fn may_be_a_guess(story: Story, memory: Memory, question: Question) -> Bool {
   })
 }
 
-fn find_as_asked(story: Story, memory: Memory, question: Question) -> Subject {
-  claim result is not :other_way_round(_) | :another_time(_) | :best_guess(_)
-  claim (result == :unclear_pronoun) == (context_of(story, memory, question) is none)
-  claim question.topic == :anger or result is not :old_quarrel(_)
-  claim if result.id() is some(id) { story.has_aired(id) }
-  claim if context_of(story, memory, question) is some(context) {
-    if result.id() is some(id) {
-      meaning.has_any_pet_meant(question, story, id)
-        and fits(
-          question,
-          story.event(id).plot,
-          story.is_unsolved(id),
-          referents_in(question, story.event(context).plot),
-        )
-    } else {
-      every id in story.broadcast {
-        not meaning.has_any_pet_meant(question, story, id)
-          or not fits(
-            question,
-            story.event(id).plot,
-            story.is_unsolved(id),
-            referents_in(question, story.event(context).plot),
-          )
-      }
+// Picks one of the events that fit, if any does.
+fn search(story: Story, memory: Memory, question: Question, context: EventId) -> EventId? {
+  proved require story.has_aired(context)
+
+  spec meant = referents_in(question, story.event(context).plot)
+
+  claim if result is some(id) {
+    story.has_aired(id)
+      and meaning.has_any_pet_meant(question, story, id)
+      and fits(question, story.event(id).plot, story.is_unsolved(id), meant)
+  } else {
+    every id in story.broadcast {
+      not meaning.has_any_pet_meant(question, story, id)
+        or not fits(question, story.event(id).plot, story.is_unsolved(id), meant)
     }
   }
 
-  claim if question.act is some(act)
-      and act.asks_who
-      and context_of(story, memory, question) is some(context) {
-    meaning.is_newest_awaited(
-      result,
-      question,
-      story,
-      memory,
-      referents_in(question, story.event(context).plot),
-    )
+  claim if question.act is some(act) and act.asks_who {
+    meaning.is_newest_awaited(result, question, story, memory, meant)
   }
 
-  context = context_of(story, memory, question) else return :unclear_pronoun
-  referents = referents_in(question, story.event(context).plot)
-
-  fitting = all_that_fit(story, question, referents)
+  fitting = all_that_fit(story, question, referents_in(question, story.event(context).plot))
   candidates = picked_by_detail(story, question, fitting)
   if question.act is some(act)
       and act.asks_who
       and newest_awaited(story, memory, act, fitting, candidates) is some(id) {
-    return :event(id)
+    return id
   }
 
-  id = likeliest(story, memory, question, context, candidates) else return :nothing_shown
-  if question.topic != :anger { return :event(id) }
-  angers = angers_meant(question, story.event(id).plot, referents)
-  if angers.all(each => anger.has_blown_over(story, each, since: id)) {
-    :old_quarrel(id)
-  } else {
-    :event(id)
-  }
+  likeliest(story, memory, question, context, candidates)
 }
 
 // A detail that fits none of them is ignored.
@@ -292,21 +281,4 @@ fn known_of(story: Story, memory: Memory) -> List<EventId> {
       cause => story.has_aired(cause) and story.event(cause).plot.beat.kind == :secret
     ) + [id]
   })
-}
-
-proof fn order_of_mentions_is_ignored(story: Story, memory: Memory, a: Question, b: Question) {
-  require a.is_about_a_pair == b.is_about_a_pair and a.parties.others == b.parties.others
-  require a.parties.subjects == b.parties.objects
-    and a.parties.objects == b.parties.subjects
-    and a.parties.apart == b.parties.apart
-
-  claim if context_of(story, memory, a) returns first
-      and context_of(story, memory, b) returns second {
-    first == second
-  }
-
-  prove every id in story.broadcast {
-    meaning.could_be_context(a, story.event(id).plot, referents_in(a, story.event(id).plot))
-      == meaning.could_be_context(b, story.event(id).plot, referents_in(b, story.event(id).plot))
-  }
 }
