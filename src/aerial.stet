@@ -6,11 +6,11 @@ const notches = 12  // In a full turn.
 pub type Way = left | right
 
 // Between two scenes that you catch, you miss from `fewest_missed` to `most_missed`.
-pub table Picture | looks: Str                              | fewest_missed: Size | most_missed: Size {
-  clear           | "Clear as a bell. Don't breathe."       | 0                   | 1
-  grainy          | "It's only a bit grainy."               | 1                   | 2
-  rolling         | "It's rolling like a ferry."            | 2                   | 3
-  snow            | "It's all snow. I'm going by the hats." | 3                   | 5
+pub table Picture | fewest_missed: Size | most_missed: Size {
+  clear           | 0                   | 1
+  grainy          | 1                   | 2
+  rolling         | 2                   | 3
+  snow            | 3                   | 5
 }
 
 type Notch = Int where 0 <= it < notches

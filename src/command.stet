@@ -9,9 +9,10 @@ import ./question { Question }
 import ./scripts { script }
 import ./topic { Topic }
 
-pub type Command =
-  | turn(Way)
-  | wait
+pub type Command = turn(Way) | wait | shout(Shout) | help | quit
+
+// What you can shout down for Gran to answer. None of it takes any time.
+pub type Shout =
   | ask(Question)
   | ask_about_scene(number: Int)
   | where_is(Mention)
@@ -25,8 +26,6 @@ pub type Command =
   | who_is_that
   | unknown_name
   | cast_list
-  | help
-  | quit
   | unclear
 
 const question_words: List<Text> = [
@@ -56,8 +55,8 @@ pub fn parse(line: Str) -> Command {
   words = without_manners(line).map(word => unicode.lower(word).replace("é", "e"))
 
   // This one word outranks all the rest, or "any mysteries left?" would be about a departure.
-  if words.has("mysteries") { return :any_mysteries }
-  parse_set_phrase(line, words) else parse_standing(words) else parse_question(line, words)
+  if words.has("mysteries") { return :shout(:any_mysteries) }
+  parse_set_phrase(line, words) else :shout(parse_standing(words) else parse_question(line, words))
 }
 
 // Each of these has to be the whole line.
@@ -65,15 +64,15 @@ fn parse_set_phrase(line: Str, words: [Text]) -> Command? {
   if asks_to_leave(line, words) { return :quit }
 
   // The aerial only goes a notch at a time, and "left 3" isn't about who left.
-  if words is ["left" | "right", count] and count[0].is_digit() { return :unclear }
+  if words is ["left" | "right", count] and count[0].is_digit() { return :shout(:unclear) }
   match words.filter(word => not fillers.has(word)).join(" ") {
     "left" | "l" => :turn(:left)
     "right" | "r" => :turn(:right)
-    "" if line.contains("?") => :ask(Question {})
-    "" => if unicode.trim(line).is_empty() { :wait } else { :unclear }
+    "" if line.contains("?") => :shout(:ask(Question {}))
+    "" => if unicode.trim(line).is_empty() { :wait } else { :shout(:unclear) }
     "wait" | "w" | "watch" | "hold" => :wait
-    "what else" | "what else did i miss" | "anything else" | "more" => :what_else
-    "cast" | "who" | "who s who" | "who is who" => :cast_list
+    "what else" | "what else did i miss" | "anything else" | "more" => :shout(:what_else)
+    "cast" | "who" | "who s who" | "who is who" => :shout(:cast_list)
     "help" | "h" => :help
     else => none
   }
@@ -89,7 +88,7 @@ fn asks_to_leave(line: Str, words: [Text]) -> Bool {
 
 // A question about how things stand has to be in just these words, since "why is Ken in prison?"
 // and "who is Ken angry with?" are about scenes.
-fn parse_standing(words: [Text]) -> Command? {
+fn parse_standing(words: [Text]) -> Shout? {
   kept = words.filter(word => word is not "now" | "still")
   match kept {
     ["where", "is" | "s", name]
@@ -142,7 +141,7 @@ fn without_future_wills(words: [Text]) -> List<Text> {
   kept
 }
 
-fn parse_question(line: Str, words: [Text]) -> Command {
+fn parse_question(line: Str, words: [Text]) -> Shout {
   number = scene_number(words)
 
   // Gran refuses these whatever else the line asks, so they come first. She objects to what she
@@ -225,18 +224,23 @@ fn is_in_word(c: Char) -> Bool { unicode.is_letter(c) or c.is_digit() }
 
 expect parse("  Turn LEFT! ") == :turn(:left) and parse("r") == :turn(:right)
 expect parse("") == :wait and parse("climb down") == :quit
-expect parse("What did I miss?") == :ask(Question {}) and parse("?") == :ask(Question {})
-expect parse("Who's Bev?") == :who_is(:name(:bev))
-expect parse("what happened in scene 12?") == :ask_about_scene(12)
-expect parse("Will she marry him?") == :what_next and parse("what happens next") == :what_next
-expect parse("custard") == :unclear and parse("scene 99999999999999999999") == :unclear
-expect parse("turn the aerial a bit to the left") == :turn(:left) and parse("left 3") == :unclear
-expect parse("who is she?") == :who_is(:pronoun(:female)) and parse("who's that?") == :who_is_that
-expect parse("who is rita?") == :unknown_name
-expect parse("why is Rita angry with Ken?") == :unknown_name
-expect parse("WHY IS THAT?") == :ask(Question {}) and parse("Gran!") == :unclear
+expect parse("What did I miss?") == :shout(:ask(Question {}))
+expect parse("?") == :shout(:ask(Question {}))
+expect parse("Who's Bev?") == :shout(:who_is(:name(:bev)))
+expect parse("what happened in scene 12?") == :shout(:ask_about_scene(12))
+expect parse("Will she marry him?") == :shout(:what_next)
+expect parse("what happens next") == :shout(:what_next)
+expect parse("custard") == :shout(:unclear)
+expect parse("scene 99999999999999999999") == :shout(:unclear)
+expect parse("turn the aerial a bit to the left") == :turn(:left)
+expect parse("left 3") == :shout(:unclear)
+expect parse("who is she?") == :shout(:who_is(:pronoun(:female)))
+expect parse("who's that?") == :shout(:who_is_that)
+expect parse("who is rita?") == :shout(:unknown_name)
+expect parse("why is Rita angry with Ken?") == :shout(:unknown_name)
+expect parse("WHY IS THAT?") == :shout(:ask(Question {})) and parse("Gran!") == :shout(:unclear)
 
 expect parse("why did Ken go to Torquay?")
-  == :ask(Question { parties: Parties { subjects: [:name(:ken)] } })
+  == :shout(:ask(Question { parties: Parties { subjects: [:name(:ken)] } }))
 
-expect parse("who is it?") == :ask(Question { topic: :whodunit })
+expect parse("who is it?") == :shout(:ask(Question { topic: :whodunit }))

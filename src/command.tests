@@ -140,18 +140,19 @@ test "the angry one is the subject, however the question is put" {
   subjects: List<Mention> = if has_bev { [bev] } else { [] }
   objects: List<Mention> = if has_ken { [ken] } else { [] }
   expect (line, parse(line))
-    == (line, :ask(Question { topic: :anger, parties: Parties { subjects, objects } }))
+    == (line, :shout(:ask(Question { topic: :anger, parties: Parties { subjects, objects } })))
 }
 
 test "will is only a document if it's somebody's" {
   owned = each("the", "a", "that", "Ken's", "his", "her", "whose")
-  expect parse("what about {owned} will?") is :ask(Question { topic: some(:inheritance), .. })
+  expect parse("what about {owned} will?")
+    is :shout(:ask(Question { topic: some(:inheritance), .. }))
 }
 
 test "any other will is about the future" {
   line =
     "{each("", "what", "who", "when", "how", "so")} will {each("she do", "Ken marry", "happen")}?"
-  expect (line, parse(line)) == (line, :what_next)
+  expect (line, parse(line)) == (line, :shout(:what_next))
 }
 
 test "what will happen isn't about a will" {
@@ -170,11 +171,11 @@ test "a scene is only picked by a whole number that follows the word" (number: u
     "scene number {number}",
     "after {other} years, why scene {number}?",
   ] {
-    expect (line, parse(line)) == (line, :ask_about_scene(number))
+    expect (line, parse(line)) == (line, :shout(:ask_about_scene(number)))
   }
 
   for line in ["why {number} scene ago?", "scene {other},{number}", "scene {number}.{other}"] {
-    expect (line, parse(line)) == (line, :unclear)
+    expect (line, parse(line)) == (line, :shout(:unclear))
   }
 }
 
@@ -188,7 +189,7 @@ test "a strange name is noticed in any part of a deed" {
   line = "why did {wording.gist(plot)}?"
   for name in ["Bev", "Ken", "Joyce"].filter(name => line.contains(name)) {
     with_stranger = line.replace(name, "Rita")
-    expect (with_stranger, parse(with_stranger)) == (with_stranger, :unknown_name)
+    expect (with_stranger, parse(with_stranger)) == (with_stranger, :shout(:unknown_name))
   }
 }
 
@@ -207,12 +208,12 @@ test "nothing that Gran says herself is a strange name" {
   }
 
   for line in [wording.gist(plot), wording.telling(plot), "Ken left. Can you say why?"] {
-    expect (line, parse(line) == :unknown_name) == (line, false)
+    expect (line, parse(line) == :shout(:unknown_name)) == (line, false)
   }
 }
 
 // Each way to ask how things stand, with X for a person.
-fn standing_questions(mention: Mention) -> List<(Text, Command)> {
+fn standing_questions(mention: Mention) -> List<(Text, Shout)> {
   [
     ("where is X", :where_is(mention)),
     ("is X dead", :where_is(mention)),
@@ -234,7 +235,7 @@ test "now, still and 's change nothing in a question about how things stand" {
     ("she", Mention.pronoun(:female)),
   )
 
-  (form, order) = each(standing_questions(mention))
+  (form, shout) = each(standing_questions(mention))
   for line in [
     form,
     "{form} now?",
@@ -243,7 +244,7 @@ test "now, still and 's change nothing in a question about how things stand" {
     " {form}".replace(" is ", "'s "),
     " {form}".replace(" is ", "’s "),
   ] {
-    expect (line, parse(line.replace("X", name))) == (line, order)
+    expect (line, parse(line.replace("X", name))) == (line, :shout(shout))
   }
 }
 
@@ -251,12 +252,12 @@ test "a business goes by its whole name, or by its word" {
   place = each(Place.all)
   name = each(Text(place.called), "the {place.word}")
   form = each("who owns X?", "who still owns X?", "whose is X now?", "Whose's X, Gran?")
-  expect parse(form.replace("X", name)) == :who_owns(place)
+  expect parse(form.replace("X", name)) == :shout(:who_owns(place))
 }
 
-expect parse("who owns the café?") == :who_owns(:cafe)
+expect parse("who owns the café?") == :shout(:who_owns(:cafe))
 
-expect parse("Gran, how do things stand now?") == :how_things_stand
+expect parse("Gran, how do things stand now?") == :shout(:how_things_stand)
 
 test "a question that only comes close is still about a scene" {
   line = each(
@@ -279,17 +280,18 @@ test "a question that only comes close is still about a scene" {
     "how do things stand with Ken?",
   )
 
-  expect (line, parse(line) is :ask(_)) == (line, true)
+  expect (line, parse(line) is :shout(:ask(_))) == (line, true)
 }
 
 test "any line with the word mysteries asks for the list" {
   other = each(plain_lines + ways_to_leave + ["", "any", "the", "scene -1"])
   for line in ["{other} mysteries?", "MYSTERIES, {other}", "{other} (Mysteries) {other} now"] {
-    expect (line, parse(line)) == (line, :any_mysteries)
+    expect (line, parse(line)) == (line, :shout(:any_mysteries))
   }
 }
 
-expect parse("any") == :unclear and parse("any mystery?") == :ask(Question { topic: :whodunit })
+expect parse("any") == :shout(:unclear)
+  and parse("any mystery?") == :shout(:ask(Question { topic: :whodunit }))
 
 const ways_to_leave: List<Text> = ["quit", "q", "exit", "bye", "climb down"]
 
@@ -325,12 +327,12 @@ test "a negative number is never a scene's, but a dash isn't always a minus" (nu
   ] {
     for minus in ["-", "--", "−", "–"] {
       line = form.replace("X", "{minus}{number}")
-      expect (line, parse(line)) == (line, :unclear)
+      expect (line, parse(line)) == (line, :shout(:unclear))
     }
   }
 
   for line in ["scene-{number}", "scene - {number}", "- scene {number} -"] {
-    expect (line, parse(line)) == (line, :ask_about_scene(number))
+    expect (line, parse(line)) == (line, :shout(:ask_about_scene(number)))
   }
 }
 
@@ -363,11 +365,11 @@ test "a line with no words only runs the serial on if it's blank" {
   marks = spaces + ["!", ".", "-", "…", "\\", "👋", "\u{fffd}", "?"]
   pieces = [each(marks), each(marks), each(marks)]
   due: Command = if pieces.has("?") {
-    :ask(Question {})
+    :shout(:ask(Question {}))
   } else if pieces.all(piece => spaces.has(piece)) {
     :wait
   } else {
-    :unclear
+    :shout(:unclear)
   }
 
   expect parse(pieces.join("")) == due

@@ -1,12 +1,23 @@
-// Gran's side of the conversation. She's only ever given the Story, which has no secrets in it.
+// All that Gran says. She's only ever given the Story, which has no secrets in it.
+import ./aerial { Picture }
 import ./cast { Person }
+import ./command { Shout }
 import ./plot { Plot }
+import ./pronouns
+import ./question { Question }
 import ./recap { Memory, Source, Step, recap }
-import ./said { an_aside_changes_nothing, are_words_for, lists_mystery, reads_as, says }
+import ./said {
+  account_for, an_aside_changes_nothing, are_words_for, lists_mystery, reads_as, says,
+}
 import ./standing { Fact, Report }
 import ./story { EventId, Story }
+import ./subject
 import ./truth { is_true }
 import ./wording
+
+const cats_mother: Text = "Gran: Who's that, the cat's mother? Give me a name."
+const only_guessing: Text = "Gran: I think I know the one you mean. If not, shout its scene number."
+pub const goodbye: Text = "Gran: Mind the gutter. Same time tomorrow?"
 
 const follow_ons: List<Text> = ["Then", "So", "Next thing,", "After that,", "And then"]
 
@@ -21,10 +32,119 @@ pub fn listener_with(memory: Memory) -> Listener {
   Listener.all.last_where(listener => memory.known.size >= listener.knows) else :newcomer
 }
 
+pub fn on_finding_you(listener: Listener) -> Text { "Gran: {listener.welcome}" }
+
+table looks(picture: Picture) -> Str {
+  :clear   => "Clear as a bell. Don't breathe."
+  :grainy  => "It's only a bit grainy."
+  :rolling => "It's rolling like a ferry."
+  :snow    => "It's all snow. I'm going by the hats."
+}
+
+pub fn on_first_seeing(picture: Picture) -> Text { "Gran: {looks(picture)}" }
+pub fn on_a_knock(picture: Picture) -> Text { "Gran: Oi! {looks(picture)}" }
+
+pub fn on_a_turn(picture: Picture, is_better: Bool) -> Text {
+  verdict = if is_better { "Better!" } else { "Worse! Other way!" }
+  "Gran: {verdict} {looks(picture)}"
+}
+
+pub fn reply(story: Story, edit memory: Memory, shout: Shout) -> List<Text> {
+  claim account_for(result, story, old memory, memory)
+
+  // The list of mysteries is all of her answer, and tells you no scene.
+  claim if shout == :any_mysteries {
+    result == list_mysteries(story, old memory) and identical(memory.known, (old memory).known)
+  }
+
+  // Rule 2: a mystery counts as listed just once she has listed it.
+  claim every id: EventId {
+    memory.listed.has(id)
+      == ((old memory).listed.has(id)
+        or (shout == :any_mysteries
+          and any scene in story.open_mysteries() { story.broadcast[scene] == id }))
+  }
+
+  match shout {
+    :ask(question) => answer(story, edit memory, question)
+    :ask_about_scene(number) => match story.broadcast.get(number - 1) {
+      some(id) => explain(story, edit memory, id)
+      none => ["Gran: They've not shown that one."]
+    }
+    :where_is(mention) => {
+      person = pronouns.person_meant(story, memory, mention) else return [cats_mother]
+      give_report(story, edit memory, standing.where_is(story.plots(), person))
+    }
+    :who_is_with(mention) => {
+      person = pronouns.person_meant(story, memory, mention) else return [cats_mother]
+      give_report(story, edit memory, standing.who_is_with(story.plots(), person))
+    }
+    :who_owns(place) => give_report(story, edit memory, standing.who_owns(story.plots(), place))
+    :how_things_stand => list_facts(story, memory, standing.whole_street(story.plots()))
+    :any_mysteries => {
+      lines = list_mysteries(story, memory)
+      memory.hear_of(story.open_mysteries().map(scene => story.broadcast[scene]))
+      lines
+    }
+    :what_next => ["Gran: I've read ahead, and wild horses wouldn't drag it out of me."]
+    :who_is(mention) => match pronouns.people_meant(story, memory, mention) {
+      some(people) => people.map(person => "Gran: {describe(person)}")
+      none => [cats_mother]
+    }
+    :who_is_that => on_screen(story).map(person => "Gran: {describe(person)}")
+    :unknown_name => ["Gran: You're thinking of the other channel. Shout for the cast."]
+    :cast_list => Person.all.map(person => "- {describe(person)}")
+    :what_else => match story.broadcast.last_where(id => not memory.known.has(id)) {
+      some(id) => explain(story, edit memory, id)
+      none => ["Gran: That's the lot. You know as much as I do."]
+    }
+    :unclear => ["Gran: You what? Ask me why, or shout for help."]
+  }
+}
+
+// This is `reply` in a form that a claim can call.
+pub fn replied(story: Story, take memory: Memory, shout: Shout) -> (List<Text>, Memory) {
+  lines = reply(story, edit memory, shout)
+  (lines, memory)
+}
+
+fn on_screen(story: Story) -> List<Person> {
+  latest = story.broadcast.last() else panic("the serial has begun")
+  story.event(latest).plot.people()
+}
+
+fn answer(story: Story, edit memory: Memory, question: Question) -> List<Text> {
+  claim account_for(result, story, old memory, memory)
+
+  // Rules 1 and 4: you learn all that leads to the question's subject, and nothing else.
+  claim every id: EventId {
+    memory.known.has(id)
+      == ((old memory).known.has(id)
+        or (subject.find(story, old memory, question).id() is some(target)
+          and story.leads_to(id, target)))
+  }
+
+  // Rule 1: if she's guessing, that's the first thing that she says.
+  claim if subject.find(story, old memory, question) is :best_guess(_) {
+    result.first() == only_guessing
+  }
+
+  match subject.find(story, memory, question) {
+    :event(id) => explain(story, edit memory, id)
+    :best_guess(id) => [only_guessing] + explain(story, edit memory, id)
+    :old_quarrel(id) => ["Gran: They've made it up since, mind."] + explain(story, edit memory, id)
+    :other_way_round(id) => ["Gran: It's the other way round."] + explain(story, edit memory, id)
+    :another_time(id) => ["Gran: That's not the one they're keeping us guessing about, mind."]
+      + explain(story, edit memory, id)
+    :nothing_shown => ["Gran: Not that they've shown."]
+    :unclear_pronoun => [cats_mother]
+  }
+}
+
 pub fn describe(person: Person) -> Text { "{person.called}: {person.known_as}." }
 
 // Says how things stand, which tells you no scene, and then explains the report's scene.
-pub fn give_report(story: Story, edit memory: Memory, report: Report) -> List<Text> {
+fn give_report(story: Story, edit memory: Memory, report: Report) -> List<Text> {
   proved require report.is_true_of(story.plots())
 
   // The sentences come first, and you only learn what leads to the scene that she explains.
@@ -43,7 +163,7 @@ pub fn give_report(story: Story, edit memory: Memory, report: Report) -> List<Te
 }
 
 // This isn't a recap, and tells you no scene.
-pub fn list_facts(story: Story, memory: Memory, facts: [Fact]) -> List<Text> {
+fn list_facts(story: Story, memory: Memory, facts: [Fact]) -> List<Text> {
   proved require every fact in facts { is_true(fact, story.plots()) }
 
   claim result.size == facts.size + 1
@@ -64,7 +184,7 @@ fn listed(story: Story, memory: Memory, fact: Fact) -> Text {
 }
 
 // This isn't a recap either, and tells you no scene.
-pub fn list_mysteries(story: Story, memory: Memory) -> List<Text> {
+fn list_mysteries(story: Story, memory: Memory) -> List<Text> {
   spec open = story.open_mysteries()
 
   // Rule 9: she says that there are none just if none is open.
@@ -103,7 +223,7 @@ fn mystery_line(story: Story, memory: Memory, scene: Size) -> Text {
 }
 
 // Shouts up the recap of an event, a line for each step, and you remember it.
-pub fn explain(story: Story, edit memory: Memory, target: EventId) -> List<Text> {
+fn explain(story: Story, edit memory: Memory, target: EventId) -> List<Text> {
   require story.has_aired(target)
 
   spec plan =

@@ -1,8 +1,9 @@
-// What it means for a printed line to tell an event, or to remind you of one. This is for claims,
-// and is kept apart from the code that words the lines, so that one slip can't change both.
+// What it means for a printed line to show an event, tell it or remind you of it. This is for
+// claims, and is kept apart from the code that words the lines, so that one slip can't change both.
 import ./cast { Person }
 import ./plot { Plot }
-import ./recap { Source }
+import ./recap { Memory, Source }
+import ./story { EventId, Story }
 import ./wording
 
 // Whether the line gives the plot as news, or as something that you know from that source.
@@ -10,6 +11,23 @@ pub spec fn says(line: [u8], plot: Plot, known_from: Source?) -> Bool {
   any plain: Text {
     are_words_for(plain, plot, known_from) and reads_as(line, plain)
   }
+}
+
+// Rule 2: your memory changes only by what these lines show you or tell you.
+pub spec fn account_for(lines: [Text], story: Story, before: Memory, after: Memory) -> Bool {
+  every id: EventId {
+    after.known.get(id) == before.known.get(id)
+      or (story.has_aired(id) and not before.known.has(id) and match after.known.get(id) {
+        some(:seen) => story.broadcast.last() == id
+          and any line in lines { shows(line, story.broadcast.size, story.event(id).plot) }
+        some(:told) => any line in lines { says(line, story.event(id).plot, none) }
+        none => false
+      })
+  }
+}
+
+spec fn shows(line: [u8], number: Size, plot: Plot) -> Bool {
+  line == "Scene {number}: {wording.scene(plot)}"
 }
 
 // None of these makes out that you know what follows.

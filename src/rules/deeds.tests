@@ -210,7 +210,7 @@ test "a verb's other senses aren't deeds, and nor is anything in a question abou
     "who did it?",
   )
 
-  expect command.parse(line) is :ask(Question { act: none, .. })
+  expect command.parse(line) is :shout(:ask(Question { act: none, .. }))
 }
 
 // The same deed by the same people, once with each of its details.

@@ -1,5 +1,5 @@
 // Evenings on the roof, with a real serial.
-import ../command { Command }
+import ../command { Shout }
 import ../pronouns
 import ../question { Question }
 import ../roof { Roof, memory_on, story_on }
@@ -64,20 +64,20 @@ pub fn OnRecord.agrees(self) -> Bool { memory_on(@roof).known == @ledger.known }
 // The event that a line is about. Which one a question means is left to `subject.find`.
 pub fn OnRecord.target_of(self, line: Str) -> EventId? {
   story = story_on(@roof)
-  order = command.parse(line)
-  match order {
+  :shout(shout) = command.parse(line) else return none
+  match shout {
     :ask_about_scene(number) => try story.broadcast.get(number - 1)
     :what_else => try story.broadcast.last_where(id => not @ledger.known.has(id))
     :ask(question) if question == Question {} => try story.broadcast.last()
     :ask(question) => id_of(subject.find(story, memory_on(@roof), question))
-    else => story.broadcast[(try (try charted(@roof, order)).scene) - 1]
+    else => story.broadcast[(try (try charted(@roof, shout)).scene) - 1]
   }
 }
 
 // What the chart says, if it's a question about how things stand.
-fn charted(roof: Roof, order: Command) -> Answer? {
+fn charted(roof: Roof, shout: Shout) -> Answer? {
   (story, memory) = (story_on(roof), memory_on(roof))
-  match order {
+  match shout {
     :where_is(mention) =>
       Chart.of(story).where_is(try pronouns.person_meant(story, memory, mention))
     :who_is_with(mention) =>

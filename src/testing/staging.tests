@@ -74,7 +74,7 @@ pub fn two_storylines() -> Story {
 }
 
 pub fn question_of(line: Str) -> Question {
-  :ask(question) = command.parse(line) else panic("that isn't a question")
+  :shout(:ask(question)) = command.parse(line) else panic("that isn't a question")
   question
 }
 
