@@ -83,7 +83,7 @@ pub fn reply(story: Story, edit memory: Memory, shout: Shout) -> List<Text> {
     :how_things_stand => list_facts(story, memory, standing.whole_street(story.plots()))
     :any_mysteries => {
       lines = list_mysteries(story, memory)
-      memory.hear_of(story.open_mysteries().map(scene => story.broadcast[scene]))
+      memory.mark_listed(story.open_mysteries().map(scene => story.broadcast[scene]))
       lines
     }
     :what_next => ["Gran: I've read ahead, and wild horses wouldn't drag it out of me."]
@@ -170,10 +170,10 @@ fn list_facts(story: Story, memory: Memory, facts: [Fact]) -> List<Text> {
     and every at, fact in facts { result[at + 1].starts_with("- {fact.statement.sentence()}") }
 
   heading: List<Text> = ["Gran: Here's how things stand."]
-  heading + facts.map(fact => listed(story, memory, fact))
+  heading + facts.map(fact => fact_line(story, memory, fact))
 }
 
-fn listed(story: Story, memory: Memory, fact: Fact) -> Text {
+fn fact_line(story: Story, memory: Memory, fact: Fact) -> Text {
   sentence = fact.statement.sentence()
   scene = fact.scene else return "- {sentence}."
   if memory.known.has(story.broadcast[scene]) {
@@ -252,7 +252,7 @@ fn explain(story: Story, edit memory: Memory, target: EventId) -> List<Text> {
   var strangers = if listener == :newcomer { strangers_to(story, memory) } else { [] }
   steps = recap(story, memory, target)
   spoken = worth_saying(story, steps, target, listener)
-  memory.hear(spoken)
+  memory.mark_told(spoken)
 
   var lines: List<Text> = ["Gran: {preamble(steps)}"]
   for at in 0..spoken.size {

@@ -13,7 +13,7 @@ fn bad_debt() -> Story {
 
 test "she tells what you missed, and the second time she only reminds you" {
   var memory = Memory.new()
-  memory.see(3)
+  memory.mark_seen(3)
   expect explain(bad_debt(), edit memory, 3) == [
     "Gran: Right, listen.",
     "- To begin with, Bev lent Ken every penny she had, for a greyhound.",
@@ -53,7 +53,7 @@ test "a scene isn't familiar just because you saw one with the same words" {
   var story = bad_debt(), memory = Memory.new()
   add_scene(edit story, story.event(0).plot)
   add_scene(edit story, story.event(2).plot, [4])
-  for id in [0, 2] { memory.see(id) }
+  for id in [0, 2] { memory.mark_seen(id) }
   expect explain(story, edit memory, 5)[1..3] == [
     "- To begin with, Bev lent Ken every penny she had, for a greyhound.",
     "- Then Ken swore blind there'd never been a loan, and let Bev see him buy a new fur coat.",
@@ -68,7 +68,7 @@ fn recap_for_one_who_knows(count: Int) -> List<Text> {
   var story = bad_debt(), memory = Memory.new()
   for _ in 0..count {
     add_scene(edit story, Plot { beat: :snub, who: :joyce, whom: :clive })
-    memory.see(story.events.size - 1)
+    memory.mark_seen(story.events.size - 1)
   }
 
   explain(story, edit memory, 3)
@@ -93,7 +93,7 @@ test "an addict is reminded of an old scene, but not of the one on the screen" {
   }
 
   add_scene(edit story, Plot { beat: :reconciliation, who: :bev, whom: :ken }, [3])
-  for id in story.broadcast { memory.see(id) }
+  for id in story.broadcast { memory.mark_seen(id) }
 
   row = "- You saw how Bev threw a trifle at Ken."
   expect explain(story, edit memory, 3)[1..] == ["- You saw how Ken wouldn't pay Bev back.", row]

@@ -22,9 +22,9 @@ pub fn Memory.has_heard_of(self, mystery: EventId) -> Bool {
   @known.has(mystery) or @listed.has(mystery)
 }
 
-pub fn Memory.hear_of(edit self, mysteries: [EventId]) { @listed.extend(mysteries) }
+pub fn Memory.mark_listed(edit self, mysteries: [EventId]) { @listed.extend(mysteries) }
 
-pub fn Memory.see(edit self, seen: EventId) {
+pub fn Memory.mark_seen(edit self, seen: EventId) {
   claim @known.get(seen) == :seen
   claim every id: EventId { id == seen or @known.get(id) == (old @known).get(id) }
 
@@ -32,7 +32,7 @@ pub fn Memory.see(edit self, seen: EventId) {
 }
 
 // You learn what was told to you, and nothing else changes.
-pub fn Memory.hear(edit self, steps: [Step]) {
+pub fn Memory.mark_told(edit self, steps: [Step]) {
   claim every id: EventId {
     if (old @known).has(id) or not steps.any(step => step.id == id) {
       @known.get(id) == (old @known).get(id)

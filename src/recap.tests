@@ -8,15 +8,15 @@ fn chain(size: Size) -> Story {
 
 test "a scene that you saw is only a reminder, and she goes back past it" {
   var memory = Memory.new()
-  for id in 1..=3 { memory.see(id) }
+  for id in 1..=3 { memory.mark_seen(id) }
   expect recap(chain(6), memory, 4) == [tell(0), Step { id: 3, known_from: :seen }, tell(4)]
 }
 
 test "asking again brings only reminders" {
   story = chain(4)
   var memory = Memory.new()
-  memory.see(3)
-  memory.hear(recap(story, memory, 3))
+  memory.mark_seen(3)
+  memory.mark_told(recap(story, memory, 3))
   expect recap(story, memory, 3)
     == [Step { id: 2, known_from: :told }, Step { id: 3, known_from: :seen }]
 }
@@ -36,7 +36,7 @@ test "she tells just what a slow search says that you're missing" (
   story = story_of(sketches)
   var memory = Memory.new()
   for n in seen {
-    if story.has_aired(n % 8) { memory.see(n % 8) }
+    if story.has_aired(n % 8) { memory.mark_seen(n % 8) }
   }
 
   for target in story.broadcast {
@@ -48,6 +48,6 @@ test "she tells just what a slow search says that you're missing" (
     steps = recap(story, memory, target)
     expect steps.filter(step => step.known_from is none).map(step => step.id) == missing
     expect steps.last()?.id == target
-    memory.hear(steps)
+    memory.mark_told(steps)
   }
 }

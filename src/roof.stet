@@ -181,7 +181,7 @@ fn Roof.catch_scene(edit self, id: EventId) -> Text {
   claim account_for([result], @serial.story, old @memory, @memory)
   claim @memory.known.get(id) == :seen
 
-  @memory.see(id)
+  @memory.mark_seen(id)
   "Scene {@serial.story.broadcast.size}: {wording.scene(@serial.story.event(id).plot)}"
 }
 

@@ -28,7 +28,7 @@ test "a vague question is about what you saw, before what you missed" {
   ])
 
   var memory = Memory.new()
-  for id in [0, 2] { memory.see(id) }
+  for id in [0, 2] { memory.mark_seen(id) }
   expect find(story, memory, Question { topic: :whodunit }) == :best_guess(0)
 }
 

@@ -14,7 +14,7 @@ test "in a real serial, a question about an animal only ever gets that animal" {
   var serial = Serial.new(random.new(each(0..4))), memory = Memory.new(), answered = 0
   for scenes in 0..400 {
     latest = serial.advance()
-    if scenes % 3 == 0 { memory.see(latest) }
+    if scenes % 3 == 0 { memory.mark_seen(latest) }
     if scenes % 12 != 0 { continue }
     story = serial.story
     for animal in animals {

@@ -103,7 +103,7 @@ test "in a real serial, they are two of the last people that you saw together" {
     latest = serial.advance()
     if scenes % 4 != 0 { continue }
     story = serial.story
-    memory.see(latest)
+    memory.mark_seen(latest)
     if story.event(latest).plot.whom is not none { together = latest }
     context = together else panic("a serial opens with two people")
     them = story.event(context).plot.people()
@@ -206,7 +206,7 @@ test "in a real serial, a question with a pronoun gets a scene that the two name
     latest = serial.advance()
     if scenes % 5 != 0 { continue }
     story = serial.story
-    memory.see(latest)
+    memory.mark_seen(latest)
     seen.push(story.event(latest).plot)
     named = story.event(latest).plot.who
     (name, pronoun) = (Mention.name(named), Mention.pronoun(named.sex))

@@ -52,14 +52,14 @@ test "who did the deed is about an open mystery that you saw, or else a flashbac
 
   story.air(2, Event { plot: plot_of(deed, castings[2], 0), causes: [] })
   add_scene(edit story, plot_of(:snub, castings[0], 0))
-  for id in [3, 6] { memory.see(id) }
+  for id in [3, 6] { memory.mark_seen(id) }
   question = question_of(line)
   expect subject.find(story, memory, question) == :event(2)
 
-  memory.see(1)
+  memory.mark_seen(1)
   expect subject.find(story, memory, question) == :event(1)
 
-  memory.see(5)
+  memory.mark_seen(5)
   expect subject.find(story, memory, question) == :event(5)
 }
 

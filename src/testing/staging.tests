@@ -81,7 +81,7 @@ pub fn question_of(line: Str) -> Question {
 // You have seen only the latest scene.
 pub fn subject_of(line: Str, story: Story) -> Subject {
   var memory = Memory.new()
-  memory.see(story.broadcast.last() else panic("something has aired"))
+  memory.mark_seen(story.broadcast.last() else panic("something has aired"))
   find(story, memory, question_of(line))
 }
 
