@@ -10,7 +10,7 @@ import ./said {
   account_for, an_aside_changes_nothing, are_words_for, lists_mystery, reads_as, says,
 }
 import ./standing { Fact, Report }
-import ./story { EventId, Story }
+import ./story { EventId, Position, Story, number_of }
 import ./subject
 import ./truth { is_true }
 import ./wording
@@ -62,12 +62,12 @@ pub fn reply(story: Story, edit memory: Memory, shout: Shout) -> List<Text> {
     memory.listed.has(id)
       == ((old memory).listed.has(id)
         or (shout == :any_mysteries
-          and any scene in story.open_mysteries() { story.broadcast[scene] == id }))
+          and any position in story.open_mysteries() { story.broadcast[position] == id }))
   }
 
   match shout {
     :ask(question) => answer(story, edit memory, question)
-    :ask_about_scene(number) => match story.broadcast.get(number - 1) {
+    :ask_about_scene(number) => match story.scene_numbered(number) {
       some(id) => explain(story, edit memory, id)
       none => ["Gran: They've not shown that one."]
     }
@@ -83,7 +83,7 @@ pub fn reply(story: Story, edit memory: Memory, shout: Shout) -> List<Text> {
     :how_things_stand => list_facts(story, memory, standing.whole_street(story.plots()))
     :any_mysteries => {
       lines = list_mysteries(story, memory)
-      memory.mark_listed(story.open_mysteries().map(scene => story.broadcast[scene]))
+      memory.mark_listed(story.open_mysteries().map(position => story.broadcast[position]))
       lines
     }
     :what_next => ["Gran: I've read ahead, and wild horses wouldn't drag it out of me."]
@@ -154,12 +154,12 @@ fn give_report(story: Story, edit memory: Memory, report: Report) -> List<Text> 
   claim every id: EventId {
     memory.known.has(id)
       == ((old memory).known.has(id)
-        or (report.scene is some(scene) and story.leads_to(id, story.broadcast[scene])))
+        or (report.position is some(position) and story.leads_to(id, story.broadcast[position])))
   }
 
   sentences = report.facts.map(fact => "Gran: {fact.statement.sentence()}.")
-  scene = report.scene else return sentences
-  sentences + explain(story, edit memory, story.broadcast[scene])
+  position = report.position else return sentences
+  sentences + explain(story, edit memory, story.broadcast[position])
 }
 
 // This isn't a recap, and tells you no scene.
@@ -175,11 +175,11 @@ fn list_facts(story: Story, memory: Memory, facts: [Fact]) -> List<Text> {
 
 fn fact_line(story: Story, memory: Memory, fact: Fact) -> Text {
   sentence = fact.statement.sentence()
-  scene = fact.scene else return "- {sentence}."
-  if memory.known.has(story.broadcast[scene]) {
-    "- {sentence} (scene {scene + 1})."
+  position = fact.position else return "- {sentence}."
+  if memory.known.has(story.broadcast[position]) {
+    "- {sentence} (scene {number_of(position)})."
   } else {
-    "- {sentence} (ask me about scene {scene + 1})."
+    "- {sentence} (ask me about scene {number_of(position)})."
   }
 }
 
@@ -189,36 +189,36 @@ fn list_mysteries(story: Story, memory: Memory) -> List<Text> {
 
   // Rule 9: she says that there are none just if none is open.
   claim result.has("Gran: No mysteries just now. Give it five minutes.")
-    == every scene in 0..story.broadcast.size { not story.is_open_mystery(scene) }
+    == every position in 0..story.broadcast.size { not story.is_open_mystery(position) }
 
   // Rules 2 and 9: after her first line comes one for each open mystery, and nothing else.
-  claim result.size == open.size + 1 and every at, scene in open {
-    story.is_open_mystery(scene)
+  claim result.size == open.size + 1 and every at, position in open {
+    story.is_open_mystery(position)
       and lists_mystery(
         result[at + 1],
-        scene + 1,
-        story.event(story.broadcast[scene]).plot,
-        memory.known.has(story.broadcast[scene]),
+        position + 1,
+        story.event(story.broadcast[position]).plot,
+        memory.known.has(story.broadcast[position]),
       )
   }
 
-  scenes = story.open_mysteries()
-  if scenes.is_empty() {
+  positions = story.open_mysteries()
+  if positions.is_empty() {
     return ["Gran: No mysteries just now. Give it five minutes."]
   }
 
   heading: List<Text> = ["Gran: They're keeping us guessing."]
-  heading + scenes.map(scene => mystery_line(story, memory, scene))
+  heading + positions.map(position => mystery_line(story, memory, position))
 }
 
 // Rule 2: she can't ask you to remember one that you neither saw nor were told.
-fn mystery_line(story: Story, memory: Memory, scene: Size) -> Text {
-  id = story.broadcast[scene]
+fn mystery_line(story: Story, memory: Memory, position: Position) -> Text {
+  id = story.broadcast[position]
   gist = wording.gist(story.event(id).plot)
   if memory.known.has(id) {
-    "- Remember how {gist}? That was scene {scene + 1}."
+    "- Remember how {gist}? That was scene {number_of(position)}."
   } else {
-    "- {gist}. That was scene {scene + 1}."
+    "- {gist}. That was scene {number_of(position)}."
   }
 }
 

@@ -10,7 +10,7 @@ import ./plot { Plot }
 import ./pronouns
 import ./question { Question }
 import ./recap { Memory }
-import ./story { EventId, Story }
+import ./story { EventId, Position, Story }
 import ./wording
 
 // This is the one place that calls the search. `context_of` and `referents_in` claim what they
@@ -194,6 +194,6 @@ pub spec fn is_newest_awaited(
 }
 
 // Whether the event is the scene at this position in the broadcast, or a later one.
-pub spec fn airs_from(story: Story, id: EventId, scene: Size) -> Bool {
-  any later in scene..story.broadcast.size { story.broadcast[later] == id }
+pub spec fn airs_from(story: Story, id: EventId, position: Position) -> Bool {
+  any later in position..story.broadcast.size { story.broadcast[later] == id }
 }

@@ -204,7 +204,7 @@ test "the open mysteries are those whose secrets the writers are still keeping" 
   for _ in 0..500 {
     _ = serial.advance()
     sealed = serial.street.loose_ends.filter(end => end.secret is not none)
-    expect serial.story.open_mysteries().map(scene => serial.story.broadcast[scene])
+    expect serial.story.open_mysteries().map(position => serial.story.broadcast[position])
       == sealed.map(end => end.causes[0]).sorted()
   }
 }

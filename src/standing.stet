@@ -3,11 +3,9 @@
 import ./bond { Bond }
 import ./cast { Person, Place }
 import ./plot { Plot }
+import ./story { Position }
 import ./truth { has_lasted, is_true }
 import ./wording
-
-// A position in the broadcast, which is one less than the scene's number.
-pub type Scene = Size
 
 pub type Whereabouts = never_left | gone_to(Text) | in_prison | presumed_dead | in_hiding | back
 
@@ -19,26 +17,26 @@ pub type Statement =
   | partner(Person, Place)
   | owner_not_shown(Place)
 
-// Its scene is the one that last made it true.
-pub data Fact { statement: Statement, scene: Scene? = none }
+// The position is that of the scene that last made it true.
+pub data Fact { statement: Statement, position: Position? = none }
 
-// What Gran says, and the scene that she then explains.
-pub data Report { facts: List<Fact>, scene: Scene? }
+// What Gran says, and the position of the scene that she then explains.
+pub data Report { facts: List<Fact>, position: Position? }
 
 pub spec fn Report.is_true_of(self, aired: [Plot]) -> Bool {
   (every fact in @facts { is_true(fact, aired) })
-    and (@scene is none or any fact in @facts { fact.scene == @scene })
+    and (@position is none or any fact in @facts { fact.position == @position })
 }
 
 pub fn where_is(aired: [Plot], person: Person) -> Report {
   claim result.facts is [fact]
     and is_true(fact, aired)
-    and result.scene == fact.scene
+    and result.position == fact.position
     and fact.statement is :located(named, _)
     and named == person
 
   fact = location_of(aired, person)
-  Report { facts: [fact], scene: fact.scene }
+  Report { facts: [fact], position: fact.position }
 }
 
 pub fn who_is_with(aired: [Plot], person: Person) -> Report {
@@ -47,22 +45,22 @@ pub fn who_is_with(aired: [Plot], person: Person) -> Report {
   // It begins with the person that you asked about, and leaves out nobody that they're with.
   claim result.facts.first()?.statement is some(:single(named) | :joined(named, _, _))
     and named == person
-  claim every bond: Bond, other: Person, scene: Scene {
-    if has_lasted(aired, person, bond, other, scene) {
-      result.facts.has(Fact { statement: :joined(person, bond, other), scene })
+  claim every bond: Bond, other: Person, position: Position {
+    if has_lasted(aired, person, bond, other, position) {
+      result.facts.has(Fact { statement: :joined(person, bond, other), position })
     }
   }
 
   bonds = bonds_of(aired, person)
   if not bonds.is_empty() { return with_absences(aired, bonds) }
 
-  prove every bond: Bond, other: Person, since: Scene {
-    not bonds.has(Fact { statement: :joined(person, bond, other), scene: since })
+  prove every bond: Bond, other: Person, since: Position {
+    not bonds.has(Fact { statement: :joined(person, bond, other), position: since })
       and not has_lasted(aired, person, bond, other, since)
   }
 
-  scene = spells_of(aired, person).filter_map(spell => spell.ended).max()
-  with_absences(aired, [Fact { statement: :single(person), scene }])
+  position = spells_of(aired, person).filter_map(spell => spell.ended).max()
+  with_absences(aired, [Fact { statement: :single(person), position }])
 }
 
 pub fn who_owns(aired: [Plot], place: Place) -> Report {
@@ -133,16 +131,16 @@ fn alphabetical(facts: [Fact]) -> List<Fact> {
 fn with_absences(aired: [Plot], facts: [Fact]) -> Report {
   claim result.facts.size >= facts.size and result.facts[..facts.size] == facts
   claim every fact in result.facts { facts.has(fact) or is_true(fact, aired) }
-  claim result.scene is none or any fact in facts { fact.scene == result.scene }
+  claim result.position is none or any fact in facts { fact.position == result.position }
   claim every fact in facts {
-    if fact.scene is some(scene) { result.scene is some(latest) and scene <= latest }
+    if fact.position is some(position) { result.position is some(latest) and position <= latest }
   }
 
   var named = List<Person>()
   for person in facts.flat_map(fact => fact.statement.people()) { named.push_unique(person) }
   Report {
     facts: facts + absences(aired, named),
-    scene: facts.filter_map(fact => fact.scene).max(),
+    position: facts.filter_map(fact => fact.position).max(),
   }
 }
 
@@ -166,10 +164,10 @@ fn location_of(aired: [Plot], person: Person) -> Fact {
       == (fact.statement is :located(named, _) and named == person and is_true(fact, aired))
   }
 
-  scene = aired.find_last_where(plot => move_in(plot, person) is not none)
+  position = aired.find_last_where(plot => move_in(plot, person) is not none)
     else return Fact { statement: :located(person, :never_left) }
-  whereabouts = move_in(aired[scene], person) else panic("the scene has a move")
-  Fact { statement: :located(person, whereabouts), scene }
+  whereabouts = move_in(aired[position], person) else panic("the position has a move")
+  Fact { statement: :located(person, whereabouts), position }
 }
 
 // Where the plot leaves the person, if it changes that.
@@ -192,14 +190,15 @@ fn bonds_of(aired: [Plot], person: Person) -> List<Fact> {
   }
 
   spells = spells_of(aired, person)
-  bonds = spells
-    .filter(spell => spell.ended is none)
-    .map(spell => Fact { statement: :joined(person, spell.bond, spell.other), scene: spell.began })
+  bonds = spells.filter(spell => spell.ended is none).map(spell => Fact {
+    statement: :joined(person, spell.bond, spell.other),
+    position: spell.began,
+  })
 
-  prove every bond: Bond, other: Person, scene: Scene {
-    if has_lasted(aired, person, bond, other, scene) {
-      spells.has(Spell { bond, other, began: scene, ended: none })
-        and bonds.has(Fact { statement: :joined(person, bond, other), scene })
+  prove every bond: Bond, other: Person, position: Position {
+    if has_lasted(aired, person, bond, other, position) {
+      spells.has(Spell { bond, other, began: position, ended: none })
+        and bonds.has(Fact { statement: :joined(person, bond, other), position })
     }
   }
 
@@ -207,16 +206,16 @@ fn bonds_of(aired: [Plot], person: Person) -> List<Fact> {
 }
 
 // The latest time that somebody had this bond with this other person.
-data Spell { bond: Bond, other: Person, began: Scene, ended: Scene? }
+data Spell { bond: Bond, other: Person, began: Position, ended: Position? }
 
 fn spells_of(aired: [Plot], person: Person) -> List<Spell> {
   claim every spell in result {
-    if spell.ended is some(scene) { scene < aired.size }
+    if spell.ended is some(position) { position < aired.size }
   }
 
-  claim every bond: Bond, other: Person, scene: Scene {
-    has_lasted(aired, person, bond, other, scene)
-      == result.has(Spell { bond, other, began: scene, ended: none })
+  claim every bond: Bond, other: Person, position: Position {
+    has_lasted(aired, person, bond, other, position)
+      == result.has(Spell { bond, other, began: position, ended: none })
   }
 
   Bond.all.flat_map(bond => Person.all.filter_map(other => last_spell(aired, person, bond, other)))
@@ -227,12 +226,12 @@ fn last_spell(aired: [Plot], person: Person, bond: Bond, other: Person) -> Spell
   claim if result is some(spell) {
     spell.bond == bond
       and spell.other == other
-      and (if spell.ended is some(scene) { scene < aired.size })
+      and (if spell.ended is some(position) { position < aired.size })
   }
 
-  claim every scene: Scene {
-    has_lasted(aired, person, bond, other, scene)
-      == (result == Spell { bond, other, began: scene, ended: none })
+  claim every position: Position {
+    has_lasted(aired, person, bond, other, position)
+      == (result == Spell { bond, other, began: position, ended: none })
   }
 
   began = try aired.find_last_where(plot => bond.begins_in(plot, person, other))
@@ -256,8 +255,8 @@ fn stakes_in(aired: [Plot], place: Place) -> List<Fact> {
 
 fn owner_of(aired: [Plot], place: Place) -> Fact? {
   shown = try aired.find_last_where(plot => shows_owner(plot, place))
-  scene = aired.find_last_where(plot => changes_hands(plot, place))
-  Fact { statement: :owner(aired[shown].who, place), scene }
+  position = aired.find_last_where(plot => changes_hands(plot, place))
+  Fact { statement: :owner(aired[shown].who, place), position }
 }
 
 // In each such plot, the owner is its `who`.
@@ -270,11 +269,11 @@ pub fn changes_hands(plot: Plot, place: Place) -> Bool {
 }
 
 fn partner_at(aired: [Plot], place: Place) -> Fact? {
-  scene =
+  position =
     try aired.find_last_where(plot => plot.place == place and plot.beat is :partnership | :swindle)
-  if aired[scene].beat == :swindle { return none }
-  partner = aired[scene].whom else panic("a partnership has a partner")
-  Fact { statement: :partner(partner, place), scene }
+  if aired[position].beat == :swindle { return none }
+  partner = aired[position].whom else panic("a partnership has a partner")
+  Fact { statement: :partner(partner, place), position }
 }
 
 // In the order that its sentence names them.

@@ -2,8 +2,8 @@ import ./plot { Beat }
 
 fn between(beat: Beat, who: Person, whom: Person) -> Plot { Plot { beat, who, whom } }
 
-fn Report.as_said(self) -> (List<Text>, Scene?) {
-  (@facts.map(fact => fact.statement.sentence()), @scene)
+fn Report.as_said(self) -> (List<Text>, Position?) {
+  (@facts.map(fact => fact.statement.sentence()), @position)
 }
 
 test "a will only ends the couple that it's between" {
@@ -17,11 +17,11 @@ test "a will only ends the couple that it's between" {
 
 test "a will that ends no couple isn't why somebody is single" {
   will = between(:bequest, :bev, :ken)
-  expect who_is_with([will], :bev).scene is none
+  expect who_is_with([will], :bev).position is none
   expect who_is_with(
     [between(:romance, :ken, :bev), between(:jilting, :ken, :bev), will],
     :bev,
-  ).scene == 1
+  ).position == 1
 }
 
 test "everybody who is gone is mentioned once, in the order named" {

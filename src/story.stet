@@ -5,6 +5,11 @@ import ./plot { Plot }
 // broadcast too, except for secrets, which air later as flashbacks.
 pub type EventId = Size
 
+// Where a scene comes in the broadcast, counting from 0. You see and shout its number instead.
+pub type Position = Size
+
+pub fn number_of(position: Position) -> Int { position + 1 }
+
 pub data Event { plot: Plot, causes: List<EventId> }
 
 // A secret leaves an empty slot in `events` until it airs. What goes there is kept by the writers,
@@ -34,6 +39,8 @@ pub fn Story.event(self, id: EventId) -> read Event {
   @events[id] else panic("it has aired")
 }
 
+pub fn Story.scene_numbered(self, number: Int) -> EventId? { try @broadcast.get(number - 1) }
+
 // What each scene showed, in the order of the broadcast.
 pub fn Story.plots(self) -> List<Plot> {
   claim result.size == @broadcast.size
@@ -49,26 +56,26 @@ pub fn Story.is_unsolved(self, id: EventId) -> Bool {
 
 // Whether the scene at this position has something behind it that has yet to be broadcast. This is
 // for claims, and is kept apart from `is_unsolved`, so that one slip can't change both.
-pub spec fn Story.is_open_mystery(self, scene: Int) -> Bool {
-  0 <= scene < @broadcast.size
-    and any cause in @event(@broadcast[scene]).causes { not @broadcast.has(cause) }
+pub spec fn Story.is_open_mystery(self, position: Int) -> Bool {
+  0 <= position < @broadcast.size
+    and any cause in @event(@broadcast[position]).causes { not @broadcast.has(cause) }
 }
 
-// The positions in the broadcast of the mysteries whose flashbacks haven't aired, oldest first.
-pub fn Story.open_mysteries(self) -> List<Size> {
-  claim every scene in result { @is_open_mystery(scene) }
-  claim every scene in 0..@broadcast.size {
-    if @is_open_mystery(scene) { result.has(scene) }
+// The mysteries whose flashbacks haven't aired, oldest first.
+pub fn Story.open_mysteries(self) -> List<Position> {
+  claim every position in result { @is_open_mystery(position) }
+  claim every position in 0..@broadcast.size {
+    if @is_open_mystery(position) { result.has(position) }
   }
 
   claim is_rising(result)
 
-  var scenes = List<Size>()
-  for scene, id in @broadcast {
-    if @is_unsolved(id) { scenes.push(scene) }
+  var positions = List<Position>()
+  for position, id in @broadcast {
+    if @is_unsolved(id) { positions.push(position) }
   }
 
-  scenes
+  positions
 }
 
 // Makes room for an event that happens now, and will air later.

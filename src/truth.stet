@@ -3,38 +3,45 @@
 import ./bond { Bond }
 import ./cast { Person, Place }
 import ./plot { Plot }
-import ./standing { Fact, Scene, Statement, Whereabouts, changes_hands, move_in, shows_owner }
+import ./standing { Fact, Statement, Whereabouts, changes_hands, move_in, shows_owner }
+import ./story { Position }
 
 // Whether the statement holds, and its scene is the one that last made it true. Of being single,
 // this only says that the scene has aired.
 pub spec fn is_true(fact: Fact, aired: [Plot]) -> Bool {
-  (if fact.scene is some(scene) { scene < aired.size }) and match fact.statement {
-    :located(person, whereabouts) => is_located(aired, person, whereabouts, fact.scene)
-    :joined(a, bond, b) => fact.scene is some(scene) and has_lasted(aired, a, bond, b, scene)
-    :single(person) => every bond: Bond, other: Person, scene: Scene {
-      not has_lasted(aired, person, bond, other, scene)
+  (if fact.position is some(position) { position < aired.size }) and match fact.statement {
+    :located(person, whereabouts) => is_located(aired, person, whereabouts, fact.position)
+    :joined(a, bond, b) =>
+      fact.position is some(position) and has_lasted(aired, a, bond, b, position)
+    :single(person) => every bond: Bond, other: Person, position: Position {
+      not has_lasted(aired, person, bond, other, position)
     }
-    :owner(person, place) => is_last_handover(aired, place, fact.scene)
-      and any scene in 0..aired.size {
-        is_last_sight_of_owner(aired, place, scene) and aired[scene].who == person
+    :owner(person, place) => is_last_handover(aired, place, fact.position)
+      and any position in 0..aired.size {
+        is_last_sight_of_owner(aired, place, position) and aired[position].who == person
       }
     :partner(person, place) =>
-      fact.scene is some(scene) and is_still_partner(aired, person, place, scene)
-    :owner_not_shown(place) => fact.scene is none
+      fact.position is some(position) and is_still_partner(aired, person, place, position)
+    :owner_not_shown(place) => fact.position is none
       and every plot in aired { not shows_owner(plot, place) }
   }
 }
 
-spec fn is_located(aired: [Plot], person: Person, whereabouts: Whereabouts, since: Scene?) -> Bool {
+spec fn is_located(
+  aired: [Plot],
+  person: Person,
+  whereabouts: Whereabouts,
+  since: Position?,
+) -> Bool {
   match since {
     none => whereabouts == :never_left and every plot in aired { move_in(plot, person) is none }
-    some(scene) => scene < aired.size
-      and move_in(aired[scene], person) == whereabouts
-      and every later in scene + 1..aired.size { move_in(aired[later], person) is none }
+    some(position) => position < aired.size
+      and move_in(aired[position], person) == whereabouts
+      and every later in position + 1..aired.size { move_in(aired[later], person) is none }
   }
 }
 
-pub spec fn has_lasted(aired: [Plot], a: Person, bond: Bond, b: Person, since: Scene) -> Bool {
+pub spec fn has_lasted(aired: [Plot], a: Person, bond: Bond, b: Person, since: Position) -> Bool {
   since < aired.size
     and bond.begins_in(aired[since], a, b)
     and every later in since + 1..aired.size {
@@ -42,22 +49,22 @@ pub spec fn has_lasted(aired: [Plot], a: Person, bond: Bond, b: Person, since: S
     }
 }
 
-spec fn is_last_sight_of_owner(aired: [Plot], place: Place, scene: Int) -> Bool {
-  0 <= scene < aired.size
-    and shows_owner(aired[scene], place)
-    and every later in scene + 1..aired.size { not shows_owner(aired[later], place) }
+spec fn is_last_sight_of_owner(aired: [Plot], place: Place, position: Int) -> Bool {
+  0 <= position < aired.size
+    and shows_owner(aired[position], place)
+    and every later in position + 1..aired.size { not shows_owner(aired[later], place) }
 }
 
-spec fn is_last_handover(aired: [Plot], place: Place, since: Scene?) -> Bool {
+spec fn is_last_handover(aired: [Plot], place: Place, since: Position?) -> Bool {
   match since {
     none => every plot in aired { not changes_hands(plot, place) }
-    some(scene) => scene < aired.size
-      and changes_hands(aired[scene], place)
-      and every later in scene + 1..aired.size { not changes_hands(aired[later], place) }
+    some(position) => position < aired.size
+      and changes_hands(aired[position], place)
+      and every later in position + 1..aired.size { not changes_hands(aired[later], place) }
   }
 }
 
-spec fn is_still_partner(aired: [Plot], person: Person, place: Place, since: Scene) -> Bool {
+spec fn is_still_partner(aired: [Plot], person: Person, place: Place, since: Position) -> Bool {
   since < aired.size
     and aired[since].beat == :partnership
     and aired[since].place == place

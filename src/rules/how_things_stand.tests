@@ -8,7 +8,12 @@ import ../testing/evening { OnRecord, cats_mother, evening, other_channel }
 // A twin roof shouts the number of the chart's scene instead, and has to end up knowing the same.
 fn expect_answer(edit roof: Roof, shout: Str, answer: Answer) {
   var twin = copy roof
-  recap: List<Text> = if answer.scene is some(number) { twin.respond("scene {number}") } else { [] }
+  recap: List<Text> = if answer.number is some(number) {
+    twin.respond("scene {number}")
+  } else {
+    []
+  }
+
   expected = answer.sentences.map(sentence => "Gran: {sentence}.") + recap
   expect (shout, roof.respond(shout)) == (shout, expected)
   expect memory_on(roof) == memory_on(twin) and story_on(roof) == story_on(twin)
@@ -37,7 +42,7 @@ test "the whole street is the chart's, and takes no time and tells you nothing" 
     story = copy story_on(record.roof)
     var expected: List<Text> = ["Gran: Here's how things stand."]
     for entry in Chart.of(story).whole_street() {
-      expected.push(match entry.scene {
+      expected.push(match entry.number {
         none => "- {entry.words}."
         some(number) if record.ledger.known.has(story.broadcast[number - 1]) =>
           "- {entry.words} (scene {number})."

@@ -5,15 +5,15 @@ import ../plot { Plot }
 import ../story { Story }
 import ../wording
 
-// Scenes go by their numbers here.
-pub data Entry { words: Text, scene: Size? = none }
+// Scenes go by their numbers here, and not by their positions.
+pub data Entry { words: Text, number: Size? = none }
 
-data Link { words: Text, other: Person, scene: Size }
+data Link { words: Text, other: Person, number: Size }
 
-data Stake { holder: Person, scene: Size? }
+data Stake { holder: Person, number: Size? }
 
-// The sentences of an answer, and the scene that should be explained after them.
-pub data Answer { sentences: List<Text>, scene: Size? }
+// The sentences of an answer, and the number of the scene that should be explained after them.
+pub data Answer { sentences: List<Text>, number: Size? }
 
 pub type Chart {
   scenes: Size = 0,
@@ -51,7 +51,7 @@ fn Chart.mark(edit self, plot: Plot) {
     :bequest | :spiteful_will => if @sweethearts.get(a)?.other == b { @uncouple(a, b) }
     :affair => for (one, other) in [(a, c), (c, a)] {
       expect not @lovers.has(one)
-      @lovers[one] = Link { words: "is carrying on with", other, scene: @scenes }
+      @lovers[one] = Link { words: "is carrying on with", other, number: @scenes }
     }
     :caught => {
       expect @lovers.swap_remove(a)?.other == c and @lovers.swap_remove(c)?.other == a
@@ -64,17 +64,17 @@ fn Chart.mark(edit self, plot: Plot) {
   place = plot.place else return
   match plot.beat {
     :partnership | :fire =>
-      expect @owners.get_or_insert(place, Stake { holder: a, scene: none }).holder == a
+      expect @owners.get_or_insert(place, Stake { holder: a, number: none }).holder == a
     :swindle | :bequest | :spiteful_will | :resurrection => @owners[place] = Stake {
       holder: a,
-      scene: @scenes,
+      number: @scenes,
     }
     else => {}
   }
 
   if plot.beat == :partnership {
     expect not @partners.has(place)
-    @partners[place] = Stake { holder: b, scene: @scenes }
+    @partners[place] = Stake { holder: b, number: @scenes }
   }
 
   if plot.beat == :swindle { expect @partners.swap_remove(place)?.holder == a }
@@ -83,7 +83,7 @@ fn Chart.mark(edit self, plot: Plot) {
 fn Chart.couple(edit self, a: Person, words: Str, b: Person) {
   for (one, other) in [(a, b), (b, a)] {
     expect (@sweethearts.get(one)?.other else other) == other
-    @sweethearts[one] = Link { words, other, scene: @scenes }
+    @sweethearts[one] = Link { words, other, number: @scenes }
   }
 }
 
@@ -94,16 +94,16 @@ fn Chart.uncouple(edit self, a: Person, b: Person) {
   }
 }
 
-fn Chart.entry(self, words: Str) -> Entry { Entry { words, scene: @scenes } }
+fn Chart.entry(self, words: Str) -> Entry { Entry { words, number: @scenes } }
 
 pub fn Chart.where_is(self, person: Person) -> Answer {
-  scene = @returned.get(person)
+  number = @returned.get(person)
   entry = @gone.get(person) else Entry {
-    words: if scene is none { "is in the street" } else { "is back in the street" },
-    scene,
+    words: if number is none { "is in the street" } else { "is back in the street" },
+    number,
   }
 
-  Answer { sentences: ["{person.called} {entry.words}"], scene: entry.scene }
+  Answer { sentences: ["{person.called} {entry.words}"], number: entry.number }
 }
 
 pub fn Chart.who_is_with(self, person: Person) -> Answer {
@@ -112,13 +112,13 @@ pub fn Chart.who_is_with(self, person: Person) -> Answer {
   if links.is_empty() {
     return Answer {
       sentences: ["{person.called} isn't with anybody"] + absences,
-      scene: @left_alone.get(person),
+      number: @left_alone.get(person),
     }
   }
 
   Answer {
     sentences: links.map(link => "{person.called} {link.words} {link.other.called}") + absences,
-    scene: links.map(link => link.scene).max(),
+    number: links.map(link => link.number).max(),
   }
 }
 
@@ -131,17 +131,17 @@ fn Chart.links_of(self, person: Person) -> List<Link> {
 
 pub fn Chart.who_owns(self, place: Place) -> Answer {
   owner = @owners.get(place)
-    else return Answer { sentences: ["They haven't shown who owns {place.called}"], scene: none }
+    else return Answer { sentences: ["They haven't shown who owns {place.called}"], number: none }
   owns: List<Text> = ["{owner.holder.called} owns {place.called}"]
   partner = @partners.get(place)
-    else return Answer { sentences: owns + @absences([owner.holder]), scene: owner.scene }
+    else return Answer { sentences: owns + @absences([owner.holder]), number: owner.number }
 
   // A business doesn't change hands while it has a partner.
-  expect (owner.scene else 0) < (partner.scene else 0)
+  expect (owner.number else 0) < (partner.number else 0)
   shares: List<Text> = ["{partner.holder.called} is a partner at {place.called}"]
   Answer {
     sentences: owns + shares + @absences([owner.holder, partner.holder]),
-    scene: partner.scene,
+    number: partner.number,
   }
 }
 
@@ -157,7 +157,7 @@ pub fn Chart.whole_street(self) -> List<Entry> {
     for link in @links_of(person).filter(link => not done.has(link.other)) {
       pairs.push(Entry {
         words: "{person.called} {link.words} {link.other.called}",
-        scene: link.scene,
+        number: link.number,
       })
     }
 
@@ -170,5 +170,5 @@ pub fn Chart.whole_street(self) -> List<Entry> {
 }
 
 fn Stake.entry(self, words: Str, place: Place) -> Entry {
-  Entry { words: "{@holder.called} {words} {place.called}", scene: @scene }
+  Entry { words: "{@holder.called} {words} {place.called}", number: @number }
 }

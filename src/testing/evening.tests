@@ -70,7 +70,7 @@ pub fn OnRecord.target_of(self, line: Str) -> EventId? {
     :what_else => try story.broadcast.last_where(id => not @ledger.known.has(id))
     :ask(question) if question == Question {} => try story.broadcast.last()
     :ask(question) => id_of(subject.find(story, memory_on(@roof), question))
-    else => story.broadcast[(try (try charted(@roof, shout)).scene) - 1]
+    else => story.broadcast[(try (try charted(@roof, shout)).number) - 1]
   }
 }
 
