@@ -40,13 +40,13 @@ pub fn find(story: Story, memory: Memory, question: Question) -> Subject {
     meaning.answers(act, question.parties, story, id, referents)
   }
 
-  // She never denies a deed that has aired or its mystery, and only asks for a name if a pronoun
+  // She never denies a deed that has aired or its mystery, and asks for a name just if a pronoun
   // fits no scene.
   claim if question.act is not none and result == :nothing_shown {
     every id in story.broadcast { not meaning.is_all_asked(question, story, id, referents) }
   }
 
-  claim if result == :unclear_pronoun { context_of(story, memory, question) is none }
+  claim (result == :unclear_pronoun) == (context_of(story, memory, question) is none)
 
   // With no deed, it's on the topic, and has everybody that you named.
   claim if question.act is none and result.id() is some(id) {
@@ -78,6 +78,9 @@ pub fn find(story: Story, memory: Memory, question: Question) -> Subject {
       referents,
     )
   }
+
+  // She only speaks of making up, or of the other way round, if you asked about anger.
+  claim question.topic == :anger or result is not :old_quarrel(_) | :other_way_round(_)
 
   // Anger goes the way that you said, unless she tells you that it's the other way round.
   claim if question.topic == :anger and result.id() is some(id) {
