@@ -99,11 +99,12 @@ from a question as Gran has understood it.
 - **Secrets make no difference.** If the same has aired on two evenings and you've seen and heard
   the same, anything but a turn or a wait gets the same answer on both, whatever the writers are
   holding back.
-- **Her scene fits your question.** It's a scene of the deed that you named, or the open mystery in
-  front of that deed, with the people, the business and the animal that she took you to mean. If one
-  has aired, she doesn't deny it. With no deed, it's on your topic and has everybody that you named.
+- **Her scene fits your question.** It's a scene of the deed that you named, or an open mystery that
+  such a deed would explain, with the people, the business and the animal that she took you to mean.
+  If the deed has aired with all of those, she doesn't deny it. If you named no deed, her scene is
+  on your topic and has everybody that you named.
 - **Pronouns come from what you saw.** They mean people in the last scene that you saw with someone
-  for each of them.
+  for each of them, and with two people where she takes them for two.
 - **An open mystery comes first.** If you ask who did a deed and name none of its details, you get
   the newest open mystery that fits and that you've heard of, if there is one.
 - **The list of mysteries is exact.** It has just the scenes with a cause that hasn't aired, oldest
@@ -122,8 +123,8 @@ The proofs take the rest on trust, and the tests try it on staged scenes and who
 - The tests check that Gran understands your words, and gives the kind of answer that you asked for.
 - They check the wording of each scene and of her remarks, and the tables that say what a scene
   shows, such as who is angry, who does the deed and who leaves.
-- They check which scene she picks if several fit, whether a quarrel has blown over, and when each
-  of her warnings is printed.
+- They check which scene she picks if several fit, which one left somebody single, the scene numbers
+  in the whole street's list, whether a quarrel has blown over, and when each warning is printed.
 - They check that a mystery's own scene doesn't give its secret away, and that the scenes with a
   cause still to air are just the mysteries.
 - They check that the serial makes sense and doesn't run dry, that nobody has two sweethearts, and
