@@ -166,7 +166,7 @@ fn location_of(aired: [Plot], person: Person) -> Fact {
 
   position = aired.find_last_where(plot => move_in(plot, person) is not none)
     else return Fact { statement: :located(person, :never_left) }
-  whereabouts = move_in(aired[position], person) else panic("the position has a move")
+  whereabouts = move_in(aired[position], person) else panic("the scene has a move")
   Fact { statement: :located(person, whereabouts), position }
 }
 
